@@ -1,0 +1,213 @@
+// A piece of printed paper on the binder's table, and what can be done to it.
+//
+// The paper is a grid of leaves. Folding never touches what's printed on a leaf. It only changes
+// the leaf's `Place`.
+
+pub type Edge = left | top | right | bottom
+
+pub table Edge.opposite(self) -> Edge {
+  :left   => :right
+  :top    => :bottom
+  :right  => :left
+  :bottom => :top
+}
+
+pub table Edge.clockwise(self) -> Edge {
+  :left   => :top
+  :top    => :right
+  :right  => :bottom
+  :bottom => :left
+}
+
+pub fn Edge.is_side(self) -> Bool { self is :left | :right }
+
+// The size of a piece of paper, in leaves.
+pub data Extent { columns: Int, rows: Int }
+
+pub fn Extent.leaf_count(self) -> Int { @columns * @rows }
+
+// How many leaves lie between this edge and the opposite one.
+pub fn Extent.across(self, edge: Edge) -> Int {
+  if edge.is_side() { @columns } else { @rows }
+}
+
+pub fn Extent.with_across(self, edge: Edge, leaves: Int) -> Extent {
+  if edge.is_side() { Extent { ..self, columns: leaves } } else { Extent { ..self, rows: leaves } }
+}
+
+// The leaves along one edge, `width` deep.
+pub data Strip { edge: Edge, width: Int }
+
+pub fn Extent.without(self, strip: Strip) -> Extent {
+  @with_across(strip.edge, @across(strip.edge) - strip.width)
+}
+
+pub type Sense = over | behind
+
+// The flap is carried over or behind the rest, which stays where it is.
+pub data Fold { flap: Strip, sense: Sense = :over }
+
+// A flap can't be wider than the paper that it lands on.
+pub fn Extent.can_fold(self, fold: Fold) -> Bool {
+  1 <= fold.flap.width <= @across(fold.flap.edge) / 2
+}
+
+// A leaf as it was printed. `column`, `row` and `head` describe the flat sheet with its inner forme
+// up, and `head` is the edge that the tops of both pages point to.
+pub data Leaf { sheet: Int, column: Int, row: Int, inner_page: Int, outer_page: Int, head: Edge }
+
+// Where a leaf lies now. Level 0 touches the table.
+pub data Place {
+  column: Int,
+  row: Int,
+  level: Int = 0,
+  is_flipped_sideways: Bool = false,
+  is_flipped_head_to_foot: Bool = false,
+}
+
+pub fn Place.is_inner_up(self) -> Bool { @is_flipped_sideways == @is_flipped_head_to_foot }
+
+// Which way one of the leaf's own edges points on the table. It also gives the reverse.
+pub fn Place.facing(self, edge: Edge) -> Edge {
+  is_flipped = if edge.is_side() { @is_flipped_sideways } else { @is_flipped_head_to_foot }
+  if is_flipped { edge.opposite() } else { edge }
+}
+
+// How many leaves lie between this place and an edge of the paper.
+fn Place.distance(self, edge: Edge, extent: Extent) -> Int {
+  match edge {
+    :left => @column
+    :top => @row
+    :right => extent.columns - 1 - @column
+    :bottom => extent.rows - 1 - @row
+  }
+}
+
+fn Place.at_distance(self, edge: Edge, extent: Extent, distance: Int) -> Place {
+  match edge {
+    :left => Place { ..self, column: distance }
+    :top => Place { ..self, row: distance }
+    :right => Place { ..self, column: extent.columns - 1 - distance }
+    :bottom => Place { ..self, row: extent.rows - 1 - distance }
+  }
+}
+
+// The leaf turned face down, about a line that runs along `edge`.
+fn Place.flipped(self, edge: Edge) -> Place {
+  if edge.is_side() {
+    Place { ..self, is_flipped_sideways: not @is_flipped_sideways }
+  } else {
+    Place { ..self, is_flipped_head_to_foot: not @is_flipped_head_to_foot }
+  }
+}
+
+// `extent` and `depth` describe the packet before the fold. The fold doubles its levels: the flap
+// gets one half of them, in reverse order, and the rest gets the other.
+fn Place.folded(self, fold: Fold, extent: Extent, depth: Int) -> Place {
+  Strip { edge, width } = fold.flap
+  distance = @distance(edge, extent)
+  smaller = extent.without(fold.flap)
+  if distance < width {
+    level = if fold.sense is :over { 2 * depth - 1 - @level } else { depth - 1 - @level }
+    Place { ..@flipped(edge).at_distance(edge, smaller, width - 1 - distance), level }
+  } else {
+    level = if fold.sense is :over { @level } else { @level + depth }
+    Place { ..@at_distance(edge, smaller, distance - width), level }
+  }
+}
+
+// `extent` and `depth` describe the packet once it has been unfolded.
+fn Place.unfolded(self, fold: Fold, extent: Extent, depth: Int) -> Place {
+  Strip { edge, width } = fold.flap
+  distance = @distance(edge, extent.without(fold.flap))
+  is_in_flap = (@level >= depth) == (fold.sense is :over)
+  if is_in_flap {
+    level = if fold.sense is :over { 2 * depth - 1 - @level } else { depth - 1 - @level }
+    Place { ..@flipped(edge).at_distance(edge, extent, width - 1 - distance), level }
+  } else {
+    level = if fold.sense is :over { @level } else { @level - depth }
+    Place { ..@at_distance(edge, extent, distance + width), level }
+  }
+}
+
+pub data Placed { leaf: Leaf, place: Place }
+
+pub fn Placed.upper_page(self) -> Int {
+  if @place.is_inner_up() { @leaf.inner_page } else { @leaf.outer_page }
+}
+
+pub fn Placed.lower_page(self) -> Int {
+  if @place.is_inner_up() { @leaf.outer_page } else { @leaf.inner_page }
+}
+
+spec fn depth_after(fold_count: Int) -> Int {
+  claim result >= 1
+
+  if fold_count <= 0 { 1 } else { 2 * depth_after(fold_count - 1) }
+}
+
+// One piece of paper, flat or folded. A flap that covers only part of it leaves some levels empty.
+pub type Packet {
+  pub readonly extent: Extent,
+  pub readonly leaves: List<Placed>,
+  pub readonly folds: List<Fold> = [],
+  pub readonly depth: Int = 1,
+}
+  claim @depth == depth_after(@folds.size)
+  claim every placed in @leaves { 0 <= placed.place.level < @depth }
+
+// A whole sheet, laid with its inner forme up.
+pub fn Packet.flat(extent: Extent, leaves: [Leaf]) -> Packet {
+  claim result.printed() == leaves
+
+  Packet {
+    extent,
+    leaves: leaves.map(leaf => Placed {
+      leaf,
+      place: Place { column: leaf.column, row: leaf.row },
+    }),
+  }
+}
+
+// What's printed on the packet, wherever it lies.
+pub spec fn Packet.printed(self) -> [Leaf] { @leaves.map(placed => placed.leaf) }
+
+pub fn Packet.folded(self, fold: Fold) -> Packet {
+  require @extent.can_fold(fold)
+  claim result.printed() == @printed()
+
+  Packet {
+    extent: @extent.without(fold.flap),
+    leaves: @leaves.map(it => Placed { ..it, place: it.place.folded(fold, @extent, @depth) }),
+    folds: @folds + [fold],
+    depth: 2 * @depth,
+  }
+}
+
+// Opens the last fold.
+pub fn Packet.unfolded(self) -> Packet {
+  require not @folds.is_empty()
+  claim result.printed() == @printed()
+
+  fold = @folds[@folds.size - 1]
+  extent = @extent.with_across(fold.flap.edge, @extent.across(fold.flap.edge) + fold.flap.width)
+  depth = @depth / 2
+  Packet {
+    extent,
+    leaves: @leaves.map(it => Placed { ..it, place: it.place.unfolded(fold, extent, depth) }),
+    folds: copy @folds[..@folds.size - 1],
+    depth,
+  }
+}
+
+pub proof fn unfolding_restores(packet: Packet, fold: Fold) {
+  require packet.extent.can_fold(fold)
+  claim packet.folded(fold).unfolded() == packet
+}
+
+// The leaves at one spot on the table, from the top down.
+pub fn Packet.pile(self, column: Int, row: Int) -> List<Placed> {
+  @leaves
+    .filter(placed => placed.place.column == column and placed.place.row == row)
+    .sorted_by(placed => -placed.place.level)
+}
