@@ -211,3 +211,49 @@ pub fn Packet.pile(self, column: Int, row: Int) -> List<Placed> {
     .filter(placed => placed.place.column == column and placed.place.row == row)
     .sorted_by(placed => -placed.place.level)
 }
+
+// The ways to lay a piece of paper other than as it lies. Its leaves aren't square, so a quarter
+// turn would be noticed.
+pub type Turn = over_sideways | over_head_to_foot | end_for_end
+
+fn Place.mirrored(self, edge: Edge, extent: Extent) -> Place {
+  @flipped(edge).at_distance(edge.opposite(), extent, @distance(edge, extent))
+}
+
+fn Place.turned(self, turn: Turn, extent: Extent, depth: Int) -> Place {
+  match turn {
+    :over_sideways => Place { ..@mirrored(:left, extent), level: depth - 1 - @level }
+    :over_head_to_foot => Place { ..@mirrored(:top, extent), level: depth - 1 - @level }
+    :end_for_end => @mirrored(:left, extent).mirrored(:top, extent)
+  }
+}
+
+pub fn Packet.turned(self, turn: Turn) -> Packet {
+  require @folds.is_empty()
+  claim result.printed() == @printed()
+
+  Packet {
+    ..self,
+    leaves: @leaves.map(it => Placed { ..it, place: it.place.turned(turn, @extent, @depth) }),
+  }
+}
+
+// Cuts a strip off a flat sheet. Returns the rest of the sheet, and then the strip.
+pub fn Packet.cut(self, strip: Strip) -> (Packet, Packet) {
+  require @folds.is_empty(), 1 <= strip.width < @extent.across(strip.edge)
+
+  Strip { edge, width } = strip
+  rest_extent = @extent.without(strip)
+  strip_extent = @extent.with_across(edge, width)
+  var rest = List<Placed>(), offcut = List<Placed>()
+  for Placed { leaf, place } in @leaves {
+    distance = place.distance(edge, @extent)
+    if distance < width {
+      offcut.push(Placed { leaf, place: place.at_distance(edge, strip_extent, distance) })
+    } else {
+      rest.push(Placed { leaf, place: place.at_distance(edge, rest_extent, distance - width) })
+    }
+  }
+
+  (Packet { extent: rest_extent, leaves: rest }, Packet { extent: strip_extent, leaves: offcut })
+}

@@ -90,3 +90,19 @@ test "folding agrees with piles of pages, and unfolds again" (
   while not packet.folds.is_empty() { packet = packet.unfolded() }
   expect packet == sheet
 }
+
+test "a sheet can be laid wrongly in three ways" {
+  sheet = numbered(2, 2)
+  expect piles(sheet.turned(:over_sideways)) == [[[4, 3], [2, 1]], [[8, 7], [6, 5]]]
+  expect piles(sheet.turned(:over_head_to_foot)) == [[[6, 5], [8, 7]], [[2, 1], [4, 3]]]
+  expect piles(sheet.turned(:end_for_end)) == [[[7, 8], [5, 6]], [[3, 4], [1, 2]]]
+  expect sheet.turned(:end_for_end).leaves.all(it => it.place.facing(it.leaf.head) is :bottom)
+}
+
+test "a strip is cut from the edge that lies there now" {
+  (rest, strip) = numbered(3, 1).cut(Strip { edge: :left, width: 1 })
+  expect piles(rest) == [[[3, 4], [5, 6]]] and piles(strip) == [[[1, 2]]]
+
+  (upper, lower) = numbered(1, 3).turned(:end_for_end).cut(Strip { edge: :bottom, width: 2 })
+  expect piles(upper) == [[[5, 6]]] and piles(lower) == [[[3, 4]], [[1, 2]]]
+}
