@@ -56,6 +56,16 @@ pub fn Extent.can_fold(self, fold: Fold) -> Bool {
 // up, and `head` is the edge that the tops of both pages point to.
 pub data Leaf { sheet: Int, column: Int, row: Int, inner_page: Int, outer_page: Int, head: Edge }
 
+// The column and row of the neighbour on this side, which may be off the sheet.
+pub fn Leaf.beyond(self, edge: Edge) -> (Int, Int) {
+  match edge {
+    :left => (@column - 1, @row)
+    :top => (@column, @row - 1)
+    :right => (@column + 1, @row)
+    :bottom => (@column, @row + 1)
+  }
+}
+
 // Where a leaf lies now. Level 0 touches the table.
 pub data Place {
   column: Int,

@@ -1,0 +1,104 @@
+// Folded paper as it stands in a book: a run of leaves that share a spine. A bundle may be one
+// folded piece, a gathering or a whole book.
+import ./pages { Head, Page }
+import ./paper { Edge, Leaf, Packet }
+
+// A sheet that isn't cut is all `main`.
+pub type Piece = main | strip
+
+// `spine` is the edge of the leaf, as it was printed, that ends up in the spine.
+pub data BoundLeaf { leaf: Leaf, piece: Piece, spine: Edge, is_inner_first: Bool }
+
+// The edge of the leaf, as it was printed, that ends up at the top of the book.
+pub fn BoundLeaf.top(self) -> Edge {
+  if @is_inner_first { @spine.clockwise() } else { @spine.clockwise().opposite() }
+}
+
+fn BoundLeaf.head(self) -> Head {
+  match @leaf.head {
+    edge if edge == @top() => :up
+    edge if edge == @top().opposite() => :down
+    edge if edge == @spine => :to_spine
+    else => :to_fore_edge
+  }
+}
+
+pub fn BoundLeaf.recto(self) -> Page {
+  Page { number: if @is_inner_first { @leaf.inner_page } else { @leaf.outer_page }, head: @head() }
+}
+
+pub fn BoundLeaf.verso(self) -> Page {
+  Page { number: if @is_inner_first { @leaf.outer_page } else { @leaf.inner_page }, head: @head() }
+}
+
+// The leaves before and after the opening in which another bundle would be nested.
+pub data Bundle { front: List<BoundLeaf> = [], back: List<BoundLeaf> = [] }
+
+// Picks up a packet that's been folded down to one leaf. Its last fold is the spine, and its top
+// layer is the first leaf.
+pub fn Bundle.of(packet: Packet, piece: Piece) -> Bundle {
+  require not packet.folds.is_empty()
+
+  spine = packet.folds[packet.folds.size - 1].flap.edge
+  var bundle = Bundle {}
+  for placed in packet.pile(0, 0) {
+    edit half = if placed.place.level >= packet.depth / 2 { bundle.front } else { bundle.back }
+    half.push(BoundLeaf {
+      leaf: placed.leaf,
+      piece,
+      spine: placed.place.facing(spine),
+      is_inner_first: placed.place.is_inner_up(),
+    })
+  }
+
+  bundle
+}
+
+pub fn Bundle.leaves(self) -> List<BoundLeaf> { @front + @back }
+
+pub fn Bundle.pages(self) -> List<Page> { @leaves().flat_map(leaf => [leaf.recto(), leaf.verso()]) }
+
+fn turned_over(leaves: [BoundLeaf]) -> List<BoundLeaf> {
+  leaves.reversed().map(leaf => BoundLeaf { ..leaf, is_inner_first: not leaf.is_inner_first })
+}
+
+// The spine stays where it is, so the last page comes first.
+pub fn Bundle.upside_down(self) -> Bundle {
+  Bundle { front: turned_over(@back), back: turned_over(@front) }
+}
+
+// The way that a binder would hold it: with most of its heads up, or if that doesn't decide, with
+// the lower page number in front.
+pub fn Bundle.heads_up(self) -> Bundle {
+  shown = @pages()
+  lean = shown.count(page => page.head is :up) - shown.count(page => page.head is :down)
+  if lean > 0 or (lean == 0 and shown[0].number < shown[shown.size - 1].number) {
+    self
+  } else {
+    @upside_down()
+  }
+}
+
+pub type Position = after | inside
+
+// Adds a bundle after all the others, or in the middle of the one that was added last.
+pub fn Bundle.add(edit self, added: Bundle, position: Position) {
+  if position is :after { @front.append(@back.take()) }
+  @front.extend(added.front)
+  @back = added.back + @back
+}
+
+// For each leaf, the position of its conjugate: the leaf that's still joined to it, through the
+// spine, once the other folds have been cut open. A narrow flap can leave a leaf with none.
+pub fn conjugates(leaves: [BoundLeaf]) -> List<Int?> {
+  var positions = Map<(Int, Piece, Int, Int), Int>()
+  for at, BoundLeaf { leaf, piece, .. } in leaves {
+    positions[(leaf.sheet, piece, leaf.column, leaf.row)] = at
+  }
+
+  leaves.map(it => {
+    (column, row) = it.leaf.beyond(it.spine)
+    position = try positions.get((it.leaf.sheet, it.piece, column, row))
+    position
+  })
+}
