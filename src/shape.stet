@@ -1,0 +1,107 @@
+// How large the sheets are, how they're cut and how many make up the book.
+import ./bundle { Piece }
+import ./pages
+import ./paper { Edge, Extent, Strip }
+
+// These are well beyond any real book, and keep the search for a mistake quick.
+pub const max_side = 16
+pub const max_sheets = 16
+pub const max_leaves = 2_048
+
+pub data Shape {
+  extent: Extent,
+  strip: Strip? = none,  // This is cut off each sheet, folded by itself and nested in the rest.
+  sheets: Int = 1,       // In each gathering.
+  gatherings: Int = 1,
+  first_page: Int = 1,
+}
+
+pub type Refusal = bad_side | bad_sheets | no_gatherings | lone_leaf | too_long | bad_page
+
+pub fn Shape.refusal(self) -> Refusal? {
+  if not (1 <= @extent.columns <= max_side and 1 <= @extent.rows <= max_side) { return :bad_side }
+  if not (1 <= @sheets <= max_sheets) { return :bad_sheets }
+  if @gatherings < 1 { return :no_gatherings }
+  if @strip is some(strip) and not (1 <= strip.width < @extent.across(strip.edge)) {
+    return :lone_leaf
+  }
+
+  // A piece needs two leaves to have a fold to sew through.
+  if @pieces().any(piece => @extent_of(piece).leaf_count() < 2) { return :lone_leaf }
+  if @gatherings > max_leaves / @gathering_leaves() { return :too_long }
+  if not (1 <= @first_page <= pages.max_page + 1 - @page_count()) { return :bad_page }
+  none
+}
+
+pub fn Shape.pieces(self) -> List<Piece> {
+  if @strip is none { [:main] } else { [:main, :strip] }
+}
+
+pub fn Shape.extent_of(self, piece: Piece) -> Extent {
+  strip = @strip else return @extent
+  match piece {
+    :main => @extent.without(strip)
+    :strip => @extent.with_across(strip.edge, strip.width)
+  }
+}
+
+// One of the separately folded pieces of a gathering. `sheet` counts from its outermost.
+pub data Section { sheet: Int, piece: Piece }
+
+// A gathering's sections, from the outside in.
+pub fn Shape.sections(self) -> List<Section> {
+  List.filled_by(@sheets, sheet => @pieces().map(piece => Section { sheet, piece })).flatten()
+}
+
+pub fn Shape.gathering_leaves(self) -> Int { @sheets * @extent.leaf_count() }
+
+pub fn Shape.gathering_pages(self) -> Int { 2 * @gathering_leaves() }
+
+pub fn Shape.page_count(self) -> Int { @gatherings * @gathering_pages() }
+
+pub fn Shape.last_page(self) -> Int { @first_page + @page_count() - 1 }
+
+pub fn Shape.first_page_of(self, gathering: Int) -> Int {
+  @first_page + gathering * @gathering_pages()
+}
+
+// Each way that a strip could be cut from this sheet, after `none`.
+pub fn Shape.possible_strips(self) -> List<Strip?> {
+  var strips: List<Strip?> = [none]
+  for width in 1..max_side {
+    for edge in [Edge.top, :bottom, :left, :right] {
+      strip = Strip { edge, width }
+      if Shape { ..self, strip }.refusal() is none { strips.push(strip) }
+    }
+  }
+
+  strips
+}
+
+pub table Format   | title: Str         | columns: Int | rows: Int | sheets: Int | strip_rows: Int {
+  folio            | "folio"            | 2            | 1         | 1           | 0
+  folio_in_fours   | "folio in fours"   | 2            | 1         | 2           | 0
+  folio_in_sixes   | "folio in sixes"   | 2            | 1         | 3           | 0
+  quarto           | "quarto"           | 2            | 2         | 1           | 0
+  quarto_in_eights | "quarto in eights" | 2            | 2         | 2           | 0
+  octavo           | "octavo"           | 4            | 2         | 1           | 0
+  duodecimo        | "duodecimo"        | 4            | 3         | 1           | 1
+  sextodecimo      | "sextodecimo"      | 4            | 4         | 1           | 0
+}
+
+pub fn Format.shape(self) -> Shape {
+  Shape {
+    extent: Extent { columns: @columns, rows: @rows },
+    strip: if @strip_rows > 0 { Strip { edge: :top, width: @strip_rows } } else { none },
+    sheets: @sheets,
+  }
+}
+
+// The same run of gatherings, in another format.
+pub fn Shape.in_format(self, format: Format) -> Shape {
+  Shape { ..format.shape(), gatherings: @gatherings, first_page: @first_page }
+}
+
+pub fn Shape.format(self) -> Format? {
+  Format.all.first_where(format => @in_format(format) == self)
+}
