@@ -182,7 +182,7 @@ pub fn Packet.flat(extent: Extent, leaves: [Leaf]) -> Packet {
 // What's printed on the packet, wherever it lies.
 pub spec fn Packet.printed(self) -> [Leaf] { @leaves.map(placed => placed.leaf) }
 
-pub fn Packet.folded(self, fold: Fold) -> Packet {
+pub fn Packet.folded(take self, fold: Fold) -> Packet {
   require @extent.can_fold(fold)
   claim result.printed() == @printed()
 

@@ -1,6 +1,6 @@
 // What the printer intended: the book's shape, the folds, and which page is printed where.
 import ./bundle { Bundle, Piece }
-import ./paper { Extent, Fold, Leaf, Packet, Strip }
+import ./paper { Edge, Extent, Fold, Leaf, Packet, Strip }
 import ./shape { Section, Shape }
 
 // The folds always bring each piece down to one leaf, and the layout always has each page once.
@@ -31,14 +31,17 @@ pub fn Plan.folds(self, piece: Piece) -> [Fold] {
   if piece is :main { @main_folds } else { @strip_folds }
 }
 
-// Halves the longer way each time, and ends with an upright spine if it can. A side that can't be
-// halved has one row or column folded in.
+// Half of the paper, or one row or column if it can't be halved.
+pub fn usual_flap(extent: Extent, edge: Edge) -> Strip {
+  across = extent.across(edge)
+  Strip { edge, width: if across % 2 == 0 { across / 2 } else { 1 } }
+}
+
+// Folds the longer way each time, and ends with an upright spine if it can.
 fn usual_folds(extent: Extent) -> List<Fold> {
   var folds = List<Fold>(), left = extent
   while left.leaf_count() > 1 {
-    edge: paper.Edge = if left.rows >= left.columns { :top } else { :right }
-    across = left.across(edge)
-    flap = Strip { edge, width: if across % 2 == 0 { across / 2 } else { 1 } }
+    flap = usual_flap(left, if left.rows >= left.columns { :top } else { :right })
     folds.push(Fold { flap })
     left = left.without(flap)
   }
@@ -117,4 +120,81 @@ fn Plan.blank_section(self, section: Section) -> Bundle {
 
   // With its spine on the right, a book is lying face down.
   if folds[folds.size - 1].flap.edge is :right | :top { bundle.upside_down() } else { bundle }
+}
+
+// Keeps the folds and the layout as far as they still apply.
+pub fn Plan.reshape(edit self, shape: Shape) {
+  claim if fails { self == old self }
+
+  fresh = Plan.new(shape)
+  if shape.extent != @shape.extent or shape.strip != @shape.strip {
+    self = fresh
+    return
+  }
+
+  has_new_sheets = shape.sheets != @shape.sheets
+  @shape = shape
+  if has_new_sheets { @impose() }
+}
+
+// The size of a piece just before one of its folds.
+pub fn Plan.extent_before(self, piece: Piece, fold: Int) -> Extent {
+  extent_after(@shape.extent_of(piece), @folds(piece)[..fold]) else panic("a plan's folds all fit")
+}
+
+pub type EditError = fold_does_not_fit | page_not_in_gathering
+
+// Replaces one fold. If that leaves another size of packet, the later folds become the usual ones.
+pub fn Plan.set_fold(edit self, piece: Piece, at: Int, fold: Fold) {
+  claim if fails { self == old self }
+
+  before = @extent_before(piece, at)
+  if not before.can_fold(fold) { fail EditError.fold_does_not_fit }
+
+  edit folds = if piece is :main { @main_folds } else { @strip_folds }
+  after = before.without(fold.flap)
+  if after != before.without(folds[at].flap) {
+    folds.replace_range(at + 1, folds.size, usual_folds(after))
+  }
+
+  folds[at] = fold
+  if not @is_layout_typed { @impose() }
+}
+
+// A page's place in the layout. The column and row are those of its leaf.
+pub data Slot { sheet: Int, column: Int, row: Int, is_inner: Bool }
+
+fn Plan.index_of(self, slot: Slot) -> Int {
+  (slot.sheet * @shape.extent.rows + slot.row) * @shape.extent.columns + slot.column
+}
+
+// Prints one of the first gathering's pages in a slot. It trades places with the page that was
+// there, so that typing out a whole layout never leaves a page printed twice.
+pub fn Plan.set_page(edit self, slot: Slot, number: Int) {
+  claim if fails { self == old self }
+
+  if not (@shape.first_page <= number < @shape.first_page_of(1)) {
+    fail EditError.page_not_in_gathering
+  }
+
+  page = number - @shape.first_page
+  leaf = @layout[@index_of(slot)]
+  displaced = if slot.is_inner { leaf.inner_page } else { leaf.outer_page }
+  for edit other in @layout {
+    other.inner_page = traded(other.inner_page, page, displaced)
+    other.outer_page = traded(other.outer_page, page, displaced)
+  }
+
+  @is_layout_typed = true
+}
+
+fn traded(page: Int, first: Int, second: Int) -> Int {
+  if page == first { second } else if page == second { first } else { page }
+}
+
+// Turns both pages of a leaf by a quarter turn, clockwise as the slot's forme is seen.
+pub fn Plan.turn_head(edit self, slot: Slot) {
+  edit head = @layout[@index_of(slot)].head
+  head = if slot.is_inner { head.clockwise() } else { head.clockwise().opposite() }
+  @is_layout_typed = true
 }

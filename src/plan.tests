@@ -1,3 +1,4 @@
+import ./samples { AnyPlan }
 import ./shape { Format }
 
 // A sheet's two formes as a printer would draw them, with the outer one turned over sideways.
@@ -43,4 +44,65 @@ test "a duodecimo's strip has its middle pages" {
 
 test "a shape that's refused makes no plan" {
   expect Plan.new(Shape { extent: Extent { columns: 1, rows: 1 } }) fails shape.Refusal.lone_leaf
+}
+
+fn fold(edge: Edge, width: Int, sense: paper.Sense = :over) -> Fold {
+  Fold { flap: Strip { edge, width }, sense }
+}
+
+test "changing a fold keeps the later ones if it can" {
+  var plan = Plan.new(Format.octavo.shape())
+  plan.set_fold(:main, 2, fold(:left, 1))
+  plan.set_fold(:main, 0, fold(:left, 2, :behind))
+  expect plan.folds(:main) == [fold(:left, 2, :behind), fold(:top, 1), fold(:left, 1)]
+
+  plan.set_fold(:main, 0, fold(:top, 1))
+  expect plan.folds(:main) == [fold(:top, 1), fold(:right, 2), fold(:right, 1)]
+  expect plan.set_fold(
+    :main,
+    1,
+    each(fold(:top, 1), fold(:left, 3), fold(:left, 0)),
+  ) fails EditError.fold_does_not_fit
+}
+
+test "the layout follows the folds until it's typed on" {
+  var plan = Plan.new(Format.folio.shape())
+  plan.set_fold(:main, 0, fold(:right, 1, :behind))
+  expect formes(plan) == ["4 1", "2 3"]
+
+  plan.set_page(Slot { sheet: 0, column: 0, row: 0, is_inner: true }, 2)
+  plan.set_fold(:main, 0, fold(:right, 1))
+  plan.reshape(Shape { ..plan.shape, first_page: 11 })
+  expect formes(plan) == ["12 11", "14 13"]
+
+  plan.impose()
+  expect formes(plan) == ["12 13", "14 11"] and not plan.is_layout_typed
+}
+
+test "only the first gathering's pages can be typed" {
+  var plan = Plan.new(Shape { ..Format.folio.shape(), gatherings: 2, first_page: 5 })
+  expect plan.set_page(
+    Slot { sheet: 0, column: 0, row: 0, is_inner: true },
+    each(4, 9),
+  ) fails EditError.page_not_in_gathering
+}
+
+test "a head turns clockwise on the forme that's being looked at" {
+  is_inner = each(true, false)
+  var plan = Plan.new(Format.folio.shape())
+  plan.turn_head(Slot { sheet: 0, column: 0, row: 0, is_inner })
+  seen = if is_inner { plan.sheet(0, 0) } else { plan.sheet(0, 0).turned(:over_sideways) }
+  expect seen.leaves[0].place.facing(seen.leaves[0].leaf.head) == :right
+}
+
+test "after any edits, each page is printed once and each piece folds down to a leaf" (
+  drawn: AnyPlan,
+) {
+  plan = drawn.typed()
+  printed = plan.layout.flat_map(leaf => [leaf.inner_page, leaf.outer_page])
+  expect printed.sorted() == List.filled_by(plan.shape.gathering_pages(), page => page)
+  for piece in plan.shape.pieces() {
+    expect extent_after(plan.shape.extent_of(piece), plan.folds(piece))
+      == Extent { columns: 1, rows: 1 }
+  }
 }
