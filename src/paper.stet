@@ -38,6 +38,8 @@ pub fn Extent.with_across(self, edge: Edge, leaves: Int) -> Extent {
 // The leaves along one edge, `width` deep.
 pub data Strip { edge: Edge, width: Int }
 
+pub fn Strip.opposite(self) -> Strip { Strip { ..self, edge: @edge.opposite() } }
+
 pub fn Extent.without(self, strip: Strip) -> Extent {
   @with_across(strip.edge, @across(strip.edge) - strip.width)
 }
@@ -46,6 +48,10 @@ pub type Sense = over | behind
 
 // The flap is carried over or behind the rest, which stays where it is.
 pub data Fold { flap: Strip, sense: Sense = :over }
+
+pub fn Fold.reversed(self) -> Fold {
+  Fold { ..self, sense: if @sense is :over { :behind } else { :over } }
+}
 
 // A flap can't be wider than the paper that it lands on.
 pub fn Extent.can_fold(self, fold: Fold) -> Bool {
