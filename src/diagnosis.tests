@@ -1,0 +1,101 @@
+import ./samples { AnyPlan, usual_plan }
+import ./shape { Format }
+
+fn verdict(format: Format, gatherings: Int, listed: Str) -> Verdict {
+  diagnose(usual_plan(format, gatherings), pages.parse(listed))
+}
+
+fn matches(format: Format, gatherings: Int, listed: Str) -> List<Mistake> {
+  if verdict(format, gatherings, listed) is :explained(found, _) { found } else { [] }
+}
+
+test "a copy in order needs no explaining" { expect verdict(:octavo, 2, "1-32") is :in_order }
+
+test "every mistake that gives the pages is offered" {
+  expect matches(:octavo, 3, "1-16 25-32 17-24 33-48")
+    == [:within(1, :fold_reversed(0, 2)), :within(1, :wrong_flap(0, 1))]
+  expect matches(:octavo, 3, "1-16 33-48 17-32") == [:misgathered(:swapped(1, 2))]
+}
+
+test "the right order isn't enough, if the pages are the wrong way up" {
+  expect matches(:quarto, 1, "8-1v") == [:within(0, :upside_down)]
+  expect verdict(:quarto, 1, each("8-1", "1-8v", "5-8 1-4v")) is :unexplained(_)
+}
+
+test "two mistakes aren't passed off as one" {
+  expect verdict(:quarto, 2, "5-8 1-4 13-16 9-12") is :unexplained(_)
+}
+
+test "missing leaves are named, even in a copy that's also misfolded" {
+  :incomplete(inventory) =
+    verdict(:octavo, 1, each("1-4 7-16", "9-16 1-4 7-8")) else panic("not incomplete")
+  expect inventory
+    == Inventory { missing_leaves: [2], skipped_pages: [], foreign_pages: [], repeated_pages: [] }
+}
+
+test "another leaf can't stand in for a missing one" {
+  expect verdict(:quarto, 1, "1-4 3-4 7-8") == :incomplete(Inventory {
+    missing_leaves: [2],
+    skipped_pages: [],
+    foreign_pages: [],
+    repeated_pages: [3, 4],
+  })
+
+  expect verdict(:quarto, 1, "1-4 21-22 7") == :incomplete(Inventory {
+    missing_leaves: [2],
+    skipped_pages: [8],
+    foreign_pages: [21, 22],
+    repeated_pages: [],
+  })
+}
+
+test "pages that have changed partners, or disagree about their heads, aren't the binder's doing" {
+  expect verdict(:folio, 1, "1 3 2 4") is :wrongly_backed(pairs) and pairs.size == 2
+  expect verdict(:folio, 1, "1 2v 3 4") is :wrongly_backed(pair) and pair.size == 1
+}
+
+test "with a layout that doesn't suit its folds, the binder isn't blamed" {
+  var made = usual_plan(:folio)
+  made.turn_head(plan.Slot { sheet: 0, column: 1, row: 0, is_inner: true })
+  expect diagnose(made, pages.parse("1-2 3-4f")) is :as_laid_out
+  expect diagnose(made, pages.parse("1-4")) is :in_order
+}
+
+// Every mistake anywhere in the book, with the pages that it gives.
+fn outcomes(made: Plan) -> List<(Mistake, List<Page>)> {
+  var all_mistakes = List<Mistake>()
+  for last in 0..made.shape.gatherings {
+    for first in 0..=last { all_mistakes.append(suspects(made, first, last)) }
+  }
+
+  all_mistakes.map(mistake => (mistake, mistake.job(made).book(made).pages()))
+}
+
+test "searching the disturbed gatherings finds just what searching the whole book does" (
+  drawn: AnyPlan,
+  pick: u16,
+) {
+  set_time_limit(120s)
+  made = drawn.typed()
+  known = outcomes(made)
+  (_, seen) = known[pick % known.size]
+  match diagnose(made, seen) {
+    :explained(found, _) => {
+      expect found == known.filter(((_, shown)) => shown == seen).map(((mistake, _)) => mistake)
+    }
+    else => expect seen == Job.intended(made).book(made).pages() or is_in_order(made, seen)
+  }
+}
+
+test "a leaf taken from any misbound copy is reported as missing" (
+  drawn: AnyPlan,
+  pick: u16,
+  leaf: u16,
+) {
+  made = drawn.typed()
+  found = suspects(made, 0, 0)
+  var seen = found[pick % found.size].job(made).book(made).pages()
+  at = 2 * (leaf % (seen.size / 2))
+  seen.remove_range(at, at + 2)
+  expect diagnose(made, seen) is :incomplete(inventory) and inventory.missing_leaves.size == 1
+}
