@@ -67,13 +67,19 @@ pub fn Job.laid_piece(self, plan: Plan, gathering: Int, work: SectionWork) -> Pa
 }
 
 pub fn Job.section(self, plan: Plan, gathering: Int, index: Int) -> Bundle {
+  claim every bound in result.front + result.back { plan.prints(gathering, bound.leaf) }
+
   work = @gatherings[gathering].sections[index]
   flat = @laid_piece(plan, gathering, work)
+  prove every leaf in flat.printed() { plan.prints(gathering, leaf) }
   folded = fold_up(flat, work.folds, work.section.piece).heads_up()
+  prove every bound in folded.front + folded.back { plan.prints(gathering, bound.leaf) }
   if work.is_upside_down { folded.upside_down() } else { folded }
 }
 
 pub fn Job.gathering(self, plan: Plan, gathering: Int) -> Bundle {
+  claim every bound in result.front + result.back { plan.prints(gathering, bound.leaf) }
+
   work = @gatherings[gathering]
   var nested = Bundle {}
   for Placing { index, position } in work.nesting {
@@ -84,6 +90,11 @@ pub fn Job.gathering(self, plan: Plan, gathering: Int) -> Bundle {
 }
 
 pub fn Job.book(self, plan: Plan) -> Bundle {
+  // Whatever the binder does, each leaf still has the two pages that were printed back to back.
+  claim every bound in result.leaves() {
+    any placing in @order { plan.prints(placing.index, bound.leaf) }
+  }
+
   var book = Bundle {}
   for Placing { index, position } in @order { book.add(@gathering(plan, index), position) }
   book

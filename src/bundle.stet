@@ -34,10 +34,15 @@ pub fn BoundLeaf.verso(self) -> Page {
 // The leaves before and after the opening in which another bundle would be nested.
 pub data Bundle { front: List<BoundLeaf> = [], back: List<BoundLeaf> = [] }
 
+pub spec fn Bundle.holds_only(self, printed: [Leaf]) -> Bool {
+  every bound in @front + @back { printed.has(bound.leaf) }
+}
+
 // Picks up a packet that's been folded down to one leaf. Its last fold is the spine, and its top
 // layer is the first leaf.
 pub fn Bundle.of(packet: Packet, piece: Piece) -> Bundle {
   require not packet.folds.is_empty()
+  claim result.holds_only(packet.printed())
 
   spine = packet.folds[packet.folds.size - 1].flap.edge
   var bundle = Bundle {}
@@ -56,7 +61,17 @@ pub fn Bundle.of(packet: Packet, piece: Piece) -> Bundle {
 
 pub fn Bundle.leaves(self) -> List<BoundLeaf> { @front + @back }
 
-pub fn Bundle.pages(self) -> List<Page> { @leaves().flat_map(leaf => [leaf.recto(), leaf.verso()]) }
+pub fn Bundle.pages(self) -> List<Page> {
+  // The pages come in pairs, each of which is the two sides of one leaf.
+  claim result.size == 2 * @leaves().size
+  claim every at, bound in @leaves() {
+    bound.leaf.has_sides(result[2 * at].number, result[2 * at + 1].number)
+  }
+
+  var shown = List<Page>()
+  for leaf in @leaves() { shown.extend([leaf.recto(), leaf.verso()]) }
+  shown
+}
 
 fn turned_over(leaves: [BoundLeaf]) -> List<BoundLeaf> {
   leaves.reversed().map(leaf => BoundLeaf { ..leaf, is_inner_first: not leaf.is_inner_first })
@@ -64,12 +79,22 @@ fn turned_over(leaves: [BoundLeaf]) -> List<BoundLeaf> {
 
 // The spine stays where it is, so the last page comes first.
 pub fn Bundle.upside_down(self) -> Bundle {
+  claim every bound in result.front {
+    any was in @back { was.leaf == bound.leaf }
+  }
+
+  claim every bound in result.back {
+    any was in @front { was.leaf == bound.leaf }
+  }
+
   Bundle { front: turned_over(@back), back: turned_over(@front) }
 }
 
 // The way that a binder would hold it: with most of its heads up, or if that doesn't decide, with
 // the lower page number in front.
 pub fn Bundle.heads_up(self) -> Bundle {
+  claim result == self or result == @upside_down()
+
   shown = @pages()
   lean = shown.count(page => page.head is :up) - shown.count(page => page.head is :down)
   if lean > 0 or (lean == 0 and shown[0].number < shown[shown.size - 1].number) {

@@ -62,6 +62,10 @@ pub fn Extent.can_fold(self, fold: Fold) -> Bool {
 // up, and `head` is the edge that the tops of both pages point to.
 pub data Leaf { sheet: Int, column: Int, row: Int, inner_page: Int, outer_page: Int, head: Edge }
 
+pub spec fn Leaf.has_sides(self, one: Int, other: Int) -> Bool {
+  (one == @inner_page and other == @outer_page) or (one == @outer_page and other == @inner_page)
+}
+
 // The column and row of the neighbour on this side, which may be off the sheet.
 pub fn Leaf.beyond(self, edge: Edge) -> (Int, Int) {
   match edge {
@@ -223,6 +227,8 @@ pub proof fn unfolding_restores(packet: Packet, fold: Fold) {
 
 // The leaves at one spot on the table, from the top down.
 pub fn Packet.pile(self, column: Int, row: Int) -> List<Placed> {
+  claim every placed in result { @printed().has(placed.leaf) }
+
   @leaves
     .filter(placed => placed.place.column == column and placed.place.row == row)
     .sorted_by(placed => -placed.place.level)
@@ -257,6 +263,7 @@ pub fn Packet.turned(self, turn: Turn) -> Packet {
 // Cuts a strip off a flat sheet. Returns the rest of the sheet, and then the strip.
 pub fn Packet.cut(self, strip: Strip) -> (Packet, Packet) {
   require @folds.is_empty(), 1 <= strip.width < @extent.across(strip.edge)
+  claim every placed in result.0.leaves + result.1.leaves { @printed().has(placed.leaf) }
 
   Strip { edge, width } = strip
   rest_extent = @extent.without(strip)

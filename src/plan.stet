@@ -60,9 +60,20 @@ pub fn extent_after(extent: Extent, folds: [Fold]) -> Extent? {
   left
 }
 
+// Whether the layout puts this leaf's two pages back to back in this gathering.
+pub spec fn Plan.prints(self, gathering: Int, leaf: Leaf) -> Bool {
+  first = @shape.first_page
+    + gathering * (2 * (@shape.sheets * (@shape.extent.columns * @shape.extent.rows)))
+  any laid in @layout {
+    leaf.inner_page == first + laid.inner_page and leaf.outer_page == first + laid.outer_page
+  }
+}
+
 // A gathering's sheet, flat and with its inner forme up. Its leaves' `sheet` counts through the
 // whole book.
 pub fn Plan.sheet(self, gathering: Int, sheet: Int) -> Packet {
+  claim every leaf in result.printed() { @prints(gathering, leaf) }
+
   first = @shape.first_page_of(gathering)
   leaves = @layout.chunk(sheet, @shape.extent.leaf_count()).map(leaf => Leaf {
     ..leaf,
@@ -80,6 +91,8 @@ pub fn piece_of(sheet: Packet, strip: Strip?, piece: Piece) -> Packet {
 }
 
 pub fn fold_up(flat: Packet, folds: [Fold], piece: Piece) -> Bundle {
+  claim result.holds_only(flat.printed())
+
   var packet = flat
   for fold in folds { packet = packet.folded(fold) }
   Bundle.of(packet, piece)
