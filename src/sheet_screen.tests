@@ -1,0 +1,34 @@
+import ./keyboard { after, down, left, page_down, right, up }
+
+test "it starts with an octavo" {
+  expect after("").contains("octavo")
+  expect after("").contains("│  2↑ │ 15↑ │ 14↑ │  3↑ │   │  4↑ │ 13↑ │ 16↑ │  1↑ │")
+}
+
+test "the arrows choose a format, and a duodecimo shows its cut" {
+  expect after(left + left).contains("│  2↑ │  7↑ │")
+  expect after(right).contains("the top row") and after(right).contains("╳╳╳")
+}
+
+test "a size and a cut of her own" {
+  screen = after("{down}6\r{down}{right}{right}{right}")
+  expect screen.contains("your own") and screen.contains("the left column")
+}
+
+test "a typed number is applied on leaving its line" {
+  expect after("{up}1012\x7f").contains("101_")
+  expect after("{up}1012\x7f{up}3\t").contains("101-148")
+}
+
+test "a number that's refused says why, and changes nothing" {
+  screen = after("{down}17\r")
+  expect screen.contains("from 1 to 16 leaves") and screen.contains("octavo")
+  expect after("{up}{up}9999999\r").contains("over 2,048 leaves")
+}
+
+test "a large sheet scrolls" {
+  large = "{down}16\r8\r"
+  expect after(large).contains("More: PgDn >") and not after(large).contains("Outer forme")
+  expect after(large + page_down + page_down).contains("Outer forme")
+  expect after(large + ">").contains("More: PgDn <")
+}
