@@ -2,6 +2,7 @@
 import extra/term_ui as ui
 import extra/tui { Run }
 import ./entry { cycled }
+import ./folds_screen { FoldsScreen }
 import ./picture
 import ./plan { Plan }
 import ./shape { Format }
@@ -9,6 +10,7 @@ import ./sheet_screen { SheetScreen }
 
 table Screen | title: Str | help: Str {
   sheet      | "Sheet"    | sheet_screen.help
+  folds      | "Folds"    | folds_screen.help
 }
 
 pub type App {
@@ -17,6 +19,7 @@ pub type App {
   // Why the last key was refused.
   notice: Text = "",
   sheet: SheetScreen = SheetScreen.new(),
+  folds: FoldsScreen = FoldsScreen.new(),
 }
 
 pub fn App.new() -> App {
@@ -53,6 +56,7 @@ fn App.go_to(edit self, screen: Screen) {
 fn App.show_screen(edit self) {
   match @screen {
     :sheet => @sheet.show(edit @plan, edit @notice)
+    :folds => @folds.show(edit @plan, edit @notice)
   }
 }
 

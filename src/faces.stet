@@ -97,3 +97,7 @@ fn draw_guide(edit frame: Frame, packet: Packet, face: Face, guide: Guide) {
 pub fn formes(sheet: Packet, guide: Guide? = none) -> List<Frame> {
   [draw("Inner forme", sheet, :above, guide), draw("Outer forme", sheet, :beneath, guide)]
 }
+
+pub fn both(packet: Packet, guide: Guide? = none) -> List<Frame> {
+  [draw("From above", packet, :above, guide), draw("From beneath", packet, :beneath, guide)]
+}

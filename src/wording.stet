@@ -1,6 +1,6 @@
 // The program's terms, in a bookseller's words.
 import ./pages
-import ./paper { Extent, Strip }
+import ./paper { Extent, Fold, Strip }
 import ./shape { Refusal }
 
 pub fn refusal(reason: Refusal) -> Text {
@@ -24,4 +24,11 @@ pub fn strip(extent: Extent, part: Strip) -> Text {
   }
 
   "the {part.edge.name} {size}"
+}
+
+// As in "the right half over the left".
+pub fn fold(extent: Extent, made: Fold) -> Text {
+  is_half = 2 * made.flap.width == extent.across(made.flap.edge)
+  rest = if is_half { made.flap.edge.opposite().name } else { "rest" }
+  "{strip(extent, made.flap)} {made.sense.name} the {rest}"
 }
