@@ -3,6 +3,7 @@ import extra/term_ui as ui
 import extra/tui { Run }
 import ./entry { cycled }
 import ./folds_screen { FoldsScreen }
+import ./layout_screen { LayoutScreen }
 import ./picture
 import ./plan { Plan }
 import ./shape { Format }
@@ -11,6 +12,7 @@ import ./sheet_screen { SheetScreen }
 table Screen | title: Str | help: Str {
   sheet      | "Sheet"    | sheet_screen.help
   folds      | "Folds"    | folds_screen.help
+  layout     | "Layout"   | layout_screen.help
 }
 
 pub type App {
@@ -20,6 +22,7 @@ pub type App {
   notice: Text = "",
   sheet: SheetScreen = SheetScreen.new(),
   folds: FoldsScreen = FoldsScreen.new(),
+  layout: LayoutScreen = LayoutScreen.new(),
 }
 
 pub fn App.new() -> App {
@@ -50,13 +53,19 @@ pub fn App.show(edit self) {
 
 fn App.go_to(edit self, screen: Screen) {
   @sheet.finish(edit @plan, edit @notice)
-  if @notice.is_empty() { @screen = screen }
+  @layout.finish(edit @plan, edit @notice)
+  if not @notice.is_empty() { return }
+
+  // The sheet may have shrunk since the layout's cursor was last on it.
+  @layout = LayoutScreen.new()
+  @screen = screen
 }
 
 fn App.show_screen(edit self) {
   match @screen {
     :sheet => @sheet.show(edit @plan, edit @notice)
     :folds => @folds.show(edit @plan, edit @notice)
+    :layout => @layout.show(edit @plan, edit @notice)
   }
 }
 

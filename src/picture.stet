@@ -9,7 +9,7 @@ pub const selected = Style { reverse: true }
 pub const good = Style { color: :green, bold: true }
 pub const alarm = Style { color: :red, bold: true }
 
-const gap = 3
+pub const gap = 3
 
 // A blank picture, whose first row is its title.
 pub fn titled(title: Str, columns: Int, rows: Int) -> Frame {
