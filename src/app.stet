@@ -1,11 +1,15 @@
 // The whole interface: a row of screens that share one plan, with a status line and a line of help.
 import extra/term_ui as ui
 import extra/tui { Run }
+import ./copy_screen
 import ./entry { cycled }
+import ./examination { Examination }
 import ./folds_screen { FoldsScreen }
 import ./layout_screen { LayoutScreen }
+import ./pages
 import ./picture
 import ./plan { Plan }
+import ./report
 import ./shape { Format }
 import ./sheet_screen { SheetScreen }
 
@@ -13,11 +17,14 @@ table Screen | title: Str | help: Str {
   sheet      | "Sheet"    | sheet_screen.help
   folds      | "Folds"    | folds_screen.help
   layout     | "Layout"   | layout_screen.help
+  seen       | "Copy"     | copy_screen.help
 }
 
 pub type App {
   screen: Screen = :sheet,
   plan: Plan,
+  listed: Text = "",
+  examined: Examination,
   // Why the last key was refused.
   notice: Text = "",
   sheet: SheetScreen = SheetScreen.new(),
@@ -26,10 +33,11 @@ pub type App {
 }
 
 pub fn App.new() -> App {
-  App { plan: Plan.new(Format.octavo.shape()) catch _ { panic("an octavo is a valid shape") } }
+  plan = Plan.new(Format.octavo.shape()) catch _ { panic("an octavo is a valid shape") }
+  App { plan, examined: Examination.new(plan, "") }
 }
 
-// This runs again after every key, so it changes the state only inside a handler.
+// This runs several times for each key, so the user's input is changed only inside a handler.
 pub fn App.show(edit self) {
   ui.intercept_keys(event => {
     :key(key, mods) = event else return false
@@ -49,6 +57,12 @@ pub fn App.show(edit self) {
   })
 
   if ui.is_pressed(:char('q')) { ui.quit() }
+  @examine_if_changed()
+}
+
+fn App.examine_if_changed(edit self) {
+  if @plan == @examined.plan and @listed == @examined.listed { return }
+  @examined = Examination.new(@plan, @listed)
 }
 
 fn App.go_to(edit self, screen: Screen) {
@@ -66,6 +80,7 @@ fn App.show_screen(edit self) {
     :sheet => @sheet.show(edit @plan, edit @notice)
     :folds => @folds.show(edit @plan, edit @notice)
     :layout => @layout.show(edit @plan, edit @notice)
+    :seen => _ = copy_screen.show(edit @listed, @plan.shape)
   }
 }
 
@@ -79,11 +94,21 @@ fn App.show_tabs(self) {
       wraps: false,
     )
     ui.spacer()
-    ui.label("Tab next   q quit", style: picture.muted)
+
+    // Where pages are being typed, q is just a letter.
+    ui.label(
+      if @screen is :seen { "Tab next   Ctrl-C quit" } else { "Tab next   q quit" },
+      style: picture.muted,
+    )
   })
 }
 
 fn App.show_status(self) {
   if not @notice.is_empty() { return ui.label(@notice, style: picture.alarm) }
-  ui.label("Pages {@plan.shape.first_page}-{@plan.shape.last_page()}.")
+  if not @examined.folds_into_order() {
+    shown = pages.format(@examined.intended.pages())
+    return ui.label("Folded as intended, this layout gives {shown}", style: picture.alarm)
+  }
+
+  ui.styled_text([report.headline(@examined)], wraps: false)
 }

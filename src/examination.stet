@@ -1,0 +1,41 @@
+// What follows from the plan and the pages that the user has typed. It's kept between keys, since a
+// search of a large book takes a moment.
+import ./bindery { Job }
+import ./bundle { Bundle }
+import ./diagnosis { Verdict, diagnose }
+import ./mistake { Mistake }
+import ./pages { ListError, Page }
+import ./plan { Plan }
+
+pub type Outcome = blank | unreadable(ListError) | judged(seen: List<Page>, Verdict)
+
+pub type Examination {
+  pub readonly plan: Plan,
+  pub readonly listed: Text,
+  pub readonly intended: Bundle,
+  pub readonly outcome: Outcome,
+}
+
+pub fn Examination.new(plan: Plan, listed: Str) -> Examination {
+  Examination {
+    plan,
+    listed,
+    intended: Job.intended(plan).book(plan),
+    outcome: judge(plan, listed),
+  }
+}
+
+fn judge(plan: Plan, listed: Str) -> Outcome {
+  seen = pages.parse(listed) catch problem { return :unreadable(problem) }
+  if seen.is_empty() { :blank } else { :judged(seen, diagnose(plan, seen)) }
+}
+
+// The mistakes that explain the copy.
+pub fn Examination.matches(self) -> List<Mistake> {
+  if @outcome is :judged(_, :explained(found, _)) { found } else { [] }
+}
+
+// False if a typed layout doesn't suit the intended folds.
+pub fn Examination.folds_into_order(self) -> Bool {
+  diagnosis.is_in_order(@plan, @intended.pages())
+}
