@@ -1,4 +1,5 @@
 // The program's terms, in a bookseller's words.
+import ./bundle { BoundLeaf }
 import ./pages
 import ./paper { Extent, Fold, Strip }
 import ./shape { Refusal }
@@ -32,3 +33,9 @@ pub fn fold(extent: Extent, made: Fold) -> Text {
   rest = if is_half { made.flap.edge.opposite().name } else { "rest" }
   "{strip(extent, made.flap)} {made.sense.name} the {rest}"
 }
+
+// A leaf is known by its two pages, as in "3/4".
+pub fn leaf(bound: BoundLeaf) -> Text { "{bound.recto().number}/{bound.verso().number}" }
+
+// The same, with the mark for a head that isn't up.
+pub fn leaf_as_bound(bound: BoundLeaf) -> Text { "{leaf(bound)}{bound.recto().head.mark}" }
