@@ -1,8 +1,10 @@
 // The program's terms, in a bookseller's words.
 import ./bundle { BoundLeaf }
+import ./mistake { Mistake, Shuffle, Slip }
 import ./pages
-import ./paper { Extent, Fold, Strip }
-import ./shape { Refusal }
+import ./paper { Extent, Fold, Strip, Turn }
+import ./plan { Plan }
+import ./shape { Refusal, Shape }
 
 pub fn refusal(reason: Refusal) -> Text {
   match reason {
@@ -39,3 +41,77 @@ pub fn leaf(bound: BoundLeaf) -> Text { "{bound.recto().number}/{bound.verso().n
 
 // The same, with the mark for a head that isn't up.
 pub fn leaf_as_bound(bound: BoundLeaf) -> Text { "{leaf(bound)}{bound.recto().head.mark}" }
+
+pub table turn(how: Turn) -> Str {
+  :over_sideways     => "turned over sideways"
+  :over_head_to_foot => "turned over top to bottom"
+  :end_for_end       => "swung round end for end"
+}
+
+pub fn sheet(book: Shape, index: Int) -> Text {
+  if book.sheets == 1 { "the sheet" } else { "sheet {index + 1}" }
+}
+
+pub fn section(book: Shape, index: Int) -> Text {
+  part = book.sections()[index]
+  if book.strip is none { return sheet(book, part.sheet) }
+  piece = if part.piece is :main { "main piece" } else { "strip" }
+  if book.sheets == 1 { "the {piece}" } else { "{sheet(book, part.sheet)}'s {piece}" }
+}
+
+pub fn gathering(book: Shape, index: Int) -> Text {
+  "gathering {index + 1} (pages {book.first_page_of(index)}-{book.first_page_of(index + 1) - 1})"
+}
+
+pub fn capitalized(text: Str) -> Text { text[..1].upper_ascii() + text[1..] }
+
+// A sentence that says what went wrong.
+pub fn mistake(plan: Plan, made: Mistake) -> Text {
+  book = plan.shape
+  capitalized(match made {
+    :within(_, what) if book.gatherings == 1 => "{slip(plan, what)}."
+    :within(index, what) => "in {gathering(book, index)}, {slip(plan, what)}."
+    :misgathered(how) =>
+      "{shuffle(how, "bound after", "bound before", index => gathering(book, index))}."
+    :tucked(guest, host) => "{gathering(book, guest)} was tucked inside {gathering(book, host)}."
+  })
+}
+
+fn shuffle(how: Shuffle, later: Str, earlier: Str, name: fn(Int) -> Text) -> Text {
+  match how {
+    :swapped(first, second) => "{name(first)} and {name(second)} changed places"
+    :moved(from, to) => "{name(from)} was {if to > from { later } else { earlier }} {name(to)}"
+  }
+}
+
+fn slip(plan: Plan, what: Slip) -> Text {
+  book = plan.shape
+  match what {
+    :fold_reversed(index, at) => {
+      (extent, intended) = intended_fold(plan, index, at)
+      "fold {at + 1} of {section(book, index)} was reversed, taking {fold(extent, intended.reversed())}"
+    }
+    :wrong_flap(index, at) => {
+      (extent, intended) = intended_fold(plan, index, at)
+      made = Fold { ..intended, flap: intended.flap.opposite() }
+      "fold {at + 1} of {section(book, index)} was made from the wrong edge, taking {fold(extent, made)}"
+    }
+    :folds_swapped(index, at) =>
+      "fold {at + 2} of {section(book, index)} was made before fold {at + 1}"
+    :sheet_turned(index, how) => "{sheet(book, index)} was {turn(how)} when it was laid down"
+    :wrong_cut(index) => "the strip was cut from the wrong edge of {sheet(book, index)}"
+    :piece_turned(index, how) => "{section(book, index)} was {turn(how)} after the cut"
+    :section_upside_down(index) => "{section(book, index)} was nested upside down"
+    :misnested(how) => shuffle(how, "nested inside", "wrapped round", index => section(book, index))
+    :left_in_front(index) => "{section(book, index)} wasn't nested, but put in front of the rest"
+    :left_behind(index) => "{section(book, index)} wasn't nested, but put after the rest"
+    :not_nested => "nothing was nested, and the folded pieces were put one after another"
+    :upside_down => "the whole gathering was bound upside down"
+  }
+}
+
+// One of a section's folds, and the size of the paper before it.
+fn intended_fold(plan: Plan, index: Int, at: Int) -> (Extent, Fold) {
+  piece = plan.shape.sections()[index].piece
+  (plan.extent_before(piece, at), plan.folds(piece)[at])
+}
