@@ -4,6 +4,7 @@ import extra/tui { Run }
 import ./copy_screen
 import ./entry { cycled }
 import ./examination { Examination }
+import ./findings_screen { FindingsScreen }
 import ./folds_screen { FoldsScreen }
 import ./layout_screen { LayoutScreen }
 import ./pages
@@ -18,6 +19,7 @@ table Screen | title: Str | help: Str {
   folds      | "Folds"    | folds_screen.help
   layout     | "Layout"   | layout_screen.help
   seen       | "Copy"     | copy_screen.help
+  findings   | "Findings" | findings_screen.help
 }
 
 pub type App {
@@ -30,6 +32,7 @@ pub type App {
   sheet: SheetScreen = SheetScreen.new(),
   folds: FoldsScreen = FoldsScreen.new(),
   layout: LayoutScreen = LayoutScreen.new(),
+  findings: FindingsScreen = FindingsScreen.new(),
 }
 
 pub fn App.new() -> App {
@@ -63,6 +66,7 @@ pub fn App.show(edit self) {
 fn App.examine_if_changed(edit self) {
   if @plan == @examined.plan and @listed == @examined.listed { return }
   @examined = Examination.new(@plan, @listed)
+  @findings = FindingsScreen.new()
 }
 
 fn App.go_to(edit self, screen: Screen) {
@@ -80,7 +84,8 @@ fn App.show_screen(edit self) {
     :sheet => @sheet.show(edit @plan, edit @notice)
     :folds => @folds.show(edit @plan, edit @notice)
     :layout => @layout.show(edit @plan, edit @notice)
-    :seen => _ = copy_screen.show(edit @listed, @plan.shape)
+    :seen => if copy_screen.show(edit @listed, @plan.shape) { @go_to(:findings) }
+    :findings => @findings.show(@examined)
   }
 }
 

@@ -1,9 +1,12 @@
 // Says what an examination found.
 import extra/tui { Run, Style }
+import ./bundle
 import ./diagnosis { Verdict }
 import ./examination { Examination }
 import ./inventory { Inventory }
+import ./pages { Page }
 import ./picture
+import ./wording
 
 const puzzled = Style { color: :yellow, bold: true }
 
@@ -42,4 +45,67 @@ fn inventory_headline(inventory: Inventory) -> Text {
   count = inventory.missing_leaves.size
   if count == 0 { return "The pages listed aren't the ones that were printed." }
   "{count.with_noun("leaf is", "leaves are")} missing, which no misfolding explains."
+}
+
+// The paragraphs that go below the headline.
+pub fn details(examined: Examination) -> List<Text> {
+  :judged(seen, verdict) = examined.outcome else return []
+  match verdict {
+    :in_order => [
+      "A leaf that isn't joined as shown here may be a cancel, or come from another copy.",
+    ]
+    :as_laid_out => [
+      "The intended folds give these very pages. Either the printer imposed them wrongly, or the layout or folds were entered wrongly.",
+    ]
+    :incomplete(inventory) => inventory_details(examined, seen, inventory)
+    :wrongly_backed(pairs) => {
+      [
+        "The two pages of a leaf stay back to back and the same way up, so check your list, and then suspect the printer.",
+      ]
+        + pairs.map(
+          ((recto, verso)) => "{pages.format([recto])} is backed by {pages.format([verso])}."
+        )
+    }
+    :explained(_, tried) => [
+      "Of {tried} tried, this is what gives every page in its place and the same way up:",
+    ]
+    :unexplained(tried) => [
+      "None of the {tried} tried gives every page in its place and the same way up.",
+      "Check the format and the folds. Leaves may have been moved in rebinding, or there may be several mistakes: try one gathering at a time.",
+    ]
+  }
+}
+
+fn inventory_details(examined: Examination, seen: [Page], inventory: Inventory) -> List<Text> {
+  var paragraphs = List<Text>()
+  for (numbers, title) in [
+    (inventory.skipped_pages, "Not listed, though the other side of the leaf is"),
+    (inventory.repeated_pages, "Listed more than once"),
+    (inventory.foreign_pages, "Not among these gatherings' pages"),
+  ] {
+    if numbers.is_empty() { continue }
+    paragraphs.push("{title}: {pages.format(numbers.map(number => Page { number }))}.")
+  }
+
+  is_rest_sound = seen.is_sorted_by(page => page.number) and seen.all(page => page.head is :up)
+  if not is_rest_sound {
+    paragraphs.push(
+      "The pages are also jumbled, but a mistake is offered only for a complete copy."
+    )
+  }
+
+  leaves = examined.intended.leaves()
+  partners = bundle.conjugates(leaves)
+  for at in inventory.missing_leaves {
+    remark = match partners[at] {
+      none => "It was a single leaf."
+      some(other) if inventory.missing_leaves.has(other) =>
+        "So is {wording.leaf(leaves[other])}, which was joined to it."
+      some(other) => "Look for its stub on {wording.leaf(leaves[other])}."
+    }
+
+    paragraphs.push("Leaf {wording.leaf(leaves[at])} is missing. {remark}")
+  }
+
+  paragraphs
 }

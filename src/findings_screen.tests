@@ -1,0 +1,46 @@
+import ./keyboard { after, down, left, page_down, up }
+
+// The screen for a copy of three octavo gatherings.
+fn findings(listed: Str, keys: Str = "") -> Text {
+  after("{up}{up}3\t\t\t{listed}\r{keys}", (160, 24))
+}
+
+test "each explanation is listed, beside the leaves of its gathering" {
+  screen = findings("1-16 25-32 17-24 33-48")
+  expect screen.contains("1. In gathering 2 (pages 17-32), fold 3 of the sheet was reversed")
+  expect screen.contains("2. In gathering 2 (pages 17-32), fold 2 of the sheet was made from")
+  expect screen.contains("╭──── 25/26  with 23/24") and not screen.contains("15/16")
+}
+
+test "the arrows choose an explanation" {
+  frame = keyboard.frame_after("\t\t\t9-16 1-8\r{down}")
+  expect ui.highlighted_text(frame).contains("2. Fold 2")
+}
+
+test "a missing leaf is named with its conjugate, and no mistake is offered" {
+  screen = findings("1-16 25-32 17-20 23-24 33-48")
+  expect screen.contains("Leaf 21/22 is missing. Look for its stub on 27/28.")
+  expect screen.contains("21/22  missing") and screen.contains("also jumbled")
+  expect not screen.contains("reversed")
+}
+
+test "a missing pair leaves no stub" {
+  screen = findings("1-6 11-48")
+  expect screen.contains("Leaf 7/8 is missing. So is 9/10") and not screen.contains("jumbled")
+}
+
+test "slips in the list are pointed out" {
+  screen = findings("1-3 5-48 48-50")
+  expect screen.contains("other side of the leaf is: 4.") and screen.contains("more than once: 48.")
+  expect screen.contains("gatherings' pages: 49-50.")
+  expect findings("1 3 2 4-48").contains("1 is backed by 3.")
+}
+
+test "a sound copy shows the whole book's joins" {
+  expect not findings("1-48").contains("47/48  with 33/34")
+  expect findings("1-48", page_down).contains("47/48  with 33/34")
+}
+
+test "a copy that nothing explains says how much was tried" {
+  expect after("{left}{left}\t\t\t8-1\r").contains("None of the 9 tried")
+}
