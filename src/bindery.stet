@@ -77,15 +77,23 @@ pub fn Job.section(self, plan: Plan, gathering: Int, index: Int) -> Bundle {
   if work.is_upside_down { folded.upside_down() } else { folded }
 }
 
+// A gathering once its first `count` sections have been put together.
+pub fn Job.nested(self, plan: Plan, gathering: Int, count: Int) -> Bundle {
+  claim every bound in result.front + result.back { plan.prints(gathering, bound.leaf) }
+
+  var nested = Bundle {}
+  for Placing { index, position } in @gatherings[gathering].nesting[..count] {
+    nested.add(@section(plan, gathering, index), position)
+  }
+
+  nested
+}
+
 pub fn Job.gathering(self, plan: Plan, gathering: Int) -> Bundle {
   claim every bound in result.front + result.back { plan.prints(gathering, bound.leaf) }
 
   work = @gatherings[gathering]
-  var nested = Bundle {}
-  for Placing { index, position } in work.nesting {
-    nested.add(@section(plan, gathering, index), position)
-  }
-
+  nested = @nested(plan, gathering, work.nesting.size)
   if work.is_upside_down { nested.upside_down() } else { nested }
 }
 

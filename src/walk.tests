@@ -1,0 +1,73 @@
+import ./mistake { suspects }
+import ./samples { AnyPlan, usual_plan }
+import ./shape
+
+fn Stage.kind(self) -> Text {
+  match self {
+    :uncut(_, _) => "lay"
+    :folding(_, _, packet) => "{packet.folds.size}"
+    :picked_up(_, _) => "up"
+    :nested(_, _) => "nest"
+    :turned(_) => "turn"
+    :gathered => "gather"
+    :opened => "open"
+  }
+}
+
+fn kinds(take walk: Walk) -> Text {
+  var seen: List<Text> = [walk.stage().kind()]
+  while walk.forward() { seen.push(walk.stage().kind()) }
+  seen.join(" ")
+}
+
+test "a duodecimo is cut, folded in two parts, nested and opened" {
+  expect kinds(Walk.new(usual_plan(:duodecimo), none)) == "lay 0 1 2 3 up 0 1 2 up nest open"
+  expect kinds(Walk.new(usual_plan(:folio, 2), :within(1, :upside_down)))
+    == "0 1 up 0 1 up turn gather open"
+}
+
+test "stepping back retraces every step exactly" (drawn: AnyPlan, pick: u16) {
+  made = drawn.typed()
+  found = suspects(made, 0, 0)
+  var walk = Walk.new(made, found[pick % found.size]), trail: List<Stage> = [walk.stage()]
+  while walk.forward() { trail.push(walk.stage()) }
+  expect trail.size == walk.step_count and walk.stage() is :opened
+  for stage in reverse trail {
+    expect walk.stage() == stage
+    walk.back()
+  }
+}
+
+test "every mistake has a step, and the intended job has none" {
+  made = Plan.new(shape.Shape {
+    ..each(shape.Format.quarto, :duodecimo).shape(),
+    sheets: each(1, 3),
+    gatherings: 3,
+  })
+
+  for mistake in suspects(made, 1, 1) + suspects(made, 0, 2) {
+    var walk = Walk.new(made, mistake)
+    walk.to_mistake()
+    expect walk.is_mistaken()
+    expect walk.stage().gathering()
+      == if mistake is :within(gathering, _) { gathering } else { none }
+  }
+
+  var intended = Walk.new(made, none)
+  while intended.forward() { expect not intended.is_mistaken() }
+}
+
+test "skipping by gatherings stops at the start of each" {
+  var walk = Walk.new(usual_plan(:folio, 2), none), steps = List<Int>()
+  for _ in 0..3 {
+    walk.to_next_gathering()
+    steps.push(walk.step)
+  }
+
+  for _ in 0..4 {
+    walk.to_previous_gathering()
+    steps.push(walk.step)
+  }
+
+  expect steps == [3, 6, 7, 6, 3, 0, 0]
+}
