@@ -113,16 +113,35 @@ pub fn Bundle.add(edit self, added: Bundle, position: Position) {
   @back = added.back + @back
 }
 
+pub table Margin | title: Str {
+  spine          | "Spine"
+  head           | "Head"
+  fore_edge      | "Fore-edge"
+  foot           | "Foot"
+}
+
+fn BoundLeaf.edge_at(self, margin: Margin) -> Edge {
+  match margin {
+    :spine => @spine
+    :head => @top()
+    :fore_edge => @spine.opposite()
+    :foot => @top().opposite()
+  }
+}
+
 // For each leaf, the position of its conjugate: the leaf that's still joined to it, through the
 // spine, once the other folds have been cut open. A narrow flap can leave a leaf with none.
-pub fn conjugates(leaves: [BoundLeaf]) -> List<Int?> {
+pub fn conjugates(leaves: [BoundLeaf]) -> List<Int?> { joined_at(leaves, :spine) }
+
+// For each leaf, the position of the leaf that a fold joins it to at this margin.
+pub fn joined_at(leaves: [BoundLeaf], margin: Margin) -> List<Int?> {
   var positions = Map<(Int, Piece, Int, Int), Int>()
   for at, BoundLeaf { leaf, piece, .. } in leaves {
     positions[(leaf.sheet, piece, leaf.column, leaf.row)] = at
   }
 
   leaves.map(it => {
-    (column, row) = it.leaf.beyond(it.spine)
+    (column, row) = it.leaf.beyond(it.edge_at(margin))
     position = try positions.get((it.leaf.sheet, it.piece, column, row))
     position
   })

@@ -1,6 +1,6 @@
 // Draws which leaves are joined, as nested brackets beside a list.
 import extra/tui { Frame }
-import ./bundle { BoundLeaf }
+import ./bundle { BoundLeaf, Margin }
 import ./picture
 import ./wording
 
@@ -81,4 +81,27 @@ pub fn draw(title: Str, leaves: [BoundLeaf], partners: [Int?], missing: [Int] = 
   }
 
   frame
+}
+
+// The leaves before their edges are cut, with a column for each margin that has folds.
+pub fn draw_unopened(leaves: [BoundLeaf]) -> Frame {
+  names = leaves.map(leaf => wording.leaf_as_bound(leaf))
+  var listing = picture.titled("Leaf", names.map(name => name.size).max() else 0, leaves.size)
+  for at, name in names { listing.put(0, at + 1, name, picture.plain) }
+
+  var columns: List<Frame> = [listing]
+  for margin in Margin.all {
+    brackets = Brackets { partners: bundle.joined_at(leaves, margin) }
+    if brackets.width() == 0 { continue }
+    var column = picture.titled(margin.title, brackets.width(), leaves.size)
+    if margin is :spine {
+      brackets.draw(edit column, column.columns - brackets.width(), 1, :left)
+      columns.insert(0, column)
+    } else {
+      brackets.draw(edit column, 0, 1, :right)
+      columns.push(column)
+    }
+  }
+
+  picture.beside(columns, 2)
 }

@@ -1,3 +1,4 @@
+import ./bindery
 import ./mistake { Mistake }
 import ./samples { usual_plan }
 
@@ -23,4 +24,19 @@ test "brackets pass a single leaf, on either side" {
   brackets.draw(edit frame, 0, 0, :left)
   brackets.draw(edit frame, 4, 0, :right)
   expect lines(frame) == ["╭── ──╮", "│     │", "│╭─ ─╮│", "│╰─ ─╯│", "╰── ──╯"]
+}
+
+test "an unopened octavo is closed at every head, and at the fore-edge of its last four leaves" {
+  made = usual_plan(:octavo)
+  expect lines(draw_unopened(bindery.Job.intended(made).book(made).leaves())) == [
+    "Spine  Leaf   Head  Fore-edge",
+    "╭────  1/2    ──╮",
+    "│╭───  3/4    ─╮│",
+    "││╭──  5/6    ─╯│",
+    "│││╭─  7/8    ──╯",
+    "│││╰─  9/10   ──╮   ─╮",
+    "││╰──  11/12  ─╮│   ─╯",
+    "│╰───  13/14  ─╯│   ─╮",
+    "╰────  15/16  ──╯   ─╯",
+  ]
 }

@@ -106,5 +106,5 @@ fn LayoutScreen.draw(self, edit frame: Frame, plan: Plan) {
     row: max(y + 2 - frame.rows, 0),
   }
 
-  picture.draw_part(edit frame, picture.flow(formes, Int.max_value()), corner)
+  picture.draw_part(edit frame, picture.beside(formes), corner)
 }

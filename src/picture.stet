@@ -19,18 +19,22 @@ pub fn titled(title: Str, columns: Int, rows: Int) -> Frame {
 }
 
 // Sets pictures side by side, and starts a new band when the next wouldn't fit in `width`.
-pub fn flow(pictures: [Frame], width: Int) -> Frame {
+pub fn flow(pictures: [Frame], width: Int, spacing: Int = gap) -> Frame {
   var corners = List<(Int, Int)>(), column = 0, row = 0, right = 0, bottom = 0
   for picture in pictures {
     if column > 0 and column + picture.columns > width { (column, row) = (0, bottom + 1) }
     corners.push((column, row))
     (right, bottom) = (max(right, column + picture.columns), max(bottom, row + picture.rows))
-    column += picture.columns + gap
+    column += picture.columns + spacing
   }
 
   var whole = Frame.new((right, bottom))
   for at, (left, top) in corners { whole.put_frame(left, top, pictures[at]) }
   whole
+}
+
+pub fn beside(pictures: [Frame], spacing: Int = gap) -> Frame {
+  flow(pictures, Int.max_value(), spacing)
 }
 
 // How far a picture has been scrolled.
