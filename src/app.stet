@@ -13,6 +13,7 @@ import ./plan { Plan }
 import ./report
 import ./shape { Format }
 import ./sheet_screen { SheetScreen }
+import ./steps_screen { StepsScreen }
 
 table Screen | title: Str | help: Str {
   sheet      | "Sheet"    | sheet_screen.help
@@ -20,6 +21,7 @@ table Screen | title: Str | help: Str {
   layout     | "Layout"   | layout_screen.help
   seen       | "Copy"     | copy_screen.help
   findings   | "Findings" | findings_screen.help
+  steps      | "Steps"    | steps_screen.help
 }
 
 pub type App {
@@ -33,11 +35,12 @@ pub type App {
   folds: FoldsScreen = FoldsScreen.new(),
   layout: LayoutScreen = LayoutScreen.new(),
   findings: FindingsScreen = FindingsScreen.new(),
+  steps: StepsScreen,
 }
 
 pub fn App.new() -> App {
   plan = Plan.new(Format.octavo.shape()) catch _ { panic("an octavo is a valid shape") }
-  App { plan, examined: Examination.new(plan, "") }
+  App { plan, examined: Examination.new(plan, ""), steps: StepsScreen.new(plan, none) }
 }
 
 // This runs several times for each key, so the user's input is changed only inside a handler.
@@ -67,6 +70,7 @@ fn App.examine_if_changed(edit self) {
   if @plan == @examined.plan and @listed == @examined.listed { return }
   @examined = Examination.new(@plan, @listed)
   @findings = FindingsScreen.new()
+  @steps = StepsScreen.new(@plan, none)
 }
 
 fn App.go_to(edit self, screen: Screen) {
@@ -85,7 +89,14 @@ fn App.show_screen(edit self) {
     :folds => @folds.show(edit @plan, edit @notice)
     :layout => @layout.show(edit @plan, edit @notice)
     :seen => if copy_screen.show(edit @listed, @plan.shape) { @go_to(:findings) }
-    :findings => @findings.show(@examined)
+    :findings => {
+      @findings.show(@examined)
+      if ui.is_pressed(:enter) {
+        @steps = StepsScreen.new(@plan, @findings.mistake(@examined))
+        @go_to(:steps)
+      }
+    }
+    :steps => @steps.show(@examined, edit @notice)
   }
 }
 

@@ -15,6 +15,8 @@ pub table arrow(edge: Edge) -> Str {
   :bottom => "↓"
 }
 
+pub const crease_style = Style { color: :magenta, bold: true }
+
 // Each forme has its own colour, so that the eye can follow it through the folds.
 pub fn forme_style(is_inner: Bool) -> Style {
   Style { color: if is_inner { :cyan } else { :yellow } }
@@ -79,7 +81,7 @@ pub fn draw(title: Str, packet: Packet, face: Face, guide: Guide? = none) -> Fra
 
 fn draw_guide(edit frame: Frame, packet: Packet, face: Face, guide: Guide) {
   (strip, upright, level, style) = match guide {
-    :crease(flap) => (flap, "┇", "┅", Style { color: :magenta, bold: true })
+    :crease(flap) => (flap, "┇", "┅", crease_style)
     :cut(offcut) => (offcut, "╳", "╳", picture.alarm)
   }
 

@@ -10,7 +10,7 @@ import ./picture { Viewport }
 import ./report
 import ./wording
 
-pub const help = "↑↓ choose or scroll"
+pub const help = "↑↓ choose or scroll   Enter step through the folding"
 
 pub type FindingsScreen { chosen: Size = 0, viewport: Viewport = Viewport {} }
 

@@ -1,0 +1,68 @@
+// Says what each step of a walk has just done, and what comes next.
+import ./paper { Packet }
+import ./walk { Walk }
+import ./wording
+
+pub fn done(walk: Walk) -> Text {
+  book = walk.plan.shape
+  match walk.stage() {
+    :uncut(gathering, sheet) => laying(walk, gathering, sheet)
+    :folding(gathering, section, packet) => folding(walk, gathering, section, packet)
+    :picked_up(gathering, section) => {
+      way = if walk.job.gatherings[gathering].sections[section].is_upside_down {
+        "upside down"
+      } else {
+        "heads up"
+      }
+
+      "Pick up {wording.section(book, section)}, and hold it {way} with the last fold on the left."
+    }
+    :nested(gathering, count) => {
+      nesting = walk.job.gatherings[gathering].nesting
+      (last, added) = (nesting[count - 2], nesting[count - 1])
+      (name, other) = (wording.section(book, added.index), wording.section(book, last.index))
+      if added.position is :inside {
+        "Nest {name} inside {other}."
+      } else {
+        "Put {name} after the rest."
+      }
+    }
+    :turned(_) => "Turn the gathering upside down."
+    :gathered => "Put the gatherings together."
+    :opened => "Sew through the spine, and cut the other folds open."
+  }
+}
+
+fn laying(walk: Walk, gathering: Int, sheet: Int) -> Text {
+  name = wording.sheet(walk.plan.shape, sheet)
+  turn = walk.job.gatherings[gathering].sheets[sheet].turn
+    else return "Lay {name} with its inner forme up."
+  "Lay {name}, {wording.turn(turn)}."
+}
+
+fn folding(walk: Walk, gathering: Int, section: Int, packet: Packet) -> Text {
+  if packet.folds.last() is some(fold) {
+    return "Fold {wording.fold(packet.unfolded().extent, fold)}."
+  }
+
+  work = walk.job.gatherings[gathering].sections[section]
+  sheet = work.section.sheet
+  strip =
+    walk.job.gatherings[gathering].sheets[sheet].strip else return laying(walk, gathering, sheet)
+  turn = if work.turn is some(how) { ", {wording.turn(how)}" } else { "" }
+  cut = wording.strip(walk.plan.shape.extent, strip)
+  match work.section.piece {
+    :main => "Cut off {cut}, set it aside, and keep the rest{turn}."
+    :strip => "Take the strip that was {cut}{turn}."
+  }
+}
+
+// Describes the line that's drawn on the paper, if there is one.
+pub fn next(walk: Walk) -> Text {
+  match walk.stage() {
+    :folding(_, _, packet) if walk.next_fold() is some(fold) =>
+      "Next, fold {wording.fold(packet.extent, fold)}."
+    :uncut(_, _) => "Next, cut along the crosses."
+    else => ""
+  }
+}

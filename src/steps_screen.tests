@@ -1,0 +1,37 @@
+import ./keyboard { after, back_tab, down, left, right }
+
+const end = "\x1b[F"
+
+test "a step shows both faces and every layer" {
+  screen = after(back_tab + right)
+  expect screen.contains("Step 2 of 6: Fold the right half over the left.")
+  expect screen.contains("Next, fold the top half over the bottom.")
+  expect screen.contains("│  4↑ │ 13↑ │   │ 16↑ │  1↑ │")
+  expect screen.contains("7/8 ↓ ─ 10/9 ↓ ─╯") and screen.contains("2/1 ↑ ─ 15/16↑ ─╯")
+}
+
+test "stepping back shows the sheet as it was" {
+  expect after(back_tab + right.repeat(9) + left.repeat(9)) == after(back_tab)
+}
+
+test "a duodecimo is cut, nested and opened" {
+  start = right + back_tab
+  expect after(start).contains("Next, cut along the crosses.")
+  expect after(start + right).contains("Cut off the top row")
+  expect after(start + right.repeat(6)).contains("Take the strip that was the top row.")
+  expect after(start + end + left).contains("Nest the strip inside the main piece.")
+  expect after(start + end).contains("9/10   with 15/16")
+}
+
+test "an explanation opens at its wrong step, and ends with the copy's pages" {
+  chosen = "\t\t\t9-16 1-8\r{down}\r"
+  expect after(chosen).contains("Step 3 of 6: (wrong) Fold the bottom half over the top.")
+  expect after(chosen + end).contains("╭──── 9/10   with 7/8")
+  expect after(chosen + "m").contains("Step 4 of 6: (wrong) Fold the right half behind the left.")
+  expect after(chosen + "i").contains("As intended.")
+}
+
+test "an explanation is dropped when the copy changes" {
+  expect after("\t\t\t9-16 1-8\r\r{back_tab}{back_tab}\x7f\t\t").contains("As intended.")
+  expect after("{back_tab}m").contains("No mistake has been found")
+}
