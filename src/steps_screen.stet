@@ -57,10 +57,10 @@ fn StepsScreen.show_next_match(edit self, examined: Examination, edit notice: Te
 
 fn StepsScreen.show_caption(self) {
   book = @walk.plan.shape
-  ui.text(
-    if @walk.mistake is some(made) { wording.mistake(@walk.plan, made) } else { "As intended." },
-    style: picture.muted,
-  )
+  if @walk.mistake is some(made) {
+    ui.text(wording.mistake(@walk.plan, made), style: picture.muted)
+  }
+
   place = match @walk.stage().gathering() {
     some(index) if book.gatherings > 1 => ", gathering {index + 1}"
     else => ""
@@ -71,7 +71,8 @@ fn StepsScreen.show_caption(self) {
     Run { text: if @walk.is_mistaken() { "(wrong) " } else { "" }, style: picture.alarm },
     Run { text: narration.done(@walk), style: picture.strong },
   ])
-  ui.label(narration.next(@walk), style: faces.crease_style)
+  next = narration.next(@walk)
+  if not next.is_empty() { ui.label(next, style: faces.crease_style) }
 }
 
 fn pictures(walk: Walk) -> List<Frame> {
@@ -83,7 +84,7 @@ fn pictures(walk: Walk) -> List<Frame> {
     }
     :folding(_, _, packet) => {
       both = faces.both(packet, walk.next_fold().map(fold => Guide.crease(fold.flap)))
-      if packet.folds.is_empty() { both } else { both + [picture.beside(layers.draw(packet))] }
+      if packet.folds.is_empty() { both } else { both + layers.draw(packet) }
     }
     :picked_up(gathering, section) => unopened(job.section(plan, gathering, section))
     :nested(gathering, count) => unopened(job.nested(plan, gathering, count))

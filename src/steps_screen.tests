@@ -10,6 +10,11 @@ test "a step shows both faces and every layer" {
   expect screen.contains("7/8 ↓ ─ 10/9 ↓ ─╯") and screen.contains("2/1 ↑ ─ 15/16↑ ─╯")
 }
 
+test "a sextodecimo's layers fit the screen at every step" {
+  screen = after(right + right + back_tab + right.repeat(each(1..=4)))
+  expect screen.contains("Layers") and not screen.contains("More:")
+}
+
 test "stepping back shows the sheet as it was" {
   expect after(back_tab + right.repeat(9) + left.repeat(9)) == after(back_tab)
 }
@@ -28,10 +33,10 @@ test "an explanation opens at its wrong step, and ends with the copy's pages" {
   expect after(chosen).contains("Step 3 of 6: (wrong) Fold the bottom half over the top.")
   expect after(chosen + end).contains("╭──── 9/10   with 7/8")
   expect after(chosen + "m").contains("Step 4 of 6: (wrong) Fold the right half behind the left.")
-  expect after(chosen + "i").contains("As intended.")
+  expect after(chosen + "i").contains("Step 1 of 6") and not after(chosen + "i").contains("wrong")
 }
 
 test "an explanation is dropped when the copy changes" {
-  expect after("\t\t\t9-16 1-8\r\r{back_tab}{back_tab}\x7f\t\t").contains("As intended.")
+  expect after("\t\t\t9-16 1-8\r\r{back_tab}{back_tab}\x7f\t\t").lines()[2].contains("Step 1 of 6")
   expect after("{back_tab}m").contains("No mistake has been found")
 }
