@@ -1,3 +1,5 @@
+import ./samples { AnyPlan }
+import ./mistake { suspects }
 import ./keyboard { after, back_tab, down, left, right }
 
 const end = "\x1b[F"
@@ -39,4 +41,24 @@ test "an explanation opens at its wrong step, and ends with the copy's pages" {
 test "an explanation is dropped when the copy changes" {
   expect after("\t\t\t9-16 1-8\r\r{back_tab}{back_tab}\x7f\t\t").lines()[2].contains("Step 1 of 6")
   expect after("{back_tab}m").contains("No mistake has been found")
+}
+
+test "every step of any job can be drawn and described" (drawn: AnyPlan, pick: u16) {
+  set_time_limit(120s)
+  made = drawn.typed()
+  found = suspects(made, 0, 0)
+  var walk = Walk.new(made, found[pick % found.size])
+  loop {
+    expect not narration.done(walk).is_empty()
+    screen = picture.beside(pictures(walk)).text()
+
+    // Every leaf of a folded packet is in one of the layers.
+    if walk.stage() is :folding(_, _, packet) and not packet.folds.is_empty() {
+      for placed in packet.leaves {
+        expect screen.contains("{placed.upper_page()}/{placed.lower_page()}")
+      }
+    }
+
+    if not walk.forward() { break }
+  }
 }

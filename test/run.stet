@@ -1,6 +1,4 @@
 // Types into the built program, PROGRAM, on a terminal of its own, and checks what it draws.
-//
-// Keep this to starting, a key or two and quitting. Test whole screens with a ui.Session.
 import exec
 import net
 import settings
@@ -10,12 +8,13 @@ import extra/tui
 // Plays the program's output on `screen`, which is a terminal emulator, until that shows `text`.
 fn wait_for(terminal: net.Conn, edit screen: tui.Pane, text: Str) {
   while not screen.frame(0).text().contains(text) {
-    output = tasks.limit_waits(10s, () => terminal.next()) catch _ { none }
+    output = tasks.limit_waits(30s, () => terminal.next()) catch _ { none }
     _ = screen.push(output else panic("it didn't show {text}, but {screen.frame(0).text()}"))
   }
 }
 
-fn main() {
+// Runs the program once. Each exchange is some keys, and the text that they should bring up.
+fn play(exchanges: [(Str, Str)]) {
   program = settings.program("PROGRAM") else panic("PROGRAM isn't set")
   options = exec.Start {
     input: :terminal,
@@ -25,16 +24,47 @@ fn main() {
     input_permit: exec.any_input(),
   }
 
-  // To pass arguments, write "{program} ARG" in place of `program`.
   :started(child) = exec.start(program, options) else panic("it didn't start")
   terminal = Exec.stream(child, :input) else panic("it has no terminal")
   var screen = tui.Pane.new(80, 24, 0)
   wait_for(terminal, edit screen, "octavo")
-  terminal.add("\x1b[C".bytes)
-  wait_for(terminal, edit screen, "duodecimo")
+  for (keys, text) in exchanges {
+    terminal.add(keys.bytes)
+    wait_for(terminal, edit screen, text)
+  }
+
   terminal.add("q".bytes)
 
   // Read to the end, since it can't end while the terminal's buffer is full.
-  while tasks.limit_waits(10s, () => terminal.next()) is not none {}
+  while tasks.limit_waits(30s, () => terminal.next()) is not none {}
   if not exec.wait_for_end(child) is :exited(0) { panic("it didn't end cleanly") }
+}
+
+fn main() {
+  // The example in README.md.
+  play([
+    ("\t\t\t9-16 1-8\r", "Any one of 2 mistakes would explain"),
+    ("\r", "(wrong) Fold the right half behind the left."),
+  ])
+
+  // The longest search: 2,048 leaves, with 16 cut sheets in each gathering.
+  play([
+    ("\r2\r2\r\x1b[C\r16\r32\r", "type pages 1-4096"),
+    ("\t\t\t1-3968 4096-3969v\r", "One mistake would explain"),
+    ("\r\x1b[F", "Sew through the spine"),
+  ])
+
+  // The largest sheet.
+  play([
+    ("\r16\r16\r\r8\r", "type pages 1-4096"),
+    ("\t\t\t4096-1v\r", "One mistake would explain"),
+    ("\r\x1b[H\x1b[C", "Step 2 of"),
+  ])
+
+  // The most gatherings, on the highest pages.
+  play([
+    ("\r2\r1\r\r\r1024\r95904\r", "type pages 95904-99999"),
+    ("\t\t\t95908-99999 95904-95907\r", "One mistake would explain"),
+    ("\r", "(wrong) Put the gatherings together."),
+  ])
 }

@@ -1,0 +1,69 @@
+import ./keyboard { after, back_tab }
+
+test "Tab goes round the screens, and Shift-Tab goes back" {
+  expect after("\t".repeat(6)) == after("")
+  expect after("\t\t" + back_tab) == after("\t")
+}
+
+test "q quits from every screen but the one where pages are typed" {
+  tabs = each(0..6)
+  var app = App.new(), session = ui.Session.new((80, 24))
+  session.send_keys("\t".repeat(tabs) + "q")
+  _ = session.render((edit provider) => with ui.View = edit provider { app.show() })
+  expect session.has_quit() == (tabs != 3)
+}
+
+type Columns = Int where 1 <= it <= 100
+type Rows = Int where 1 <= it <= 30
+type Presses = List<u8> where it.size <= 60
+
+const keys: List<Text> = [
+  "\t",
+  "\t",
+  keyboard.back_tab,
+  keyboard.up,
+  keyboard.down,
+  keyboard.left,
+  keyboard.right,
+  keyboard.right,
+  keyboard.page_down,
+  "\x1b[F",
+  "\r",
+  "\x7f",
+  " ",
+  "1",
+  "2",
+  "3",
+  "0",
+  "l",
+  "t",
+  "b",
+  "+",
+  "-",
+  "h",
+  "n",
+  "w",
+  "m",
+  "i",
+  "[",
+  "]",
+  ">",
+  "v",
+  "é",
+]
+
+test "no keys can make it panic or show a stale verdict, on any size of screen" (
+  presses: Presses,
+  columns: Columns,
+  rows: Rows,
+  start: u8,
+) {
+  set_time_limit(120s)
+  var app = App.new(), session = ui.Session.new((columns, rows))
+  session.send_keys("\t\t\t9-16 1-8" + "\t".repeat(start % 6))
+  for press in presses {
+    session.send_keys(keys[press % keys.size])
+    _ = session.render((edit provider) => with ui.View = edit provider { app.show() })
+    expect app.examined.plan == app.plan and app.examined.listed == app.listed
+  }
+}
