@@ -2,11 +2,17 @@
 
 ## Open questions
 - **Which mistakes count as single?** SPEC.md names only a reversed fold. We take one wrong action
-  on one sheet or gathering, with every other step done as intended.
+  on one sheet or gathering, with every other step done as intended. README.md lists them. The same
+  slip in two gatherings counts as two.
+- **Would a binder notice a misfolded piece that came out upside down?** We assume so. He holds each
+  folded piece with most of its heads up, or in a tie with the lower page in front. Putting it in
+  upside down is a mistake of its own.
 - **What about pages with no number, or a misprinted one?** She types the number that the page
   should have. There's no wildcard, since one could stand in for a missing leaf.
 - **Can a copy be both misfolded and short of a leaf?** It can, but no mistake reproduces such a
   copy, so we report the missing leaves and offer no mistake.
+- **Does a sheet ever make more than one gathering?** Not here. For half-sheet work, she describes
+  the half as the sheet. At most one strip is cut off, and it's nested in the middle of its sheet.
 
 ## Rules that must always hold
 1. The two pages of a leaf stay back to back, whatever is done to the sheet.
@@ -15,3 +21,18 @@
 4. A missing leaf is never explained away as misfolding.
 5. If one of the mistakes that the program knows gives my pages, I'm told of it.
 6. Leaves that I'm told are joined were neighbours on the sheet, and meet in the spine.
+
+## Other rules
+- A sheet has up to 16 leaves each way, a gathering up to 16 sheets, and the part being checked up
+  to 2,048 leaves. Pages run from 1 to 99,999, and up to 8,192 can be listed.
+- All the gatherings being checked have the same format, folds and pattern of pages.
+- Each piece is folded down to one leaf, and its last fold is the spine. A flap is at most half of
+  the paper. A leaf on a narrower flap may end up joined to nothing, and is shown as single.
+- If a changed fold leaves another size of packet, the folds after it become the usual ones.
+- Changing the sheet's size or its cut resets the folds and the layout. Changing the number of
+  sheets resets the layout.
+- A page that's typed into the layout trades places with the one that was there.
+- If a typed layout doesn't fold into order, the status line says what it gives. A copy that matches
+  it is put down to the layout, and a copy in order is never put down to a mistake.
+- Repeated pages, pages from elsewhere and pages that aren't backed as printed are reported, and no
+  mistake is offered for such a copy.
