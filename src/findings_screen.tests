@@ -44,3 +44,13 @@ test "a sound copy shows the whole book's joins" {
 test "a copy that nothing explains says how much was tried" {
   expect after("{left}{left}\t\t\t8-1\r").contains("None of the 9 tried")
 }
+
+test "a copy that matches a faulty layout isn't blamed on the binder" {
+  screen = after("\t\t10\r\t1-6 10 8 9 7 11-16\r", (160, 24))
+  expect screen.contains("The fault is in the layout") and screen.contains("printer imposed them")
+}
+
+test "a missing leaf that was single leaves no stub" {
+  screen = after("{down}3\r1\t\t\t1-2 5-6\r", (160, 24))
+  expect screen.contains("Leaf 3/4 is missing. It was a single leaf.")
+}

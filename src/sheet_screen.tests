@@ -32,3 +32,8 @@ test "a large sheet scrolls" {
   expect after(large + page_down + page_down).contains("Outer forme")
   expect after(large + ">").contains("More: PgDn <")
 }
+
+test "the arrows step a number, as far as its limit" {
+  expect after("{up}{up}{up}{right}").contains("type pages 1-32")
+  expect after("{up}{left}").contains("Pages run from 1 to 99,999.")
+}
