@@ -1,4 +1,5 @@
-import ./bundle
+import ./bundle { Margin }
+import ./model { ModelBook }
 import ./pages
 import ./samples { AnyPlan, usual_plan }
 import ./shape { Format }
@@ -92,4 +93,22 @@ test "joined leaves were neighbours, face the same way and never cross another p
     expect one.top() == two.top() and one.is_inner_first != two.is_inner_first
     for between in at + 1..other { expect at < (joins[between] else between) < other }
   }
+}
+
+fn expect_as_modelled(made: Plan, mistake: Mistake) {
+  (book, modelled) = (mistake.job(made).book(made), ModelBook.new(made, mistake))
+  expect book.pages() == modelled.pages()
+  for margin in Margin.all {
+    expect bundle.joined_at(book.leaves(), margin) == modelled.joins(margin)
+  }
+}
+
+test "a mistake gives the model's pages, joins and single leaves" (
+  drawn: AnyPlan,
+  first: u8,
+  last: u8,
+  pick: u16,
+) {
+  made = drawn.typed()
+  expect_as_modelled(made, any_mistake(made, first, last, pick))
 }

@@ -1,0 +1,222 @@
+// A slow, plain bindery for other modules' tests. It moves piles of leaves about, and each leaf
+// remembers what it's attached to. It takes the printed sheets and the intended folds from the
+// plan, and must share no other code with the program.
+import ./bundle { Margin }
+import ./mistake { Mistake, Shuffle, Slip }
+import ./pages { Head, Page }
+import ./paper { Edge, Fold, Strip, Turn }
+import ./plan { Plan }
+
+// Directions are quarter turns clockwise from the top. A leaf is known by its lower page number.
+data Slab { upper: Int, lower: Int, head: Int, attached: List<Int?> }
+type Pile = List<Slab>
+type Rows = List<List<Pile>>
+
+table direction(edge: Edge) -> Int {
+  :top    => 0
+  :right  => 1
+  :bottom => 2
+  :left   => 3
+}
+
+fn printed_sheet(plan: Plan, gathering: Int, sheet: Int) -> Rows {
+  leaves = plan.sheet(gathering, sheet).leaves.map(it => it.leaf)
+  names = Map.of(leaves, it => ((it.column, it.row), min(it.inner_page, it.outer_page)))
+  var rows: Rows = List.filled(plan.shape.extent.rows, List.filled(plan.shape.extent.columns, []))
+  for leaf in leaves {
+    var attached = List<Int?>()
+    for (right, down) in [(0, -1), (1, 0), (0, 1), (-1, 0)] {
+      attached.push(names.get((leaf.column + right, leaf.row + down)))
+    }
+
+    slab = Slab {
+      upper: leaf.inner_page,
+      lower: leaf.outer_page,
+      head: direction(leaf.head),
+      attached,
+    }
+
+    rows[leaf.row][leaf.column].push(slab)
+  }
+
+  rows
+}
+
+fn rotated(take rows: Rows, quarters: Int) -> Rows {
+  if quarters % 4 == 0 { return rows }
+  once = List.filled_by(rows[0].size, column => rows.reversed().map(row => row[column].map(it => {
+    Slab { ..it, head: (it.head + 1) % 4, attached: [3, 0, 1, 2].map(from => it.attached[from]) }
+  })))
+
+  rotated(once, quarters - 1)
+}
+
+// Turned over from top to bottom.
+fn flipped_pile(pile: Pile) -> Pile {
+  pile.reversed().map(it => Slab {
+    upper: it.lower,
+    lower: it.upper,
+    head: (6 - it.head) % 4,
+    attached: [2, 1, 0, 3].map(from => it.attached[from]),
+  })
+}
+
+fn flipped(rows: Rows) -> Rows {
+  rows.reversed().map(row => row.map(pile => flipped_pile(pile)))
+}
+
+fn turned(rows: Rows, turn: Turn) -> Rows {
+  match turn {
+    :over_head_to_foot => flipped(rows)
+    :over_sideways => rotated(flipped(rows), 2)
+    :end_for_end => rotated(rows, 2)
+  }
+}
+
+// The rest of the sheet, and then the strip.
+fn cut(rows: Rows, side: Int, width: Int) -> List<Rows> {
+  var strip = rotated(rows, 4 - side)
+  var rest = strip.split_off(width)
+  for edit pile in strip[width - 1] { pile[0].attached[2] = none }
+  for edit pile in rest[0] { pile[0].attached[0] = none }
+  [rotated(rest, side), rotated(strip, side)]
+}
+
+data Crease { side: Int, width: Int, is_over: Bool }
+
+// What lies above the new crease, and what lies below it.
+fn halves(rows: Rows, crease: Crease) -> (Rows, Rows) {
+  var flap = rotated(rows, 4 - crease.side)
+  rest = flap.split_off(crease.width)
+  flap = flipped(flap)
+  flap.grow_to(rest.size, List.filled(rest[0].size, []))
+  (above, below) = if crease.is_over { (flap, rest) } else { (rest, flap) }
+  (rotated(above, crease.side), rotated(below, crease.side))
+}
+
+// Folded paper with its spine on the left. It opens after `middle` leaves.
+data Quire { pile: Pile, middle: Int }
+
+fn Quire.upside_down(self) -> Quire {
+  Quire { pile: flipped_pile(@pile), middle: @pile.size - @middle }
+}
+
+fn folded(take flat: Rows, creases: [Crease]) -> Quire {
+  var rows = flat, middle = 0
+  for crease in creases {
+    (above, below) = halves(rows, crease)
+    middle = above[0][0].size
+    rows = List.filled_by(above.size, row => {
+      List.filled_by(above[row].size, column => above[row][column] + below[row][column])
+    })
+  }
+
+  pile = rotated(rows, 7 - creases[creases.size - 1].side)[0][0]
+  (up, down) = (pile.count(it => it.head == 0), pile.count(it => it.head == 2))
+  is_upright = if up == down { pile[0].upper < pile[pile.size - 1].lower } else { up > down }
+  quire = Quire { pile, middle }
+  if is_upright { quire } else { quire.upside_down() }
+}
+
+fn nested(quires: [Quire]) -> Quire {
+  Quire { pile, middle } = quires[0]
+  if quires.size == 1 { return quires[0] }
+  inner = nested(quires[1..])
+  Quire { pile: pile[..middle] + inner.pile + pile[middle..], middle: middle + inner.middle }
+}
+
+// Nothing is ever tucked into these, so they have no middle to speak of.
+fn stacked(quires: [Quire]) -> Quire { Quire { pile: quires.flat_map(it => it.pile), middle: 0 } }
+
+fn shuffle(edit quires: List<Quire>, how: Shuffle) {
+  match how {
+    :swapped(first, second) => quires.swap(first, second)
+    :moved(from, to) if from < to => for at in from..to { quires.swap(at, at + 1) }
+    :moved(from, to) => for at in reverse to..from { quires.swap(at, at + 1) }
+  }
+}
+
+fn flat_pieces(plan: Plan, gathering: Int, slip: Slip?) -> List<Rows> {
+  var pieces = List<Rows>()
+  for sheet in 0..plan.shape.sheets {
+    var rows = printed_sheet(plan, gathering, sheet)
+    if slip is some(:sheet_turned(which, turn)) and which == sheet { rows = turned(rows, turn) }
+    if plan.shape.strip is some(Strip { edge, width }) {
+      side = direction(edge) + if slip == :wrong_cut(sheet) { 2 } else { 0 }
+      pieces.append(cut(rows, side % 4, width))
+    } else {
+      pieces.push(rows)
+    }
+  }
+
+  if slip is some(:piece_turned(section, turn)) { pieces[section] = turned(pieces[section], turn) }
+  pieces
+}
+
+fn creases_of(plan: Plan, section: Int, slip: Slip?) -> List<Crease> {
+  is_strip = plan.shape.strip is not none and section % 2 == 1
+  var creases = List<Crease>()
+  for at, Fold { flap, sense } in plan.folds(if is_strip { :strip } else { :main }) {
+    side = direction(flap.edge) + if slip == :wrong_flap(section, at) { 2 } else { 0 }
+    is_over = (sense is :over) != (slip == :fold_reversed(section, at))
+    creases.push(Crease { side: side % 4, width: flap.width, is_over })
+    if slip == :folds_swapped(section, at - 1) { creases.swap(at - 1, at) }
+  }
+
+  creases
+}
+
+fn gathered(plan: Plan, gathering: Int, slip: Slip?) -> Quire {
+  var quires = List<Quire>()
+  for section, flat in flat_pieces(plan, gathering, slip) {
+    quire = folded(flat, creases_of(plan, section, slip))
+    quires.push(if slip == :section_upside_down(section) { quire.upside_down() } else { quire })
+  }
+
+  if slip is some(:misnested(how)) { shuffle(edit quires, how) }
+  match slip {
+    some(:left_in_front(at)) => stacked([quires[at], nested(quires[..at] + quires[at + 1..])])
+    some(:left_behind(at)) => stacked([nested(quires[..at] + quires[at + 1..]), quires[at]])
+    some(:not_nested) => stacked(quires)
+    some(:upside_down) => nested(quires).upside_down()
+    else => nested(quires)
+  }
+}
+
+pub type ModelBook { pile: Pile }
+
+pub fn ModelBook.new(plan: Plan, mistake: Mistake?) -> ModelBook {
+  var quires = List.filled_by(plan.shape.gatherings, at => gathered(plan, at, none))
+  match mistake {
+    some(:within(at, slip)) => quires[at] = gathered(plan, at, slip)
+    some(:misgathered(how)) => shuffle(edit quires, how)
+    some(:tucked(guest, host)) => {
+      quires[host] = nested([quires[host], quires[guest]])
+      quires.remove(guest)
+    }
+    none => {}
+  }
+
+  ModelBook { pile: stacked(quires).pile }
+}
+
+pub fn ModelBook.pages(self) -> List<Page> {
+  heads = [Head.up, :to_fore_edge, :down, :to_spine]
+  @pile.flat_map(it => [it.upper, it.lower].map(number => Page { number, head: heads[it.head] }))
+}
+
+// For each leaf, the position of the leaf that it's attached to at this margin.
+pub fn ModelBook.joins(self, margin: Margin) -> List<Int?> {
+  side = match margin {
+    :head => 0
+    :fore_edge => 1
+    :foot => 2
+    :spine => 3
+  }
+
+  @pile.map(it => {
+    position: Int =
+      try @pile.find_where(other => it.attached[side] == min(other.upper, other.lower))
+    position
+  })
+}
