@@ -129,14 +129,51 @@ fn BoundLeaf.edge_at(self, margin: Margin) -> Edge {
   }
 }
 
+// Whether the other leaf was printed just beyond this edge of this one, and not cut from it.
+pub spec fn BoundLeaf.adjoins(self, other: BoundLeaf, edge: Edge) -> Bool {
+  (right, down) = (other.leaf.column - @leaf.column, other.leaf.row - @leaf.row)
+  other.leaf.sheet == @leaf.sheet and other.piece == @piece and match edge {
+    :left => right == -1 and down == 0
+    :top => right == 0 and down == -1
+    :right => right == 1 and down == 0
+    :bottom => right == 0 and down == 1
+  }
+}
+
+// A leaf is paired with its neighbour across this edge, and is single only if there's none.
+pub spec fn BoundLeaf.has_partner(self, partner: Int?, leaves: [BoundLeaf], edge: Edge) -> Bool {
+  match partner {
+    some(at) => 0 <= at < leaves.size and @adjoins(leaves[at], edge)
+    none => every other in leaves { not @adjoins(other, edge) }
+  }
+}
+
 // For each leaf, the position of its conjugate: the leaf that's still joined to it, through the
 // spine, once the other folds have been cut open. A narrow flap can leave a leaf with none.
-pub fn conjugates(leaves: [BoundLeaf]) -> List<Int?> { joined_at(leaves, :spine) }
+pub fn conjugates(leaves: [BoundLeaf]) -> List<Int?> {
+  claim result.size == leaves.size
+  claim every at, bound in leaves { bound.has_partner(result[at], leaves, bound.spine) }
+
+  joined_at(leaves, :spine)
+}
+
+spec fn BoundLeaf.origin(self) -> (Int, Piece, Int, Int) {
+  (@leaf.sheet, @piece, @leaf.column, @leaf.row)
+}
 
 // For each leaf, the position of the leaf that a fold joins it to at this margin.
 pub fn joined_at(leaves: [BoundLeaf], margin: Margin) -> List<Int?> {
+  claim result.size == leaves.size
+  claim every at, bound in leaves { bound.has_partner(result[at], leaves, bound.edge_at(margin)) }
+
   var positions = Map<(Int, Piece, Int, Int), Int>()
   for at, BoundLeaf { leaf, piece, .. } in leaves {
+    invariant every key, position in positions {
+      0 <= position < at and key == leaves[position].origin()
+    }
+
+    invariant every earlier in leaves[..at] { positions.has(earlier.origin()) }
+
     positions[(leaf.sheet, piece, leaf.column, leaf.row)] = at
   }
 
