@@ -34,7 +34,12 @@ pub fn placings(indexes: [Int], position: Position) -> List<Placing> {
   })
 }
 
-pub fn in_turn(count: Int) -> List<Int> { List.filled_by(count, index => index) }
+pub fn in_turn(count: Int) -> List<Int> {
+  claim result == range_list(0, count)
+  claim every index in 0..count { result.has(index) }
+
+  List.filled_by(count, index => index)
+}
 
 pub fn Job.intended(plan: Plan) -> Job {
   sections = plan.shape.sections()

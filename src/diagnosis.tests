@@ -1,5 +1,6 @@
+import ./model { ModelBook, every_mistake }
 import ./samples { AnyPlan, usual_plan }
-import ./shape { Format }
+import ./shape { Format, Shape }
 
 fn verdict(format: Format, gatherings: Int, listed: Str) -> Verdict {
   diagnose(usual_plan(format, gatherings), pages.parse(listed))
@@ -85,6 +86,41 @@ test "searching the disturbed gatherings finds just what searching the whole boo
     }
     else => expect seen == Job.intended(made).book(made).pages() or is_in_order(made, seen)
   }
+}
+
+// The search may know the mistake by another name, so it's enough to offer one that binds the same
+// leaves in the same way.
+fn expect_explained(made: Plan, mistake: Mistake, intended: [Page]) {
+  modelled = ModelBook.new(made, mistake)
+  seen = modelled.pages()
+  if pages.format(seen) == "{made.shape.first_page}-{made.shape.last_page()}" {
+    expect diagnose(made, seen) is :in_order
+  } else if seen == intended {
+    expect diagnose(made, seen) is :as_laid_out
+  } else {
+    expect diagnose(made, seen) is :explained(found, _)
+      and found.any(offered => ModelBook.new(made, offered) == modelled)
+  }
+}
+
+test "a mistake that the model makes is found" (drawn: AnyPlan, pick: u16) {
+  made = drawn.typed()
+  known = every_mistake(made)
+  expect_explained(made, known[pick % known.size], ModelBook.new(made, none).pages())
+}
+
+test "every mistake is found, on each sheet and strip of each gathering" {
+  set_time_limit(120s)
+  (format, sheets, gatherings) = each(
+    (Format.folio, 4, 4),
+    (Format.quarto, 2, 2),
+    (Format.octavo, 1, 3),
+    (Format.duodecimo, 1, 2),
+    (Format.duodecimo, 2, 1),
+  )
+  made = Plan.new(Shape { ..format.shape(), sheets, gatherings })
+  intended = ModelBook.new(made, none).pages()
+  for mistake in every_mistake(made) { expect_explained(made, mistake, intended) }
 }
 
 test "a leaf taken from any misbound copy is reported as missing" (

@@ -220,3 +220,62 @@ pub fn ModelBook.joins(self, margin: Margin) -> List<Int?> {
     position
   })
 }
+
+fn can_make(flat: Rows, creases: [Crease]) -> Bool {
+  var across = [flat.size, flat[0].size]
+  for crease in creases {
+    if 2 * crease.width > across[crease.side % 2] { return false }
+    across[crease.side % 2] -= crease.width
+  }
+
+  true
+}
+
+fn every_slip(plan: Plan) -> List<Slip> {
+  var slips: List<Slip> = [:upside_down, :not_nested]
+  for sheet in 0..plan.shape.sheets {
+    slips.push(:wrong_cut(sheet))
+    for turn in Turn.all { slips.push(:sheet_turned(sheet, turn)) }
+  }
+
+  pieces = flat_pieces(plan, 0, none)
+  for section, flat in pieces {
+    slips.push(:section_upside_down(section))
+    for turn in Turn.all { slips.push(:piece_turned(section, turn)) }
+    for fold in 0..creases_of(plan, section, none).size {
+      slips.extend([:fold_reversed(section, fold), :wrong_flap(section, fold)])
+      early = Slip.folds_swapped(section, fold - 1)
+      if fold > 0 and can_make(flat, creases_of(plan, section, early)) { slips.push(early) }
+    }
+
+    if pieces.size > 1 {
+      slips.extend([:left_in_front(section), :left_behind(section)])
+    }
+
+    for other in 0..pieces.size {
+      slips.push(:misnested(:moved(section, other)))
+      if other > section { slips.push(:misnested(:swapped(section, other))) }
+    }
+  }
+
+  slips
+}
+
+// Each mistake that README.md lists, anywhere in the book. Unlike the search, this keeps those that
+// change nothing, and those that are another mistake by a second name.
+pub fn every_mistake(plan: Plan) -> List<Mistake> {
+  slips = every_slip(plan)
+  var mistakes = List<Mistake>()
+  for one in 0..plan.shape.gatherings {
+    for slip in slips { mistakes.push(:within(one, slip)) }
+    for other in 0..plan.shape.gatherings {
+      if other != one {
+        mistakes.extend([:misgathered(:moved(one, other)), :tucked(one, other)])
+      }
+
+      if other > one { mistakes.push(:misgathered(:swapped(one, other))) }
+    }
+  }
+
+  mistakes
+}

@@ -13,6 +13,7 @@ pub type Plan {
   // Until the user types on the layout, it's worked out from the folds.
   pub readonly is_layout_typed: Bool = false,
 }
+  claim @shape.is_in_range()
 
 pub fn Plan.new(shape: Shape) -> Plan {
   if shape.refusal() is some(refusal) { fail refusal }

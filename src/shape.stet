@@ -18,7 +18,19 @@ pub data Shape {
 
 pub type Refusal = bad_side | bad_sheets | no_gatherings | lone_leaf | too_long | bad_page
 
+// What the proofs need to know of a shape that isn't refused.
+pub spec fn Shape.is_in_range(self) -> Bool {
+  1 <= @extent.columns <= max_side
+    and 1 <= @extent.rows <= max_side
+    and 1 <= @sheets <= max_sheets
+    and 1 <= @gatherings <= max_leaves
+    and 1 <= @first_page <= pages.max_page
+    and if @strip is some(strip) { 1 <= strip.width < @extent.across(strip.edge) } else { true }
+}
+
 pub fn Shape.refusal(self) -> Refusal? {
+  claim if result is none { @is_in_range() }
+
   if not (1 <= @extent.columns <= max_side and 1 <= @extent.rows <= max_side) { return :bad_side }
   if not (1 <= @sheets <= max_sheets) { return :bad_sheets }
   if @gatherings < 1 { return :no_gatherings }
@@ -48,9 +60,21 @@ pub fn Shape.extent_of(self, piece: Piece) -> Extent {
 // One of the separately folded pieces of a gathering. `sheet` counts from its outermost.
 pub data Section { sheet: Int, piece: Piece }
 
+pub spec fn Shape.section_count(self) -> Int {
+  if @strip is none { @sheets } else { 2 * @sheets }
+}
+
+// One of a gathering's sections, counting from the outside.
+pub fn Shape.section(self, index: Int) -> Section {
+  if @strip is none { return Section { sheet: index, piece: :main } }
+  Section { sheet: index / 2, piece: if index % 2 == 0 { :main } else { :strip } }
+}
+
 // A gathering's sections, from the outside in.
 pub fn Shape.sections(self) -> List<Section> {
-  List.filled_by(@sheets, sheet => @pieces().map(piece => Section { sheet, piece })).flatten()
+  claim result.size == @section_count()
+
+  List.filled_by(@sheets * @pieces().size, index => @section(index))
 }
 
 pub fn Shape.gathering_leaves(self) -> Int { @sheets * @extent.leaf_count() }
