@@ -1,7 +1,7 @@
 // The single mistakes that a binder can make. Each changes one thing in the intended job.
-import ./bindery { GatheringWork, Job, Placing, in_turn, placings }
+import ./bindery { GatheringWork, Job, Placing, SectionWork, SheetWork, in_turn, placings }
 import ./bundle { Piece }
-import ./paper { Turn }
+import ./paper { Fold, Turn }
 import ./plan { Plan, extent_after }
 import ./shape { Shape }
 
@@ -202,11 +202,12 @@ spec fn Slip.outermost_section(self) -> Int {
   }
 }
 
-// Whether a fold could be made after the one that should follow it.
+// Whether a fold could be made after the one that should follow it, and isn't just like that one.
 fn can_swap_folds(plan: Plan, piece: Piece, fold: Int) -> Bool {
   var swapped = copy plan.folds(piece)
   swapped.swap(fold, fold + 1)
-  extent_after(plan.shape.extent_of(piece), swapped) is not none
+  swapped[fold] != swapped[fold + 1]
+    and extent_after(plan.shape.extent_of(piece), swapped) is not none
 }
 
 fn laying_slips(plan: Plan) -> List<Slip> {
@@ -280,8 +281,113 @@ fn nesting_slips(section_count: Int) -> List<Slip> {
   found
 }
 
+// Whether `done` is the intended job with this mistake's one action changed, and no other.
+pub spec fn Mistake.is_only_change(self, intended: Job, done: Job) -> Bool {
+  count = intended.gatherings.size
+  match self {
+    :within(gathering, slip) => done.order == intended.order
+      and done.gatherings.size == count
+      and every at, work in done.gatherings {
+        if at == gathering {
+          slip.is_only_change(intended.gatherings[at], work)
+        } else {
+          work == intended.gatherings[at]
+        }
+      }
+    :misgathered(shuffle) => done.gatherings == intended.gatherings
+      and shuffle.gives(done.order, count)
+      and every placing in done.order { placing.position is :after }
+    :tucked(guest, host) => {
+      behind_host = if host < guest { host + 1 } else { host }
+      done.gatherings == intended.gatherings
+        and Shuffle.moved(guest, behind_host).gives(done.order, count)
+        and every at, placing in done.order { (placing.position is :inside) == (at == behind_host) }
+    }
+  }
+}
+
+pub spec fn Slip.is_only_change(self, intended: GatheringWork, done: GatheringWork) -> Bool {
+  done.sheets.size == intended.sheets.size
+    and done.sections.size == intended.sections.size
+    and done.is_upside_down == (intended.is_upside_down != (self is :upside_down))
+    and @accounts_for_nesting(intended.nesting, done.nesting)
+    and (every at, work in done.sheets { @accounts_for_sheet(at, intended.sheets[at], work) })
+    and (every at, work in done.sections { @accounts_for_section(at, intended.sections[at], work) })
+}
+
+spec fn Slip.accounts_for_sheet(self, sheet: Int, intended: SheetWork, done: SheetWork) -> Bool {
+  match self {
+    :sheet_turned(at, turn) if at == sheet => done == SheetWork { ..intended, turn }
+    :wrong_cut(at) if at == sheet => intended.strip is some(strip)
+      and done == SheetWork { ..intended, strip: strip.opposite() }
+    else => done == intended
+  }
+}
+
+spec fn Slip.accounts_for_section(
+  self,
+  section: Int,
+  intended: SectionWork,
+  done: SectionWork,
+) -> Bool {
+  folds = intended.folds
+  match self {
+    :fold_reversed(at, fold) if at == section => folds.get(fold) is some(was)
+      and done == SectionWork { ..intended, folds: folds.with_item_at(fold, was.reversed()) }
+    :wrong_flap(at, fold) if at == section => folds.get(fold) is some(was)
+      and done == SectionWork {
+        ..intended,
+        folds: folds.with_item_at(fold, Fold { ..was, flap: was.flap.opposite() }),
+      }
+    :folds_swapped(at, fold) if at == section => 0 <= fold < folds.size - 1
+      and done == SectionWork { ..intended, folds: folds.swapped(fold, fold + 1) }
+    :piece_turned(at, turn) if at == section => done == SectionWork { ..intended, turn }
+    :section_upside_down(at) if at == section => done
+      == SectionWork { ..intended, is_upside_down: true }
+    else => done == intended
+  }
+}
+
+spec fn Slip.accounts_for_nesting(self, intended: [Placing], done: [Placing]) -> Bool {
+  count = intended.size
+  match self {
+    :misnested(shuffle) => shuffle.gives(done, count) and is_nested_except(done, 0)
+    :left_in_front(section) =>
+      Shuffle.moved(section, 0).gives(done, count) and is_nested_except(done, 1)
+    :left_behind(section) =>
+      Shuffle.moved(section, count - 1).gives(done, count) and is_nested_except(done, count - 1)
+    :not_nested => done.size == count
+      and every at, placing in done { placing.index == at and placing.position is :after }
+    else => done == intended
+  }
+}
+
+// Each goes inside the one before it, apart from the first and the one at `loose`.
+spec fn is_nested_except(nesting: [Placing], loose: Int) -> Bool {
+  every at, placing in nesting { (placing.position is :after) == (at == 0 or at == loose) }
+}
+
+pub spec fn Shuffle.gives(self, order: [Placing], count: Int) -> Bool {
+  order.size == count and every at, placing in order { placing.index == @source(at) }
+}
+
+// Where the one that ends up here should have been.
+pub spec fn Shuffle.source(self, at: Int) -> Int {
+  match self {
+    :swapped(first, second) if at == first => second
+    :swapped(first, second) if at == second => first
+    :moved(from, to) if at == to => from
+    :moved(from, to) if from <= at < to => at + 1
+    :moved(from, to) if to < at <= from => at - 1
+    else => at
+  }
+}
+
 // The intended job, with this one thing done wrongly.
 pub fn Mistake.job(self, plan: Plan) -> Job {
+  claim if @is_known(plan) { @is_only_change(Job.intended(plan), result) }
+  claim if @is_known(plan) { result != Job.intended(plan) }
+
   var job = Job.intended(plan)
   count = plan.shape.gatherings
   match self {
@@ -300,6 +406,8 @@ pub fn Mistake.job(self, plan: Plan) -> Job {
 }
 
 fn Shuffle.order(self, count: Int) -> List<Int> {
+  claim result.size == count and every at, index in result { index == @source(at) }
+
   var order = in_turn(count)
   match self {
     :swapped(first, second) => order.swap(first, second)
@@ -313,6 +421,10 @@ fn Shuffle.order(self, count: Int) -> List<Int> {
 }
 
 fn Slip.apply(self, edit work: GatheringWork) {
+  proved require work.nesting.size == work.sections.size and not work.is_upside_down
+  spec has_strips = every sheet in (old work).sheets { sheet.strip is not none }
+  claim if has_strips or self is not :wrong_cut(_) { @is_only_change(old work, work) }
+
   count = work.sections.size
   match self {
     :fold_reversed(section, at) => {
@@ -340,5 +452,7 @@ fn Slip.apply(self, edit work: GatheringWork) {
 }
 
 fn nested_without(section: Int, count: Int) -> List<Placing> {
-  placings(in_turn(count).filter(other => other != section), :inside)
+  var others = in_turn(count)
+  others.remove(section)
+  placings(others, :inside)
 }

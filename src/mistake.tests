@@ -48,6 +48,12 @@ test "a cut from the wrong edge makes an inset of the wrong leaves" {
   expect shown.all(page => page.head is :up)
 }
 
+test "two folds that are alike can't be made in the wrong order" {
+  made = Plan.new(Shape { extent: paper.Extent { columns: 3, rows: 1 } })
+  expect made.folds(:main)[0] == made.folds(:main)[1]
+  expect not suspects(made, 0, 0).has(:within(0, :folds_swapped(0, 0)))
+}
+
 fn any_mistake(made: Plan, first: u8, last: u8, pick: u16) -> Mistake {
   (from, to) = (first % made.shape.gatherings, last % made.shape.gatherings)
   found = suspects(made, min(from, to), max(from, to))

@@ -12,7 +12,30 @@ test said {
   :quarto, 1, :within(0, :folds_swapped(0, 0))             => "Fold 2 of the sheet was made before fold 1."
   :folio_in_sixes, 2, :within(1, :misnested(:moved(2, 0))) => "In gathering 2 (pages 13-24), sheet 3 was wrapped round sheet 1."
   :folio, 3, :misgathered(:moved(0, 2))                    => "Gathering 1 (pages 1-4) was bound after gathering 3 (pages 9-12)."
+  :folio, 3, :misgathered(:moved(2, 0))                    => "Gathering 3 (pages 9-12) was bound before gathering 1 (pages 1-4)."
   :folio, 2, :tucked(1, 0)                                 => "Gathering 2 (pages 5-8) was tucked inside gathering 1 (pages 1-4)."
+}
+
+// In a gathering of two duodecimo sheets, each with its strip.
+fn said_of(what: Slip) -> Text {
+  mistake(Plan.new(Shape { ..Format.duodecimo.shape(), sheets: 2 }), :within(0, what))
+}
+
+test said_of {
+  :fold_reversed(2, 1)                 => "Fold 2 of sheet 2's main piece was reversed, taking the top half behind the bottom."
+  :wrong_flap(3, 1)                    => "Fold 2 of sheet 2's strip was made from the wrong edge, taking the left half over the right."
+  :folds_swapped(2, 1)                 => "Fold 3 of sheet 2's main piece was made before fold 2."
+  :sheet_turned(1, :over_sideways)     => "Sheet 2 was turned over sideways when it was laid down."
+  :sheet_turned(0, :end_for_end)       => "Sheet 1 was swung round end for end when it was laid down."
+  :wrong_cut(1)                        => "The strip was cut from the wrong edge of sheet 2."
+  :piece_turned(1, :over_head_to_foot) => "Sheet 1's strip was turned over top to bottom after the cut."
+  :section_upside_down(3)              => "Sheet 2's strip was nested upside down."
+  :misnested(:swapped(1, 3))           => "Sheet 1's strip and sheet 2's strip changed places."
+  :misnested(:moved(0, 2))             => "Sheet 1's main piece was nested inside sheet 2's main piece."
+  :left_in_front(1)                    => "Sheet 1's strip wasn't nested, but put in front of the rest."
+  :left_behind(2)                      => "Sheet 2's main piece wasn't nested, but put after the rest."
+  :not_nested                          => "Nothing was nested, and the folded pieces were put one after another."
+  :upside_down                         => "The whole gathering was bound upside down."
 }
 
 test "no two mistakes are described alike" {
