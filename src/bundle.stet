@@ -1,7 +1,7 @@
 // Folded paper as it stands in a book: a run of leaves that share a spine. A bundle may be one
 // folded piece, a gathering or a whole book.
 import ./pages { Head, Page }
-import ./paper { Edge, Leaf, Packet }
+import ./paper { Edge, Leaf, Packet, one_leaf }
 
 // A sheet that isn't cut is all `main`.
 pub type Piece = main | strip
@@ -38,15 +38,41 @@ pub spec fn Bundle.holds_only(self, printed: [Leaf]) -> Bool {
   every bound in @front + @back { printed.has(bound.leaf) }
 }
 
+// How many times it holds this leaf.
+pub spec fn Bundle.copies(self, leaf: Leaf) -> Int {
+  as_printed(@front).count_of(leaf) + as_printed(@back).count_of(leaf)
+}
+
+pub spec fn as_printed(leaves: [BoundLeaf]) -> [Leaf] { leaves.map(bound => bound.leaf) }
+
+pub spec fn Bundle.has_two_halves(self) -> Bool { @front.size > 0 and @back.size > 0 }
+
 // Picks up a packet that's been folded down to one leaf. Its last fold is the spine, and its top
 // layer is the first leaf.
 pub fn Bundle.of(packet: Packet, piece: Piece) -> Bundle {
   require not packet.folds.is_empty()
   claim result.holds_only(packet.printed())
+  spec is_one_pile = packet.fills_extent() and packet.extent == one_leaf
+  claim if is_one_pile {
+    every leaf: Leaf { result.copies(leaf) == packet.copies(leaf) }
+  }
+
+  claim if is_one_pile and packet.has_two_halves() { result.has_two_halves() }
 
   spine = packet.folds[packet.folds.size - 1].flap.edge
   var bundle = Bundle {}
-  for placed in packet.pile(0, 0) {
+  pile = packet.pile(0, 0)
+  spec piled = pile.map(placed => placed.leaf)
+  for at, placed in pile {
+    invariant every leaf: Leaf { bundle.copies(leaf) == piled[..at].count_of(leaf) }
+    invariant every earlier in pile[..at] {
+      if earlier.place.level >= packet.depth / 2 {
+        bundle.front.size > 0
+      } else {
+        bundle.back.size > 0
+      }
+    }
+
     edit half = if placed.place.level >= packet.depth / 2 { bundle.front } else { bundle.back }
     half.push(BoundLeaf {
       leaf: placed.leaf,
@@ -56,6 +82,9 @@ pub fn Bundle.of(packet: Packet, piece: Piece) -> Bundle {
     })
   }
 
+  proof permutation_map(pile, packet.leaves, placed => placed.leaf)
+  proof permutation_has_same_items(pile, packet.leaves)
+  prove if is_one_pile { is_permutation(piled, packet.printed()) }
   bundle
 }
 
@@ -87,6 +116,8 @@ pub fn Bundle.upside_down(self) -> Bundle {
     any was in @front { was.leaf == bound.leaf }
   }
 
+  claim every leaf: Leaf { result.copies(leaf) == @copies(leaf) }
+
   Bundle { front: turned_over(@back), back: turned_over(@front) }
 }
 
@@ -108,6 +139,10 @@ pub type Position = after | inside
 
 // Adds a bundle after all the others, or in the middle of the one that was added last.
 pub fn Bundle.add(edit self, added: Bundle, position: Position) {
+  claim every leaf: Leaf {
+    @copies(leaf) == (old self).copies(leaf) + added.copies(leaf)
+  }
+
   if position is :after { @front.append(@back.take()) }
   @front.extend(added.front)
   @back = added.back + @back

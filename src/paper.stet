@@ -2,6 +2,7 @@
 //
 // The paper is a grid of leaves. Folding never touches what's printed on a leaf. It only changes
 // the leaf's `Place`.
+part proofs/paper
 
 pub type Edge = left | top | right | bottom
 
@@ -25,6 +26,10 @@ pub fn Edge.is_side(self) -> Bool { self is :left | :right }
 pub data Extent { columns: Int, rows: Int }
 
 pub fn Extent.leaf_count(self) -> Int { @columns * @rows }
+
+pub spec fn Extent.has(self, column: Int, row: Int) -> Bool {
+  0 <= column < @columns and 0 <= row < @rows
+}
 
 // How many leaves lie between this edge and the opposite one.
 pub fn Extent.across(self, edge: Edge) -> Int {
@@ -57,6 +62,22 @@ pub fn Fold.reversed(self) -> Fold {
 pub fn Extent.can_fold(self, fold: Fold) -> Bool {
   1 <= fold.flap.width <= @across(fold.flap.edge) / 2
 }
+
+// How many leaves these folds take off the paper's width, or off its height.
+pub spec fn taken_by(folds: [Fold], is_width: Bool) -> Int {
+  folds.sum(fold => if (fold.flap.edge is :left | :right) == is_width {
+    fold.flap.width
+  } else {
+    0
+  })
+}
+
+pub spec fn Extent.shrinks_to(self, smaller: Extent, folds: [Fold]) -> Bool {
+  smaller.columns == @columns - taken_by(folds, true)
+    and smaller.rows == @rows - taken_by(folds, false)
+}
+
+pub const one_leaf = Extent { columns: 1, rows: 1 }
 
 // A leaf as it was printed. `column`, `row` and `head` describe the flat sheet with its inner forme
 // up, and `head` is the edge that the tops of both pages point to.
@@ -192,9 +213,41 @@ pub fn Packet.flat(extent: Extent, leaves: [Leaf]) -> Packet {
 // What's printed on the packet, wherever it lies.
 pub spec fn Packet.printed(self) -> [Leaf] { @leaves.map(placed => placed.leaf) }
 
+pub spec fn Packet.copies(self, leaf: Leaf) -> Int { @printed().count_of(leaf) }
+
+// Whether every leaf lies within the packet's extent, and there's a leaf at every spot of it.
+pub spec fn Packet.fills_extent(self) -> Bool {
+  @extent.has(0, 0)
+    and (every placed in @leaves { @extent.has(placed.place.column, placed.place.row) })
+    and every column in 0..@extent.columns {
+      every row in 0..@extent.rows { @covers(column, row) }
+    }
+}
+
+pub spec fn Packet.covers(self, column: Int, row: Int) -> Bool {
+  any placed in @leaves { placed.lies_at(column, row) }
+}
+
+pub spec fn Placed.lies_at(self, column: Int, row: Int) -> Bool {
+  @place.column == column and @place.row == row
+}
+
+spec fn Strip.margin(self, edge: Edge) -> Int {
+  if @edge == edge { @width } else { 0 }
+}
+
+// Whether there are leaves both above and below the last fold's opening.
+pub spec fn Packet.has_two_halves(self) -> Bool {
+  (any placed in @leaves { placed.place.level >= @depth / 2 })
+    and (any placed in @leaves { placed.place.level < @depth / 2 })
+}
+
 pub fn Packet.folded(take self, fold: Fold) -> Packet {
   require @extent.can_fold(fold)
   claim result.printed() == @printed()
+  claim if @fills_extent() { result.fills_extent() and result.has_two_halves() } by {
+    folding_fills(self, fold, result)
+  }
 
   Packet {
     extent: @extent.without(fold.flap),
@@ -228,6 +281,9 @@ pub proof fn unfolding_restores(packet: Packet, fold: Fold) {
 // The leaves at one spot on the table, from the top down.
 pub fn Packet.pile(self, column: Int, row: Int) -> List<Placed> {
   claim every placed in result { @printed().has(placed.leaf) }
+  claim if every placed in @leaves { placed.lies_at(column, row) } {
+    is_permutation(result, @leaves)
+  }
 
   @leaves
     .filter(placed => placed.place.column == column and placed.place.row == row)
@@ -237,6 +293,32 @@ pub fn Packet.pile(self, column: Int, row: Int) -> List<Placed> {
 // The ways to lay a piece of paper other than as it lies. Its leaves aren't square, so a quarter
 // turn would be noticed.
 pub type Turn = over_sideways | over_head_to_foot | end_for_end
+
+// Where a spot on a flat sheet goes when the sheet is turned.
+pub spec fn Extent.turned_spot(self, column: Int, row: Int, turn: Turn?) -> (Int, Int) {
+  (
+    if turn is some(:over_sideways | :end_for_end) { @columns - 1 - column } else { column },
+    if turn is some(:over_head_to_foot | :end_for_end) { @rows - 1 - row } else { row },
+  )
+}
+
+// Whether it's a whole sheet, flat and turned this way.
+pub spec fn Packet.is_laid(self, turn: Turn?) -> Bool {
+  every placed in @leaves {
+    @extent.turned_spot(placed.leaf.column, placed.leaf.row, turn)
+      == (placed.place.column, placed.place.row)
+  }
+}
+
+pub spec fn Strip.takes(self, leaf: Leaf, extent: Extent, turn: Turn?) -> Bool {
+  (column, row) = extent.turned_spot(leaf.column, leaf.row, turn)
+  match @edge {
+    :left => column < @width
+    :top => row < @width
+    :right => column >= extent.columns - @width
+    :bottom => row >= extent.rows - @width
+  }
+}
 
 fn Place.mirrored(self, edge: Edge, extent: Extent) -> Place {
   @flipped(edge).at_distance(edge.opposite(), extent, @distance(edge, extent))
@@ -253,6 +335,8 @@ fn Place.turned(self, turn: Turn, extent: Extent, depth: Int) -> Place {
 pub fn Packet.turned(self, turn: Turn) -> Packet {
   require @folds.is_empty()
   claim result.printed() == @printed()
+  claim if @is_laid(none) { result.is_laid(turn) }
+  claim if @fills_extent() { result.fills_extent() } by { turning_fills(self, turn, result) }
 
   Packet {
     ..self,
@@ -264,12 +348,47 @@ pub fn Packet.turned(self, turn: Turn) -> Packet {
 pub fn Packet.cut(self, strip: Strip) -> (Packet, Packet) {
   require @folds.is_empty(), 1 <= strip.width < @extent.across(strip.edge)
   claim every placed in result.0.leaves + result.1.leaves { @printed().has(placed.leaf) }
+  claim every leaf: Leaf {
+    result.0.copies(leaf) + result.1.copies(leaf) == @copies(leaf)
+  }
+
+  claim if @fills_extent() { result.0.fills_extent() and result.1.fills_extent() }
+  claim every turn: Turn? {
+    if @is_laid(turn) {
+      (every placed in result.0.leaves { not strip.takes(placed.leaf, @extent, turn) })
+        and (every placed in result.1.leaves { strip.takes(placed.leaf, @extent, turn) })
+    }
+  }
 
   Strip { edge, width } = strip
   rest_extent = @extent.without(strip)
   strip_extent = @extent.with_across(edge, width)
+  spec kept = Strip { edge: edge.opposite(), width: @extent.across(edge) - width }
   var rest = List<Placed>(), offcut = List<Placed>()
-  for Placed { leaf, place } in @leaves {
+  for at, Placed { leaf, place } in @leaves {
+    invariant if @fills_extent() {
+      (every placed in rest { rest_extent.has(placed.place.column, placed.place.row) })
+        and (every placed in offcut { strip_extent.has(placed.place.column, placed.place.row) })
+    }
+
+    invariant every was in @leaves[..at] {
+      if was.place.distance(edge, @extent) < width {
+        any placed in offcut {
+          was.lies_at(
+            placed.place.column + kept.margin(:left),
+            placed.place.row + kept.margin(:top),
+          )
+        }
+      } else {
+        any placed in rest {
+          was.lies_at(
+            placed.place.column + strip.margin(:left),
+            placed.place.row + strip.margin(:top),
+          )
+        }
+      }
+    }
+
     distance = place.distance(edge, @extent)
     if distance < width {
       offcut.push(Placed { leaf, place: place.at_distance(edge, strip_extent, distance) })
@@ -278,5 +397,23 @@ pub fn Packet.cut(self, strip: Strip) -> (Packet, Packet) {
     }
   }
 
-  (Packet { extent: rest_extent, leaves: rest }, Packet { extent: strip_extent, leaves: offcut })
+  pieces =
+    (Packet { extent: rest_extent, leaves: rest }, Packet { extent: strip_extent, leaves: offcut })
+  prove every column in 0..rest_extent.columns {
+    every row in 0..rest_extent.rows {
+      if @fills_extent() { pieces.0.covers(column, row) }
+    }
+  } by {
+    prove @covers(column + strip.margin(:left), row + strip.margin(:top))
+  }
+
+  prove every column in 0..strip_extent.columns {
+    every row in 0..strip_extent.rows {
+      if @fills_extent() { pieces.1.covers(column, row) }
+    }
+  } by {
+    prove @covers(column + kept.margin(:left), row + kept.margin(:top))
+  }
+
+  pieces
 }

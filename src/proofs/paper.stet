@@ -1,0 +1,53 @@
+// Why folding and turning leave no spot of a packet bare.
+part of paper
+
+// The index of a leaf that lies at this spot.
+spec fn Packet.leaf_at(self, column: Int, row: Int) -> Int {
+  opaque
+
+  require @covers(column, row)
+  claim 0 <= result < @leaves.size and @leaves[result].lies_at(column, row)
+
+  @leaves.find_where(placed => placed.lies_at(column, row)) else 0
+}
+
+proof fn folding_fills(before: Packet, fold: Fold, after: Packet) {
+  require before.fills_extent(), before.extent.can_fold(fold)
+  require after.extent == before.extent.without(fold.flap), after.depth == 2 * before.depth
+  require after.leaves.size == before.leaves.size
+  require every at, was in before.leaves {
+    was.place.folded(fold, before.extent, before.depth) == after.leaves[at].place
+  }
+
+  claim after.fills_extent() and after.has_two_halves()
+
+  prove every column in 0..after.extent.columns {
+    every row in 0..after.extent.rows { after.covers(column, row) }
+  } by {
+    at = before.leaf_at(column + fold.flap.margin(:left), row + fold.flap.margin(:top))
+    prove after.leaves[at].lies_at(column, row)
+  }
+
+  // Of two opposite corners, one is on the flap and the other isn't.
+  near = after.leaves[before.leaf_at(0, 0)]
+  far = after.leaves[before.leaf_at(before.extent.columns - 1, before.extent.rows - 1)]
+  prove (near.place.level < before.depth) != (far.place.level < before.depth)
+}
+
+proof fn turning_fills(before: Packet, turn: Turn, after: Packet) {
+  require before.fills_extent(), after.extent == before.extent
+  require after.leaves.size == before.leaves.size
+  require every at, was in before.leaves {
+    (column, row) = before.extent.turned_spot(was.place.column, was.place.row, turn)
+    after.leaves[at].lies_at(column, row)
+  }
+
+  claim after.fills_extent()
+
+  prove every column in 0..after.extent.columns {
+    every row in 0..after.extent.rows { after.covers(column, row) }
+  } by {
+    (from_column, from_row) = before.extent.turned_spot(column, row, turn)
+    prove after.leaves[before.leaf_at(from_column, from_row)].lies_at(column, row)
+  }
+}
