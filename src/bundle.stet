@@ -88,7 +88,11 @@ pub fn Bundle.of(packet: Packet, piece: Piece) -> Bundle {
   bundle
 }
 
-pub fn Bundle.leaves(self) -> List<BoundLeaf> { @front + @back }
+pub fn Bundle.leaves(self) -> List<BoundLeaf> {
+  claim every leaf: Leaf { as_printed(result).count_of(leaf) == @copies(leaf) }
+
+  @front + @back
+}
 
 pub fn Bundle.pages(self) -> List<Page> {
   // The pages come in pairs, each of which is the two sides of one leaf.

@@ -87,6 +87,31 @@ pub spec fn Leaf.has_sides(self, one: Int, other: Int) -> Bool {
   (one == @inner_page and other == @outer_page) or (one == @outer_page and other == @inner_page)
 }
 
+pub spec fn Leaf.has_page(self, number: Int) -> Bool {
+  number == @inner_page or number == @outer_page
+}
+
+pub spec fn Leaf.shares_page(self, other: Leaf) -> Bool {
+  @has_page(other.inner_page) or @has_page(other.outer_page)
+}
+
+// Whether these leaves have the pages `from..to`, each once.
+pub spec fn have_pages(leaves: [Leaf], from: Int, to: Int) -> Bool {
+  (every leaf in leaves { leaf.has_two_pages_in(from, to) })
+    and (every number in from..to { have_page(leaves, number) })
+    and every later in 0..leaves.size {
+      every earlier in 0..later { not leaves[earlier].shares_page(leaves[later]) }
+    }
+}
+
+pub spec fn have_page(leaves: [Leaf], number: Int) -> Bool {
+  any leaf in leaves { leaf.has_page(number) }
+}
+
+pub spec fn Leaf.has_two_pages_in(self, from: Int, to: Int) -> Bool {
+  from <= @inner_page < to and from <= @outer_page < to and @inner_page != @outer_page
+}
+
 // The column and row of the neighbour on this side, which may be off the sheet.
 pub fn Leaf.beyond(self, edge: Edge) -> (Int, Int) {
   match edge {
@@ -197,9 +222,22 @@ pub type Packet {
   claim @depth == depth_after(@folds.size)
   claim every placed in @leaves { 0 <= placed.place.level < @depth }
 
+pub spec fn Extent.is_filled_by(self, leaves: [Leaf]) -> Bool {
+  @has(0, 0)
+    and (every leaf in leaves { @has(leaf.column, leaf.row) })
+    and every column in 0..@columns {
+      every row in 0..@rows { have_spot(leaves, column, row) }
+    }
+}
+
+pub spec fn have_spot(leaves: [Leaf], column: Int, row: Int) -> Bool {
+  any leaf in leaves { leaf.column == column and leaf.row == row }
+}
+
 // A whole sheet, laid with its inner forme up.
 pub fn Packet.flat(extent: Extent, leaves: [Leaf]) -> Packet {
-  claim result.printed() == leaves
+  claim result.printed() == leaves and result.extent == extent and result.is_laid(none)
+  claim if extent.is_filled_by(leaves) { result.fills_extent() }
 
   Packet {
     extent,

@@ -1,7 +1,7 @@
 // How large the sheets are, how they're cut and how many make up the book.
 import ./bundle { Piece }
 import ./pages
-import ./paper { Edge, Extent, Strip }
+import ./paper { Edge, Extent, Leaf, Strip }
 
 // These are well beyond any real book, and keep the search for a mistake quick.
 pub const max_side = 16
@@ -78,6 +78,17 @@ pub fn Shape.sections(self) -> List<Section> {
 }
 
 pub fn Shape.gathering_leaves(self) -> Int { @sheets * @extent.leaf_count() }
+
+// A gathering has a slot for each leaf. They're numbered by sheet, row and column.
+pub spec fn Shape.slot_count(self) -> Int { @sheets * (@extent.columns * @extent.rows) }
+
+pub spec fn Shape.has_slot(self, leaf: Leaf) -> Bool {
+  0 <= leaf.sheet < @sheets and @extent.has(leaf.column, leaf.row)
+}
+
+pub spec fn Shape.slot(self, leaf: Leaf) -> Int {
+  leaf.sheet * (@extent.columns * @extent.rows) + leaf.row * @extent.columns + leaf.column
+}
 
 pub fn Shape.gathering_pages(self) -> Int { 2 * @gathering_leaves() }
 
