@@ -1,8 +1,11 @@
 // What the binder does with the printed sheets, rightly or wrongly, and the book that results.
-import ./bundle { Bundle, Position }
-import ./paper { Fold, Packet, Strip, Turn }
-import ./plan { Plan, fold_up, piece_of }
-import ./shape { Section }
+import ./bundle { Bundle, Position, as_printed }
+import ./counting { has_each_once }
+import ./paper { Fold, Leaf, Packet, Strip, Turn, have_pages, one_leaf }
+import ./plan {
+  Plan, fold_up, piece_of, piece_with, gatherings_share_no_page, printed_leaves_have_pages,
+}
+import ./shape { Section, Shape }
 
 // The sheet is turned, if it's turned at all, before it's cut.
 pub data SheetWork { turn: Turn? = none, strip: Strip? }
@@ -27,10 +30,43 @@ pub data GatheringWork {
 
 pub data Job { gatherings: List<GatheringWork>, order: List<Placing> }
 
+// Whether the job uses all of the paper: each sheet is cut to size, each piece is folded down to a
+// leaf, and each section and gathering is put in once. It needn't do any of that rightly.
+pub spec fn Job.is_thorough(self, shape: Shape) -> Bool {
+  @gatherings.size == shape.gatherings
+    and places_each(@order, shape.gatherings)
+    and every work in @gatherings { work.is_thorough(shape) }
+}
+
+pub spec fn GatheringWork.is_thorough(self, shape: Shape) -> Bool {
+  shape.is_in_range()
+    and @sheets.size == shape.sheets
+    and @sections.size == shape.section_count()
+    and places_each(@nesting, @sections.size)
+    and (every work in @sheets { work.is_thorough(shape) })
+    and (every at, work in @sections {
+      work.section == shape.section(at) and work.is_thorough(shape)
+    })
+}
+
+pub spec fn SheetWork.is_thorough(self, shape: Shape) -> Bool {
+  @strip == shape.strip or (shape.strip is some(strip) and @strip == strip.opposite())
+}
+
+pub spec fn SectionWork.is_thorough(self, shape: Shape) -> Bool {
+  shape.is_in_range() and shape.extent_of(@section.piece).shrinks_to(one_leaf, @folds)
+}
+
+pub spec fn places_each(order: [Placing], count: Int) -> Bool {
+  order.size == count and has_each_once(indexes(order), 0, count)
+}
+
+pub spec fn indexes(order: [Placing]) -> [Int] { order.map(placing => placing.index) }
+
 // The first goes on the empty table.
-pub fn placings(indexes: [Int], position: Position) -> List<Placing> {
-  List.filled_by(indexes.size, at => {
-    Placing { index: indexes[at], position: if at == 0 { :after } else { position } }
+pub fn placings(order: [Int], position: Position) -> List<Placing> {
+  List.filled_by(order.size, at => {
+    Placing { index: order[at], position: if at == 0 { :after } else { position } }
   })
 }
 
@@ -42,6 +78,9 @@ pub fn in_turn(count: Int) -> List<Int> {
 }
 
 pub fn Job.intended(plan: Plan) -> Job {
+  claim result.is_thorough(plan.shape)
+  claim every at, placing in result.order { placing.index == at and placing.position is :after }
+
   sections = plan.shape.sections()
   work = GatheringWork {
     sheets: List.filled(plan.shape.sheets, SheetWork { strip: plan.shape.strip }),
@@ -60,46 +99,94 @@ pub fn Job.intended(plan: Plan) -> Job {
 
 fn laid(take packet: Packet, turn: Turn?) -> Packet { packet.turned(turn else return packet) }
 
-pub fn Job.laid_sheet(self, plan: Plan, gathering: Int, sheet: Int) -> Packet {
-  laid(plan.sheet(gathering, sheet), @gatherings[gathering].sheets[sheet].turn)
+pub fn GatheringWork.laid_sheet(self, plan: Plan, gathering: Int, sheet: Int) -> Packet {
+  claim every leaf in result.printed() { plan.prints(gathering, leaf) }
+  claim every leaf: Leaf {
+    result.copies(leaf)
+      == Int(plan.prints(gathering, leaf) and plan.sheet_with(gathering, leaf) == sheet)
+  }
+
+  claim result.extent == plan.shape.extent and result.fills_extent() and result.folds.is_empty()
+  claim result.is_laid(@sheets[sheet].turn)
+
+  laid(plan.sheet(gathering, sheet), @sheets[sheet].turn)
 }
 
 // A section's paper, cut and ready to fold.
-pub fn Job.laid_piece(self, plan: Plan, gathering: Int, work: SectionWork) -> Packet {
+pub fn GatheringWork.laid_piece(self, plan: Plan, gathering: Int, index: Int) -> Packet {
+  claim every leaf in result.printed() { plan.prints(gathering, leaf) }
+  claim result.fills_extent() and result.folds.is_empty()
+  claim if @is_thorough(plan.shape) {
+    result.extent == plan.shape.extent_of(@sections[index].section.piece) and every leaf: Leaf {
+      result.copies(leaf) == Int(@section_with(plan, gathering, leaf) == index)
+    }
+  }
+
+  work = @sections[index]
   Section { sheet, piece } = work.section
-  strip = @gatherings[gathering].sheets[sheet].strip
-  laid(piece_of(@laid_sheet(plan, gathering, sheet), strip, piece), work.turn)
+  laid(piece_of(@laid_sheet(plan, gathering, sheet), @sheets[sheet].strip, piece), work.turn)
 }
 
-pub fn Job.section(self, plan: Plan, gathering: Int, index: Int) -> Bundle {
-  claim every bound in result.front + result.back { plan.prints(gathering, bound.leaf) }
+// The section that a leaf ends up in, if it's one of this gathering's.
+spec fn GatheringWork.section_with(self, plan: Plan, gathering: Int, leaf: Leaf) -> Int? {
+  if not plan.prints(gathering, leaf) { return none }
+  sheet = plan.sheet_with(gathering, leaf)
+  SheetWork { turn, strip } = try @sheets.get(sheet)
+  if strip is none { return sheet }
+  2 * sheet + Int(piece_with(leaf, plan.shape.extent, turn, strip) is :strip)
+}
 
-  work = @gatherings[gathering].sections[index]
-  flat = @laid_piece(plan, gathering, work)
-  prove every leaf in flat.printed() { plan.prints(gathering, leaf) }
+pub fn GatheringWork.section(self, plan: Plan, gathering: Int, index: Int) -> Bundle {
+  claim every bound in result.front + result.back { plan.prints(gathering, bound.leaf) }
+  claim if @is_thorough(plan.shape) {
+    result.has_two_halves() and every leaf: Leaf {
+      result.copies(leaf) == Int(@section_with(plan, gathering, leaf) == index)
+    }
+  }
+
+  work = @sections[index]
+  flat = @laid_piece(plan, gathering, index)
   folded = fold_up(flat, work.folds, work.section.piece).heads_up()
   prove every bound in folded.front + folded.back { plan.prints(gathering, bound.leaf) }
   if work.is_upside_down { folded.upside_down() } else { folded }
 }
 
 // A gathering once its first `count` sections have been put together.
-pub fn Job.nested(self, plan: Plan, gathering: Int, count: Int) -> Bundle {
+pub fn GatheringWork.nested(self, plan: Plan, gathering: Int, count: Int) -> Bundle {
   claim every bound in result.front + result.back { plan.prints(gathering, bound.leaf) }
+  claim if @is_thorough(plan.shape) and count == @nesting.size {
+    result.has_two_halves()
+      and every leaf: Leaf { result.copies(leaf) == Int(plan.prints(gathering, leaf)) }
+  }
 
   var nested = Bundle {}
-  for Placing { index, position } in @gatherings[gathering].nesting[..count] {
+  for at, Placing { index, position } in @nesting[..count] {
+    invariant if @is_thorough(plan.shape) and at > 0 { nested.has_two_halves() }
+    invariant if @is_thorough(plan.shape) {
+      every leaf: Leaf {
+        nested.copies(leaf) == Int(
+          @section_with(plan, gathering, leaf) is some(section)
+            and indexes(@nesting)[..at].has(section)
+        )
+      }
+    }
+
+    prove index == indexes(@nesting)[at]
     nested.add(@section(plan, gathering, index), position)
   }
 
   nested
 }
 
-pub fn Job.gathering(self, plan: Plan, gathering: Int) -> Bundle {
+pub fn GatheringWork.gathered(self, plan: Plan, gathering: Int) -> Bundle {
   claim every bound in result.front + result.back { plan.prints(gathering, bound.leaf) }
+  claim if @is_thorough(plan.shape) {
+    result.has_two_halves()
+      and every leaf: Leaf { result.copies(leaf) == Int(plan.prints(gathering, leaf)) }
+  }
 
-  work = @gatherings[gathering]
-  nested = @nested(plan, gathering, work.nesting.size)
-  if work.is_upside_down { nested.upside_down() } else { nested }
+  nested = @nested(plan, gathering, @nesting.size)
+  if @is_upside_down { nested.upside_down() } else { nested }
 }
 
 pub fn Job.book(self, plan: Plan) -> Bundle {
@@ -108,7 +195,32 @@ pub fn Job.book(self, plan: Plan) -> Bundle {
     any placing in @order { plan.prints(placing.index, bound.leaf) }
   }
 
+  // No leaf is lost and none is repeated.
+  claim if @is_thorough(plan.shape) {
+    every leaf: Leaf {
+      result.copies(leaf) == Int(plan.prints_among(0, plan.shape.gatherings, leaf))
+    }
+  }
+
   var book = Bundle {}
-  for Placing { index, position } in @order { book.add(@gathering(plan, index), position) }
+  for at, Placing { index, position } in @order {
+    invariant if @is_thorough(plan.shape) {
+      every leaf: Leaf {
+        book.copies(leaf) == Int(any done in indexes(@order)[..at] { plan.prints(done, leaf) })
+      }
+    }
+
+    prove index == indexes(@order)[at]
+    prove every leaf: Leaf {
+      every other: Int {
+        if plan.prints(index, leaf) and plan.prints(other, leaf) { other == index }
+      }
+    } by {
+      gatherings_share_no_page(plan, index, leaf, other, leaf)
+    }
+
+    book.add(@gatherings[index].gathered(plan, index), position)
+  }
+
   book
 }

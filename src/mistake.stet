@@ -1,7 +1,11 @@
 // The single mistakes that a binder can make. Each changes one thing in the intended job.
-import ./bindery { GatheringWork, Job, Placing, SectionWork, SheetWork, in_turn, placings }
+part proofs/mistake
+
+import ./bindery {
+  GatheringWork, Job, Placing, SectionWork, SheetWork, in_turn, places_each, placings,
+}
 import ./bundle { Piece }
-import ./paper { Fold, Turn }
+import ./paper { Fold, Turn, taken_by }
 import ./plan { Plan, extent_after }
 import ./shape { Shape }
 
@@ -387,8 +391,10 @@ pub spec fn Shuffle.source(self, at: Int) -> Int {
 pub fn Mistake.job(self, plan: Plan) -> Job {
   claim if @is_known(plan) { @is_only_change(Job.intended(plan), result) }
   claim if @is_known(plan) { result != Job.intended(plan) }
+  claim if @is_known(plan) { result.is_thorough(plan.shape) }
 
   var job = Job.intended(plan)
+  spec intended = job
   count = plan.shape.gatherings
   match self {
     :within(gathering, slip) => slip.apply(edit job.gatherings[gathering])
@@ -400,6 +406,10 @@ pub fn Mistake.job(self, plan: Plan) -> Job {
         position: :inside,
       })
     }
+  }
+
+  prove if @is_known(plan) { job.is_thorough(plan.shape) } by {
+    mistake_is_thorough(plan, self, intended, job)
   }
 
   job

@@ -4,6 +4,8 @@
 // the leaf's `Place`.
 part proofs/paper
 
+import ./counting
+
 pub type Edge = left | top | right | bottom
 
 pub table Edge.opposite(self) -> Edge {

@@ -86,28 +86,62 @@ pub fn extent_after(extent: Extent, folds: [Fold]) -> Extent? {
   left
 }
 
-// Whether the layout puts this leaf's two pages back to back in this gathering.
+// Whether the layout puts this leaf in this gathering: at its spot on its sheet, with its two pages
+// back to back, and with its head pointing that way.
 pub spec fn Plan.prints(self, gathering: Int, leaf: Leaf) -> Bool {
-  first = @shape.first_page
-    + gathering * (2 * (@shape.sheets * (@shape.extent.columns * @shape.extent.rows)))
-  any laid in @layout {
-    leaf.inner_page == first + laid.inner_page and leaf.outer_page == first + laid.outer_page
+  opaque
+
+  claim if result { 0 <= @sheet_with(gathering, leaf) < @shape.sheets }
+  claim if result {
+    leaf.has_two_pages_in(@shape.start_of(gathering), @shape.start_of(gathering + 1))
   }
+
+  any laid in @layout { @is_printed_from(gathering, leaf, laid) }
+}
+
+spec fn Plan.is_printed_from(self, gathering: Int, leaf: Leaf, laid: Leaf) -> Bool {
+  first = @shape.start_of(gathering)
+  @sheet_with(gathering, leaf) == laid.sheet
+    and leaf.column == laid.column
+    and leaf.row == laid.row
+    and leaf.inner_page == first + laid.inner_page
+    and leaf.outer_page == first + laid.outer_page
+    and leaf.head == laid.head
+}
+
+// Which of its gathering's sheets a leaf is on.
+pub spec fn Plan.sheet_with(self, gathering: Int, leaf: Leaf) -> Int {
+  leaf.sheet - gathering * @shape.sheets
+}
+
+// Whether one of the gatherings `from..to` has this leaf.
+pub spec fn Plan.prints_among(self, from: Int, to: Int, leaf: Leaf) -> Bool {
+  any gathering in from..to { @prints(gathering, leaf) }
 }
 
 // A gathering's sheet, flat and with its inner forme up. Its leaves' `sheet` counts through the
 // whole book.
 pub fn Plan.sheet(self, gathering: Int, sheet: Int) -> Packet {
   claim every leaf in result.printed() { @prints(gathering, leaf) }
+  claim every leaf: Leaf {
+    result.copies(leaf) == Int(@prints(gathering, leaf) and @sheet_with(gathering, leaf) == sheet)
+  }
+
+  claim result.extent == @shape.extent and result.fills_extent() and result.is_laid(none)
 
   first = @shape.first_page_of(gathering)
-  leaves = @layout.chunk(sheet, @shape.extent.leaf_count()).map(leaf => Leaf {
+  laid = @layout.chunk(sheet, @shape.extent.leaf_count())
+  leaves = laid.map(leaf => Leaf {
     ..leaf,
     sheet: gathering * @shape.sheets + sheet,
     inner_page: first + leaf.inner_page,
     outer_page: first + leaf.outer_page,
   })
 
+  proof chunk_is_sheet(@shape, @layout, sheet, laid)
+  proof rows_fill_extent(@shape.extent, leaves)
+  prove every at, leaf in leaves { @is_printed_from(gathering, leaf, laid[at]) }
+  proof sheet_is_printed(self, gathering, sheet, laid, leaves)
   Packet.flat(@shape.extent, leaves)
 }
 
@@ -140,7 +174,7 @@ pub fn piece_of(sheet: Packet, strip: Strip?, piece: Piece) -> Packet {
 pub fn fold_up(flat: Packet, folds: [Fold], piece: Piece) -> Bundle {
   claim result.holds_only(flat.printed())
   claim if flat.fills_extent() and flat.extent.shrinks_to(one_leaf, folds) {
-    (result.has_two_halves() or folds.is_empty())
+    (result.has_two_halves() or not flat.folds.is_empty())
       and every leaf: Leaf { result.copies(leaf) == flat.copies(leaf) }
   }
 
@@ -148,6 +182,7 @@ pub fn fold_up(flat: Packet, folds: [Fold], piece: Piece) -> Bundle {
   for at, fold in folds {
     invariant packet.printed() == flat.printed()
       and flat.extent.shrinks_to(packet.extent, folds[..at])
+    invariant packet.folds.size == flat.folds.size + at
     invariant if flat.fills_extent() {
       packet.fills_extent() and (at == 0 or packet.has_two_halves())
     }

@@ -97,7 +97,14 @@ pub fn Shape.page_count(self) -> Int { @gatherings * @gathering_pages() }
 pub fn Shape.last_page(self) -> Int { @first_page + @page_count() - 1 }
 
 pub fn Shape.first_page_of(self, gathering: Int) -> Int {
+  claim result == @start_of(gathering)
+
   @first_page + gathering * @gathering_pages()
+}
+
+// A gathering's first page, for claims.
+pub spec fn Shape.start_of(self, gathering: Int) -> Int {
+  @first_page + 2 * (gathering * @slot_count())
 }
 
 // Each way that a strip could be cut from this sheet, after `none`.

@@ -79,16 +79,18 @@ fn pictures(walk: Walk) -> List<Frame> {
   (plan, job) = (walk.plan, walk.job)
   match walk.stage() {
     :uncut(gathering, sheet) => {
-      guide = job.gatherings[gathering].sheets[sheet].strip.map(strip => Guide.cut(strip))
-      faces.both(job.laid_sheet(plan, gathering, sheet), guide)
+      work = job.gatherings[gathering]
+      guide = work.sheets[sheet].strip.map(strip => Guide.cut(strip))
+      faces.both(work.laid_sheet(plan, gathering, sheet), guide)
     }
     :folding(_, _, packet) => {
       both = faces.both(packet, walk.next_fold().map(fold => Guide.crease(fold.flap)))
       if packet.folds.is_empty() { both } else { both + layers.draw(packet) }
     }
-    :picked_up(gathering, section) => unopened(job.section(plan, gathering, section))
-    :nested(gathering, count) => unopened(job.nested(plan, gathering, count))
-    :turned(gathering) => unopened(job.gathering(plan, gathering))
+    :picked_up(gathering, section) =>
+      unopened(job.gatherings[gathering].section(plan, gathering, section))
+    :nested(gathering, count) => unopened(job.gatherings[gathering].nested(plan, gathering, count))
+    :turned(gathering) => unopened(job.gatherings[gathering].gathered(plan, gathering))
     :gathered => unopened(job.book(plan))
     :opened => {
       leaves = job.book(plan).leaves()

@@ -57,7 +57,7 @@ fn stages_of(plan: Plan, job: Job, gathering: Int) -> List<Stage> {
       stages.push(:uncut(gathering, part.section.sheet))
     }
 
-    stages.push(:folding(gathering, index, job.laid_piece(plan, gathering, part)))
+    stages.push(:folding(gathering, index, work.laid_piece(plan, gathering, index)))
     stages.push(:picked_up(gathering, index))
   }
 

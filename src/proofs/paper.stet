@@ -51,3 +51,16 @@ proof fn turning_fills(before: Packet, turn: Turn, after: Packet) {
     prove after.leaves[before.leaf_at(from_column, from_row)].lies_at(column, row)
   }
 }
+
+pub proof fn two_pages_to_a_leaf(leaves: [Leaf], from: Int, to: Int) {
+  require from <= to, have_pages(leaves, from, to)
+  claim 2 * leaves.size == to - from
+
+  numbers = leaves.map(leaf => leaf.inner_page) + leaves.map(leaf => leaf.outer_page)
+  prove every at, leaf in leaves {
+    numbers[at] == leaf.inner_page and numbers[leaves.size + at] == leaf.outer_page
+  }
+
+  prove every number in from..to { numbers.has(number) } by { prove have_page(leaves, number) }
+  counting.each_once_is_range(numbers, from, to)
+}

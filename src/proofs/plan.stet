@@ -117,3 +117,118 @@ proof fn reordering_keeps_pages(after: [Leaf], before: [Leaf]) {
   permutation_has_same_items(after, before)
   permutation_all_pairs(after, before, (one, other) => not one.shares_page(other))
 }
+
+proof fn chunk_is_sheet(shape: Shape, layout: [Leaf], sheet: Int, laid: [Leaf]) {
+  spec size = shape.extent.columns * shape.extent.rows
+
+  require shape.is_in_range(),
+    is_in_slots(shape, layout),
+    0 <= sheet,
+    sheet * size + size <= layout.size
+  require laid == layout[sheet * size..sheet * size + size]
+
+  claim every at, leaf in laid {
+    leaf.sheet == sheet
+      and shape.extent.has(leaf.column, leaf.row)
+      and leaf.row * shape.extent.columns + leaf.column == at
+  } by {
+    prove shape.has_slot(leaf) and shape.slot(leaf) == sheet * size + at
+    prove 0 <= leaf.row * shape.extent.columns + leaf.column < size
+  }
+
+  claim every leaf in laid { layout.has(leaf) }
+  claim every at, leaf in layout {
+    if leaf.sheet == sheet { laid.has(leaf) }
+  } by {
+    prove 0 <= leaf.row * shape.extent.columns + leaf.column < size
+    prove laid[at - sheet * size] == leaf
+  }
+}
+
+proof fn sheet_is_printed(plan: Plan, gathering: Int, sheet: Int, laid: [Leaf], leaves: [Leaf]) {
+  require every leaf in laid { plan.layout.has(leaf) and leaf.sheet == sheet }
+  require every leaf in plan.layout {
+    if leaf.sheet == sheet { laid.has(leaf) }
+  }
+
+  require leaves.size == laid.size,
+    every at, leaf in leaves { plan.is_printed_from(gathering, leaf, laid[at]) }
+  claim every leaf: Leaf {
+    leaves.has(leaf) == (plan.prints(gathering, leaf) and plan.sheet_with(gathering, leaf) == sheet)
+  }
+}
+
+pub proof fn gatherings_share_no_page(plan: Plan, one: Int, leaf: Leaf, other: Int, second: Leaf) {
+  require plan.prints(one, leaf), plan.prints(other, second), leaf.shares_page(second)
+  claim one == other and leaf == second
+
+  prove one == other
+}
+
+proof fn each_page_is_printed(plan: Plan, gathering: Int, number: Int) {
+  require 0 <= gathering < plan.shape.gatherings
+  require plan.shape.start_of(gathering) <= number < plan.shape.start_of(gathering + 1)
+  claim any leaf: Leaf { plan.prints(gathering, leaf) and leaf.has_page(number) }
+
+  first = plan.shape.start_of(gathering)
+  prove have_page(plan.layout, number - first)
+  if plan.layout.first_where(it => it.has_page(number - first)) is some(laid) {
+    leaf = Leaf {
+      ..laid,
+      sheet: gathering * plan.shape.sheets + laid.sheet,
+      inner_page: first + laid.inner_page,
+      outer_page: first + laid.outer_page,
+    }
+
+    prove plan.is_printed_from(gathering, leaf, laid)
+    prove plan.prints(gathering, leaf) and leaf.has_page(number)
+  }
+}
+
+// The leaves of the gatherings `from..to`, in any order, have each of their pages once.
+pub proof fn printed_leaves_have_pages(plan: Plan, from: Int, to: Int, leaves: [Leaf]) {
+  require 0 <= from <= to <= plan.shape.gatherings
+  require every leaf: Leaf {
+    leaves.count_of(leaf) == Int(plan.prints_among(from, to, leaf))
+  }
+
+  claim have_pages(leaves, plan.shape.start_of(from), plan.shape.start_of(to))
+
+  (start, end) = (plan.shape.start_of(from), plan.shape.start_of(to))
+  prove every leaf in leaves { plan.prints_among(from, to, leaf) } by {
+    count_of_positive(leaves, leaf)
+  }
+
+  prove every gathering in from..to {
+    start <= plan.shape.start_of(gathering) and plan.shape.start_of(gathering + 1) <= end
+  }
+
+  prove every leaf in leaves { leaf.has_two_pages_in(start, end) }
+  prove every number in start..end { have_page(leaves, number) } by {
+    gathering = (number - plan.shape.first_page) / (2 * plan.shape.slot_count())
+    prove from <= gathering < to
+    each_page_is_printed(plan, gathering, number)
+    prove every leaf: Leaf {
+      if plan.prints(gathering, leaf) { leaves.has(leaf) }
+    } by {
+      count_of_positive(leaves, leaf)
+    }
+  }
+
+  prove every later in 0..leaves.size {
+    every earlier in 0..later { not leaves[earlier].shares_page(leaves[later]) }
+  } by {
+    if leaves[earlier] == leaves[later] { counting.repeat_is_counted(leaves, earlier, later) }
+    prove every one in from..to {
+      every other in from..to {
+        if plan.prints(one, leaves[earlier])
+            and plan.prints(other, leaves[later])
+            and leaves[earlier].shares_page(leaves[later]) {
+          leaves[earlier] == leaves[later]
+        }
+      }
+    } by {
+      gatherings_share_no_page(plan, one, leaves[earlier], other, leaves[later])
+    }
+  }
+}
