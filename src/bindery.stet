@@ -202,6 +202,18 @@ pub fn Job.book(self, plan: Plan) -> Bundle {
     }
   }
 
+  // So it has each page once.
+  claim if @is_thorough(plan.shape) {
+    have_pages(as_printed(result.front + result.back), plan.shape.first_page, plan.shape.end())
+  } by {
+    printed_leaves_have_pages(
+      plan,
+      0,
+      plan.shape.gatherings,
+      as_printed(result.front + result.back),
+    )
+  }
+
   var book = Bundle {}
   for at, Placing { index, position } in @order {
     invariant if @is_thorough(plan.shape) {

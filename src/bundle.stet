@@ -1,7 +1,8 @@
 // Folded paper as it stands in a book: a run of leaves that share a spine. A bundle may be one
 // folded piece, a gathering or a whole book.
-import ./pages { Head, Page }
-import ./paper { Edge, Leaf, Packet, one_leaf }
+import ./counting { has_each_once }
+import ./pages { Head, Page, numbers }
+import ./paper { Edge, Leaf, Packet, have_pages, one_leaf }
 
 // A sheet that isn't cut is all `main`.
 pub type Piece = main | strip
@@ -94,12 +95,44 @@ pub fn Bundle.leaves(self) -> List<BoundLeaf> {
   @front + @back
 }
 
+// Whether these are the leaves' pages, two by two, with both sides of a leaf the same way up.
+pub spec fn reads_as(leaves: [Leaf], shown: [Page]) -> Bool {
+  shown.size == 2 * leaves.size
+    and every at, leaf in leaves { is_leaf(leaf, shown[2 * at], shown[2 * at + 1]) }
+}
+
+pub spec fn is_leaf(leaf: Leaf, recto: Page, verso: Page) -> Bool {
+  leaf.has_sides(recto.number, verso.number) and recto.head == verso.head
+}
+
+pub proof fn each_page_is_read_once(leaves: [Leaf], shown: [Page], from: Int, to: Int) {
+  require reads_as(leaves, shown), have_pages(leaves, from, to)
+  claim has_each_once(numbers(shown), from, to)
+
+  prove every at, page in shown { leaves[at / 2].has_page(page.number) }
+  prove every at, leaf in leaves {
+    leaf.has_sides(numbers(shown)[2 * at], numbers(shown)[2 * at + 1])
+  }
+
+  prove every number in from..to { numbers(shown).has(number) } by {
+    prove paper.have_page(leaves, number)
+  }
+
+  prove every later in 0..shown.size {
+    every earlier in 0..later { shown[earlier].number != shown[later].number }
+  } by {
+    cases earlier / 2 == later / 2
+  }
+}
+
 pub fn Bundle.pages(self) -> List<Page> {
   // The pages come in pairs, each of which is the two sides of one leaf.
   claim result.size == 2 * @leaves().size
   claim every at, bound in @leaves() {
     bound.leaf.has_sides(result[2 * at].number, result[2 * at + 1].number)
   }
+
+  claim reads_as(as_printed(@front + @back), result)
 
   var shown = List<Page>()
   for leaf in @leaves() { shown.extend([leaf.recto(), leaf.verso()]) }

@@ -40,3 +40,12 @@ pub proof fn each_once_is_range(numbers: [Int], from: Int, to: Int) {
 
   permutation_size(numbers, range_list(from, to))
 }
+
+pub proof fn range_has_each_once(numbers: [Int], from: Int) {
+  require every at, number in numbers { number == from + at }
+  claim has_each_once(numbers, from, from + numbers.size)
+
+  prove every number in from..from + numbers.size { numbers.has(number) } by {
+    prove numbers[number - from] == number
+  }
+}

@@ -1,6 +1,8 @@
 // Decides whether a single mistake of the binder's explains the pages that a copy shows.
 import ./bindery { Job }
-import ./inventory { Inventory, shows_every_page, wrongly_backed }
+import ./bundle { as_printed }
+import ./counting
+import ./inventory { Inventory, is_backed_as, is_whole_copy, shows_every_page, wrongly_backed }
 import ./mistake { Mistake, suspects }
 import ./pages { Page }
 import ./plan { Plan }
@@ -28,11 +30,28 @@ pub fn diagnose(plan: Plan, seen: [Page]) -> Verdict {
   // If any page is absent, that's the verdict, and nothing is put down to folding.
   claim result is :incomplete(_) or shows_every_page(plan.shape, seen)
 
-  // A jumbled copy is never passed as sound.
-  claim if result is :in_order {
-    seen.size == plan.shape.page_count() and every at, page in seen {
+  // A copy is called incomplete just when it lacks a page, repeats one or has one from elsewhere.
+  claim (result is :incomplete(_)) == not is_whole_copy(plan.shape, seen)
+  claim if result is :incomplete(inventory) {
+    inventory.names_absent_leaves(Job.intended(plan).book(plan).leaves(), seen)
+  }
+
+  // A jumbled copy is never passed as sound, and a sound one always is.
+  claim (result is :in_order)
+    == (seen.size == plan.shape.page_count() and every at, page in seen {
       page.number == plan.shape.first_page + at and page.head is :up
-    }
+    })
+
+  // Its pages are said to be wrongly backed only if they are.
+  claim if result is :wrongly_backed(_) {
+    not is_backed_as(as_printed(Job.intended(plan).book(plan).leaves()), seen)
+  }
+
+  prove if seen.size == plan.shape.end() - plan.shape.first_page
+      and every at, page in seen { page.number == plan.shape.first_page + at } {
+    is_whole_copy(plan.shape, seen)
+  } by {
+    counting.range_has_each_once(pages.numbers(seen), plan.shape.first_page)
   }
 
   intended = Job.intended(plan).book(plan)

@@ -15,6 +15,8 @@ pub table Head | mark: Str {
 
 pub data Page { number: Int, head: Head = :up }
 
+pub spec fn numbers(listed: [Page]) -> [Int] { listed.map(page => page.number) }
+
 pub type ListError = unreadable(Text) | too_long
 
 fn parse_number(digits: Str) -> Int? {

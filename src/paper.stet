@@ -101,9 +101,13 @@ pub spec fn Leaf.shares_page(self, other: Leaf) -> Bool {
 pub spec fn have_pages(leaves: [Leaf], from: Int, to: Int) -> Bool {
   (every leaf in leaves { leaf.has_two_pages_in(from, to) })
     and (every number in from..to { have_page(leaves, number) })
-    and every later in 0..leaves.size {
-      every earlier in 0..later { not leaves[earlier].shares_page(leaves[later]) }
-    }
+    and share_no_page(leaves)
+}
+
+pub spec fn share_no_page(leaves: [Leaf]) -> Bool {
+  every later in 0..leaves.size {
+    every earlier in 0..later { not leaves[earlier].shares_page(leaves[later]) }
+  }
 }
 
 pub spec fn have_page(leaves: [Leaf], number: Int) -> Bool {

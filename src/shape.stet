@@ -94,7 +94,11 @@ pub fn Shape.gathering_pages(self) -> Int { 2 * @gathering_leaves() }
 
 pub fn Shape.page_count(self) -> Int { @gatherings * @gathering_pages() }
 
-pub fn Shape.last_page(self) -> Int { @first_page + @page_count() - 1 }
+pub fn Shape.last_page(self) -> Int {
+  claim result == @end() - 1
+
+  @first_page + @page_count() - 1
+}
 
 pub fn Shape.first_page_of(self, gathering: Int) -> Int {
   claim result == @start_of(gathering)
@@ -106,6 +110,9 @@ pub fn Shape.first_page_of(self, gathering: Int) -> Int {
 pub spec fn Shape.start_of(self, gathering: Int) -> Int {
   @first_page + 2 * (gathering * @slot_count())
 }
+
+// The page after the last.
+pub spec fn Shape.end(self) -> Int { @start_of(@gatherings) }
 
 // Each way that a strip could be cut from this sheet, after `none`.
 pub fn Shape.possible_strips(self) -> List<Strip?> {
