@@ -1,5 +1,7 @@
 // What the binder does with the printed sheets, rightly or wrongly, and the book that results.
-import ./bundle { Bundle, Position, as_printed }
+part proofs/bindery
+
+import ./bundle { BoundLeaf, Bundle, Position, as_printed }
 import ./counting { has_each_once }
 import ./paper { Fold, Leaf, Packet, Strip, Turn, have_pages, one_leaf }
 import ./plan {
@@ -155,8 +157,7 @@ pub fn GatheringWork.section(self, plan: Plan, gathering: Int, index: Int) -> Bu
 pub fn GatheringWork.nested(self, plan: Plan, gathering: Int, count: Int) -> Bundle {
   claim every bound in result.front + result.back { plan.prints(gathering, bound.leaf) }
   claim if @is_thorough(plan.shape) and count == @nesting.size {
-    result.has_two_halves()
-      and every leaf: Leaf { result.copies(leaf) == Int(plan.prints(gathering, leaf)) }
+    is_gathering(plan, gathering, result)
   }
 
   var nested = Bundle {}
@@ -180,13 +181,31 @@ pub fn GatheringWork.nested(self, plan: Plan, gathering: Int, count: Int) -> Bun
 
 pub fn GatheringWork.gathered(self, plan: Plan, gathering: Int) -> Bundle {
   claim every bound in result.front + result.back { plan.prints(gathering, bound.leaf) }
-  claim if @is_thorough(plan.shape) {
-    result.has_two_halves()
-      and every leaf: Leaf { result.copies(leaf) == Int(plan.prints(gathering, leaf)) }
-  }
+  claim if @is_thorough(plan.shape) { is_gathering(plan, gathering, result) }
 
   nested = @nested(plan, gathering, @nesting.size)
   if @is_upside_down { nested.upside_down() } else { nested }
+}
+
+// Each gathering by itself, before they're put together.
+pub fn Job.parts(self, plan: Plan) -> List<Bundle> {
+  claim result.size == @gatherings.size
+  claim every at, part in result { part == @gatherings[at].gathered(plan, at) }
+  claim every at, part in result {
+    every bound in part.front + part.back { plan.prints(at, bound.leaf) }
+  }
+
+  claim if @is_thorough(plan.shape) {
+    every at, part in result { is_gathering(plan, at, part) }
+  }
+
+  List.filled_by(@gatherings.size, at => @gatherings[at].gathered(plan, at))
+}
+
+// Whether a bundle has each of a gathering's leaves once, no others, and a middle to open it at.
+pub spec fn is_gathering(plan: Plan, gathering: Int, held: Bundle) -> Bool {
+  held.has_two_halves()
+    and every leaf: Leaf { held.copies(leaf) == Int(plan.prints(gathering, leaf)) }
 }
 
 pub fn Job.book(self, plan: Plan) -> Bundle {
@@ -214,8 +233,12 @@ pub fn Job.book(self, plan: Plan) -> Bundle {
     )
   }
 
+  claim result.front + result.back == stacked(@parts(plan), @order).leaves()
+
+  parts = @parts(plan)
   var book = Bundle {}
   for at, Placing { index, position } in @order {
+    invariant Stack { front: book.front, back: book.back } == stacked(parts, @order[..at])
     invariant if @is_thorough(plan.shape) {
       every leaf: Leaf {
         book.copies(leaf) == Int(any done in indexes(@order)[..at] { plan.prints(done, leaf) })
@@ -231,8 +254,23 @@ pub fn Job.book(self, plan: Plan) -> Bundle {
       gatherings_share_no_page(plan, index, leaf, other, leaf)
     }
 
-    book.add(@gatherings[index].gathered(plan, index), position)
+    book.add(parts[index], position)
   }
 
   book
+}
+
+// A bundle as proofs see it, with no limit on its size.
+pub spec data Stack { front: List<BoundLeaf>, back: List<BoundLeaf> }
+
+pub spec fn Stack.leaves(self) -> [BoundLeaf] { @front + @back }
+
+pub spec fn stacked(parts: [Bundle], order: [Placing]) -> Stack {
+  last = order.last() else return Stack { front: [], back: [] }
+  under = stacked(parts, order[..order.size - 1])
+  part = parts.get(last.index) else Bundle {}
+  match last.position {
+    :after => Stack { front: under.front + under.back + part.front, back: part.back }
+    :inside => Stack { front: under.front + part.front, back: part.back + under.back }
+  }
 }
