@@ -125,6 +125,12 @@ pub proof fn each_page_is_read_once(leaves: [Leaf], shown: [Page], from: Int, to
   }
 }
 
+pub spec fn are_pages_of(leaves: [BoundLeaf], shown: [Page]) -> Bool {
+  shown.size == 2 * leaves.size and every at, bound in leaves {
+    shown[2 * at] == bound.recto() and shown[2 * at + 1] == bound.verso()
+  }
+}
+
 pub fn Bundle.pages(self) -> List<Page> {
   // The pages come in pairs, each of which is the two sides of one leaf.
   claim result.size == 2 * @leaves().size
@@ -133,6 +139,7 @@ pub fn Bundle.pages(self) -> List<Page> {
   }
 
   claim reads_as(as_printed(@front + @back), result)
+  claim are_pages_of(@front + @back, result)
 
   var shown = List<Page>()
   for leaf in @leaves() { shown.extend([leaf.recto(), leaf.verso()]) }

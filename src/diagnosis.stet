@@ -1,11 +1,15 @@
 // Decides whether a single mistake of the binder's explains the pages that a copy shows.
-import ./bindery { Job }
-import ./bundle { as_printed }
+part proofs/diagnosis
+
+import ./bindery { Job, Placing, are_of_size, has_run, is_break, stacked }
+import ./bundle { BoundLeaf, Bundle, are_pages_of, as_printed }
 import ./counting
 import ./inventory { Inventory, is_backed_as, is_whole_copy, shows_every_page, wrongly_backed }
 import ./mistake { Mistake, suspects }
 import ./pages { Page }
+import ./paper { Leaf }
 import ./plan { Plan }
+import ./shape { Shape }
 
 pub type Verdict =
   | in_order
@@ -27,6 +31,11 @@ pub fn diagnose(plan: Plan, seen: [Page]) -> Verdict {
       and every mistake in matches { mistake.job(plan).book(plan).pages() == seen }
   }
 
+  // And it's one that could be made in this book, so `Mistake.job` changes just that one thing.
+  claim if result is :explained(matches, _) {
+    every mistake in matches { mistake.is_known(plan) }
+  }
+
   // If any page is absent, that's the verdict, and nothing is put down to folding.
   claim result is :incomplete(_) or shows_every_page(plan.shape, seen)
 
@@ -45,6 +54,22 @@ pub fn diagnose(plan: Plan, seen: [Page]) -> Verdict {
   // Its pages are said to be wrongly backed only if they are.
   claim if result is :wrongly_backed(_) {
     not is_backed_as(as_printed(Job.intended(plan).book(plan).leaves()), seen)
+  }
+
+  // The layout is blamed only if the intended job gives these pages.
+  claim if result is :as_laid_out { seen == Job.intended(plan).book(plan).pages() }
+
+  // No known mistake is passed over in the gatherings that are disturbed. `is_always_found` shows
+  // that there's no need to look in the others.
+  claim if result is :explained(_, _) | :unexplained(_) {
+    disturbed_gatherings(plan, Job.intended(plan).book(plan).pages(), seen) is some(span)
+      and every mistake: Mistake {
+        if mistake.is_known(plan)
+            and mistake.span() == span
+            and mistake.job(plan).book(plan).pages() == seen {
+          result is :explained(matches, _) and matches.has(mistake)
+        }
+      }
   }
 
   prove if seen.size == plan.shape.end() - plan.shape.first_page
@@ -68,13 +93,68 @@ pub fn diagnose(plan: Plan, seen: [Page]) -> Verdict {
   if matches.is_empty() { :unexplained(tried.size) } else { :explained(matches, tried.size) }
 }
 
+// Whether two lists of the book's pages differ in the place of this gathering.
+pub spec fn differs_in(shape: Shape, gathering: Int, intended: [Page], seen: [Page]) -> Bool {
+  start = 2 * (gathering * shape.slot_count())
+  any at in start..start + 2 * shape.slot_count() { intended.get(at) != seen.get(at) }
+}
+
+pub spec fn differs_only_in(
+  shape: Shape,
+  first: Int,
+  last: Int,
+  intended: [Page],
+  seen: [Page],
+) -> Bool {
+  every at in 0..shape.gatherings {
+    first <= at <= last or not differs_in(shape, at, intended, seen)
+  }
+}
+
+pub spec fn is_disturbed_span(
+  shape: Shape,
+  span: (Int, Int),
+  intended: [Page],
+  seen: [Page],
+) -> Bool {
+  (first, last) = span
+  0 <= first <= last < shape.gatherings
+    and differs_in(shape, first, intended, seen)
+    and differs_in(shape, last, intended, seen)
+    and differs_only_in(shape, first, last, intended, seen)
+}
+
 // The first and the last gathering in which two lists of the book's pages differ.
 pub fn disturbed_gatherings(plan: Plan, intended: [Page], seen: [Page]) -> (Int, Int)? {
-  require intended.size == seen.size
+  require intended.size == seen.size, seen.size == plan.shape.page_count()
+  claim match result {
+    some(span) => is_disturbed_span(plan.shape, span, intended, seen)
+    none => intended == seen
+  }
 
   size = plan.shape.gathering_pages()
   disturbed = bindery.in_turn(plan.shape.gatherings)
     .filter(at => intended.chunk(at, size) != seen.chunk(at, size))
+  prove every at in 0..plan.shape.gatherings {
+    differs_in(plan.shape, at, intended, seen)
+      == (intended[at * size..at * size + size] != seen[at * size..at * size + size])
+  } by {
+    chunks_differ(plan.shape, at, size, intended, seen)
+  }
+
+  prove every at in 0..plan.shape.gatherings {
+    disturbed.has(at) == differs_in(plan.shape, at, intended, seen)
+  }
+
+  prove every at in disturbed { disturbed[0] <= at <= disturbed[disturbed.size - 1] }
+  prove every at in 0..seen.size {
+    if disturbed.is_empty() { intended[at] == seen[at] }
+  } by {
+    prove 0 <= at / size < plan.shape.gatherings
+    prove not differs_in(plan.shape, at / size, intended, seen)
+    prove intended.get(at) == seen.get(at)
+  }
+
   (try disturbed.first(), try disturbed.last())
 }
 

@@ -60,9 +60,8 @@ pub spec fn Slip.is_known(self, plan: Plan) -> Bool {
 spec fn Slip.is_in_folding(self, plan: Plan) -> Bool {
   match self {
     :fold_reversed(section, fold) | :wrong_flap(section, fold) => has_fold(plan, section, fold)
-    :folds_swapped(section, fold) => has_fold(plan, section, fold)
-      and has_fold(plan, section, fold + 1)
-      and can_swap_folds(plan, plan.shape.section(section).piece, fold)
+    :folds_swapped(section, fold) =>
+      has_fold(plan, section, fold) and are_swappable(plan, plan.shape.section(section).piece, fold)
     else => false
   }
 }
@@ -70,6 +69,14 @@ spec fn Slip.is_in_folding(self, plan: Plan) -> Bool {
 spec fn has_fold(plan: Plan, section: Int, fold: Int) -> Bool {
   0 <= section < plan.shape.section_count()
     and 0 <= fold < plan.folds(plan.shape.section(section).piece).size
+}
+
+// Whether a fold could be made after the one that should follow it, and isn't just like that one.
+spec fn are_swappable(plan: Plan, piece: Piece, fold: Int) -> Bool {
+  folds = plan.folds(piece)
+  0 <= fold < folds.size - 1
+    and folds[fold] != folds[fold + 1]
+    and plan.shape.extent_of(piece).has_room_for(folds.swapped(fold, fold + 1))
 }
 
 spec fn Slip.is_in_laying(self, shape: Shape) -> Bool {
@@ -206,8 +213,9 @@ spec fn Slip.outermost_section(self) -> Int {
   }
 }
 
-// Whether a fold could be made after the one that should follow it, and isn't just like that one.
 fn can_swap_folds(plan: Plan, piece: Piece, fold: Int) -> Bool {
+  claim result == are_swappable(plan, piece, fold)
+
   var swapped = copy plan.folds(piece)
   swapped.swap(fold, fold + 1)
   swapped[fold] != swapped[fold + 1]

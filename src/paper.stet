@@ -79,6 +79,15 @@ pub spec fn Extent.shrinks_to(self, smaller: Extent, folds: [Fold]) -> Bool {
     and smaller.rows == @rows - taken_by(folds, false)
 }
 
+// Whether each of these folds can be made in what the ones before it leave.
+pub spec fn Extent.has_room_for(self, folds: [Fold]) -> Bool {
+  every at, fold in folds {
+    is_width = fold.flap.edge is :left | :right
+    across = if is_width { @columns } else { @rows }
+    1 <= fold.flap.width and 2 * fold.flap.width <= across - taken_by(folds[..at], is_width)
+  }
+}
+
 pub const one_leaf = Extent { columns: 1, rows: 1 }
 
 // A leaf as it was printed. `column`, `row` and `head` describe the flat sheet with its inner forme

@@ -71,6 +71,7 @@ fn usual_folds(extent: Extent) -> List<Fold> {
 
 // The size that these folds leave, or none if one of them can't be made.
 pub fn extent_after(extent: Extent, folds: [Fold]) -> Extent? {
+  claim (result is not none) == extent.has_room_for(folds)
   claim if result is some(last) {
     extent.shrinks_to(last, folds) and (last.has(0, 0) or not extent.has(0, 0))
   }
@@ -78,6 +79,7 @@ pub fn extent_after(extent: Extent, folds: [Fold]) -> Extent? {
   var left = extent
   for at, fold in folds {
     invariant extent.shrinks_to(left, folds[..at]) and (left.has(0, 0) or not extent.has(0, 0))
+    invariant extent.has_room_for(folds[..at])
 
     if not left.can_fold(fold) { return none }
     left = left.without(fold.flap)

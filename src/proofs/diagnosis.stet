@@ -1,0 +1,305 @@
+// Why the search can keep to the gatherings whose pages differ: a mistake leaves those outside its
+// span as they were, and if it moves a gathering, it puts a stranger at each end of its span.
+part of diagnosis
+
+spec fn are_gatherings(plan: Plan, parts: [Bundle]) -> Bool {
+  parts.size == plan.shape.gatherings and every at, part in parts {
+    part.has_two_halves()
+      and part.front.size + part.back.size == plan.shape.slot_count()
+      and every bound in part.front + part.back { plan.prints(at, bound.leaf) }
+  }
+}
+
+// Whether a leaf of another gathering is in this one's place.
+spec fn has_stranger(plan: Plan, book: [BoundLeaf], gathering: Int) -> Bool {
+  opaque
+  start = gathering * plan.shape.slot_count()
+  (first, end) = (plan.shape.start_of(gathering), plan.shape.start_of(gathering + 1))
+  any at, bound in book {
+    start <= at < start + plan.shape.slot_count()
+      and not (first <= bound.leaf.inner_page < end or first <= bound.leaf.outer_page < end)
+  }
+}
+
+proof fn stranger_at(plan: Plan, book: [BoundLeaf], gathering: Int, at: Int, home: Int) {
+  spec start = gathering * plan.shape.slot_count()
+
+  require 0 <= at < book.size, start <= at < start + plan.shape.slot_count()
+  require home != gathering, plan.prints(home, book[at].leaf)
+
+  claim has_stranger(plan, book, gathering)
+
+  prove plan.shape.start_of(home + 1) <= plan.shape.start_of(gathering)
+    or plan.shape.start_of(gathering + 1) <= plan.shape.start_of(home)
+}
+
+proof fn misplaced_part_is_stranger(plan: Plan, parts: [Bundle], order: [Placing], at: Int) {
+  spec size = plan.shape.slot_count()
+
+  require are_gatherings(plan, parts), are_of_size(parts, order, size), 0 <= at < order.size
+  require is_break(order, at), is_break(order, at + 1), order[at].index != at
+
+  claim has_stranger(plan, stacked(parts, order).leaves(), at)
+
+  (book, part) = (stacked(parts, order).leaves(), parts[order[at].index])
+  bindery.lone_part_is_in_place(parts, order, size, at)
+  prove book[at * size] == (part.front + part.back)[0]
+  stranger_at(plan, book, at, at * size, order[at].index)
+}
+
+// The host and its guest each have a leaf in both of their places.
+proof fn tucked_parts_are_strangers(plan: Plan, parts: [Bundle], order: [Placing], at: Int) {
+  spec size = plan.shape.slot_count()
+  spec book = stacked(parts, order).leaves()
+
+  require are_gatherings(plan, parts), are_of_size(parts, order, size), 0 <= at < order.size - 1
+  require is_break(order, at), order[at + 1].position is :inside, is_break(order, at + 2)
+  require order[at].index != order[at + 1].index
+
+  claim has_stranger(plan, book, at) and has_stranger(plan, book, at + 1)
+
+  (host, guest) = (order[at].index, order[at + 1].index)
+  (outer, inner) = (parts[host].front + parts[host].back, parts[guest].front + parts[guest].back)
+  both = parts[host].front + inner + parts[host].back
+  bindery.tucked_parts_are_in_place(parts, order, size, at)
+  start = at * size
+  prove both.size == 2 * size and size >= 2
+  prove book[start] == both[0] and both[0] == outer[0]
+  prove book[start + size - 1] == both[size - 1]
+    and both[size - 1] == inner[parts[host].back.size - 1]
+  prove book[start + size] == both[size] and both[size] == inner[parts[host].back.size]
+  prove book[start + 2 * size - 1] == both[2 * size - 1] and both[2 * size - 1] == outer[size - 1]
+  if host != at {
+    stranger_at(plan, book, at, start, host)
+  } else {
+    stranger_at(plan, book, at, start + size - 1, guest)
+  }
+
+  if guest != at + 1 {
+    stranger_at(plan, book, at + 1, start + size, guest)
+  } else {
+    stranger_at(plan, book, at + 1, start + 2 * size - 1, host)
+  }
+}
+
+spec fn is_as_intended(plan: Plan, job: Job) -> Bool {
+  job.gatherings.size == plan.shape.gatherings
+    and job.order.size == plan.shape.gatherings
+    and every at, placing in job.order { placing.index == at and placing.position is :after }
+}
+
+proof fn span_ends_have_strangers(
+  plan: Plan,
+  mistake: Mistake,
+  intended: Job,
+  done: Job,
+  parts: [Bundle],
+) {
+  require mistake.is_known(plan), mistake is not :within(_, _)
+  require is_as_intended(plan, intended), mistake.is_only_change(intended, done)
+  require are_gatherings(plan, parts), are_of_size(parts, done.order, plan.shape.slot_count())
+
+  spec book = stacked(parts, done.order).leaves()
+  claim has_stranger(plan, book, mistake.span().0) and has_stranger(plan, book, mistake.span().1)
+
+  (first, last) = mistake.span()
+  if mistake is :tucked(guest, host) {
+    tucked_parts_are_strangers(plan, parts, done.order, if host < guest { host } else { host - 1 })
+    if last > first + 1 { misplaced_part_is_stranger(plan, parts, done.order, guest) }
+  } else {
+    misplaced_part_is_stranger(plan, parts, done.order, first)
+    misplaced_part_is_stranger(plan, parts, done.order, last)
+  }
+}
+
+proof fn outside_span_is_untouched(
+  plan: Plan,
+  mistake: Mistake,
+  intended: Job,
+  done: Job,
+  at: Int,
+) {
+  require mistake.is_known(plan),
+    is_as_intended(plan, intended),
+    mistake.is_only_change(intended, done)
+  require 0 <= at < plan.shape.gatherings, at < mistake.span().0 or at > mistake.span().1
+  claim done.gatherings[at] == intended.gatherings[at]
+  claim done.order[at].index == at and is_break(done.order, at) and is_break(done.order, at + 1)
+}
+
+// A book's gatherings, the order that they were put in and the pages that it shows.
+spec data Binding { parts: List<Bundle>, order: List<Placing>, shown: List<Page> }
+
+spec fn Binding.leaves(self) -> [BoundLeaf] { stacked(@parts, @order).leaves() }
+
+spec fn Binding.is_of(self, plan: Plan) -> Bool {
+  are_gatherings(plan, @parts)
+    and are_of_size(@parts, @order, plan.shape.slot_count())
+    and @order.size == @parts.size
+    and are_pages_of(@leaves(), @shown)
+}
+
+spec fn Binding.keeps_place(self, at: Int) -> Bool {
+  @order.get(at) is some(placing)
+    and placing.index == at
+    and is_break(@order, at)
+    and is_break(@order, at + 1)
+}
+
+proof fn same_part_reads_alike(plan: Plan, right: Binding, wrong: Binding, at: Int) {
+  require right.is_of(plan), wrong.is_of(plan), right.keeps_place(at), wrong.keeps_place(at)
+  require right.parts[at] == wrong.parts[at]
+  claim not differs_in(plan.shape, at, right.shown, wrong.shown)
+
+  size = plan.shape.slot_count()
+  (start, run) = (at * size, right.parts[at].front + right.parts[at].back)
+  bindery.lone_part_is_in_place(right.parts, right.order, size, at)
+  bindery.lone_part_is_in_place(wrong.parts, wrong.order, size, at)
+  prove every page in 2 * start..2 * start + 2 * size {
+    right.shown[page] == wrong.shown[page]
+  } by {
+    prove right.leaves()[page / 2] == run[page / 2 - start]
+    prove wrong.leaves()[page / 2] == run[page / 2 - start]
+  }
+}
+
+proof fn stranger_is_seen(plan: Plan, right: Binding, wrong: Binding, at: Int) {
+  require right.is_of(plan), wrong.is_of(plan), right.keeps_place(at)
+  require has_stranger(plan, wrong.leaves(), at)
+  claim differs_in(plan.shape, at, right.shown, wrong.shown)
+
+  size = plan.shape.slot_count()
+  (start, run) = (at * size, right.parts[at].front + right.parts[at].back)
+  bindery.lone_part_is_in_place(right.parts, right.order, size, at)
+  prove every position, bound in wrong.leaves() {
+    if start <= position < start + size
+        and not differs_in(plan.shape, at, right.shown, wrong.shown) {
+      plan.shape.start_of(at) <= bound.recto().number < plan.shape.start_of(at + 1)
+    }
+  } by {
+    prove right.leaves()[position] == run[position - start]
+    prove plan.prints(at, right.leaves()[position].leaf)
+    prove right.shown.get(2 * position) == wrong.shown.get(2 * position)
+  }
+}
+
+proof fn mistake_shows_in_span(
+  plan: Plan,
+  mistake: Mistake,
+  intended: Job,
+  done: Job,
+  right: Binding,
+  wrong: Binding,
+) {
+  require mistake.is_known(plan),
+    is_as_intended(plan, intended),
+    mistake.is_only_change(intended, done)
+  require right.is_of(plan),
+    wrong.is_of(plan),
+    right.order == intended.order,
+    wrong.order == done.order
+  require every at in 0..plan.shape.gatherings {
+    if done.gatherings[at] == intended.gatherings[at] { right.parts[at] == wrong.parts[at] }
+  }
+
+  spec first = mistake.span().0
+  spec last = mistake.span().1
+  claim differs_only_in(plan.shape, first, last, right.shown, wrong.shown)
+  claim first == last
+    or (differs_in(plan.shape, first, right.shown, wrong.shown)
+      and differs_in(plan.shape, last, right.shown, wrong.shown))
+
+  prove every at in 0..plan.shape.gatherings {
+    if at < first or at > last { not differs_in(plan.shape, at, right.shown, wrong.shown) }
+  } by {
+    outside_span_is_untouched(plan, mistake, intended, done, at)
+    same_part_reads_alike(plan, right, wrong, at)
+  }
+
+  if first != last {
+    span_ends_have_strangers(plan, mistake, intended, done, wrong.parts)
+    stranger_is_seen(plan, right, wrong, first)
+    stranger_is_seen(plan, right, wrong, last)
+  }
+}
+
+// What a proof needs to know of the book that a job makes.
+fn binding_of(plan: Plan, job: Job) -> ProofOnly<Binding> {
+  proved require job.is_thorough(plan.shape)
+  claim result.is_of(plan) and result.order == job.order
+  claim result.parts == job.parts(plan) and result.shown == job.book(plan).pages()
+
+  (parts, shown) = (job.parts(plan), job.book(plan).pages())
+  prove every at, part in parts { part.front.size + part.back.size == plan.shape.slot_count() } by {
+    bindery.gathering_has_size(plan, at, part)
+  }
+
+  prove every at, placing in job.order { placing.index == bindery.indexes(job.order)[at] }
+  proof_only(Binding { parts, order: job.order, shown })
+}
+
+proof fn same_leaves_are_backed_alike(right: [Leaf], wrong: [Leaf], shown: [Page]) {
+  require bundle.reads_as(wrong, shown),
+    every leaf: Leaf { right.count_of(leaf) == wrong.count_of(leaf) }
+  claim is_backed_as(right, shown)
+
+  prove every at in 0..shown.size / 2 {
+    inventory.is_one_of(right, shown[2 * at], shown[2 * at + 1])
+  } by {
+    count_of_positive(wrong, wrong[at])
+    count_of_positive(right, wrong[at])
+  }
+}
+
+// A copy that a known mistake gives is put down to that mistake, unless there's nothing to explain.
+// This is only for the prover, which shows that it's true of every plan and mistake.
+pub fn is_always_found(plan: Plan, mistake: Mistake) -> Bool {
+  proved require mistake.is_known(plan)
+  claim result
+
+  (intended, done) = (Job.intended(plan), mistake.job(plan))
+  (sound, faulty) = (intended.book(plan), done.book(plan))
+  seen = faulty.pages()
+  (right, wrong) = (binding_of(plan, intended), binding_of(plan, done))
+  proof mistake_shows_in_span(plan, mistake, intended, done, right, wrong)
+  spec leaves = as_printed(faulty.front + faulty.back)
+  proof bundle.each_page_is_read_once(leaves, seen, plan.shape.first_page, plan.shape.end())
+  proof same_leaves_are_backed_alike(as_printed(sound.front + sound.back), leaves, seen)
+
+  prove every span: (Int, Int) {
+    if is_disturbed_span(plan.shape, span, right.shown, seen) { span == mistake.span() }
+  }
+
+  verdict = diagnose(plan, seen)
+
+  // A whole copy that's backed as printed gets as far as the search.
+  prove verdict is not :incomplete(_) and verdict is not :wrongly_backed(_)
+  span = disturbed_gatherings(plan, sound.pages(), seen)
+
+  // The search then looks in the right place.
+  prove span is none or span == mistake.span()
+  match verdict {
+    :explained(matches, _) => matches.has(mistake)
+    :in_order | :as_laid_out => true
+    :incomplete(_) | :wrongly_backed(_) | :unexplained(_) => false
+  }
+}
+
+proof fn chunks_differ(shape: Shape, at: Int, size: Int, intended: [Page], seen: [Page]) {
+  require shape.is_in_range(), size == 2 * shape.slot_count(), 0 <= at < shape.gatherings
+  require intended.size == seen.size, seen.size == shape.gatherings * size
+  claim 0 <= at * size and at * size + size <= seen.size
+  claim differs_in(shape, at, intended, seen)
+    == (intended[at * size..at * size + size] != seen[at * size..at * size + size])
+
+  start = at * size
+  prove start == 2 * (at * shape.slot_count()) and 0 <= start and start + size <= seen.size
+  (one, other) = (intended[start..start + size], seen[start..start + size])
+  prove every page in start..start + size {
+    intended.get(page) == one[page - start] and seen.get(page) == other[page - start]
+  }
+
+  prove every page in 0..size {
+    intended.get(start + page) == one[page] and seen.get(start + page) == other[page]
+  }
+}
