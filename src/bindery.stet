@@ -102,14 +102,17 @@ pub fn Job.intended(plan: Plan) -> Job {
 fn laid(take packet: Packet, turn: Turn?) -> Packet { packet.turned(turn else return packet) }
 
 pub fn GatheringWork.laid_sheet(self, plan: Plan, gathering: Int, sheet: Int) -> Packet {
-  claim every leaf in result.printed() { plan.prints(gathering, leaf) }
+  claim every leaf in result.printed() {
+    plan.prints(gathering, leaf) and plan.sheet_with(gathering, leaf) == sheet
+  }
+
   claim every leaf: Leaf {
     result.copies(leaf)
       == Int(plan.prints(gathering, leaf) and plan.sheet_with(gathering, leaf) == sheet)
   }
 
   claim result.extent == plan.shape.extent and result.fills_extent() and result.folds.is_empty()
-  claim result.is_laid(@sheets[sheet].turn)
+  claim result.is_laid(@sheets[sheet].turn) and result.is_untorn()
 
   laid(plan.sheet(gathering, sheet), @sheets[sheet].turn)
 }
@@ -117,11 +120,15 @@ pub fn GatheringWork.laid_sheet(self, plan: Plan, gathering: Int, sheet: Int) ->
 // A section's paper, cut and ready to fold.
 pub fn GatheringWork.laid_piece(self, plan: Plan, gathering: Int, index: Int) -> Packet {
   claim every leaf in result.printed() { plan.prints(gathering, leaf) }
-  claim result.fills_extent() and result.folds.is_empty()
+  claim result.fills_extent() and result.folds.is_empty() and result.is_untorn()
   claim if @is_thorough(plan.shape) {
     result.extent == plan.shape.extent_of(@sections[index].section.piece) and every leaf: Leaf {
       result.copies(leaf) == Int(@section_with(plan, gathering, leaf) == index)
     }
+  }
+
+  claim every leaf in result.printed() {
+    plan.sheet_with(gathering, leaf) == @sections[index].section.sheet
   }
 
   work = @sections[index]
@@ -138,12 +145,23 @@ spec fn GatheringWork.section_with(self, plan: Plan, gathering: Int, leaf: Leaf)
   2 * sheet + Int(piece_with(leaf, plan.shape.extent, turn, strip) is :strip)
 }
 
+// The section that a bound leaf is marked as coming from.
+spec fn section_of(plan: Plan, gathering: Int, bound: BoundLeaf) -> Int {
+  sheet = plan.sheet_with(gathering, bound.leaf)
+  if plan.shape.strip is none { sheet } else { 2 * sheet + Int(bound.piece is :strip) }
+}
+
 pub fn GatheringWork.section(self, plan: Plan, gathering: Int, index: Int) -> Bundle {
   claim every bound in result.front + result.back { plan.prints(gathering, bound.leaf) }
   claim if @is_thorough(plan.shape) {
     result.has_two_halves() and every leaf: Leaf {
       result.copies(leaf) == Int(@section_with(plan, gathering, leaf) == index)
     }
+  }
+
+  claim if @is_thorough(plan.shape) { result.meets_in_spine() }
+  claim if @is_thorough(plan.shape) {
+    every bound in result.front + result.back { section_of(plan, gathering, bound) == index }
   }
 
   work = @sections[index]
@@ -160,9 +178,18 @@ pub fn GatheringWork.nested(self, plan: Plan, gathering: Int, count: Int) -> Bun
     is_gathering(plan, gathering, result)
   }
 
+  claim if @is_thorough(plan.shape) { result.meets_in_spine() }
+
   var nested = Bundle {}
   for at, Placing { index, position } in @nesting[..count] {
     invariant if @is_thorough(plan.shape) and at > 0 { nested.has_two_halves() }
+    invariant if @is_thorough(plan.shape) {
+      every bound in nested.front + nested.back {
+        indexes(@nesting)[..at].has(section_of(plan, gathering, bound))
+      }
+    }
+
+    invariant if @is_thorough(plan.shape) { nested.meets_in_spine() }
     invariant if @is_thorough(plan.shape) {
       every leaf: Leaf {
         nested.copies(leaf) == Int(
@@ -173,7 +200,9 @@ pub fn GatheringWork.nested(self, plan: Plan, gathering: Int, count: Int) -> Bun
     }
 
     prove index == indexes(@nesting)[at]
-    nested.add(@section(plan, gathering, index), position)
+    added = @section(plan, gathering, index)
+    prove if @is_thorough(plan.shape) { nested.shares_no_piece(added) }
+    nested.add(added, position)
   }
 
   nested
@@ -182,6 +211,7 @@ pub fn GatheringWork.nested(self, plan: Plan, gathering: Int, count: Int) -> Bun
 pub fn GatheringWork.gathered(self, plan: Plan, gathering: Int) -> Bundle {
   claim every bound in result.front + result.back { plan.prints(gathering, bound.leaf) }
   claim if @is_thorough(plan.shape) { is_gathering(plan, gathering, result) }
+  claim if @is_thorough(plan.shape) { result.meets_in_spine() }
 
   nested = @nested(plan, gathering, @nesting.size)
   if @is_upside_down { nested.upside_down() } else { nested }
@@ -196,7 +226,7 @@ pub fn Job.parts(self, plan: Plan) -> List<Bundle> {
   }
 
   claim if @is_thorough(plan.shape) {
-    every at, part in result { is_gathering(plan, at, part) }
+    every at, part in result { is_gathering(plan, at, part) and part.meets_in_spine() }
   }
 
   List.filled_by(@gatherings.size, at => @gatherings[at].gathered(plan, at))
@@ -233,11 +263,19 @@ pub fn Job.book(self, plan: Plan) -> Bundle {
     )
   }
 
+  // Leaves that `conjugates` pairs really do meet in the spine.
+  claim if @is_thorough(plan.shape) { result.meets_in_spine() }
+
   claim result.front + result.back == stacked(@parts(plan), @order).leaves()
 
   parts = @parts(plan)
   var book = Bundle {}
   for at, Placing { index, position } in @order {
+    invariant every bound in book.front + book.back {
+      any done in indexes(@order)[..at] { plan.prints(done, bound.leaf) }
+    }
+
+    invariant if @is_thorough(plan.shape) { book.meets_in_spine() }
     invariant Stack { front: book.front, back: book.back } == stacked(parts, @order[..at])
     invariant if @is_thorough(plan.shape) {
       every leaf: Leaf {
@@ -252,6 +290,10 @@ pub fn Job.book(self, plan: Plan) -> Bundle {
       }
     } by {
       gatherings_share_no_page(plan, index, leaf, other, leaf)
+    }
+
+    prove if @is_thorough(plan.shape) { book.shares_no_piece(parts[index]) } by {
+      gatherings_share_no_piece(plan, book, indexes(@order)[..at], parts[index], index)
     }
 
     book.add(parts[index], position)

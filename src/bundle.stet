@@ -59,6 +59,8 @@ pub fn Bundle.of(packet: Packet, piece: Piece) -> Bundle {
   }
 
   claim if is_one_pile and packet.has_two_halves() { result.has_two_halves() }
+  claim if is_one_pile and packet.is_untorn() { result.meets_in_spine() }
+  claim every bound in result.front + result.back { bound.piece == piece }
 
   spine = packet.folds[packet.folds.size - 1].flap.edge
   var bundle = Bundle {}
@@ -66,6 +68,12 @@ pub fn Bundle.of(packet: Packet, piece: Piece) -> Bundle {
   spec piled = pile.map(placed => placed.leaf)
   for at, placed in pile {
     invariant every leaf: Leaf { bundle.copies(leaf) == piled[..at].count_of(leaf) }
+    invariant every bound in bundle.front + bundle.back {
+      bound.piece == piece and any was in pile {
+        bound.leaf == was.leaf and bound.spine == was.place.facing(spine)
+      }
+    }
+
     invariant every earlier in pile[..at] {
       if earlier.place.level >= packet.depth / 2 {
         bundle.front.size > 0
@@ -86,6 +94,18 @@ pub fn Bundle.of(packet: Packet, piece: Piece) -> Bundle {
   proof permutation_map(pile, packet.leaves, placed => placed.leaf)
   proof permutation_has_same_items(pile, packet.leaves)
   prove if is_one_pile { is_permutation(piled, packet.printed()) }
+  prove every one in pile {
+    every other in pile {
+      if is_one_pile
+          and packet.is_untorn()
+          and one.leaf.adjoins(other.leaf, one.place.facing(spine)) {
+        other.place.facing(spine) == one.place.facing(spine).opposite()
+      }
+    }
+  } by {
+    paper.neighbours_face_alike(one, other, spine)
+  }
+
   bundle
 }
 
@@ -146,6 +166,10 @@ pub fn Bundle.pages(self) -> List<Page> {
   shown
 }
 
+pub spec fn BoundLeaf.is_hinged_like(self, other: BoundLeaf) -> Bool {
+  @leaf == other.leaf and @piece == other.piece and @spine == other.spine
+}
+
 fn turned_over(leaves: [BoundLeaf]) -> List<BoundLeaf> {
   leaves.reversed().map(leaf => BoundLeaf { ..leaf, is_inner_first: not leaf.is_inner_first })
 }
@@ -161,6 +185,11 @@ pub fn Bundle.upside_down(self) -> Bundle {
   }
 
   claim every leaf: Leaf { result.copies(leaf) == @copies(leaf) }
+  claim every bound in result.front + result.back {
+    any was in @front + @back { was.is_hinged_like(bound) }
+  }
+
+  claim if @meets_in_spine() { result.meets_in_spine() }
 
   Bundle { front: turned_over(@back), back: turned_over(@front) }
 }
@@ -187,6 +216,12 @@ pub fn Bundle.add(edit self, added: Bundle, position: Position) {
     @copies(leaf) == (old self).copies(leaf) + added.copies(leaf)
   }
 
+  claim if (old self).meets_in_spine()
+      and added.meets_in_spine()
+      and (old self).shares_no_piece(added) {
+    @meets_in_spine()
+  }
+
   if position is :after { @front.append(@back.take()) }
   @front.extend(added.front)
   @back = added.back + @back
@@ -210,12 +245,27 @@ fn BoundLeaf.edge_at(self, margin: Margin) -> Edge {
 
 // Whether the other leaf was printed just beyond this edge of this one, and not cut from it.
 pub spec fn BoundLeaf.adjoins(self, other: BoundLeaf, edge: Edge) -> Bool {
-  (right, down) = (other.leaf.column - @leaf.column, other.leaf.row - @leaf.row)
-  other.leaf.sheet == @leaf.sheet and other.piece == @piece and match edge {
-    :left => right == -1 and down == 0
-    :top => right == 0 and down == -1
-    :right => right == 1 and down == 0
-    :bottom => right == 0 and down == 1
+  @is_on_piece_with(other) and @leaf.adjoins(other.leaf, edge)
+}
+
+pub spec fn BoundLeaf.is_on_piece_with(self, other: BoundLeaf) -> Bool {
+  other.leaf.sheet == @leaf.sheet and other.piece == @piece
+}
+
+// Whether a leaf's neighbour across the spine always has that same crease in the spine.
+pub spec fn Bundle.meets_in_spine(self) -> Bool {
+  every one in @front + @back {
+    every other in @front + @back { one.meets_in_spine(other) }
+  }
+}
+
+pub spec fn BoundLeaf.meets_in_spine(self, other: BoundLeaf) -> Bool {
+  not @adjoins(other, @spine) or other.spine == @spine.opposite()
+}
+
+pub spec fn Bundle.shares_no_piece(self, other: Bundle) -> Bool {
+  every one in @front + @back {
+    every second in other.front + other.back { not one.is_on_piece_with(second) }
   }
 }
 

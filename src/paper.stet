@@ -137,6 +137,21 @@ pub fn Leaf.beyond(self, edge: Edge) -> (Int, Int) {
   }
 }
 
+// Whether the other leaf was printed just beyond this edge of this one, if they're on one sheet.
+pub spec fn Leaf.adjoins(self, other: Leaf, edge: Edge) -> Bool {
+  (right, down) = edge.step()
+  other.column == @column + right and other.row == @row + down
+}
+
+spec fn Edge.step(self) -> (Int, Int) {
+  match self {
+    :left => (-1, 0)
+    :top => (0, -1)
+    :right => (1, 0)
+    :bottom => (0, 1)
+  }
+}
+
 // Where a leaf lies now. Level 0 touches the table.
 pub data Place {
   column: Int,
@@ -252,6 +267,7 @@ pub spec fn have_spot(leaves: [Leaf], column: Int, row: Int) -> Bool {
 // A whole sheet, laid with its inner forme up.
 pub fn Packet.flat(extent: Extent, leaves: [Leaf]) -> Packet {
   claim result.printed() == leaves and result.extent == extent and result.is_laid(none)
+  claim result.is_untorn()
   claim if extent.is_filled_by(leaves) { result.fills_extent() }
 
   Packet {
@@ -289,6 +305,29 @@ spec fn Strip.margin(self, edge: Edge) -> Int {
   if @edge == edge { @width } else { 0 }
 }
 
+// Whether each two neighbours still touch along the edge that they share.
+pub spec fn Packet.is_untorn(self) -> Bool {
+  every one in @leaves {
+    every other in @leaves { one.stays_with(other) }
+  }
+}
+
+pub spec fn Placed.stays_with(self, other: Placed) -> Bool {
+  opaque
+  @meets(other, :right) and @meets(other, :bottom)
+}
+
+spec fn Placed.meets(self, other: Placed, edge: Edge) -> Bool {
+  not @leaf.adjoins(other.leaf, edge)
+    or @place.middle_of(edge) == other.place.middle_of(edge.opposite())
+}
+
+// Where the middle of one of the leaf's own edges lies on the table, in half leaves.
+spec fn Place.middle_of(self, edge: Edge) -> (Int, Int) {
+  (right, down) = @facing(edge).step()
+  (2 * @column + right, 2 * @row + down)
+}
+
 // Whether there are leaves both above and below the last fold's opening.
 pub spec fn Packet.has_two_halves(self) -> Bool {
   (any placed in @leaves { placed.place.level >= @depth / 2 })
@@ -300,6 +339,15 @@ pub fn Packet.folded(take self, fold: Fold) -> Packet {
   claim result.printed() == @printed()
   claim if @fills_extent() { result.fills_extent() and result.has_two_halves() } by {
     folding_fills(self, fold, result)
+  }
+
+  claim if @is_untorn() { result.is_untorn() } by {
+    prove every one in 0..@leaves.size {
+      every other in 0..@leaves.size { result.leaves[one].stays_with(result.leaves[other]) }
+    } by {
+      prove @leaves[one].stays_with(@leaves[other])
+      cases fold.flap.edge
+    }
   }
 
   Packet {
@@ -390,6 +438,7 @@ pub fn Packet.turned(self, turn: Turn) -> Packet {
   claim result.printed() == @printed()
   claim if @is_laid(none) { result.is_laid(turn) }
   claim if @fills_extent() { result.fills_extent() } by { turning_fills(self, turn, result) }
+  claim if @is_untorn() { result.is_untorn() }
 
   Packet {
     ..self,
@@ -406,6 +455,7 @@ pub fn Packet.cut(self, strip: Strip) -> (Packet, Packet) {
   }
 
   claim if @fills_extent() { result.0.fills_extent() and result.1.fills_extent() }
+  claim if @is_untorn() { result.0.is_untorn() and result.1.is_untorn() }
   claim every turn: Turn? {
     if @is_laid(turn) {
       (every placed in result.0.leaves { not strip.takes(placed.leaf, @extent, turn) })
@@ -424,6 +474,7 @@ pub fn Packet.cut(self, strip: Strip) -> (Packet, Packet) {
         and (every placed in offcut { strip_extent.has(placed.place.column, placed.place.row) })
     }
 
+    invariant is_part_of(rest, @leaves, strip) and is_part_of(offcut, @leaves, kept)
     invariant every was in @leaves[..at] {
       if was.place.distance(edge, @extent) < width {
         any placed in offcut {
@@ -468,5 +519,7 @@ pub fn Packet.cut(self, strip: Strip) -> (Packet, Packet) {
     prove @covers(column + kept.margin(:left), row + kept.margin(:top))
   }
 
+  proof part_is_untorn(pieces.0, self, strip)
+  proof part_is_untorn(pieces.1, self, kept)
   pieces
 }

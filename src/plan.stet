@@ -129,6 +129,7 @@ pub fn Plan.sheet(self, gathering: Int, sheet: Int) -> Packet {
     result.copies(leaf) == Int(@prints(gathering, leaf) and @sheet_with(gathering, leaf) == sheet)
   }
 
+  claim result.is_untorn()
   claim result.extent == @shape.extent and result.fills_extent() and result.is_laid(none)
 
   first = @shape.first_page_of(gathering)
@@ -156,6 +157,7 @@ pub fn piece_of(sheet: Packet, strip: Strip?, piece: Piece) -> Packet {
   claim every leaf in result.printed() { sheet.printed().has(leaf) }
   claim result.extent == Shape { extent: sheet.extent, strip }.extent_of(piece)
   claim if sheet.fills_extent() { result.fills_extent() }
+  claim if sheet.is_untorn() { result.is_untorn() }
   claim every turn: Turn? {
     if sheet.is_laid(turn) and (piece is :main or strip is not none) {
       every leaf: Leaf {
@@ -175,7 +177,10 @@ pub fn piece_of(sheet: Packet, strip: Strip?, piece: Piece) -> Packet {
 
 pub fn fold_up(flat: Packet, folds: [Fold], piece: Piece) -> Bundle {
   claim result.holds_only(flat.printed())
-  claim if flat.fills_extent() and flat.extent.shrinks_to(one_leaf, folds) {
+  claim every bound in result.front + result.back { bound.piece == piece }
+  spec folds_down = flat.fills_extent() and flat.extent.shrinks_to(one_leaf, folds)
+  claim if folds_down and flat.is_untorn() { result.meets_in_spine() }
+  claim if folds_down {
     (result.has_two_halves() or not flat.folds.is_empty())
       and every leaf: Leaf { result.copies(leaf) == flat.copies(leaf) }
   }
@@ -184,6 +189,7 @@ pub fn fold_up(flat: Packet, folds: [Fold], piece: Piece) -> Bundle {
   for at, fold in folds {
     invariant packet.printed() == flat.printed()
       and flat.extent.shrinks_to(packet.extent, folds[..at])
+    invariant if flat.is_untorn() { packet.is_untorn() }
     invariant packet.folds.size == flat.folds.size + at
     invariant if flat.fills_extent() {
       packet.fills_extent() and (at == 0 or packet.has_two_halves())

@@ -80,3 +80,18 @@ pub proof fn tucked_parts_are_in_place(parts: [Bundle], order: [Placing], size: 
   stack_has_size(parts, order[..at], size)
   leaves_stay_before_break(parts, order, at + 2)
 }
+
+proof fn gatherings_share_no_piece(plan: Plan, book: Bundle, done: [Int], part: Bundle, next: Int) {
+  require every bound in book.front + book.back {
+    any gathering in done { plan.prints(gathering, bound.leaf) }
+  }
+
+  require not done.has(next),
+    every bound in part.front + part.back { plan.prints(next, bound.leaf) }
+  claim book.shares_no_piece(part)
+
+  sheets = plan.shape.sheets
+  prove every other in done {
+    other * sheets + sheets <= next * sheets or next * sheets + sheets <= other * sheets
+  }
+}

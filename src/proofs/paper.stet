@@ -64,3 +64,29 @@ pub proof fn two_pages_to_a_leaf(leaves: [Leaf], from: Int, to: Int) {
   prove every number in from..to { numbers.has(number) } by { prove have_page(leaves, number) }
   counting.each_once_is_range(numbers, from, to)
 }
+
+// Whether each leaf of the part lies as it did in the whole, before this strip was taken away.
+spec fn is_part_of(part: [Placed], whole: [Placed], taken: Strip) -> Bool {
+  every placed in part {
+    any was in whole { placed.is_shifted(was, taken) }
+  }
+}
+
+spec fn Placed.is_shifted(self, was: Placed, taken: Strip) -> Bool {
+  @leaf == was.leaf
+    and was.lies_at(@place.column + taken.margin(:left), @place.row + taken.margin(:top))
+    and @place.is_flipped_sideways == was.place.is_flipped_sideways
+    and @place.is_flipped_head_to_foot == was.place.is_flipped_head_to_foot
+}
+
+proof fn part_is_untorn(part: Packet, whole: Packet, taken: Strip) {
+  require is_part_of(part.leaves, whole.leaves, taken)
+  claim if whole.is_untorn() { part.is_untorn() }
+}
+
+// In one pile, neighbours have their shared edge on the same side.
+pub proof fn neighbours_face_alike(one: Placed, other: Placed, edge: Edge) {
+  require one.stays_with(other), other.stays_with(one), one.lies_at(0, 0), other.lies_at(0, 0)
+  require one.leaf.adjoins(other.leaf, one.place.facing(edge))
+  claim other.place.facing(edge) == one.place.facing(edge).opposite()
+}
