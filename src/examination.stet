@@ -15,6 +15,9 @@ pub type Examination {
   pub readonly intended: Bundle,
   pub readonly outcome: Outcome,
 }
+  // What's kept is never out of date with the plan and the list that are kept beside it.
+  claim @intended == Job.intended(@plan).book(@plan)
+  claim @outcome == judge(@plan, @listed)
 
 pub fn Examination.new(plan: Plan, listed: Str) -> Examination {
   Examination {
@@ -26,6 +29,10 @@ pub fn Examination.new(plan: Plan, listed: Str) -> Examination {
 }
 
 fn judge(plan: Plan, listed: Str) -> Outcome {
+  claim if pages.parse(listed) returns read_pages {
+    read_pages.is_empty() or result == :judged(read_pages, diagnose(plan, read_pages))
+  }
+
   seen = pages.parse(listed) catch problem { return :unreadable(problem) }
   if seen.is_empty() { :blank } else { :judged(seen, diagnose(plan, seen)) }
 }

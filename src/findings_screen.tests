@@ -1,4 +1,7 @@
 import ./keyboard { after, down, left, page_down, up }
+import ./model { ModelBook, every_mistake }
+import ./pages
+import ./samples { AnyPlan }
 
 // The screen for a copy of three octavo gatherings.
 fn findings(listed: Str, keys: Str = "") -> Text {
@@ -53,4 +56,72 @@ test "a copy that matches a faulty layout isn't blamed on the binder" {
 test "a missing leaf that was single leaves no stub" {
   screen = after("{down}3\r1\t\t\t1-2 5-6\r", (160, 24))
   expect screen.contains("Leaf 3/4 is missing. It was a single leaf.")
+}
+
+// The picture's lines without its title or its brackets, such as "1/2 with 7/8".
+fn joins_shown(examined: Examination, mistake: Mistake?) -> List<Text> {
+  text = joins_picture(examined, mistake).text()
+  text.lines()[1..].map(line => line.words().filter(word => word.is_ascii()).join(" "))
+}
+
+// What the picture should say of each of the model's leaves.
+fn joins_modelled(book: ModelBook, missing: [Int] = []) -> List<Text> {
+  (shown, partners) = (book.pages(), book.joins(:spine))
+  names = List.filled_by(partners.size, at => "{shown[2 * at].number}/{shown[2 * at + 1].number}")
+  List.filled_by(names.size, at => {
+    remark = match partners[at] {
+      _ if missing.has(at) => "missing"
+      some(other) => "with {names[other]}"
+      none => "single"
+    }
+
+    "{names[at]}{shown[2 * at].head.mark} {remark}"
+  })
+}
+
+// The whole gatherings from the first to the last that has one of these leaves.
+fn gatherings_with(lines: [Text], leaves: [Int], size: Int) -> [Text] {
+  lines[leaves[0] / size * size..(leaves[leaves.size - 1] / size + 1) * size]
+}
+
+test "each explanation is shown with the model's joins and single leaves" (
+  drawn: AnyPlan,
+  pick: u16,
+) {
+  made = drawn.typed()
+  known = every_mistake(made)
+  (sound, seen) =
+    (ModelBook.new(made, none).pages(), ModelBook.new(made, known[pick % known.size]).pages())
+  moved = List.filled_by(seen.size / 2, at => at).filter(at => seen[2 * at] != sound[2 * at])
+  examined = Examination.new(made, pages.format(seen))
+  for mistake in examined.matches() {
+    modelled = joins_modelled(ModelBook.new(made, mistake))
+    expect joins_shown(examined, mistake)
+      == gatherings_with(modelled, moved, made.shape.gathering_leaves())
+  }
+}
+
+type Losses = List<u8> where 1 <= it.size <= 4
+
+test "just the leaves that were taken out are named and marked" (drawn: AnyPlan, losses: Losses) {
+  made = drawn.typed()
+  book = ModelBook.new(made, none)
+  var seen = book.pages()
+  missing = Set.of(losses.map(loss => Int(loss) % (seen.size / 2))).keys().sorted()
+  named = missing.map(at => "Leaf {seen[2 * at].number}/{seen[2 * at + 1].number} is missing")
+  for at in reverse missing { seen.remove_range(2 * at, 2 * at + 2) }
+
+  examined = Examination.new(made, pages.format(seen))
+  if seen.is_empty() {
+    expect examined.outcome is :blank
+    return
+  }
+
+  expect examined.matches().is_empty()
+  expect report.details(examined)
+      .filter(it => it.starts_with("Leaf"))
+      .map(it => Text(it.cut('.').0))
+    == named
+  expect joins_shown(examined, none)
+    == gatherings_with(joins_modelled(book, missing), missing, made.shape.gathering_leaves())
 }

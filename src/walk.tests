@@ -38,6 +38,22 @@ test "stepping back retraces every step exactly" (drawn: AnyPlan, pick: u16) {
   }
 }
 
+test "the folds that are stepped through make the piece that's picked up" (
+  drawn: AnyPlan,
+  pick: u16,
+) {
+  made = drawn.typed()
+  found = suspects(made, 0, 0)
+  var walk = Walk.new(made, found[pick % found.size]), pile = List<paper.Leaf>()
+  while walk.forward() {
+    if walk.stage() is :folding(_, _, packet) { pile = packet.pile(0, 0).map(it => it.leaf) }
+    :picked_up(gathering, section) = walk.stage() else continue
+    held =
+      walk.job.gatherings[gathering].section(made, gathering, section).leaves().map(it => it.leaf)
+    expect held == pile or held == pile.reversed()
+  }
+}
+
 test "every mistake has a step, and the intended job has none" {
   made = Plan.new(shape.Shape {
     ..each(shape.Format.quarto, :duodecimo).shape(),
