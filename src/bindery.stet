@@ -4,9 +4,7 @@ part proofs/bindery
 import ./bundle { BoundLeaf, Bundle, Position, as_printed }
 import ./counting { has_each_once }
 import ./paper { Fold, Leaf, Packet, Strip, Turn, have_pages, one_leaf }
-import ./plan {
-  Plan, fold_up, piece_of, piece_with, gatherings_share_no_page, printed_leaves_have_pages,
-}
+import ./plan { Plan, fold_up, piece_of, piece_with, printed_leaves_have_pages }
 import ./shape { Section, Shape }
 
 // The sheet is turned, if it's turned at all, before it's cut.
@@ -284,14 +282,6 @@ pub fn Job.book(self, plan: Plan) -> Bundle {
     }
 
     prove index == indexes(@order)[at]
-    prove every leaf: Leaf {
-      every other: Int {
-        if plan.prints(index, leaf) and plan.prints(other, leaf) { other == index }
-      }
-    } by {
-      gatherings_share_no_page(plan, index, leaf, other, leaf)
-    }
-
     prove if @is_thorough(plan.shape) { book.shares_no_piece(parts[index]) } by {
       gatherings_share_no_piece(plan, book, indexes(@order)[..at], parts[index], index)
     }

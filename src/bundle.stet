@@ -91,9 +91,6 @@ pub fn Bundle.of(packet: Packet, piece: Piece) -> Bundle {
     })
   }
 
-  proof permutation_map(pile, packet.leaves, placed => placed.leaf)
-  proof permutation_has_same_items(pile, packet.leaves)
-  prove if is_one_pile { is_permutation(piled, packet.printed()) }
   prove every one in pile {
     every other in pile {
       if is_one_pile
@@ -128,21 +125,6 @@ pub spec fn is_leaf(leaf: Leaf, recto: Page, verso: Page) -> Bool {
 pub proof fn each_page_is_read_once(leaves: [Leaf], shown: [Page], from: Int, to: Int) {
   require reads_as(leaves, shown), have_pages(leaves, from, to)
   claim has_each_once(numbers(shown), from, to)
-
-  prove every at, page in shown { leaves[at / 2].has_page(page.number) }
-  prove every at, leaf in leaves {
-    leaf.has_sides(numbers(shown)[2 * at], numbers(shown)[2 * at + 1])
-  }
-
-  prove every number in from..to { numbers(shown).has(number) } by {
-    prove paper.have_page(leaves, number)
-  }
-
-  prove every later in 0..shown.size {
-    every earlier in 0..later { shown[earlier].number != shown[later].number }
-  } by {
-    cases earlier / 2 == later / 2
-  }
 }
 
 pub spec fn are_pages_of(leaves: [BoundLeaf], shown: [Page]) -> Bool {

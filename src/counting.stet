@@ -27,7 +27,6 @@ pub proof fn each_once_is_range(numbers: [Int], from: Int, to: Int) {
   require from <= to, has_each_once(numbers, from, to)
   claim is_permutation(numbers, range_list(from, to)) and numbers.size == to - from
 
-  prove has_no_repeats(range_list(from, to))
   prove every number in from..to { range_list(from, to)[number - from] == number }
   prove every number in numbers + range_list(from, to) {
     numbers.count_of(number) == range_list(from, to).count_of(number)

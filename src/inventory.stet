@@ -153,13 +153,11 @@ pub fn wrongly_backed(intended: [BoundLeaf], seen: [Page]) -> List<(Page, Page)>
         and backs.get(leaf.outer_page) == leaf.inner_page
     }
 
-    prove printed[at] == bound.leaf
     backs[bound.leaf.inner_page] = bound.leaf.outer_page
     backs[bound.leaf.outer_page] = bound.leaf.inner_page
   }
 
   pairs = List.filled_by(seen.size / 2, at => (seen[2 * at], seen[2 * at + 1]))
-  prove every at in 0..seen.size / 2 { pairs[at] == (seen[2 * at], seen[2 * at + 1]) }
   prove every (recto, verso) in pairs {
     is_one_of(printed, recto, verso)
       == (backs.get(recto.number) == verso.number and recto.head == verso.head)

@@ -474,7 +474,6 @@ pub fn Packet.cut(self, strip: Strip) -> (Packet, Packet) {
         and (every placed in offcut { strip_extent.has(placed.place.column, placed.place.row) })
     }
 
-    invariant is_part_of(rest, @leaves, strip) and is_part_of(offcut, @leaves, kept)
     invariant every was in @leaves[..at] {
       if was.place.distance(edge, @extent) < width {
         any placed in offcut {

@@ -77,10 +77,7 @@ pub fn extent_after(extent: Extent, folds: [Fold]) -> Extent? {
   }
 
   var left = extent
-  for at, fold in folds {
-    invariant extent.shrinks_to(left, folds[..at]) and (left.has(0, 0) or not extent.has(0, 0))
-    invariant extent.has_room_for(folds[..at])
-
+  for fold in folds {
     if not left.can_fold(fold) { return none }
     left = left.without(fold.flap)
   }
@@ -143,8 +140,6 @@ pub fn Plan.sheet(self, gathering: Int, sheet: Int) -> Packet {
 
   proof chunk_is_sheet(@shape, @layout, sheet, laid)
   proof rows_fill_extent(@shape.extent, leaves)
-  prove every at, leaf in leaves { @is_printed_from(gathering, leaf, laid[at]) }
-  proof sheet_is_printed(self, gathering, sheet, laid, leaves)
   Packet.flat(@shape.extent, leaves)
 }
 
@@ -225,11 +220,7 @@ fn imposed(shape: Shape, main_folds: [Fold], strip_folds: [Fold]) -> List<Leaf> 
 fn numbered(blank: [BoundLeaf]) -> List<Leaf> {
   claim result.size == blank.size
     and every at, leaf in result { is_same_slot(leaf, blank[at].leaf) }
-  claim have_pages(result, 0, 2 * result.size) by {
-    prove every number in 0..2 * result.size { have_page(result, number) } by {
-      prove result[number / 2].has_page(number)
-    }
-  }
+  claim have_pages(result, 0, 2 * result.size)
 
   List.filled_by(blank.size, at => {
     (bound, recto, verso) = (blank[at], 2 * at, 2 * at + 1)

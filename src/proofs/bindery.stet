@@ -39,10 +39,7 @@ proof fn leaves_stay_before_break(parts: [Bundle], order: [Placing], at: Int) {
   claim earlier.is_prefix_of(stacked(parts, order).leaves())
   claim at == order.size or earlier.is_prefix_of(stacked(parts, order).front)
 
-  if at + 1 < order.size {
-    leaves_stay_before_break(parts, order[..order.size - 1], at)
-    prove order[..order.size - 1][..at] == order[..at]
-  }
+  if at + 1 < order.size { leaves_stay_before_break(parts, order[..order.size - 1], at) }
 }
 
 // Whether these leaves are in the book, starting at this position.
@@ -57,9 +54,6 @@ pub proof fn lone_part_is_in_place(parts: [Bundle], order: [Placing], size: Int,
   spec part = parts[order[at].index]
   claim has_run(stacked(parts, order).leaves(), at * size, part.front + part.back)
 
-  prove order[..at + 1][..at] == order[..at]
-  prove stacked(parts, order[..at + 1]).leaves()
-    == stacked(parts, order[..at]).leaves() + (part.front + part.back)
   stack_has_size(parts, order[..at], size)
   leaves_stay_before_break(parts, order, at + 1)
 }
@@ -73,10 +67,6 @@ pub proof fn tucked_parts_are_in_place(parts: [Bundle], order: [Placing], size: 
   spec both = host.front + (guest.front + guest.back) + host.back
   claim has_run(stacked(parts, order).leaves(), at * size, both)
 
-  prove order[..at + 1][..at] == order[..at] and order[..at + 2][..at + 1] == order[..at + 1]
-  earlier = stacked(parts, order[..at]).leaves()
-  prove stacked(parts, order[..at + 1]) == Stack { front: earlier + host.front, back: host.back }
-  prove stacked(parts, order[..at + 2]).leaves() == earlier + both
   stack_has_size(parts, order[..at], size)
   leaves_stay_before_break(parts, order, at + 2)
 }
@@ -89,9 +79,4 @@ proof fn gatherings_share_no_piece(plan: Plan, book: Bundle, done: [Int], part: 
   require not done.has(next),
     every bound in part.front + part.back { plan.prints(next, bound.leaf) }
   claim book.shares_no_piece(part)
-
-  sheets = plan.shape.sheets
-  prove every other in done {
-    other * sheets + sheets <= next * sheets or next * sheets + sheets <= other * sheets
-  }
 }

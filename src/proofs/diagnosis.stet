@@ -28,9 +28,6 @@ proof fn stranger_at(plan: Plan, book: [BoundLeaf], gathering: Int, at: Int, hom
   require home != gathering, plan.prints(home, book[at].leaf)
 
   claim has_stranger(plan, book, gathering)
-
-  prove plan.shape.start_of(home + 1) <= plan.shape.start_of(gathering)
-    or plan.shape.start_of(gathering + 1) <= plan.shape.start_of(home)
 }
 
 proof fn misplaced_part_is_stranger(plan: Plan, parts: [Bundle], order: [Placing], at: Int) {
@@ -43,7 +40,6 @@ proof fn misplaced_part_is_stranger(plan: Plan, parts: [Bundle], order: [Placing
 
   (book, part) = (stacked(parts, order).leaves(), parts[order[at].index])
   bindery.lone_part_is_in_place(parts, order, size, at)
-  prove book[at * size] == (part.front + part.back)[0]
   stranger_at(plan, book, at, at * size, order[at].index)
 }
 
@@ -59,16 +55,8 @@ proof fn tucked_parts_are_strangers(plan: Plan, parts: [Bundle], order: [Placing
   claim has_stranger(plan, book, at) and has_stranger(plan, book, at + 1)
 
   (host, guest) = (order[at].index, order[at + 1].index)
-  (outer, inner) = (parts[host].front + parts[host].back, parts[guest].front + parts[guest].back)
-  both = parts[host].front + inner + parts[host].back
   bindery.tucked_parts_are_in_place(parts, order, size, at)
   start = at * size
-  prove both.size == 2 * size and size >= 2
-  prove book[start] == both[0] and both[0] == outer[0]
-  prove book[start + size - 1] == both[size - 1]
-    and both[size - 1] == inner[parts[host].back.size - 1]
-  prove book[start + size] == both[size] and both[size] == inner[parts[host].back.size]
-  prove book[start + 2 * size - 1] == both[2 * size - 1] and both[2 * size - 1] == outer[size - 1]
   if host != at {
     stranger_at(plan, book, at, start, host)
   } else {
@@ -159,7 +147,6 @@ proof fn same_part_reads_alike(plan: Plan, right: Binding, wrong: Binding, at: I
     right.shown[page] == wrong.shown[page]
   } by {
     prove right.leaves()[page / 2] == run[page / 2 - start]
-    prove wrong.leaves()[page / 2] == run[page / 2 - start]
   }
 }
 
@@ -177,9 +164,7 @@ proof fn stranger_is_seen(plan: Plan, right: Binding, wrong: Binding, at: Int) {
       plan.shape.start_of(at) <= bound.recto().number < plan.shape.start_of(at + 1)
     }
   } by {
-    prove right.leaves()[position] == run[position - start]
     prove plan.prints(at, right.leaves()[position].leaf)
-    prove right.shown.get(2 * position) == wrong.shown.get(2 * position)
   }
 }
 
@@ -234,7 +219,6 @@ fn binding_of(plan: Plan, job: Job) -> ProofOnly<Binding> {
     bindery.gathering_has_size(plan, at, part)
   }
 
-  prove every at, placing in job.order { placing.index == bindery.indexes(job.order)[at] }
   proof_only(Binding { parts, order: job.order, shown })
 }
 
@@ -242,13 +226,6 @@ proof fn same_leaves_are_backed_alike(right: [Leaf], wrong: [Leaf], shown: [Page
   require bundle.reads_as(wrong, shown),
     every leaf: Leaf { right.count_of(leaf) == wrong.count_of(leaf) }
   claim is_backed_as(right, shown)
-
-  prove every at in 0..shown.size / 2 {
-    inventory.is_one_of(right, shown[2 * at], shown[2 * at + 1])
-  } by {
-    count_of_positive(wrong, wrong[at])
-    count_of_positive(right, wrong[at])
-  }
 }
 
 // A copy that a known mistake gives is put down to that mistake, unless there's nothing to explain.
@@ -265,10 +242,6 @@ pub fn is_always_found(plan: Plan, mistake: Mistake) -> Bool {
   spec leaves = as_printed(faulty.front + faulty.back)
   proof bundle.each_page_is_read_once(leaves, seen, plan.shape.first_page, plan.shape.end())
   proof same_leaves_are_backed_alike(as_printed(sound.front + sound.back), leaves, seen)
-
-  prove every span: (Int, Int) {
-    if is_disturbed_span(plan.shape, span, right.shown, seen) { span == mistake.span() }
-  }
 
   verdict = diagnose(plan, seen)
 
@@ -291,15 +264,4 @@ proof fn chunks_differ(shape: Shape, at: Int, size: Int, intended: [Page], seen:
   claim 0 <= at * size and at * size + size <= seen.size
   claim differs_in(shape, at, intended, seen)
     == (intended[at * size..at * size + size] != seen[at * size..at * size + size])
-
-  start = at * size
-  prove start == 2 * (at * shape.slot_count()) and 0 <= start and start + size <= seen.size
-  (one, other) = (intended[start..start + size], seen[start..start + size])
-  prove every page in start..start + size {
-    intended.get(page) == one[page - start] and seen.get(page) == other[page - start]
-  }
-
-  prove every page in 0..size {
-    intended.get(start + page) == one[page] and seen.get(start + page) == other[page]
-  }
 }

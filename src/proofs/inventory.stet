@@ -8,9 +8,7 @@ proof fn complete_means_whole(found: Inventory, shape: Shape, intended: [BoundLe
 
   prove every at, page in seen { numbers(seen)[at] == page.number }
   prove if found.is_complete() { is_whole_copy(shape, seen) } by {
-    prove every at, bound in intended { not is_absent(bound.leaf, seen) } by {
-      prove range_list(0, intended.size)[at] == at
-    }
+    prove every at, bound in intended { not is_absent(bound.leaf, seen) }
 
     prove every page in seen { shape.first_page <= page.number < shape.end() } by {
       prove is_listed(page.number, seen) and not found.foreign_pages.has(page.number)
@@ -18,20 +16,17 @@ proof fn complete_means_whole(found: Inventory, shape: Shape, intended: [BoundLe
 
     prove every number in shape.first_page..shape.end() { numbers(seen).has(number) } by {
       prove paper.have_page(as_printed(intended), number)
-      prove not found.skipped_pages.has(number) and is_listed(number, seen)
     }
 
     prove every later in 0..seen.size {
       every earlier in 0..later { seen[earlier].number != seen[later].number }
     } by {
       prove not found.repeated_pages.has(seen[later].number)
-      prove is_listed(seen[earlier].number, seen[..later])
     }
   }
 
   prove if is_whole_copy(shape, seen) { found.is_complete() } by {
     prove every at, bound in intended { not is_absent(bound.leaf, seen) } by {
-      prove as_printed(intended)[at] == bound.leaf
       prove numbers(seen).has(bound.leaf.inner_page)
     }
 

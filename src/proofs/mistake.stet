@@ -11,26 +11,13 @@ proof fn shuffle_places_each(shuffle: Shuffle, order: [Placing], count: Int) {
   }
 }
 
-proof fn section_is_thorough(
-  shape: Shape,
-  slip: Slip,
-  at: Int,
-  intended: SectionWork,
-  done: SectionWork,
-) {
-  require intended.is_thorough(shape), slip.accounts_for_section(at, intended, done)
-  claim done.is_thorough(shape) and done.section == intended.section
-
-  prove taken_by(done.folds, true) == taken_by(intended.folds, true) by { cases slip }
-  prove taken_by(done.folds, false) == taken_by(intended.folds, false) by { cases slip }
-}
-
 proof fn slip_is_thorough(plan: Plan, slip: Slip, intended: GatheringWork, done: GatheringWork) {
   require slip.is_known(plan), intended.is_thorough(plan.shape), slip.is_only_change(intended, done)
   claim done.is_thorough(plan.shape)
 
   count = intended.sections.size
   prove places_each(done.nesting, count) by {
+    // Each wrong nesting takes the sections in the order of some shuffle.
     match slip {
       :misnested(shuffle) => shuffle_places_each(shuffle, done.nesting, count)
       :left_in_front(section) => shuffle_places_each(:moved(section, 0), done.nesting, count)
@@ -42,8 +29,6 @@ proof fn slip_is_thorough(plan: Plan, slip: Slip, intended: GatheringWork, done:
 
   prove every at, work in done.sections {
     work.section == plan.shape.section(at) and work.is_thorough(plan.shape)
-  } by {
-    section_is_thorough(plan.shape, slip, at, intended.sections[at], work)
   }
 }
 

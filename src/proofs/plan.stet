@@ -30,9 +30,7 @@ proof fn rows_fill_extent(extent: Extent, leaves: [Leaf]) {
   }
 
   claim extent.is_filled_by(leaves)
-  claim every leaf: Leaf { leaves.count_of(leaf) == Int(leaves.has(leaf)) } by {
-    counting.count_without_repeats(leaves, leaf)
-  }
+  claim every leaf: Leaf { leaves.count_of(leaf) == Int(leaves.has(leaf)) }
 
   prove every column in 0..extent.columns {
     every row in 0..extent.rows { have_spot(leaves, column, row) }
@@ -47,10 +45,6 @@ proof fn slots_are_in_order(shape: Shape, one: Leaf, other: Leaf) {
   claim 0 <= shape.slot(one) < shape.slot_count()
   claim comes_before(one, other) == (shape.slot(one) < shape.slot(other))
   claim is_same_slot(one, other) == (shape.slot(one) == shape.slot(other))
-
-  Extent { columns, rows } = shape.extent
-  prove 0 <= one.row * columns + one.column < columns * rows
-  prove 0 <= other.row * columns + other.column < columns * rows
 }
 
 proof fn dummy_fills_slots(shape: Shape, blank: [Leaf], layout: [Leaf]) {
@@ -98,10 +92,7 @@ proof fn sorting_fills_slots(shape: Shape, sorted: [Leaf], unsorted: [Leaf]) {
   claim is_in_slots(shape, sorted)
 
   (found, in_order) = (slots(shape, sorted), range_list(0, shape.slot_count()))
-  permutation_all(sorted, unsorted, leaf => shape.has_slot(leaf))
-  permutation_map(sorted, unsorted, leaf => shape.slot(leaf))
   counting.each_once_is_range(slots(shape, unsorted), 0, shape.slot_count())
-  permutation_transitive(found, slots(shape, unsorted), in_order)
   prove every at in 1..sorted.size { found[at - 1] <= found[at] } by {
     slots_are_in_order(shape, sorted[at], sorted[at - 1])
   }
@@ -112,10 +103,6 @@ proof fn sorting_fills_slots(shape: Shape, sorted: [Leaf], unsorted: [Leaf]) {
 proof fn reordering_keeps_pages(after: [Leaf], before: [Leaf]) {
   require is_permutation(after, before), have_pages(before, 0, 2 * before.size)
   claim have_pages(after, 0, 2 * after.size)
-
-  permutation_size(after, before)
-  permutation_has_same_items(after, before)
-  permutation_all_pairs(after, before, (one, other) => not one.shares_page(other))
 }
 
 proof fn chunk_is_sheet(shape: Shape, layout: [Leaf], sheet: Int, laid: [Leaf]) {
@@ -131,38 +118,14 @@ proof fn chunk_is_sheet(shape: Shape, layout: [Leaf], sheet: Int, laid: [Leaf]) 
     leaf.sheet == sheet
       and shape.extent.has(leaf.column, leaf.row)
       and leaf.row * shape.extent.columns + leaf.column == at
-  } by {
-    prove shape.has_slot(leaf) and shape.slot(leaf) == sheet * size + at
-    prove 0 <= leaf.row * shape.extent.columns + leaf.column < size
   }
 
   claim every leaf in laid { layout.has(leaf) }
   claim every at, leaf in layout {
     if leaf.sheet == sheet { laid.has(leaf) }
   } by {
-    prove 0 <= leaf.row * shape.extent.columns + leaf.column < size
     prove laid[at - sheet * size] == leaf
   }
-}
-
-proof fn sheet_is_printed(plan: Plan, gathering: Int, sheet: Int, laid: [Leaf], leaves: [Leaf]) {
-  require every leaf in laid { plan.layout.has(leaf) and leaf.sheet == sheet }
-  require every leaf in plan.layout {
-    if leaf.sheet == sheet { laid.has(leaf) }
-  }
-
-  require leaves.size == laid.size,
-    every at, leaf in leaves { plan.is_printed_from(gathering, leaf, laid[at]) }
-  claim every leaf: Leaf {
-    leaves.has(leaf) == (plan.prints(gathering, leaf) and plan.sheet_with(gathering, leaf) == sheet)
-  }
-}
-
-pub proof fn gatherings_share_no_page(plan: Plan, one: Int, leaf: Leaf, other: Int, second: Leaf) {
-  require plan.prints(one, leaf), plan.prints(other, second), leaf.shares_page(second)
-  claim one == other and leaf == second
-
-  prove one == other
 }
 
 proof fn each_page_is_printed(plan: Plan, gathering: Int, number: Int) {
@@ -171,7 +134,6 @@ proof fn each_page_is_printed(plan: Plan, gathering: Int, number: Int) {
   claim any leaf: Leaf { plan.prints(gathering, leaf) and leaf.has_page(number) }
 
   first = plan.shape.start_of(gathering)
-  prove have_page(plan.layout, number - first)
   if plan.layout.first_where(it => it.has_page(number - first)) is some(laid) {
     leaf = Leaf {
       ..laid,
@@ -180,7 +142,6 @@ proof fn each_page_is_printed(plan: Plan, gathering: Int, number: Int) {
       outer_page: first + laid.outer_page,
     }
 
-    prove plan.is_printed_from(gathering, leaf, laid)
     prove plan.prints(gathering, leaf) and leaf.has_page(number)
   }
 }
@@ -195,24 +156,10 @@ pub proof fn printed_leaves_have_pages(plan: Plan, from: Int, to: Int, leaves: [
   claim have_pages(leaves, plan.shape.start_of(from), plan.shape.start_of(to))
 
   (start, end) = (plan.shape.start_of(from), plan.shape.start_of(to))
-  prove every leaf in leaves { plan.prints_among(from, to, leaf) } by {
-    count_of_positive(leaves, leaf)
-  }
 
-  prove every gathering in from..to {
-    start <= plan.shape.start_of(gathering) and plan.shape.start_of(gathering + 1) <= end
-  }
-
-  prove every leaf in leaves { leaf.has_two_pages_in(start, end) }
   prove every number in start..end { have_page(leaves, number) } by {
     gathering = (number - plan.shape.first_page) / (2 * plan.shape.slot_count())
-    prove from <= gathering < to
     each_page_is_printed(plan, gathering, number)
-    prove every leaf: Leaf {
-      if plan.prints(gathering, leaf) { leaves.has(leaf) }
-    } by {
-      count_of_positive(leaves, leaf)
-    }
   }
 
   prove every later in 0..leaves.size {
@@ -227,8 +174,6 @@ pub proof fn printed_leaves_have_pages(plan: Plan, from: Int, to: Int, leaves: [
           leaves[earlier] == leaves[later]
         }
       }
-    } by {
-      gatherings_share_no_page(plan, one, leaves[earlier], other, leaves[later])
     }
   }
 }
