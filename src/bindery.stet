@@ -77,7 +77,20 @@ pub fn in_turn(count: Int) -> List<Int> {
   List.filled_by(count, index => index)
 }
 
+// Whether it has the plan's cut and folds, turns nothing, and nests from the outside in.
+spec fn GatheringWork.follows(self, plan: Plan) -> Bool {
+  not @is_upside_down
+    and (every work in @sheets { work.turn is none and work.strip == plan.shape.strip })
+    and (every work in @sections {
+      work.turn is none and not work.is_upside_down and work.folds == plan.folds(work.section.piece)
+    })
+    and (every at, placing in @nesting {
+      placing.index == at and (placing.position is :inside) == (at > 0)
+    })
+}
+
 pub fn Job.intended(plan: Plan) -> Job {
+  claim every work in result.gatherings { work.follows(plan) }
   claim result.is_thorough(plan.shape)
   claim every at, placing in result.order { placing.index == at and placing.position is :after }
 
