@@ -19,8 +19,14 @@
 2. Unfolding gives me back exactly the sheet that I folded.
 3. I'm offered a mistake only if it gives my pages, in my order and the same way up.
 4. A missing leaf is never explained away as misfolding.
-5. If one of the mistakes that the program knows gives my pages, I'm told of it.
-6. Leaves that I'm told are joined were neighbours on the sheet, and meet in the spine.
+5. If one of the mistakes that the program knows gives my pages, I'm told of it, unless they're in
+   order or just as the layout makes them.
+6. Leaves that I'm told are joined were neighbours on the sheet, and meet in the spine. A joined
+   leaf is never shown as single.
+7. No mistake loses a leaf or repeats one.
+8. A complete copy is never called incomplete, and the leaves named as missing are just the absent
+   ones.
+9. A mistake changes the one action that I'm told of, and no other.
 
 ## Other rules
 - A sheet has up to 16 leaves each way, a gathering up to 16 sheets, and the part being checked up
@@ -28,6 +34,7 @@
 - All the gatherings being checked have the same format, folds and pattern of pages.
 - Each piece is folded down to one leaf, and its last fold is the spine. A flap is at most half of
   the paper. A leaf on a narrower flap may end up joined to nothing, and is shown as single.
+- Two folds in a row are tried in each other's order only if they differ, and both still fit.
 - If a changed fold leaves another size of packet, the folds after it become the usual ones.
 - Changing the sheet's size or its cut resets the folds and the layout. Changing the number of
   sheets resets the layout.
