@@ -88,8 +88,29 @@ test "searching the disturbed gatherings finds just what searching the whole boo
   }
 }
 
-// The search may know the mistake by another name, so it's enough to offer one that binds the same
-// leaves in the same way.
+// Where one action has two names, this is the one that the search uses.
+fn usual_name(shape: Shape, mistake: Mistake) -> Mistake {
+  match mistake {
+    :within(gathering, slip) => :within(gathering, usual_slip(shape, slip))
+    :misgathered(:moved(from, to)) if (from - to).abs() == 1 =>
+      :misgathered(:swapped(min(from, to), max(from, to)))
+    else => mistake
+  }
+}
+
+fn usual_slip(shape: Shape, slip: mistake.Slip) -> mistake.Slip {
+  count = shape.sections().size
+  match slip {
+    :piece_turned(sheet, turn) if shape.strip is none => :sheet_turned(sheet, turn)
+    :section_upside_down(_) if count == 1 => :upside_down
+    :misnested(:moved(from, to)) if (from - to).abs() == 1 =>
+      :misnested(:swapped(min(from, to), max(from, to)))
+    :left_in_front(0) | :not_nested if count == 2 => :left_behind(1)
+    :left_behind(0) if count == 2 => :left_in_front(1)
+    else => slip
+  }
+}
+
 fn expect_explained(made: Plan, mistake: Mistake, intended: [Page]) {
   modelled = ModelBook.new(made, mistake)
   seen = modelled.pages()
@@ -99,7 +120,8 @@ fn expect_explained(made: Plan, mistake: Mistake, intended: [Page]) {
     expect diagnose(made, seen) is :as_laid_out
   } else {
     expect diagnose(made, seen) is :explained(found, _)
-      and found.any(offered => ModelBook.new(made, offered) == modelled)
+      and found.has(usual_name(made.shape, mistake))
+    expect ModelBook.new(made, usual_name(made.shape, mistake)) == modelled
   }
 }
 
