@@ -1,4 +1,4 @@
-import ./keyboard { after, down, left, page_down, right, up }
+import ./keyboard { after, back_tab, down, left, page_down, right, up }
 
 test "it starts with an octavo" {
   expect after("").contains("octavo")
@@ -36,4 +36,12 @@ test "a large sheet scrolls" {
 test "the arrows step a number, as far as its limit" {
   expect after("{up}{up}{up}{right}").contains("type pages 1-32")
   expect after("{up}{left}").contains("Pages run from 1 to 99,999.")
+}
+
+test "an arrow after a refused number doesn't resize the sheet, and so keeps her folds" {
+  expect after("\t {back_tab}{down}17{right}\t").contains("Fold 1: the right half behind the left")
+}
+
+test "a refused number can be typed again on the same line" {
+  expect after("{down}17\r16\r").contains("Leaves across  16")
 }
