@@ -1,5 +1,10 @@
 import ./keyboard { after, back_tab }
 
+fn App.press(edit self, edit session: ui.Session, pressed: Str) {
+  session.send_keys(pressed)
+  _ = session.render((edit provider) => with ui.View = edit provider { @show() })
+}
+
 test "Tab goes round the screens, and Shift-Tab goes back" {
   expect after("\t".repeat(6)) == after("")
   expect after("\t\t" + back_tab) == after("\t")
@@ -8,8 +13,7 @@ test "Tab goes round the screens, and Shift-Tab goes back" {
 test "q quits from every screen but the one where pages are typed" {
   tabs = each(0..6)
   var app = App.new(), session = ui.Session.new((80, 24))
-  session.send_keys("\t".repeat(tabs) + "q")
-  _ = session.render((edit provider) => with ui.View = edit provider { app.show() })
+  app.press(edit session, "\t".repeat(tabs) + "q")
   expect session.has_quit() == (tabs != 3)
 }
 
@@ -62,8 +66,19 @@ test "no keys can make it panic or show a stale verdict, on any size of screen" 
   var app = App.new(), session = ui.Session.new((columns, rows))
   session.send_keys("\t\t\t9-16 1-8" + "\t".repeat(start % 6))
   for press in presses {
-    session.send_keys(keys[press % keys.size])
-    _ = session.render((edit provider) => with ui.View = edit provider { app.show() })
+    app.press(edit session, keys[press % keys.size])
     expect app.examined.plan == app.plan and app.examined.listed == app.listed
   }
+}
+
+test "whichever key ends a number that's refused, it does nothing else" {
+  // Each line of the Sheet screen that takes a number, and then the layout.
+  place = each("\r", "\r\r", "\r\r\r\r", "\r\r\r\r\r", "\r\r\r\r\r\r", "\t\t")
+  var before = App.new(), session = ui.Session.new((80, 24))
+  before.press(edit session, place)
+
+  var app = copy before
+  app.press(edit session, "999999" + keys[each(0..keys.size)])
+  expect app.plan == before.plan
+  if not app.notice.is_empty() { expect app == App { ..before, notice: app.notice } }
 }
