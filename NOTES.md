@@ -38,6 +38,7 @@
 - If a changed fold leaves another size of packet, the folds after it become the usual ones.
 - Changing the sheet's size or its cut resets the folds and the layout. Changing the number of
   sheets resets the layout.
+- A number that's refused changes nothing, and the cursor stays where it was typed.
 - A page that's typed into the layout trades places with the one that was there.
 - If a typed layout doesn't fold into order, the status line says what it gives. A copy that matches
   it is put down to the layout, and a copy in order is never put down to a mistake.

@@ -78,7 +78,10 @@ test "whichever key ends a number that's refused, it does nothing else" {
   before.press(edit session, place)
 
   var app = copy before
-  app.press(edit session, "999999" + keys[each(0..keys.size)])
-  expect app.plan == before.plan
+  key = keys[each(0..keys.size)]
+  app.press(edit session, "999999" + key)
+
+  // h turns a head, and leaves the number half typed.
+  expect app.plan == before.plan or key == "h"
   if not app.notice.is_empty() { expect app == App { ..before, notice: app.notice } }
 }

@@ -72,13 +72,19 @@ fn Field.value(self, current: Shape) -> Text {
   wording.strip(current.extent, current.strip else return "nothing")
 }
 
-fn reshape(edit plan: Plan, wanted: Shape, edit notice: Text) {
-  plan.reshape(wanted) catch refusal { notice = wording.refusal(refusal) }
+// Returns false if the shape was refused.
+fn reshape(edit plan: Plan, wanted: Shape, edit notice: Text) -> ignorable Bool {
+  plan.reshape(wanted) catch refusal {
+    notice = wording.refusal(refusal)
+    return false
+  }
+
+  true
 }
 
-// Applies a number that has been typed.
-pub fn SheetScreen.finish(edit self, edit plan: Plan, edit notice: Text) {
-  number = @entry.finish() else return
+// Applies a number that has been typed. Returns false if it was refused.
+pub fn SheetScreen.finish(edit self, edit plan: Plan, edit notice: Text) -> ignorable Bool {
+  number = @entry.finish() else return true
   reshape(edit plan, @field.with_number(plan.shape, number), edit notice)
 }
 
@@ -89,15 +95,13 @@ pub fn SheetScreen.show(edit self, edit plan: Plan, edit notice: Text) {
 
   if @field.number(plan.shape) is not none { @entry.read_keys() }
   for (key, step) in [(Key.up, -1), (:down, 1), (:enter, 1)] {
-    if ui.is_pressed(key) {
-      @finish(edit plan, edit notice)
+    if ui.is_pressed(key) and @finish(edit plan, edit notice) {
       @field = Field.all[cycled(Int(@field), step, Field.all.size)]
     }
   }
 
   for (key, step) in [(Key.left, -1), (:right, 1)] {
-    if ui.is_pressed(key) {
-      @finish(edit plan, edit notice)
+    if ui.is_pressed(key) and @finish(edit plan, edit notice) {
       reshape(edit plan, @field.stepped(plan.shape, step), edit notice)
     }
   }
