@@ -35,3 +35,5 @@ test "the cursor stays in view on a large sheet, and on the sheet when that shri
   expect cursor_after(large).contains("1↑")
   expect cursor_after("{large}{back_tab}{back_tab}{up}{up}{right}\t\t").contains("7↓")
 }
+
+test "w also drops a number that's half typed" { expect after("\t\t10\r5w\t") == after("\t\t\t") }
