@@ -85,3 +85,11 @@ test "whichever key ends a number that's refused, it does nothing else" {
   expect app.plan == before.plan or key == "h"
   if not app.notice.is_empty() { expect app == App { ..before, notice: app.notice } }
 }
+
+test "whatever was typed on the layout, w leaves none of it behind" (presses: Presses) {
+  var app = App.new(), session = ui.Session.new((80, 24))
+  typed =
+    presses.map(press => keys[press % keys.size]).filter(key => key != "\t" and key != back_tab)
+  app.press(edit session, "\t\t{typed.join("")}w\t")
+  expect app.plan == App.new().plan and app.screen is :seen
+}
