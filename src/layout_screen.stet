@@ -87,7 +87,10 @@ pub fn LayoutScreen.show(edit self, edit plan: Plan, edit notice: Text) {
   }
 
   if ui.is_pressed(:char('h')) { plan.turn_head(@slot(plan)) }
-  if ui.is_pressed(:char('w')) { plan.impose() }
+  if ui.is_pressed(:char('w')) {
+    @entry = Entry.new()
+    plan.impose()
+  }
 }
 
 // Draws both formes, scrolled just far enough to show the cursor.
