@@ -125,3 +125,7 @@ test "just the leaves that were taken out are named and marked" (drawn: AnyPlan,
   expect joins_shown(examined, none)
     == gatherings_with(joins_modelled(book, missing), missing, made.shape.gathering_leaves())
 }
+
+test "a spare leaf, or one from elsewhere, doesn't make the rest jumbled" {
+  expect not findings(each("1-4 3-48", "1-4 101-102 7-48")).contains("jumbled")
+}
