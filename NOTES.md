@@ -43,4 +43,4 @@
 - If a typed layout doesn't fold into order, the status line says what it gives. A copy that matches
   it is put down to the layout, and a copy in order is never put down to a mistake.
 - Repeated pages, pages from elsewhere and pages that aren't backed as printed are reported, and no
-  mistake is offered for such a copy.
+  mistake is offered for such a copy. A spare page doesn't make the rest count as jumbled.

@@ -19,10 +19,7 @@ pub type Verdict =
   | explained(matches: List<Mistake>, tried: Int)
   | unexplained(tried: Int)
 
-pub fn is_in_order(plan: Plan, shown: [Page]) -> Bool {
-  shown
-    == List.filled_by(plan.shape.page_count(), at => Page { number: plan.shape.first_page + at })
-}
+pub fn is_in_order(plan: Plan, shown: [Page]) -> Bool { shown == plan.shape.pages_in_order() }
 
 pub fn diagnose(plan: Plan, seen: [Page]) -> Verdict {
   // A mistake is offered only if it gives these very pages, in this order and this way up.

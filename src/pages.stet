@@ -17,6 +17,18 @@ pub data Page { number: Int, head: Head = :up }
 
 pub spec fn numbers(listed: [Page]) -> [Int] { listed.map(page => page.number) }
 
+// Whether a copy has the expected order and way up, apart from pages that it lacks or has to spare.
+pub fn follows(seen: [Page], expected: [Page]) -> Bool {
+  listed = Set.of(seen.map(page => page.number))
+  present = expected.filter(page => listed.has(page.number))
+  var met = 0
+  for page in seen {
+    if present.get(met) == page { met += 1 }
+  }
+
+  met == present.size
+}
+
 pub type ListError = unreadable(Text) | too_long
 
 fn parse_number(digits: Str) -> Int? {

@@ -87,8 +87,7 @@ fn inventory_details(examined: Examination, seen: [Page], inventory: Inventory) 
     paragraphs.push("{title}: {pages.format(numbers.map(number => Page { number }))}.")
   }
 
-  is_rest_sound = seen.is_sorted_by(page => page.number) and seen.all(page => page.head is :up)
-  if not is_rest_sound {
+  if not pages.follows(seen, examined.plan.shape.pages_in_order()) {
     paragraphs.push(
       "The pages are also jumbled, but a mistake is offered only for a complete copy."
     )

@@ -1,6 +1,6 @@
 // How large the sheets are, how they're cut and how many make up the book.
 import ./bundle { Piece }
-import ./pages
+import ./pages { Page }
 import ./paper { Edge, Extent, Leaf, Strip }
 
 // These are well beyond any real book, and keep the search for a mistake quick.
@@ -98,6 +98,11 @@ pub fn Shape.last_page(self) -> Int {
   claim result == @end() - 1
 
   @first_page + @page_count() - 1
+}
+
+// The pages of a sound copy.
+pub fn Shape.pages_in_order(self) -> List<Page> {
+  List.filled_by(@page_count(), at => Page { number: @first_page + at })
 }
 
 pub fn Shape.first_page_of(self, gathering: Int) -> Int {
