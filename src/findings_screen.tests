@@ -129,3 +129,11 @@ test "just the leaves that were taken out are named and marked" (drawn: AnyPlan,
 test "a spare leaf, or one from elsewhere, doesn't make the rest jumbled" {
   expect not findings(each("1-4 3-48", "1-4 101-102 7-48")).contains("jumbled")
 }
+
+test "the intended joins aren't given as those of a copy that was folded otherwise" {
+  // With its two folds made in the wrong order, this quarto's 3/4 was joined to 1/2.
+  expect not after("{left}{left}\t\t\t1-2s 7-8s 5-6s\r", (160, 24)).contains("stub on 5/6")
+
+  // This layout has leaves 10/8 and 9/7, which a sound copy doesn't.
+  expect not after("\t\t10\r\t1-16\r", (160, 24)).contains("cancel")
+}
