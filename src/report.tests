@@ -1,5 +1,6 @@
+import ./model { ModelBook, every_mistake }
 import ./pages { Head }
-import ./samples { usual_plan }
+import ./samples { AnyPlan, usual_plan }
 
 // Counted from 0. An octavo has the first eight.
 type OwnLeaf = Int where 2 <= it < 8
@@ -25,4 +26,28 @@ test "whatever is lost or added, a copy is called jumbled just when its own leav
 
   examined = Examination.new(usual_plan(:octavo), pages.format(leaves.flat_map(it => it)))
   expect details(examined).any(it => it.contains("jumbled")) == is_jumbled
+}
+
+test "a missing leaf's join is stated as a fact just when what's left is as intended" (
+  drawn: AnyPlan,
+  pick: u16,
+  loss: u16,
+) {
+  made = drawn.typed()
+  known = every_mistake(made)
+  (intended, bound) =
+    (ModelBook.new(made, none).pages(), ModelBook.new(made, known[pick % known.size]).pages())
+  lost = bound.chunk(loss % (bound.size / 2), 2).map(page => page.number)
+  seen = bound.filter(page => not lost.has(page.number))
+
+  said = details(Examination.new(made, pages.format(seen))).join(" ")
+  expect (said.contains("Look for its stub") or said.contains("It was a single leaf"))
+    == (seen == intended.filter(page => not lost.has(page.number)))
+}
+
+test "a sound copy is checked for cancels just when the plan gives its pages" (drawn: AnyPlan) {
+  made = drawn.typed()
+  listed = "{made.shape.first_page}-{made.shape.last_page()}"
+  expect details(Examination.new(made, listed)).any(it => it.contains("cancel"))
+    == (pages.format(ModelBook.new(made, none).pages()) == listed)
 }
