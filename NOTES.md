@@ -44,3 +44,5 @@
   it is put down to the layout, and a copy in order is never put down to a mistake.
 - Repeated pages, pages from elsewhere and pages that aren't backed as printed are reported, and no
   mistake is offered for such a copy. A spare page doesn't make the rest count as jumbled.
+- She's told where to look for a missing leaf's stub only if the rest of the copy is as intended.
+  Otherwise she's told what its join was meant to be, since a misfolding can change that.

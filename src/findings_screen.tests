@@ -21,8 +21,10 @@ test "the arrows choose an explanation" {
 }
 
 test "a missing leaf is named with its conjugate, and no mistake is offered" {
+  expect findings("1-20 23-48").contains("Leaf 21/22 is missing. Look for its stub on 27/28.")
+
   screen = findings("1-16 25-32 17-20 23-24 33-48")
-  expect screen.contains("Leaf 21/22 is missing. Look for its stub on 27/28.")
+  expect screen.contains("Leaf 21/22 is missing. Folded as intended, it would be joined to 27/28.")
   expect screen.contains("21/22  missing") and screen.contains("also jumbled")
   expect not screen.contains("reversed")
 }

@@ -51,8 +51,11 @@ fn inventory_headline(inventory: Inventory) -> Text {
 pub fn details(examined: Examination) -> List<Text> {
   :judged(seen, verdict) = examined.outcome else return []
   match verdict {
-    :in_order => [
+    :in_order if examined.folds_into_order() => [
       "A leaf that isn't joined as shown here may be a cancel, or come from another copy.",
+    ]
+    :in_order => [
+      "Your layout and folds don't give this order, so check them before you rely on these joins.",
     ]
     :as_laid_out => [
       "The intended folds give these very pages. Either the printer imposed them wrongly, or the layout or folds were entered wrongly.",
@@ -95,8 +98,13 @@ fn inventory_details(examined: Examination, seen: [Page], inventory: Inventory) 
 
   leaves = examined.intended.leaves()
   partners = bundle.conjugates(leaves)
+  is_as_intended = pages.follows(seen, examined.intended.pages())
   for at in inventory.missing_leaves {
     remark = match partners[at] {
+      // Another folding may have joined it to another leaf.
+      none if not is_as_intended => "Folded as intended, it would be a single leaf."
+      some(other) if not is_as_intended =>
+        "Folded as intended, it would be joined to {wording.leaf(leaves[other])}."
       none => "It was a single leaf."
       some(other) if inventory.missing_leaves.has(other) =>
         "So is {wording.leaf(leaves[other])}, which was joined to it."
