@@ -62,3 +62,13 @@ test "every step of any job can be drawn and described" (drawn: AnyPlan, pick: u
     if not walk.forward() { break }
   }
 }
+
+test "the wrong step names the strip that was left in front" {
+  expect after("{right}\t\t\t9-16 1-8 17-24\r\r")
+    .contains("(wrong) Put the main piece after the strip.")
+}
+
+test "a piece whose heads are in the spine isn't said to be held heads up" {
+  expect after("{left}{left}\t\t\t1-2s 7-8s 5-6s 3-4s\r\r{right}{right}", (160, 24))
+    .contains("Pick up the sheet, and hold it with page 1 in front and the last fold on the left.")
+}
