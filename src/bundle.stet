@@ -182,7 +182,7 @@ pub fn Bundle.heads_up(self) -> Bundle {
   claim result == self or result == @upside_down()
 
   shown = @pages()
-  lean = shown.count(page => page.head is :up) - shown.count(page => page.head is :down)
+  lean = pages.lean(shown)
   if lean > 0 or (lean == 0 and shown[0].number < shown[shown.size - 1].number) {
     self
   } else {

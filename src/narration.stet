@@ -1,4 +1,5 @@
 // Says what each step of a walk has just done, and what comes next.
+import ./pages { Page }
 import ./paper { Packet }
 import ./walk { Walk }
 import ./wording
@@ -9,13 +10,8 @@ pub fn done(walk: Walk) -> Text {
     :uncut(gathering, sheet) => laying(walk, gathering, sheet)
     :folding(gathering, section, packet) => folding(walk, gathering, section, packet)
     :picked_up(gathering, section) => {
-      way = if walk.job.gatherings[gathering].sections[section].is_upside_down {
-        "upside down"
-      } else {
-        "heads up"
-      }
-
-      "Pick up {wording.section(book, section)}, and hold it {way} with the last fold on the left."
+      held = walk.job.gatherings[gathering].section(walk.plan, gathering, section)
+      "Pick up {wording.section(book, section)}, and hold it {holding(held.pages())}."
     }
     :nested(gathering, count) => {
       nesting = walk.job.gatherings[gathering].nesting
@@ -24,12 +20,20 @@ pub fn done(walk: Walk) -> Text {
       if added.position is :inside {
         "Nest {name} inside {other}."
       } else {
-        "Put {name} after the rest."
+        "Put {name} after {if count == 2 { other } else { "the rest" }}."
       }
     }
     :turned(_) => "Turn the gathering upside down."
     :gathered => "Put the gatherings together."
     :opened => "Sew through the spine, and cut the other folds open."
+  }
+}
+
+fn holding(shown: [Page]) -> Text {
+  match pages.lean(shown).sign() {
+    1 => "heads up with the last fold on the left"
+    -1 => "upside down with the last fold on the left"
+    else => "with page {shown[0].number} in front and the last fold on the left"
   }
 }
 

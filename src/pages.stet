@@ -17,6 +17,11 @@ pub data Page { number: Int, head: Head = :up }
 
 pub spec fn numbers(listed: [Page]) -> [Int] { listed.map(page => page.number) }
 
+// How many more of these pages are upright than upside down.
+pub fn lean(shown: [Page]) -> Int {
+  shown.count(page => page.head is :up) - shown.count(page => page.head is :down)
+}
+
 // Whether a copy has the expected order and way up, apart from pages that it lacks or has to spare.
 pub fn follows(seen: [Page], expected: [Page]) -> Bool {
   listed = Set.of(seen.map(page => page.number))
