@@ -20,6 +20,8 @@ pub type Examination {
   claim @outcome == judge(@plan, @listed)
 
 pub fn Examination.new(plan: Plan, listed: Str) -> Examination {
+  claim result.plan == plan and result.listed == listed
+
   Examination {
     plan,
     listed,
@@ -33,12 +35,23 @@ fn judge(plan: Plan, listed: Str) -> Outcome {
     read_pages.is_empty() or result == :judged(read_pages, diagnose(plan, read_pages))
   }
 
+  // There's no verdict on a list that's blank or can't be read.
+  claim if result is :judged(judged_pages, _) {
+    pages.parse(listed) returns read_pages and read_pages == judged_pages and read_pages.size > 0
+  }
+
   seen = pages.parse(listed) catch problem { return :unreadable(problem) }
   if seen.is_empty() { :blank } else { :judged(seen, diagnose(plan, seen)) }
 }
 
 // The mistakes that explain the copy.
 pub fn Examination.matches(self) -> List<Mistake> {
+  // The screens offer all that the search found, and only what gives the pages that were listed.
+  claim if @outcome is :judged(_, :explained(found, _)) { result == found }
+  claim every mistake in result {
+    @outcome is :judged(seen, _) and mistake.job(@plan).book(@plan).pages() == seen
+  }
+
   if @outcome is :judged(_, :explained(found, _)) { found } else { [] }
 }
 

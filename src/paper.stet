@@ -45,7 +45,11 @@ pub fn Extent.with_across(self, edge: Edge, leaves: Int) -> Extent {
 // The leaves along one edge, `width` deep.
 pub data Strip { edge: Edge, width: Int }
 
-pub fn Strip.opposite(self) -> Strip { Strip { ..self, edge: @edge.opposite() } }
+pub fn Strip.opposite(self) -> Strip {
+  claim result.width == @width and result.edge != @edge and result.edge.is_side() == @edge.is_side()
+
+  Strip { ..self, edge: @edge.opposite() }
+}
 
 pub fn Extent.without(self, strip: Strip) -> Extent {
   @with_across(strip.edge, @across(strip.edge) - strip.width)
@@ -57,6 +61,8 @@ pub type Sense = over | behind
 pub data Fold { flap: Strip, sense: Sense = :over }
 
 pub fn Fold.reversed(self) -> Fold {
+  claim result.flap == @flap and result.sense != @sense
+
   Fold { ..self, sense: if @sense is :over { :behind } else { :over } }
 }
 

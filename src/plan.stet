@@ -35,6 +35,8 @@ spec fn is_in_slots(shape: Shape, layout: [Leaf]) -> Bool {
 }
 
 pub fn Plan.new(shape: Shape) -> Plan {
+  claim if shape.refusal() is none { succeeds and result.shape == shape } else { fails }
+
   if shape.refusal() is some(refusal) { fail refusal }
 
   main_folds = usual_folds(shape.extent_of(:main))
@@ -295,6 +297,12 @@ fn blank_sheet(shape: Shape, sheet: Int) -> Packet {
 // Keeps the folds and the layout as far as they still apply.
 pub fn Plan.reshape(edit self, shape: Shape) {
   claim if fails { self == old self }
+  claim if shape.refusal() is none { succeeds and @shape == shape } else { fails }
+  claim if shape.extent == old @shape.extent and shape.strip == old @shape.strip {
+    @main_folds == old @main_folds
+      and @strip_folds == old @strip_folds
+      and (shape.sheets != old @shape.sheets or @layout == old @layout)
+  }
 
   fresh = Plan.new(shape)
   if shape.extent != @shape.extent or shape.strip != @shape.strip {
@@ -320,6 +328,12 @@ pub type EditError = fold_does_not_fit | page_not_in_gathering
 // Replaces one fold. If that leaves another size of packet, the later folds become the usual ones.
 pub fn Plan.set_fold(edit self, piece: Piece, at: Int, fold: Fold) {
   claim if fails { self == old self }
+  claim succeeds == (old self).extent_before(piece, at).can_fold(fold)
+  claim if succeeds {
+    @folds(piece)[..at + 1] == (old self).folds(piece)[..at] + [fold]
+  }
+
+  claim if old @is_layout_typed { @layout == old @layout }
 
   before = @extent_before(piece, at)
   if not before.can_fold(fold) { fail EditError.fold_does_not_fit }
@@ -332,6 +346,7 @@ pub fn Plan.set_fold(edit self, piece: Piece, at: Int, fold: Fold) {
 // `before` is the size of the paper before this fold.
 fn replace_fold(edit folds: List<Fold>, at: Int, before: Extent, fold: Fold) {
   proved require before.has(0, 0) and before.can_fold(fold)
+  claim folds[..at + 1] == (old folds)[..at] + [fold]
   claim every flat: Extent {
     if flat.shrinks_to(before, (old folds)[..at]) and flat.shrinks_to(one_leaf, old folds) {
       flat.shrinks_to(one_leaf, folds)
@@ -359,6 +374,12 @@ fn Plan.index_of(self, slot: Slot) -> Int {
 // there, so that typing out a whole layout never leaves a page printed twice.
 pub fn Plan.set_page(edit self, slot: Slot, number: Int) {
   claim if fails { self == old self }
+  claim succeeds == (@shape.first_page <= number < @shape.start_of(1))
+  claim every leaf in @layout {
+    if succeeds and (leaf.sheet, leaf.column, leaf.row) == (slot.sheet, slot.column, slot.row) {
+      number == @shape.first_page + if slot.is_inner { leaf.inner_page } else { leaf.outer_page }
+    }
+  }
 
   if not (@shape.first_page <= number < @shape.first_page_of(1)) {
     fail EditError.page_not_in_gathering
