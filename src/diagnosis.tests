@@ -1,4 +1,5 @@
 import ./model { ModelBook, every_mistake }
+import ./paper { Edge, Extent, Fold, Sense, Strip }
 import ./samples { AnyPlan, usual_plan }
 import ./shape { Format, Shape }
 
@@ -156,4 +157,14 @@ test "a leaf taken from any misbound copy is reported as missing" (
   at = 2 * (leaf % (seen.size / 2))
   seen.remove_range(at, at + 2)
   expect diagnose(made, seen) is :incomplete(inventory) and inventory.missing_leaves.size == 1
+}
+
+// `AnyPlan` is too small to have a flap that's wider than a leaf but less than half.
+test "every mistake is found in an eighteenmo that's folded in thirds" {
+  var made = Plan.new(Shape { extent: Extent { columns: 6, rows: 3 } })
+  flap = Strip { edge: each(Edge.left, :right), width: 2 }
+  made.set_fold(:main, 0, Fold { flap, sense: each(Sense.all) })
+  intended = ModelBook.new(made, none).pages()
+  expect pages.format(intended) == "1-36"
+  for mistake in every_mistake(made) { expect_explained(made, mistake, intended) }
 }
