@@ -3,10 +3,13 @@
 ## Open questions
 - **Which mistakes count as single?** SPEC.md names only a reversed fold. We take one wrong action
   on one sheet or gathering, with every other step done as intended. README.md lists them. The same
-  slip in two gatherings counts as two.
+  slip in two gatherings counts as two. So nothing explains a folio in sixes that was folded inside
+  out after nesting (`7-12 1-6`), or a duodecimo's strip in the next gathering
+  (`1-8 17-36 9-16 37-48`). Should either be a mistake of its own?
 - **Would a binder notice a misfolded piece that came out upside down?** We assume so. He holds each
   folded piece with most of its heads up, or in a tie with the lower page in front. Putting it in
-  upside down is a mistake of its own.
+  upside down is a mistake of its own. So a quarto that was first folded from the wrong edge is
+  explained as `5-8 1-4`, but not as `4-1v 8-5v`. We could instead try each misfolding both ways up.
 - **What about pages with no number, or a misprinted one?** She types the number that the page
   should have. There's no wildcard, since one could stand in for a missing leaf.
 - **Can a copy be both misfolded and short of a leaf?** It can, but no mistake reproduces such a
@@ -31,6 +34,7 @@
 ## Other rules
 - A sheet has up to 16 leaves each way, a gathering up to 16 sheets, and the part being checked up
   to 2,048 leaves. Pages run from 1 to 99,999, and up to 8,192 can be listed.
+- A comma separates pages as a space does, so page 1001 is typed without one.
 - All the gatherings being checked have the same format, folds and pattern of pages.
 - Each piece is folded down to one leaf, and its last fold is the spine. A flap is at most half of
   the paper. A leaf on a narrower flap may end up joined to nothing, and is shown as single.
