@@ -25,6 +25,7 @@ pub data GatheringWork {
   sheets: List<SheetWork>,
   sections: List<SectionWork>,
   nesting: List<Placing>,
+  is_inside_out: Bool = false,
   is_upside_down: Bool = false,
 }
 
@@ -80,6 +81,7 @@ pub fn in_turn(count: Int) -> List<Int> {
 // Whether it has the plan's cut and folds, turns nothing, and nests from the outside in.
 spec fn GatheringWork.follows(self, plan: Plan) -> Bool {
   not @is_upside_down
+    and not @is_inside_out
     and (every work in @sheets { work.turn is none and work.strip == plan.shape.strip })
     and (every work in @sections {
       work.turn is none and not work.is_upside_down and work.folds == plan.folds(work.section.piece)
@@ -225,7 +227,8 @@ pub fn GatheringWork.gathered(self, plan: Plan, gathering: Int) -> Bundle {
   claim if @is_thorough(plan.shape) { result.meets_in_spine() }
 
   nested = @nested(plan, gathering, @nesting.size)
-  if @is_upside_down { nested.upside_down() } else { nested }
+  closed = if @is_inside_out { nested.inside_out() } else { nested }
+  if @is_upside_down { closed.upside_down() } else { closed }
 }
 
 // Each gathering by itself, before they're put together.

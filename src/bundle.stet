@@ -176,6 +176,9 @@ pub fn Bundle.upside_down(self) -> Bundle {
   Bundle { front: turned_over(@back), back: turned_over(@front) }
 }
 
+// Bent back on its spine, so that its second half comes first, the same way up.
+pub fn Bundle.inside_out(self) -> Bundle { Bundle { front: @back, back: @front } }
+
 // The way that a binder would hold it: with most of its heads up, or if that doesn't decide, with
 // the lower page number in front.
 pub fn Bundle.heads_up(self) -> Bundle {

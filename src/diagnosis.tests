@@ -24,6 +24,14 @@ test "the right order isn't enough, if the pages are the wrong way up" {
   expect verdict(:quarto, 1, each("8-1", "1-8v", "5-8 1-4v")) is :unexplained(_)
 }
 
+test "a gathering is tried inside out only if it has several pieces" {
+  expect matches(:folio_in_sixes, 1, "7-12 1-6") == [:within(0, :inside_out)]
+  expect matches(:duodecimo, 1, "13-24 1-12")
+    == [:within(0, :sheet_turned(0, :end_for_end)), :within(0, :inside_out)]
+  expect matches(:octavo, 1, "9-16 1-8")
+    == [:within(0, :fold_reversed(0, 2)), :within(0, :wrong_flap(0, 1))]
+}
+
 test "two mistakes aren't passed off as one" {
   expect verdict(:quarto, 2, "5-8 1-4 13-16 9-12") is :unexplained(_)
 }
@@ -90,19 +98,20 @@ test "searching the disturbed gatherings finds just what searching the whole boo
 }
 
 // Where one action has two names, this is the one that the search uses.
-fn usual_name(shape: Shape, mistake: Mistake) -> Mistake {
+fn usual_name(made: Plan, mistake: Mistake) -> Mistake {
   match mistake {
-    :within(gathering, slip) => :within(gathering, usual_slip(shape, slip))
+    :within(gathering, slip) => :within(gathering, usual_slip(made, slip))
     :misgathered(:moved(from, to)) if (from - to).abs() == 1 =>
       :misgathered(:swapped(min(from, to), max(from, to)))
     else => mistake
   }
 }
 
-fn usual_slip(shape: Shape, slip: mistake.Slip) -> mistake.Slip {
-  count = shape.sections().size
+fn usual_slip(made: Plan, slip: mistake.Slip) -> mistake.Slip {
+  count = made.shape.sections().size
   match slip {
-    :piece_turned(sheet, turn) if shape.strip is none => :sheet_turned(sheet, turn)
+    :piece_turned(sheet, turn) if made.shape.strip is none => :sheet_turned(sheet, turn)
+    :inside_out if count == 1 => :fold_reversed(0, made.folds(:main).size - 1)
     :section_upside_down(_) if count == 1 => :upside_down
     :misnested(:moved(from, to)) if (from - to).abs() == 1 =>
       :misnested(:swapped(min(from, to), max(from, to)))
@@ -120,9 +129,8 @@ fn expect_explained(made: Plan, mistake: Mistake, intended: [Page]) {
   } else if seen == intended {
     expect diagnose(made, seen) is :as_laid_out
   } else {
-    expect diagnose(made, seen) is :explained(found, _)
-      and found.has(usual_name(made.shape, mistake))
-    expect ModelBook.new(made, usual_name(made.shape, mistake)) == modelled
+    expect diagnose(made, seen) is :explained(found, _) and found.has(usual_name(made, mistake))
+    expect ModelBook.new(made, usual_name(made, mistake)) == modelled
   }
 }
 

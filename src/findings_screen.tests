@@ -1,7 +1,8 @@
 import ./keyboard { after, down, left, page_down, up }
 import ./model { ModelBook, every_mistake }
 import ./pages
-import ./samples { AnyPlan }
+import ./samples { AnyPlan, usual_plan }
+import ./shape { Format }
 
 // The screen for a copy of three octavo gatherings.
 fn findings(listed: Str, keys: Str = "") -> Text {
@@ -138,4 +139,16 @@ test "the intended joins aren't given as those of a copy that was folded otherwi
 
   // This layout has leaves 10/8 and 9/7, which a sound copy doesn't.
   expect not after("\t\t10\r\t1-16\r", (160, 24)).contains("cancel")
+}
+
+fn expect_joined(format: Format, gatherings: Int, listed: Str, pairs: [Str]) {
+  examined = Examination.new(usual_plan(format, gatherings), listed)
+  expect not examined.matches().is_empty()
+  for mistake in examined.matches() {
+    for pair in pairs { expect joins_shown(examined, mistake).has(pair) }
+  }
+}
+
+test "a gathering that's inside out has its middle pair outermost" {
+  expect_joined(:folio_in_sixes, 1, "7-12 1-6", ["7/8 with 5/6", "9/10 with 3/4", "11/12 with 1/2"])
 }

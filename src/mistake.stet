@@ -25,6 +25,7 @@ pub type Slip =
   | left_in_front(section: Int)
   | left_behind(section: Int)
   | not_nested
+  | inside_out
   | upside_down
 
 pub type Mistake =
@@ -96,6 +97,7 @@ spec fn Slip.is_in_nesting(self, count: Int) -> Bool {
     :left_in_front(section) | :left_behind(section) =>
       0 <= section < count and (count > 2 or section == 1)
     :not_nested => count > 2
+    :inside_out => count > 1
     else => false
   }
 }
@@ -267,7 +269,7 @@ fn nesting_slips(section_count: Int) -> List<Slip> {
     invariant every slip: Slip {
       found.has(slip)
         == (slip.is_in_nesting(section_count)
-          and slip is not :not_nested
+          and slip is not :not_nested | :inside_out
           and slip.outermost_section() < section)
     }
 
@@ -290,6 +292,7 @@ fn nesting_slips(section_count: Int) -> List<Slip> {
   }
 
   if section_count > 2 { found.push(:not_nested) }
+  found.push(:inside_out)
   found
 }
 
@@ -321,6 +324,7 @@ pub spec fn Mistake.is_only_change(self, intended: Job, done: Job) -> Bool {
 pub spec fn Slip.is_only_change(self, intended: GatheringWork, done: GatheringWork) -> Bool {
   done.sheets.size == intended.sheets.size
     and done.sections.size == intended.sections.size
+    and done.is_inside_out == (intended.is_inside_out != (self is :inside_out))
     and done.is_upside_down == (intended.is_upside_down != (self is :upside_down))
     and @accounts_for_nesting(intended.nesting, done.nesting)
     and (every at, work in done.sheets { @accounts_for_sheet(at, intended.sheets[at], work) })
@@ -439,7 +443,8 @@ fn Shuffle.order(self, count: Int) -> List<Int> {
 }
 
 fn Slip.apply(self, edit work: GatheringWork) {
-  proved require work.nesting.size == work.sections.size and not work.is_upside_down
+  proved require work.nesting.size == work.sections.size
+  proved require not work.is_inside_out and not work.is_upside_down
   spec has_strips = every sheet in (old work).sheets { sheet.strip is not none }
   claim if has_strips or self is not :wrong_cut(_) { @is_only_change(old work, work) }
 
@@ -465,6 +470,7 @@ fn Slip.apply(self, edit work: GatheringWork) {
     :left_behind(section) =>
       work.nesting = nested_without(section, count) + placings([section], :after)
     :not_nested => work.nesting = placings(in_turn(count), :after)
+    :inside_out => work.is_inside_out = true
     :upside_down => work.is_upside_down = true
   }
 }

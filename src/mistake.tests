@@ -28,6 +28,8 @@ test slipped {
   :folio_in_sixes, :misnested(:swapped(1, 2))  => "1-2 5-6 3-4 9-10 7-8 11-12"
   :folio_in_sixes, :misnested(:moved(0, 2))    => "3-6 1-2 11-12 7-10"
   :folio_in_sixes, :not_nested                 => "1-2 11-12 3-4 9-10 5-8"
+  :folio_in_sixes, :inside_out                 => "7-12 1-6"
+  :duodecimo, :inside_out                      => "13-24 1-12"
   :octavo, :upside_down                        => "16-1v"
 }
 

@@ -101,6 +101,11 @@ fn Quire.upside_down(self) -> Quire {
   Quire { pile: flipped_pile(@pile), middle: @pile.size - @middle }
 }
 
+// What was its middle opening is now its outside.
+fn Quire.bent_back(self) -> Quire {
+  Quire { pile: @pile[@middle..] + @pile[..@middle], middle: @pile.size - @middle }
+}
+
 fn folded(take flat: Rows, creases: [Crease]) -> Quire {
   var rows = flat, middle = 0
   for crease in creases {
@@ -178,6 +183,7 @@ fn gathered(plan: Plan, gathering: Int, slip: Slip?) -> Quire {
     some(:left_in_front(at)) => stacked([quires[at], nested(quires[..at] + quires[at + 1..])])
     some(:left_behind(at)) => stacked([nested(quires[..at] + quires[at + 1..]), quires[at]])
     some(:not_nested) => stacked(quires)
+    some(:inside_out) => nested(quires.reversed().map(it => it.bent_back()))
     some(:upside_down) => nested(quires).upside_down()
     else => nested(quires)
   }
@@ -232,7 +238,7 @@ fn can_make(flat: Rows, creases: [Crease]) -> Bool {
 }
 
 fn every_slip(plan: Plan) -> List<Slip> {
-  var slips: List<Slip> = [:upside_down, :not_nested]
+  var slips: List<Slip> = [:upside_down, :not_nested, :inside_out]
   for sheet in 0..plan.shape.sheets {
     slips.push(:wrong_cut(sheet))
     for turn in Turn.all { slips.push(:sheet_turned(sheet, turn)) }

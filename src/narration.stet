@@ -23,6 +23,8 @@ pub fn done(walk: Walk) -> Text {
         "Put {name} after {if count == 2 { other } else { "the rest" }}."
       }
     }
+    :turned(gathering) if walk.job.gatherings[gathering].is_inside_out =>
+      "Fold the gathering inside out, bending all its pieces back on the spine."
     :turned(_) => "Turn the gathering upside down."
     :gathered => "Put the gatherings together."
     :opened => "Sew through the spine, and cut the other folds open."

@@ -72,3 +72,10 @@ test "a piece whose heads are in the spine isn't said to be held heads up" {
   expect after("{left}{left}\t\t\t1-2s 7-8s 5-6s 3-4s\r\r{right}{right}", (160, 24))
     .contains("Pick up the sheet, and hold it with page 1 in front and the last fold on the left.")
 }
+
+test "a gathering is nested as intended, and then folded inside out" {
+  chosen = "{right}\t\t\t13-24 1-12\r{down}\r"
+  expect after(chosen).contains("Step 12 of 13: (wrong) Fold the gathering inside out")
+  expect after(chosen + left).contains("Step 11 of 13: Nest the strip inside the main piece.")
+  expect after(chosen + end).contains("╭────── 13/14  with 11/12")
+}

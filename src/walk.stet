@@ -11,7 +11,7 @@ pub type Stage =
   | folding(gathering: Int, section: Int, Packet)
   | picked_up(gathering: Int, section: Int)
   | nested(gathering: Int, count: Int)
-  | turned(gathering: Int)
+  | turned(gathering: Int)  // Inside out or upside down.
   | gathered
   | opened
 
@@ -62,7 +62,7 @@ fn stages_of(plan: Plan, job: Job, gathering: Int) -> List<Stage> {
   }
 
   for count in 2..=work.nesting.size { stages.push(:nested(gathering, count)) }
-  if work.is_upside_down { stages.push(:turned(gathering)) }
+  if work.is_inside_out or work.is_upside_down { stages.push(:turned(gathering)) }
   stages
 }
 

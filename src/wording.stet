@@ -106,6 +106,7 @@ fn slip(plan: Plan, what: Slip) -> Text {
     :left_in_front(index) => "{section(book, index)} wasn't nested, but put in front of the rest"
     :left_behind(index) => "{section(book, index)} wasn't nested, but put after the rest"
     :not_nested => "nothing was nested, and the folded pieces were put one after another"
+    :inside_out => "the whole gathering was folded inside out after it was nested"
     :upside_down => "the whole gathering was bound upside down"
   }
 }

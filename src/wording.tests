@@ -35,6 +35,7 @@ test said_of {
   :left_in_front(1)                    => "Sheet 1's strip wasn't nested, but put in front of the rest."
   :left_behind(2)                      => "Sheet 2's main piece wasn't nested, but put after the rest."
   :not_nested                          => "Nothing was nested, and the folded pieces were put one after another."
+  :inside_out                          => "The whole gathering was folded inside out after it was nested."
   :upside_down                         => "The whole gathering was bound upside down."
 }
 
