@@ -28,9 +28,14 @@ pub fn diagnose(plan: Plan, seen: [Page]) -> Verdict {
       and every mistake in matches { mistake.job(plan).book(plan).pages() == seen }
   }
 
-  // And it's one that could be made in this book, so `Mistake.job` changes just that one thing.
+  // And it's one that could be made in this book, so `Mistake.job` changes just what it names.
   claim if result is :explained(matches, _) {
     every mistake in matches { mistake.is_known(plan) }
+  }
+
+  // A slip that did a piece no harm isn't offered to explain why that piece is upside down.
+  claim if result is :explained(matches, _) {
+    every mistake in matches { not mistake.upends_sound_piece(plan) }
   }
 
   // If any page is absent, that's the verdict, and nothing is put down to folding.
@@ -63,6 +68,7 @@ pub fn diagnose(plan: Plan, seen: [Page]) -> Verdict {
       and every mistake: Mistake {
         if mistake.is_known(plan)
             and mistake.span() == span
+            and not mistake.upends_sound_piece(plan)
             and mistake.job(plan).book(plan).pages() == seen {
           result is :explained(matches, _) and matches.has(mistake)
         }

@@ -24,6 +24,30 @@ test "the right order isn't enough, if the pages are the wrong way up" {
   expect verdict(:quarto, 1, each("8-1", "1-8v", "5-8 1-4v")) is :unexplained(_)
 }
 
+test "a misfolded sheet may have gone in either way up" {
+  slips: List<mistake.Slip> = [
+    :fold_reversed(0, 1),
+    :wrong_flap(0, 0),
+    :sheet_turned(0, :end_for_end),
+  ]
+  expect matches(:quarto, 1, "5-8 1-4") == slips.map(slip => Mistake.within(0, slip))
+  expect matches(:quarto, 1, "4-1v 8-5v") == slips.map(slip => Mistake.upended(0, slip, :one(0)))
+  expect matches(:octavo, 1, "8-5s 12-9s 16-13s 4-1s")
+    == [:upended(0, :folds_swapped(0, 1), :one(0))]
+}
+
+test "a harmless slip isn't offered for a copy that's merely upside down" {
+  expect matches(:octavo, 1, "16-1v") == [:within(0, :upside_down)]
+  expect matches(:duodecimo, 1, "1-8 16-9v 17-24") == [:within(0, :section_upside_down(1))]
+}
+
+test "where one slip spoils both pieces of a sheet, each may be either way up" {
+  swung = mistake.Slip.sheet_turned(0, :end_for_end)
+  expect matches(:duodecimo, 1, "13-20 4-1v 24-21v 5-12") == [:upended(0, swung, :one(1))]
+  expect matches(:duodecimo, 1, "12-5v 21-24 1-4 20-13v") == [:upended(0, swung, :one(0))]
+  expect matches(:duodecimo, 1, "12-1v 24-13v") == [:upended(0, swung, :both(0))]
+}
+
 test "a gathering is tried inside out only if it has several pieces" {
   expect matches(:folio_in_sixes, 1, "7-12 1-6") == [:within(0, :inside_out)]
   expect matches(:duodecimo, 1, "13-24 1-12")
@@ -71,14 +95,18 @@ test "with a layout that doesn't suit its folds, the binder isn't blamed" {
   expect diagnose(made, pages.parse("1-4")) is :in_order
 }
 
-// Every mistake anywhere in the book, with the pages that it gives.
-fn outcomes(made: Plan) -> List<(Mistake, List<Page>)> {
+fn all_suspects(made: Plan) -> List<Mistake> {
   var all_mistakes = List<Mistake>()
   for last in 0..made.shape.gatherings {
     for first in 0..=last { all_mistakes.append(suspects(made, first, last)) }
   }
 
-  all_mistakes.map(mistake => (mistake, mistake.job(made).book(made).pages()))
+  all_mistakes
+}
+
+// Every mistake anywhere in the book, with the pages that it gives.
+fn outcomes(made: Plan) -> List<(Mistake, List<Page>)> {
+  all_suspects(made).map(mistake => (mistake, mistake.job(made).book(made).pages()))
 }
 
 test "searching the disturbed gatherings finds just what searching the whole book does" (
@@ -101,6 +129,7 @@ test "searching the disturbed gatherings finds just what searching the whole boo
 fn usual_name(made: Plan, mistake: Mistake) -> Mistake {
   match mistake {
     :within(gathering, slip) => :within(gathering, usual_slip(made, slip))
+    :upended(gathering, slip, pieces) => :upended(gathering, usual_slip(made, slip), pieces)
     :misgathered(:moved(from, to)) if (from - to).abs() == 1 =>
       :misgathered(:swapped(min(from, to), max(from, to)))
     else => mistake
@@ -129,7 +158,8 @@ fn expect_explained(made: Plan, mistake: Mistake, intended: [Page]) {
   } else if seen == intended {
     expect diagnose(made, seen) is :as_laid_out
   } else {
-    expect diagnose(made, seen) is :explained(found, _) and found.has(usual_name(made, mistake))
+    expect diagnose(made, seen) is :explained(found, _)
+      and found.count(it => it == usual_name(made, mistake)) == 1
     expect ModelBook.new(made, usual_name(made, mistake)) == modelled
   }
 }
@@ -138,6 +168,15 @@ test "a mistake that the model makes is found" (drawn: AnyPlan, pick: u16) {
   made = drawn.typed()
   known = every_mistake(made)
   expect_explained(made, known[pick % known.size], ModelBook.new(made, none).pages())
+}
+
+test "the search tries only the model's mistakes, and each once" (drawn: AnyPlan) {
+  set_time_limit(120s)
+  made = drawn.typed()
+  (tried, known) = (all_suspects(made), every_mistake(made))
+  for mistake in tried {
+    expect known.has(mistake) and tried.count(it => it == mistake) == 1
+  }
 }
 
 test "every mistake is found, on each sheet and strip of each gathering" {

@@ -48,7 +48,7 @@ test "a sound copy shows the whole book's joins" {
 }
 
 test "a copy that nothing explains says how much was tried" {
-  expect after("{left}{left}\t\t\t8-1\r").contains("None of the 9 tried")
+  expect after("{left}{left}\t\t\t8-1\r").contains("None of the 16 tried")
 }
 
 test "a copy that matches a faulty layout isn't blamed on the binder" {
@@ -151,4 +151,8 @@ fn expect_joined(format: Format, gatherings: Int, listed: Str, pairs: [Str]) {
 
 test "a gathering that's inside out has its middle pair outermost" {
   expect_joined(:folio_in_sixes, 1, "7-12 1-6", ["7/8 with 5/6", "9/10 with 3/4", "11/12 with 1/2"])
+}
+
+test "a misfolded sheet that went in the other way up has its joins" {
+  expect_joined(:quarto, 1, "4-1v 8-5v", ["4/3v with 6/5", "2/1v with 8/7"])
 }

@@ -1,4 +1,5 @@
-// The single mistakes that a binder can make. Each changes one thing in the intended job.
+// The single mistakes that a binder can make. Each changes one thing in the intended job, and a
+// piece that it spoils may then go in either way up.
 part proofs/mistake
 
 import ./bindery {
@@ -28,8 +29,28 @@ pub type Slip =
   | inside_out
   | upside_down
 
+// One of a gathering's sections, or the two that were cut from one sheet.
+pub type Pieces = one(section: Int) | both(sheet: Int)
+
+pub spec fn Pieces.has(self, section: Int) -> Bool {
+  match self {
+    :one(only) => section == only
+    :both(sheet) => 2 * sheet <= section < 2 * (sheet + 1)
+  }
+}
+
+pub fn Pieces.sections(self) -> List<Int> {
+  claim every section: Int { result.has(section) == @has(section) }
+
+  match self {
+    :one(section) => [section]
+    :both(sheet) => [2 * sheet, 2 * sheet + 1]
+  }
+}
+
 pub type Mistake =
   | within(gathering: Int, Slip)
+  | upended(gathering: Int, Slip, Pieces)  // After the slip, these went in the other way up.
   | misgathered(Shuffle)
   | tucked(guest: Int, host: Int)
 
@@ -38,6 +59,8 @@ pub spec fn Mistake.is_known(self, plan: Plan) -> Bool {
   count = plan.shape.gatherings
   match self {
     :within(gathering, slip) => 0 <= gathering < count and slip.is_known(plan)
+    :upended(gathering, slip, pieces) =>
+      0 <= gathering < count and slip.is_known(plan) and slip.may_spoil(plan.shape, pieces)
     :misgathered(shuffle) => shuffle.is_known(count)
     :tucked(guest, host) => 0 <= guest < count and 0 <= host < count and guest != host
   }
@@ -102,10 +125,34 @@ spec fn Slip.is_in_nesting(self, count: Int) -> Bool {
   }
 }
 
+// Whether it's a slip in laying, cutting or folding these pieces.
+spec fn Slip.may_spoil(self, shape: Shape, pieces: Pieces) -> Bool {
+  match self {
+    :fold_reversed(at, _) | :wrong_flap(at, _) | :folds_swapped(at, _) | :piece_turned(at, _) =>
+      pieces is :one(section) and section == at
+    :sheet_turned(at, _) | :wrong_cut(at) => match pieces {
+      :one(section) => 0 <= section < shape.section_count() and shape.section(section).sheet == at
+      :both(sheet) => shape.strip is not none and sheet == at
+    }
+    else => false
+  }
+}
+
+// Whether a piece that it puts the other way up still read as intended after the slip. Such a piece
+// is merely upside down, so the search leaves this mistake out.
+pub fn Mistake.upends_sound_piece(self, plan: Plan) -> Bool {
+  :upended(gathering, slip, pieces) = self else return false
+  (intended, slipped) = (Job.intended(plan), Mistake.within(gathering, slip).job(plan))
+  pieces.sections().any(at => {
+    slipped.gatherings[gathering].section(plan, gathering, at).pages()
+      == intended.gatherings[gathering].section(plan, gathering, at).pages()
+  })
+}
+
 // The first and the last gathering that it involves.
 pub spec fn Mistake.span(self) -> (Int, Int) {
   match self {
-    :within(gathering, _) => (gathering, gathering)
+    :within(gathering, _) | :upended(gathering, _, _) => (gathering, gathering)
     :misgathered(shuffle) => shuffle.span()
     :tucked(guest, host) => (min(guest, host), max(guest, host))
   }
@@ -121,12 +168,44 @@ pub spec fn Shuffle.span(self) -> (Int, Int) {
 pub fn suspects(plan: Plan, first: Int, last: Int) -> List<Mistake> {
   require 0 <= first <= last < plan.shape.gatherings
   claim every mistake: Mistake {
-    result.has(mistake) == (mistake.is_known(plan) and mistake.span() == (first, last))
+    result.has(mistake)
+      == (mistake.is_known(plan)
+        and mistake.span() == (first, last)
+        and not mistake.upends_sound_piece(plan))
   }
 
-  if first == last { return slips(plan).map(slip => Mistake.within(first, slip)) }
+  if first == last {
+    known = slips(plan)
+    return known.map(slip => Mistake.within(first, slip))
+      + upendings(plan, first, known).filter(mistake => not mistake.upends_sound_piece(plan))
+  }
+
   shuffles(first, last).map(shuffle => Mistake.misgathered(shuffle))
     + [:tucked(last, first), :tucked(first, last)]
+}
+
+// Each of these slips, with each choice of the pieces that it may have spoiled.
+fn upendings(plan: Plan, gathering: Int, known: [Slip]) -> List<Mistake> {
+  var found = List<Mistake>()
+  for slip in known {
+    found.append(slip.at_risk(plan.shape).map(pieces => Mistake.upended(gathering, slip, pieces)))
+  }
+
+  found
+}
+
+fn Slip.at_risk(self, shape: Shape) -> List<Pieces> {
+  match self {
+    :fold_reversed(at, _) | :wrong_flap(at, _) | :folds_swapped(at, _) | :piece_turned(at, _) => [
+      :one(at),
+    ]
+    :sheet_turned(at, _) | :wrong_cut(at) => if shape.strip is none {
+      [:one(at)]
+    } else {
+      [:one(2 * at), :one(2 * at + 1), :both(at)]
+    }
+    else => []
+  }
 }
 
 fn shuffles(first: Int, last: Int) -> List<Shuffle> {
@@ -296,15 +375,15 @@ fn nesting_slips(section_count: Int) -> List<Slip> {
   found
 }
 
-// Whether `done` is the intended job with this mistake's one action changed, and no other.
+// Whether `done` is the intended job with all that this mistake names changed, and nothing else.
 pub spec fn Mistake.is_only_change(self, intended: Job, done: Job) -> Bool {
   count = intended.gatherings.size
   match self {
-    :within(gathering, slip) => done.order == intended.order
+    :within(gathering, slip) | :upended(gathering, slip, _) => done.order == intended.order
       and done.gatherings.size == count
       and every at, work in done.gatherings {
         if at == gathering {
-          slip.is_only_change(intended.gatherings[at], work)
+          slip.is_only_change(intended.gatherings[at], work, @upended_pieces())
         } else {
           work == intended.gatherings[at]
         }
@@ -321,14 +400,27 @@ pub spec fn Mistake.is_only_change(self, intended: Job, done: Job) -> Bool {
   }
 }
 
-pub spec fn Slip.is_only_change(self, intended: GatheringWork, done: GatheringWork) -> Bool {
+spec fn Mistake.upended_pieces(self) -> Pieces? {
+  if self is :upended(_, _, pieces) { pieces } else { none }
+}
+
+pub spec fn Slip.is_only_change(
+  self,
+  intended: GatheringWork,
+  done: GatheringWork,
+  upended: Pieces?,
+) -> Bool {
   done.sheets.size == intended.sheets.size
     and done.sections.size == intended.sections.size
     and done.is_inside_out == (intended.is_inside_out != (self is :inside_out))
     and done.is_upside_down == (intended.is_upside_down != (self is :upside_down))
     and @accounts_for_nesting(intended.nesting, done.nesting)
     and (every at, work in done.sheets { @accounts_for_sheet(at, intended.sheets[at], work) })
-    and (every at, work in done.sections { @accounts_for_section(at, intended.sections[at], work) })
+    and (every at, work in done.sections {
+      meant = intended.sections[at]
+      is_upside_down = meant.is_upside_down or (upended is some(pieces) and pieces.has(at))
+      @accounts_for_section(at, SectionWork { ..meant, is_upside_down }, work)
+    })
 }
 
 spec fn Slip.accounts_for_sheet(self, sheet: Int, intended: SheetWork, done: SheetWork) -> Bool {
@@ -399,7 +491,7 @@ pub spec fn Shuffle.source(self, at: Int) -> Int {
   }
 }
 
-// The intended job, with this one thing done wrongly.
+// The intended job, with this mistake made in it.
 pub fn Mistake.job(self, plan: Plan) -> Job {
   claim if @is_known(plan) { @is_only_change(Job.intended(plan), result) }
   claim if @is_known(plan) { result != Job.intended(plan) }
@@ -410,6 +502,11 @@ pub fn Mistake.job(self, plan: Plan) -> Job {
   count = plan.shape.gatherings
   match self {
     :within(gathering, slip) => slip.apply(edit job.gatherings[gathering])
+    :upended(gathering, slip, pieces) => {
+      edit work = job.gatherings[gathering]
+      slip.apply(edit work)
+      for section in pieces.sections() { work.sections[section].is_upside_down = true }
+    }
     :misgathered(shuffle) => job.order = placings(shuffle.order(count), :after)
     :tucked(guest, host) => {
       job.order.remove(guest)
@@ -446,7 +543,7 @@ fn Slip.apply(self, edit work: GatheringWork) {
   proved require work.nesting.size == work.sections.size
   proved require not work.is_inside_out and not work.is_upside_down
   spec has_strips = every sheet in (old work).sheets { sheet.strip is not none }
-  claim if has_strips or self is not :wrong_cut(_) { @is_only_change(old work, work) }
+  claim if has_strips or self is not :wrong_cut(_) { @is_only_change(old work, work, none) }
 
   count = work.sections.size
   match self {

@@ -171,13 +171,19 @@ fn creases_of(plan: Plan, section: Int, slip: Slip?) -> List<Crease> {
   creases
 }
 
-fn gathered(plan: Plan, gathering: Int, slip: Slip?) -> Quire {
+fn folded_pieces(plan: Plan, gathering: Int, slip: Slip?) -> List<Quire> {
   var quires = List<Quire>()
   for section, flat in flat_pieces(plan, gathering, slip) {
     quire = folded(flat, creases_of(plan, section, slip))
     quires.push(if slip == :section_upside_down(section) { quire.upside_down() } else { quire })
   }
 
+  quires
+}
+
+fn gathered(plan: Plan, gathering: Int, slip: Slip?, upended: [Int] = []) -> Quire {
+  var quires = folded_pieces(plan, gathering, slip)
+  for section in upended { quires[section] = quires[section].upside_down() }
   if slip is some(:misnested(how)) { shuffle(edit quires, how) }
   match slip {
     some(:left_in_front(at)) => stacked([quires[at], nested(quires[..at] + quires[at + 1..])])
@@ -195,6 +201,9 @@ pub fn ModelBook.new(plan: Plan, mistake: Mistake?) -> ModelBook {
   var quires = List.filled_by(plan.shape.gatherings, at => gathered(plan, at, none))
   match mistake {
     some(:within(at, slip)) => quires[at] = gathered(plan, at, slip)
+    some(:upended(at, slip, :one(section))) => quires[at] = gathered(plan, at, slip, [section])
+    some(:upended(at, slip, :both(sheet))) =>
+      quires[at] = gathered(plan, at, slip, [2 * sheet, 2 * sheet + 1])
     some(:misgathered(how)) => shuffle(edit quires, how)
     some(:tucked(guest, host)) => {
       quires[host] = nested([quires[host], quires[guest]])
@@ -267,13 +276,30 @@ fn every_slip(plan: Plan) -> List<Slip> {
   slips
 }
 
+fn Quire.reading(self) -> List<(Int, Int, Int)> { @pile.map(it => (it.upper, it.lower, it.head)) }
+
+// The pieces that come out of the folding reading otherwise than intended.
+fn spoiled(plan: Plan, slip: Slip, intended: [Quire]) -> List<Int> {
+  if slip is :section_upside_down(_) { return [] }
+  made = folded_pieces(plan, 0, slip)
+  List.filled_by(made.size, at => at).filter(at => made[at].reading() != intended[at].reading())
+}
+
 // Each mistake that README.md lists, anywhere in the book. Unlike the search, this keeps those that
 // change nothing, and those that are another mistake by a second name.
 pub fn every_mistake(plan: Plan) -> List<Mistake> {
-  slips = every_slip(plan)
   var mistakes = List<Mistake>()
+  intended = folded_pieces(plan, 0, none)
+  for slip in every_slip(plan) {
+    sections = spoiled(plan, slip, intended)
+    for at in 0..plan.shape.gatherings {
+      mistakes.push(:within(at, slip))
+      for section in sections { mistakes.push(:upended(at, slip, :one(section))) }
+      if sections is [main, _] { mistakes.push(:upended(at, slip, :both(main / 2))) }
+    }
+  }
+
   for one in 0..plan.shape.gatherings {
-    for slip in slips { mistakes.push(:within(one, slip)) }
     for other in 0..plan.shape.gatherings {
       if other != one {
         mistakes.extend([:misgathered(:moved(one, other)), :tucked(one, other)])

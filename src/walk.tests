@@ -66,11 +66,30 @@ test "every mistake has a step, and the intended job has none" {
     walk.to_mistake()
     expect walk.is_mistaken()
     expect walk.stage().gathering()
-      == if mistake is :within(gathering, _) { gathering } else { none }
+      == if mistake is :within(gathering, _) | :upended(gathering, _, _) { gathering } else { none }
   }
 
   var intended = Walk.new(made, none)
   while intended.forward() { expect not intended.is_mistaken() }
+}
+
+fn wrong_stages(made: Plan, mistake: Mistake) -> List<Stage> {
+  var walk = Walk.new(made, mistake), wrong = List<Stage>()
+  loop {
+    if walk.is_mistaken() { wrong.push(walk.stage()) }
+    if not walk.forward() { return wrong }
+  }
+}
+
+test "a slip is marked as ever, and so is each piece that then went in the other way up" {
+  made = Plan.new(shape.Shape { ..each(shape.Format.quarto, :duodecimo).shape(), sheets: 2 })
+  for mistake in suspects(made, 0, 0) {
+    :upended(_, slip, pieces) = mistake else continue
+    wrong = wrong_stages(made, mistake)
+    expect wrong.filter(it => it is not :picked_up(_, _)) == wrong_stages(made, :within(0, slip))
+    expect wrong.filter(it => it is :picked_up(_, _))
+      == pieces.sections().map(section => Stage.picked_up(0, section))
+  }
 }
 
 test "skipping by gatherings stops at the start of each" {

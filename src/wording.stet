@@ -69,12 +69,19 @@ pub fn capitalized(text: Str) -> Text { text[..1].upper_ascii() + text[1..] }
 pub fn mistake(plan: Plan, made: Mistake) -> Text {
   book = plan.shape
   capitalized(match made {
-    :within(_, what) if book.gatherings == 1 => "{slip(plan, what)}."
-    :within(index, what) => "in {gathering(book, index)}, {slip(plan, what)}."
+    :within(index, what) => "{place(book, index)}{slip(plan, what)}."
+    :upended(index, what, pieces) => {
+      names = pieces.sections().map(at => section(book, at)).join(" and ")
+      "{place(book, index)}{slip(plan, what)}, and {names} went in the other way up."
+    }
     :misgathered(how) =>
       "{shuffle(how, "bound after", "bound before", index => gathering(book, index))}."
     :tucked(guest, host) => "{gathering(book, guest)} was tucked inside {gathering(book, host)}."
   })
+}
+
+fn place(book: Shape, index: Int) -> Text {
+  if book.gatherings == 1 { "" } else { "in {gathering(book, index)}, " }
 }
 
 fn shuffle(how: Shuffle, later: Str, earlier: Str, name: fn(Int) -> Text) -> Text {

@@ -83,7 +83,7 @@ proof fn span_ends_have_strangers(
   done: Job,
   parts: [Bundle],
 ) {
-  require mistake.is_known(plan), mistake is not :within(_, _)
+  require mistake.is_known(plan), mistake is not :within(_, _) | :upended(_, _, _)
   require is_as_intended(plan, intended), mistake.is_only_change(intended, done)
   require are_gatherings(plan, parts), are_of_size(parts, done.order, plan.shape.slot_count())
 
@@ -233,6 +233,8 @@ proof fn same_leaves_are_backed_alike(right: [Leaf], wrong: [Leaf], shown: [Page
 pub fn is_always_found(plan: Plan, mistake: Mistake) -> Bool {
   proved require mistake.is_known(plan)
   claim result
+
+  if mistake.upends_sound_piece(plan) { return true }
 
   (intended, done) = (Job.intended(plan), mistake.job(plan))
   (sound, faulty) = (intended.book(plan), done.book(plan))

@@ -11,8 +11,16 @@ proof fn shuffle_places_each(shuffle: Shuffle, order: [Placing], count: Int) {
   }
 }
 
-proof fn slip_is_thorough(plan: Plan, slip: Slip, intended: GatheringWork, done: GatheringWork) {
-  require slip.is_known(plan), intended.is_thorough(plan.shape), slip.is_only_change(intended, done)
+proof fn slip_is_thorough(
+  plan: Plan,
+  slip: Slip,
+  intended: GatheringWork,
+  done: GatheringWork,
+  upended: Pieces?,
+) {
+  require slip.is_known(plan),
+    intended.is_thorough(plan.shape),
+    slip.is_only_change(intended, done, upended)
   claim done.is_thorough(plan.shape)
 
   count = intended.sections.size
@@ -39,7 +47,13 @@ proof fn mistake_is_thorough(plan: Plan, mistake: Mistake, intended: Job, done: 
 
   count = plan.shape.gatherings
   match mistake {
-    :within(at, slip) => slip_is_thorough(plan, slip, intended.gatherings[at], done.gatherings[at])
+    :within(at, slip) | :upended(at, slip, _) => slip_is_thorough(
+      plan,
+      slip,
+      intended.gatherings[at],
+      done.gatherings[at],
+      mistake.upended_pieces(),
+    )
     :misgathered(shuffle) => shuffle_places_each(shuffle, done.order, count)
     :tucked(guest, host) => shuffle_places_each(
       :moved(guest, if host < guest { host + 1 } else { host }),
