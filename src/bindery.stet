@@ -29,7 +29,10 @@ pub data GatheringWork {
   is_upside_down: Bool = false,
 }
 
-pub data Job { gatherings: List<GatheringWork>, order: List<Placing> }
+// A section that's left out of its own gathering's nesting, and put in the middle of another.
+pub data Stray { home: Int, section: Int, host: Int }
+
+pub data Job { gatherings: List<GatheringWork>, stray: Stray? = none, order: List<Placing> }
 
 // Whether the job uses all of the paper: each sheet is cut to size, each piece is folded down to a
 // leaf, and each section and gathering is put in once. It needn't do any of that rightly.
@@ -231,10 +234,20 @@ pub fn GatheringWork.gathered(self, plan: Plan, gathering: Int) -> Bundle {
   if @is_upside_down { closed.upside_down() } else { closed }
 }
 
+// A gathering as it's sewn, with any section that has strayed into it.
+pub fn Job.part(self, plan: Plan, gathering: Int) -> Bundle {
+  var held = @gatherings[gathering].gathered(plan, gathering)
+  if @stray is some(Stray { home, section, host }) and host == gathering {
+    held.add(@gatherings[home].section(plan, home, section), :inside)
+  }
+
+  held
+}
+
 // Each gathering by itself, before they're put together.
 pub fn Job.parts(self, plan: Plan) -> List<Bundle> {
   claim result.size == @gatherings.size
-  claim every at, part in result { part == @gatherings[at].gathered(plan, at) }
+  claim every at, part in result { part == @part(plan, at) }
   claim every at, part in result {
     every bound in part.front + part.back { plan.prints(at, bound.leaf) }
   }
@@ -243,7 +256,7 @@ pub fn Job.parts(self, plan: Plan) -> List<Bundle> {
     every at, part in result { is_gathering(plan, at, part) and part.meets_in_spine() }
   }
 
-  List.filled_by(@gatherings.size, at => @gatherings[at].gathered(plan, at))
+  List.filled_by(@gatherings.size, at => @part(plan, at))
 }
 
 // Whether a bundle has each of a gathering's leaves once, no others, and a middle to open it at.

@@ -1,3 +1,4 @@
+import ./bindery { Stray }
 import ./model { ModelBook, every_mistake }
 import ./paper { Edge, Extent, Fold, Sense, Strip }
 import ./samples { AnyPlan, usual_plan }
@@ -54,6 +55,29 @@ test "a gathering is tried inside out only if it has several pieces" {
     == [:within(0, :sheet_turned(0, :end_for_end)), :within(0, :inside_out)]
   expect matches(:octavo, 1, "9-16 1-8")
     == [:within(0, :fold_reversed(0, 2)), :within(0, :wrong_flap(0, 1))]
+}
+
+test "a strip may have been nested in the gathering before or after its own, but no further" {
+  expect matches(:duodecimo, 2, "1-8 17-36 9-16 37-48")
+    == [:strayed(Stray { home: 0, section: 1, host: 1 })]
+  expect matches(:duodecimo, 2, "1-12 33-40 13-32 41-48")
+    == [:strayed(Stray { home: 1, section: 1, host: 0 })]
+  expect verdict(:duodecimo, 3, "1-8 17-60 9-16 61-72") is :unexplained(_)
+}
+
+test "a stray strip that's upside down, misfolded, off the middle or exchanged is a second mistake" {
+  listed = each(
+    "1-8 17-36 16-9v 37-48",
+    "1-8 17-36 13-16 9-12 37-48",
+    "1-8 17-32 9-12 33-40 13-16 41-48",
+    "1-8 33-40 17-32 9-16 41-48",
+  )
+  expect verdict(:duodecimo, 2, listed) is :unexplained(_)
+}
+
+test "a missing strip isn't supposed to be in a gathering that's not being checked" {
+  expect verdict(:duodecimo, 1, "1-8 17-24") is :incomplete(inventory)
+    and inventory.missing_leaves == [4, 5, 6, 7]
 }
 
 test "two mistakes aren't passed off as one" {

@@ -156,3 +156,9 @@ test "a gathering that's inside out has its middle pair outermost" {
 test "a misfolded sheet that went in the other way up has its joins" {
   expect_joined(:quarto, 1, "4-1v 8-5v", ["4/3v with 6/5", "2/1v with 8/7"])
 }
+
+test "a stray strip keeps its own joins, and so do both gatherings" {
+  expect_joined(:duodecimo, 2, "1-8 17-36 9-16 37-48", [
+    "7/8 with 17/18", "9/10 with 15/16", "35/36 with 37/38",
+  ])
+}

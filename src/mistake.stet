@@ -3,7 +3,7 @@
 part proofs/mistake
 
 import ./bindery {
-  GatheringWork, Job, Placing, SectionWork, SheetWork, in_turn, places_each, placings,
+  GatheringWork, Job, Placing, SectionWork, SheetWork, Stray, in_turn, places_each, placings,
 }
 import ./bundle { Piece }
 import ./paper { Fold, Turn, taken_by }
@@ -53,6 +53,7 @@ pub type Mistake =
   | upended(gathering: Int, Slip, Pieces)  // After the slip, these went in the other way up.
   | misgathered(Shuffle)
   | tucked(guest: Int, host: Int)
+  | strayed(Stray)
 
 // Whether this is one of the mistakes that README.md lists, and could be made in this book.
 pub spec fn Mistake.is_known(self, plan: Plan) -> Bool {
@@ -63,6 +64,11 @@ pub spec fn Mistake.is_known(self, plan: Plan) -> Bool {
       0 <= gathering < count and slip.is_known(plan) and slip.may_spoil(plan.shape, pieces)
     :misgathered(shuffle) => shuffle.is_known(count)
     :tucked(guest, host) => 0 <= guest < count and 0 <= host < count and guest != host
+    :strayed(Stray { home, section, host }) => 0 <= home < count
+      and 0 <= host < count
+      and (host == home - 1 or host == home + 1)
+      and 0 <= section < plan.shape.section_count()
+      and plan.shape.section(section).piece is :strip
   }
 }
 
@@ -155,6 +161,7 @@ pub spec fn Mistake.span(self) -> (Int, Int) {
     :within(gathering, _) | :upended(gathering, _, _) => (gathering, gathering)
     :misgathered(shuffle) => shuffle.span()
     :tucked(guest, host) => (min(guest, host), max(guest, host))
+    :strayed(Stray { home, host, .. }) => (min(home, host), max(home, host))
   }
 }
 
@@ -182,6 +189,22 @@ pub fn suspects(plan: Plan, first: Int, last: Int) -> List<Mistake> {
 
   shuffles(first, last).map(shuffle => Mistake.misgathered(shuffle))
     + [:tucked(last, first), :tucked(first, last)]
+    + strayings(plan, first, last)
+}
+
+// Each strip of either gathering in the other, if they're neighbours.
+fn strayings(plan: Plan, first: Int, last: Int) -> List<Mistake> {
+  var found = List<Mistake>()
+  if last != first + 1 { return found }
+
+  for section, part in plan.shape.sections() {
+    if part.piece is :strip {
+      found.push(:strayed(Stray { home: first, section, host: last }))
+      found.push(:strayed(Stray { home: last, section, host: first }))
+    }
+  }
+
+  found
 }
 
 // Each of these slips, with each choice of the pieces that it may have spoiled.
@@ -378,6 +401,8 @@ fn nesting_slips(section_count: Int) -> List<Slip> {
 // Whether `done` is the intended job with all that this mistake names changed, and nothing else.
 pub spec fn Mistake.is_only_change(self, intended: Job, done: Job) -> Bool {
   count = intended.gatherings.size
+  if self is not :strayed(_) and done.stray != intended.stray { return false }
+
   match self {
     :within(gathering, slip) | :upended(gathering, slip, _) => done.order == intended.order
       and done.gatherings.size == count
@@ -397,6 +422,18 @@ pub spec fn Mistake.is_only_change(self, intended: Job, done: Job) -> Bool {
         and Shuffle.moved(guest, behind_host).gives(done.order, count)
         and every at, placing in done.order { (placing.position is :inside) == (at == behind_host) }
     }
+    :strayed(stray) => done.stray == stray
+      and done.order == intended.order
+      and done.gatherings.size == count
+      and every at, work in done.gatherings {
+        meant = intended.gatherings[at]
+        if at == stray.home {
+          0 <= stray.section < meant.nesting.size
+            and work == GatheringWork { ..meant, nesting: meant.nesting.without(stray.section) }
+        } else {
+          work == meant
+        }
+      }
   }
 }
 
@@ -514,6 +551,10 @@ pub fn Mistake.job(self, plan: Plan) -> Job {
         index: guest,
         position: :inside,
       })
+    }
+    :strayed(stray) => {
+      job.gatherings[stray.home].nesting.remove(stray.section)
+      job.stray = stray
     }
   }
 

@@ -50,6 +50,12 @@ test "a cut from the wrong edge makes an inset of the wrong leaves" {
   expect shown.all(page => page.head is :up)
 }
 
+test "an outer sheet's strip strays to the very middle, and leaves the inner sheet behind" {
+  made = Plan.new(Shape { ..Format.duodecimo.shape(), sheets: 2, gatherings: 2 })
+  book = Mistake.strayed(Stray { home: 0, section: 1, host: 1 }).job(made).book(made)
+  expect pages.format(book.pages()) == "1-8 13-36 41-72 9-12 37-40 73-96"
+}
+
 test "two folds that are alike can't be made in the wrong order" {
   made = Plan.new(Shape { extent: paper.Extent { columns: 3, rows: 1 } })
   expect made.folds(:main)[0] == made.folds(:main)[1]
@@ -119,4 +125,15 @@ test "a mistake gives the model's pages, joins and single leaves" (
 ) {
   made = drawn.typed()
   expect_as_modelled(made, any_mistake(made, first, last, pick))
+}
+
+// A mistake that's picked from all of them is seldom one of these.
+test "each stray strip and inside-out gathering gives the model's pages and joins" (
+  drawn: AnyPlan,
+) {
+  set_time_limit(120s)
+  made = AnyPlan { ..drawn, strip: drawn.strip | 1, gatherings: 3 }.typed()
+  for mistake in suspects(made, 1, 1) + suspects(made, 1, 2) {
+    if mistake is :strayed(_) | :within(_, :inside_out) { expect_as_modelled(made, mistake) }
+  }
 }

@@ -1,6 +1,7 @@
 // A slow, plain bindery for other modules' tests. It moves piles of leaves about, and each leaf
 // remembers what it's attached to. It takes the printed sheets and the intended folds from the
 // plan, and must share no other code with the program.
+import ./bindery { Stray }
 import ./bundle { Margin }
 import ./mistake { Mistake, Shuffle, Slip }
 import ./pages { Head, Page }
@@ -209,6 +210,11 @@ pub fn ModelBook.new(plan: Plan, mistake: Mistake?) -> ModelBook {
       quires[host] = nested([quires[host], quires[guest]])
       quires.remove(guest)
     }
+    some(:strayed(Stray { home, section, host })) => {
+      pieces = folded_pieces(plan, home, none)
+      quires[home] = nested(pieces[..section] + pieces[section + 1..])
+      quires[host] = nested(folded_pieces(plan, host, none) + [pieces[section]])
+    }
     none => {}
   }
 
@@ -306,6 +312,10 @@ pub fn every_mistake(plan: Plan) -> List<Mistake> {
       }
 
       if other > one { mistakes.push(:misgathered(:swapped(one, other))) }
+      if plan.shape.strip is none or (one - other).abs() != 1 { continue }
+      for sheet in 0..plan.shape.sheets {
+        mistakes.push(:strayed(Stray { home: one, section: 2 * sheet + 1, host: other }))
+      }
     }
   }
 

@@ -26,6 +26,7 @@ pub fn done(walk: Walk) -> Text {
     :turned(gathering) if walk.job.gatherings[gathering].is_inside_out =>
       "Fold the gathering inside out, bending all its pieces back on the spine."
     :turned(_) => "Turn the gathering upside down."
+    :strayed(stray) => "Nest {wording.section(book, stray.section)} from gathering {stray.home + 1} in the middle of gathering {stray.host + 1}."
     :gathered => "Put the gatherings together."
     :opened => "Sew through the spine, and cut the other folds open."
   }

@@ -91,6 +91,7 @@ fn pictures(walk: Walk) -> List<Frame> {
       unopened(job.gatherings[gathering].section(plan, gathering, section))
     :nested(gathering, count) => unopened(job.gatherings[gathering].nested(plan, gathering, count))
     :turned(gathering) => unopened(job.gatherings[gathering].gathered(plan, gathering))
+    :strayed(stray) => unopened(job.part(plan, stray.host))
     :gathered => unopened(job.book(plan))
     :opened => {
       leaves = job.book(plan).leaves()

@@ -1,6 +1,6 @@
 import ./samples { AnyPlan }
 import ./mistake { suspects }
-import ./keyboard { after, back_tab, down, left, right }
+import ./keyboard { after, back_tab, down, left, right, up }
 
 const end = "\x1b[F"
 
@@ -78,4 +78,12 @@ test "a gathering is nested as intended, and then folded inside out" {
   expect after(chosen).contains("Step 12 of 13: (wrong) Fold the gathering inside out")
   expect after(chosen + left).contains("Step 11 of 13: Nest the strip inside the main piece.")
   expect after(chosen + end).contains("╭────── 13/14  with 11/12")
+}
+
+test "a strip is folded before it strays into the gathering in front, which is then drawn with it" {
+  screen = after("{right}{up}{up}2\t\t\t1-12 33-40 13-32 41-48\r\r", (160, 40))
+  expect screen.contains(
+    "Step 22 of 24: (wrong) Nest the strip from gathering 2 in the middle of gathering 1."
+  )
+  expect screen.contains("23/24") and screen.contains("33/34") and not screen.contains("25/26")
 }

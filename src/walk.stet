@@ -1,5 +1,5 @@
 // A binder's job, taken one step at a time in either direction.
-import ./bindery { Job }
+import ./bindery { Job, Stray }
 import ./mistake { Mistake }
 import ./paper { Fold, Packet }
 import ./plan { Plan }
@@ -12,10 +12,11 @@ pub type Stage =
   | picked_up(gathering: Int, section: Int)
   | nested(gathering: Int, count: Int)
   | turned(gathering: Int)  // Inside out or upside down.
+  | strayed(Stray)          // This waits until every gathering has been made.
   | gathered
   | opened
 
-// None once the stage is about the whole book.
+// None once the gatherings have all been made.
 pub fn Stage.gathering(self) -> Int? {
   match self {
     :uncut(index, _)
@@ -23,7 +24,7 @@ pub fn Stage.gathering(self) -> Int? {
       | :picked_up(index, _)
       | :nested(index, _)
       | :turned(index) => index
-    :gathered | :opened => none
+    :strayed(_) | :gathered | :opened => none
   }
 }
 
@@ -42,6 +43,7 @@ pub fn Walk.new(plan: Plan, mistake: Mistake?) -> Walk {
   job = if mistake is some(made) { made.job(plan) } else { Job.intended(plan) }
   var stages = List<Stage>()
   for gathering in 0..plan.shape.gatherings { stages.append(stages_of(plan, job, gathering)) }
+  if job.stray is some(stray) { stages.push(:strayed(stray)) }
   if plan.shape.gatherings > 1 { stages.push(:gathered) }
   stages.push(:opened)
 
@@ -146,10 +148,16 @@ pub fn Walk.is_mistaken(self) -> Bool {
     :picked_up(gathering, section) => @job.gatherings[gathering].sections[section].is_upside_down
     :nested(gathering, count) => {
       nesting = @job.gatherings[gathering].nesting
-      nesting[count - 1].position is :after
-        or nesting[count - 1].index != nesting[count - 2].index + 1
+      var next = nesting[count - 2].index + 1
+
+      // A strip that strays is marked where it goes in, and not in the gap that it leaves.
+      if @job.stray is some(stray) and (stray.home, stray.section) == (gathering, next) {
+        next += 1
+      }
+
+      nesting[count - 1].position is :after or nesting[count - 1].index != next
     }
-    :turned(_) => true
+    :turned(_) | :strayed(_) => true
     :gathered => @mistake is some(:misgathered(_) | :tucked(_, _))
     :opened => false
   }

@@ -9,6 +9,7 @@ fn Stage.kind(self) -> Text {
     :picked_up(_, _) => "up"
     :nested(_, _) => "nest"
     :turned(_) => "turn"
+    :strayed(_) => "stray"
     :gathered => "gather"
     :opened => "open"
   }
@@ -26,16 +27,20 @@ test "a duodecimo is cut, folded in two parts, nested and opened" {
     == "0 1 up 0 1 up turn gather open"
 }
 
-test "stepping back retraces every step exactly" (drawn: AnyPlan, pick: u16) {
-  made = drawn.typed()
-  found = suspects(made, 0, 0)
-  var walk = Walk.new(made, found[pick % found.size]), trail: List<Stage> = [walk.stage()]
+fn expect_retraced(made: Plan, mistake: Mistake) {
+  var walk = Walk.new(made, mistake), trail: List<Stage> = [walk.stage()]
   while walk.forward() { trail.push(walk.stage()) }
   expect trail.size == walk.step_count and walk.stage() is :opened
   for stage in reverse trail {
     expect walk.stage() == stage
     walk.back()
   }
+}
+
+test "stepping back retraces every step exactly" (drawn: AnyPlan, pick: u16) {
+  made = drawn.typed()
+  found = suspects(made, 0, 0)
+  expect_retraced(made, found[pick % found.size])
 }
 
 test "the folds that are stepped through make the piece that's picked up" (
@@ -61,7 +66,7 @@ test "every mistake has a step, and the intended job has none" {
     gatherings: 3,
   })
 
-  for mistake in suspects(made, 1, 1) + suspects(made, 0, 2) {
+  for mistake in suspects(made, 1, 1) + suspects(made, 0, 1) + suspects(made, 0, 2) {
     var walk = Walk.new(made, mistake)
     walk.to_mistake()
     expect walk.is_mistaken()
@@ -90,6 +95,13 @@ test "a slip is marked as ever, and so is each piece that then went in the other
     expect wrong.filter(it => it is :picked_up(_, _))
       == pieces.sections().map(section => Stage.picked_up(0, section))
   }
+}
+
+test "a stray strip is marked only where it goes in, and its steps are retraced" {
+  made = Plan.new(shape.Shape { ..shape.Format.duodecimo.shape(), sheets: 2, gatherings: 3 })
+  stray = Stray { home: 1, section: each(1, 3), host: each(0, 2) }
+  expect wrong_stages(made, :strayed(stray)) == [:strayed(stray)]
+  expect_retraced(made, :strayed(stray))
 }
 
 test "skipping by gatherings stops at the start of each" {

@@ -77,6 +77,10 @@ pub fn mistake(plan: Plan, made: Mistake) -> Text {
     :misgathered(how) =>
       "{shuffle(how, "bound after", "bound before", index => gathering(book, index))}."
     :tucked(guest, host) => "{gathering(book, guest)} was tucked inside {gathering(book, host)}."
+    :strayed(stray) => {
+      name = "{section(book, stray.section)} from {gathering(book, stray.home)}"
+      "{name} was nested in the middle of {gathering(book, stray.host)}."
+    }
   })
 }
 

@@ -1,3 +1,4 @@
+import ./bindery { Stray }
 import ./mistake { suspects }
 import ./samples { usual_plan }
 import ./shape { Format }
@@ -6,6 +7,8 @@ fn said(format: Format, gatherings: Int, made: Mistake) -> Text {
   mistake(usual_plan(format, gatherings), made)
 }
 
+const first_strip = Stray { home: 0, section: 1, host: 1 }
+
 test said {
   :octavo, 1, :within(0, :fold_reversed(0, 1))             => "Fold 2 of the sheet was reversed, taking the top half behind the bottom."
   :duodecimo, 1, :within(0, :wrong_flap(1, 0))             => "Fold 1 of the strip was made from the wrong edge, taking the left half over the right."
@@ -13,6 +16,7 @@ test said {
   :folio_in_sixes, 2, :within(1, :misnested(:moved(2, 0))) => "In gathering 2 (pages 13-24), sheet 3 was wrapped round sheet 1."
   :folio, 3, :misgathered(:moved(0, 2))                    => "Gathering 1 (pages 1-4) was bound after gathering 3 (pages 9-12)."
   :folio, 3, :misgathered(:moved(2, 0))                    => "Gathering 3 (pages 9-12) was bound before gathering 1 (pages 1-4)."
+  :duodecimo, 2, :strayed(first_strip)                     => "The strip from gathering 1 (pages 1-24) was nested in the middle of gathering 2 (pages 25-48)."
   :folio, 2, :tucked(1, 0)                                 => "Gathering 2 (pages 5-8) was tucked inside gathering 1 (pages 1-4)."
 }
 
@@ -50,6 +54,8 @@ test "an explanation names the slip, and each piece that went in the other way u
 
 test "no two mistakes are described alike" {
   made = Plan.new(Shape { ..Format.duodecimo.shape(), sheets: 2, gatherings: 3 })
-  sentences = (suspects(made, 0, 0) + suspects(made, 0, 2)).map(it => mistake(made, it))
+  sentences = (suspects(made, 0, 0) + suspects(made, 0, 1) + suspects(made, 0, 2)).map(
+    it => mistake(made, it)
+  )
   expect Set.of(sentences).size == sentences.size
 }

@@ -60,5 +60,6 @@ proof fn mistake_is_thorough(plan: Plan, mistake: Mistake, intended: Job, done: 
       done.order,
       count,
     )
+    :strayed(_) => {}
   }
 }
