@@ -2,7 +2,7 @@
 part proofs/bindery
 
 import ./bundle { BoundLeaf, Bundle, Position, as_printed }
-import ./counting { has_each_once }
+import ./counting { has_each_once, has_no_repeats }
 import ./paper { Fold, Leaf, Packet, Strip, Turn, have_pages, one_leaf }
 import ./plan { Plan, fold_up, piece_of, piece_with, printed_leaves_have_pages }
 import ./shape { Section, Shape }
@@ -39,14 +39,32 @@ pub data Job { gatherings: List<GatheringWork>, stray: Stray? = none, order: Lis
 pub spec fn Job.is_thorough(self, shape: Shape) -> Bool {
   @gatherings.size == shape.gatherings
     and places_each(@order, shape.gatherings)
-    and every work in @gatherings { work.is_thorough(shape) }
+    and (if @stray is some(stray) { stray.is_in(shape) } else { true })
+    and every at, work in @gatherings {
+      work.is_thorough(shape) and every section in 0..shape.section_count() {
+        work.nests(section) != @strays(at, section)
+      }
+    }
 }
+
+pub spec fn Stray.is_in(self, shape: Shape) -> Bool {
+  0 <= @home < shape.gatherings
+    and 0 <= @host < shape.gatherings
+    and @home != @host
+    and 0 <= @section < shape.section_count()
+}
+
+pub spec fn Job.strays(self, gathering: Int, section: Int) -> Bool {
+  @stray is some(stray) and stray.home == gathering and stray.section == section
+}
+
+pub spec fn GatheringWork.nests(self, section: Int) -> Bool { indexes(@nesting).has(section) }
 
 pub spec fn GatheringWork.is_thorough(self, shape: Shape) -> Bool {
   shape.is_in_range()
     and @sheets.size == shape.sheets
     and @sections.size == shape.section_count()
-    and places_each(@nesting, @sections.size)
+    and places_some(@nesting, @sections.size)
     and (every work in @sheets { work.is_thorough(shape) })
     and (every at, work in @sections {
       work.section == shape.section(at) and work.is_thorough(shape)
@@ -63,6 +81,12 @@ pub spec fn SectionWork.is_thorough(self, shape: Shape) -> Bool {
 
 pub spec fn places_each(order: [Placing], count: Int) -> Bool {
   order.size == count and has_each_once(indexes(order), 0, count)
+}
+
+pub spec fn places_some(order: [Placing], count: Int) -> Bool {
+  order.size > 0
+    and has_no_repeats(indexes(order))
+    and every index in indexes(order) { 0 <= index < count }
 }
 
 pub spec fn indexes(order: [Placing]) -> [Int] { order.map(placing => placing.index) }
@@ -82,7 +106,7 @@ pub fn in_turn(count: Int) -> List<Int> {
 }
 
 // Whether it has the plan's cut and folds, turns nothing, and nests from the outside in.
-spec fn GatheringWork.follows(self, plan: Plan) -> Bool {
+pub spec fn GatheringWork.follows(self, plan: Plan) -> Bool {
   not @is_upside_down
     and not @is_inside_out
     and (every work in @sheets { work.turn is none and work.strip == plan.shape.strip })
@@ -96,7 +120,7 @@ spec fn GatheringWork.follows(self, plan: Plan) -> Bool {
 
 pub fn Job.intended(plan: Plan) -> Job {
   claim every work in result.gatherings { work.follows(plan) }
-  claim result.is_thorough(plan.shape)
+  claim result.is_thorough(plan.shape) and result.stray is none
   claim every at, placing in result.order { placing.index == at and placing.position is :after }
 
   sections = plan.shape.sections()
@@ -187,12 +211,20 @@ pub fn GatheringWork.section(self, plan: Plan, gathering: Int, index: Int) -> Bu
   if work.is_upside_down { folded.upside_down() } else { folded }
 }
 
+// Whether a bundle has each leaf of the nested sections once, no others, and a middle to open it
+// at.
+pub spec fn GatheringWork.makes(self, plan: Plan, gathering: Int, held: Bundle) -> Bool {
+  held.has_two_halves()
+    and (every bound in held.front + held.back { @nests(section_of(plan, gathering, bound)) })
+    and every leaf: Leaf {
+      held.copies(leaf) == Int(@section_with(plan, gathering, leaf) is some(at) and @nests(at))
+    }
+}
+
 // A gathering once its first `count` sections have been put together.
 pub fn GatheringWork.nested(self, plan: Plan, gathering: Int, count: Int) -> Bundle {
   claim every bound in result.front + result.back { plan.prints(gathering, bound.leaf) }
-  claim if @is_thorough(plan.shape) and count == @nesting.size {
-    is_gathering(plan, gathering, result)
-  }
+  claim if @is_thorough(plan.shape) and count == @nesting.size { @makes(plan, gathering, result) }
 
   claim if @is_thorough(plan.shape) { result.meets_in_spine() }
 
@@ -226,7 +258,7 @@ pub fn GatheringWork.nested(self, plan: Plan, gathering: Int, count: Int) -> Bun
 
 pub fn GatheringWork.gathered(self, plan: Plan, gathering: Int) -> Bundle {
   claim every bound in result.front + result.back { plan.prints(gathering, bound.leaf) }
-  claim if @is_thorough(plan.shape) { is_gathering(plan, gathering, result) }
+  claim if @is_thorough(plan.shape) { @makes(plan, gathering, result) }
   claim if @is_thorough(plan.shape) { result.meets_in_spine() }
 
   nested = @nested(plan, gathering, @nesting.size)
@@ -234,11 +266,53 @@ pub fn GatheringWork.gathered(self, plan: Plan, gathering: Int) -> Bundle {
   if @is_upside_down { closed.upside_down() } else { closed }
 }
 
+// Whether the leaf was printed for this gathering, or for one whose section strays into it.
+spec fn Job.may_put_in(self, plan: Plan, gathering: Int, leaf: Leaf) -> Bool {
+  plan.prints(gathering, leaf)
+    or (@stray is some(stray) and stray.host == gathering and plan.prints(stray.home, leaf))
+}
+
+// Whether the leaf ends up in this gathering.
+spec fn Job.puts_in(self, plan: Plan, gathering: Int, leaf: Leaf) -> Bool {
+  opaque
+  if @stray is some(Stray { home, section, host })
+      and @gatherings.get(home) is some(work)
+      and work.section_with(plan, home, leaf) == section {
+    gathering == host
+  } else {
+    plan.prints(gathering, leaf)
+  }
+}
+
+// The same, going by the piece that a bound leaf is marked as coming from.
+spec fn Job.puts_piece_in(self, plan: Plan, gathering: Int, bound: BoundLeaf) -> Bool {
+  opaque
+  if @stray is some(Stray { home, section, host }) and section_of(plan, home, bound) == section {
+    gathering == host
+  } else {
+    plan.prints(gathering, bound.leaf)
+  }
+}
+
+// Whether a bundle has each leaf that ends up in this gathering once, and no others.
+spec fn Job.has_part(self, plan: Plan, gathering: Int, held: Bundle) -> Bool {
+  held.has_two_halves()
+    and held.meets_in_spine()
+    and (every bound in held.front + held.back { @puts_piece_in(plan, gathering, bound) })
+    and every leaf: Leaf { held.copies(leaf) == Int(@puts_in(plan, gathering, leaf)) }
+}
+
 // A gathering as it's sewn, with any section that has strayed into it.
 pub fn Job.part(self, plan: Plan, gathering: Int) -> Bundle {
+  claim every bound in result.front + result.back { @may_put_in(plan, gathering, bound.leaf) }
+  claim if @is_thorough(plan.shape) { @has_part(plan, gathering, result) }
+
   var held = @gatherings[gathering].gathered(plan, gathering)
+  proof if @is_thorough(plan.shape) { own_leaves_stay(plan, self, gathering, held) }
   if @stray is some(Stray { home, section, host }) and host == gathering {
-    held.add(@gatherings[home].section(plan, home, section), :inside)
+    guest = @gatherings[home].section(plan, home, section)
+    proof if @is_thorough(plan.shape) { guest_is_apart(plan, held, gathering, guest, home) }
+    held.add(guest, :inside)
   }
 
   held
@@ -249,11 +323,11 @@ pub fn Job.parts(self, plan: Plan) -> List<Bundle> {
   claim result.size == @gatherings.size
   claim every at, part in result { part == @part(plan, at) }
   claim every at, part in result {
-    every bound in part.front + part.back { plan.prints(at, bound.leaf) }
+    every bound in part.front + part.back { @may_put_in(plan, at, bound.leaf) }
   }
 
   claim if @is_thorough(plan.shape) {
-    every at, part in result { is_gathering(plan, at, part) and part.meets_in_spine() }
+    every at, part in result { @has_part(plan, at, part) }
   }
 
   List.filled_by(@gatherings.size, at => @part(plan, at))
@@ -268,7 +342,7 @@ pub spec fn is_gathering(plan: Plan, gathering: Int, held: Bundle) -> Bool {
 pub fn Job.book(self, plan: Plan) -> Bundle {
   // Whatever the binder does, each leaf still has the two pages that were printed back to back.
   claim every bound in result.leaves() {
-    any placing in @order { plan.prints(placing.index, bound.leaf) }
+    any placing in @order { @may_put_in(plan, placing.index, bound.leaf) }
   }
 
   // No leaf is lost and none is repeated.
@@ -299,23 +373,46 @@ pub fn Job.book(self, plan: Plan) -> Bundle {
   var book = Bundle {}
   for at, Placing { index, position } in @order {
     invariant every bound in book.front + book.back {
-      any done in indexes(@order)[..at] { plan.prints(done, bound.leaf) }
+      any done in indexes(@order)[..at] { @may_put_in(plan, done, bound.leaf) }
+    }
+
+    invariant if @is_thorough(plan.shape) {
+      every bound in book.front + book.back {
+        any done in indexes(@order)[..at] { @puts_piece_in(plan, done, bound) }
+      }
     }
 
     invariant if @is_thorough(plan.shape) { book.meets_in_spine() }
     invariant Stack { front: book.front, back: book.back } == stacked(parts, @order[..at])
     invariant if @is_thorough(plan.shape) {
       every leaf: Leaf {
-        book.copies(leaf) == Int(any done in indexes(@order)[..at] { plan.prints(done, leaf) })
+        book.copies(leaf) == Int(any done in indexes(@order)[..at] { @puts_in(plan, done, leaf) })
       }
     }
 
     prove index == indexes(@order)[at]
     prove if @is_thorough(plan.shape) { book.shares_no_piece(parts[index]) } by {
-      gatherings_share_no_piece(plan, book, indexes(@order)[..at], parts[index], index)
+      gatherings_share_no_piece(plan, self, book, indexes(@order)[..at], parts[index], index)
+    }
+
+    prove every leaf: Leaf {
+      if @is_thorough(plan.shape) and @puts_in(plan, index, leaf) {
+        every done in indexes(@order)[..at] { not @puts_in(plan, done, leaf) }
+      }
+    } by {
+      leaf_is_put_in_once(plan, self, leaf, index)
     }
 
     book.add(parts[index], position)
+  }
+
+  prove every leaf: Leaf {
+    if @is_thorough(plan.shape) {
+      (any done in indexes(@order) { @puts_in(plan, done, leaf) })
+        == plan.prints_among(0, plan.shape.gatherings, leaf)
+    }
+  } by {
+    printed_leaf_is_put_in(plan, self, leaf)
   }
 
   book

@@ -177,7 +177,13 @@ pub fn Bundle.upside_down(self) -> Bundle {
 }
 
 // Bent back on its spine, so that its second half comes first, the same way up.
-pub fn Bundle.inside_out(self) -> Bundle { Bundle { front: @back, back: @front } }
+pub fn Bundle.inside_out(self) -> Bundle {
+  claim result.front + result.back == @back + @front
+  claim every leaf: Leaf { result.copies(leaf) == @copies(leaf) }
+  claim if @meets_in_spine() { result.meets_in_spine() }
+
+  Bundle { front: @back, back: @front }
+}
 
 // The way that a binder would hold it: with most of its heads up, or if that doesn't decide, with
 // the lower page number in front.

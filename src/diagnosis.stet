@@ -1,7 +1,7 @@
 // Decides whether a single mistake of the binder's explains the pages that a copy shows.
 part proofs/diagnosis
 
-import ./bindery { Job, Placing, are_of_size, has_run, is_break, stacked }
+import ./bindery { Job, Placing, Stray, are_of_size, has_run, is_break, stacked }
 import ./bundle { BoundLeaf, Bundle, are_pages_of, as_printed }
 import ./counting
 import ./inventory { Inventory, is_backed_as, is_whole_copy, shows_every_page, wrongly_backed }

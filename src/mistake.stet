@@ -147,6 +147,12 @@ spec fn Slip.may_spoil(self, shape: Shape, pieces: Pieces) -> Bool {
 // Whether a piece that it puts the other way up still read as intended after the slip. Such a piece
 // is merely upside down, so the search leaves this mistake out.
 pub fn Mistake.upends_sound_piece(self, plan: Plan) -> Bool {
+  claim result
+    == (self is :upended(index, made, turned) and any at in turned.sections() {
+      Mistake.within(index, made).job(plan).gatherings[index].section(plan, index, at).pages()
+        == Job.intended(plan).gatherings[index].section(plan, index, at).pages()
+    })
+
   :upended(gathering, slip, pieces) = self else return false
   (intended, slipped) = (Job.intended(plan), Mistake.within(gathering, slip).job(plan))
   pieces.sections().any(at => {
@@ -194,10 +200,24 @@ pub fn suspects(plan: Plan, first: Int, last: Int) -> List<Mistake> {
 
 // Each strip of either gathering in the other, if they're neighbours.
 fn strayings(plan: Plan, first: Int, last: Int) -> List<Mistake> {
+  proved require 0 <= first < last < plan.shape.gatherings
+  claim every mistake: Mistake {
+    result.has(mistake)
+      == (mistake is :strayed(_) and mistake.is_known(plan) and mistake.span() == (first, last))
+  }
+
   var found = List<Mistake>()
   if last != first + 1 { return found }
 
   for section, part in plan.shape.sections() {
+    invariant every mistake: Mistake {
+      found.has(mistake)
+        == (mistake is :strayed(stray)
+          and stray.section < section
+          and mistake.is_known(plan)
+          and mistake.span() == (first, last))
+    }
+
     if part.piece is :strip {
       found.push(:strayed(Stray { home: first, section, host: last }))
       found.push(:strayed(Stray { home: last, section, host: first }))
@@ -209,15 +229,35 @@ fn strayings(plan: Plan, first: Int, last: Int) -> List<Mistake> {
 
 // Each of these slips, with each choice of the pieces that it may have spoiled.
 fn upendings(plan: Plan, gathering: Int, known: [Slip]) -> List<Mistake> {
+  proved require every slip in known { slip.is_known(plan) }
+  claim every mistake: Mistake {
+    result.has(mistake) == mistake.upends_after(plan.shape, gathering, known)
+  }
+
   var found = List<Mistake>()
-  for slip in known {
+  for at, slip in known {
+    invariant every mistake: Mistake {
+      found.has(mistake) == mistake.upends_after(plan.shape, gathering, known[..at])
+    }
+
     found.append(slip.at_risk(plan.shape).map(pieces => Mistake.upended(gathering, slip, pieces)))
   }
 
   found
 }
 
+spec fn Mistake.upends_after(self, shape: Shape, gathering: Int, known: [Slip]) -> Bool {
+  self is :upended(at, slip, pieces)
+    and at == gathering
+    and known.has(slip)
+    and slip.may_spoil(shape, pieces)
+}
+
 fn Slip.at_risk(self, shape: Shape) -> List<Pieces> {
+  proved require shape.is_in_range()
+  proved require if self is :sheet_turned(at, _) | :wrong_cut(at) { 0 <= at < shape.sheets }
+  claim every pieces: Pieces { result.has(pieces) == @may_spoil(shape, pieces) }
+
   match self {
     :fold_reversed(at, _) | :wrong_flap(at, _) | :folds_swapped(at, _) | :piece_turned(at, _) => [
       :one(at),
@@ -365,7 +405,7 @@ fn nesting_slips(section_count: Int) -> List<Slip> {
   claim every slip: Slip { result.has(slip) == slip.is_in_nesting(section_count) }
 
   var found = List<Slip>()
-  if section_count == 1 { return found }
+  if section_count < 2 { return found }
 
   for section in 0..section_count {
     invariant every slip: Slip {
@@ -540,9 +580,8 @@ pub fn Mistake.job(self, plan: Plan) -> Job {
   match self {
     :within(gathering, slip) => slip.apply(edit job.gatherings[gathering])
     :upended(gathering, slip, pieces) => {
-      edit work = job.gatherings[gathering]
-      slip.apply(edit work)
-      for section in pieces.sections() { work.sections[section].is_upside_down = true }
+      pieces.upend(edit job.gatherings[gathering].sections)
+      slip.apply(edit job.gatherings[gathering])
     }
     :misgathered(shuffle) => job.order = placings(shuffle.order(count), :after)
     :tucked(guest, host) => {
@@ -558,11 +597,34 @@ pub fn Mistake.job(self, plan: Plan) -> Job {
     }
   }
 
+  prove if @is_known(plan) { @is_only_change(intended, job) }
+  proof if @is_known(plan) and self is :within(at, slip) | :upended(at, slip, _) {
+    slip_is_a_change(plan, slip, intended.gatherings[at], job.gatherings[at], @upended_pieces())
+  }
+
   prove if @is_known(plan) { job.is_thorough(plan.shape) } by {
     mistake_is_thorough(plan, self, intended, job)
   }
 
   job
+}
+
+fn Pieces.upend(self, edit sections: List<SectionWork>) {
+  claim sections.size == (old sections).size
+  claim every at, was in old sections {
+    sections[at] == SectionWork { ..was, is_upside_down: was.is_upside_down or @has(at) }
+  }
+
+  upended = @sections()
+  for done, section in upended {
+    invariant sections.size == (old sections).size
+    invariant every at, was in old sections {
+      sections[at]
+        == SectionWork { ..was, is_upside_down: was.is_upside_down or upended[..done].has(at) }
+    }
+
+    sections[section].is_upside_down = true
+  }
 }
 
 fn Shuffle.order(self, count: Int) -> List<Int> {

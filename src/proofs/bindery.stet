@@ -1,17 +1,57 @@
 // Where each gathering's leaves are to be found in the bound book.
 part of bindery
 
-pub proof fn gathering_has_size(plan: Plan, gathering: Int, held: Bundle) {
-  require 0 <= gathering < plan.shape.gatherings, is_gathering(plan, gathering, held)
-  claim held.front.size + held.back.size == plan.shape.slot_count()
+proof fn gathering_has_size(plan: Plan, gathering: Int, leaves: [Leaf]) {
+  require 0 <= gathering < plan.shape.gatherings
+  require every leaf: Leaf { leaves.count_of(leaf) == Int(plan.prints(gathering, leaf)) }
+  claim leaves.size == plan.shape.slot_count()
 
-  leaves = as_printed(held.front) + as_printed(held.back)
   printed_leaves_have_pages(plan, gathering, gathering + 1, leaves)
   paper.two_pages_to_a_leaf(
     leaves,
     plan.shape.start_of(gathering),
     plan.shape.start_of(gathering + 1),
   )
+}
+
+// A gathering that neither loses a section nor gains one has just its own leaves.
+pub proof fn other_part_is_gathering(plan: Plan, job: Job, at: Int, part: Bundle) {
+  require 0 <= at < plan.shape.gatherings, job.has_part(plan, at, part)
+  require job.stray?.home != at, job.stray?.host != at
+  claim is_gathering(plan, at, part) and part.front.size + part.back.size == plan.shape.slot_count()
+
+  prove every leaf: Leaf { job.puts_in(plan, at, leaf) == plan.prints(at, leaf) }
+
+  gathering_has_size(plan, at, as_printed(part.front) + as_printed(part.back))
+}
+
+pub proof fn host_has_size(plan: Plan, job: Job, host: Int, own: Bundle) {
+  require job.is_thorough(plan.shape), job.stray?.host == host
+  require job.gatherings[host].makes(plan, host, own)
+  claim own.front.size + own.back.size == plan.shape.slot_count()
+
+  prove is_gathering(plan, host, own)
+
+  gathering_has_size(plan, host, as_printed(own.front) + as_printed(own.back))
+}
+
+pub proof fn home_has_size(plan: Plan, job: Job, stray: Stray, rest: Bundle, lost: Bundle) {
+  require job.is_thorough(plan.shape), job.stray == stray, job.has_part(plan, stray.home, rest)
+  require every leaf: Leaf {
+    lost.copies(leaf)
+      == Int(job.gatherings[stray.home].section_with(plan, stray.home, leaf) == stray.section)
+  }
+
+  claim rest.front.size + rest.back.size + lost.front.size + lost.back.size
+    == plan.shape.slot_count()
+
+  prove every leaf: Leaf {
+    rest.copies(leaf) + lost.copies(leaf) == Int(plan.prints(stray.home, leaf))
+  }
+
+  leaves =
+    as_printed(rest.front) + as_printed(rest.back) + as_printed(lost.front) + as_printed(lost.back)
+  gathering_has_size(plan, stray.home, leaves)
 }
 
 // Whether each placing is of one of the parts, and each part has this many leaves.
@@ -32,7 +72,7 @@ pub spec fn is_break(order: [Placing], at: Int) -> Bool {
   at == order.size or (order.get(at) is some(placing) and placing.position is :after)
 }
 
-proof fn leaves_stay_before_break(parts: [Bundle], order: [Placing], at: Int) {
+pub proof fn leaves_stay_before_break(parts: [Bundle], order: [Placing], at: Int) {
   require is_break(order, at)
 
   spec earlier = stacked(parts, order[..at]).leaves()
@@ -71,12 +111,70 @@ pub proof fn tucked_parts_are_in_place(parts: [Bundle], order: [Placing], size: 
   leaves_stay_before_break(parts, order, at + 2)
 }
 
-proof fn gatherings_share_no_piece(plan: Plan, book: Bundle, done: [Int], part: Bundle, next: Int) {
+proof fn sheet_has_one_gathering(plan: Plan, leaf: Leaf, one: Int, other: Int) {
+  require plan.prints(one, leaf)
+  claim one == other or not (0 <= plan.sheet_with(other, leaf) < plan.shape.sheets)
+}
+
+proof fn guest_is_apart(plan: Plan, own: Bundle, host: Int, guest: Bundle, home: Int) {
+  require host != home, every bound in own.front + own.back { plan.prints(host, bound.leaf) }
+  require every bound in guest.front + guest.back { plan.prints(home, bound.leaf) }
+  claim own.shares_no_piece(guest)
+}
+
+// A gathering's own nesting has all that ends up in it, but for a section that strays in.
+proof fn own_leaves_stay(plan: Plan, job: Job, gathering: Int, own: Bundle) {
+  require job.is_thorough(plan.shape), 0 <= gathering < plan.shape.gatherings
+  require job.gatherings[gathering].makes(plan, gathering, own)
+  require every bound in own.front + own.back { plan.prints(gathering, bound.leaf) }
+
+  spec home = if job.stray is some(stray) { stray.home } else { gathering }
+  claim every bound in own.front + own.back { job.puts_piece_in(plan, gathering, bound) } by {
+    sheet_has_one_gathering(plan, bound.leaf, gathering, home)
+  }
+
+  claim every leaf: Leaf {
+    own.copies(leaf) == Int(plan.prints(gathering, leaf) and job.puts_in(plan, gathering, leaf))
+  } by {
+    if plan.prints(gathering, leaf) { sheet_has_one_gathering(plan, leaf, gathering, home) }
+  }
+}
+
+proof fn leaf_is_put_in_once(plan: Plan, job: Job, leaf: Leaf, one: Int) {
+  claim every other: Int {
+    if job.puts_in(plan, one, leaf) and job.puts_in(plan, other, leaf) { one == other }
+  }
+}
+
+proof fn printed_leaf_is_put_in(plan: Plan, job: Job, leaf: Leaf) {
+  require job.is_thorough(plan.shape)
+  claim (any at in indexes(job.order) { job.puts_in(plan, at, leaf) })
+    == plan.prints_among(0, plan.shape.gatherings, leaf)
+
+  prove every at in 0..plan.shape.gatherings {
+    if plan.prints(at, leaf) {
+      any done in indexes(job.order) { job.puts_in(plan, done, leaf) }
+    }
+  } by {
+    host = job.stray?.host else at
+    prove job.puts_in(plan, at, leaf) or job.puts_in(plan, host, leaf)
+    prove indexes(job.order).has(at) and indexes(job.order).has(host)
+  }
+}
+
+proof fn gatherings_share_no_piece(
+  plan: Plan,
+  job: Job,
+  book: Bundle,
+  done: [Int],
+  part: Bundle,
+  next: Int,
+) {
   require every bound in book.front + book.back {
-    any gathering in done { plan.prints(gathering, bound.leaf) }
+    any gathering in done { job.puts_piece_in(plan, gathering, bound) }
   }
 
   require not done.has(next),
-    every bound in part.front + part.back { plan.prints(next, bound.leaf) }
+    every bound in part.front + part.back { job.puts_piece_in(plan, next, bound) }
   claim book.shares_no_piece(part)
 }

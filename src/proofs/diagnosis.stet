@@ -72,6 +72,7 @@ proof fn tucked_parts_are_strangers(plan: Plan, parts: [Bundle], order: [Placing
 
 spec fn is_as_intended(plan: Plan, job: Job) -> Bool {
   job.gatherings.size == plan.shape.gatherings
+    and job.stray is none
     and job.order.size == plan.shape.gatherings
     and every at, placing in job.order { placing.index == at and placing.position is :after }
 }
@@ -83,7 +84,7 @@ proof fn span_ends_have_strangers(
   done: Job,
   parts: [Bundle],
 ) {
-  require mistake.is_known(plan), mistake is not :within(_, _) | :upended(_, _, _)
+  require mistake.is_known(plan), mistake is :misgathered(_) | :tucked(_, _)
   require is_as_intended(plan, intended), mistake.is_only_change(intended, done)
   require are_gatherings(plan, parts), are_of_size(parts, done.order, plan.shape.slot_count())
 
@@ -115,16 +116,103 @@ proof fn outside_span_is_untouched(
   claim done.order[at].index == at and is_break(done.order, at) and is_break(done.order, at + 1)
 }
 
+// A stray section, as the `size` leaves of its host that come after the first `start`.
+spec data Loan { home: Int, host: Int, start: Int, size: Int }
+
+spec fn Loan.gain(self, gathering: Int) -> Int {
+  if gathering == @host { @size } else if gathering == @home { -@size } else { 0 }
+}
+
+// How many leaves late a gathering starts.
+spec fn Loan.shift(self, gathering: Int) -> Int {
+  (if @host < gathering { @size } else { 0 }) - (if @home < gathering { @size } else { 0 })
+}
+
+spec fn Loan.is_held_in(self, plan: Plan, leaves: [BoundLeaf]) -> Bool {
+  every at, bound in leaves {
+    plan.prints(if @start <= at < @start + @size { @home } else { @host }, bound.leaf)
+  }
+}
+
+spec fn Loan.has_sizes(self, parts: [Bundle], size: Int) -> Bool {
+  0 <= @home < parts.size
+    and 0 <= @host < parts.size
+    and @home != @host
+    and every at, part in parts { part.front.size + part.back.size == size + @gain(at) }
+}
+
+spec fn Loan.is_among(self, plan: Plan, parts: [Bundle]) -> Bool {
+  @has_sizes(parts, plan.shape.slot_count())
+    and 0 < @start < plan.shape.slot_count()
+    and 0 < @size < plan.shape.slot_count()
+    and @is_held_in(plan, parts[@host].front + parts[@host].back)
+}
+
+spec fn is_in_turn(order: [Placing]) -> Bool {
+  every at, placing in order { placing.index == at and placing.position is :after }
+}
+
+proof fn loan_shifts_stack(parts: [Bundle], order: [Placing], size: Int, loan: Loan) {
+  require loan.has_sizes(parts, size), is_in_turn(order), order.size <= parts.size
+  claim stacked(parts, order).leaves().size == order.size * size + loan.shift(order.size)
+
+  if order.size > 0 {
+    loan_shifts_stack(parts, order[..order.size - 1], size, loan)
+  }
+}
+
+proof fn loan_shifts_part(parts: [Bundle], order: [Placing], size: Int, loan: Loan, at: Int) {
+  require loan.has_sizes(parts, size),
+    is_in_turn(order),
+    order.size == parts.size,
+    0 <= at < parts.size
+  claim has_run(
+    stacked(parts, order).leaves(),
+    at * size + loan.shift(at),
+    parts[at].front + parts[at].back,
+  )
+
+  loan_shifts_stack(parts, order[..at], size, loan)
+  bindery.leaves_stay_before_break(parts, order, at + 1)
+}
+
+// The host spills into its neighbour's place, and has a leaf of the stray section in its own.
+proof fn loan_makes_strangers(plan: Plan, parts: [Bundle], order: [Placing], loan: Loan) {
+  spec book = stacked(parts, order).leaves()
+
+  require loan.is_among(plan, parts), is_in_turn(order), order.size == parts.size
+  require loan.host == loan.home + 1 or loan.host == loan.home - 1
+
+  claim has_stranger(plan, book, loan.home) and has_stranger(plan, book, loan.host)
+
+  size = plan.shape.slot_count()
+  loan_shifts_part(parts, order, size, loan, loan.host)
+  start = loan.host * size + loan.shift(loan.host)
+  run = parts[loan.host].front + parts[loan.host].back
+  (spilled, lent) = if loan.host > loan.home {
+    (0, loan.start + loan.size - 1)
+  } else {
+    (size + loan.size - 1, loan.start)
+  }
+
+  prove book[start + spilled] == run[spilled] and book[start + lent] == run[lent]
+  stranger_at(plan, book, loan.home, start + spilled, loan.host)
+  stranger_at(plan, book, loan.host, start + lent, loan.home)
+}
+
 // A book's gatherings, the order that they were put in and the pages that it shows.
-spec data Binding { parts: List<Bundle>, order: List<Placing>, shown: List<Page> }
+spec data Binding { parts: List<Bundle>, loan: Loan?, order: List<Placing>, shown: List<Page> }
 
 spec fn Binding.leaves(self) -> [BoundLeaf] { stacked(@parts, @order).leaves() }
 
 spec fn Binding.is_of(self, plan: Plan) -> Bool {
-  are_gatherings(plan, @parts)
-    and are_of_size(@parts, @order, plan.shape.slot_count())
+  @parts.size == plan.shape.gatherings
     and @order.size == @parts.size
     and are_pages_of(@leaves(), @shown)
+    and match @loan {
+      some(loan) => loan.is_among(plan, @parts)
+      none => are_gatherings(plan, @parts) and are_of_size(@parts, @order, plan.shape.slot_count())
+    }
 }
 
 spec fn Binding.keeps_place(self, at: Int) -> Bool {
@@ -135,14 +223,17 @@ spec fn Binding.keeps_place(self, at: Int) -> Bool {
 }
 
 proof fn same_part_reads_alike(plan: Plan, right: Binding, wrong: Binding, at: Int) {
-  require right.is_of(plan), wrong.is_of(plan), right.keeps_place(at), wrong.keeps_place(at)
-  require right.parts[at] == wrong.parts[at]
+  require right.is_of(plan), wrong.is_of(plan), right.loan is none, right.keeps_place(at)
+  require has_run(
+    wrong.leaves(),
+    at * plan.shape.slot_count(),
+    right.parts[at].front + right.parts[at].back,
+  )
   claim not differs_in(plan.shape, at, right.shown, wrong.shown)
 
   size = plan.shape.slot_count()
   (start, run) = (at * size, right.parts[at].front + right.parts[at].back)
   bindery.lone_part_is_in_place(right.parts, right.order, size, at)
-  bindery.lone_part_is_in_place(wrong.parts, wrong.order, size, at)
   prove every page in 2 * start..2 * start + 2 * size {
     right.shown[page] == wrong.shown[page]
   } by {
@@ -151,7 +242,7 @@ proof fn same_part_reads_alike(plan: Plan, right: Binding, wrong: Binding, at: I
 }
 
 proof fn stranger_is_seen(plan: Plan, right: Binding, wrong: Binding, at: Int) {
-  require right.is_of(plan), wrong.is_of(plan), right.keeps_place(at)
+  require right.is_of(plan), wrong.is_of(plan), right.loan is none, right.keeps_place(at)
   require has_stranger(plan, wrong.leaves(), at)
   claim differs_in(plan.shape, at, right.shown, wrong.shown)
 
@@ -165,6 +256,13 @@ proof fn stranger_is_seen(plan: Plan, right: Binding, wrong: Binding, at: Int) {
     }
   } by {
     prove plan.prints(at, right.leaves()[position].leaf)
+  }
+}
+
+spec fn is_loan_of(loan: Loan?, stray: Stray?) -> Bool {
+  match stray {
+    some(strayed) => loan is some(lent) and lent.home == strayed.home and lent.host == strayed.host
+    none => loan is none
   }
 }
 
@@ -183,8 +281,11 @@ proof fn mistake_shows_in_span(
     wrong.is_of(plan),
     right.order == intended.order,
     wrong.order == done.order
+  require right.loan is none, is_loan_of(wrong.loan, done.stray)
   require every at in 0..plan.shape.gatherings {
-    if done.gatherings[at] == intended.gatherings[at] { right.parts[at] == wrong.parts[at] }
+    if done.gatherings[at] == intended.gatherings[at] and done.stray?.host != at {
+      right.parts[at] == wrong.parts[at]
+    }
   }
 
   spec first = mistake.span().0
@@ -198,28 +299,74 @@ proof fn mistake_shows_in_span(
     if at < first or at > last { not differs_in(plan.shape, at, right.shown, wrong.shown) }
   } by {
     outside_span_is_untouched(plan, mistake, intended, done, at)
+    match wrong.loan {
+      some(loan) => loan_shifts_part(wrong.parts, wrong.order, plan.shape.slot_count(), loan, at)
+      none => bindery.lone_part_is_in_place(wrong.parts, wrong.order, plan.shape.slot_count(), at)
+    }
+
     same_part_reads_alike(plan, right, wrong, at)
   }
 
   if first != last {
-    span_ends_have_strangers(plan, mistake, intended, done, wrong.parts)
+    match wrong.loan {
+      some(loan) => loan_makes_strangers(plan, wrong.parts, wrong.order, loan)
+      none => span_ends_have_strangers(plan, mistake, intended, done, wrong.parts)
+    }
+
     stranger_is_seen(plan, right, wrong, first)
     stranger_is_seen(plan, right, wrong, last)
   }
 }
 
+fn loan_of(plan: Plan, job: Job, stray: Stray) -> ProofOnly<Loan> {
+  proved require job.is_thorough(plan.shape), job.stray == stray
+  claim result.home == stray.home and result.host == stray.host
+  claim result.is_among(plan, job.parts(plan))
+
+  Stray { home, section, host } = stray
+  parts = job.parts(plan)
+  own = job.gatherings[host].gathered(plan, host)
+  guest = job.gatherings[home].section(plan, home, section)
+  prove parts[host] == job.part(plan, host)
+  prove parts[host].front == own.front + guest.front and parts[host].back == guest.back + own.back
+  proof bindery.host_has_size(plan, job, host, own)
+  proof bindery.home_has_size(plan, job, stray, parts[home], guest)
+  prove every at, part in parts {
+    if at != home and at != host { part.front.size + part.back.size == plan.shape.slot_count() }
+  } by {
+    bindery.other_part_is_gathering(plan, job, at, part)
+  }
+
+  spec loan = Loan { home, host, start: own.front.size, size: guest.front.size + guest.back.size }
+  proof guest_is_held(plan, loan, own, guest, parts[host])
+  proof_only(loan)
+}
+
+proof fn guest_is_held(plan: Plan, loan: Loan, own: Bundle, guest: Bundle, both: Bundle) {
+  require every bound in own.front + own.back { plan.prints(loan.host, bound.leaf) }
+  require every bound in guest.front + guest.back { plan.prints(loan.home, bound.leaf) }
+  require loan.start == own.front.size, loan.size == guest.front.size + guest.back.size
+  require both.front == own.front + guest.front, both.back == guest.back + own.back
+  claim loan.is_held_in(plan, both.front + both.back)
+}
+
 // What a proof needs to know of the book that a job makes.
 fn binding_of(plan: Plan, job: Job) -> ProofOnly<Binding> {
   proved require job.is_thorough(plan.shape)
-  claim result.is_of(plan) and result.order == job.order
+  claim result.is_of(plan) and result.order == job.order and is_loan_of(result.loan, job.stray)
   claim result.parts == job.parts(plan) and result.shown == job.book(plan).pages()
 
   (parts, shown) = (job.parts(plan), job.book(plan).pages())
-  prove every at, part in parts { part.front.size + part.back.size == plan.shape.slot_count() } by {
-    bindery.gathering_has_size(plan, at, part)
+  if job.stray is some(stray) {
+    loan = loan_of(plan, job, stray)
+    return proof_only(Binding { parts, loan: some(loan), order: job.order, shown })
   }
 
-  proof_only(Binding { parts, order: job.order, shown })
+  prove every at, part in parts { part.front.size + part.back.size == plan.shape.slot_count() } by {
+    bindery.other_part_is_gathering(plan, job, at, part)
+  }
+
+  proof_only(Binding { parts, loan: none, order: job.order, shown })
 }
 
 proof fn same_leaves_are_backed_alike(right: [Leaf], wrong: [Leaf], shown: [Page]) {

@@ -1,4 +1,4 @@
-// Why no mistake leaves any of the paper out.
+// Why each mistake changes the job, and none leaves any of the paper out.
 part of mistake
 
 proof fn shuffle_places_each(shuffle: Shuffle, order: [Placing], count: Int) {
@@ -21,7 +21,8 @@ proof fn slip_is_thorough(
   require slip.is_known(plan),
     intended.is_thorough(plan.shape),
     slip.is_only_change(intended, done, upended)
-  claim done.is_thorough(plan.shape)
+  require places_each(intended.nesting, intended.sections.size)
+  claim done.is_thorough(plan.shape) and places_each(done.nesting, done.sections.size)
 
   count = intended.sections.size
   prove places_each(done.nesting, count) by {
@@ -40,9 +41,56 @@ proof fn slip_is_thorough(
   }
 }
 
+proof fn slip_is_a_change(
+  plan: Plan,
+  slip: Slip,
+  intended: GatheringWork,
+  done: GatheringWork,
+  upended: Pieces?,
+) {
+  require slip.is_known(plan), intended.follows(plan), intended.is_thorough(plan.shape)
+  require intended.nesting.size == intended.sections.size
+  require slip.is_only_change(intended, done, upended)
+  claim done != intended
+
+  match slip {
+    :fold_reversed(at, fold) | :wrong_flap(at, fold) | :folds_swapped(at, fold) => {
+      prove done.sections[at].folds[fold] != intended.sections[at].folds[fold]
+    }
+    :piece_turned(at, _) | :section_upside_down(at) => {
+      prove done.sections[at] != intended.sections[at]
+    }
+    :sheet_turned(at, _) | :wrong_cut(at) => { prove done.sheets[at] != intended.sheets[at] }
+    :misnested(shuffle) => {
+      prove done.nesting[shuffle.span().0] != intended.nesting[shuffle.span().0]
+    }
+    :left_in_front(_) | :not_nested => { prove done.nesting[1] != intended.nesting[1] }
+    :left_behind(_) => { prove done.nesting.last() != intended.nesting.last() }
+    :inside_out | :upside_down => {}
+  }
+}
+
+spec fn is_in_turn(order: [Placing], count: Int) -> Bool {
+  places_each(order, count) and every at, placing in order { placing.index == at }
+}
+
+proof fn rest_is_nested(intended: [Placing], done: [Placing], section: Int) {
+  require is_in_turn(intended, intended.size), 0 < section < intended.size
+  require done == intended.without(section)
+  claim bindery.places_some(done, intended.size)
+  claim every index in 0..intended.size {
+    bindery.indexes(done).has(index) == (index != section)
+  } by {
+    if index != section {
+      prove bindery.indexes(done)[index - Int(index > section)] == index
+    }
+  }
+}
+
 proof fn mistake_is_thorough(plan: Plan, mistake: Mistake, intended: Job, done: Job) {
   require mistake.is_known(plan), intended.is_thorough(plan.shape)
-  require mistake.is_only_change(intended, done)
+  require intended.stray is none, mistake.is_only_change(intended, done)
+  require every work in intended.gatherings { is_in_turn(work.nesting, work.sections.size) }
   claim done.is_thorough(plan.shape)
 
   count = plan.shape.gatherings
@@ -60,6 +108,7 @@ proof fn mistake_is_thorough(plan: Plan, mistake: Mistake, intended: Job, done: 
       done.order,
       count,
     )
-    :strayed(_) => {}
+    :strayed(Stray { home, section, .. }) =>
+      rest_is_nested(intended.gatherings[home].nesting, done.gatherings[home].nesting, section)
   }
 }
