@@ -33,6 +33,9 @@ pub fn diagnose(plan: Plan, seen: [Page]) -> Verdict {
     every mistake in matches { mistake.is_known(plan) }
   }
 
+  // None is offered twice.
+  claim if result is :explained(matches, _) { counting.has_no_repeats(matches) }
+
   // A slip that did a piece no harm isn't offered to explain why that piece is upside down.
   claim if result is :explained(matches, _) {
     every mistake in matches { not mistake.upends_sound_piece(plan) }
@@ -167,6 +170,7 @@ fn reproducing(plan: Plan, tried: [Mistake], seen: [Page]) -> List<Mistake> {
   }
 
   claim every mistake in result { tried.has(mistake) }
+  claim if counting.has_no_repeats(tried) { counting.has_no_repeats(result) }
 
   tried.filter(mistake => mistake.job(plan).book(plan).pages() == seen)
 }

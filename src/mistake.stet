@@ -6,6 +6,7 @@ import ./bindery {
   GatheringWork, Job, Placing, SectionWork, SheetWork, Stray, in_turn, places_each, placings,
 }
 import ./bundle { Piece }
+import ./counting { has_no_repeats }
 import ./paper { Fold, Turn, taken_by }
 import ./plan { Plan, extent_after }
 import ./shape { Shape }
@@ -180,6 +181,7 @@ pub spec fn Shuffle.span(self) -> (Int, Int) {
 // The mistakes that disturb the gatherings `first` and `last`, and none outside them.
 pub fn suspects(plan: Plan, first: Int, last: Int) -> List<Mistake> {
   require 0 <= first <= last < plan.shape.gatherings
+  claim has_no_repeats(result)
   claim every mistake: Mistake {
     result.has(mistake)
       == (mistake.is_known(plan)
@@ -201,6 +203,7 @@ pub fn suspects(plan: Plan, first: Int, last: Int) -> List<Mistake> {
 // Each strip of either gathering in the other, if they're neighbours.
 fn strayings(plan: Plan, first: Int, last: Int) -> List<Mistake> {
   proved require 0 <= first < last < plan.shape.gatherings
+  claim has_no_repeats(result)
   claim every mistake: Mistake {
     result.has(mistake)
       == (mistake is :strayed(_) and mistake.is_known(plan) and mistake.span() == (first, last))
@@ -210,6 +213,7 @@ fn strayings(plan: Plan, first: Int, last: Int) -> List<Mistake> {
   if last != first + 1 { return found }
 
   for section, part in plan.shape.sections() {
+    invariant has_no_repeats(found)
     invariant every mistake: Mistake {
       found.has(mistake)
         == (mistake is :strayed(stray)
@@ -229,13 +233,15 @@ fn strayings(plan: Plan, first: Int, last: Int) -> List<Mistake> {
 
 // Each of these slips, with each choice of the pieces that it may have spoiled.
 fn upendings(plan: Plan, gathering: Int, known: [Slip]) -> List<Mistake> {
-  proved require every slip in known { slip.is_known(plan) }
+  proved require has_no_repeats(known), every slip in known { slip.is_known(plan) }
+  claim has_no_repeats(result)
   claim every mistake: Mistake {
     result.has(mistake) == mistake.upends_after(plan.shape, gathering, known)
   }
 
   var found = List<Mistake>()
   for at, slip in known {
+    invariant has_no_repeats(found)
     invariant every mistake: Mistake {
       found.has(mistake) == mistake.upends_after(plan.shape, gathering, known[..at])
     }
@@ -273,6 +279,7 @@ fn Slip.at_risk(self, shape: Shape) -> List<Pieces> {
 
 fn shuffles(first: Int, last: Int) -> List<Shuffle> {
   proved require 0 <= first < last
+  claim has_no_repeats(result)
   claim every shuffle: Shuffle {
     result.has(shuffle) == (shuffle.is_known(last + 1) and shuffle.span() == (first, last))
   }
@@ -283,6 +290,9 @@ fn shuffles(first: Int, last: Int) -> List<Shuffle> {
 }
 
 fn slips(plan: Plan) -> List<Slip> {
+  claim has_no_repeats(result)
+  claim every slip: Slip { result.has(slip) == slip.is_known(plan) }
+
   folding_slips(plan)
     + laying_slips(plan)
     + nesting_slips(plan.shape.sections().size)
@@ -290,10 +300,12 @@ fn slips(plan: Plan) -> List<Slip> {
 }
 
 fn folding_slips(plan: Plan) -> List<Slip> {
+  claim has_no_repeats(result)
   claim every slip: Slip { result.has(slip) == slip.is_in_folding(plan) }
 
   var found = List<Slip>()
   for index, section in plan.shape.sections() {
+    invariant has_no_repeats(found)
     invariant every slip: Slip {
       found.has(slip) == (slip.is_in_folding(plan) and slip.outermost_section() < index)
     }
@@ -307,6 +319,7 @@ fn folding_slips(plan: Plan) -> List<Slip> {
 fn folding_slips_of(plan: Plan, section: Int, piece: Piece) -> List<Slip> {
   proved require 0 <= section < plan.shape.section_count()
   proved require piece == plan.shape.section(section).piece
+  claim has_no_repeats(result)
   claim every slip: Slip {
     result.has(slip) == (slip.is_in_folding(plan) and slip.outermost_section() == section)
   }
@@ -314,6 +327,7 @@ fn folding_slips_of(plan: Plan, section: Int, piece: Piece) -> List<Slip> {
   count = plan.folds(piece).size
   var found = List<Slip>()
   for fold in 0..count {
+    invariant has_no_repeats(found)
     invariant every slip: Slip {
       found.has(slip) == (slip is :fold_reversed(part, at) and part == section and 0 <= at < fold)
     }
@@ -323,6 +337,7 @@ fn folding_slips_of(plan: Plan, section: Int, piece: Piece) -> List<Slip> {
 
   spec reversals = found
   for fold in 0..count {
+    invariant has_no_repeats(found)
     invariant every slip: Slip {
       found.has(slip)
         == (reversals.has(slip)
@@ -334,6 +349,7 @@ fn folding_slips_of(plan: Plan, section: Int, piece: Piece) -> List<Slip> {
 
   spec unswapped = found
   for fold in 0..count - 1 {
+    invariant has_no_repeats(found)
     invariant every slip: Slip {
       found.has(slip) == match slip {
         :folds_swapped(part, at) => part == section and at < fold and slip.is_in_folding(plan)
@@ -367,10 +383,12 @@ fn can_swap_folds(plan: Plan, piece: Piece, fold: Int) -> Bool {
 }
 
 fn laying_slips(plan: Plan) -> List<Slip> {
+  claim has_no_repeats(result)
   claim every slip: Slip { result.has(slip) == slip.is_in_laying(plan.shape) }
 
   var found = List<Slip>()
   for sheet in 0..plan.shape.sheets {
+    invariant has_no_repeats(found)
     invariant every slip: Slip {
       found.has(slip) == (slip is :sheet_turned(turned, _) and 0 <= turned < sheet)
     }
@@ -381,6 +399,7 @@ fn laying_slips(plan: Plan) -> List<Slip> {
   if plan.shape.strip is none { return found }
   spec turnings = found
   for sheet in 0..plan.shape.sheets {
+    invariant has_no_repeats(found)
     invariant every slip: Slip {
       found.has(slip) == (turnings.has(slip) or (slip is :wrong_cut(cut) and 0 <= cut < sheet))
     }
@@ -389,6 +408,7 @@ fn laying_slips(plan: Plan) -> List<Slip> {
   }
 
   for section in 0..plan.shape.sections().size {
+    invariant has_no_repeats(found)
     invariant every slip: Slip {
       found.has(slip)
         == (slip.is_in_laying(plan.shape)
@@ -402,12 +422,14 @@ fn laying_slips(plan: Plan) -> List<Slip> {
 }
 
 fn nesting_slips(section_count: Int) -> List<Slip> {
+  claim has_no_repeats(result)
   claim every slip: Slip { result.has(slip) == slip.is_in_nesting(section_count) }
 
   var found = List<Slip>()
   if section_count < 2 { return found }
 
   for section in 0..section_count {
+    invariant has_no_repeats(found)
     invariant every slip: Slip {
       found.has(slip)
         == (slip.is_in_nesting(section_count)
@@ -418,6 +440,7 @@ fn nesting_slips(section_count: Int) -> List<Slip> {
     found.push(:section_upside_down(section))
     spec earlier = found
     for inner in section + 1..section_count {
+      invariant has_no_repeats(found)
       invariant every slip: Slip {
         found.has(slip)
           == (earlier.has(slip)

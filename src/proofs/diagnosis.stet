@@ -381,6 +381,7 @@ pub fn is_always_found(plan: Plan, mistake: Mistake) -> Bool {
   proved require mistake.is_known(plan)
   claim result
 
+  // Only a piece that the slip has spoiled is tried the other way up.
   if mistake.upends_sound_piece(plan) { return true }
 
   (intended, done) = (Job.intended(plan), mistake.job(plan))
