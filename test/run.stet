@@ -47,11 +47,25 @@ fn main() {
     ("\r", "(wrong) Fold the right half behind the left."),
   ])
 
-  // The longest search: 2,048 leaves, with 16 cut sheets in each gathering.
+  // A long search: 2,048 leaves, with 16 cut sheets in each gathering.
   play([
     ("\r2\r2\r\x1b[C\r16\r32\r", "type pages 1-4096"),
     ("\t\t\t1-3968 4096-3969v\r", "One mistake would explain"),
     ("\r\x1b[F", "Sew through the spine"),
+  ])
+
+  // The most slips to try either way up: 16 cut sheets in one gathering, which is inside out.
+  play([
+    ("\r16\r8\r\x1b[C\r16\r", "type pages 1-4096"),
+    ("\t\t\t2049-4096 1-2048\r", "One mistake would explain"),
+    ("\r", "(wrong) Fold the gathering inside out"),
+  ])
+
+  // The longest duodecimo, with its last strip in the gathering before.
+  play([
+    ("\x1b[C\r\r\r\r\r170\r", "type pages 1-4080"),
+    ("\t\t\t1-4044 4065-4072 4045-4064 4073-4080\r", "One mistake would explain"),
+    ("\r", "(wrong) Nest the strip from gathering 170"),
   ])
 
   // The largest sheet.
