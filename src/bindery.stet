@@ -237,7 +237,6 @@ pub fn GatheringWork.nested(self, plan: Plan, gathering: Int, count: Int) -> Bun
       }
     }
 
-    invariant if @is_thorough(plan.shape) { nested.meets_in_spine() }
     invariant if @is_thorough(plan.shape) {
       every leaf: Leaf {
         nested.copies(leaf) == Int(
@@ -310,9 +309,7 @@ pub fn Job.part(self, plan: Plan, gathering: Int) -> Bundle {
   var held = @gatherings[gathering].gathered(plan, gathering)
   proof if @is_thorough(plan.shape) { own_leaves_stay(plan, self, gathering, held) }
   if @stray is some(Stray { home, section, host }) and host == gathering {
-    guest = @gatherings[home].section(plan, home, section)
-    proof if @is_thorough(plan.shape) { guest_is_apart(plan, held, gathering, guest, home) }
-    held.add(guest, :inside)
+    held.add(@gatherings[home].section(plan, home, section), :inside)
   }
 
   held
@@ -372,17 +369,12 @@ pub fn Job.book(self, plan: Plan) -> Bundle {
   parts = @parts(plan)
   var book = Bundle {}
   for at, Placing { index, position } in @order {
-    invariant every bound in book.front + book.back {
-      any done in indexes(@order)[..at] { @may_put_in(plan, done, bound.leaf) }
-    }
-
     invariant if @is_thorough(plan.shape) {
       every bound in book.front + book.back {
         any done in indexes(@order)[..at] { @puts_piece_in(plan, done, bound) }
       }
     }
 
-    invariant if @is_thorough(plan.shape) { book.meets_in_spine() }
     invariant Stack { front: book.front, back: book.back } == stacked(parts, @order[..at])
     invariant if @is_thorough(plan.shape) {
       every leaf: Leaf {
@@ -390,7 +382,6 @@ pub fn Job.book(self, plan: Plan) -> Bundle {
       }
     }
 
-    prove index == indexes(@order)[at]
     prove if @is_thorough(plan.shape) { book.shares_no_piece(parts[index]) } by {
       gatherings_share_no_piece(plan, self, book, indexes(@order)[..at], parts[index], index)
     }

@@ -213,7 +213,6 @@ fn strayings(plan: Plan, first: Int, last: Int) -> List<Mistake> {
   if last != first + 1 { return found }
 
   for section, part in plan.shape.sections() {
-    invariant has_no_repeats(found)
     invariant every mistake: Mistake {
       found.has(mistake)
         == (mistake is :strayed(stray)
@@ -241,7 +240,6 @@ fn upendings(plan: Plan, gathering: Int, known: [Slip]) -> List<Mistake> {
 
   var found = List<Mistake>()
   for at, slip in known {
-    invariant has_no_repeats(found)
     invariant every mistake: Mistake {
       found.has(mistake) == mistake.upends_after(plan.shape, gathering, known[..at])
     }
@@ -305,7 +303,6 @@ fn folding_slips(plan: Plan) -> List<Slip> {
 
   var found = List<Slip>()
   for index, section in plan.shape.sections() {
-    invariant has_no_repeats(found)
     invariant every slip: Slip {
       found.has(slip) == (slip.is_in_folding(plan) and slip.outermost_section() < index)
     }
@@ -327,7 +324,6 @@ fn folding_slips_of(plan: Plan, section: Int, piece: Piece) -> List<Slip> {
   count = plan.folds(piece).size
   var found = List<Slip>()
   for fold in 0..count {
-    invariant has_no_repeats(found)
     invariant every slip: Slip {
       found.has(slip) == (slip is :fold_reversed(part, at) and part == section and 0 <= at < fold)
     }
@@ -337,7 +333,6 @@ fn folding_slips_of(plan: Plan, section: Int, piece: Piece) -> List<Slip> {
 
   spec reversals = found
   for fold in 0..count {
-    invariant has_no_repeats(found)
     invariant every slip: Slip {
       found.has(slip)
         == (reversals.has(slip)
@@ -349,7 +344,6 @@ fn folding_slips_of(plan: Plan, section: Int, piece: Piece) -> List<Slip> {
 
   spec unswapped = found
   for fold in 0..count - 1 {
-    invariant has_no_repeats(found)
     invariant every slip: Slip {
       found.has(slip) == match slip {
         :folds_swapped(part, at) => part == section and at < fold and slip.is_in_folding(plan)
@@ -416,6 +410,9 @@ fn laying_slips(plan: Plan) -> List<Slip> {
     }
 
     for turn in Turn.all { found.push(:piece_turned(section, turn)) }
+
+    // This spares the prover a long search.
+    prove every turn: Turn { found.has(:piece_turned(section, turn)) }
   }
 
   found
@@ -429,7 +426,6 @@ fn nesting_slips(section_count: Int) -> List<Slip> {
   if section_count < 2 { return found }
 
   for section in 0..section_count {
-    invariant has_no_repeats(found)
     invariant every slip: Slip {
       found.has(slip)
         == (slip.is_in_nesting(section_count)
@@ -638,16 +634,7 @@ fn Pieces.upend(self, edit sections: List<SectionWork>) {
     sections[at] == SectionWork { ..was, is_upside_down: was.is_upside_down or @has(at) }
   }
 
-  upended = @sections()
-  for done, section in upended {
-    invariant sections.size == (old sections).size
-    invariant every at, was in old sections {
-      sections[at]
-        == SectionWork { ..was, is_upside_down: was.is_upside_down or upended[..done].has(at) }
-    }
-
-    sections[section].is_upside_down = true
-  }
+  for section in @sections() { sections[section].is_upside_down = true }
 }
 
 fn Shuffle.order(self, count: Int) -> List<Int> {

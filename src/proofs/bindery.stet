@@ -20,8 +20,6 @@ pub proof fn other_part_is_gathering(plan: Plan, job: Job, at: Int, part: Bundle
   require job.stray?.home != at, job.stray?.host != at
   claim is_gathering(plan, at, part) and part.front.size + part.back.size == plan.shape.slot_count()
 
-  prove every leaf: Leaf { job.puts_in(plan, at, leaf) == plan.prints(at, leaf) }
-
   gathering_has_size(plan, at, as_printed(part.front) + as_printed(part.back))
 }
 
@@ -44,10 +42,6 @@ pub proof fn home_has_size(plan: Plan, job: Job, stray: Stray, rest: Bundle, los
 
   claim rest.front.size + rest.back.size + lost.front.size + lost.back.size
     == plan.shape.slot_count()
-
-  prove every leaf: Leaf {
-    rest.copies(leaf) + lost.copies(leaf) == Int(plan.prints(stray.home, leaf))
-  }
 
   leaves =
     as_printed(rest.front) + as_printed(rest.back) + as_printed(lost.front) + as_printed(lost.back)
@@ -116,12 +110,6 @@ proof fn sheet_has_one_gathering(plan: Plan, leaf: Leaf, one: Int, other: Int) {
   claim one == other or not (0 <= plan.sheet_with(other, leaf) < plan.shape.sheets)
 }
 
-proof fn guest_is_apart(plan: Plan, own: Bundle, host: Int, guest: Bundle, home: Int) {
-  require host != home, every bound in own.front + own.back { plan.prints(host, bound.leaf) }
-  require every bound in guest.front + guest.back { plan.prints(home, bound.leaf) }
-  claim own.shares_no_piece(guest)
-}
-
 // A gathering's own nesting has all that ends up in it, but for a section that strays in.
 proof fn own_leaves_stay(plan: Plan, job: Job, gathering: Int, own: Bundle) {
   require job.is_thorough(plan.shape), 0 <= gathering < plan.shape.gatherings
@@ -129,9 +117,7 @@ proof fn own_leaves_stay(plan: Plan, job: Job, gathering: Int, own: Bundle) {
   require every bound in own.front + own.back { plan.prints(gathering, bound.leaf) }
 
   spec home = if job.stray is some(stray) { stray.home } else { gathering }
-  claim every bound in own.front + own.back { job.puts_piece_in(plan, gathering, bound) } by {
-    sheet_has_one_gathering(plan, bound.leaf, gathering, home)
-  }
+  claim every bound in own.front + own.back { job.puts_piece_in(plan, gathering, bound) }
 
   claim every leaf: Leaf {
     own.copies(leaf) == Int(plan.prints(gathering, leaf) and job.puts_in(plan, gathering, leaf))
@@ -157,7 +143,6 @@ proof fn printed_leaf_is_put_in(plan: Plan, job: Job, leaf: Leaf) {
     }
   } by {
     host = job.stray?.host else at
-    prove job.puts_in(plan, at, leaf) or job.puts_in(plan, host, leaf)
     prove indexes(job.order).has(at) and indexes(job.order).has(host)
   }
 }

@@ -197,6 +197,8 @@ proof fn loan_makes_strangers(plan: Plan, parts: [Bundle], order: [Placing], loa
 
   prove book[start + spilled] == run[spilled] and book[start + lent] == run[lent]
   stranger_at(plan, book, loan.home, start + spilled, loan.host)
+
+  // The stray section's leaf that's furthest from home is in the host's own place.
   stranger_at(plan, book, loan.host, start + lent, loan.home)
 }
 
@@ -338,16 +340,7 @@ fn loan_of(plan: Plan, job: Job, stray: Stray) -> ProofOnly<Loan> {
   }
 
   spec loan = Loan { home, host, start: own.front.size, size: guest.front.size + guest.back.size }
-  proof guest_is_held(plan, loan, own, guest, parts[host])
   proof_only(loan)
-}
-
-proof fn guest_is_held(plan: Plan, loan: Loan, own: Bundle, guest: Bundle, both: Bundle) {
-  require every bound in own.front + own.back { plan.prints(loan.host, bound.leaf) }
-  require every bound in guest.front + guest.back { plan.prints(loan.home, bound.leaf) }
-  require loan.start == own.front.size, loan.size == guest.front.size + guest.back.size
-  require both.front == own.front + guest.front, both.back == guest.back + own.back
-  claim loan.is_held_in(plan, both.front + both.back)
 }
 
 // What a proof needs to know of the book that a job makes.

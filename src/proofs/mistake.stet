@@ -78,13 +78,7 @@ proof fn rest_is_nested(intended: [Placing], done: [Placing], section: Int) {
   require is_in_turn(intended, intended.size), 0 < section < intended.size
   require done == intended.without(section)
   claim bindery.places_some(done, intended.size)
-  claim every index in 0..intended.size {
-    bindery.indexes(done).has(index) == (index != section)
-  } by {
-    if index != section {
-      prove bindery.indexes(done)[index - Int(index > section)] == index
-    }
-  }
+  claim every index in 0..intended.size { bindery.indexes(done).has(index) == (index != section) }
 }
 
 proof fn mistake_is_thorough(plan: Plan, mistake: Mistake, intended: Job, done: Job) {
