@@ -387,7 +387,7 @@ fn laying_slips(plan: Plan) -> List<Slip> {
       found.has(slip) == (slip is :sheet_turned(turned, _) and 0 <= turned < sheet)
     }
 
-    for turn in Turn.all { found.push(:sheet_turned(sheet, turn)) }
+    found.append(Turn.all.map(turn => Slip.sheet_turned(sheet, turn)))
   }
 
   if plan.shape.strip is none { return found }
@@ -409,10 +409,7 @@ fn laying_slips(plan: Plan) -> List<Slip> {
           and not (slip is :piece_turned(later, _) and later >= section))
     }
 
-    for turn in Turn.all { found.push(:piece_turned(section, turn)) }
-
-    // This spares the prover a long search.
-    prove every turn: Turn { found.has(:piece_turned(section, turn)) }
+    found.append(Turn.all.map(turn => Slip.piece_turned(section, turn)))
   }
 
   found
