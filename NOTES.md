@@ -6,17 +6,21 @@ None.
 ## Rules that must always hold
 1. The two pages of a leaf stay back to back, whatever is done to the sheet.
 2. Unfolding gives me back exactly the sheet that I folded.
-3. I'm offered a mistake only if it gives my pages, in my order and the same way up.
+3. I'm offered a mistake only for a stretch that lacks nothing, and only if it gives that stretch's
+   pages, in my order and the same way up.
 4. A missing leaf is never explained away as misfolding.
-5. If one of the mistakes that the program knows gives my pages, I'm told of it once, unless
-   they're in order or just as the layout makes them.
+5. If one of the mistakes that the program knows gives a stretch's pages, I'm told of it once,
+   unless they're in order or just as the layout makes them.
 6. Leaves that I'm told are joined were neighbours on the sheet, and meet in the spine. A joined
    leaf is never shown as single.
 7. No mistake loses a leaf or repeats one, even when a strip changes gatherings.
-8. A complete copy is never called incomplete, and the leaves named as missing are just the absent
-   ones.
+8. A complete stretch is never called incomplete, and the leaves named as missing are just the
+   absent ones.
 9. An explanation tells me all that the binder did otherwise than intended, and nothing else was
    done differently.
+10. Nothing in my copy is passed over or counted twice. Each gathering is either in exactly one
+    fault, or is complete, in order and in its place. Each page that I list is judged in exactly one
+    stretch.
 
 ## Other rules
 - A sheet has up to 16 leaves each way, a gathering up to 16 sheets, and the part being checked up
@@ -40,7 +44,22 @@ None.
   after its middle fold, even if a narrow flap has made them unequal.
 - A strip is tried in the very middle of the gathering just before or after its own, among those
   being checked. It's folded as intended and the right way up, and the rest is nested as intended.
-- A copy that lacks a leaf is offered no mistake.
+- The copy divides into stretches after a gathering whenever all the listed pages of that gathering
+  and earlier ones come before all those of later ones, but not between two that are wholly missing.
+- A page from outside the gatherings being checked plays no part in the dividing. It goes with the
+  page listed just before it, or with the first stretch if it's listed first.
+- While a typed layout doesn't fold into order, the whole copy is one stretch.
+- Each stretch is judged as though it were the whole copy, but its gatherings keep their numbers.
+  One that isn't complete and in order is one fault.
+- With several faults, the headline counts them, and every gathering of their stretches.
+- Findings lists the faults in the order of their gatherings, and names each one's gatherings and
+  pages unless just one gathering is being checked. It says how many others are in order.
+- A wholly missing gathering, or a run of them, is told in one sentence and not leaf by leaf.
+- The joins are those of the chosen fault's gatherings, after the chosen mistake or else as
+  intended. A change to her list or to the plan puts the choice back on the first fault.
+- A mistake's steps cover only its own stretch if there are several faults, and otherwise the whole
+  book. On a fault with no mistake, Enter opens the whole book's intended work at that fault's first
+  gathering. `m` goes round the mistakes of every fault.
 - If a changed fold leaves another size of packet, the folds after it become the usual ones.
 - Changing the sheet's size or its cut resets the folds and the layout. Changing the number of
   sheets resets the layout.
@@ -49,6 +68,6 @@ None.
 - If a typed layout doesn't fold into order, the status line says what it gives. A copy that matches
   it is put down to the layout, and a copy in order is never put down to a mistake.
 - Repeated pages, pages from elsewhere and pages that aren't backed as printed are reported, and no
-  mistake is offered for such a copy. A spare page doesn't make the rest count as jumbled.
-- She's told where to look for a missing leaf's stub only if the rest of the copy is as intended.
+  mistake is offered for such a stretch. A spare page doesn't make the rest count as jumbled.
+- She's told where to look for a missing leaf's stub only if the rest of its stretch is as intended.
   Otherwise she's told what its join was meant to be, since a misfolding can change that.
