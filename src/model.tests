@@ -321,3 +321,40 @@ pub fn every_mistake(plan: Plan) -> List<Mistake> {
 
   mistakes
 }
+
+// The gatherings `first..end`, and the listed pages that are judged with them.
+pub data ModelStretch { first: Int, end: Int, seen: List<Page> = [] }
+
+fn home_of(plan: Plan, page: Page) -> Int? {
+  size = 2 * plan.shape.sheets * plan.shape.extent.columns * plan.shape.extent.rows
+  for at in 0..plan.shape.gatherings {
+    if at * size <= page.number - plan.shape.first_page < (at + 1) * size { return at }
+  }
+
+  none
+}
+
+pub fn stretches(plan: Plan, seen: [Page]) -> List<ModelStretch> {
+  intended = ModelBook.new(plan, none).pages()
+  if intended != List.filled_by(intended.size, at => Page { number: plan.shape.first_page + at }) {
+    return [ModelStretch { first: 0, end: plan.shape.gatherings, seen: copy seen }]
+  }
+
+  homes = seen.filter_map(page => home_of(plan, page))
+  var found: List<ModelStretch> = [ModelStretch { first: 0, end: 1 }]
+  for next in 1..plan.shape.gatherings {
+    if homes.map(home => home >= next).is_sorted() and (homes.has(next - 1) or homes.has(next)) {
+      found.push(ModelStretch { first: next, end: next })
+    }
+
+    found[found.size - 1].end += 1
+  }
+
+  var current = 0
+  for page in seen {
+    if home_of(plan, page) is some(home) { current = found.count(it => it.end <= home) }
+    found[current].seen.push(page)
+  }
+
+  found
+}

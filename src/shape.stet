@@ -111,6 +111,18 @@ pub fn Shape.first_page_of(self, gathering: Int) -> Int {
   @first_page + gathering * @gathering_pages()
 }
 
+// The gathering that this page was printed for, if it's one of these.
+pub fn Shape.gathering_with(self, number: Int) -> Int? {
+  proved require @is_in_range()
+  claim match result {
+    some(at) => 0 <= at < @gatherings and @start_of(at) <= number < @start_of(at + 1)
+    none => not (@first_page <= number < @end())
+  }
+
+  if not (@first_page <= number <= @last_page()) { return none }
+  (number - @first_page) / @gathering_pages()
+}
+
 // A gathering's first page, for claims.
 pub spec fn Shape.start_of(self, gathering: Int) -> Int {
   @first_page + 2 * (gathering * @slot_count())
