@@ -178,6 +178,21 @@ pub spec fn Shuffle.span(self) -> (Int, Int) {
   }
 }
 
+// The same mistake, made so many gatherings further on.
+pub fn Mistake.shifted(self, count: Int) -> Mistake {
+  claim result.span() == (@span().0 + count, @span().1 + count)
+
+  match self {
+    :within(gathering, slip) => :within(gathering + count, slip)
+    :upended(gathering, slip, pieces) => :upended(gathering + count, slip, pieces)
+    :misgathered(:swapped(first, second)) => :misgathered(:swapped(first + count, second + count))
+    :misgathered(:moved(from, to)) => :misgathered(:moved(from + count, to + count))
+    :tucked(guest, host) => :tucked(guest + count, host + count)
+    :strayed(Stray { home, section, host }) =>
+      :strayed(Stray { home: home + count, section, host: host + count })
+  }
+}
+
 // The mistakes that disturb the gatherings `first` and `last`, and none outside them.
 pub fn suspects(plan: Plan, first: Int, last: Int) -> List<Mistake> {
   require 0 <= first <= last < plan.shape.gatherings

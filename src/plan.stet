@@ -318,6 +318,23 @@ pub fn Plan.reshape(edit self, shape: Shape) {
   @shape = shape
 }
 
+// The plan for the gatherings `first..end`, as though only they were being checked.
+pub fn Plan.excerpt(self, first: Int, end: Int) -> Plan {
+  require 0 <= first < end <= @shape.gatherings
+  claim result.shape.gatherings == end - first
+  claim result.shape.first_page == @shape.start_of(first)
+    and result.shape.end() == @shape.start_of(end)
+  claim Shape { ..result.shape, gatherings: @shape.gatherings, first_page: @shape.first_page }
+    == @shape
+  claim result.main_folds == @main_folds
+    and result.strip_folds == @strip_folds
+    and result.layout == @layout
+
+  shape = Shape { ..@shape, gatherings: end - first, first_page: @shape.first_page_of(first) }
+  if shape.refusal() is not none { panic("part of a book is within the limits") }
+  Plan { ..self, shape }
+}
+
 // The size of a piece just before one of its folds.
 pub fn Plan.extent_before(self, piece: Piece, fold: Int) -> Extent {
   extent_after(@shape.extent_of(piece), @folds(piece)[..fold]) else panic("a plan's folds all fit")

@@ -1,0 +1,36 @@
+import ./model { ModelBook, every_mistake }
+import ./samples { AnyPlan, usual_plan }
+
+test "a stretch's mistakes keep their gatherings' numbers in the book" {
+  book = usual_plan(:octavo, 20)
+  expect Stretch.new(book, 2, 3, pages.parse("41-48 33-40")).matches()
+    == [:within(2, :fold_reversed(0, 2)), :within(2, :wrong_flap(0, 1))]
+  expect Stretch.new(book, 2, 4, pages.parse("49-64 33-48")).matches()
+    == [:misgathered(:swapped(2, 3))]
+}
+
+test "a stretch is a fault unless it has just its own pages, in order" {
+  book = usual_plan(:octavo, 20)
+  listed = each("33-48", "33-46", "33-49", "1-16", "")
+  expect Stretch.new(book, 2, 3, pages.parse(listed)).is_fault() == (listed != "33-48")
+}
+
+test "the gatherings that a mistake disturbs are explained just as the whole book is" (
+  drawn: AnyPlan,
+  pick: u16,
+) {
+  set_time_limit(120s)
+  book = AnyPlan { ..drawn, gatherings: 3 }.imposed()
+
+  // Slips far outnumber the mistakes that involve several gatherings.
+  is_slip = each(false, true)
+  known = every_mistake(book).filter(it => (it is :within(_, _) | :upended(_, _, _)) == is_slip)
+  seen = ModelBook.new(book, known[pick % known.size]).pages()
+  faults = model.stretches(book, seen)
+    .map(it => Stretch.new(book, it.first, it.end, it.seen))
+    .filter(it => it.is_fault())
+  match diagnose(book, seen) {
+    :explained(found, _) => expect faults is [fault] and fault.matches() == found
+    else => expect faults.is_empty()
+  }
+}
