@@ -1,8 +1,8 @@
 import ./keyboard { after, down, left, page_down, up }
 import ./model { ModelBook, every_mistake }
-import ./pages
+import ./pages { Page }
 import ./samples { AnyPlan, usual_plan }
-import ./shape { Format }
+import ./shape { Format, Shape }
 
 // The screen for a copy of three octavo gatherings.
 fn findings(listed: Str, keys: Str = "") -> Text {
@@ -33,6 +33,14 @@ test "a missing leaf is named with its conjugate, and no mistake is offered" {
 test "a missing pair leaves no stub" {
   screen = findings("1-6 11-48")
   expect screen.contains("Leaf 7/8 is missing. So is 9/10") and not screen.contains("jumbled")
+}
+
+test "wholly missing gatherings are told in a sentence, among the leaves that are missing" {
+  screen = findings("1-14")
+  expect screen.contains("17 leaves are missing, which no misfolding explains.")
+  expect screen.contains("Leaf 15/16 is missing.") and screen.count("Leaf") == 1
+  expect screen.contains("Gatherings 2-3 (pages 17-48) are missing.")
+  expect findings("17-48").contains("Gathering 1 (pages 1-16) is missing.")
 }
 
 test "slips in the list are pointed out" {
@@ -104,6 +112,32 @@ test "each explanation is shown with the model's joins and single leaves" (
   }
 }
 
+// How each sentence about these leaves should start, if the book should have had these pages.
+fn losses_modelled(book: Shape, sound: [Page], missing: [Int]) -> List<Text> {
+  size = book.gathering_leaves()
+  whole = missing.map(at => at / size).filter(it => missing.count(at => at / size == it) == size)
+  var named = List<Text>()
+  for at in missing {
+    first = at / size
+    if not whole.has(first) {
+      named.push("Leaf {sound[2 * at].number}/{sound[2 * at + 1].number} is missing")
+    } else if at % size == 0 and not whole.has(first - 1) {
+      var end = first
+      while whole.has(end) { end += 1 }
+      range = "(pages {book.first_page + 2 * at}-{book.first_page + 2 * end * size - 1})"
+      named.push(
+        if end == first + 1 {
+          "Gathering {end} {range} is missing"
+        } else {
+          "Gatherings {first + 1}-{end} {range} are missing"
+        }
+      )
+    }
+  }
+
+  named
+}
+
 type Losses = List<u8> where 1 <= it.size <= 4
 
 test "just the leaves that were taken out are named and marked" (drawn: AnyPlan, losses: Losses) {
@@ -111,7 +145,7 @@ test "just the leaves that were taken out are named and marked" (drawn: AnyPlan,
   book = ModelBook.new(made, none)
   var seen = book.pages()
   missing = Set.of(losses.map(loss => Int(loss) % (seen.size / 2))).keys().sorted()
-  named = missing.map(at => "Leaf {seen[2 * at].number}/{seen[2 * at + 1].number} is missing")
+  named = losses_modelled(made.shape, seen, missing)
   for at in reverse missing { seen.remove_range(2 * at, 2 * at + 2) }
 
   examined = Examination.new(made, pages.format(seen))
@@ -122,7 +156,7 @@ test "just the leaves that were taken out are named and marked" (drawn: AnyPlan,
 
   expect examined.matches().is_empty()
   expect report.details(examined)
-      .filter(it => it.starts_with("Leaf"))
+      .filter(it => it.contains("missing"))
       .map(it => Text(it.cut('.').0))
     == named
   expect joins_shown(examined, none)

@@ -1,6 +1,6 @@
 // Says what an examination found.
 import extra/tui { Run, Style }
-import ./bundle
+import ./bundle { BoundLeaf }
 import ./diagnosis { Verdict }
 import ./examination { Examination }
 import ./inventory { Inventory }
@@ -96,23 +96,47 @@ fn inventory_details(examined: Examination, seen: [Page], inventory: Inventory) 
     )
   }
 
+  paragraphs + losses(examined, seen, inventory.missing_leaves)
+}
+
+// A sentence for each run of gatherings that's wholly missing, and for each other missing leaf.
+fn losses(examined: Examination, seen: [Page], missing: [Int]) -> List<Text> {
+  shape = examined.plan.shape
   leaves = examined.intended.leaves()
   partners = bundle.conjugates(leaves)
   is_as_intended = pages.follows(seen, examined.intended.pages())
-  for at in inventory.missing_leaves {
-    remark = match partners[at] {
-      // Another folding may have joined it to another leaf.
-      none if not is_as_intended => "Folded as intended, it would be a single leaf."
-      some(other) if not is_as_intended =>
-        "Folded as intended, it would be joined to {wording.leaf(leaves[other])}."
-      none => "It was a single leaf."
-      some(other) if inventory.missing_leaves.has(other) =>
-        "So is {wording.leaf(leaves[other])}, which was joined to it."
-      some(other) => "Look for its stub on {wording.leaf(leaves[other])}."
+
+  var missing_from = List.filled(shape.gatherings, List<Int>())
+  for at in missing { missing_from[at / shape.gathering_leaves()].push(at) }
+
+  var paragraphs = List<Text>(), first = 0
+  for run in missing_from.chunks_by(lost => lost.size == shape.gathering_leaves()) {
+    if run[0].size == shape.gathering_leaves() {
+      name = wording.capitalized(wording.gatherings(shape, first, first + run.size))
+      paragraphs.push("{name} {if run.size == 1 { "is" } else { "are" }} missing.")
+    } else {
+      for at in run.flat_map(lost => lost) {
+        remark = join_remark(leaves, partners[at], missing, is_as_intended)
+        paragraphs.push("Leaf {wording.leaf(leaves[at])} is missing. {remark}")
+      }
     }
 
-    paragraphs.push("Leaf {wording.leaf(leaves[at])} is missing. {remark}")
+    first += run.size
   }
 
   paragraphs
+}
+
+// What she's told of the leaf that a missing one was joined to.
+fn join_remark(leaves: [BoundLeaf], partner: Int?, missing: [Int], is_as_intended: Bool) -> Text {
+  match partner {
+    // Another folding may have joined it to another leaf.
+    none if not is_as_intended => "Folded as intended, it would be a single leaf."
+    some(other) if not is_as_intended =>
+      "Folded as intended, it would be joined to {wording.leaf(leaves[other])}."
+    none => "It was a single leaf."
+    some(other) if missing.has(other) =>
+      "So is {wording.leaf(leaves[other])}, which was joined to it."
+    some(other) => "Look for its stub on {wording.leaf(leaves[other])}."
+  }
 }

@@ -59,8 +59,12 @@ pub fn section(book: Shape, index: Int) -> Text {
   if book.sheets == 1 { "the {piece}" } else { "{sheet(book, part.sheet)}'s {piece}" }
 }
 
-pub fn gathering(book: Shape, index: Int) -> Text {
-  "gathering {index + 1} (pages {book.first_page_of(index)}-{book.first_page_of(index + 1) - 1})"
+pub fn gathering(book: Shape, index: Int) -> Text { gatherings(book, index, index + 1) }
+
+// The gatherings `first..end`, as in "gatherings 4-5 (pages 49-80)".
+pub fn gatherings(book: Shape, first: Int, end: Int) -> Text {
+  name = if end == first + 1 { "gathering {end}" } else { "gatherings {first + 1}-{end}" }
+  "{name} (pages {book.first_page_of(first)}-{book.first_page_of(end) - 1})"
 }
 
 pub fn capitalized(text: Str) -> Text { text[..1].upper_ascii() + text[1..] }
