@@ -92,9 +92,9 @@ fn pictures(walk: Walk) -> List<Frame> {
     :nested(gathering, count) => unopened(job.gatherings[gathering].nested(plan, gathering, count))
     :turned(gathering) => unopened(job.gatherings[gathering].gathered(plan, gathering))
     :strayed(stray) => unopened(job.part(plan, stray.host))
-    :gathered => unopened(job.book(plan))
+    :gathered => [joins.draw_unopened(walk.bound_leaves())]
     :opened => {
-      leaves = job.book(plan).leaves()
+      leaves = walk.bound_leaves()
       [joins.draw("Still joined", leaves, bundle.conjugates(leaves))]
     }
   }

@@ -1,5 +1,6 @@
 // A binder's job, taken one step at a time in either direction.
 import ./bindery { Job, Stray }
+import ./bundle { BoundLeaf }
 import ./mistake { Mistake }
 import ./paper { Fold, Packet }
 import ./plan { Plan }
@@ -32,6 +33,9 @@ pub type Walk {
   pub readonly plan: Plan,
   pub readonly mistake: Mistake?,
   pub readonly job: Job,
+  // It covers the gatherings `first..end`.
+  first: Int,
+  end: Int,
   stages: List<Stage>,
   at: Size = 0,
   // Counted from 0, with each fold as a step.
@@ -40,15 +44,21 @@ pub type Walk {
 }
 
 pub fn Walk.new(plan: Plan, mistake: Mistake?) -> Walk {
+  Walk.through(plan, mistake, 0, plan.shape.gatherings)
+}
+
+// The work on just the gatherings `first..end`, which include all that the mistake involves.
+pub fn Walk.through(plan: Plan, mistake: Mistake?, first: Int, end: Int) -> Walk {
   job = if mistake is some(made) { made.job(plan) } else { Job.intended(plan) }
   var stages = List<Stage>()
-  for gathering in 0..plan.shape.gatherings { stages.append(stages_of(plan, job, gathering)) }
+  for gathering in first..end { stages.append(stages_of(plan, job, gathering)) }
   if job.stray is some(stray) { stages.push(:strayed(stray)) }
-  if plan.shape.gatherings > 1 { stages.push(:gathered) }
+  if end - first > 1 { stages.push(:gathered) }
   stages.push(:opened)
 
-  fold_count = job.gatherings.sum(work => work.sections.sum(section => section.folds.size))
-  Walk { plan, mistake, job, step_count: stages.size + fold_count, stages }
+  fold_count =
+    job.gatherings[first..end].sum(work => work.sections.sum(section => section.folds.size))
+  Walk { plan, mistake, job, first, end, step_count: stages.size + fold_count, stages }
 }
 
 fn stages_of(plan: Plan, job: Job, gathering: Int) -> List<Stage> {
@@ -69,6 +79,12 @@ fn stages_of(plan: Plan, job: Job, gathering: Int) -> List<Stage> {
 }
 
 pub fn Walk.stage(self) -> read Stage { @stages[@at] }
+
+// The leaves of its gatherings, once they've been put together.
+pub fn Walk.bound_leaves(self) -> List<BoundLeaf> {
+  size = @plan.shape.gathering_leaves()
+  copy @job.book(@plan).leaves()[@first * size..@end * size]
+}
 
 // The fold that the next step makes, if it makes one.
 pub fn Walk.next_fold(self) -> Fold? {
@@ -108,6 +124,11 @@ pub fn Walk.to_start(edit self) {
 
 pub fn Walk.to_end(edit self) {
   while @forward() {}
+}
+
+pub fn Walk.to_gathering(edit self, gathering: Int) {
+  @to_start()
+  while @stage().gathering() != gathering and @forward() {}
 }
 
 pub fn Walk.to_next_gathering(edit self) {

@@ -118,3 +118,22 @@ test "skipping by gatherings stops at the start of each" {
 
   expect steps == [3, 6, 7, 6, 3, 0, 0]
 }
+
+test "a walk through some of the gatherings has only their steps and their leaves" {
+  made = usual_plan(:folio, 4)
+  one = Walk.through(made, :within(2, :upside_down), 2, 3)
+  expect kinds(one) == "0 1 up turn open" and one.stage().gathering() == 2
+  expect one.bound_leaves().map(it => it.recto().number) == [12, 10]
+
+  two = Walk.through(made, :tucked(2, 1), 1, 3)
+  expect kinds(two) == "0 1 up 0 1 up gather open"
+  expect two.bound_leaves().map(it => it.recto().number) == [5, 9, 11, 7]
+}
+
+test "it can go straight to the start of a gathering" {
+  var walk = Walk.new(usual_plan(:folio, 3), none)
+  for gathering in [2, 0, 1] {
+    walk.to_gathering(gathering)
+    expect walk.step == 3 * gathering
+  }
+}
