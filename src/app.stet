@@ -92,7 +92,7 @@ fn App.show_screen(edit self) {
     :findings => {
       @findings.show(@examined)
       if ui.is_pressed(:enter) {
-        @steps = StepsScreen.new(@plan, @findings.mistake(@examined))
+        @steps = StepsScreen.new(@plan, @findings.choice(@examined)?.mistake)
         @go_to(:steps)
       }
     }

@@ -2,12 +2,14 @@
 // search of a large book takes a moment.
 import ./bindery { Job }
 import ./bundle { Bundle }
-import ./diagnosis { Verdict, diagnose }
+import ./diagnosis
+import ./division { Boundary }
 import ./mistake { Mistake }
 import ./pages { ListError, Page }
 import ./plan { Plan }
+import ./stretch { Stretch }
 
-pub type Outcome = blank | unreadable(ListError) | judged(seen: List<Page>, Verdict)
+pub type Outcome = blank | unreadable(ListError) | judged(List<Frozen<Stretch>>)
 
 pub type Examination {
   pub readonly plan: Plan,
@@ -32,28 +34,39 @@ pub fn Examination.new(plan: Plan, listed: Str) -> Examination {
 
 fn judge(plan: Plan, listed: Str) -> Outcome {
   claim if pages.parse(listed) returns read_pages {
-    read_pages.is_empty() or result == :judged(read_pages, diagnose(plan, read_pages))
+    read_pages.is_empty() or result == :judged(collate(plan, read_pages))
   }
 
   // There's no verdict on a list that's blank or can't be read.
-  claim if result is :judged(judged_pages, _) {
-    pages.parse(listed) returns read_pages and read_pages == judged_pages and read_pages.size > 0
+  claim if result is :judged(_) {
+    pages.parse(listed) returns read_pages and read_pages.size > 0
   }
 
   seen = pages.parse(listed) catch problem { return :unreadable(problem) }
-  if seen.is_empty() { :blank } else { :judged(seen, diagnose(plan, seen)) }
+  if seen.is_empty() { :blank } else { :judged(collate(plan, seen)) }
 }
 
-// The mistakes that explain the copy.
-pub fn Examination.matches(self) -> List<Mistake> {
-  // The screens offer all that the search found, and only what gives the pages that were listed.
-  claim if @outcome is :judged(_, :explained(found, _)) { result == found }
-  claim every mistake in result {
-    @outcome is :judged(seen, _) and mistake.job(@plan).book(@plan).pages() == seen
+fn collate(plan: Plan, seen: [Page]) -> List<Frozen<Stretch>> {
+  count = plan.shape.gatherings
+  found: List<Boundary> = if diagnosis.is_in_order(plan, Job.intended(plan).book(plan).pages()) {
+    division.boundaries(seen.map(page => plan.shape.gathering_with(page.number)), count)
+  } else {
+    [Boundary { gatherings: 0, pages: 0 }, Boundary { gatherings: count, pages: seen.size }]
   }
 
-  if @outcome is :judged(_, :explained(found, _)) { found } else { [] }
+  List.filled_by(found.size - 1, at => {
+    (from, to) = (found[at], found[at + 1])
+    Frozen.of(Stretch.new(plan, from.gatherings, to.gatherings, seen[from.pages..to.pages]))
+  })
 }
+
+// The stretches that aren't complete and in order.
+pub fn Examination.faults(self) -> List<Frozen<Stretch>> {
+  if @outcome is :judged(stretches) { stretches.filter(it => it.is_fault()) } else { [] }
+}
+
+// The mistakes that are on offer, fault by fault.
+pub fn Examination.matches(self) -> List<Mistake> { @faults().flat_map(fault => fault.matches()) }
 
 // False if a typed layout doesn't suit the intended folds.
 pub fn Examination.folds_into_order(self) -> Bool {

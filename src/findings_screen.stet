@@ -1,13 +1,13 @@
-// The screen that reports what explains the copy, and which of its leaves should be joined.
+// The screen that reports each of the copy's faults, and which of its leaves should be joined.
 import extra/term_ui as ui
-import extra/tui { Frame }
+import extra/tui { Frame, Run }
 import ./bundle
-import ./diagnosis { disturbed_gatherings }
 import ./examination { Examination }
 import ./joins
 import ./mistake { Mistake }
 import ./picture { Viewport }
 import ./report
+import ./stretch { Stretch }
 import ./wording
 
 pub const help = "↑↓ choose or scroll   Enter step through the folding"
@@ -16,63 +16,95 @@ pub type FindingsScreen { chosen: Size = 0, viewport: Viewport = Viewport {} }
 
 pub fn FindingsScreen.new() -> FindingsScreen { FindingsScreen {} }
 
-// The explanation that's selected, if there are any.
-pub fn FindingsScreen.mistake(self, examined: Examination) -> Mistake? {
-  examined.matches().get(@chosen)
+// What the arrows stop at: one of a fault's explanations, or else one of its details.
+pub data Finding {
+  fault: Frozen<Stretch>,
+  mistake: Mistake? = none,
+  // The paragraphs that introduce a fault go with its first finding.
+  opening: List<Run> = [],
+  label: Text,
+  text: Text,
+}
+
+fn findings_of(examined: Examination) -> List<Finding> {
+  faults = examined.faults()
+  var found = List<Finding>()
+  for at, fault in faults {
+    first = found.size
+    (details, matches) = (report.details(examined, fault.value), fault.matches())
+    var opening = report.heading(examined.plan.shape, faults, at)
+    if matches.is_empty() {
+      found.append(details.map(text => Finding { fault, label: "-", text }))
+    } else {
+      opening.append(details.map(text => Run { text }))
+      for index, mistake in matches {
+        text = wording.mistake(examined.plan, mistake)
+        found.push(Finding { fault, mistake, label: "{index + 1}.", text })
+      }
+    }
+
+    found[first].opening = opening
+  }
+
+  found
+}
+
+// The finding that's selected, if there's a fault.
+pub fn FindingsScreen.choice(self, examined: Examination) -> Finding? {
+  findings_of(examined).get(@chosen)
 }
 
 pub fn FindingsScreen.show(edit self, examined: Examination) {
+  found = findings_of(examined)
   ui.row(height: :fill, gap: 2, () => {
-    ui.column(width: :percent(55), gap: 1, () => @show_report(examined))
-    @viewport.show([joins_picture(examined, @mistake(examined))])
+    ui.column(width: :percent(55), gap: 1, () => @show_report(examined, found))
+    @viewport.show([joins_picture(examined, found.get(@chosen))])
   })
 }
 
-fn FindingsScreen.show_report(edit self, examined: Examination) {
+fn FindingsScreen.show_report(edit self, examined: Examination, found: [Finding]) {
   ui.styled_text([report.headline(examined)])
-  paragraphs = report.details(examined)
-  matches = examined.matches()
-  if matches.is_empty() {
-    return ui.scroll_list("details", paragraphs.size, at => ui.text("{paragraphs[at]}\n"))
+  :judged(stretches) = examined.outcome else return
+  if found.is_empty() {
+    // The stretches are all in order, so what's said of one holds for the copy.
+    for paragraph in report.details(examined, stretches[0].value) { ui.text(paragraph) }
+    return
   }
 
-  for paragraph in paragraphs { ui.text(paragraph) }
-  @chosen = ui.list("matches", matches.size, @chosen, at => ui.row(gap: 1, () => {
-    ui.label("{at + 1}.")
-    ui.text(wording.mistake(examined.plan, matches[at]), width: :fill)
-  }))
+  // A lone fault's opening stays in view.
+  faults = examined.faults()
+  if faults.size == 1 { show_opening(found[0].opening) }
+  chosen = ui.list("findings", found.size, @chosen, at => {
+    if faults.size > 1 { show_opening(found[at].opening, follows_another: at > 0) }
+    ui.row(gap: 1, () => {
+      ui.label(found[at].label)
+      ui.text(found[at].text, width: :fill)
+    })
+  })
+
+  if report.remainder(examined.plan.shape, faults) is some(text) { ui.text(text) }
+  if found[chosen].fault.first != found[@chosen].fault.first { @viewport = Viewport {} }
+  @chosen = chosen
 }
 
-fn joins_picture(examined: Examination, mistake: Mistake?) -> Frame {
+fn show_opening(paragraphs: [Run], follows_another: Bool = false) {
+  if paragraphs.is_empty() { return }
+  ui.column(() => {
+    if follows_another { ui.label("") }
+    for paragraph in paragraphs { ui.styled_text([paragraph]) }
+  })
+}
+
+fn joins_picture(examined: Examination, choice: Finding?) -> Frame {
   plan = examined.plan
-  (title, book) = match mistake {
+  (title, book) = match choice?.mistake {
     some(made) => ("Joined, after this mistake", made.job(plan).book(plan).leaves())
     none => ("Joined, as intended", examined.intended.leaves())
   }
 
-  (first, last) = gatherings_at_fault(examined) else (0, plan.shape.gatherings - 1)
-  (start, end) = (first * plan.shape.gathering_leaves(), (last + 1) * plan.shape.gathering_leaves())
-  leaves = book[start..end]
-  missing = if examined.outcome is :judged(_, :incomplete(inventory)) {
-    inventory.missing_leaves.map(at => at - start)
-  } else {
-    []
-  }
-
+  Finding { fault, .. } = choice else return joins.draw(title, book, bundle.conjugates(book))
+  size = plan.shape.gathering_leaves()
+  leaves = book[fault.first * size..fault.end() * size]
+  missing = if fault.verdict is :incomplete(inventory) { inventory.missing_leaves } else { [] }
   joins.draw(title, leaves, bundle.conjugates(leaves), missing)
-}
-
-// The first and the last of them, if the fault can be placed.
-fn gatherings_at_fault(examined: Examination) -> (Int, Int)? {
-  :judged(seen, verdict) = examined.outcome else return none
-  match verdict {
-    :in_order | :as_laid_out => none
-    :incomplete(inventory) => {
-      gatherings = inventory.missing_leaves.map(at => at / examined.plan.shape.gathering_leaves())
-      (try gatherings.first(), try gatherings.last())
-    }
-    :wrongly_backed(_) | :explained(_, _) | :unexplained(_) => {
-      disturbed_gatherings(examined.plan, examined.intended.pages(), seen)
-    }
-  }
 }

@@ -1,6 +1,7 @@
-import ./keyboard { after, down, left, page_down, up }
+import ./keyboard { after, back_tab, down, left, page_down, three_faults, to_findings, up }
 import ./model { ModelBook, every_mistake }
 import ./pages { Page }
+import ./plan { Plan }
 import ./samples { AnyPlan, usual_plan }
 import ./shape { Format, Shape }
 
@@ -37,7 +38,7 @@ test "a missing pair leaves no stub" {
 
 test "wholly missing gatherings are told in a sentence, among the leaves that are missing" {
   screen = findings("1-14")
-  expect screen.contains("17 leaves are missing, which no misfolding explains.")
+  expect screen.contains("2 faults, in 3 of 3 gatherings.")
   expect screen.contains("Leaf 15/16 is missing.") and screen.count("Leaf") == 1
   expect screen.contains("Gatherings 2-3 (pages 17-48) are missing.")
   expect findings("17-48").contains("Gathering 1 (pages 1-16) is missing.")
@@ -70,8 +71,8 @@ test "a missing leaf that was single leaves no stub" {
 }
 
 // The picture's lines without its title or its brackets, such as "1/2 with 7/8".
-fn joins_shown(examined: Examination, mistake: Mistake?) -> List<Text> {
-  text = joins_picture(examined, mistake).text()
+fn joins_shown(examined: Examination, choice: Finding) -> List<Text> {
+  text = joins_picture(examined, choice).text()
   text.lines()[1..].map(line => line.words().filter(word => word.is_ascii()).join(" "))
 }
 
@@ -90,9 +91,12 @@ fn joins_modelled(book: ModelBook, missing: [Int] = []) -> List<Text> {
   })
 }
 
-// The whole gatherings from the first to the last that has one of these leaves.
-fn gatherings_with(lines: [Text], leaves: [Int], size: Int) -> [Text] {
-  lines[leaves[0] / size * size..(leaves[leaves.size - 1] / size + 1) * size]
+// The lines for each of the copy's stretches that has one of these leaves.
+fn stretches_with(lines: [Text], leaves: [Int], made: Plan, seen: [Page]) -> List<List<Text>> {
+  size = made.shape.gathering_leaves()
+  model.stretches(made, seen)
+    .filter(it => leaves.any(at => it.first <= at / size < it.end))
+    .map(it => copy lines[it.first * size..it.end * size])
 }
 
 test "each explanation is shown with the model's joins and single leaves" (
@@ -105,10 +109,9 @@ test "each explanation is shown with the model's joins and single leaves" (
     (ModelBook.new(made, none).pages(), ModelBook.new(made, known[pick % known.size]).pages())
   moved = List.filled_by(seen.size / 2, at => at).filter(at => seen[2 * at] != sound[2 * at])
   examined = Examination.new(made, pages.format(seen))
-  for mistake in examined.matches() {
-    modelled = joins_modelled(ModelBook.new(made, mistake))
-    expect joins_shown(examined, mistake)
-      == gatherings_with(modelled, moved, made.shape.gathering_leaves())
+  for choice in findings_of(examined).filter(it => it.mistake is not none) {
+    modelled = joins_modelled(ModelBook.new(made, choice.mistake))
+    expect stretches_with(modelled, moved, made, seen) == [joins_shown(examined, choice)]
   }
 }
 
@@ -155,12 +158,11 @@ test "just the leaves that were taken out are named and marked" (drawn: AnyPlan,
   }
 
   expect examined.matches().is_empty()
-  expect report.details(examined)
-      .filter(it => it.contains("missing"))
-      .map(it => Text(it.cut('.').0))
+  found = findings_of(examined)
+  expect found.filter(it => it.text.contains("missing")).map(it => Text(it.text.cut('.').0))
     == named
-  expect joins_shown(examined, none)
-    == gatherings_with(joins_modelled(book, missing), missing, made.shape.gathering_leaves())
+  expect found.chunks_by(it => it.fault.first).map(own => joins_shown(examined, own[0]))
+    == stretches_with(joins_modelled(book, missing), missing, made, seen)
 }
 
 test "a spare leaf, or one from elsewhere, doesn't make the rest jumbled" {
@@ -178,8 +180,8 @@ test "the intended joins aren't given as those of a copy that was folded otherwi
 fn expect_joined(format: Format, gatherings: Int, listed: Str, pairs: [Str]) {
   examined = Examination.new(usual_plan(format, gatherings), listed)
   expect not examined.matches().is_empty()
-  for mistake in examined.matches() {
-    for pair in pairs { expect joins_shown(examined, mistake).has(pair) }
+  for choice in findings_of(examined) {
+    for pair in pairs { expect joins_shown(examined, choice).has(pair) }
   }
 }
 
@@ -195,4 +197,37 @@ test "a stray strip keeps its own joins, and so do both gatherings" {
   expect_joined(:duodecimo, 2, "1-8 17-36 9-16 37-48", [
     "7/8 with 17/18", "9/10 with 15/16", "35/36 with 37/38",
   ])
+}
+
+test "the joins follow the choice from fault to fault" {
+  (presses, title, join) = each(
+    (1, "after this mistake", "41/42  with 39/40"),
+    (2, "after this mistake", "165/166  with 171/172"),
+    (4, "as intended", "319/320  missing"),
+  )
+  screen = after(to_findings(20, three_faults) + down.repeat(presses))
+  expect screen.contains("Joined, {title}") and screen.contains(join) and screen.count("╭") == 4
+  expect screen.count("3 faults, in 3 of 20 gatherings.") == 2
+}
+
+test "another fault's joins are shown from their top" {
+  expect after(to_findings(7, "49-64") + page_down + down).contains("65/66    missing")
+}
+
+test "she's told how many gatherings lie outside the faults, if there are both" {
+  expect findings("1-46").contains("The other 2 gatherings are complete and in order.")
+  expect findings("3-46").contains("The other gathering is complete and in order.")
+  expect not findings(each("1-48", "3-30")).contains("The other")
+}
+
+test "a lone fault names its gatherings, unless just one is being checked" {
+  expect findings("1-46").contains("Gathering 3 (pages 33-48)")
+  expect not after(to_findings(1, "1-14")).contains("athering")
+}
+
+test "a change to the list or to the plan puts the choice back on the first fault" {
+  start = to_findings(20, three_faults)
+  change = each("{back_tab} \r", "\t\t21\t\t\t\t")
+  expect ui.highlighted_text(keyboard.frame_after(start + down.repeat(3) + change))
+    .contains("Fault 1")
 }

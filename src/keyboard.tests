@@ -18,3 +18,11 @@ pub fn frame_after(keys: Str, size: (Int, Int) = (80, 24)) -> Frame {
 
 // The text on the screen after these keys.
 pub fn after(keys: Str, size: (Int, Int) = (80, 24)) -> Text { frame_after(keys, size).text() }
+
+// The keys that go from the first screen to the findings for a copy, whose list is pasted.
+pub fn to_findings(gatherings: Int, listed: Str) -> Text {
+  "{up}{up}{gatherings}\t\t\t\x1b[200~{listed}\x1b[201~\r"
+}
+
+// Of 20 octavo gatherings, 3 and 11 are misfolded, and the last lacks a leaf.
+pub const three_faults = "1-32 41-48 33-40 49-160 165-168 161-164 173-176 169-172 177-318"

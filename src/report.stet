@@ -6,9 +6,14 @@ import ./examination { Examination }
 import ./inventory { Inventory }
 import ./pages { Page }
 import ./picture
+import ./shape { Shape }
+import ./stretch { Stretch }
 import ./wording
 
 const puzzled = Style { color: :yellow, bold: true }
+
+// A longer list of pages is told in several paragraphs, so that each fits on the screen.
+const max_runs = 16
 
 pub fn headline(examined: Examination) -> Run {
   (text, style): (Text, Style) = match examined.outcome {
@@ -21,13 +26,26 @@ pub fn headline(examined: Examination) -> Run {
     }
     :unreadable(:unreadable(word)) => ("\"{word}\" isn't a page or a run of pages.", picture.alarm)
     :unreadable(:too_long) => ("That's more pages than any book here can have.", picture.alarm)
-    :judged(_, verdict) => verdict_headline(verdict)
+    :judged(_) => faults_headline(examined.plan.shape, examined.faults())
   }
 
   Run { text, style }
 }
 
-fn verdict_headline(verdict: Verdict) -> (Text, Style) {
+fn faults_headline(book: Shape, faults: [Frozen<Stretch>]) -> (Text, Style) {
+  if faults.size > 1 {
+    extent = "{gathering_count(faults)} of {book.gatherings} gatherings"
+    return ("{faults.size} faults, in {extent}.", picture.alarm)
+  }
+
+  verdict_headline(faults.first()?.verdict else :in_order, "this copy")
+}
+
+fn gathering_count(faults: [Frozen<Stretch>]) -> Int {
+  faults.sum(fault => fault.plan.shape.gatherings)
+}
+
+fn verdict_headline(verdict: Verdict, judged: Str) -> (Text, Style) {
   match verdict {
     :in_order => ("The copy is complete and in order.", picture.good)
     :as_laid_out => ("The binder did as intended. The fault is in the layout.", puzzled)
@@ -35,9 +53,9 @@ fn verdict_headline(verdict: Verdict) -> (Text, Style) {
     :wrongly_backed(_) => ("No folding can back these pages as you found them.", picture.alarm)
     :explained(matches, _) => {
       subject = if matches.size == 1 { "One mistake" } else { "Any one of {matches.size} mistakes" }
-      ("{subject} would explain this copy.", picture.good)
+      ("{subject} would explain {judged}.", picture.good)
     }
-    :unexplained(_) => ("No single mistake explains this copy.", puzzled)
+    :unexplained(_) => ("No single mistake explains {judged}.", puzzled)
   }
 }
 
@@ -47,10 +65,32 @@ fn inventory_headline(inventory: Inventory) -> Text {
   "{count.with_noun("leaf is", "leaves are")} missing, which no misfolding explains."
 }
 
-// The paragraphs that go below the headline.
-pub fn details(examined: Examination) -> List<Text> {
-  :judged(seen, verdict) = examined.outcome else return []
-  match verdict {
+// Where one of the faults is, and its verdict, unless the headline is enough.
+pub fn heading(book: Shape, faults: [Frozen<Stretch>], at: Int) -> List<Run> {
+  if book.gatherings == 1 { return [] }
+
+  fault = faults[at]
+  place = wording.gatherings(book, fault.first, fault.end())
+  if faults.size == 1 {
+    return [Run { text: wording.capitalized(place), style: picture.strong }]
+  }
+
+  judged = if fault.plan.shape.gatherings == 1 { "this gathering" } else { "these gatherings" }
+  (text, style) = verdict_headline(fault.verdict, judged)
+  [Run { text: "Fault {at + 1}: {place}", style: picture.strong }, Run { text, style }]
+}
+
+// How many gatherings lie outside the faults, if any do.
+pub fn remainder(book: Shape, faults: [Frozen<Stretch>]) -> Text? {
+  count = book.gatherings - gathering_count(faults)
+  if count == 0 { return none }
+  subject = if count == 1 { "gathering is" } else { "{count} gatherings are" }
+  "The other {subject} complete and in order."
+}
+
+// The paragraphs that go below a stretch's verdict.
+pub fn details(examined: Examination, stretch: Stretch) -> List<Text> {
+  match stretch.verdict {
     :in_order if examined.folds_into_order() => [
       "A leaf that isn't joined as shown here may be a cancel, or come from another copy.",
     ]
@@ -60,7 +100,7 @@ pub fn details(examined: Examination) -> List<Text> {
     :as_laid_out => [
       "The intended folds give these very pages. Either the printer imposed them wrongly, or the layout or folds were entered wrongly.",
     ]
-    :incomplete(inventory) => inventory_details(examined, seen, inventory)
+    :incomplete(inventory) => inventory_details(examined.plan.shape, stretch, inventory)
     :wrongly_backed(pairs) => {
       [
         "The two pages of a leaf stay back to back and the same way up, so check your list, and then suspect the printer.",
@@ -74,45 +114,53 @@ pub fn details(examined: Examination) -> List<Text> {
     ]
     :unexplained(tried) => [
       "None of the {tried} tried gives every page in its place and the same way up.",
-      "Check the format and the folds. Leaves may have been moved in rebinding, or there may be several mistakes: try one gathering at a time.",
+      "Check the format and the folds. Leaves may have been moved in rebinding, or there may be several mistakes.",
     ]
   }
 }
 
-fn inventory_details(examined: Examination, seen: [Page], inventory: Inventory) -> List<Text> {
+fn inventory_details(book: Shape, stretch: Stretch, inventory: Inventory) -> List<Text> {
   var paragraphs = List<Text>()
   for (numbers, title) in [
     (inventory.skipped_pages, "Not listed, though the other side of the leaf is"),
     (inventory.repeated_pages, "Listed more than once"),
     (inventory.foreign_pages, "Not among these gatherings' pages"),
   ] {
-    if numbers.is_empty() { continue }
-    paragraphs.push("{title}: {pages.format(numbers.map(number => Page { number }))}.")
+    runs = pages.format(numbers.map(number => Page { number }))
+    for part in runs.words().list().chunks(max_runs) {
+      paragraphs.push("{title}: {part.join(" ")}.")
+    }
   }
 
-  if not pages.follows(seen, examined.plan.shape.pages_in_order()) {
+  if not pages.follows(stretch.seen, stretch.plan.shape.pages_in_order()) {
+    whole = match stretch.plan.shape.gatherings {
+      count if count == book.gatherings => "copy"
+      1 => "gathering"
+      else => "run of gatherings"
+    }
+
     paragraphs.push(
-      "The pages are also jumbled, but a mistake is offered only for a complete copy."
+      "The pages are also jumbled, but a mistake is offered only for a complete {whole}."
     )
   }
 
-  paragraphs + losses(examined, seen, inventory.missing_leaves)
+  paragraphs + losses(book, stretch, inventory.missing_leaves)
 }
 
 // A sentence for each run of gatherings that's wholly missing, and for each other missing leaf.
-fn losses(examined: Examination, seen: [Page], missing: [Int]) -> List<Text> {
-  shape = examined.plan.shape
-  leaves = examined.intended.leaves()
+fn losses(book: Shape, stretch: Stretch, missing: [Int]) -> List<Text> {
+  (shape, intended) = (stretch.plan.shape, stretch.intended())
+  leaves = intended.leaves()
   partners = bundle.conjugates(leaves)
-  is_as_intended = pages.follows(seen, examined.intended.pages())
+  is_as_intended = pages.follows(stretch.seen, intended.pages())
 
   var missing_from = List.filled(shape.gatherings, List<Int>())
   for at in missing { missing_from[at / shape.gathering_leaves()].push(at) }
 
-  var paragraphs = List<Text>(), first = 0
+  var paragraphs = List<Text>(), first = stretch.first
   for run in missing_from.chunks_by(lost => lost.size == shape.gathering_leaves()) {
     if run[0].size == shape.gathering_leaves() {
-      name = wording.capitalized(wording.gatherings(shape, first, first + run.size))
+      name = wording.capitalized(wording.gatherings(book, first, first + run.size))
       paragraphs.push("{name} {if run.size == 1 { "is" } else { "are" }} missing.")
     } else {
       for at in run.flat_map(lost => lost) {

@@ -12,6 +12,11 @@ fn leaf_pages(leaf: Int, head: Head = :up) -> List<Page> {
   [Page { number: 2 * leaf + 1, head }, Page { number: 2 * leaf + 2, head }]
 }
 
+fn all_details(examined: Examination) -> List<Text> {
+  :judged(stretches) = examined.outcome else return []
+  stretches.flat_map(stretch => details(examined, stretch.value))
+}
+
 test "whatever is lost or added, a copy is called jumbled just when its own leaves are" (
   lost: OwnLeaf,
   spares: Spares,
@@ -25,10 +30,10 @@ test "whatever is lost or added, a copy is called jumbled just when its own leav
   }
 
   examined = Examination.new(usual_plan(:octavo), pages.format(leaves.flat_map(it => it)))
-  expect details(examined).any(it => it.contains("jumbled")) == is_jumbled
+  expect all_details(examined).any(it => it.contains("jumbled")) == is_jumbled
 }
 
-test "a missing leaf's join is stated as a fact just when what's left is as intended" (
+test "a missing leaf's join is stated as a fact just when the rest of its stretch is as intended" (
   drawn: AnyPlan,
   pick: u16,
   loss: u16,
@@ -40,14 +45,30 @@ test "a missing leaf's join is stated as a fact just when what's left is as inte
   lost = bound.chunk(loss % (bound.size / 2), 2).map(page => page.number)
   seen = bound.filter(page => not lost.has(page.number))
 
-  said = details(Examination.new(made, pages.format(seen))).join(" ")
+  size = made.shape.gathering_pages()
+  said = all_details(Examination.new(made, pages.format(seen))).join(" ")
   expect (said.contains("Look for its stub") or said.contains("It was a single leaf"))
-    == (seen == intended.filter(page => not lost.has(page.number)))
+    == model.stretches(made, seen).any(it => {
+      own = intended[it.first * size..it.end * size]
+      it.seen.size < own.size and it.seen == own.filter(page => not lost.has(page.number))
+    })
 }
 
 test "a sound copy is checked for cancels just when the plan gives its pages" (drawn: AnyPlan) {
   made = drawn.typed()
   listed = "{made.shape.first_page}-{made.shape.last_page()}"
-  expect details(Examination.new(made, listed)).any(it => it.contains("cancel"))
+  expect all_details(Examination.new(made, listed)).any(it => it.contains("cancel"))
     == (pages.format(ModelBook.new(made, none).pages()) == listed)
+}
+
+fn headline_for(format: shape.Format, gatherings: Int, listed: Str) -> Text {
+  headline(Examination.new(usual_plan(format, gatherings), listed)).text
+}
+
+test headline_for {
+  :octavo, 20, "1-320"                   => "The copy is complete and in order."
+  :octavo, 20, "1-32 41-48 33-40 49-320" => "Any one of 2 mistakes would explain this copy."
+  :octavo, 20, "1-48 81-320"             => "16 leaves are missing, which no misfolding explains."
+  :octavo, 20, "9-16 1-8 17-48 81-318"   => "3 faults, in 4 of 20 gatherings."
+  :quarto, 2, "5-8 1-4 13-16 9-12"       => "2 faults, in 2 of 2 gatherings."
 }
