@@ -4,7 +4,7 @@ import extra/tui { Run }
 import ./copy_screen
 import ./entry { cycled }
 import ./examination { Examination }
-import ./findings_screen { FindingsScreen }
+import ./findings_screen { Finding, FindingsScreen }
 import ./folds_screen { FoldsScreen }
 import ./layout_screen { LayoutScreen }
 import ./pages
@@ -40,7 +40,7 @@ pub type App {
 
 pub fn App.new() -> App {
   plan = Plan.new(Format.octavo.shape()) catch _ { panic("an octavo is a valid shape") }
-  App { plan, examined: Examination.new(plan, ""), steps: StepsScreen.new(plan, none) }
+  App { plan, examined: Examination.new(plan, ""), steps: StepsScreen.intended(plan) }
 }
 
 // This runs several times for each key, so the user's input is changed only inside a handler.
@@ -70,7 +70,7 @@ fn App.examine_if_changed(edit self) {
   if @plan == @examined.plan and @listed == @examined.listed { return }
   @examined = Examination.new(@plan, @listed)
   @findings = FindingsScreen.new()
-  @steps = StepsScreen.new(@plan, none)
+  @steps = StepsScreen.intended(@plan)
 }
 
 fn App.go_to(edit self, screen: Screen) {
@@ -92,7 +92,12 @@ fn App.show_screen(edit self) {
     :findings => {
       @findings.show(@examined)
       if ui.is_pressed(:enter) {
-        @steps = StepsScreen.new(@plan, @findings.choice(@examined)?.mistake)
+        @steps = match @findings.choice(@examined) {
+          some(Finding { mistake: some(made), .. }) => StepsScreen.mistaken(@examined, made)
+          some(Finding { fault, .. }) => StepsScreen.intended(@plan, fault.first)
+          none => StepsScreen.intended(@plan)
+        }
+
         @go_to(:steps)
       }
     }

@@ -18,9 +18,25 @@ pub const help = "←→ step   Home End   [ ] gathering   m next mistake found 
 
 pub type StepsScreen { walk: Walk, viewport: Viewport = Viewport {} }
 
-// Opens at the step that goes wrong, or at the start.
-pub fn StepsScreen.new(plan: Plan, mistake: Mistake?) -> StepsScreen {
-  var walk = Walk.new(plan, mistake)
+// Opens the whole book's intended work, at the start of this gathering.
+pub fn StepsScreen.intended(plan: Plan, gathering: Int = 0) -> StepsScreen {
+  var walk = Walk.new(plan, none)
+  walk.to_gathering(gathering)
+  StepsScreen { walk }
+}
+
+// Opens one of the mistakes on offer, at the step that goes wrong.
+pub fn StepsScreen.mistaken(examined: Examination, mistake: Mistake) -> StepsScreen {
+  faults = examined.faults()
+  fault = faults.first_where(it => it.matches().has(mistake)) else panic("it explains a fault")
+
+  // The whole book would picture any other fault's gatherings as sound.
+  var walk = if faults.size == 1 {
+    Walk.new(examined.plan, mistake)
+  } else {
+    Walk.through(examined.plan, mistake, fault.first, fault.end())
+  }
+
   walk.to_mistake()
   StepsScreen { walk }
 }
@@ -39,7 +55,7 @@ pub fn StepsScreen.show(edit self, examined: Examination, edit notice: Text) {
   if ui.is_pressed(:char('[')) { @walk.to_previous_gathering() }
   if @walk.step != step { @viewport = Viewport {} }
 
-  if ui.is_pressed(:char('i')) { self = StepsScreen.new(examined.plan, none) }
+  if ui.is_pressed(:char('i')) { self = StepsScreen.intended(examined.plan) }
   if ui.is_pressed(:char('m')) { @show_next_match(examined, edit notice) }
 }
 
@@ -52,7 +68,7 @@ fn StepsScreen.show_next_match(edit self, examined: Examination, edit notice: Te
 
   shown = matches.find_where(mistake => @walk.mistake == mistake)
   self =
-    StepsScreen.new(examined.plan, matches[shown.map(at => cycled(at, 1, matches.size)) else 0])
+    StepsScreen.mistaken(examined, matches[shown.map(at => cycled(at, 1, matches.size)) else 0])
 }
 
 fn StepsScreen.show_caption(self) {

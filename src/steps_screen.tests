@@ -1,6 +1,6 @@
 import ./samples { AnyPlan }
 import ./mistake { suspects }
-import ./keyboard { after, back_tab, down, left, right, up }
+import ./keyboard { after, back_tab, down, left, right, three_faults, to_findings, up }
 
 const end = "\x1b[F"
 
@@ -86,4 +86,43 @@ test "a strip is folded before it strays into the gathering in front, which is t
     "Step 22 of 24: (wrong) Nest the strip from gathering 2 in the middle of gathering 1."
   )
   expect screen.contains("23/24") and screen.contains("33/34") and not screen.contains("25/26")
+}
+
+test "m goes round the mistakes of every fault, which Enter also opens" {
+  (presses, caption) = each(
+    (0, "In gathering 3 (pages 33-48), fold 3"),
+    (1, "In gathering 3 (pages 33-48), fold 2"),
+    (2, "In gathering 11 (pages 161-176), fold 2"),
+    (3, "In gathering 11 (pages 161-176), the sheet was swung"),
+    (4, "In gathering 3 (pages 33-48), fold 3"),
+  )
+  start = to_findings(20, three_faults)
+  screen = after("{start}\r{"m".repeat(presses)}")
+  expect screen.contains(caption) and screen.contains("(wrong)")
+  expect screen == after("{start}{down.repeat(presses % 4)}\r")
+}
+
+test "with several faults, a mistake's steps show no leaf from outside its stretch" {
+  examined = Examination.new(samples.usual_plan(:octavo, 20), three_faults)
+  var walk = StepsScreen.mistaken(examined, examined.matches()[each(0, 1)]).walk
+  walk.to_start()
+  loop {
+    drawn = picture.beside(pictures(walk)).text().lines()[1..].join(" ")
+    numbers = drawn.bytes.split_where(byte => not byte.is_digit()).filter_map(it => it.to_int())
+    expect Set.of(numbers) == Set.of(List.filled_by(16, at => 33 + at))
+    if not walk.forward() { break }
+  }
+
+  expect after(to_findings(20, three_faults) + "\r").contains("Step 4 of 6, gathering 3: (wrong)")
+}
+
+test "a lone fault's steps cover the whole book, and so do the intended ones" {
+  expect after(to_findings(20, "1-32 41-48 33-40 49-320") + "\r").contains("Step 14 of 102")
+  expect after(to_findings(20, three_faults) + "\ri").contains("Step 1 of 102, gathering 1")
+}
+
+test "a fault with no mistake opens the intended work at its first gathering" {
+  expect after(to_findings(20, three_faults) + down.repeat(4) + "\r")
+    .contains("Step 96 of 102, gathering 20: Lay the sheet")
+  expect after(to_findings(20, "1-48 81-320") + "\r").contains("Step 16 of 102, gathering 4: Lay")
 }
