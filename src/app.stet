@@ -68,7 +68,12 @@ pub fn App.show(edit self) {
 
 fn App.examine_if_changed(edit self) {
   if @plan == @examined.plan and @listed == @examined.listed { return }
-  @examined = Examination.new(@plan, @listed)
+  if @plan == @examined.plan {
+    @examined.relist(@listed)
+  } else {
+    @examined = Examination.new(@plan, @listed)
+  }
+
   @findings = FindingsScreen.new()
   @steps = StepsScreen.intended(@plan)
 }
@@ -126,7 +131,7 @@ fn App.show_tabs(self) {
 
 fn App.show_status(self) {
   if not @notice.is_empty() { return ui.label(@notice, style: picture.alarm) }
-  if not @examined.folds_into_order() {
+  if not @examined.folds_into_order {
     shown = pages.format(@examined.intended.pages())
     return ui.label("Folded as intended, this layout gives {shown}", style: picture.alarm)
   }

@@ -2,10 +2,10 @@
 // search of a large book takes a moment.
 import ./bindery { Job }
 import ./bundle { Bundle }
+import ./collation { Known, collate }
 import ./diagnosis
-import ./division { Boundary }
 import ./mistake { Mistake }
-import ./pages { ListError, Page }
+import ./pages { ListError }
 import ./plan { Plan }
 import ./stretch { Stretch }
 
@@ -15,26 +15,45 @@ pub type Examination {
   pub readonly plan: Plan,
   pub readonly listed: Text,
   pub readonly intended: Bundle,
+  // False if a typed layout doesn't suit the intended folds.
+  pub readonly folds_into_order: Bool,
   pub readonly outcome: Outcome,
+  known: Known,
 }
   // What's kept is never out of date with the plan and the list that are kept beside it.
   claim @intended == Job.intended(@plan).book(@plan)
-  claim @outcome == judge(@plan, @listed)
+  claim @folds_into_order == diagnosis.is_in_order(@plan, @intended.pages())
+  claim @outcome == judge(@plan, @folds_into_order, @listed, @known)
 
 pub fn Examination.new(plan: Plan, listed: Str) -> Examination {
   claim result.plan == plan and result.listed == listed
 
-  Examination {
-    plan,
-    listed,
-    intended: Job.intended(plan).book(plan),
-    outcome: judge(plan, listed),
-  }
+  intended = Job.intended(plan).book(plan)
+  folds_into_order = diagnosis.is_in_order(plan, intended.pages())
+  known: Known = Map()
+  outcome = judge(plan, folds_into_order, listed, known)
+  Examination { plan, listed, intended, folds_into_order, outcome, known }
 }
 
-fn judge(plan: Plan, listed: Str) -> Outcome {
+// Examines another list, without searching again in the stretches that haven't changed.
+pub fn Examination.relist(edit self, listed: Str) {
+  claim @plan == old @plan and @listed == listed
+
+  // A half-typed number can run the whole copy into one incomplete stretch for a key or two. That's
+  // quick to judge, and mustn't displace what has been searched.
+  if @outcome is :judged(stretches) {
+    for stretch in stretches {
+      if stretch.verdict is not :incomplete(_) { @known[stretch.first] = stretch }
+    }
+  }
+
+  @listed = listed
+  @outcome = judge(@plan, @folds_into_order, listed, @known)
+}
+
+fn judge(plan: Plan, folds_into_order: Bool, listed: Str, known: Known) -> Outcome {
   claim if pages.parse(listed) returns read_pages {
-    read_pages.is_empty() or result == :judged(collate(plan, read_pages))
+    read_pages.is_empty() or result == :judged(collate(plan, folds_into_order, read_pages, known))
   }
 
   // There's no verdict on a list that's blank or can't be read.
@@ -43,21 +62,7 @@ fn judge(plan: Plan, listed: Str) -> Outcome {
   }
 
   seen = pages.parse(listed) catch problem { return :unreadable(problem) }
-  if seen.is_empty() { :blank } else { :judged(collate(plan, seen)) }
-}
-
-fn collate(plan: Plan, seen: [Page]) -> List<Frozen<Stretch>> {
-  count = plan.shape.gatherings
-  found: List<Boundary> = if diagnosis.is_in_order(plan, Job.intended(plan).book(plan).pages()) {
-    division.boundaries(seen.map(page => plan.shape.gathering_with(page.number)), count)
-  } else {
-    [Boundary { gatherings: 0, pages: 0 }, Boundary { gatherings: count, pages: seen.size }]
-  }
-
-  List.filled_by(found.size - 1, at => {
-    (from, to) = (found[at], found[at + 1])
-    Frozen.of(Stretch.new(plan, from.gatherings, to.gatherings, seen[from.pages..to.pages]))
-  })
+  if seen.is_empty() { :blank } else { :judged(collate(plan, folds_into_order, seen, known)) }
 }
 
 // The stretches that aren't complete and in order.
@@ -67,8 +72,3 @@ pub fn Examination.faults(self) -> List<Frozen<Stretch>> {
 
 // The mistakes that are on offer, fault by fault.
 pub fn Examination.matches(self) -> List<Mistake> { @faults().flat_map(fault => fault.matches()) }
-
-// False if a typed layout doesn't suit the intended folds.
-pub fn Examination.folds_into_order(self) -> Bool {
-  diagnosis.is_in_order(@plan, @intended.pages())
-}

@@ -91,7 +91,7 @@ pub fn remainder(book: Shape, faults: [Frozen<Stretch>]) -> Text? {
 // The paragraphs that go below a stretch's verdict.
 pub fn details(examined: Examination, stretch: Stretch) -> List<Text> {
   match stretch.verdict {
-    :in_order if examined.folds_into_order() => [
+    :in_order if examined.folds_into_order => [
       "A leaf that isn't joined as shown here may be a cancel, or come from another copy.",
     ]
     :in_order => [
