@@ -1,7 +1,10 @@
 // Divides a copy into stretches, and judges each.
+part proofs/collation
+
 import ./division { Boundary }
 import ./pages { Page }
 import ./plan { Plan }
+import ./shape { Shape }
 import ./stretch { Stretch }
 
 // Stretches that have been judged before, by their first gatherings.
@@ -13,21 +16,97 @@ pub fn collate(
   seen: [Page],
   known: Known,
 ) -> List<Frozen<Stretch>> {
+  // Each gathering is in exactly one stretch, and each listed page is judged in exactly one.
+  claim have_each_gathering(result, plan.shape.gatherings)
+  claim result.flat_map(it => it.seen) == seen
+
+  // A stretch is judged by the book's own plan for its gatherings.
+  claim every stretch in result { stretch.plan.is_excerpt_of(plan, stretch.first) }
+
+  // A page of the book is judged with its own gathering, so it's never called missing or foreign.
+  claim every stretch in result { has_own_pages(stretch.value, plan, seen) }
+
+  // A page from outside goes with the one before it, or else with the first stretch.
+  claim every at, stretch in result { at == 0 or starts_inside(stretch.value, plan) }
+
+  // The copy divides just where the rule says, and nowhere if its layout is out of order.
+  claim if folds_into_order {
+    every gathering in 1..plan.shape.gatherings {
+      (any stretch in result { stretch.first == gathering })
+        == division.divides_before(gathering, homes_of(plan.shape, seen))
+    }
+  } else {
+    result.size == 1
+  }
+
   count = plan.shape.gatherings
+  homes = homes_of(plan.shape, seen)
   found: List<Boundary> = if folds_into_order {
-    division.boundaries(seen.map(page => plan.shape.gathering_with(page.number)), count)
+    division.boundaries(homes, count)
   } else {
     [Boundary { gatherings: 0, pages: 0 }, Boundary { gatherings: count, pages: seen.size }]
   }
 
-  List.filled_by(found.size - 1, at => {
+  prove division.is_division(found, homes, count)
+  var stretches = List<Frozen<Stretch>>()
+  for at in 0..found.size - 1 {
+    invariant stretches.size == at
+    invariant every index, stretch in stretches {
+      stretch.first == found[index].gatherings
+        and (index == 0 or starts_inside(stretch.value, plan))
+    }
+
+    invariant have_each_gathering(stretches, found[at].gatherings)
+    invariant stretches.flat_map(it => it.seen) == seen[..found[at].pages]
+    invariant every stretch in stretches {
+      stretch.plan.is_excerpt_of(plan, stretch.first) and has_own_pages(stretch.value, plan, seen)
+    }
+
     (from, to) = (found[at], found[at + 1])
-    judged(plan, from.gatherings, to.gatherings, seen[from.pages..to.pages], known)
-  })
+    next = judged(plan, from.gatherings, to.gatherings, seen[from.pages..to.pages], known)
+    proof boundaries_enclose_own_pages(plan.shape, seen, homes, from, to)
+    prove next.plan.shape.end() == plan.shape.start_of(to.gatherings)
+    prove has_own_pages(next.value, plan, seen)
+    stretches.push(next)
+  }
+
+  stretches
+}
+
+// Whether each of the first `count` gatherings is in exactly one, and no other is in any.
+pub spec fn have_each_gathering(stretches: [Frozen<Stretch>], count: Int) -> Bool {
+  every gathering: Int {
+    stretches.count(it => it.has(gathering)) == Int(0 <= gathering < count)
+  }
+}
+
+// Whether, of the book's pages that were listed, it has those of its own gatherings and no others.
+spec fn has_own_pages(stretch: Stretch, book: Plan, seen: [Page]) -> Bool {
+  every page in seen {
+    if book.shape.has_page(page.number) {
+      stretch.seen.has(page) == stretch.plan.shape.has_page(page.number)
+    }
+  }
+}
+
+spec fn starts_inside(stretch: Stretch, book: Plan) -> Bool {
+  stretch.seen.size == 0 or book.shape.has_page(stretch.seen[0].number)
+}
+
+fn homes_of(book: Shape, seen: [Page]) -> List<Int?> {
+  proved require book.is_in_range()
+  claim are_homes(result, book, seen)
+
+  seen.map(page => book.gathering_with(page.number))
+}
+
+spec fn are_homes(homes: [Int?], book: Shape, seen: [Page]) -> Bool {
+  homes.size == seen.size and every at, page in seen { book.is_home(homes[at], page.number) }
 }
 
 fn judged(book: Plan, first: Int, end: Int, seen: [Page], known: Known) -> Frozen<Stretch> {
-  claim result.first == first and result.plan == book.excerpt(first, end) and result.seen == seen
+  claim result.first == first and result.plan.shape.gatherings == end - first
+  claim result.plan.is_excerpt_of(book, first) and result.seen == seen
 
   if known.get(first) is some(earlier)
       and earlier.first == first

@@ -39,7 +39,7 @@ pub spec fn are_among(homes: [Int?], count: Int) -> Bool {
 }
 
 // The rule in NOTES.md.
-spec fn divides_before(gathering: Int, homes: [Int?]) -> Bool {
+pub spec fn divides_before(gathering: Int, homes: [Int?]) -> Bool {
   (homes.has(gathering - 1) or homes.has(gathering)) and not is_crossed(gathering, homes)
 }
 
@@ -70,9 +70,31 @@ pub fn boundaries(homes: [Int?], count: Int) -> List<Boundary> {
   var found: List<Boundary> = [Boundary { gatherings: 0, pages: 0 }]
   var earlier_end = 0, later_start = 0
   for gathering in 1..count {
+    invariant found.size >= 1 and found[0].gatherings == 0 and found[0].pages == 0
+    invariant are_rising(found)
+    invariant every boundary in found {
+      boundary.separates(homes)
+        and boundary.gatherings < gathering
+        and boundary.pages <= later_start
+    }
+
+    invariant every boundary in found[1..] {
+      boundary.pages == homes.size or homes[boundary.pages] is not none
+    }
+
+    invariant every done in 1..gathering {
+      (any boundary in found { boundary.gatherings == done }) == divides_before(done, homes)
+    }
+
+    invariant 0 <= later_start <= homes.size and are_among(homes[..later_start], gathering - 1)
+    invariant is_end_of(0, gathering - 1, homes, earlier_end)
+
     earlier_end = max(earlier_end, ends[gathering - 1])
     later_start = next_from(gathering, homes, later_start)
     are_both_missing = ends[gathering - 1] == 0 and ends[gathering] == 0
+    prove is_end_of(0, gathering, homes, earlier_end)
+    prove is_crossed(gathering, homes) == (earlier_end > later_start)
+    prove are_both_missing == not (homes.has(gathering - 1) or homes.has(gathering))
     if earlier_end <= later_start and not are_both_missing {
       found.push(Boundary { gatherings: gathering, pages: later_start })
     }
@@ -82,10 +104,23 @@ pub fn boundaries(homes: [Int?], count: Int) -> List<Boundary> {
   found
 }
 
+// Whether `end` is the position after the last listed page of the gatherings `from..to`, or is 0
+// and they have none.
+spec fn is_end_of(from: Int, to: Int, homes: [Int?], end: Int) -> Bool {
+  0 <= end <= homes.size
+    and (end == 0 or (homes[end - 1] is some(last) and from <= last < to))
+    and every at in end..homes.size { not (homes[at] is some(home) and from <= home < to) }
+}
+
 // For each gathering, the position after its last listed page, or 0 if it's wholly missing.
 fn listed_ends(homes: [Int?], count: Int) -> List<Int> {
+  claim result.size == count
+  claim every gathering, end in result { is_end_of(gathering, gathering + 1, homes, end) }
+
   var ends = List.filled(count, 0)
   for at, home in homes {
+    invariant every gathering, end in ends { is_end_of(gathering, gathering + 1, homes[..at], end) }
+
     if home is some(gathering) { ends[gathering] = at + 1 }
   }
 
@@ -94,6 +129,11 @@ fn listed_ends(homes: [Int?], count: Int) -> List<Int> {
 
 // The position of the next page of this gathering or a later one, or else the end of the list.
 fn next_from(gathering: Int, homes: [Int?], start: Int) -> Int {
+  proved require 0 <= start <= homes.size
+  claim start <= result <= homes.size
+  claim result == homes.size or (homes[result] is some(home) and home >= gathering)
+  claim every at in start..result { not (homes[at] is some(home) and home >= gathering) }
+
   for at in start..homes.size {
     if homes[at] is some(home) and home >= gathering { return at }
   }

@@ -2,7 +2,7 @@
 // search of a large book takes a moment.
 import ./bindery { Job }
 import ./bundle { Bundle }
-import ./collation { Known, collate }
+import ./collation { Known, collate, have_each_gathering }
 import ./diagnosis
 import ./mistake { Mistake }
 import ./pages { ListError }
@@ -24,6 +24,7 @@ pub type Examination {
   claim @intended == Job.intended(@plan).book(@plan)
   claim @folds_into_order == diagnosis.is_in_order(@plan, @intended.pages())
   claim @outcome == judge(@plan, @folds_into_order, @listed, @known)
+  claim if @outcome is :judged(stretches) { have_each_gathering(stretches, @plan.shape.gatherings) }
 
 pub fn Examination.new(plan: Plan, listed: Str) -> Examination {
   claim result.plan == plan and result.listed == listed
@@ -61,14 +62,43 @@ fn judge(plan: Plan, folds_into_order: Bool, listed: Str, known: Known) -> Outco
     pages.parse(listed) returns read_pages and read_pages.size > 0
   }
 
+  claim if result is :judged(stretches) { have_each_gathering(stretches, plan.shape.gatherings) }
+
   seen = pages.parse(listed) catch problem { return :unreadable(problem) }
   if seen.is_empty() { :blank } else { :judged(collate(plan, folds_into_order, seen, known)) }
 }
 
 // The stretches that aren't complete and in order.
 pub fn Examination.faults(self) -> List<Frozen<Stretch>> {
-  if @outcome is :judged(stretches) { stretches.filter(it => it.is_fault()) } else { [] }
+  // Each gathering is either in exactly one fault, or is in none and in a stretch that's sound.
+  claim if @outcome is :judged(stretches) {
+    every gathering in 0..@plan.shape.gatherings {
+      result.count(it => it.has(gathering))
+          + stretches.count(it => it.has(gathering) and it.is_sound())
+        == 1
+    }
+  }
+
+  :judged(stretches) = @outcome else return []
+  var faults = List<Frozen<Stretch>>()
+  for at, stretch in stretches {
+    invariant every gathering: Int {
+      faults.count(it => it.has(gathering))
+          + stretches[..at].count(it => it.has(gathering) and it.is_sound())
+        == stretches[..at].count(it => it.has(gathering))
+    }
+
+    if stretch.is_fault() { faults.push(stretch) }
+  }
+
+  faults
 }
 
 // The mistakes that are on offer, fault by fault.
-pub fn Examination.matches(self) -> List<Mistake> { @faults().flat_map(fault => fault.matches()) }
+pub fn Examination.matches(self) -> List<Mistake> {
+  claim every mistake: Mistake {
+    result.has(mistake) == any fault in @faults() { fault.matches().has(mistake) }
+  }
+
+  @faults().flat_map(fault => fault.matches())
+}

@@ -318,17 +318,20 @@ pub fn Plan.reshape(edit self, shape: Shape) {
   @shape = shape
 }
 
+// Whether it has the book's sheets, folds and layout, and starts at that gathering of the book.
+pub spec fn Plan.is_excerpt_of(self, book: Plan, first: Int) -> Bool {
+  @shape.first_page == book.shape.start_of(first)
+    and @shape
+      == Shape { ..book.shape, gatherings: @shape.gatherings, first_page: @shape.first_page }
+    and @main_folds == book.main_folds
+    and @strip_folds == book.strip_folds
+    and @layout == book.layout
+}
+
 // The plan for the gatherings `first..end`, as though only they were being checked.
 pub fn Plan.excerpt(self, first: Int, end: Int) -> Plan {
   require 0 <= first < end <= @shape.gatherings
-  claim result.shape.gatherings == end - first
-  claim result.shape.first_page == @shape.start_of(first)
-    and result.shape.end() == @shape.start_of(end)
-  claim Shape { ..result.shape, gatherings: @shape.gatherings, first_page: @shape.first_page }
-    == @shape
-  claim result.main_folds == @main_folds
-    and result.strip_folds == @strip_folds
-    and result.layout == @layout
+  claim result.is_excerpt_of(self, first) and result.shape.gatherings == end - first
 
   shape = Shape { ..@shape, gatherings: end - first, first_page: @shape.first_page_of(first) }
   if shape.refusal() is not none { panic("part of a book is within the limits") }

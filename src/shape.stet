@@ -111,13 +111,17 @@ pub fn Shape.first_page_of(self, gathering: Int) -> Int {
   @first_page + gathering * @gathering_pages()
 }
 
+pub spec fn Shape.is_home(self, gathering: Int?, number: Int) -> Bool {
+  match gathering {
+    some(at) => 0 <= at < @gatherings and @start_of(at) <= number < @start_of(at + 1)
+    none => not @has_page(number)
+  }
+}
+
 // The gathering that this page was printed for, if it's one of these.
 pub fn Shape.gathering_with(self, number: Int) -> Int? {
   proved require @is_in_range()
-  claim match result {
-    some(at) => 0 <= at < @gatherings and @start_of(at) <= number < @start_of(at + 1)
-    none => not (@first_page <= number < @end())
-  }
+  claim @is_home(result, number)
 
   if not (@first_page <= number <= @last_page()) { return none }
   (number - @first_page) / @gathering_pages()
@@ -130,6 +134,8 @@ pub spec fn Shape.start_of(self, gathering: Int) -> Int {
 
 // The page after the last.
 pub spec fn Shape.end(self) -> Int { @start_of(@gatherings) }
+
+pub spec fn Shape.has_page(self, number: Int) -> Bool { @first_page <= number < @end() }
 
 // Each way that a strip could be cut from this sheet, after `none`.
 pub fn Shape.possible_strips(self) -> List<Strip?> {

@@ -6,6 +6,7 @@ import ./inventory { is_whole_copy }
 import ./mistake { Mistake }
 import ./pages { Page }
 import ./plan { Plan }
+import ./shape { Shape }
 
 pub type Stretch {
   // How many of the book's gatherings come before it. Its plan and verdict count its own from 0.
@@ -15,10 +16,12 @@ pub type Stretch {
   pub readonly verdict: Verdict,
 }
   claim @verdict == diagnose(@plan, @seen)
+  claim (@verdict is :in_order) == are_in_order(@plan.shape, @seen)
 
 // Judges these pages as a copy of the book's gatherings `first..end`.
 pub fn Stretch.new(book: Plan, first: Int, end: Int, seen: [Page]) -> Stretch {
-  claim result.first == first and result.plan == book.excerpt(first, end) and result.seen == seen
+  claim result.first == first and result.plan.shape.gatherings == end - first
+  claim result.plan.is_excerpt_of(book, first) and result.seen == seen
 
   plan = book.excerpt(first, end)
   Stretch { first, verdict: diagnose(plan, seen), plan, seen: copy seen }
@@ -27,7 +30,23 @@ pub fn Stretch.new(book: Plan, first: Int, end: Int, seen: [Page]) -> Stretch {
 // The book's gathering after its last.
 pub fn Stretch.end(self) -> Int { @first + @plan.shape.gatherings }
 
-pub fn Stretch.is_fault(self) -> Bool { @verdict is not :in_order }
+pub spec fn Stretch.has(self, gathering: Int) -> Bool {
+  @first <= gathering < @first + @plan.shape.gatherings
+}
+
+// Whether it has just the pages that were printed for it, upright and in order.
+pub spec fn Stretch.is_sound(self) -> Bool { are_in_order(@plan.shape, @seen) }
+
+spec fn are_in_order(shape: Shape, seen: [Page]) -> Bool {
+  seen.size == shape.end() - shape.first_page
+    and every at, page in seen { page.number == shape.first_page + at and page.head is :up }
+}
+
+pub fn Stretch.is_fault(self) -> Bool {
+  claim result == not @is_sound()
+
+  @verdict is not :in_order
+}
 
 pub fn Stretch.intended(self) -> Bundle { Job.intended(@plan).book(@plan) }
 
