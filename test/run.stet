@@ -40,6 +40,16 @@ fn play(exchanges: [(Str, Str)]) {
   if not exec.wait_for_end(child) is :exited(0) { panic("it didn't end cleanly") }
 }
 
+// A paste that lists 4,096 pages in gatherings of this size, each with its second half first.
+fn halves_exchanged(size: Int) -> Text {
+  runs = List.filled_by(4096 / size, at => {
+    (start, middle) = (at * size, at * size + size / 2)
+    "{middle + 1}-{start + size} {start + 1}-{middle}"
+  })
+
+  "\x1b[200~{runs.join(" ")}\x1b[201~"
+}
+
 fn main() {
   // The example in README.md.
   play([
@@ -80,5 +90,27 @@ fn main() {
     ("\r2\r1\r\r\r1024\r95904\r", "type pages 95904-99999"),
     ("\t\t\t95908-99999 95904-95907\r", "One mistake would explain"),
     ("\r", "(wrong) Put the gatherings together."),
+  ])
+
+  // The longest octavo, with every gathering misfolded.
+  play([
+    ("\r\r\r\r\r256\r", "type pages 1-4096"),
+    ("\t\t\t{halves_exchanged(16)}\r", "256 faults, in 256 of 256 gatherings."),
+    ("\x1b[F\r", "Step 3 of 6, gathering 256: (wrong)"),
+  ])
+
+  // The most faults.
+  play([
+    ("\r2\r1\r\r\r1024\r", "type pages 1-4096"),
+    ("\t\t\t{halves_exchanged(4)}\r", "1024 faults, in 1024 of 1024 gatherings."),
+    ("\x1b[F\r", "gathering 1024: (wrong)"),
+  ])
+
+  // The slowest search that she can go on typing after. Repeated at each key, it would take
+  // minutes.
+  play([
+    ("\r8\r8\r\x1b[C\r16\r2\r", "type pages 1-4096"),
+    ("\t\t\t1025-2048 1-1024 ", "2 faults, in 2 of 2 gatherings."),
+    ("{List.filled_by(100, at => "{2049 + at}").join(" ")}-4096\r", "One mistake would explain"),
   ])
 }
