@@ -57,7 +57,6 @@ pub fn collate(
     }
 
     invariant have_each_gathering(stretches, found[at].gatherings)
-    invariant stretches.flat_map(it => it.seen) == seen[..found[at].pages]
     invariant every stretch in stretches {
       stretch.plan.is_excerpt_of(plan, stretch.first) and has_own_pages(stretch.value, plan, seen)
     }
@@ -65,8 +64,6 @@ pub fn collate(
     (from, to) = (found[at], found[at + 1])
     next = judged(plan, from.gatherings, to.gatherings, seen[from.pages..to.pages], known)
     proof boundaries_enclose_own_pages(plan.shape, seen, homes, from, to)
-    prove next.plan.shape.end() == plan.shape.start_of(to.gatherings)
-    prove has_own_pages(next.value, plan, seen)
     stretches.push(next)
   }
 

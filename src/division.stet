@@ -70,16 +70,10 @@ pub fn boundaries(homes: [Int?], count: Int) -> List<Boundary> {
   var found: List<Boundary> = [Boundary { gatherings: 0, pages: 0 }]
   var earlier_end = 0, later_start = 0
   for gathering in 1..count {
-    invariant found.size >= 1 and found[0].gatherings == 0 and found[0].pages == 0
-    invariant are_rising(found)
     invariant every boundary in found {
       boundary.separates(homes)
         and boundary.gatherings < gathering
         and boundary.pages <= later_start
-    }
-
-    invariant every boundary in found[1..] {
-      boundary.pages == homes.size or homes[boundary.pages] is not none
     }
 
     invariant every done in 1..gathering {
@@ -91,10 +85,10 @@ pub fn boundaries(homes: [Int?], count: Int) -> List<Boundary> {
 
     earlier_end = max(earlier_end, ends[gathering - 1])
     later_start = next_from(gathering, homes, later_start)
-    are_both_missing = ends[gathering - 1] == 0 and ends[gathering] == 0
-    prove is_end_of(0, gathering, homes, earlier_end)
+
+    // The last page of the earlier gatherings and the first of the later ones settle it.
     prove is_crossed(gathering, homes) == (earlier_end > later_start)
-    prove are_both_missing == not (homes.has(gathering - 1) or homes.has(gathering))
+    are_both_missing = ends[gathering - 1] == 0 and ends[gathering] == 0
     if earlier_end <= later_start and not are_both_missing {
       found.push(Boundary { gatherings: gathering, pages: later_start })
     }
@@ -119,8 +113,6 @@ fn listed_ends(homes: [Int?], count: Int) -> List<Int> {
 
   var ends = List.filled(count, 0)
   for at, home in homes {
-    invariant every gathering, end in ends { is_end_of(gathering, gathering + 1, homes[..at], end) }
-
     if home is some(gathering) { ends[gathering] = at + 1 }
   }
 

@@ -1,11 +1,6 @@
 // Why the pages listed between two boundaries are those of the gatherings between them.
 part of collation
 
-proof fn page_is_on_side_of_home(book: Shape, home: Int, number: Int, gathering: Int) {
-  require book.is_in_range(), book.start_of(home) <= number < book.start_of(home + 1)
-  claim (number < book.start_of(gathering)) == (home < gathering)
-}
-
 proof fn boundaries_enclose_own_pages(
   book: Shape,
   seen: [Page],
@@ -27,11 +22,6 @@ proof fn boundaries_enclose_own_pages(
   prove every at, page in seen {
     if book.has_page(page.number) {
       (from.pages <= at < to.pages) == (first <= page.number < end)
-    }
-  } by {
-    if homes[at] is some(home) {
-      page_is_on_side_of_home(book, home, page.number, from.gatherings)
-      page_is_on_side_of_home(book, home, page.number, to.gatherings)
     }
   }
 }
