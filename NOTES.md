@@ -55,6 +55,7 @@ None.
 - Findings lists the faults in the order of their gatherings, and names each one's gatherings and
   pages unless just one gathering is being checked. It says how many others are in order.
 - A wholly missing gathering, or a run of them, is told in one sentence and not leaf by leaf.
+- A list of skipped, repeated or outside pages is told 16 runs at a time, to fit on the screen.
 - The joins are those of the chosen fault's gatherings, after the chosen mistake or else as
   intended. A change to her list or to the plan puts the choice back on the first fault.
 - A mistake's steps cover only its own stretch if there are several faults, and otherwise the whole
