@@ -19,6 +19,7 @@ pub fn collate(
   // Each gathering is in exactly one stretch, and each listed page is judged in exactly one.
   claim have_each_gathering(result, plan.shape.gatherings)
   claim result.flat_map(it => it.seen) == seen
+  claim every at in 1..result.size { result[at - 1].first < result[at].first }
 
   // A stretch is judged by the book's own plan for its gatherings.
   claim every stretch in result { stretch.plan.is_excerpt_of(plan, stretch.first) }
