@@ -1,7 +1,12 @@
 # Notes
 
 ## Open questions
-None.
+**Should dots go back for a leaf that she has passed over?** The ticket on dots gives them every
+untyped page below where they stop. So `... 41-48 33-38 ...`, an octavo that lacks leaf 39/40, would
+have that leaf supplied and be put down to a misfolding, and `... 6 9 ...` would not name leaf 7/8
+as missing. That breaks rules 4 and 8, so for now such a leaf stays missing. The price is that
+`9-16 ...` and `41-48 33 ...` also have leaves missing, until she types where the lower run ends, as
+in `9-16 ... 8` and `41-48 33 ... 40`.
 
 ## Rules that must always hold
 1. The two pages of a leaf stay back to back, whatever is done to the sheet.
@@ -21,13 +26,25 @@ None.
 10. Nothing in my copy is passed over or counted twice. Each gathering is either in exactly one
     fault, or is complete, in order and in its place. Each page that I list is judged in exactly one
     stretch.
+11. A list with no dots is judged just as I typed it.
+12. The dots never repeat a page, and never move, turn or drop one that I typed.
 
 ## Other rules
 - A sheet has up to 16 leaves each way, a gathering up to 16 sheets, and the part being checked up
-  to 2,048 leaves. Pages run from 1 to 99,999, and up to 8,192 can be listed.
+  to 2,048 leaves. Pages run from 1 to 99,999, and up to 8,192 can be typed, not counting those that
+  dots stand for.
 - A comma separates pages as a space does, so page 1001 is typed without one.
 - For an unnumbered, roman or misprinted page, she types the number that it should have. There's no
   wildcard.
+- Dots are `...` or `…` as a word by itself, anywhere in the list and any number of times. They stand
+  for the pages being checked that aren't typed anywhere and that earlier dots haven't taken, upright
+  and rising. They stop short of the lowest page typed anywhere after them, or else run to the last.
+- Dots don't go back for a leaf. If neither of its pages is typed, they leave out each one that has a
+  typed page between it and where they stop.
+- A page from outside the gatherings being checked doesn't stop dots, and dots with nothing to stand
+  for are passed over.
+- The list stays as she typed it, and its dots follow the plan. In the other rules, the pages that
+  they stand for count as listed.
 - A sheet makes one gathering, and has one strip at most, which belongs in the middle of its sheet.
   For half-sheet work, she describes the half as the sheet.
 - All the gatherings being checked have the same format, folds and pattern of pages.
