@@ -5,7 +5,7 @@ import ./samples { AnyPlan, usual_plan }
 import ./shape { Format, Shape }
 
 fn verdict(format: Format, gatherings: Int, listed: Str) -> Verdict {
-  diagnose(usual_plan(format, gatherings), pages.parse(listed))
+  diagnose(usual_plan(format, gatherings), pages.typed(pages.parse(listed)))
 }
 
 fn matches(format: Format, gatherings: Int, listed: Str) -> List<Mistake> {
@@ -115,8 +115,8 @@ test "pages that have changed partners, or disagree about their heads, aren't th
 test "with a layout that doesn't suit its folds, the binder isn't blamed" {
   var made = usual_plan(:folio)
   made.turn_head(plan.Slot { sheet: 0, column: 1, row: 0, is_inner: true })
-  expect diagnose(made, pages.parse("1-2 3-4f")) is :as_laid_out
-  expect diagnose(made, pages.parse("1-4")) is :in_order
+  expect diagnose(made, pages.typed(pages.parse("1-2 3-4f"))) is :as_laid_out
+  expect diagnose(made, pages.typed(pages.parse("1-4"))) is :in_order
 }
 
 fn all_suspects(made: Plan) -> List<Mistake> {

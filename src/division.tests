@@ -4,7 +4,7 @@ import ./samples { usual_plan }
 
 // Each stretch of a folio, as its first and last gathering and the pages listed in it.
 fn divided(count: Int, listed: Str) -> Text {
-  (shape, seen) = (usual_plan(:folio, count).shape, pages.parse(listed))
+  (shape, seen) = (usual_plan(:folio, count).shape, pages.typed(pages.parse(listed)))
   found = boundaries(seen.map(page => shape.gathering_with(page.number)), count)
   List
     .filled_by(found.size - 1, at => {

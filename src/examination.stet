@@ -4,6 +4,7 @@ import ./bindery { Job }
 import ./bundle { Bundle }
 import ./collation { Known, collate, have_each_gathering }
 import ./diagnosis
+import ./dots
 import ./mistake { Mistake }
 import ./pages { ListError }
 import ./plan { Plan }
@@ -53,19 +54,19 @@ pub fn Examination.relist(edit self, listed: Str) {
 }
 
 fn judge(plan: Plan, folds_into_order: Bool, listed: Str, known: Known) -> Outcome {
-  claim if pages.parse(listed) returns read_pages {
-    read_pages.is_empty() or result == :judged(collate(plan, folds_into_order, read_pages, known))
+  claim if pages.parse(listed) returns items {
+    items.is_empty()
+      or result == :judged(collate(plan, folds_into_order, dots.fill(items, plan.shape), known))
   }
 
   // There's no verdict on a list that's blank or can't be read.
-  claim if result is :judged(_) {
-    pages.parse(listed) returns read_pages and read_pages.size > 0
-  }
+  claim if result is :judged(_) { pages.parse(listed) returns items and items.size > 0 }
 
   claim if result is :judged(stretches) { have_each_gathering(stretches, plan.shape.gatherings) }
 
-  seen = pages.parse(listed) catch problem { return :unreadable(problem) }
-  if seen.is_empty() { :blank } else { :judged(collate(plan, folds_into_order, seen, known)) }
+  items = pages.parse(listed) catch problem { return :unreadable(problem) }
+  if items.is_empty() { return :blank }
+  :judged(collate(plan, folds_into_order, dots.fill(items, plan.shape), known))
 }
 
 // The stretches that aren't complete and in order.

@@ -4,7 +4,7 @@
 import ./bindery { Stray }
 import ./bundle { Margin }
 import ./mistake { Mistake, Shuffle, Slip }
-import ./pages { Head, Page }
+import ./pages { Head, Item, Page }
 import ./paper { Edge, Fold, Strip, Turn }
 import ./plan { Plan }
 
@@ -357,4 +357,28 @@ pub fn stretches(plan: Plan, seen: [Page]) -> List<ModelStretch> {
   }
 
   found
+}
+
+// The list as it would be typed in full.
+pub fn in_full(plan: Plan, items: [Item]) -> List<Page> {
+  printed = ModelBook.new(plan, none).pages().map(page => page.number).sorted()
+  var full = List<Page>()
+  for at, item in items {
+    if item is :page(page) {
+      full.push(page)
+      continue
+    }
+
+    for number in printed {
+      if is_typed(number, items[at..]) { break }
+      if is_typed(number, items) or full.has(Page { number }) { continue }
+      full.push(Page { number })
+    }
+  }
+
+  full
+}
+
+fn is_typed(number: Int, items: [Item]) -> Bool {
+  items.any(item => item is :page(page) and page.number == number)
 }

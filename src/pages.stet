@@ -1,4 +1,4 @@
-// Pages as a reader meets them, and the shorthand for a run of them, such as "1-4 8-5v 9".
+// Pages as a reader meets them, and the shorthand for a run of them, such as "1-4 8-5v 9 ...".
 
 pub const max_page = 99_999
 
@@ -34,6 +34,13 @@ pub fn follows(seen: [Page], expected: [Page]) -> Bool {
   met == present.size
 }
 
+// A list as it was typed has pages, and dots where others ran on in order.
+pub type Item = page(Page) | dots
+
+pub fn typed(items: [Item]) -> List<Page> {
+  items.filter_map(item => if item is :page(page) { page } else { none })
+}
+
 pub type ListError = unreadable(Text) | too_long
 
 fn parse_number(digits: Str) -> Int? {
@@ -51,14 +58,21 @@ fn parse_run(word: Str) -> List<Page>? {
   List.filled_by((last - first).abs() + 1, at => Page { number: first + at * step, head })
 }
 
-pub fn parse(text: Str) -> List<Page> {
-  var listed = List<Page>()
+pub fn parse(text: Str) -> List<Item> {
+  var items = List<Item>(), page_count = 0
   for word in text.replace(",", " ").replace("–", "-").lower_ascii().words() {
-    listed.append(parse_run(word) else fail ListError.unreadable(word))
-    if listed.size > max_listed { fail ListError.too_long }
+    if word == "..." or word == "…" {
+      items.push(:dots)
+      continue
+    }
+
+    run = parse_run(word) else fail ListError.unreadable(word)
+    page_count += run.size
+    if page_count > max_listed { fail ListError.too_long }
+    for page in run { items.push(:page(page)) }
   }
 
-  listed
+  items
 }
 
 // The shorthand that `parse` reads.

@@ -1,11 +1,15 @@
 test "pages are listed singly or in runs, in either direction" {
   expect parse("").is_empty()
-  expect parse(" 1-3, 7  6–5 ").map(page => page.number) == [1, 2, 3, 7, 6, 5]
+  expect typed(parse(" 1-3, 7  6–5 ")).map(page => page.number) == [1, 2, 3, 7, 6, 5]
 }
 
 test "a mark turns every page of its run" {
-  expect parse("2-1V 3s 4f 5").map(page => page.head)
+  expect typed(parse("2-1V 3s 4f 5")).map(page => page.head)
     == [:down, :down, :to_spine, :to_fore_edge, :up]
+}
+
+test "dots are a word by themselves" {
+  expect parse("... 2,…,...") == [:dots, :page(Page { number: 2 }), :dots, :dots]
 }
 
 test "anything else is refused, by name" {
@@ -22,6 +26,12 @@ test "anything else is refused, by name" {
     "iv",
     "+3",
     "é",
+    "1...16",
+    "...v",
+    "..",
+    "....",
+    "……",
+    "1…",
   )
   expect parse("1 {word} 2") fails ListError.unreadable(word)
 }
@@ -31,13 +41,18 @@ test "a list that no book could have is refused" {
   expect parse("1-8192 1") fails ListError.too_long
 }
 
+test "dots don't count towards that limit" {
+  expect typed(parse("... 1-8192 ...")).size == 8192
+  expect parse("... 1-8192 ... 1") fails ListError.too_long
+}
+
 test "runs are written short" {
-  expect format(parse("1 2 3 4v 8v 7v 6v 9 9")) == "1-3 4v 8-6v 9 9"
+  expect format(typed(parse("1 2 3 4v 8v 7v 6v 9 9"))) == "1-3 4v 8-6v 9 9"
 }
 
 type Number = Int where 1 <= it <= 4
 
 test "what's written reads back the same" (drawn: List<(Number, Head)>) {
   listed = drawn.map(((number, head)) => Page { number, head })
-  expect parse(format(listed)) == listed
+  expect parse(format(listed)) == listed.map(page => Item.page(page))
 }

@@ -23,7 +23,7 @@ test "whatever is lost or added, a copy is called jumbled just when its own leav
 ) {
   // The first two leaves are never lost or repeated, so they decide.
   (opening, is_jumbled) = each(("1-4", false), ("3-4 1-2", true), ("1-2 3-4v", true))
-  var leaves = [pages.parse(opening)] + List.filled_by(6, at => leaf_pages(at + 2))
+  var leaves = [pages.typed(pages.parse(opening))] + List.filled_by(6, at => leaf_pages(at + 2))
   leaves.remove(lost - 1)
   for spare in spares.filter(it => it.leaf != lost) {
     leaves.insert(spare.before % (leaves.size + 1), leaf_pages(spare.leaf, spare.head))

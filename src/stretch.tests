@@ -3,16 +3,16 @@ import ./samples { AnyPlan, usual_plan }
 
 test "a stretch's mistakes keep their gatherings' numbers in the book" {
   book = usual_plan(:octavo, 20)
-  expect Stretch.new(book, 2, 3, pages.parse("41-48 33-40")).matches()
+  expect Stretch.new(book, 2, 3, pages.typed(pages.parse("41-48 33-40"))).matches()
     == [:within(2, :fold_reversed(0, 2)), :within(2, :wrong_flap(0, 1))]
-  expect Stretch.new(book, 2, 4, pages.parse("49-64 33-48")).matches()
+  expect Stretch.new(book, 2, 4, pages.typed(pages.parse("49-64 33-48"))).matches()
     == [:misgathered(:swapped(2, 3))]
 }
 
 test "a stretch is a fault unless it has just its own pages, in order" {
   book = usual_plan(:octavo, 20)
   listed = each("33-48", "33-46", "33-49", "1-16", "")
-  expect Stretch.new(book, 2, 3, pages.parse(listed)).is_fault() == (listed != "33-48")
+  expect Stretch.new(book, 2, 3, pages.typed(pages.parse(listed))).is_fault() == (listed != "33-48")
 }
 
 test "the gatherings that a mistake disturbs are explained just as the whole book is" (
