@@ -1,7 +1,7 @@
 // Whole books with several faults, as a bookseller reads them on a screen of 80 by 24.
 import extra/term_ui as ui
 import ./app { App }
-import ./keyboard { after, down, right, three_faults, to_findings }
+import ./keyboard { after, back_tab, down, right, three_faults, to_findings, up }
 
 // All that's highlighted in turn, on the way down Findings.
 fn reached(keys: Str) -> Text {
@@ -133,4 +133,73 @@ test "she can reach every page of a list that's longer than the screen" {
   outside = List.filled_by(100, at => "{90_000 + 4 * at}-{90_001 + 4 * at}")
   said = reached(to_findings(each(1, 3), "1-16 " + outside.join(" ")))
   for run in outside { expect said.count(run) == 1 }
+}
+
+// That this gathering's halves are exchanged, and the others are sound.
+fn expect_lone_fault(number: Int, others: Int, keys: Str) {
+  screen = after(keys)
+  expect screen.contains("Any one of 2 mistakes would explain this copy.")
+  expect screen.contains("The other {others} gatherings are complete")
+  expect reached(keys) == usual_two(number).cut_text("same way up: ").1
+}
+
+test "dots stay as they were typed, and follow the plan" {
+  listed = "... 41-48 33-40 ..."
+  expect_lone_fault(3, 19, to_findings(20, listed))
+
+  back_to_copy = to_findings(20, listed) + back_tab.repeat(4) + "30\t\t\t"
+  expect after(back_to_copy).contains(listed)
+  expect_lone_fault(3, 29, back_to_copy + "\r")
+}
+
+test "a list with dots has the findings and steps of the same list typed in full" {
+  (setup, count, dotted, full, headline) = each(
+    (
+      "",
+      20,
+      "... 41-48 33-40 ... 165-168 161-164 173-176 169-172 ... 318",
+      three_faults,
+      "3 faults, in 3 of 20 gatherings.",
+    ),
+    (
+      right,
+      6,
+      "... 73-96 49-72 ... 144-121v",
+      "1-48 73-96 49-72 97-120 144-121v",
+      "2 faults, in 3 of 6 gatherings.",
+    ),
+  )
+  (short, long) = (setup + to_findings(count, dotted), setup + to_findings(count, full))
+  expect faults_under(headline, short) == faults_under(headline, long)
+  expect after(short) == after(long) and after(short + "\r") == after(long + "\r")
+}
+
+test "dots lead up to gatherings that changed places, and to one that's upside down" {
+  keys = right + to_findings(6, "... 73-96 49-72 ... 144-121v")
+  faults = faults_under("2 faults, in 3 of 6 gatherings.", keys)
+  expect faults[0].ends_with("3 (pages 49-72) and gathering 4 (pages 73-96) changed places.")
+  expect faults[1].ends_with("6 (pages 121-144), the whole gathering was bound upside down.")
+}
+
+test "dots start from the first page that's being checked" {
+  keys = "{up}17{down}" + to_findings(2, "... 41-48 33-40")
+  expect after(keys).contains("Any one of 2 mistakes would explain this copy.")
+  expect reached(keys).contains("1. In gathering 2 (pages 33-48), fold 3 of the sheet was reversed")
+  expect reached(keys)
+    .contains("2. In gathering 2 (pages 33-48), fold 2 of the sheet was made from")
+}
+
+test "dots don't hide pages from outside, or repeated ones" {
+  keys = to_findings(3, "1-16 901-902 ... 41-48 33-40")
+  faults = faults_under("2 faults, in 2 of 3 gatherings.", keys)
+  expect faults[0].starts_with("gathering 1") and faults[0].contains("gatherings' pages: 901-902.")
+  expect faults[1] == usual_two(3)
+
+  repeated = to_findings(3, "... 17-32 17-32 ...")
+  expect after(repeated).contains("Gathering 2 (pages 17-32)")
+  expect reached(repeated) == "- Listed more than once: 17-32."
+}
+
+test "dots reach the last gathering of the longest octavo" {
+  expect_lone_fault(256, 255, to_findings(256, "... 4089-4096 4081-4088"))
 }

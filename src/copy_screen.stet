@@ -8,6 +8,7 @@ pub const help = "Type the pages   Ctrl-U clear   Enter see the findings"
 
 const legend = [
   ("1 2 5-8", "single pages, and runs of them"),
+  ("1 ... 16", "dots stand for pages that run on in order, anywhere in the list"),
   ("16-9v", "v marks pages that are upside down"),
   ("3-4s 5-6f", "s and f mark sideways pages: heads to the spine, or the fore-edge"),
 ]

@@ -1,4 +1,4 @@
-import ./keyboard { after, back_tab, left }
+import ./keyboard { after, back_tab, left, up }
 
 const to_copy = "\t\t\t"
 
@@ -13,6 +13,9 @@ test "the verdict follows the typing" {
     ("3-4 1-2 5-16", "No single mistake"),
     ("1 3 2 4-16", "No folding can back"),
     ("1-4 q", `"q" isn't a page`),
+    ("1...16", `"1...16" isn't a page or a run of pages.`),
+    ("...v", `"...v" isn't a page or a run of pages.`),
+    ("..", `".." isn't a page or a run of pages.`),
     ("1-9999", "more pages than any book"),
   )
   expect after(to_copy + listed).contains(verdict)
@@ -25,4 +28,16 @@ test "the verdict follows a change of plan" {
 
 test "a layout that doesn't fold into order is pointed out" {
   expect after("\t\t10\r").contains("Folded as intended, this layout gives 1-6 10 8-9 7 11-16")
+}
+
+test "dots alone, or among pages that are in order, make a sound copy" {
+  listed = each("...", "… ...", "1-5,...,20,...", "1-8 ... 9-32 ...")
+  screen = after("{up}{up}2{to_copy}{listed}")
+  expect screen.contains(listed) and screen.contains("The copy is complete and in order.")
+}
+
+test "the whole legend fits under the longest list, with the highest page numbers" {
+  screen = after("{up}99984{to_copy}{"... ".repeat(200)}")
+  expect screen.contains("pages 99984-99999") and screen.contains("complete and in order")
+  for (example, meaning) in legend { expect screen.contains(example.pad_end(11) + meaning) }
 }
