@@ -203,3 +203,15 @@ test "dots don't hide pages from outside, or repeated ones" {
 test "dots reach the last gathering of the longest octavo" {
   expect_lone_fault(256, 255, to_findings(256, "... 4089-4096 4081-4088"))
 }
+
+test "dots don't supply a leaf that she passed over, to be explained as a misfolding" {
+  (listed, missing) = each(
+    ("... 41-48 33-38 ...", "Leaf 39/40 is missing."),
+    ("... 6 9 ...", "Leaf 7/8 is missing."),
+    ("... 32 41-48 ...", "Leaf 33/34 is missing."),
+    ("... 16 33 ...", "Gathering 2 (pages 17-32) is missing."),
+    ("... 16 33-64 ...", "Gathering 2 (pages 17-32) is missing."),
+  )
+  keys = to_findings(4, listed)
+  expect reached(keys).contains(missing) and not after(keys).contains("would explain")
+}

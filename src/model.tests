@@ -361,7 +361,8 @@ pub fn stretches(plan: Plan, seen: [Page]) -> List<ModelStretch> {
 
 // The list as it would be typed in full.
 pub fn in_full(plan: Plan, items: [Item]) -> List<Page> {
-  printed = ModelBook.new(plan, none).pages().map(page => page.number).sorted()
+  bound = ModelBook.new(plan, none).pages().map(page => page.number)
+  printed = bound.sorted()
   var full = List<Page>()
   for at, item in items {
     if item is :page(page) {
@@ -369,11 +370,20 @@ pub fn in_full(plan: Plan, items: [Item]) -> List<Page> {
       continue
     }
 
+    var taken = List<Int>()
     for number in printed {
       if is_typed(number, items[at..]) { break }
-      if is_typed(number, items) or full.has(Page { number }) { continue }
-      full.push(Page { number })
+      if is_typed(number, items) {
+        // The leaves before this page were passed over, unless she has seen a side of them.
+        taken.retain(earlier => bound.chunks(2).any(leaf => {
+          leaf.has(earlier) and leaf.any(side => is_typed(side, items))
+        }))
+      } else if not full.has(Page { number }) {
+        taken.push(number)
+      }
     }
+
+    full.extend(taken.map(number => Page { number }))
   }
 
   full
