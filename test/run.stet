@@ -113,4 +113,20 @@ fn main() {
     ("\t\t\t1025-2048 1-1024 ", "2 faults, in 2 of 2 gatherings."),
     ("{List.filled_by(100, at => "{2049 + at}").join(" ")}-4096\r", "One mistake would explain"),
   ])
+
+  // Dots for nearly all of the longest octavo.
+  play([
+    ("\r\r\r\r\r256\r", "type pages 1-4096"),
+    ("\t\t\t... 4089-4096 4081-4088\r", "The other 255 gatherings are complete"),
+    ("\r", "Step 1279 of 1282, gathering 256: (wrong)"),
+  ])
+
+  // The most pages that can be typed, with dots before each, and a whole book for them to add.
+  play([
+    ("\r\r\r\r\r256\r", "type pages 1-4096"),
+    (
+      "\t\t\t\x1b[200~{List.filled_by(8192, at => "... {10_000 + at}").join(" ")}\x1b[201~\r",
+      "Gathering 256 (pages 4081-4096)",
+    ),
+  ])
 }
