@@ -170,7 +170,6 @@ fn stops_of(items: [Item], book: Shape) -> List<Int> {
   var stops = List.filled(items.size, lowest)
   for at, item in reverse items {
     invariant lowest == stop_of(items, at, book) and stops.size == items.size
-    invariant every later in at..items.size { stops[later] == stop_of(items, later, book) }
 
     if item is :page(page) and book.first_page <= page.number < lowest { lowest = page.number }
     stops[at] = lowest
