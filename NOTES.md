@@ -36,11 +36,12 @@ in `9-16 ... 8` and `41-48 33 ... 40`.
 - A comma separates pages as a space does, so page 1001 is typed without one.
 - For an unnumbered, roman or misprinted page, she types the number that it should have. There's no
   wildcard.
-- Dots are `...` or `…` as a word by itself, anywhere in the list and any number of times. They stand
-  for the pages being checked that aren't typed anywhere and that earlier dots haven't taken, upright
-  and rising. They stop short of the lowest page typed anywhere after them, or else run to the last.
-- Dots don't go back for a leaf. If neither of its pages is typed, they leave out each one that has a
-  typed page between it and where they stop.
+- Dots are `...` or `…` as a word by itself, anywhere in the list and any number of times. They
+  stand for the pages being checked that aren't typed anywhere and that earlier dots haven't taken,
+  upright and rising. They stop short of the lowest page typed anywhere after them, or else run to
+  the last.
+- Dots don't go back for a leaf. If neither of its pages is typed, they leave out each one that has
+  a typed page between it and where they stop.
 - A page from outside the gatherings being checked doesn't stop dots, and dots with nothing to stand
   for are passed over.
 - The list stays as she typed it, and its dots follow the plan. In the other rules, the pages that

@@ -23,6 +23,16 @@ test filled {
   :octavo, 3, 1, "... 17-32 17-32 ..."             => "1-32 17-48"
 }
 
+test "README.md's examples are read as it says" {
+  (listed, full) = each(
+    ("...", "1-320"),
+    ("... 318", "1-318"),
+    ("... 6 9 ...", "1-6 9-320"),
+    ("... 16 33-48 ... 32 ...", "1-16 33-48 17-32 49-320"),
+  )
+  expect filled(:octavo, 20, 1, listed) == full
+}
+
 test "a list that ends with a page doesn't run on past it" {
   expect filled(:octavo, 20, 1, "... 41-48 33-40 ... 165-168 161-164 173-176 169-172 ... 318")
     == "1-32 41-48 33-40 49-160 165-168 161-164 173-176 169-172 177-318"
