@@ -1,7 +1,7 @@
 // Whole books with several faults, as a bookseller reads them on a screen of 80 by 24.
 import extra/term_ui as ui
 import ./app { App }
-import ./keyboard { after, back_tab, down, right, three_faults, to_findings, up }
+import ./keyboard { after, back_tab, down, left, right, three_faults, to_findings, up }
 
 // All that's highlighted in turn, on the way down Findings.
 fn reached(keys: Str) -> Text {
@@ -214,4 +214,26 @@ test "dots don't supply a leaf that she passed over, to be explained as a misfol
   )
   keys = to_findings(4, listed)
   expect reached(keys).contains(missing) and not after(keys).contains("would explain")
+}
+
+// That the dots beside this page are refused, on Findings and in the status line, with no verdict.
+fn expect_unclear(page: Int, keys: Str) {
+  message = "The dots beside {page} are unclear. Type both ends of each run, as in 1 ... 16."
+  lines = after(keys).lines().map(line => Text(line.trim()))
+  expect lines[22] == message
+
+  // The joins are drawn to the right of the report.
+  report = lines[2..21].map(line => Text(line.cut_text("  ").0))
+  expect report[..2].join(" ") == message
+  expect not after(keys).contains("explain") and not after(keys).contains("athering")
+}
+
+test "dots don't supply a leaf that a misfolded gathering has lost" {
+  folio_in_fours = left.repeat(4)
+  expect_unclear(15, folio_in_fours + to_findings(3, "... 15-16 11-14 17 ..."))
+  expect_unclear(10, folio_in_fours + to_findings(3, "... 8 11-14 9-10 ..."))
+
+  keys = folio_in_fours + to_findings(3, "... 8 15-16 11-14 17 ...")
+  expect reached(keys).contains("Leaf 9/10 is missing.")
+  expect not after(keys).contains("would explain")
 }
