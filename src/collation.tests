@@ -237,3 +237,26 @@ test "dots don't supply a leaf that a misfolded gathering has lost" {
   expect reached(keys).contains("Leaf 9/10 is missing.")
   expect not after(keys).contains("would explain")
 }
+
+test "dots don't lose leaves among gatherings that are out of order" {
+  (listed, mistake) = each(
+    (
+      "... 16 33 ... 320 17-32",
+      "1. Gathering 2 (pages 17-32) was bound after gathering 20 (pages 305-320).",
+    ),
+    (
+      "... 16 97-112 33 ... 96 17-32 113 ...",
+      "1. Gathering 2 (pages 17-32) and gathering 7 (pages 97-112) changed places.",
+    ),
+  )
+  expect reached(to_findings(20, listed)) == mistake
+}
+
+test "a list whose dots would lose leaves is refused" {
+  expect_unclear(17, to_findings(20, "... 16 97-112 17 ..."))
+}
+
+test "dots don't go back for the other side of a leaf, and so jumble the copy" {
+  said = reached(to_findings(20, "... 99 104 ..."))
+  expect said.contains("Leaf 101/102 is missing.") and not said.contains("jumbled")
+}
