@@ -1,5 +1,6 @@
 import ./bindery { Job }
-import ./model
+import ./examination { Examination }
+import ./model { ModelBook, every_mistake }
 import ./pages { Head }
 import ./plan { Plan }
 import ./samples { AnyPlan, usual_plan }
@@ -94,4 +95,80 @@ test "any list is filled in as the model says" (plan: AnyPlan, drawn: Drawn) {
   }
 
   expect fill_for(made, items) == model.in_full(made, items)
+}
+
+// What the program makes of this list, or none if it's refused.
+fn reading(made: Plan, listed: Str) -> List<Page>? {
+  :judged(stretches) = Examination.new(made, listed).outcome else return none
+  stretches.flat_map(it => it.seen)
+}
+
+// Which ends of a run she types, with dots for the rest of it.
+type Ends = both | first | last
+
+// A copy's list, with each upright, rising run shortened in the next of these ways.
+fn shortened(seen: [Page], ways: [Ends]) -> Text {
+  var runs = List<List<Page>>()
+  for at, page in seen {
+    runs_on = at > 0 and page.head is :up and seen[at - 1] == Page { number: page.number - 1 }
+    if runs_on { runs[runs.size - 1].push(page) } else { runs.push([page]) }
+  }
+
+  words = List.filled_by(runs.size, at => {
+    [first, .., last] = runs[at] else return pages.format(runs[at])
+    match ways[at % ways.size] {
+      :both => "{first.number} ... {last.number}"
+      :first => "{first.number} ..."
+      :last => "... {last.number}"
+    }
+  })
+
+  words.join(" ")
+}
+
+type Losses = List<u8> where it.size <= 3
+
+test "a copy is read just as it is, if she types both ends of each run" (
+  drawn: AnyPlan,
+  pick: u16,
+  losses: Losses,
+) {
+  made = AnyPlan { ..drawn, gatherings: 3 }.typed()
+  is_slip = each(false, true)
+  known = every_mistake(made).filter(it => (it is :within(_, _) | :upended(_, _, _)) == is_slip)
+  var seen = ModelBook.new(made, known[pick % known.size]).pages()
+  for loss in losses {
+    at = 2 * (loss % (seen.size / 2))
+    seen.remove_range(at, at + 2)
+  }
+
+  expect reading(made, shortened(seen, [:both])) == seen
+}
+
+test "misplaced gatherings are read just as they are or else refused, whichever ends she types" {
+  made = usual_plan(:folio, 5)
+  for mistake in every_mistake(made).filter(it => it is :misgathered(_)) {
+    seen = ModelBook.new(made, mistake).pages()
+    for choice in 0..3.pow(5) {
+      listed = shortened(seen, List.filled_by(5, at => Ends.all[choice / 3.pow(at) % 3]))
+      if reading(made, listed) is some(read_as) { expect (listed, read_as) == (listed, seen) }
+    }
+  }
+}
+
+test "a gathering's lost leaf is supplied only if the dots run through it to a page of hers" {
+  made = usual_plan(each(Format.all), 3)
+  size = made.shape.gathering_pages()
+  for mistake in every_mistake(made).filter(it => it is :within(1, _)) {
+    bound = copy ModelBook.new(made, mistake).pages()[size..2 * size]
+    for leaf in bound.chunks(2) {
+      (low, high) = (min(leaf[0].number, leaf[1].number), max(leaf[0].number, leaf[1].number))
+      left = bound.filter(page => not leaf.has(page))
+      if left[0].number == high + 1 or left[left.size - 1].number == low - 1 { continue }
+      listed = "... {pages.format(left)} ..."
+      if reading(made, listed) is some(read_as) {
+        expect (listed, read_as.filter(page => low <= page.number <= high)) == (listed, [])
+      }
+    }
+  }
 }
