@@ -1,12 +1,7 @@
 # Notes
 
 ## Open questions
-**Should dots go back for a leaf that she has passed over?** The ticket on dots gives them every
-untyped page below where they stop. So `... 41-48 33-38 ...`, an octavo that lacks leaf 39/40, would
-have that leaf supplied and be put down to a misfolding, and `... 6 9 ...` would not name leaf 7/8
-as missing. That breaks rules 4 and 8, so for now such a leaf stays missing. The price is that
-`9-16 ...` and `41-48 33 ...` also have leaves missing, until she types where the lower run ends, as
-in `9-16 ... 8` and `41-48 33 ... 40`.
+None.
 
 ## Rules that must always hold
 1. The two pages of a leaf stay back to back, whatever is done to the sheet.
@@ -37,13 +32,18 @@ in `9-16 ... 8` and `41-48 33 ... 40`.
 - For an unnumbered, roman or misprinted page, she types the number that it should have. There's no
   wildcard.
 - Dots are `...` or `…` as a word by itself, anywhere in the list and any number of times. They
-  stand for the pages being checked that aren't typed anywhere and that earlier dots haven't taken,
-  upright and rising. They stop short of the lowest page typed anywhere after them, or else run to
-  the last.
-- Dots don't go back for a leaf. If neither of its pages is typed, they leave out each one that has
-  a typed page between it and where they stop.
-- A page from outside the gatherings being checked doesn't stop dots, and dots with nothing to stand
-  for are passed over.
+  stand for one run of the pages being checked, upright and rising.
+- First, from left to right: dots between a lower and a higher page take just that run, if no page
+  between those two is typed or already taken. The list's start and end count as lying just outside
+  the book.
+- Then, from left to right: any other dots take the unbroken run of untyped, untaken pages that ends
+  just below the lowest page typed after them, or else at the last page. It may be empty.
+- Such a run, empty or not, may fail to join the page typed on one side of it. The list is then
+  refused if the run's end on that side falls inside a gathering, or if a page of the book numbered
+  next to that typed page is neither typed nor taken by any dots. The refusal names the first such
+  typed page in the list, and there's no verdict.
+- A page from outside the gatherings being checked plays no part in those rules. Dots with no page
+  of the book between them act as one, at the first.
 - The list stays as she typed it, and its dots follow the plan. In the other rules, the pages that
   they stand for count as listed.
 - A sheet makes one gathering, and has one strip at most, which belongs in the middle of its sheet.

@@ -206,7 +206,7 @@ test "dots reach the last gathering of the longest octavo" {
 
 test "dots don't supply a leaf that she passed over, to be explained as a misfolding" {
   (listed, missing) = each(
-    ("... 41-48 33-38 ...", "Leaf 39/40 is missing."),
+    ("... 32 41-48 33-38 49 ...", "Leaf 39/40 is missing."),
     ("... 6 9 ...", "Leaf 7/8 is missing."),
     ("... 32 41-48 ...", "Leaf 33/34 is missing."),
     ("... 16 33 ...", "Gathering 2 (pages 17-32) is missing."),
@@ -254,6 +254,10 @@ test "dots don't lose leaves among gatherings that are out of order" {
 
 test "a list whose dots would lose leaves is refused" {
   expect_unclear(17, to_findings(20, "... 16 97-112 17 ..."))
+  expect_unclear(41, to_findings(20, "... 41-48 33-38 ..."))
+
+  // The message is longest with the highest pages.
+  expect_unclear(99_992, "{up}99984{down}" + to_findings(1, "... 99992-99999 99984 ..."))
 }
 
 test "dots don't go back for the other side of a leaf, and so jumble the copy" {

@@ -1,4 +1,3 @@
-import ./bindery { Job }
 import ./examination { Examination }
 import ./model { ModelBook, every_mistake }
 import ./pages { Head }
@@ -6,14 +5,20 @@ import ./plan { Plan }
 import ./samples { AnyPlan, usual_plan }
 import ./shape { Format }
 
-fn fill_for(made: Plan, items: [Item]) -> List<Page> {
-  fill(items, made.shape, Job.intended(made).book(made))
+fn fill_for(made: Plan, items: [Item]) -> model.Reading {
+  :full(fill(items, made.shape) catch problem {
+    :unclear_dots(page) = problem else panic("only the dots can be at fault")
+    return :unclear(page)
+  })
 }
 
 fn filled(format: Format, gatherings: Int, first_page: Int, listed: Str) -> Text {
   var made = usual_plan(format)
   made.reshape(Shape { ..made.shape, gatherings, first_page })
-  pages.format(fill_for(made, pages.parse(listed)))
+  match fill_for(made, pages.parse(listed)) {
+    :full(seen) => pages.format(seen)
+    :unclear(page) => "unclear beside {page}"
+  }
 }
 
 test filled {
@@ -21,6 +26,7 @@ test filled {
   :duodecimo, 6, 1, "... 73-96 49-72 ... 144-121v" => "1-48 73-96 49-72 97-120 144-121v"
   :octavo, 2, 17, "... 41-48 33-40"                => "17-32 41-48 33-40"
   :octavo, 3, 1, "1-16 901-902 ... 41-48 33-40"    => "1-16 901-902 17-32 41-48 33-40"
+  :octavo, 2, 1, "17 ... 32 1 ... 16"              => "17-32 1-16"
   :octavo, 3, 1, "... 17-32 17-32 ..."             => "1-32 17-48"
 }
 
@@ -29,7 +35,10 @@ test "README.md's examples are read as it says" {
     ("...", "1-320"),
     ("... 318", "1-318"),
     ("... 6 9 ...", "1-6 9-320"),
+    ("... 16 33 ... 320 17-32", "1-16 33-320 17-32"),
     ("... 16 33-48 ... 32 ...", "1-16 33-48 17-32 49-320"),
+    ("... 16 97-112 17 ...", "unclear beside 17"),
+    ("... 16 97-112 17 ... 96 113 ...", "1-16 97-112 17-96 113-320"),
   )
   expect filled(:octavo, 20, 1, listed) == full
 }
@@ -47,30 +56,43 @@ test "dots may follow a run that's turned, and come upright themselves" {
   expect filled(:octavo, 2, 1, "16-1v ...") == "16-1v 17-32"
 }
 
-fn in_octavo(listed: Str) -> Text { filled(:octavo, 4, 1, listed) }
+fn in_octavo(listed: Str) -> Text { filled(:octavo, 20, 1, listed) }
 
 test in_octavo {
-  // They don't go back for a leaf that she has passed over, and nor do later dots.
-  "... 6 9 ..."                     => "1-6 9-64"
-  "9-16 ..."                        => "9-64"
-  "... 41-48 33-38 ..."             => "1-32 41-48 33-38 49-64"
-  "... 6 9 ... 16 33-48 ... 32 ..." => "1-6 9-16 33-48 17-32 49-64"
+  // Dots between a lower and a higher page are just that run, whatever follows.
+  "... 16 97-112 33 ... 96 17-32 113 ..." => "1-16 97-112 33-96 17-32 113-320"
+  "... 32 41 ... 48 33 ... 40 49 ..."     => "1-32 41-48 33-40 49-320"
+  "... 41-48 33 ... 40 ..."               => "1-32 41-48 33-40 49-320"
+  "... 34 37-38 35-36 39 ..."             => "1-34 37-38 35-36 39-320"
 
-  // They do if they lead up to a lower page.
-  "9-16 ... 8 ..."                  => "9-16 1-8 17-64"
-  "... 41-48 33 ... 40 ..."         => "1-32 41-48 33-40 49-64"
+  // They come first, and leave nothing for any others.
+  "1-16 49-64 ... 48 17 ... 48 65 ..."    => "1-16 49-64 48 17-48 65-320"
+  "1 ... 16 1 ... 16 ..."                 => "unclear beside 1"
 
-  // A leaf isn't missing if she has typed one side of it.
-  "... 41-48 33-39 ..."             => "1-32 41-48 33-40 49-64"
-  "1-5 7-16 ..."                    => "1-5 7-16 6 17-64"
-}
+  // Other dots take the run below the lowest page that follows.
+  "... 16 97-112 17-96 ..."               => "1-16 97-112 17-96 113-320"
+  "9-16 ... 8 ..."                        => "9-16 1-8 17-320"
+  "1-16 901-902 ... 41-48 33-40 ..."      => "1-16 901-902 17-32 41-48 33-40 49-320"
 
-test "a leaf's pages are those that the layout puts back to back" {
-  // This trades pages 2 and 7, so that one leaf has 1 and 7, and another 2 and 8.
-  var made = usual_plan(:octavo)
-  made.set_page(plan.Slot { sheet: 0, column: 0, row: 0, is_inner: true }, 2)
-  expect pages.format(fill_for(made, pages.parse("2-6 8 ..."))) == "2-6 8-16"
-  expect pages.format(fill_for(made, pages.parse("1-6 9 ..."))) == "1-6 9 7-8 10-16"
+  // They go back for nothing else, even the other side of a leaf.
+  "1-16 33-48 ..."                        => "1-16 33-320"
+  "9-16 ..."                              => "9-320"
+  "... 100 103 ..."                       => "1-100 103-320"
+  "... 99 104 ..."                        => "1-99 104-320"
+  "1-5 7-16 ..."                          => "1-5 7-320"
+  "... 32 41-48 33-38 49 ..."             => "1-32 41-48 33-38 49-320"
+  "... 6 9 ... 16 33-48 ... 32 ..."       => "1-6 9-16 33-48 17-32 49-320"
+
+  // A run that doesn't join its typed page can't end inside a gathering, even if it's empty.
+  "... 41-48 35-40 ..."                   => "unclear beside 41"
+  "... 37-38 35-36 39 ..."                => "unclear beside 37"
+  "1-4 ... 7-8 5-6 9 ..."                 => "unclear beside 7"
+
+  // Nor can that page lack a neighbour.
+  "... 16 97-112 17-32 ..."               => "unclear beside 32"
+  "... 41-48 33 ..."                      => "unclear beside 41"
+  "... 41-48 33-38 ..."                   => "unclear beside 41"
+  "... 41-48 33-39 ..."                   => "unclear beside 41"
 }
 
 // A page is picked from the book's own, and the two on either side of them.
@@ -86,7 +108,7 @@ test "any list is filled in as the model says" (plan: AnyPlan, drawn: Drawn) {
     none => Item.dots
   })
 
-  expect fill_for(made, items) == model.in_full(made, items)
+  expect fill_for(made, items) == model.reading(made, items)
 
   // Few dots stand for much unless the pages rise.
   var rising = pages.typed(items).sorted_by(page => page.number).reversed()
@@ -94,7 +116,7 @@ test "any list is filled in as the model says" (plan: AnyPlan, drawn: Drawn) {
     if item is :page(_) and rising.pop() is some(page) { item = :page(page) }
   }
 
-  expect fill_for(made, items) == model.in_full(made, items)
+  expect fill_for(made, items) == model.reading(made, items)
 }
 
 // What the program makes of this list, or none if it's refused.

@@ -24,7 +24,7 @@ pub type Examination {
   // What's kept is never out of date with the plan and the list that are kept beside it.
   claim @intended == Job.intended(@plan).book(@plan)
   claim @folds_into_order == diagnosis.is_in_order(@plan, @intended.pages())
-  claim @outcome == judge(@plan, @intended, @folds_into_order, @listed, @known)
+  claim @outcome == judge(@plan, @folds_into_order, @listed, @known)
   claim if @outcome is :judged(stretches) { have_each_gathering(stretches, @plan.shape.gatherings) }
 
 pub fn Examination.new(plan: Plan, listed: Str) -> Examination {
@@ -33,7 +33,7 @@ pub fn Examination.new(plan: Plan, listed: Str) -> Examination {
   intended = Job.intended(plan).book(plan)
   folds_into_order = diagnosis.is_in_order(plan, intended.pages())
   known: Known = Map()
-  outcome = judge(plan, intended, folds_into_order, listed, known)
+  outcome = judge(plan, folds_into_order, listed, known)
   Examination { plan, listed, intended, folds_into_order, outcome, known }
 }
 
@@ -50,30 +50,27 @@ pub fn Examination.relist(edit self, listed: Str) {
   }
 
   @listed = listed
-  @outcome = judge(@plan, @intended, @folds_into_order, listed, @known)
+  @outcome = judge(@plan, @folds_into_order, listed, @known)
 }
 
-fn judge(
-  plan: Plan,
-  intended: Bundle,
-  folds_into_order: Bool,
-  listed: Str,
-  known: Known,
-) -> Outcome {
+fn judge(plan: Plan, folds_into_order: Bool, listed: Str, known: Known) -> Outcome {
   claim if pages.parse(listed) returns items {
-    items.is_empty()
-      or result
-        == :judged(collate(plan, folds_into_order, dots.fill(items, plan.shape, intended), known))
+    if items.size > 0 and dots.fill(items, plan.shape) returns seen {
+      result == :judged(collate(plan, folds_into_order, seen, known))
+    }
   }
 
-  // There's no verdict on a list that's blank or can't be read.
-  claim if result is :judged(_) { pages.parse(listed) returns items and items.size > 0 }
+  // There's no verdict on a list that's blank, can't be read or has unclear dots.
+  claim if result is :judged(_) {
+    pages.parse(listed) returns items and items.size > 0 and dots.fill(items, plan.shape) returns _
+  }
 
   claim if result is :judged(stretches) { have_each_gathering(stretches, plan.shape.gatherings) }
 
   items = pages.parse(listed) catch problem { return :unreadable(problem) }
   if items.is_empty() { return :blank }
-  :judged(collate(plan, folds_into_order, dots.fill(items, plan.shape, intended), known))
+  seen = dots.fill(items, plan.shape) catch problem { return :unreadable(problem) }
+  :judged(collate(plan, folds_into_order, seen, known))
 }
 
 // The stretches that aren't complete and in order.

@@ -359,36 +359,64 @@ pub fn stretches(plan: Plan, seen: [Page]) -> List<ModelStretch> {
   found
 }
 
-// The list as it would be typed in full.
-pub fn in_full(plan: Plan, items: [Item]) -> List<Page> {
-  bound = ModelBook.new(plan, none).pages().map(page => page.number)
-  printed = bound.sorted()
-  var full = List<Page>()
-  for at, item in items {
-    if item is :page(page) {
-      full.push(page)
-      continue
-    }
+// A list as it would be typed in full, or else the page whose dots are unclear.
+pub type Reading = full(List<Page>) | unclear(Int)
 
-    var taken = List<Int>()
-    for number in printed {
-      if is_typed(number, items[at..]) { break }
-      if is_typed(number, items) {
-        // The leaves before this page were passed over, unless she has seen a side of them.
-        taken.retain(earlier => bound.chunks(2).any(leaf => {
-          leaf.has(earlier) and leaf.any(side => is_typed(side, items))
-        }))
-      } else if not full.has(Page { number }) {
-        taken.push(number)
-      }
-    }
+// A set of dots, and the book's pages that are typed on each side of it.
+data ModelDots { at: Int, earlier: List<Int>, later: List<Int>, taken: List<Int>? = none }
 
-    full.extend(taken.map(number => Page { number }))
-  }
-
-  full
+fn own_pages(plan: Plan, items: [Item]) -> List<Int> {
+  items.filter_map(item => {
+    :page(page) = item else return none
+    if home_of(plan, page) is none { none } else { page.number }
+  })
 }
 
-fn is_typed(number: Int, items: [Item]) -> Bool {
-  items.any(item => item is :page(page) and page.number == number)
+pub fn reading(plan: Plan, items: [Item]) -> Reading {
+  printed = ModelBook.new(plan, none).pages().map(page => page.number).sorted()
+  (start, end) = (printed[0] - 1, printed[printed.size - 1] + 1)
+  var sets = List<ModelDots>()
+  for at, item in items {
+    (earlier, later) = (own_pages(plan, items[..at]), own_pages(plan, items[at..]))
+    if item is :dots and sets.all(it => it.earlier != earlier) {
+      sets.push(ModelDots { at, earlier, later })
+    }
+  }
+
+  var free = printed.filter(number => not own_pages(plan, items).has(number))
+  for edit dots in sets {
+    (low, high) = (dots.earlier.last() else start, dots.later.first() else end)
+    between = printed.filter(number => low < number < high)
+    if low < high and between.all(number => free.has(number)) {
+      free.retain(number => not between.has(number))
+      dots.taken = between
+    }
+  }
+
+  // Each typed page that a run fails to join, and the page just above the run's end on that side.
+  var breaks = List<(Int, Int)>()
+  for edit dots in sets {
+    if dots.taken is not none { continue }
+    stop = dots.later.min() else end
+    var run = List<Int>()
+    while free.has(stop - run.size - 1) { run.insert(0, stop - run.size - 1) }
+    free.retain(number => not run.has(number))
+    first = stop - run.size
+    if dots.earlier.last() is some(page) and page + 1 != first { breaks.push((page, first)) }
+    if dots.later.first() is some(page) and page != stop { breaks.push((page, stop)) }
+    dots.taken = run
+  }
+
+  for (page, above) in breaks {
+    is_inside = home_of(plan, Page { number: above - 1 }) == home_of(plan, Page { number: above })
+    if is_inside or free.has(page - 1) or free.has(page + 1) { return :unclear(page) }
+  }
+
+  var full = List<Page>()
+  for at, item in items {
+    if item is :page(page) { full.push(page) }
+    for number in sets.first_where(it => it.at == at)?.taken else [] { full.push(Page { number }) }
+  }
+
+  :full(full)
 }

@@ -41,7 +41,7 @@ pub fn typed(items: [Item]) -> List<Page> {
   items.filter_map(item => if item is :page(page) { page } else { none })
 }
 
-pub type ListError = unreadable(Text) | too_long
+pub type ListError = unreadable(Text) | too_long | unclear_dots(beside: Int)
 
 fn parse_number(digits: Str) -> Int? {
   number = try digits.parse_digits(10)

@@ -26,6 +26,10 @@ pub fn headline(examined: Examination) -> Run {
     }
     :unreadable(:unreadable(word)) => ("\"{word}\" isn't a page or a run of pages.", picture.alarm)
     :unreadable(:too_long) => ("That's more pages than any book here can have.", picture.alarm)
+    :unreadable(:unclear_dots(page)) => (
+      "The dots beside {page} are unclear. Type both ends of each run, as in 1 ... 16.",
+      picture.alarm,
+    )
     :judged(_) => faults_headline(examined.plan.shape, examined.faults())
   }
 

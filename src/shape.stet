@@ -118,12 +118,19 @@ pub spec fn Shape.is_home(self, gathering: Int?, number: Int) -> Bool {
   }
 }
 
+// Whether this page was printed for one of these gatherings.
+pub fn Shape.includes(self, number: Int) -> Bool {
+  claim result == @has_page(number)
+
+  @first_page <= number <= @last_page()
+}
+
 // The gathering that this page was printed for, if it's one of these.
 pub fn Shape.gathering_with(self, number: Int) -> Int? {
   proved require @is_in_range()
   claim @is_home(result, number)
 
-  if not (@first_page <= number <= @last_page()) { return none }
+  if not @includes(number) { return none }
   (number - @first_page) / @gathering_pages()
 }
 

@@ -129,4 +129,11 @@ fn main() {
       "Gathering 256 (pages 4081-4096)",
     ),
   ])
+
+  // The most dots that can each look through nearly the whole book for their run.
+  play([
+    ("\r\r\r\r\r256\r", "type pages 1-4096"),
+    ("\t\t\t\x1b[200~2 {"1 ... 4096 ".repeat(4095)}\x1b[201~", "The dots beside 1 are unclear."),
+    ("\r", "Joined, as intended"),
+  ])
 }
