@@ -21,18 +21,23 @@ pub fn fill(items: [Item], book: Shape) -> List<Page> {
   // What they add is upright and of the book, and none of it is repeated.
   claim if succeeds { adds_each_once(result, items, book) }
 
+  // Each set of dots is replaced by the run that NOTES.md gives it, unless one of them is unclear.
+  claim if items.has(:dots) {
+    gaps = gaps_in(items, book)
+    runs = take_runs(gaps, items, book)
+    seen = spliced(items, runs, book)
+    match first_unclear(gaps, runs, seen, book) {
+      some(page) => fails ListError.unclear_dots(beside) and beside == page
+      none => succeeds and result == seen
+    }
+  }
+
   if not items.has(:dots) { return pages.typed(items) }
 
   gaps = gaps_in(items, book)
   runs = take_runs(gaps, items, book)
   seen = spliced(items, runs, book)
-  listed = Set.of(seen.map(page => page.number))
-  for at, run in runs {
-    if gaps[at] is some(gap) and run is some(taken) {
-      if unclear_page(gap, taken, listed, book) is some(page) { fail ListError.unclear_dots(page) }
-    }
-  }
-
+  if first_unclear(gaps, runs, seen, book) is some(page) { fail ListError.unclear_dots(page) }
   seen
 }
 
@@ -59,13 +64,16 @@ spec fn adds_each_once(seen: [Page], items: [Item], book: Shape) -> Bool {
 // only the first of them has a gap.
 fn gaps_in(items: [Item], book: Shape) -> List<Gap?> {
   proved require book.is_in_range()
-  claim result.size == items.size and are_within(result, book)
+  claim result.size == items.size and every at, gap in result { is_gap_at(gap, at, items, book) }
 
   var after = book.last_page() + 1, lowest_after = after
   var ahead = List.filled(items.size, (after, lowest_after))
   for at, item in reverse items {
-    invariant book.first_page <= lowest_after <= after <= book.end()
-    invariant every (next, lowest) in ahead { book.first_page <= lowest <= next <= book.end() }
+    invariant after == page_after(at, items, book) and lowest_after == lowest_from(at, items, book)
+    invariant ahead.size == items.size and every done in at..items.size {
+      ahead[done].0 == page_after(done, items, book)
+        and ahead[done].1 == lowest_from(done, items, book)
+    }
 
     if item is :page(page) and book.includes(page.number) {
       (after, lowest_after) = (page.number, min(page.number, lowest_after))
@@ -74,34 +82,81 @@ fn gaps_in(items: [Item], book: Shape) -> List<Gap?> {
     ahead[at] = (after, lowest_after)
   }
 
-  var gaps = List<Gap?>.filled(items.size, none)
-  var last: Int? = book.first_page - 1
+  var gaps = List<Gap?>(), last: Int? = book.first_page - 1
   for at, item in items {
-    invariant are_within(gaps, book)
+    invariant last == page_before(at, items, book)
+    invariant gaps.size == at and every done, gap in gaps { is_gap_at(gap, done, items, book) }
 
-    match item {
-      :page(page) => if book.includes(page.number) { last = page.number }
-      :dots => if last.take() is some(before) {
-        gaps[at] = Gap { before, after: ahead[at].0, lowest_after: ahead[at].1 }
-      }
+    if item is :page(page) and book.includes(page.number) { last = page.number }
+    if item is :dots and last is some(before) {
+      gaps.push(Gap { before, after: ahead[at].0, lowest_after: ahead[at].1 })
+      last = none
+    } else {
+      gaps.push(none)
     }
   }
 
   gaps
 }
 
-spec fn are_within(gaps: [Gap?], book: Shape) -> Bool {
-  every found in gaps {
-    if found is some(gap) {
-      book.first_page <= gap.lowest_after <= gap.after <= book.end()
-    }
+spec fn is_gap_at(found: Gap?, at: Int, items: [Item], book: Shape) -> Bool {
+  gap = found else return items.get(at) is not some(:dots) or page_before(at, items, book) is none
+  items.get(at) is some(:dots)
+    and page_before(at, items, book) == gap.before
+    and page_after(at, items, book) == gap.after
+    and lowest_from(at, items, book) == gap.lowest_after
+}
+
+// The last of the book's pages that's typed before `at`, or none if there are dots since.
+spec fn page_before(at: Int, items: [Item], book: Shape) -> Int? {
+  claim if result is some(number) {
+    number == book.first_page - 1 or (book.has_page(number) and is_typed(number, items))
+  }
+
+  if not (0 < at <= items.size) { return book.first_page - 1 }
+  :page(page) = items[at - 1] else return none
+  if book.has_page(page.number) { page.number } else { page_before(at - 1, items, book) }
+}
+
+// The next of the book's pages that's typed from `at` on, or else the page after its last.
+spec fn page_after(at: Int, items: [Item], book: Shape) -> Int {
+  claim result == book.end() or (book.has_page(result) and is_typed(result, items))
+  decreases items.size - at
+
+  if not (0 <= at < items.size) { return book.end() }
+  if items[at] is :page(page) and book.has_page(page.number) { return page.number }
+  page_after(at + 1, items, book)
+}
+
+// The lowest of the book's pages that's typed from `at` on, or else the page after its last.
+spec fn lowest_from(at: Int, items: [Item], book: Shape) -> Int {
+  claim min(book.first_page, book.end()) <= result <= book.end()
+  decreases items.size - at
+
+  if not (0 <= at < items.size) { return book.end() }
+  later = lowest_from(at + 1, items, book)
+  if items[at] is :page(page) and book.has_page(page.number) {
+    min(page.number, later)
+  } else {
+    later
   }
 }
 
 // The run that fills each gap.
 fn take_runs(gaps: [Gap?], items: [Item], book: Shape) -> List<Run?> {
-  proved require are_within(gaps, book)
+  proved require book.is_in_range() and every at, gap in gaps { is_gap_at(gap, at, items, book) }
   claim result.size == gaps.size and are_apart(result, items, book)
+  claim every at, gap in gaps { (gap is none) == (result[at] is none) }
+
+  // A run joins the pages on both sides of it, unless a page between them is spoken for.
+  claim every at, gap in gaps {
+    closes(result[at], gap) or is_blocked(at, gaps, result, items)
+  }
+
+  // Any other goes back from the lowest page that follows, as far as it can.
+  claim every at, gap in gaps {
+    result[at] is none or closes(result[at], gap) or goes_back(at, gaps, result, items, book)
+  }
 
   var listed = Set.of(pages.typed(items).map(page => page.number))
   var runs = List<Run?>.filled(gaps.size, none)
@@ -110,15 +165,26 @@ fn take_runs(gaps: [Gap?], items: [Item], book: Shape) -> List<Run?> {
   for at, found in gaps {
     invariant runs.size == gaps.size and every later in at..runs.size { runs[later] is none }
     invariant are_apart(runs, items, book) and is_tally(listed, runs, items)
+    invariant every done in 0..at {
+      closes(runs[done], gaps[done]) or (runs[done] is none and is_blocked(done, gaps, runs, items))
+    }
 
     gap = found else continue
     run = free_run_below(gap.after, listed, book)
     if run.from == gap.before + 1 { record(run, at, edit runs, edit listed) }
   }
 
+  spec closed = runs
   for at, found in gaps {
     invariant runs.size == gaps.size
     invariant are_apart(runs, items, book) and is_tally(listed, runs, items)
+    invariant every other, gap in gaps {
+      if other >= at or gap is none or closed[other] is not none {
+        runs[other] == closed[other]
+      } else {
+        not closes(runs[other], gap) and goes_back(other, gaps, runs, items, book)
+      }
+    }
 
     gap = found else continue
     if runs[at] is none {
@@ -127,6 +193,34 @@ fn take_runs(gaps: [Gap?], items: [Item], book: Shape) -> List<Run?> {
   }
 
   runs
+}
+
+// Whether the run joins the pages on both sides of the gap.
+spec fn closes(run: Run?, gap: Gap?) -> Bool {
+  run is some(it) and gap is some(sides) and it.from == sides.before + 1 and it.to == sides.after
+}
+
+// Whether the pages on each side of this gap don't rise, or one between them is typed or has gone
+// to close an earlier gap.
+spec fn is_blocked(at: Int, gaps: [Gap?], runs: [Run?], items: [Item]) -> Bool {
+  some(some(gap)) = gaps.get(at) else return true
+  gap.before >= gap.after or any number in gap.before + 1..gap.after {
+    is_typed(number, items) or any earlier in 0..min(at, runs.size) {
+      closes(runs[earlier], gaps[earlier]) and takes(runs[earlier], number)
+    }
+  }
+}
+
+// Whether this run ends just below the lowest page after its gap, and goes back to the book's first
+// page, or to one that's typed or was taken before its turn.
+spec fn goes_back(at: Int, gaps: [Gap?], runs: [Run?], items: [Item], book: Shape) -> Bool {
+  gaps.size == runs.size
+    and gaps.get(at) is some(some(gap))
+    and runs[at] is some(run)
+    and run.to == gap.lowest_after
+    and (run.from == book.first_page or is_typed(run.from - 1, items) or any other in 0..runs.size {
+      takes(runs[other], run.from - 1) and (other < at or closes(runs[other], gaps[other]))
+    })
 }
 
 spec fn takes(run: Run?, number: Int) -> Bool { run is some(it) and it.from <= number < it.to }
@@ -192,12 +286,13 @@ fn record(run: Run, at: Int, edit runs: List<Run?>, edit listed: Set<Int>) {
 fn spliced(items: [Item], runs: [Run?], book: Shape) -> List<Page> {
   proved require runs.size == items.size and are_apart(runs, items, book)
   claim keeps_typed(result, items) and adds_each_once(result, items, book)
+  claim pages.numbers(result) == in_full(items, runs, items.size)
 
   var seen = List<Page>()
   for at, item in items {
     invariant seen.filter(page => is_typed(page.number, items)).map(page => Item.page(page))
       == items[..at].filter(it => it is not :dots)
-    invariant adds_each_once(seen, items, book)
+    invariant adds_each_once(seen, items, book) and pages.numbers(seen) == in_full(items, runs, at)
     invariant every page in seen {
       is_typed(page.number, items) or any earlier in 0..at { takes(runs[earlier], page.number) }
     }
@@ -215,14 +310,28 @@ fn spliced(items: [Item], runs: [Run?], book: Shape) -> List<Page> {
   seen
 }
 
-// The first of the two pages beside the dots that leaves their run in doubt.
-fn unclear_page(gap: Gap, run: Run, listed: Set<Int>, book: Shape) -> Int? {
-  if run.from != gap.before + 1 and not is_clean_break(run.from, gap.before, listed, book) {
-    return gap.before
+// The page numbers of the first `count` items, as they would be typed with no dots.
+spec fn in_full(items: [Item], runs: [Run?], count: Int) -> [Int] {
+  if not (0 < count <= min(items.size, runs.size)) { return [] }
+  in_full(items, runs, count - 1) + match (items[count - 1], runs[count - 1]) {
+    (:page(page), _) => [page.number]
+    (_, some(run)) => range_list(run.from, run.to)
+    else => []
   }
+}
 
-  if run.to != gap.after and not is_clean_break(run.to, gap.after, listed, book) {
-    return gap.after
+// The first typed page that the run beside it doesn't join, and can't be trusted to part from.
+fn first_unclear(gaps: [Gap?], runs: [Run?], seen: [Page], book: Shape) -> Int? {
+  listed = Set.of(seen.map(page => page.number))
+  for at, found in gaps {
+    (some(gap), some(run)) = (found, runs[at]) else continue
+    if run.from != gap.before + 1 and not is_clean_break(run.from, gap.before, listed, book) {
+      return gap.before
+    }
+
+    if run.to != gap.after and not is_clean_break(run.to, gap.after, listed, book) {
+      return gap.after
+    }
   }
 
   none
