@@ -1,4 +1,6 @@
 // Fills in the pages that the dots in a list stand for.
+part proofs/dots
+
 import ./pages { Item, ListError, Page }
 import ./shape { Shape }
 
@@ -32,12 +34,27 @@ pub fn fill(items: [Item], book: Shape) -> List<Page> {
     }
   }
 
+  // A page that's absent from a place that she typed out in full stays missing.
+  claim every low: Int, high: Int, number: Int {
+    if succeeds and is_passed_over(number, low, high, items, book) {
+      not pages.numbers(result).has(number)
+    }
+  }
+
   if not items.has(:dots) { return pages.typed(items) }
 
   gaps = gaps_in(items, book)
   runs = take_runs(gaps, items, book)
   seen = spliced(items, runs, book)
   if first_unclear(gaps, runs, seen, book) is some(page) { fail ListError.unclear_dots(page) }
+
+  prove every low: Int, high: Int, number: Int {
+    if is_passed_over(number, low, high, items, book) { not pages.numbers(seen).has(number) }
+  } by {
+    passed_over_is_untaken(number, low, high, items, book, gaps, runs)
+    is_never_added(number, items, runs, items.size)
+  }
+
   seen
 }
 
@@ -58,6 +75,24 @@ spec fn adds_each_once(seen: [Page], items: [Item], book: Shape) -> Bool {
         and every earlier in 0..at { seen[earlier].number != page.number }
     }
   }
+}
+
+// Whether she didn't type this page, but typed a lower one at `low` and a higher one at `high`,
+// with no dots between them. No dots lie between a page below it and one above it, and any dots
+// after those two lead only to pages that are higher still.
+spec fn is_passed_over(number: Int, low: Int, high: Int, items: [Item], book: Shape) -> Bool {
+  not is_typed(number, items)
+    and items.get(low) is some(:page(lower))
+    and items.get(high) is some(:page(higher))
+    and book.first_page <= lower.number < number < higher.number < book.end()
+    and every at, item in items {
+      if item is :dots {
+        not (page_before(at, items, book) is some(before)
+            and before < number < page_after(at, items, book))
+          and (at < min(low, high)
+            or (max(low, high) < at and higher.number < lowest_from(at, items, book)))
+      }
+    }
 }
 
 // For each item, the gap that it fills. Dots with no page of the book between them act as one, so
@@ -322,8 +357,14 @@ spec fn in_full(items: [Item], runs: [Run?], count: Int) -> [Int] {
 
 // The first typed page that the run beside it doesn't join, and can't be trusted to part from.
 fn first_unclear(gaps: [Gap?], runs: [Run?], seen: [Page], book: Shape) -> Int? {
+  proved require book.is_in_range() and runs.size == gaps.size
+  claim (result is none) == every at, gap in gaps { is_clear(gap, runs[at], seen, book) }
+
   listed = Set.of(seen.map(page => page.number))
+  prove every number: Int { listed.has(number) == pages.numbers(seen).has(number) }
   for at, found in gaps {
+    invariant every earlier in 0..at { is_clear(gaps[earlier], runs[earlier], seen, book) }
+
     (some(gap), some(run)) = (found, runs[at]) else continue
     if run.from != gap.before + 1 and not is_clean_break(run.from, gap.before, listed, book) {
       return gap.before
@@ -337,10 +378,26 @@ fn first_unclear(gaps: [Gap?], runs: [Run?], seen: [Page], book: Shape) -> Int? 
   none
 }
 
+// Whether each end of the run joins its typed page, or else lies between gatherings, beside a page
+// that has both its neighbours.
+spec fn is_clear(found: Gap?, taken: Run?, seen: [Page], book: Shape) -> Bool {
+  (some(gap), some(run)) = (found, taken) else return true
+  (run.from == gap.before + 1
+      or (book.is_start(run.from) and has_neighbours(gap.before, seen, book)))
+    and (run.to == gap.after or (book.is_start(run.to) and has_neighbours(gap.after, seen, book)))
+}
+
+spec fn has_neighbours(page: Int, seen: [Page], book: Shape) -> Bool {
+  (pages.numbers(seen).has(page - 1) or not book.has_page(page - 1))
+    and (pages.numbers(seen).has(page + 1) or not book.has_page(page + 1))
+}
+
 // Whether a run may begin or stop just below `edge`, though it doesn't join the page that's typed
 // on that side. Inside a gathering it might be supplying a lost leaf, and if the typed page lacks a
 // neighbour, she may have meant the dots to run on from there.
 fn is_clean_break(edge: Int, typed: Int, listed: Set<Int>, book: Shape) -> Bool {
-  (edge - book.first_page) % book.gathering_pages() == 0
+  proved require book.is_in_range()
+
+  book.starts_gathering(edge)
     and [typed - 1, typed + 1].all(number => listed.has(number) or not book.includes(number))
 }

@@ -139,6 +139,20 @@ pub spec fn Shape.start_of(self, gathering: Int) -> Int {
   @first_page + 2 * (gathering * @slot_count())
 }
 
+// Whether this is the first page of one of these gatherings, or of any that would lie beyond them.
+pub spec fn Shape.is_start(self, number: Int) -> Bool {
+  any gathering: Int { number == @start_of(gathering) }
+}
+
+pub fn Shape.starts_gathering(self, number: Int) -> Bool {
+  proved require @is_in_range()
+  claim result == @is_start(number)
+
+  spec nearest = (number - @first_page) / @gathering_pages()
+  prove if (number - @first_page) % @gathering_pages() == 0 { number == @start_of(nearest) }
+  (number - @first_page) % @gathering_pages() == 0
+}
+
 // The page after the last.
 pub spec fn Shape.end(self) -> Int { @start_of(@gatherings) }
 
