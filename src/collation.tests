@@ -1,7 +1,7 @@
 // Whole books with several faults, as a bookseller reads them on a screen of 80 by 24.
 import extra/term_ui as ui
 import ./app { App }
-import ./keyboard { after, back_tab, down, left, right, three_faults, to_findings, up }
+import ./keyboard { after, back_tab, down, left, misimposed, right, three_faults, to_findings, up }
 
 // All that's highlighted in turn, on the way down Findings.
 fn reached(keys: Str) -> Text {
@@ -120,6 +120,33 @@ test "a faulty layout is one fault, however many gatherings it spoils" {
     after("\t\t3\r\t\t\t\t" + to_findings(2, "1-2 7 4-6 3 8-18 23 20-22 19 24-32"), (160, 24))
   expect screen.contains("The binder did as intended. The fault is in the layout.")
   expect screen.contains("this layout gives 1-2 7 4-6 3 8-18 23 20-22 19 24-32")
+}
+
+test "a sound gathering isn't blamed for one that's as a faulty layout makes it" {
+  screen = after(misimposed + to_findings(2, "9-16 1-8 ..."), (160, 24))
+  expect screen.contains("The binder did as intended. The fault is in the layout.")
+  expect screen.contains("Gathering 1 (pages 1-16)") and not screen.contains("mistake")
+  expect screen.contains("The other gathering is complete and in order.")
+}
+
+test "a faulty layout and a missing leaf are faults of their own" {
+  keys = misimposed + to_findings(2, "9-16 1-8 17-30")
+  expect after(keys).contains("2 faults, in 2 of 2 gatherings.")
+  said = reached(keys)
+  expect said.contains(
+    "1: gathering 1 (pages 1-16) The binder did as intended. The fault is in the"
+  )
+  expect said.contains("2: gathering 2 (pages 17-32) 1 leaf is missing")
+  expect said.contains("Leaf 31/32 is missing.")
+}
+
+test "a copy that's all as a faulty layout makes it is one fault, and one in order is none" {
+  (listed, headline, detail) = each(
+    ("9-16 1-8 25-32 17-24", "The fault is in the layout.", "Gatherings 1-2 (pages 1-32)"),
+    ("1-32", "The copy is complete and in order.", "Your layout and folds don't give this order"),
+  )
+  screen = after(misimposed + to_findings(2, listed), (160, 24))
+  expect screen.contains(headline) and screen.contains(detail)
 }
 
 test "she can reach the last of 256 faults" {

@@ -26,3 +26,6 @@ pub fn to_findings(gatherings: Int, listed: Str) -> Text {
 
 // Of 20 octavo gatherings, 3 and 11 are misfolded, and the last lacks a leaf.
 pub const three_faults = "1-32 41-48 33-40 49-160 165-168 161-164 173-176 169-172 177-318"
+
+// The keys that type an octavo's layout so that it folds into 9-16 1-8, and return to Sheet.
+pub const misimposed = "\t\t15\r2\r3\r14\r10\r7\r6\r11\r13\r4\r1\r16\r12\r5\r8\r9\r\t\t\t\t"
