@@ -56,6 +56,45 @@ test "the faults are the model's unsound stretches, and each mistake gives its s
   }
 }
 
+// How one gathering of a copy came out.
+type Fate = sound | as_laid_out | slipped(u16) | short
+type Fates = List<Fate> where it.size == 3
+
+test "whatever the layout, each gathering answers only for its own pages" (
+  drawn: AnyPlan,
+  fates: Fates,
+) {
+  set_time_limit(120s)
+  made = AnyPlan { ..drawn, gatherings: 3 }.typed()
+  size = made.shape.gathering_pages()
+  (sound, laid_out) = (made.shape.pages_in_order(), ModelBook.new(made, none).pages())
+  var seen = List<Page>()
+  for at, fate in fates {
+    match fate {
+      :sound => seen.extend(sound.chunk(at, size))
+      :as_laid_out => seen.extend(laid_out.chunk(at, size))
+      :slipped(pick) => {
+        slips = every_mistake(made).filter(it => it is :within(where_made, _) and where_made == at)
+        seen.extend(ModelBook.new(made, slips[pick % slips.size]).pages().chunk(at, size))
+      }
+      :short => seen.extend(sound.chunk(at, size)[2..])
+    }
+  }
+
+  faults = Examination.new(made, pages.format(seen)).faults()
+  for at in 0..3 {
+    own = seen.filter(page => sound.chunk(at, size).has(Page { number: page.number }))
+    verdicts = faults.filter(it => it.first <= at < it.end()).map(it => it.verdict)
+    if own == sound.chunk(at, size) {
+      expect verdicts == []
+    } else if own == laid_out.chunk(at, size) {
+      expect verdicts == [:as_laid_out]
+    } else {
+      expect verdicts is [verdict] and verdict is not :as_laid_out
+    }
+  }
+}
+
 test "earlier lists leave no trace in the verdict" (drawn: AnyPlan, harms: Harms) {
   set_time_limit(120s)
   made = of_five_gatherings(drawn.imposed())
