@@ -23,6 +23,7 @@ None.
     stretch.
 11. A list with no dots is judged just as I typed it.
 12. The dots never repeat a page, and never move, turn or drop one that I typed.
+13. A gathering that's complete, in order and a stretch by itself is never blamed.
 
 ## Other rules
 - A sheet has up to 16 leaves each way, a gathering up to 16 sheets, and the part being checked up
@@ -66,7 +67,8 @@ None.
   and earlier ones come before all those of later ones, but not between two that are wholly missing.
 - A page from outside the gatherings being checked plays no part in the dividing. It goes with the
   page listed just before it, or with the first stretch if it's listed first.
-- While a typed layout doesn't fold into order, the whole copy is one stretch.
+- A whole copy that's just as a faulty layout makes it is one stretch. Any other divides as usual,
+  whatever the layout.
 - Each stretch is judged as though it were the whole copy, but its gatherings keep their numbers.
   One that isn't complete and in order is one fault.
 - With several faults, the headline counts them, and every gathering of their stretches.
@@ -76,16 +78,16 @@ None.
 - A list of skipped, repeated or outside pages is told 16 runs at a time, to fit on the screen.
 - The joins are those of the chosen fault's gatherings, after the chosen mistake or else as
   intended. A change to her list or to the plan puts the choice back on the first fault.
-- A mistake's steps cover only its own stretch if there are several faults, and otherwise the whole
-  book. On a fault with no mistake, Enter opens the whole book's intended work at that fault's first
-  gathering. `m` goes round the mistakes of every fault.
+- A mistake's steps cover only its own stretch if there are several faults or the layout doesn't
+  fold into order, and otherwise the whole book. On a fault with no mistake, Enter opens the whole
+  book's intended work at that fault's first gathering. `m` goes round the mistakes of every fault.
 - If a changed fold leaves another size of packet, the folds after it become the usual ones.
 - Changing the sheet's size or its cut resets the folds and the layout. Changing the number of
   sheets resets the layout.
 - A number that's refused changes nothing, and the cursor stays where it was typed.
 - A page that's typed into the layout trades places with the one that was there.
-- If a typed layout doesn't fold into order, the status line says what it gives. A copy that matches
-  it is put down to the layout, and a copy in order is never put down to a mistake.
+- If a typed layout doesn't fold into order, the status line says what it gives. A stretch that
+  matches it is put down to the layout, and one in order is never put down to a mistake.
 - Repeated pages, pages from elsewhere and pages that aren't backed as printed are reported, and no
   mistake is offered for such a stretch. A spare page doesn't make the rest count as jumbled.
 - She's told where to look for a missing leaf's stub only if the rest of its stretch is as intended.

@@ -1,6 +1,7 @@
 // Divides a copy into stretches, and judges each.
 part proofs/collation
 
+import ./diagnosis { is_in_order }
 import ./division { Boundary }
 import ./pages { Page }
 import ./plan { Plan }
@@ -10,12 +11,8 @@ import ./stretch { Stretch }
 // Stretches that have been judged before, by their first gatherings.
 pub type Known = Map<Int, Frozen<Stretch>>
 
-pub fn collate(
-  plan: Plan,
-  folds_into_order: Bool,
-  seen: [Page],
-  known: Known,
-) -> List<Frozen<Stretch>> {
+// `laid_out` is the pages that the layout and the intended folds give.
+pub fn collate(plan: Plan, laid_out: [Page], seen: [Page], known: Known) -> List<Frozen<Stretch>> {
   // Each gathering is in exactly one stretch, and each listed page is judged in exactly one.
   claim have_each_gathering(result, plan.shape.gatherings)
   claim result.flat_map(it => it.seen) == seen
@@ -30,22 +27,22 @@ pub fn collate(
   // A page from outside goes with the one before it, or else with the first stretch.
   claim every at, stretch in result { at == 0 or starts_inside(stretch.value, plan) }
 
-  // The copy divides just where the rule says, and nowhere if its layout is out of order.
-  claim if folds_into_order {
+  // The copy divides just where the rule says, unless it's all as a faulty layout makes it.
+  claim if seen == laid_out and not is_in_order(plan, seen) {
+    result.size == 1
+  } else {
     every gathering in 1..plan.shape.gatherings {
       (any stretch in result { stretch.first == gathering })
         == division.divides_before(gathering, homes_of(plan.shape, seen))
     }
-  } else {
-    result.size == 1
   }
 
   count = plan.shape.gatherings
   homes = homes_of(plan.shape, seen)
-  found: List<Boundary> = if folds_into_order {
-    division.boundaries(homes, count)
-  } else {
+  found: List<Boundary> = if seen == laid_out and not is_in_order(plan, seen) {
     [Boundary { gatherings: 0, pages: 0 }, Boundary { gatherings: count, pages: seen.size }]
+  } else {
+    division.boundaries(homes, count)
   }
 
   prove division.is_division(found, homes, count)

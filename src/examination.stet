@@ -24,7 +24,7 @@ pub type Examination {
   // What's kept is never out of date with the plan and the list that are kept beside it.
   claim @intended == Job.intended(@plan).book(@plan)
   claim @folds_into_order == diagnosis.is_in_order(@plan, @intended.pages())
-  claim @outcome == judge(@plan, @folds_into_order, @listed, @known)
+  claim @outcome == judge(@plan, @intended, @listed, @known)
   claim if @outcome is :judged(stretches) { have_each_gathering(stretches, @plan.shape.gatherings) }
 
 pub fn Examination.new(plan: Plan, listed: Str) -> Examination {
@@ -33,7 +33,7 @@ pub fn Examination.new(plan: Plan, listed: Str) -> Examination {
   intended = Job.intended(plan).book(plan)
   folds_into_order = diagnosis.is_in_order(plan, intended.pages())
   known: Known = Map()
-  outcome = judge(plan, folds_into_order, listed, known)
+  outcome = judge(plan, intended, listed, known)
   Examination { plan, listed, intended, folds_into_order, outcome, known }
 }
 
@@ -50,13 +50,13 @@ pub fn Examination.relist(edit self, listed: Str) {
   }
 
   @listed = listed
-  @outcome = judge(@plan, @folds_into_order, listed, @known)
+  @outcome = judge(@plan, @intended, listed, @known)
 }
 
-fn judge(plan: Plan, folds_into_order: Bool, listed: Str, known: Known) -> Outcome {
+fn judge(plan: Plan, intended: Bundle, listed: Str, known: Known) -> Outcome {
   claim if pages.parse(listed) returns items {
     if items.size > 0 and dots.fill(items, plan.shape) returns seen {
-      result == :judged(collate(plan, folds_into_order, seen, known))
+      result == :judged(collate(plan, intended.pages(), seen, known))
     }
   }
 
@@ -70,7 +70,7 @@ fn judge(plan: Plan, folds_into_order: Bool, listed: Str, known: Known) -> Outco
   items = pages.parse(listed) catch problem { return :unreadable(problem) }
   if items.is_empty() { return :blank }
   seen = dots.fill(items, plan.shape) catch problem { return :unreadable(problem) }
-  :judged(collate(plan, folds_into_order, seen, known))
+  :judged(collate(plan, intended.pages(), seen, known))
 }
 
 // The stretches that aren't complete and in order.

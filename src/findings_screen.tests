@@ -161,8 +161,14 @@ test "just the leaves that were taken out are named and marked" (drawn: AnyPlan,
   found = findings_of(examined)
   expect found.filter(it => it.text.contains("missing")).map(it => Text(it.text.cut('.').0))
     == named
+
+  // A faulty layout makes a fault of every other stretch too.
+  is_misimposed = book.pages() != made.shape.pages_in_order()
+  faulty = List
+    .filled_by(made.shape.page_count() / 2, at => at)
+    .filter(at => is_misimposed or missing.has(at))
   expect found.chunks_by(it => it.fault.first).map(own => joins_shown(examined, own[0]))
-    == stretches_with(joins_modelled(book, missing), missing, made, seen)
+    == stretches_with(joins_modelled(book, missing), faulty, made, seen)
 }
 
 test "a spare leaf, or one from elsewhere, doesn't make the rest jumbled" {

@@ -335,8 +335,8 @@ fn home_of(plan: Plan, page: Page) -> Int? {
 }
 
 pub fn stretches(plan: Plan, seen: [Page]) -> List<ModelStretch> {
-  intended = ModelBook.new(plan, none).pages()
-  if intended != List.filled_by(intended.size, at => Page { number: plan.shape.first_page + at }) {
+  in_order = List.filled_by(seen.size, at => Page { number: plan.shape.first_page + at })
+  if seen == ModelBook.new(plan, none).pages() and seen != in_order {
     return [ModelStretch { first: 0, end: plan.shape.gatherings, seen: copy seen }]
   }
 

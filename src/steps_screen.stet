@@ -30,8 +30,9 @@ pub fn StepsScreen.mistaken(examined: Examination, mistake: Mistake) -> StepsScr
   faults = examined.faults()
   fault = faults.first_where(it => it.matches().has(mistake)) else panic("it explains a fault")
 
-  // The whole book would picture any other fault's gatherings as sound.
-  var walk = if faults.size == 1 {
+  // The whole book would picture any other fault's gatherings as sound, and a faulty layout would
+  // picture the sound ones as jumbled.
+  var walk = if faults.size == 1 and examined.folds_into_order {
     Walk.new(examined.plan, mistake)
   } else {
     Walk.through(examined.plan, mistake, fault.first, fault.end())

@@ -121,6 +121,12 @@ test "a lone fault's steps cover the whole book, and so do the intended ones" {
   expect after(to_findings(20, three_faults) + "\ri").contains("Step 1 of 102, gathering 1")
 }
 
+test "with a faulty layout, a lone fault's steps don't picture the sound gatherings as jumbled" {
+  screen = after(keyboard.misimposed + to_findings(2, "8-1v 16-9v ...") + "\r" + end)
+  expect screen.contains("In gathering 1 (pages 1-16)") and screen.contains("Step 7 of 7")
+  expect screen.contains("8/7v") and not screen.contains("25/26")
+}
+
 test "a fault with no mistake opens the intended work at its first gathering" {
   expect after(to_findings(20, three_faults) + down.repeat(4) + "\r")
     .contains("Step 96 of 102, gathering 20: Lay the sheet")
