@@ -1,3 +1,4 @@
+import ./keyboard { after, back_tab, frame_after, left, pages_in }
 import ./paper { Fold }
 import ./samples { usual_plan }
 
@@ -29,4 +30,27 @@ test "a cut near one side is near the other when seen from beneath" {
 
 test "pictures that don't fit side by side go one below the other" {
   expect shown(formes(usual_plan(:quarto).sheet(0, 0)), 20)[7] == "Outer forme"
+}
+
+test "the outer forme has page 1, even if the first fold goes behind" {
+  behind = "\t {each(back_tab, "\t")}"
+  expect after(behind).contains("Outer forme                 Inner forme")
+  expect after(behind).contains("│  4↑ │ 13↑ │ 16↑ │  1↑ │   │  2↑ │ 15↑ │ 14↑ │  3↑ │")
+  expect pages_in(:yellow, frame_after(behind)) == [1, 4, 5, 8, 9, 12, 13, 16]
+  expect pages_in(:cyan, frame_after(behind)) == [2, 3, 6, 7, 10, 11, 14, 15]
+}
+
+test "a sheet whose first fold goes behind is laid with its outer forme up" {
+  screen = after("\t {back_tab}{back_tab}")
+  expect screen.contains("Step 1 of 6: Lay the sheet with its outer forme up.")
+  expect screen.contains("From above                  From beneath")
+  expect screen.contains("│  4↑ │ 13↑ │ 16↑ │  1↑ │   │  2↑ │ 15↑ │ 14↑ │  3↑ │")
+}
+
+test "each of a gathering's sheets has its own lowest page on its outer forme" {
+  (next_sheet, outer) = each(("", [1, 8]), ("n", [3, 6]))
+  keys = "{left.repeat(4)}\t \t{next_sheet}"
+  expect after(keys).contains("Outer forme     Inner forme")
+  expect after(keys).contains("│  {outer[1]}↑ │  {outer[0]}↑ │   │")
+  expect pages_in(:yellow, frame_after(keys)) == [outer[0], outer[1]]
 }

@@ -19,6 +19,13 @@ pub fn frame_after(keys: Str, size: (Int, Int) = (80, 24)) -> Frame {
 // The text on the screen after these keys.
 pub fn after(keys: Str, size: (Int, Int) = (80, 24)) -> Text { frame_after(keys, size).text() }
 
+// The numbers that are drawn in this colour, from the lowest.
+pub fn pages_in(colour: tui.Color, frame: Frame) -> List<Int> {
+  runs = frame.runs().flat_map(row => row.filter(run => run.style.color == colour))
+  text = runs.map(run => run.text).join(" ")
+  text.bytes.split_where(byte => not byte.is_digit()).filter_map(it => it.to_int()).sorted()
+}
+
 // The keys that go from the first screen to the findings for a copy, whose list is pasted.
 pub fn to_findings(gatherings: Int, listed: Str) -> Text {
   "{up}{up}{gatherings}\t\t\t\x1b[200~{listed}\x1b[201~\r"
