@@ -1,6 +1,7 @@
 import ./keyboard { after, back_tab, frame_after, left, pages_in }
 import ./paper { Fold }
 import ./samples { usual_plan }
+import ./shape
 
 fn shown(pictures: [Frame], width: Int = 80) -> List<Text> {
   picture.flow(pictures, width).text().lines().map(line => Text(line.trim_end()))
@@ -53,4 +54,11 @@ test "each of a gathering's sheets has its own lowest page on its outer forme" {
   expect after(keys).contains("Outer forme     Inner forme")
   expect after(keys).contains("│  {outer[1]}↑ │  {outer[0]}↑ │   │")
   expect pages_in(:yellow, frame_after(keys)) == [outer[0], outer[1]]
+}
+
+test "with the usual folds, each format's sheets are laid with the inner forme up" {
+  made = usual_plan(each(shape.Format.all))
+  for sheet in 0..made.shape.sheets {
+    expect formes(made.sheet(0, sheet))[0].text().starts_with("Inner forme")
+  }
 }

@@ -43,6 +43,12 @@ fn printed_sheet(plan: Plan, gathering: Int, sheet: Int) -> Rows {
   rows
 }
 
+// The pages on the side of this sheet that has its lowest.
+pub fn outer_forme(plan: Plan, gathering: Int, sheet: Int) -> List<Int> {
+  slabs = printed_sheet(plan, gathering, sheet).flat_map(row => row.flat_map(pile => pile))
+  min(slabs.map(it => it.upper).sorted(), slabs.map(it => it.lower).sorted())
+}
+
 fn rotated(take rows: Rows, quarters: Int) -> Rows {
   if quarters % 4 == 0 { return rows }
   once = List.filled_by(rows[0].size, column => rows.reversed().map(row => row[column].map(it => {

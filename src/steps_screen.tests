@@ -1,6 +1,7 @@
 import ./samples { AnyPlan }
 import ./mistake { suspects }
-import ./keyboard { after, back_tab, down, left, right, three_faults, to_findings, up }
+import ./model
+import ./keyboard { after, back_tab, down, left, pages_in, right, three_faults, to_findings, up }
 
 const end = "\x1b[F"
 
@@ -57,6 +58,37 @@ test "every step of any job can be drawn and described" (drawn: AnyPlan, pick: u
       for placed in packet.leaves {
         expect screen.contains("{placed.upper_page()}/{placed.lower_page()}")
       }
+    }
+
+    if not walk.forward() { break }
+  }
+}
+
+test "whatever the folds and the layout, the outer forme is the side with its sheet's lowest page" (
+  drawn: AnyPlan,
+  pick: u16,
+) {
+  set_time_limit(120s)
+  made = AnyPlan { ..drawn, gatherings: 1 }.typed()
+  outer = List.filled_by(made.shape.sheets, sheet => model.outer_forme(made, 0, sheet))
+  for sheet, own in outer {
+    for forme in faces.formes(made.sheet(0, sheet)) {
+      is_outer = forme.text().starts_with("Outer forme")
+      expect pages_in(:yellow, forme) == if is_outer { own } else { [] }
+      expect pages_in(:cyan, forme).size == if is_outer { 0 } else { own.size }
+    }
+  }
+
+  // The colours follow the paper as it's turned, cut and folded.
+  found = suspects(made, 0, 0)
+  var walk = Walk.new(made, found[pick % found.size])
+  loop {
+    (shown, said) = (pictures(walk), narration.done(walk))
+    whole = picture.beside(shown)
+    expect pages_in(:yellow, whole).all(page => outer.any(own => own.has(page)))
+    expect not pages_in(:cyan, whole).any(page => outer.any(own => own.has(page)))
+    if said.contains("forme") {
+      expect said.contains("outer forme up") == outer.has(pages_in(:yellow, shown[0]))
     }
 
     if not walk.forward() { break }
