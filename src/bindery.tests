@@ -19,10 +19,10 @@ test "in the usual formats, a gathering's first leaf is joined to its last, and 
 
 test "a typed layout is bound heads up, whichever way it lies on the table" {
   var made = usual_plan(:folio)
-  for column, (inner, outer) in [(3, 4), (2, 1)] {
-    slot = plan.Slot { sheet: 0, column, row: 0, is_inner: true }
-    made.set_page(slot, inner)
-    made.set_page(plan.Slot { ..slot, is_inner: false }, outer)
+  for column, (front, back) in [(3, 4), (2, 1)] {
+    slot = plan.Slot { sheet: 0, column, row: 0, is_front: true }
+    made.set_page(slot, front)
+    made.set_page(plan.Slot { ..slot, is_front: false }, back)
     made.turn_head(slot)
     made.turn_head(slot)
   }

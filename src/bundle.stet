@@ -8,11 +8,11 @@ import ./paper { Edge, Leaf, Packet, have_pages, one_leaf }
 pub type Piece = main | strip
 
 // `spine` is the edge of the leaf, as it was printed, that ends up in the spine.
-pub data BoundLeaf { leaf: Leaf, piece: Piece, spine: Edge, is_inner_first: Bool }
+pub data BoundLeaf { leaf: Leaf, piece: Piece, spine: Edge, is_front_first: Bool }
 
 // The edge of the leaf, as it was printed, that ends up at the top of the book.
 pub fn BoundLeaf.top(self) -> Edge {
-  if @is_inner_first { @spine.clockwise() } else { @spine.clockwise().opposite() }
+  if @is_front_first { @spine.clockwise() } else { @spine.clockwise().opposite() }
 }
 
 fn BoundLeaf.head(self) -> Head {
@@ -25,11 +25,11 @@ fn BoundLeaf.head(self) -> Head {
 }
 
 pub fn BoundLeaf.recto(self) -> Page {
-  Page { number: if @is_inner_first { @leaf.inner_page } else { @leaf.outer_page }, head: @head() }
+  Page { number: if @is_front_first { @leaf.front_page } else { @leaf.back_page }, head: @head() }
 }
 
 pub fn BoundLeaf.verso(self) -> Page {
-  Page { number: if @is_inner_first { @leaf.outer_page } else { @leaf.inner_page }, head: @head() }
+  Page { number: if @is_front_first { @leaf.back_page } else { @leaf.front_page }, head: @head() }
 }
 
 // The leaves before and after the opening in which another bundle would be nested.
@@ -87,7 +87,7 @@ pub fn Bundle.of(packet: Packet, piece: Piece) -> Bundle {
       leaf: placed.leaf,
       piece,
       spine: placed.place.facing(spine),
-      is_inner_first: placed.place.is_inner_up(),
+      is_front_first: placed.place.is_front_up(),
     })
   }
 
@@ -153,7 +153,7 @@ pub spec fn BoundLeaf.is_hinged_like(self, other: BoundLeaf) -> Bool {
 }
 
 fn turned_over(leaves: [BoundLeaf]) -> List<BoundLeaf> {
-  leaves.reversed().map(leaf => BoundLeaf { ..leaf, is_inner_first: not leaf.is_inner_first })
+  leaves.reversed().map(leaf => BoundLeaf { ..leaf, is_front_first: not leaf.is_front_first })
 }
 
 // The spine stays where it is, so the last page comes first.

@@ -5,10 +5,10 @@ fn over(edge: Edge) -> Fold { Fold { flap: Strip { edge, width: 1 } } }
 // The inner forme of a quarto, as printers' manuals give it.
 fn quarto() -> Packet {
   Packet.flat(Extent { columns: 2, rows: 2 }, [
-    Leaf { sheet: 0, column: 0, row: 0, inner_page: 3, outer_page: 4, head: :bottom },
-    Leaf { sheet: 0, column: 1, row: 0, inner_page: 6, outer_page: 5, head: :bottom },
-    Leaf { sheet: 0, column: 0, row: 1, inner_page: 2, outer_page: 1, head: :top },
-    Leaf { sheet: 0, column: 1, row: 1, inner_page: 7, outer_page: 8, head: :top },
+    Leaf { sheet: 0, column: 0, row: 0, front_page: 3, back_page: 4, head: :bottom },
+    Leaf { sheet: 0, column: 1, row: 0, front_page: 6, back_page: 5, head: :bottom },
+    Leaf { sheet: 0, column: 0, row: 1, front_page: 2, back_page: 1, head: :top },
+    Leaf { sheet: 0, column: 1, row: 1, front_page: 7, back_page: 8, head: :top },
   ])
 }
 
@@ -19,8 +19,8 @@ fn folded_quarto(first: Edge, second: Edge) -> Bundle {
 // One row of leaves, with 1, 3, 5 and so on beneath them.
 fn row_of(columns: Int, sheet: Int) -> Packet {
   Packet.flat(Extent { columns, rows: 1 }, List.filled_by(columns, column => {
-    outer_page = 10 * sheet + 2 * column + 1
-    Leaf { sheet, column, row: 0, inner_page: outer_page + 1, outer_page, head: :top }
+    back_page = 10 * sheet + 2 * column + 1
+    Leaf { sheet, column, row: 0, front_page: back_page + 1, back_page, head: :top }
   }))
 }
 

@@ -114,7 +114,7 @@ test "pages that have changed partners, or disagree about their heads, aren't th
 
 test "with a layout that doesn't suit its folds, the binder isn't blamed" {
   var made = usual_plan(:folio)
-  made.turn_head(plan.Slot { sheet: 0, column: 1, row: 0, is_inner: true })
+  made.turn_head(plan.Slot { sheet: 0, column: 1, row: 0, is_front: true })
   expect diagnose(made, pages.typed(pages.parse("1-2 3-4f"))) is :as_laid_out
   expect diagnose(made, pages.typed(pages.parse("1-4"))) is :in_order
 }

@@ -18,13 +18,13 @@ pub table arrow(edge: Edge) -> Str {
 pub const crease_style = Style { color: :magenta, bold: true }
 
 // Each forme has its own colour, so that the eye can follow it through the folds.
-pub fn forme_style(is_inner: Bool) -> Style {
-  Style { color: if is_inner { :cyan } else { :yellow } }
+pub fn forme_style(is_front: Bool) -> Style {
+  Style { color: if is_front { :cyan } else { :yellow } }
 }
 
 // The digits in the longest page number.
 pub fn number_width(packet: Packet) -> Int {
-  highest = packet.leaves.map(it => max(it.leaf.inner_page, it.leaf.outer_page)).max()
+  highest = packet.leaves.map(it => max(it.leaf.front_page, it.leaf.back_page)).max()
   "{highest else panic("a packet has leaves")}".size
 }
 
@@ -48,7 +48,7 @@ pub fn cell(packet: Packet, face: Face, column: Int, row: Int) -> (Text, Style) 
   page = if face is :above { placed.upper_page() } else { placed.lower_page() }
   head = face.sees(placed.place.facing(placed.leaf.head))
   text = "{page}{arrow(head)} ".pad_start(cell_width(packet))
-  (text, forme_style(placed.place.is_inner_up() == (face is :above)))
+  (text, forme_style(placed.place.is_front_up() == (face is :above)))
 }
 
 pub fn draw(title: Str, packet: Packet, face: Face, guide: Guide? = none) -> Frame {

@@ -97,9 +97,9 @@ pub fn Inventory.of(shape: Shape, intended: [BoundLeaf], seen: [Page]) -> Invent
       accounted_for.has(number) == is_on_absent_leaf(number, intended[..at], seen)
     }
 
-    if not shown.has(leaf.inner_page) and not shown.has(leaf.outer_page) {
+    if not shown.has(leaf.front_page) and not shown.has(leaf.back_page) {
       missing_leaves.push(at)
-      accounted_for.extend([leaf.inner_page, leaf.outer_page])
+      accounted_for.extend([leaf.front_page, leaf.back_page])
     }
   }
 
@@ -149,12 +149,11 @@ pub fn wrongly_backed(intended: [BoundLeaf], seen: [Page]) -> List<(Page, Page)>
     }
 
     invariant every leaf in printed[..at] {
-      backs.get(leaf.inner_page) == leaf.outer_page
-        and backs.get(leaf.outer_page) == leaf.inner_page
+      backs.get(leaf.front_page) == leaf.back_page and backs.get(leaf.back_page) == leaf.front_page
     }
 
-    backs[bound.leaf.inner_page] = bound.leaf.outer_page
-    backs[bound.leaf.outer_page] = bound.leaf.inner_page
+    backs[bound.leaf.front_page] = bound.leaf.back_page
+    backs[bound.leaf.back_page] = bound.leaf.front_page
   }
 
   pairs = List.filled_by(seen.size / 2, at => (seen[2 * at], seen[2 * at + 1]))

@@ -65,9 +65,9 @@ fn draw_row(title: Str, stacks: [Stack], digits: Int) -> Frame {
 
 // The upper page, the lower one and their heads, as in "3/4↑".
 fn draw_leaf(edit frame: Frame, x: Int, y: Int, placed: Placed, digits: Int) {
-  is_inner_up = placed.place.is_inner_up()
-  frame.put(x, y, "{placed.upper_page()}".pad_start(digits), faces.forme_style(is_inner_up))
+  is_front_up = placed.place.is_front_up()
+  frame.put(x, y, "{placed.upper_page()}".pad_start(digits), faces.forme_style(is_front_up))
   frame.append("/", picture.muted)
-  frame.append("{placed.lower_page()}".pad_end(digits), faces.forme_style(not is_inner_up))
+  frame.append("{placed.lower_page()}".pad_end(digits), faces.forme_style(not is_front_up))
   frame.append(faces.arrow(placed.place.facing(placed.leaf.head)), picture.plain)
 }

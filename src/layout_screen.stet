@@ -20,9 +20,9 @@ pub type LayoutScreen {
 pub fn LayoutScreen.new() -> LayoutScreen { LayoutScreen {} }
 
 fn LayoutScreen.slot(self, plan: Plan) -> Slot {
-  is_inner = @face is :above
-  column = if is_inner { @column } else { plan.shape.extent.columns - 1 - @column }
-  Slot { sheet: @sheet, column, row: @row, is_inner }
+  is_front = @face is :above
+  column = if is_front { @column } else { plan.shape.extent.columns - 1 - @column }
+  Slot { sheet: @sheet, column, row: @row, is_front }
 }
 
 // Applies a number that has been typed. Returns false if it was refused.

@@ -79,8 +79,8 @@ test "no mistake loses a leaf, repeats one or parts its pages" (
   for gathering in 0..made.shape.gatherings {
     for sheet in 0..made.shape.sheets {
       for placed in made.sheet(gathering, sheet).leaves {
-        printed.push((placed.leaf.inner_page, placed.leaf.outer_page))
-        printed.push((placed.leaf.outer_page, placed.leaf.inner_page))
+        printed.push((placed.leaf.front_page, placed.leaf.back_page))
+        printed.push((placed.leaf.back_page, placed.leaf.front_page))
       }
     }
   }
@@ -104,7 +104,7 @@ test "joined leaves were neighbours, face the same way and never cross another p
     (one, two) = (leaves[at], leaves[other])
     expect joins[other] == at and one.leaf.sheet == two.leaf.sheet
     expect (one.leaf.column - two.leaf.column).abs() + (one.leaf.row - two.leaf.row).abs() == 1
-    expect one.top() == two.top() and one.is_inner_first != two.is_inner_first
+    expect one.top() == two.top() and one.is_front_first != two.is_front_first
     for between in at + 1..other { expect at < (joins[between] else between) < other }
   }
 }

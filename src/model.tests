@@ -22,7 +22,7 @@ table direction(edge: Edge) -> Int {
 
 fn printed_sheet(plan: Plan, gathering: Int, sheet: Int) -> Rows {
   leaves = plan.sheet(gathering, sheet).leaves.map(it => it.leaf)
-  names = Map.of(leaves, it => ((it.column, it.row), min(it.inner_page, it.outer_page)))
+  names = Map.of(leaves, it => ((it.column, it.row), min(it.front_page, it.back_page)))
   var rows: Rows = List.filled(plan.shape.extent.rows, List.filled(plan.shape.extent.columns, []))
   for leaf in leaves {
     var attached = List<Int?>()
@@ -31,8 +31,8 @@ fn printed_sheet(plan: Plan, gathering: Int, sheet: Int) -> Rows {
     }
 
     slab = Slab {
-      upper: leaf.inner_page,
-      lower: leaf.outer_page,
+      upper: leaf.front_page,
+      lower: leaf.back_page,
       head: direction(leaf.head),
       attached,
     }

@@ -96,20 +96,21 @@ pub spec fn Extent.has_room_for(self, folds: [Fold]) -> Bool {
 
 pub const one_leaf = Extent { columns: 1, rows: 1 }
 
-// A leaf as it was printed. `column`, `row` and `head` describe the flat sheet with its inner forme
-// up, and `head` is the edge that the tops of both pages point to.
-pub data Leaf { sheet: Int, column: Int, row: Int, inner_page: Int, outer_page: Int, head: Edge }
+// A leaf as it was printed. `column`, `row` and `head` describe the flat sheet with its front up,
+// and `head` is the edge that the tops of both pages point to. The front is the side that's meant
+// to be laid up, which may be either forme.
+pub data Leaf { sheet: Int, column: Int, row: Int, front_page: Int, back_page: Int, head: Edge }
 
 pub spec fn Leaf.has_sides(self, one: Int, other: Int) -> Bool {
-  (one == @inner_page and other == @outer_page) or (one == @outer_page and other == @inner_page)
+  (one == @front_page and other == @back_page) or (one == @back_page and other == @front_page)
 }
 
 pub spec fn Leaf.has_page(self, number: Int) -> Bool {
-  number == @inner_page or number == @outer_page
+  number == @front_page or number == @back_page
 }
 
 pub spec fn Leaf.shares_page(self, other: Leaf) -> Bool {
-  @has_page(other.inner_page) or @has_page(other.outer_page)
+  @has_page(other.front_page) or @has_page(other.back_page)
 }
 
 // Whether these leaves have the pages `from..to`, each once.
@@ -130,7 +131,7 @@ pub spec fn have_page(leaves: [Leaf], number: Int) -> Bool {
 }
 
 pub spec fn Leaf.has_two_pages_in(self, from: Int, to: Int) -> Bool {
-  from <= @inner_page < to and from <= @outer_page < to and @inner_page != @outer_page
+  from <= @front_page < to and from <= @back_page < to and @front_page != @back_page
 }
 
 // The column and row of the neighbour on this side, which may be off the sheet.
@@ -167,7 +168,7 @@ pub data Place {
   is_flipped_head_to_foot: Bool = false,
 }
 
-pub fn Place.is_inner_up(self) -> Bool { @is_flipped_sideways == @is_flipped_head_to_foot }
+pub fn Place.is_front_up(self) -> Bool { @is_flipped_sideways == @is_flipped_head_to_foot }
 
 // Which way one of the leaf's own edges points on the table. It also gives the reverse.
 pub fn Place.facing(self, edge: Edge) -> Edge {
@@ -235,11 +236,11 @@ fn Place.unfolded(self, fold: Fold, extent: Extent, depth: Int) -> Place {
 pub data Placed { leaf: Leaf, place: Place }
 
 pub fn Placed.upper_page(self) -> Int {
-  if @place.is_inner_up() { @leaf.inner_page } else { @leaf.outer_page }
+  if @place.is_front_up() { @leaf.front_page } else { @leaf.back_page }
 }
 
 pub fn Placed.lower_page(self) -> Int {
-  if @place.is_inner_up() { @leaf.outer_page } else { @leaf.inner_page }
+  if @place.is_front_up() { @leaf.back_page } else { @leaf.front_page }
 }
 
 spec fn depth_after(fold_count: Int) -> Int {
@@ -270,7 +271,7 @@ pub spec fn have_spot(leaves: [Leaf], column: Int, row: Int) -> Bool {
   any leaf in leaves { leaf.column == column and leaf.row == row }
 }
 
-// A whole sheet, laid with its inner forme up.
+// A whole sheet, laid with its front up.
 pub fn Packet.flat(extent: Extent, leaves: [Leaf]) -> Packet {
   claim result.printed() == leaves and result.extent == extent and result.is_laid(none)
   claim result.is_untorn()

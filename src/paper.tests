@@ -12,8 +12,8 @@ fn numbered(columns: Int, rows: Int) -> Packet {
     sheet: 0,
     column: at % columns,
     row: at / columns,
-    inner_page: 2 * at + 1,
-    outer_page: 2 * at + 2,
+    front_page: 2 * at + 1,
+    back_page: 2 * at + 2,
     head: :top,
   })
 

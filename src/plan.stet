@@ -105,8 +105,8 @@ spec fn Plan.is_printed_from(self, gathering: Int, leaf: Leaf, laid: Leaf) -> Bo
   @sheet_with(gathering, leaf) == laid.sheet
     and leaf.column == laid.column
     and leaf.row == laid.row
-    and leaf.inner_page == first + laid.inner_page
-    and leaf.outer_page == first + laid.outer_page
+    and leaf.front_page == first + laid.front_page
+    and leaf.back_page == first + laid.back_page
     and leaf.head == laid.head
 }
 
@@ -120,8 +120,8 @@ pub spec fn Plan.prints_among(self, from: Int, to: Int, leaf: Leaf) -> Bool {
   any gathering in from..to { @prints(gathering, leaf) }
 }
 
-// A gathering's sheet, flat and with its inner forme up. Its leaves' `sheet` counts through the
-// whole book.
+// A gathering's sheet, flat and with its front up. Its leaves' `sheet` counts through the whole
+// book.
 pub fn Plan.sheet(self, gathering: Int, sheet: Int) -> Packet {
   claim every leaf in result.printed() { @prints(gathering, leaf) }
   claim every leaf: Leaf {
@@ -136,8 +136,8 @@ pub fn Plan.sheet(self, gathering: Int, sheet: Int) -> Packet {
   leaves = laid.map(leaf => Leaf {
     ..leaf,
     sheet: gathering * @shape.sheets + sheet,
-    inner_page: first + leaf.inner_page,
-    outer_page: first + leaf.outer_page,
+    front_page: first + leaf.front_page,
+    back_page: first + leaf.back_page,
   })
 
   proof chunk_is_sheet(@shape, @layout, sheet, laid)
@@ -226,8 +226,8 @@ fn numbered(blank: [BoundLeaf]) -> List<Leaf> {
 
   List.filled_by(blank.size, at => {
     (bound, recto, verso) = (blank[at], 2 * at, 2 * at + 1)
-    (inner_page, outer_page) = if bound.is_inner_first { (recto, verso) } else { (verso, recto) }
-    Leaf { ..bound.leaf, inner_page, outer_page, head: bound.top() }
+    (front_page, back_page) = if bound.is_front_first { (recto, verso) } else { (verso, recto) }
+    Leaf { ..bound.leaf, front_page, back_page, head: bound.top() }
   })
 }
 
@@ -274,14 +274,7 @@ fn blank_sheet(shape: Shape, sheet: Int) -> Packet {
 
   columns = shape.extent.columns
   blank = List.filled_by(shape.extent.leaf_count(), at => {
-    Leaf {
-      sheet,
-      column: at % columns,
-      row: at / columns,
-      inner_page: 0,
-      outer_page: 0,
-      head: :top,
-    }
+    Leaf { sheet, column: at % columns, row: at / columns, front_page: 0, back_page: 0, head: :top }
   })
 
   proof rows_fill_extent(shape.extent, blank)
@@ -384,7 +377,7 @@ fn replace_fold(edit folds: List<Fold>, at: Int, before: Extent, fold: Fold) {
 }
 
 // A page's place in the layout. The column and row are those of its leaf.
-pub data Slot { sheet: Int, column: Int, row: Int, is_inner: Bool }
+pub data Slot { sheet: Int, column: Int, row: Int, is_front: Bool }
 
 fn Plan.index_of(self, slot: Slot) -> Int {
   (slot.sheet * @shape.extent.rows + slot.row) * @shape.extent.columns + slot.column
@@ -397,7 +390,7 @@ pub fn Plan.set_page(edit self, slot: Slot, number: Int) {
   claim succeeds == (@shape.first_page <= number < @shape.start_of(1))
   claim every leaf in @layout {
     if succeeds and (leaf.sheet, leaf.column, leaf.row) == (slot.sheet, slot.column, slot.row) {
-      number == @shape.first_page + if slot.is_inner { leaf.inner_page } else { leaf.outer_page }
+      number == @shape.first_page + if slot.is_front { leaf.front_page } else { leaf.back_page }
     }
   }
 
@@ -407,10 +400,10 @@ pub fn Plan.set_page(edit self, slot: Slot, number: Int) {
 
   page = number - @shape.first_page
   leaf = @layout[@index_of(slot)]
-  displaced = if slot.is_inner { leaf.inner_page } else { leaf.outer_page }
+  displaced = if slot.is_front { leaf.front_page } else { leaf.back_page }
   for edit other in @layout {
-    other.inner_page = traded(other.inner_page, page, displaced)
-    other.outer_page = traded(other.outer_page, page, displaced)
+    other.front_page = traded(other.front_page, page, displaced)
+    other.back_page = traded(other.back_page, page, displaced)
   }
 
   @is_layout_typed = true
@@ -423,6 +416,6 @@ fn traded(page: Int, first: Int, second: Int) -> Int {
 // Turns both pages of a leaf by a quarter turn, clockwise as the slot's forme is seen.
 pub fn Plan.turn_head(edit self, slot: Slot) {
   edit head = @layout[@index_of(slot)].head
-  head = if slot.is_inner { head.clockwise() } else { head.clockwise().opposite() }
+  head = if slot.is_front { head.clockwise() } else { head.clockwise().opposite() }
   @is_layout_typed = true
 }

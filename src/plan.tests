@@ -1,10 +1,10 @@
 import ./samples { AnyPlan }
 import ./shape { Format }
 
-// A sheet's two formes as a printer would draw them, with the outer one turned over sideways.
+// A sheet's two formes as a printer would draw them: its front, and its back turned over sideways.
 fn formes(plan: Plan, gathering: Int = 0, sheet: Int = 0) -> List<Text> {
-  inner = plan.sheet(gathering, sheet)
-  [inner, inner.turned(:over_sideways)].map(face => {
+  laid = plan.sheet(gathering, sheet)
+  [laid, laid.turned(:over_sideways)].map(face => {
     rows = List.filled_by(
       face.extent.rows,
       row => List
@@ -70,7 +70,7 @@ test "the layout follows the folds until it's typed on" {
   plan.set_fold(:main, 0, fold(:right, 1, :behind))
   expect formes(plan) == ["4 1", "2 3"]
 
-  plan.set_page(Slot { sheet: 0, column: 0, row: 0, is_inner: true }, 2)
+  plan.set_page(Slot { sheet: 0, column: 0, row: 0, is_front: true }, 2)
   plan.set_fold(:main, 0, fold(:right, 1))
   plan.reshape(Shape { ..plan.shape, first_page: 11 })
   expect formes(plan) == ["12 11", "14 13"]
@@ -82,16 +82,16 @@ test "the layout follows the folds until it's typed on" {
 test "only the first gathering's pages can be typed" {
   var plan = Plan.new(Shape { ..Format.folio.shape(), gatherings: 2, first_page: 5 })
   expect plan.set_page(
-    Slot { sheet: 0, column: 0, row: 0, is_inner: true },
+    Slot { sheet: 0, column: 0, row: 0, is_front: true },
     each(4, 9),
   ) fails EditError.page_not_in_gathering
 }
 
 test "a head turns clockwise on the forme that's being looked at" {
-  is_inner = each(true, false)
+  is_front = each(true, false)
   var plan = Plan.new(Format.folio.shape())
-  plan.turn_head(Slot { sheet: 0, column: 0, row: 0, is_inner })
-  seen = if is_inner { plan.sheet(0, 0) } else { plan.sheet(0, 0).turned(:over_sideways) }
+  plan.turn_head(Slot { sheet: 0, column: 0, row: 0, is_front })
+  seen = if is_front { plan.sheet(0, 0) } else { plan.sheet(0, 0).turned(:over_sideways) }
   expect seen.leaves[0].place.facing(seen.leaves[0].leaf.head) == :right
 }
 
@@ -99,7 +99,7 @@ test "after any edits, each page is printed once and each piece folds down to a 
   drawn: AnyPlan,
 ) {
   plan = drawn.typed()
-  printed = plan.layout.flat_map(leaf => [leaf.inner_page, leaf.outer_page])
+  printed = plan.layout.flat_map(leaf => [leaf.front_page, leaf.back_page])
   expect printed.sorted() == List.filled_by(plan.shape.gathering_pages(), page => page)
   for piece in plan.shape.pieces() {
     expect extent_after(plan.shape.extent_of(piece), plan.folds(piece))

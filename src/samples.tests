@@ -11,7 +11,7 @@ pub fn usual_plan(format: Format, gatherings: Int = 1) -> Plan {
 type Side = Int where 1 <= it <= 4
 type Few = Int where 1 <= it <= 3
 data FoldChange { is_strip: Bool, at: u8, edge: Edge, is_narrow: Bool, sense: Sense }
-data PageChange { leaf: u8, is_inner: Bool, page: u8, turns_head: Bool }
+data PageChange { leaf: u8, is_front: Bool, page: u8, turns_head: Bool }
 type FoldChanges = List<FoldChange> where it.size <= 8
 type PageChanges = List<PageChange> where it.size <= 4
 
@@ -58,7 +58,7 @@ pub fn AnyPlan.typed(self) -> Plan {
       sheet: change.leaf / (columns * rows) % @sheets,
       column: change.leaf % columns,
       row: change.leaf / columns % rows,
-      is_inner: change.is_inner,
+      is_front: change.is_front,
     }
 
     made.set_page(slot, @first_page + change.page % made.shape.gathering_pages())

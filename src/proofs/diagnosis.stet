@@ -17,7 +17,7 @@ spec fn has_stranger(plan: Plan, book: [BoundLeaf], gathering: Int) -> Bool {
   (first, end) = (plan.shape.start_of(gathering), plan.shape.start_of(gathering + 1))
   any at, bound in book {
     start <= at < start + plan.shape.slot_count()
-      and not (first <= bound.leaf.inner_page < end or first <= bound.leaf.outer_page < end)
+      and not (first <= bound.leaf.front_page < end or first <= bound.leaf.back_page < end)
   }
 }
 

@@ -27,7 +27,7 @@ proof fn complete_means_whole(found: Inventory, shape: Shape, intended: [BoundLe
 
   prove if is_whole_copy(shape, seen) { found.is_complete() } by {
     prove every at, bound in intended { not is_absent(bound.leaf, seen) } by {
-      prove numbers(seen).has(bound.leaf.inner_page)
+      prove numbers(seen).has(bound.leaf.front_page)
     }
 
     if found.repeated_pages.first() is some(number) { prove is_repeated(number, seen) }

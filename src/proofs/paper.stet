@@ -56,9 +56,9 @@ pub proof fn two_pages_to_a_leaf(leaves: [Leaf], from: Int, to: Int) {
   require from <= to, have_pages(leaves, from, to)
   claim 2 * leaves.size == to - from
 
-  numbers = leaves.map(leaf => leaf.inner_page) + leaves.map(leaf => leaf.outer_page)
+  numbers = leaves.map(leaf => leaf.front_page) + leaves.map(leaf => leaf.back_page)
   prove every at, leaf in leaves {
-    numbers[at] == leaf.inner_page and numbers[leaves.size + at] == leaf.outer_page
+    numbers[at] == leaf.front_page and numbers[leaves.size + at] == leaf.back_page
   }
 
   prove every number in from..to { numbers.has(number) } by { prove have_page(leaves, number) }

@@ -3,7 +3,7 @@ part of plan
 
 // Whether this is one of the leaves of a printer's dummy.
 spec fn is_blank(shape: Shape, leaf: Leaf) -> Bool {
-  shape.has_slot(leaf) and leaf.inner_page == 0 and leaf.outer_page == 0 and leaf.head is :top
+  shape.has_slot(leaf) and leaf.front_page == 0 and leaf.back_page == 0 and leaf.head is :top
 }
 
 // The section of the dummy that has this leaf.
@@ -73,8 +73,8 @@ proof fn dummy_fills_slots(shape: Shape, blank: [Leaf], layout: [Leaf]) {
       sheet,
       column: spot % columns,
       row: spot / columns,
-      inner_page: 0,
-      outer_page: 0,
+      front_page: 0,
+      back_page: 0,
       head: :top,
     }
 
@@ -138,8 +138,8 @@ proof fn each_page_is_printed(plan: Plan, gathering: Int, number: Int) {
     leaf = Leaf {
       ..laid,
       sheet: gathering * plan.shape.sheets + laid.sheet,
-      inner_page: first + laid.inner_page,
-      outer_page: first + laid.outer_page,
+      front_page: first + laid.front_page,
+      back_page: first + laid.back_page,
     }
 
     prove plan.prints(gathering, leaf) and leaf.has_page(number)
