@@ -85,6 +85,8 @@ None.
 - Changing the sheet's size or its cut resets the folds and the layout. Changing the number of
   sheets resets the layout.
 - A number that's refused changes nothing, and the cursor stays where it was typed.
+- The outer forme is the side with that sheet's lowest page, whatever the folds or the typed layout,
+  and a cut strip keeps its sheet's formes. Sheet and Layout show first the side that's laid up.
 - A page that's typed into the layout trades places with the one that was there.
 - If a typed layout doesn't fold into order, the status line says what it gives. A stretch that
   matches it is put down to the layout, and one in order is never put down to a mistake.

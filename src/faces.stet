@@ -1,6 +1,6 @@
 // Draws a packet's two faces, as grids of pages with an arrow towards each one's head.
 import extra/tui { Frame, Style }
-import ./paper { Edge, Packet, Strip }
+import ./paper { Edge, Forme, Packet, Strip }
 import ./picture
 
 pub type Face = above | beneath
@@ -18,8 +18,8 @@ pub table arrow(edge: Edge) -> Str {
 pub const crease_style = Style { color: :magenta, bold: true }
 
 // Each forme has its own colour, so that the eye can follow it through the folds.
-pub fn forme_style(is_front: Bool) -> Style {
-  Style { color: if is_front { :cyan } else { :yellow } }
+pub fn forme_style(forme: Forme) -> Style {
+  Style { color: if forme is :inner { :cyan } else { :yellow } }
 }
 
 // The digits in the longest page number.
@@ -48,7 +48,7 @@ pub fn cell(packet: Packet, face: Face, column: Int, row: Int) -> (Text, Style) 
   page = if face is :above { placed.upper_page() } else { placed.lower_page() }
   head = face.sees(placed.place.facing(placed.leaf.head))
   text = "{page}{arrow(head)} ".pad_start(cell_width(packet))
-  (text, forme_style(placed.place.is_front_up() == (face is :above)))
+  (text, forme_style(packet.forme(is_front: placed.place.is_front_up() == (face is :above))))
 }
 
 pub fn draw(title: Str, packet: Packet, face: Face, guide: Guide? = none) -> Frame {
@@ -95,9 +95,17 @@ fn draw_guide(edit frame: Frame, packet: Packet, face: Face, guide: Guide) {
   }
 }
 
-// A flat sheet's two formes.
+// A flat sheet's two formes, with its front first.
 pub fn formes(sheet: Packet, guide: Guide? = none) -> List<Frame> {
-  [draw("Inner forme", sheet, :above, guide), draw("Outer forme", sheet, :beneath, guide)]
+  Face.all.map(face => {
+    title = if sheet.forme(is_front: face is :above) is :inner {
+      "Inner forme"
+    } else {
+      "Outer forme"
+    }
+
+    draw(title, sheet, face, guide)
+  })
 }
 
 pub fn both(packet: Packet, guide: Guide? = none) -> List<Frame> {

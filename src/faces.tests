@@ -45,7 +45,7 @@ test "a sheet whose first fold goes behind is laid with its outer forme up" {
   screen = after("\t {back_tab}{back_tab}")
   expect screen.contains("Step 1 of 6: Lay the sheet with its outer forme up.")
   expect screen.contains("From above                  From beneath")
-  expect screen.contains("│  4↑ │ 13↑ │ 16↑ │  1↑ │   │  2↑ │ 15↑ │ 14↑ │  3↑ │")
+  expect screen.contains("│  4↑ │ 13↑ ┇ 16↑ │  1↑ │   │  2↑ │ 15↑ ┇ 14↑ │  3↑ │")
 }
 
 test "each of a gathering's sheets has its own lowest page on its outer forme" {

@@ -13,7 +13,7 @@ pub fn draw(packet: Packet) -> List<Frame> {
   List.filled_by(packet.extent.rows, row => {
     stacks = List.filled_by(packet.extent.columns, column => stack_at(packet, levels, column, row))
     title = if packet.extent.rows == 1 { "Layers" } else { "Layers of row {row + 1}" }
-    draw_row(title, stacks, faces.number_width(packet))
+    draw_row(title, stacks, packet)
   })
 }
 
@@ -35,7 +35,9 @@ fn creases(stack: Stack, side: Edge) -> Brackets {
   Brackets { partners: stack.map(placed => attached(placed, side, stack)) }
 }
 
-fn draw_row(title: Str, stacks: [Stack], digits: Int) -> Frame {
+fn draw_row(title: Str, stacks: [Stack], packet: Packet) -> Frame {
+  digits = faces.number_width(packet)
+
   // Two page numbers, a slash and an arrow, with a space on each side.
   leaf_width = 2 * digits + 4
   sides = stacks.map(stack => (creases(stack, :left), creases(stack, :right)))
@@ -50,7 +52,10 @@ fn draw_row(title: Str, stacks: [Stack], digits: Int) -> Frame {
     left.draw(edit frame, x, 1, :left)
     right.draw(edit frame, start + leaf_width, 1, :right)
     for layer, placed in stack {
-      if placed is some(found) { draw_leaf(edit frame, start + 1, layer + 1, found, digits) }
+      if placed is some(found) {
+        draw_leaf(edit frame, start + 1, layer + 1, found, digits, packet)
+      }
+
       if column > 0 and attached(placed, :left, stacks[column - 1]) is not none {
         frame.put(last_end, layer + 1, "─".repeat(start - last_end), picture.plain)
       }
@@ -64,10 +69,11 @@ fn draw_row(title: Str, stacks: [Stack], digits: Int) -> Frame {
 }
 
 // The upper page, the lower one and their heads, as in "3/4↑".
-fn draw_leaf(edit frame: Frame, x: Int, y: Int, placed: Placed, digits: Int) {
+fn draw_leaf(edit frame: Frame, x: Int, y: Int, placed: Placed, digits: Int, packet: Packet) {
   is_front_up = placed.place.is_front_up()
-  frame.put(x, y, "{placed.upper_page()}".pad_start(digits), faces.forme_style(is_front_up))
+  (upper, lower) = (packet.forme(is_front: is_front_up), packet.forme(is_front: not is_front_up))
+  frame.put(x, y, "{placed.upper_page()}".pad_start(digits), faces.forme_style(upper))
   frame.append("/", picture.muted)
-  frame.append("{placed.lower_page()}".pad_end(digits), faces.forme_style(not is_front_up))
+  frame.append("{placed.lower_page()}".pad_end(digits), faces.forme_style(lower))
   frame.append(faces.arrow(placed.place.facing(placed.leaf.head)), picture.plain)
 }

@@ -42,9 +42,11 @@ fn holding(shown: [Page]) -> Text {
 
 fn laying(walk: Walk, gathering: Int, sheet: Int) -> Text {
   name = wording.sheet(walk.plan.shape, sheet)
-  turn = walk.job.gatherings[gathering].sheets[sheet].turn
-    else return "Lay {name} with its inner forme up."
-  "Lay {name}, {wording.turn(turn)}."
+  if walk.job.gatherings[gathering].sheets[sheet].turn is some(turn) {
+    return "Lay {name}, {wording.turn(turn)}."
+  }
+
+  "Lay {name} with its {walk.plan.sheet(gathering, sheet).forme(is_front: true).name} forme up."
 }
 
 fn folding(walk: Walk, gathering: Int, section: Int, packet: Packet) -> Text {

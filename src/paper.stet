@@ -249,10 +249,15 @@ spec fn depth_after(fold_count: Int) -> Int {
   if fold_count <= 0 { 1 } else { 2 * depth_after(fold_count - 1) }
 }
 
+// The outer forme is the side of a sheet that has its lowest page.
+pub type Forme = inner | outer
+
 // One piece of paper, flat or folded. A flap that covers only part of it leaves some levels empty.
 pub type Packet {
   pub readonly extent: Extent,
   pub readonly leaves: List<Placed>,
+  // This is settled for the whole sheet, since a cut piece may not have its lowest page.
+  is_front_outer: Bool,
   pub readonly folds: List<Fold> = [],
   pub readonly depth: Int = 1,
 }
@@ -277,13 +282,20 @@ pub fn Packet.flat(extent: Extent, leaves: [Leaf]) -> Packet {
   claim result.is_untorn()
   claim if extent.is_filled_by(leaves) { result.fills_extent() }
 
+  lowest = leaves.min_by(leaf => min(leaf.front_page, leaf.back_page))
   Packet {
     extent,
     leaves: leaves.map(leaf => Placed {
       leaf,
       place: Place { column: leaf.column, row: leaf.row },
     }),
+    is_front_outer: lowest is some(leaf) and leaf.front_page < leaf.back_page,
   }
+}
+
+// The forme that's printed on the front of its leaves, or on their back.
+pub fn Packet.forme(self, is_front: Bool) -> Forme {
+  if is_front == @is_front_outer { :outer } else { :inner }
 }
 
 // What's printed on the packet, wherever it lies.
@@ -360,6 +372,7 @@ pub fn Packet.folded(take self, fold: Fold) -> Packet {
   Packet {
     extent: @extent.without(fold.flap),
     leaves: @leaves.map(it => Placed { ..it, place: it.place.folded(fold, @extent, @depth) }),
+    is_front_outer: @is_front_outer,
     folds: @folds + [fold],
     depth: 2 * @depth,
   }
@@ -376,6 +389,7 @@ pub fn Packet.unfolded(self) -> Packet {
   Packet {
     extent,
     leaves: @leaves.map(it => Placed { ..it, place: it.place.unfolded(fold, extent, depth) }),
+    is_front_outer: @is_front_outer,
     folds: copy @folds[..@folds.size - 1],
     depth,
   }
@@ -507,8 +521,10 @@ pub fn Packet.cut(self, strip: Strip) -> (Packet, Packet) {
     }
   }
 
-  pieces =
-    (Packet { extent: rest_extent, leaves: rest }, Packet { extent: strip_extent, leaves: offcut })
+  pieces = (
+    Packet { extent: rest_extent, leaves: rest, is_front_outer: @is_front_outer },
+    Packet { extent: strip_extent, leaves: offcut, is_front_outer: @is_front_outer },
+  )
   prove every column in 0..rest_extent.columns {
     every row in 0..rest_extent.rows {
       if @fills_extent() { pieces.0.covers(column, row) }
