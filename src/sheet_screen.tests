@@ -1,4 +1,4 @@
-import ./keyboard { after, back_tab, down, left, page_down, right, up }
+import ./keyboard { after, back_tab, down, left, misimposed, page_down, right, up }
 
 test "it starts with an octavo" {
   expect after("").contains("octavo")
@@ -44,4 +44,23 @@ test "an arrow after a refused number doesn't resize the sheet, and so keeps her
 
 test "a refused number can be typed again on the same line" {
   expect after("{down}17\r16\r").contains("Leaves across  16")
+}
+
+test "a change that would lose a typed layout is refused" {
+  (line, change) = each((0, right), (1, right), (2, right), (3, right), (4, right), (4, "2\r"))
+  start = misimposed + down.repeat(line)
+  (before, refused) = (after(start), after(start + change))
+  expect refused.contains("That would lose your typed layout. Press w on Layout first.")
+  expect refused.lines()[..22] == before.lines()[..22]
+  expect after("{start}{change}\t\t") == after("{start}\t\t")
+}
+
+test "a typed layout lets her choose other gatherings, and w lets her change the rest" {
+  expect after("{misimposed}{up}{up}3\r17\r")
+    .contains("this layout gives 25-32 17-24 41-48 33-40 57-64")
+  expect after("{misimposed}\t\tw{back_tab}{back_tab}{right}").contains("duodecimo")
+}
+
+test "a size that no sheet can have is refused as such, even with a typed layout" {
+  expect after("{misimposed}{down}17\r").contains("from 1 to 16 leaves")
 }
