@@ -1,4 +1,5 @@
 import ./keyboard { after, back_tab }
+import ./paper { Leaf }
 
 fn App.press(edit self, edit session: ui.Session, pressed: Str) {
   session.send_keys(pressed)
@@ -92,4 +93,32 @@ test "whatever was typed on the layout, w leaves none of it behind" (presses: Pr
     presses.map(press => keys[press % keys.size]).filter(key => key != "\t" and key != back_tab)
   app.press(edit session, "\t\t{typed.join("")}w\t")
   expect app.plan == App.new().plan and app.screen is :seen
+}
+
+// What's printed on each of the first gathering's sheets, with its pages counted from 0.
+fn printed(made: Plan) -> List<Leaf> {
+  first = made.shape.first_page
+  List
+    .filled_by(made.shape.sheets, sheet => made.sheet(0, sheet))
+    .flat_map(it => it.leaves)
+    .map(it => {
+      Leaf {
+        ..it.leaf,
+        front_page: it.leaf.front_page - first,
+        back_page: it.leaf.back_page - first,
+      }
+    })
+}
+
+test "no key but w loses a typed layout, and none changes it away from Layout" (presses: Presses) {
+  set_time_limit(120s)
+  var app = App.new(), session = ui.Session.new((80, 24))
+  app.press(edit session, keyboard.misimposed)
+  for press in presses {
+    (key, screen, before) = (keys[press % keys.size], app.screen, printed(app.plan))
+    if screen is :layout and key == "w" { continue }
+    app.press(edit session, key)
+    expect app.plan.is_layout_typed
+    expect screen is :layout or printed(app.plan) == before
+  }
 }

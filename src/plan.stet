@@ -22,6 +22,12 @@ pub type Plan {
   claim is_in_slots(@shape, @layout)
   claim have_pages(@layout, 0, 2 * @layout.size)
 
+  // A typed layout changes only when she types on it again, or asks for it to be worked out afresh.
+  claim every method except [impose] { if old @is_layout_typed { @is_layout_typed } }
+  claim every method except [impose, set_page, turn_head] {
+    if old @is_layout_typed { @layout == old @layout }
+  }
+
 spec fn fold_down(shape: Shape, main_folds: [Fold], strip_folds: [Fold]) -> Bool {
   shape.is_in_range()
     and shape.extent_of(:main).shrinks_to(one_leaf, main_folds)
@@ -346,8 +352,6 @@ pub fn Plan.set_fold(edit self, piece: Piece, at: Int, fold: Fold) {
     @folds(piece)[..at + 1] == (old self).folds(piece)[..at] + [fold]
   }
 
-  claim if old @is_layout_typed { @layout == old @layout }
-
   before = @extent_before(piece, at)
   if not before.can_fold(fold) { fail EditError.fold_does_not_fit }
 
@@ -388,6 +392,7 @@ fn Plan.index_of(self, slot: Slot) -> Int {
 pub fn Plan.set_page(edit self, slot: Slot, number: Int) {
   claim if fails { self == old self }
   claim succeeds == (@shape.first_page <= number < @shape.start_of(1))
+  claim if succeeds { @is_layout_typed }
   claim every leaf in @layout {
     if succeeds and (leaf.sheet, leaf.column, leaf.row) == (slot.sheet, slot.column, slot.row) {
       number == @shape.first_page + if slot.is_front { leaf.front_page } else { leaf.back_page }
@@ -415,6 +420,8 @@ fn traded(page: Int, first: Int, second: Int) -> Int {
 
 // Turns both pages of a leaf by a quarter turn, clockwise as the slot's forme is seen.
 pub fn Plan.turn_head(edit self, slot: Slot) {
+  claim @is_layout_typed
+
   edit head = @layout[@index_of(slot)].head
   head = if slot.is_front { head.clockwise() } else { head.clockwise().opposite() }
   @is_layout_typed = true
