@@ -24,6 +24,7 @@ None.
 11. A list with no dots is judged just as I typed it.
 12. The dots never repeat a page, and never move, turn or drop one that I typed.
 13. A gathering that's complete, in order and a stretch by itself is never blamed.
+14. A layout that I typed is lost only when I press `w`.
 
 ## Other rules
 - A sheet has up to 16 leaves each way, a gathering up to 16 sheets, and the part being checked up
@@ -83,7 +84,8 @@ None.
   book's intended work at that fault's first gathering. `m` goes round the mistakes of every fault.
 - If a changed fold leaves another size of packet, the folds after it become the usual ones.
 - Changing the sheet's size or its cut resets the folds and the layout. Changing the number of
-  sheets resets the layout.
+  sheets resets the layout. While a layout is typed, or has a head turned, those changes are refused
+  and she's told to press `w` first. A shape that's outside the limits is refused for that instead.
 - A number that's refused changes nothing, and the cursor stays where it was typed.
 - The outer forme is the side with that sheet's lowest page, whatever the folds or the typed layout,
   and a cut strip keeps its sheet's formes. Sheet and Layout show first the side that's laid up.

@@ -23,7 +23,9 @@ pub type Plan {
   claim have_pages(@layout, 0, 2 * @layout.size)
 
   // A typed layout changes only when she types on it again, or asks for it to be worked out afresh.
-  claim every method except [impose] { if old @is_layout_typed { @is_layout_typed } }
+  claim every method except [impose] {
+    if old @is_layout_typed { @is_layout_typed }
+  }
   claim every method except [impose, set_page, turn_head] {
     if old @is_layout_typed { @layout == old @layout }
   }
@@ -293,10 +295,15 @@ fn blank_sheet(shape: Shape, sheet: Int) -> Packet {
   Packet.flat(shape.extent, blank)
 }
 
-// Keeps the folds and the layout as far as they still apply.
+// Keeps the folds and the layout as far as they still apply, and won't reset a typed layout.
 pub fn Plan.reshape(edit self, shape: Shape) {
   claim if fails { self == old self }
-  claim if shape.refusal() is none { succeeds and @shape == shape } else { fails }
+  claim if succeeds { @shape == shape }
+  claim succeeds
+    == (shape.refusal() is none
+      and (not old @is_layout_typed
+        or shape
+          == Shape { ..old @shape, gatherings: shape.gatherings, first_page: shape.first_page }))
   claim if shape.extent == old @shape.extent and shape.strip == old @shape.strip {
     @main_folds == old @main_folds
       and @strip_folds == old @strip_folds
@@ -304,16 +311,16 @@ pub fn Plan.reshape(edit self, shape: Shape) {
   }
 
   fresh = Plan.new(shape)
-  if shape.extent != @shape.extent or shape.strip != @shape.strip {
+  resets_folds = shape.extent != @shape.extent or shape.strip != @shape.strip
+  resets_layout = resets_folds or shape.sheets != @shape.sheets
+  if resets_layout and @is_layout_typed { fail EditError.layout_is_typed }
+
+  if resets_folds {
     self = fresh
     return
   }
 
-  if shape.sheets != @shape.sheets {
-    @layout = imposed(shape, @main_folds, @strip_folds)
-    @is_layout_typed = false
-  }
-
+  if resets_layout { @layout = imposed(shape, @main_folds, @strip_folds) }
   @shape = shape
 }
 
@@ -342,7 +349,7 @@ pub fn Plan.extent_before(self, piece: Piece, fold: Int) -> Extent {
   extent_after(@shape.extent_of(piece), @folds(piece)[..fold]) else panic("a plan's folds all fit")
 }
 
-pub type EditError = fold_does_not_fit | page_not_in_gathering
+pub type EditError = fold_does_not_fit | page_not_in_gathering | layout_is_typed
 
 // Replaces one fold. If that leaves another size of packet, the later folds become the usual ones.
 pub fn Plan.set_fold(edit self, piece: Piece, at: Int, fold: Fold) {

@@ -5,8 +5,8 @@ import ./entry { Entry, cycled }
 import ./faces { Guide }
 import ./paper { Extent }
 import ./picture { Viewport }
-import ./plan { Plan }
-import ./shape { Format, Shape }
+import ./plan { EditError, Plan }
+import ./shape { Format, Refusal, Shape }
 import ./wording
 
 pub const help = "↑↓ choose a line   ←→ change it   0-9 type a number"
@@ -74,8 +74,12 @@ fn Field.value(self, current: Shape) -> Text {
 
 // Returns false if the shape was refused.
 fn reshape(edit plan: Plan, wanted: Shape, edit notice: Text) -> ignorable Bool {
-  plan.reshape(wanted) catch refusal {
-    notice = wording.refusal(refusal)
+  plan.reshape(wanted) catch problem {
+    notice = match problem {
+      Refusal(reason) => wording.refusal(reason)
+      EditError(_) => "That would lose your typed layout. Press w on Layout first."
+    }
+
     return false
   }
 
