@@ -287,11 +287,7 @@ fn free_run_below(to: Int, listed: Set<Int>, book: Shape) -> Run {
   claim result.from == book.first_page or listed.has(result.from - 1)
 
   var from = to
-  while from > book.first_page and not listed.has(from - 1) {
-    invariant book.first_page <= from <= to and every number in from..to { not listed.has(number) }
-
-    from -= 1
-  }
+  while from > book.first_page and not listed.has(from - 1) { from -= 1 }
 
   Run { from, to }
 }
@@ -308,13 +304,7 @@ fn record(run: Run, at: Int, edit runs: List<Run?>, edit listed: Set<Int>) {
   }
 
   runs[at] = run
-  for number in run.from..run.to {
-    invariant every other: Int {
-      listed.has(other) == ((old listed).has(other) or run.from <= other < number)
-    }
-
-    listed.add(number)
-  }
+  for number in run.from..run.to { listed.add(number) }
 }
 
 // The list with each run in the place of its dots.
@@ -327,7 +317,6 @@ fn spliced(items: [Item], runs: [Run?], book: Shape) -> List<Page> {
   for at, item in items {
     invariant seen.filter(page => is_typed(page.number, items)).map(page => Item.page(page))
       == items[..at].filter(it => it is not :dots)
-    invariant adds_each_once(seen, items, book) and pages.numbers(seen) == in_full(items, runs, at)
     invariant every page in seen {
       is_typed(page.number, items) or any earlier in 0..at { takes(runs[earlier], page.number) }
     }

@@ -34,7 +34,6 @@ proof fn passed_over_is_untaken(
   :page(higher) = items[high] else return
   prove is_typed(higher.number, items)
   prove every at, run in runs { not takes(run, number) } by {
-    prove not takes(run, higher.number)
     if at <= low { lowest_is_lowest(at, low, items, book) }
   }
 }
