@@ -106,6 +106,14 @@ fn main() {
     ("\x1b[F\r", "gathering 1024: (wrong)"),
   ])
 
+  // The longest octavo, with a typed layout that spoils every gathering, and a leaf from elsewhere.
+  play([
+    ("\t\t15 2 3 14 10 7 6 11 13 4 1 16 12 5 8 9\r\t\t\t\t", "this layout gives 9-16 1-8"),
+    ("\x1b[C", "That would lose your typed layout."),
+    ("\r\r\r\r\r256\r", "this layout gives 9-16 1-8 25-32"),
+    ("\t\t\t{halves_exchanged(16)} 9001-9002\r", "256 faults, in 256 of 256 gatherings."),
+  ])
+
   // The slowest search that she can go on typing after. Repeated at each key, it would take
   // minutes.
   play([
