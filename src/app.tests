@@ -1,10 +1,5 @@
-import ./keyboard { after, back_tab }
+import ./keyboard { Running, after, back_tab }
 import ./paper { Leaf }
-
-fn App.press(edit self, edit session: ui.Session, pressed: Str) {
-  session.send_keys(pressed)
-  _ = session.render((edit provider) => with ui.View = edit provider { @show() })
-}
 
 test "Tab goes round the screens, and Shift-Tab goes back" {
   expect after("\t".repeat(6)) == after("")
@@ -13,9 +8,9 @@ test "Tab goes round the screens, and Shift-Tab goes back" {
 
 test "q quits from every screen but the one where pages are typed" {
   tabs = each(0..6)
-  var app = App.new(), session = ui.Session.new((80, 24))
-  app.press(edit session, "\t".repeat(tabs) + "q")
-  expect session.has_quit() == (tabs != 3)
+  var running = Running()
+  running.press("\t".repeat(tabs) + "q")
+  expect running.session.has_quit() == (tabs != 3)
 }
 
 type Columns = Int where 1 <= it <= 100
@@ -64,10 +59,11 @@ test "no keys can make it panic or show a stale verdict, on any size of screen" 
   start: u8,
 ) {
   set_time_limit(120s)
-  var app = App.new(), session = ui.Session.new((columns, rows))
-  session.send_keys("\t\t\t9-16 1-8" + "\t".repeat(start % 6))
+  var running = Running((columns, rows))
+  running.press("\t\t\t9-16 1-8" + "\t".repeat(start % 6))
   for press in presses {
-    app.press(edit session, keys[press % keys.size])
+    running.press(keys[press % keys.size])
+    app = running.app
     expect app.examined.plan == app.plan and app.examined.listed == app.listed
   }
 }
@@ -75,12 +71,13 @@ test "no keys can make it panic or show a stale verdict, on any size of screen" 
 test "whichever key ends a number that's refused, it does nothing else" {
   // Each line of the Sheet screen that takes a number, and then the layout.
   place = each("\r", "\r\r", "\r\r\r\r", "\r\r\r\r\r", "\r\r\r\r\r\r", "\t\t")
-  var before = App.new(), session = ui.Session.new((80, 24))
-  before.press(edit session, place)
+  var running = Running()
+  running.press(place)
 
-  var app = copy before
+  before = running.app
   key = keys[each(0..keys.size)]
-  app.press(edit session, "999999" + key)
+  running.press("999999" + key)
+  app = running.app
 
   // h turns a head, and leaves the number half typed.
   expect app.plan == before.plan or key == "h"
@@ -88,11 +85,11 @@ test "whichever key ends a number that's refused, it does nothing else" {
 }
 
 test "whatever was typed on the layout, w leaves none of it behind" (presses: Presses) {
-  var app = App.new(), session = ui.Session.new((80, 24))
+  var running = Running()
   typed =
     presses.map(press => keys[press % keys.size]).filter(key => key != "\t" and key != back_tab)
-  app.press(edit session, "\t\t{typed.join("")}w\t")
-  expect app.plan == App.new().plan and app.screen is :seen
+  running.press("\t\t{typed.join("")}w\t")
+  expect running.app.plan == App.new().plan and running.app.screen is :seen
 }
 
 // What's printed on each of the first gathering's sheets, with its pages counted from 0.
@@ -112,13 +109,13 @@ fn printed(made: Plan) -> List<Leaf> {
 
 test "no key but w loses a typed layout, and none changes it away from Layout" (presses: Presses) {
   set_time_limit(120s)
-  var app = App.new(), session = ui.Session.new((80, 24))
-  app.press(edit session, keyboard.misimposed)
+  var running = Running()
+  running.press(keyboard.misimposed)
   for press in presses {
-    (key, screen, before) = (keys[press % keys.size], app.screen, printed(app.plan))
+    (key, screen, before) = (keys[press % keys.size], running.app.screen, printed(running.app.plan))
     if screen is :layout and key == "w" { continue }
-    app.press(edit session, key)
-    expect app.plan.is_layout_typed
-    expect screen is :layout or printed(app.plan) == before
+    running.press(key)
+    expect running.app.plan.is_layout_typed
+    expect screen is :layout or printed(running.app.plan) == before
   }
 }

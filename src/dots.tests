@@ -1,7 +1,9 @@
 import ./examination { Examination }
+import ./keyboard { after, back_tab, down, left, right, three_faults, to_findings, up }
 import ./model { ModelBook, every_mistake }
 import ./pages { Head }
 import ./plan { Plan }
+import ./readout { faults_under, reached, usual_two }
 import ./samples { AnyPlan, usual_plan }
 import ./shape { Format }
 
@@ -185,12 +187,142 @@ test "a gathering's lost leaf is supplied only if the dots run through it to a p
     bound = copy ModelBook.new(made, mistake).pages()[size..2 * size]
     for leaf in bound.chunks(2) {
       (low, high) = (min(leaf[0].number, leaf[1].number), max(leaf[0].number, leaf[1].number))
-      left = bound.filter(page => not leaf.has(page))
-      if left[0].number == high + 1 or left[left.size - 1].number == low - 1 { continue }
-      listed = "... {pages.format(left)} ..."
+      rest = bound.filter(page => not leaf.has(page))
+      if rest[0].number == high + 1 or rest[rest.size - 1].number == low - 1 { continue }
+      listed = "... {pages.format(rest)} ..."
       if reading(made, listed) is some(read_as) {
         expect (listed, read_as.filter(page => low <= page.number <= high)) == (listed, [])
       }
     }
   }
+}
+
+// That this gathering's halves are exchanged, and the others are sound.
+fn expect_lone_fault(number: Int, others: Int, keys: Str) {
+  screen = after(keys)
+  expect screen.contains("Any one of 2 mistakes would explain this copy.")
+  expect screen.contains("The other {others} gatherings are complete")
+  expect reached(keys) == usual_two(number).cut_text("same way up: ").1
+}
+
+test "dots stay as they were typed, and follow the plan" {
+  listed = "... 41-48 33-40 ..."
+  expect_lone_fault(3, 19, to_findings(20, listed))
+
+  back_to_copy = to_findings(20, listed) + back_tab.repeat(4) + "30\t\t\t"
+  expect after(back_to_copy).contains(listed)
+  expect_lone_fault(3, 29, back_to_copy + "\r")
+}
+
+test "a list with dots has the findings and steps of the same list typed in full" {
+  (setup, count, dotted, full, headline) = each(
+    (
+      "",
+      20,
+      "... 41-48 33-40 ... 165-168 161-164 173-176 169-172 ... 318",
+      three_faults,
+      "3 faults, in 3 of 20 gatherings.",
+    ),
+    (
+      right,
+      6,
+      "... 73-96 49-72 ... 144-121v",
+      "1-48 73-96 49-72 97-120 144-121v",
+      "2 faults, in 3 of 6 gatherings.",
+    ),
+  )
+  (short, long) = (setup + to_findings(count, dotted), setup + to_findings(count, full))
+  expect faults_under(headline, short) == faults_under(headline, long)
+  expect after(short) == after(long) and after(short + "\r") == after(long + "\r")
+}
+
+test "dots lead up to gatherings that changed places, and to one that's upside down" {
+  keys = right + to_findings(6, "... 73-96 49-72 ... 144-121v")
+  faults = faults_under("2 faults, in 3 of 6 gatherings.", keys)
+  expect faults[0].ends_with("3 (pages 49-72) and gathering 4 (pages 73-96) changed places.")
+  expect faults[1].ends_with("6 (pages 121-144), the whole gathering was bound upside down.")
+}
+
+test "dots start from the first page that's being checked" {
+  keys = "{up}17{down}" + to_findings(2, "... 41-48 33-40")
+  expect after(keys).contains("Any one of 2 mistakes would explain this copy.")
+  expect reached(keys).contains("1. In gathering 2 (pages 33-48), fold 3 of the sheet was reversed")
+  expect reached(keys)
+    .contains("2. In gathering 2 (pages 33-48), fold 2 of the sheet was made from")
+}
+
+test "dots don't hide pages from outside, or repeated ones" {
+  keys = to_findings(3, "1-16 901-902 ... 41-48 33-40")
+  faults = faults_under("2 faults, in 2 of 3 gatherings.", keys)
+  expect faults[0].starts_with("gathering 1") and faults[0].contains("gatherings' pages: 901-902.")
+  expect faults[1] == usual_two(3)
+
+  repeated = to_findings(3, "... 17-32 17-32 ...")
+  expect after(repeated).contains("Gathering 2 (pages 17-32)")
+  expect reached(repeated) == "- Listed more than once: 17-32."
+}
+
+test "dots reach the last gathering of the longest octavo" {
+  expect_lone_fault(256, 255, to_findings(256, "... 4089-4096 4081-4088"))
+}
+
+test "dots don't supply a leaf that she passed over, to be explained as a misfolding" {
+  (listed, missing) = each(
+    ("... 32 41-48 33-38 49 ...", "Leaf 39/40 is missing."),
+    ("... 6 9 ...", "Leaf 7/8 is missing."),
+    ("... 32 41-48 ...", "Leaf 33/34 is missing."),
+    ("... 16 33 ...", "Gathering 2 (pages 17-32) is missing."),
+    ("... 16 33-64 ...", "Gathering 2 (pages 17-32) is missing."),
+  )
+  keys = to_findings(4, listed)
+  expect reached(keys).contains(missing) and not after(keys).contains("would explain")
+}
+
+// That the dots beside this page are refused, on Findings and in the status line, with no verdict.
+fn expect_unclear(page: Int, keys: Str) {
+  message = "The dots beside {page} are unclear. Type both ends of each run, as in 1 ... 16."
+  lines = after(keys).lines().map(line => Text(line.trim()))
+  expect lines[22] == message
+
+  // The joins are drawn to the right of the report.
+  report = lines[2..21].map(line => Text(line.cut_text("  ").0))
+  expect report[..2].join(" ") == message
+  expect not after(keys).contains("explain") and not after(keys).contains("athering")
+}
+
+test "dots don't supply a leaf that a misfolded gathering has lost" {
+  folio_in_fours = left.repeat(4)
+  expect_unclear(15, folio_in_fours + to_findings(3, "... 15-16 11-14 17 ..."))
+  expect_unclear(10, folio_in_fours + to_findings(3, "... 8 11-14 9-10 ..."))
+
+  keys = folio_in_fours + to_findings(3, "... 8 15-16 11-14 17 ...")
+  expect reached(keys).contains("Leaf 9/10 is missing.")
+  expect not after(keys).contains("would explain")
+}
+
+test "dots don't lose leaves among gatherings that are out of order" {
+  (listed, mistake) = each(
+    (
+      "... 16 33 ... 320 17-32",
+      "1. Gathering 2 (pages 17-32) was bound after gathering 20 (pages 305-320).",
+    ),
+    (
+      "... 16 97-112 33 ... 96 17-32 113 ...",
+      "1. Gathering 2 (pages 17-32) and gathering 7 (pages 97-112) changed places.",
+    ),
+  )
+  expect reached(to_findings(20, listed)) == mistake
+}
+
+test "a list whose dots would lose leaves is refused" {
+  expect_unclear(17, to_findings(20, "... 16 97-112 17 ..."))
+  expect_unclear(41, to_findings(20, "... 41-48 33-38 ..."))
+
+  // The message is longest with the highest pages.
+  expect_unclear(99_992, "{up}99984{down}" + to_findings(1, "... 99992-99999 99984 ..."))
+}
+
+test "dots don't go back for the other side of a leaf, and so jumble the copy" {
+  said = reached(to_findings(20, "... 99 104 ..."))
+  expect said.contains("Leaf 101/102 is missing.") and not said.contains("jumbled")
 }

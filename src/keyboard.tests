@@ -10,10 +10,22 @@ pub const left = "\x1b[D"
 pub const back_tab = "\x1b[Z"
 pub const page_down = "\x1b[6~"
 
+// The program, from its start, on a screen of this size.
+pub data Running { app: App, session: ui.Session }
+
+pub fn Running.new(size: (Int, Int) = (80, 24)) -> Running {
+  Running { app: App.new(), session: ui.Session.new(size) }
+}
+
+// Returns the screen after these keys.
+pub fn Running.press(edit self, keys: Str) -> ignorable Frame {
+  @session.send_keys(keys)
+  @session.render((edit provider) => with ui.View = edit provider { @app.show() })
+}
+
 pub fn frame_after(keys: Str, size: (Int, Int) = (80, 24)) -> Frame {
-  var app = App.new(), session = ui.Session.new(size)
-  session.send_keys(keys)
-  session.render((edit provider) => with ui.View = edit provider { app.show() })
+  var running = Running(size)
+  running.press(keys)
 }
 
 // The text on the screen after these keys.
