@@ -1,4 +1,4 @@
-import ./keyboard { Running, after, back_tab }
+import ./keyboard { Running, after, back_tab, misimposed, to_copy, to_layout, to_line }
 import ./paper { Leaf }
 
 test "Tab goes round the screens, and Shift-Tab goes back" {
@@ -27,9 +27,9 @@ const keys: List<Text> = [
   keyboard.right,
   keyboard.right,
   keyboard.page_down,
-  "\x1b[F",
+  keyboard.end_key,
   "\r",
-  "\x7f",
+  keyboard.backspace,
   " ",
   "1",
   "2",
@@ -60,7 +60,7 @@ test "no keys can make it panic or show a stale verdict, on any size of screen" 
 ) {
   set_time_limit(120s)
   var running = Running((columns, rows))
-  running.press("\t\t\t9-16 1-8" + "\t".repeat(start % 6))
+  running.press(to_copy + "9-16 1-8" + "\t".repeat(start % 6))
   for press in presses {
     running.press(keys[press % keys.size])
     app = running.app
@@ -69,8 +69,14 @@ test "no keys can make it panic or show a stale verdict, on any size of screen" 
 }
 
 test "whichever key ends a number that's refused, it does nothing else" {
-  // Each line of the Sheet screen that takes a number, and then the layout.
-  place = each("\r", "\r\r", "\r\r\r\r", "\r\r\r\r\r", "\r\r\r\r\r\r", "\t\t")
+  place = each(
+    to_line("Leaves across"),
+    to_line("Leaves down"),
+    to_line("Sheets"),
+    to_line("Gatherings"),
+    to_line("First page"),
+    to_layout,
+  )
   var running = Running()
   running.press(place)
 
@@ -88,7 +94,7 @@ test "whatever was typed on the layout, w leaves none of it behind" (presses: Pr
   var running = Running()
   typed =
     presses.map(press => keys[press % keys.size]).filter(key => key != "\t" and key != back_tab)
-  running.press("\t\t{typed.join("")}w\t")
+  running.press("{to_layout}{typed.join("")}w\t")
   expect running.app.plan == App.new().plan and running.app.screen is :seen
 }
 
@@ -110,7 +116,7 @@ fn printed(made: Plan) -> List<Leaf> {
 test "no key but w loses a typed layout, and none changes it away from Layout" (presses: Presses) {
   set_time_limit(120s)
   var running = Running()
-  running.press(keyboard.misimposed)
+  running.press(misimposed)
   for press in presses {
     (key, screen, before) = (keys[press % keys.size], running.app.screen, printed(running.app.plan))
     if screen is :layout and key == "w" { continue }

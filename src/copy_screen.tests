@@ -1,6 +1,4 @@
-import ./keyboard { after, back_tab, left, up }
-
-const to_copy = "\t\t\t"
+import ./keyboard { after, back_tab, page_7_traded_with, set_up, to_copy, with_number }
 
 test "the verdict follows the typing" {
   (listed, verdict) = each(
@@ -22,22 +20,23 @@ test "the verdict follows the typing" {
 }
 
 test "the verdict follows a change of plan" {
-  expect after("{to_copy}1-8{back_tab}{back_tab}{back_tab}{left}{left}")
+  expect after("{to_copy}1-8{back_tab.repeat(3)}{set_up(:quarto)}")
     .contains("complete and in order")
 }
 
 test "a layout that doesn't fold into order is pointed out" {
-  expect after("\t\t10\r").contains("Folded as intended, this layout gives 1-6 10 8-9 7 11-16")
+  expect after(page_7_traded_with(10))
+    .contains("Folded as intended, this layout gives 1-6 10 8-9 7 11-16")
 }
 
 test "dots alone, or among pages that are in order, make a sound copy" {
   listed = each("...", "… ...", "1-5,...,20,...", "1-8 ... 9-32 ...")
-  screen = after("{up}{up}2{to_copy}{listed}")
+  screen = after(set_up(:octavo, 2) + to_copy + listed)
   expect screen.contains(listed) and screen.contains("The copy is complete and in order.")
 }
 
 test "the whole legend fits under the longest list, with the highest page numbers" {
-  screen = after("{up}99984{to_copy}{"... ".repeat(200)}")
+  screen = after(with_number("First page", 99_984) + to_copy + "... ".repeat(200))
   expect screen.contains("pages 99984-99999") and screen.contains("complete and in order")
   for (example, meaning) in legend { expect screen.contains(example.pad_end(11) + meaning) }
 }

@@ -1,5 +1,5 @@
 import ./examination { Examination }
-import ./keyboard { after, back_tab, down, left, right, three_faults, to_findings, up }
+import ./keyboard { after, back_tab, set_up, three_faults, to_copy, to_findings, with_number }
 import ./model { ModelBook, every_mistake }
 import ./pages { Head }
 import ./plan { Plan }
@@ -207,44 +207,43 @@ fn expect_lone_fault(number: Int, others: Int, keys: Str) {
 
 test "dots stay as they were typed, and follow the plan" {
   listed = "... 41-48 33-40 ..."
-  expect_lone_fault(3, 19, to_findings(20, listed))
+  expect_lone_fault(3, 19, set_up(:octavo, 20) + to_findings(listed))
 
-  back_to_copy = to_findings(20, listed) + back_tab.repeat(4) + "30\t\t\t"
+  back_to_sheet = set_up(:octavo, 20) + to_findings(listed) + back_tab.repeat(4)
+  back_to_copy = back_to_sheet + with_number("Gatherings", 30) + to_copy
   expect after(back_to_copy).contains(listed)
   expect_lone_fault(3, 29, back_to_copy + "\r")
 }
 
 test "a list with dots has the findings and steps of the same list typed in full" {
-  (setup, count, dotted, full, headline) = each(
+  (setup, dotted, full, headline) = each(
     (
-      "",
-      20,
+      set_up(:octavo, 20),
       "... 41-48 33-40 ... 165-168 161-164 173-176 169-172 ... 318",
       three_faults,
       "3 faults, in 3 of 20 gatherings.",
     ),
     (
-      right,
-      6,
+      set_up(:duodecimo, 6),
       "... 73-96 49-72 ... 144-121v",
       "1-48 73-96 49-72 97-120 144-121v",
       "2 faults, in 3 of 6 gatherings.",
     ),
   )
-  (short, long) = (setup + to_findings(count, dotted), setup + to_findings(count, full))
+  (short, long) = (setup + to_findings(dotted), setup + to_findings(full))
   expect faults_under(headline, short) == faults_under(headline, long)
   expect after(short) == after(long) and after(short + "\r") == after(long + "\r")
 }
 
 test "dots lead up to gatherings that changed places, and to one that's upside down" {
-  keys = right + to_findings(6, "... 73-96 49-72 ... 144-121v")
+  keys = set_up(:duodecimo, 6) + to_findings("... 73-96 49-72 ... 144-121v")
   faults = faults_under("2 faults, in 3 of 6 gatherings.", keys)
   expect faults[0].ends_with("3 (pages 49-72) and gathering 4 (pages 73-96) changed places.")
   expect faults[1].ends_with("6 (pages 121-144), the whole gathering was bound upside down.")
 }
 
 test "dots start from the first page that's being checked" {
-  keys = "{up}17{down}" + to_findings(2, "... 41-48 33-40")
+  keys = with_number("First page", 17) + set_up(:octavo, 2) + to_findings("... 41-48 33-40")
   expect after(keys).contains("Any one of 2 mistakes would explain this copy.")
   expect reached(keys).contains("1. In gathering 2 (pages 33-48), fold 3 of the sheet was reversed")
   expect reached(keys)
@@ -252,18 +251,18 @@ test "dots start from the first page that's being checked" {
 }
 
 test "dots don't hide pages from outside, or repeated ones" {
-  keys = to_findings(3, "1-16 901-902 ... 41-48 33-40")
+  keys = set_up(:octavo, 3) + to_findings("1-16 901-902 ... 41-48 33-40")
   faults = faults_under("2 faults, in 2 of 3 gatherings.", keys)
   expect faults[0].starts_with("gathering 1") and faults[0].contains("gatherings' pages: 901-902.")
   expect faults[1] == usual_two(3)
 
-  repeated = to_findings(3, "... 17-32 17-32 ...")
+  repeated = set_up(:octavo, 3) + to_findings("... 17-32 17-32 ...")
   expect after(repeated).contains("Gathering 2 (pages 17-32)")
   expect reached(repeated) == "- Listed more than once: 17-32."
 }
 
 test "dots reach the last gathering of the longest octavo" {
-  expect_lone_fault(256, 255, to_findings(256, "... 4089-4096 4081-4088"))
+  expect_lone_fault(256, 255, set_up(:octavo, 256) + to_findings("... 4089-4096 4081-4088"))
 }
 
 test "dots don't supply a leaf that she passed over, to be explained as a misfolding" {
@@ -274,7 +273,7 @@ test "dots don't supply a leaf that she passed over, to be explained as a misfol
     ("... 16 33 ...", "Gathering 2 (pages 17-32) is missing."),
     ("... 16 33-64 ...", "Gathering 2 (pages 17-32) is missing."),
   )
-  keys = to_findings(4, listed)
+  keys = set_up(:octavo, 4) + to_findings(listed)
   expect reached(keys).contains(missing) and not after(keys).contains("would explain")
 }
 
@@ -291,11 +290,11 @@ fn expect_unclear(page: Int, keys: Str) {
 }
 
 test "dots don't supply a leaf that a misfolded gathering has lost" {
-  folio_in_fours = left.repeat(4)
-  expect_unclear(15, folio_in_fours + to_findings(3, "... 15-16 11-14 17 ..."))
-  expect_unclear(10, folio_in_fours + to_findings(3, "... 8 11-14 9-10 ..."))
+  folio_in_fours = set_up(:folio_in_fours, 3)
+  expect_unclear(15, folio_in_fours + to_findings("... 15-16 11-14 17 ..."))
+  expect_unclear(10, folio_in_fours + to_findings("... 8 11-14 9-10 ..."))
 
-  keys = folio_in_fours + to_findings(3, "... 8 15-16 11-14 17 ...")
+  keys = folio_in_fours + to_findings("... 8 15-16 11-14 17 ...")
   expect reached(keys).contains("Leaf 9/10 is missing.")
   expect not after(keys).contains("would explain")
 }
@@ -311,18 +310,21 @@ test "dots don't lose leaves among gatherings that are out of order" {
       "1. Gathering 2 (pages 17-32) and gathering 7 (pages 97-112) changed places.",
     ),
   )
-  expect reached(to_findings(20, listed)) == mistake
+  expect reached(set_up(:octavo, 20) + to_findings(listed)) == mistake
 }
 
 test "a list whose dots would lose leaves is refused" {
-  expect_unclear(17, to_findings(20, "... 16 97-112 17 ..."))
-  expect_unclear(41, to_findings(20, "... 41-48 33-38 ..."))
+  expect_unclear(17, set_up(:octavo, 20) + to_findings("... 16 97-112 17 ..."))
+  expect_unclear(41, set_up(:octavo, 20) + to_findings("... 41-48 33-38 ..."))
 
   // The message is longest with the highest pages.
-  expect_unclear(99_992, "{up}99984{down}" + to_findings(1, "... 99992-99999 99984 ..."))
+  expect_unclear(
+    99_992,
+    with_number("First page", 99_984) + to_findings("... 99992-99999 99984 ..."),
+  )
 }
 
 test "dots don't go back for the other side of a leaf, and so jumble the copy" {
-  said = reached(to_findings(20, "... 99 104 ..."))
+  said = reached(set_up(:octavo, 20) + to_findings("... 99 104 ..."))
   expect said.contains("Leaf 101/102 is missing.") and not said.contains("jumbled")
 }

@@ -1,4 +1,4 @@
-import ./keyboard { after, back_tab, frame_after, left, pages_in }
+import ./keyboard { after, first_fold_behind, frame_after, pages_in, set_up, to_layout, to_steps }
 import ./paper { Fold }
 import ./samples { usual_plan }
 import ./shape
@@ -34,7 +34,7 @@ test "pictures that don't fit side by side go one below the other" {
 }
 
 test "the outer forme has page 1, even if the first fold goes behind" {
-  behind = "\t {each(back_tab, "\t")}"
+  behind = first_fold_behind + each("", to_layout)
   expect after(behind).contains("Outer forme                 Inner forme")
   expect after(behind).contains("│  4↑ │ 13↑ │ 16↑ │  1↑ │   │  2↑ │ 15↑ │ 14↑ │  3↑ │")
   expect pages_in(:yellow, frame_after(behind)) == [1, 4, 5, 8, 9, 12, 13, 16]
@@ -42,7 +42,7 @@ test "the outer forme has page 1, even if the first fold goes behind" {
 }
 
 test "a sheet whose first fold goes behind is laid with its outer forme up" {
-  screen = after("\t {back_tab}{back_tab}")
+  screen = after(first_fold_behind + to_steps)
   expect screen.contains("Step 1 of 6: Lay the sheet with its outer forme up.")
   expect screen.contains("From above                  From beneath")
   expect screen.contains("│  4↑ │ 13↑ ┇ 16↑ │  1↑ │   │  2↑ │ 15↑ ┇ 14↑ │  3↑ │")
@@ -50,7 +50,7 @@ test "a sheet whose first fold goes behind is laid with its outer forme up" {
 
 test "each of a gathering's sheets has its own lowest page on its outer forme" {
   (next_sheet, outer) = each(("", [1, 8]), ("n", [3, 6]))
-  keys = "{left.repeat(4)}\t \t{next_sheet}"
+  keys = set_up(:folio_in_fours) + first_fold_behind + to_layout + next_sheet
   expect after(keys).contains("Outer forme     Inner forme")
   expect after(keys).contains("│  {outer[1]}↑ │  {outer[0]}↑ │   │")
   expect pages_in(:yellow, frame_after(keys)) == [outer[0], outer[1]]

@@ -1,5 +1,6 @@
 import ./keyboard {
-  after, back_tab, down, left, misimposed, page_down, right, three_faults, to_findings, up,
+  after, back_tab, down, misimposed, own_sheet, page_7_traded_with, page_down, pasted, set_up,
+  to_findings, to_three_faults,
 }
 import ./model { ModelBook, every_mistake }
 import ./pages { Page }
@@ -10,7 +11,7 @@ import ./shape { Format, Shape }
 
 // The screen for a copy of three octavo gatherings.
 fn findings(listed: Str, keys: Str = "") -> Text {
-  after("{up}{up}3\t\t\t{listed}\r{keys}", (160, 24))
+  after(set_up(:octavo, 3) + to_findings(listed) + keys, (160, 24))
 }
 
 test "each explanation is listed, beside the leaves of its gathering" {
@@ -21,7 +22,7 @@ test "each explanation is listed, beside the leaves of its gathering" {
 }
 
 test "the arrows choose an explanation" {
-  frame = keyboard.frame_after("\t\t\t9-16 1-8\r{down}")
+  frame = keyboard.frame_after(to_findings("9-16 1-8") + down)
   expect ui.highlighted_text(frame).contains("2. Fold 2")
 }
 
@@ -60,16 +61,16 @@ test "a sound copy shows the whole book's joins" {
 }
 
 test "a copy that nothing explains says how much was tried" {
-  expect after("{left}{left}\t\t\t8-1\r").contains("None of the 16 tried")
+  expect after(set_up(:quarto) + to_findings("8-1")).contains("None of the 16 tried")
 }
 
 test "a copy that matches a faulty layout isn't blamed on the binder" {
-  screen = after("\t\t10\r\t1-6 10 8 9 7 11-16\r", (160, 24))
+  screen = after(page_7_traded_with(10) + to_findings("1-6 10 8 9 7 11-16"), (160, 24))
   expect screen.contains("The fault is in the layout") and screen.contains("printer imposed them")
 }
 
 test "a missing leaf that was single leaves no stub" {
-  screen = after("{down}3\r1\t\t\t1-2 5-6\r", (160, 24))
+  screen = after(own_sheet(3, 1) + to_findings("1-2 5-6"), (160, 24))
   expect screen.contains("Leaf 3/4 is missing. It was a single leaf.")
 }
 
@@ -180,10 +181,11 @@ test "a spare leaf, or one from elsewhere, doesn't make the rest jumbled" {
 
 test "the intended joins aren't given as those of a copy that was folded otherwise" {
   // With its two folds made in the wrong order, this quarto's 3/4 was joined to 1/2.
-  expect not after("{left}{left}\t\t\t1-2s 7-8s 5-6s\r", (160, 24)).contains("stub on 5/6")
+  expect not after(set_up(:quarto) + to_findings("1-2s 7-8s 5-6s"), (160, 24))
+    .contains("stub on 5/6")
 
   // This layout has leaves 10/8 and 9/7, which a sound copy doesn't.
-  expect not after("\t\t10\r\t1-16\r", (160, 24)).contains("cancel")
+  expect not after(page_7_traded_with(10) + to_findings("1-16"), (160, 24)).contains("cancel")
 }
 
 fn expect_joined(format: Format, gatherings: Int, listed: Str, pairs: [Str]) {
@@ -214,13 +216,14 @@ test "the joins follow the choice from fault to fault" {
     (2, "after this mistake", "165/166  with 171/172"),
     (4, "as intended", "319/320  missing"),
   )
-  screen = after(to_findings(20, three_faults) + down.repeat(presses))
+  screen = after(to_three_faults + down.repeat(presses))
   expect screen.contains("Joined, {title}") and screen.contains(join) and screen.count("╭") == 4
   expect screen.count("3 faults, in 3 of 20 gatherings.") == 2
 }
 
 test "another fault's joins are shown from their top" {
-  expect after(to_findings(7, "49-64") + page_down + down).contains("65/66    missing")
+  expect after(set_up(:octavo, 7) + to_findings("49-64") + page_down + down)
+    .contains("65/66    missing")
 }
 
 test "she's told how many gatherings lie outside the faults, if there are both" {
@@ -231,32 +234,34 @@ test "she's told how many gatherings lie outside the faults, if there are both" 
 
 test "a lone fault names its gatherings, unless just one is being checked" {
   expect findings("1-46").contains("Gathering 3 (pages 33-48)")
-  expect not after(to_findings(1, "1-14")).contains("athering")
+  expect not after(to_findings("1-14")).contains("athering")
 }
 
 test "a change to the list or to the plan puts the choice back on the first fault" {
-  start = to_findings(20, three_faults)
-  change = each("{back_tab} \r", "\t\t21\t\t\t\t")
+  start = to_three_faults
+  (add_space, add_gathering) = ("{back_tab} \r", "\t\t{set_up(:octavo, 21)}{to_findings("")}")
+  change = each(add_space, add_gathering)
   expect ui.highlighted_text(keyboard.frame_after(start + down.repeat(3) + change))
     .contains("Fault 1")
 }
 
 test "a lost last leaf doesn't hide two misfolds" {
-  faults = faults_under("3 faults, in 3 of 20 gatherings.", to_findings(20, three_faults))
+  faults = faults_under("3 faults, in 3 of 20 gatherings.", to_three_faults)
   expect faults.size == 3 and faults[0] == usual_two(3)
   expect faults[1].contains("1. In gathering 11 (pages 161-176), fold 2 of the sheet was reversed")
   expect faults[1].contains("2. In gathering 11 (pages 161-176), the sheet was swung round")
   expect faults[2].starts_with("gathering 20 (pages 305-320) 1 leaf is missing")
   expect faults[2].ends_with("Leaf 319/320 is missing. Look for its stub on 305/306.")
-  expect after(to_findings(20, three_faults)).contains("The other 17 gatherings are complete")
+  expect after(to_three_faults).contains("The other 17 gatherings are complete")
 }
 
 test "missing gatherings are told in one sentence, even as the only fault" {
-  expect reached(to_findings(20, "1-48 81-320")) == "- Gatherings 4-5 (pages 49-80) are missing."
+  expect reached(set_up(:octavo, 20) + to_findings("1-48 81-320"))
+    == "- Gatherings 4-5 (pages 49-80) are missing."
 }
 
 test "a fault may take in several gatherings" {
-  keys = right + to_findings(6, "1-8 17-36 9-16 37-48 73-96 49-72 97-120 144-121v")
+  keys = set_up(:duodecimo, 6) + to_findings("1-8 17-36 9-16 37-48 73-96 49-72 97-120 144-121v")
   faults = faults_under("3 faults, in 5 of 6 gatherings.", keys)
   expect faults.map(fault => Text(fault.cut('.').0)) == [
     "gatherings 1-2 (pages 1-48) One mistake would explain these gatherings",
@@ -271,7 +276,7 @@ test "a fault may take in several gatherings" {
 }
 
 test "a repeated gathering and a missing one are faults of their own" {
-  keys = to_findings(5, "1-32 17-32 57-64 49-56 65-80")
+  keys = set_up(:octavo, 5) + to_findings("1-32 17-32 57-64 49-56 65-80")
   faults = faults_under("3 faults, in 3 of 5 gatherings.", keys)
   expect faults[0].starts_with("gathering 2") and faults[0].ends_with("more than once: 17-32.")
   expect faults[1].ends_with("explains. - Gathering 3 (pages 33-48) is missing.")
@@ -279,7 +284,7 @@ test "a repeated gathering and a missing one are faults of their own" {
 }
 
 test "a gathering that's jumbled and lacks a leaf gets no mistake, and no word of a stub" {
-  keys = to_findings(3, "9-16 1-6 25-32 17-24 33-48")
+  keys = set_up(:octavo, 3) + to_findings("9-16 1-6 25-32 17-24 33-48")
   expect faults_under("2 faults, in 2 of 3 gatherings.", keys) == [
     "gathering 1 (pages 1-16) 1 leaf is missing, which no misfolding explains."
       + " - The pages are also jumbled, but a mistake is offered only for a complete gathering."
@@ -289,7 +294,7 @@ test "a gathering that's jumbled and lacks a leaf gets no mistake, and no word o
 }
 
 test "a gathering that's missing from among jumbled ones is part of their fault" {
-  keys = to_findings(3, "33-48 1-16")
+  keys = set_up(:octavo, 3) + to_findings("33-48 1-16")
   expect after(keys).contains("Gatherings 1-3 (pages 1-48)")
   expect reached(keys)
     == "- The pages are also jumbled, but a mistake is offered only for a complete copy."
@@ -297,7 +302,7 @@ test "a gathering that's missing from among jumbled ones is part of their fault"
 }
 
 test "a skipped page doesn't upset the backing of later gatherings" {
-  keys = to_findings(4, "1-15 25-32 17-24 33 35 34 36-64")
+  keys = set_up(:octavo, 4) + to_findings("1-15 25-32 17-24 33 35 34 36-64")
   faults = faults_under("3 faults, in 3 of 4 gatherings.", keys)
   expect faults[0].ends_with("- Not listed, though the other side of the leaf is: 16.")
   expect faults[1] == usual_two(2)
@@ -305,14 +310,14 @@ test "a skipped page doesn't upset the backing of later gatherings" {
 }
 
 test "pages from outside stop mistakes being offered only where they're listed" {
-  keys = to_findings(2, "9-16 1-8 901-902 25-32 17-24")
+  keys = set_up(:octavo, 2) + to_findings("9-16 1-8 901-902 25-32 17-24")
   faults = faults_under("2 faults, in 2 of 2 gatherings.", keys)
   expect faults[0].contains("gatherings' pages: 901-902.") and not faults[0].contains("fold")
   expect faults[1] == usual_two(2)
 }
 
 test "a stretch with two mistakes isn't explained" {
-  keys = to_findings(6, "1-16 33-48 57-64 49-56 17-32 65-80 96-81v")
+  keys = set_up(:octavo, 6) + to_findings("1-16 33-48 57-64 49-56 17-32 65-80 96-81v")
   faults = faults_under("2 faults, in 4 of 6 gatherings.", keys)
   expect faults[0].starts_with("gatherings 2-4 (pages 17-64) No single mistake explains these")
   expect faults[0].ends_with("or there may be several mistakes.")
@@ -320,22 +325,21 @@ test "a stretch with two mistakes isn't explained" {
 }
 
 test "a faulty layout is one fault, however many gatherings it spoils" {
-  // The layout's cursor starts on page 7.
-  screen =
-    after("\t\t3\r\t\t\t\t" + to_findings(2, "1-2 7 4-6 3 8-18 23 20-22 19 24-32"), (160, 24))
+  listed = "1-2 7 4-6 3 8-18 23 20-22 19 24-32"
+  screen = after(page_7_traded_with(3) + set_up(:octavo, 2) + to_findings(listed), (160, 24))
   expect screen.contains("The binder did as intended. The fault is in the layout.")
   expect screen.contains("this layout gives 1-2 7 4-6 3 8-18 23 20-22 19 24-32")
 }
 
 test "a sound gathering isn't blamed for one that's as a faulty layout makes it" {
-  screen = after(misimposed + to_findings(2, "9-16 1-8 ..."), (160, 24))
+  screen = after(misimposed + set_up(:octavo, 2) + to_findings("9-16 1-8 ..."), (160, 24))
   expect screen.contains("The binder did as intended. The fault is in the layout.")
   expect screen.contains("Gathering 1 (pages 1-16)") and not screen.contains("mistake")
   expect screen.contains("The other gathering is complete and in order.")
 }
 
 test "a faulty layout and a missing leaf are faults of their own" {
-  keys = misimposed + to_findings(2, "9-16 1-8 17-30")
+  keys = misimposed + set_up(:octavo, 2) + to_findings("9-16 1-8 17-30")
   expect after(keys).contains("2 faults, in 2 of 2 gatherings.")
   said = reached(keys)
   expect said.contains(
@@ -350,19 +354,20 @@ test "a copy that's all as a faulty layout makes it is one fault, and one in ord
     ("9-16 1-8 25-32 17-24", "The fault is in the layout.", "Gatherings 1-2 (pages 1-32)"),
     ("1-32", "The copy is complete and in order.", "Your layout and folds don't give this order"),
   )
-  screen = after(misimposed + to_findings(2, listed), (160, 24))
+  screen = after(misimposed + set_up(:octavo, 2) + to_findings(listed), (160, 24))
   expect screen.contains(headline) and screen.contains(detail)
 }
 
 test "she can reach the last of 256 faults" {
   set_time_limit(120s)
   halves = List.filled_by(256, at => "{16 * at + 9}-{16 * at + 16} {16 * at + 1}-{16 * at + 8}")
-  expect faults_under("256 faults, in 256 of 256 gatherings.", to_findings(256, halves.join(" ")))
+  keys = set_up(:octavo, 256) + to_findings(pasted(halves.join(" ")))
+  expect faults_under("256 faults, in 256 of 256 gatherings.", keys)
     == List.filled_by(256, at => usual_two(at + 1))
 }
 
 test "she can reach every page of a list that's longer than the screen" {
   outside = List.filled_by(100, at => "{90_000 + 4 * at}-{90_001 + 4 * at}")
-  said = reached(to_findings(each(1, 3), "1-16 " + outside.join(" ")))
+  said = reached(set_up(:octavo, each(1, 3)) + to_findings(pasted("1-16 " + outside.join(" "))))
   for run in outside { expect said.count(run) == 1 }
 }

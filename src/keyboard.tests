@@ -2,6 +2,7 @@
 import extra/term_ui as ui
 import extra/tui { Frame }
 import ./app { App }
+import ./shape { Format }
 
 pub const up = "\x1b[A"
 pub const down = "\x1b[B"
@@ -9,6 +10,60 @@ pub const right = "\x1b[C"
 pub const left = "\x1b[D"
 pub const back_tab = "\x1b[Z"
 pub const page_down = "\x1b[6~"
+pub const end_key = "\x1b[F"
+pub const backspace = "\x7f"
+
+// The program takes this all at once, and doesn't judge the list at each of its keys.
+pub fn pasted(text: Str) -> Text { "\x1b[200~{text}\x1b[201~" }
+
+// These go from Sheet, where the program starts, to another screen.
+pub const to_folds = "\t"
+pub const to_layout = "\t\t"
+pub const to_copy = "\t\t\t"
+pub const to_steps = back_tab
+pub fn to_findings(listed: Str) -> Text { "{to_copy}{listed}\r" }
+
+const sheet_lines: List<Text> = [
+  "Format", "Leaves across", "Leaves down", "Cut off", "Sheets", "Gatherings", "First page",
+]
+
+fn position_of(line: Str) -> Int { sheet_lines.find(line) else panic("Sheet has no such line") }
+
+// Goes from Sheet's first line to this one, by the shorter way round.
+pub fn to_line(line: Str) -> Text {
+  (below, above) = (position_of(line), sheet_lines.size - position_of(line))
+  if below < above { down.repeat(below) } else { up.repeat(above) }
+}
+
+// The keys from here on set up a book. Each starts and ends on Sheet's first line, so they can be
+// put one after another.
+pub fn with_number(line: Str, number: Int) -> Text {
+  "{to_line(line)}{number}\r{up.repeat(position_of(line) + 1)}"
+}
+
+// The format is reached from the usual octavo.
+pub fn set_up(format: Format, gatherings: Int = 1) -> Text {
+  steps = Int(format) - Int(Format.octavo)
+  arrows = if steps < 0 { left.repeat(-steps) } else { right.repeat(steps) }
+  if gatherings == 1 { arrows } else { arrows + with_number("Gatherings", gatherings) }
+}
+
+pub fn own_sheet(across: Int, deep: Int) -> Text {
+  with_number("Leaves across", across) + with_number("Leaves down", deep)
+}
+
+pub const first_fold_behind = "{to_folds} {back_tab}"
+
+// Types these pages over the start of the layout, in reading order.
+pub fn with_layout(pages: Str) -> Text {
+  "{to_layout}{pages.replace(" ", "\r")}\r{back_tab}{back_tab}"
+}
+
+// An octavo's layout that folds into 9-16 1-8.
+pub const misimposed = with_layout("15 2 3 14 10 7 6 11 13 4 1 16 12 5 8 9")
+
+// An octavo's layout starts with page 7, which then trades places with this one.
+pub fn page_7_traded_with(page: Int) -> Text { with_layout("{page}") }
 
 // The program, from its start, on a screen of this size.
 pub data Running { app: App, session: ui.Session }
@@ -38,13 +93,7 @@ pub fn pages_in(colour: tui.Color, frame: Frame) -> List<Int> {
   text.bytes.split_where(byte => not byte.is_digit()).filter_map(it => it.to_int()).sorted()
 }
 
-// The keys that go from the first screen to the findings for a copy, whose list is pasted.
-pub fn to_findings(gatherings: Int, listed: Str) -> Text {
-  "{up}{up}{gatherings}\t\t\t\x1b[200~{listed}\x1b[201~\r"
-}
-
 // Of 20 octavo gatherings, 3 and 11 are misfolded, and the last lacks a leaf.
 pub const three_faults = "1-32 41-48 33-40 49-160 165-168 161-164 173-176 169-172 177-318"
 
-// The keys that type an octavo's layout so that it folds into 9-16 1-8, and return to Sheet.
-pub const misimposed = "\t\t15\r2\r3\r14\r10\r7\r6\r11\r13\r4\r1\r16\r12\r5\r8\r9\r\t\t\t\t"
+pub const to_three_faults = set_up(:octavo, 20) + to_findings(three_faults)

@@ -1,6 +1,8 @@
-import ./keyboard { after, back_tab, down, frame_after, left, right, up }
+import ./keyboard {
+  after, back_tab, frame_after, left, own_sheet, right, set_up, to_copy, to_layout, up,
+}
 
-const quarto = "{left}{left}\t\t"
+const quarto = set_up(:quarto) + to_layout
 
 fn cursor_after(keys: Str) -> Text { ui.highlighted_text(frame_after(keys)) }
 
@@ -27,13 +29,18 @@ test "a number that's half typed is applied on leaving the screen" {
 
 test "the cursor crosses to the outer forme, and on to the next sheet" {
   expect cursor_after("{quarto}{left}{up}").contains("1↑")
-  expect after("{left}\t\t" + each("n", "        ")).contains("Sheet 2 of 2")
+  expect after(set_up(:quarto_in_eights) + to_layout + each("n", "        "))
+    .contains("Sheet 2 of 2")
 }
 
 test "the cursor stays in view on a large sheet, and on the sheet when that shrinks" {
-  large = "{down}16\r16\t\t{left}{up}"
+  large = own_sheet(16, 16) + to_layout + left + up
   expect cursor_after(large).contains("1↑")
-  expect cursor_after("{large}{back_tab}{back_tab}{up}{up}{right}\t\t").contains("7↓")
+
+  // On Format, → takes a sheet of her own back to an octavo.
+  expect cursor_after("{large}{back_tab}{back_tab}{right}{to_layout}").contains("7↓")
 }
 
-test "w also drops a number that's half typed" { expect after("\t\t10\r5w\t") == after("\t\t\t") }
+test "w also drops a number that's half typed" {
+  expect after("{to_layout}10\r5w\t") == after(to_copy)
+}

@@ -1,4 +1,10 @@
-import ./keyboard { after, back_tab, down, left, misimposed, page_down, right, up }
+import ./keyboard {
+  after, back_tab, backspace, first_fold_behind, left, misimposed, own_sheet, page_down, right,
+  set_up, to_folds, to_layout, to_line, up, with_number,
+}
+
+const to_across = to_line("Leaves across")
+const to_first_page = to_line("First page")
 
 test "it starts with an octavo" {
   expect after("").contains("octavo")
@@ -6,61 +12,70 @@ test "it starts with an octavo" {
 }
 
 test "the arrows choose a format, and a duodecimo shows its cut" {
-  expect after(left + left).contains("│  2↑ │  7↑ │")
-  expect after(right).contains("the top row") and after(right).contains("╳╳╳")
+  expect after(set_up(:quarto)).contains("│  2↑ │  7↑ │")
+  screen = after(set_up(:duodecimo))
+  expect screen.contains("the top row") and screen.contains("╳╳╳")
 }
 
 test "a size and a cut of her own" {
-  screen = after("{down}6\r{down}{right}{right}{right}")
+  screen = after(own_sheet(6, 2) + to_line("Cut off") + right.repeat(3))
   expect screen.contains("your own") and screen.contains("the left column")
 }
 
 test "a typed number is applied on leaving its line" {
-  expect after("{up}1012\x7f").contains("101_")
-  expect after("{up}1012\x7f{up}3\t").contains("101-148")
+  expect after("{to_first_page}1012{backspace}").contains("101_")
+  expect after("{to_first_page}1012{backspace}{up}3\t").contains("101-148")
 }
 
 test "a number that's refused says why, and changes nothing" {
-  screen = after("{down}17\r")
+  screen = after("{to_across}17\r")
   expect screen.contains("from 1 to 16 leaves") and screen.contains("octavo")
-  expect after("{up}{up}9999999\r").contains("over 2,048 leaves")
+  expect after(to_line("Gatherings") + "9999999\r").contains("over 2,048 leaves")
 }
 
 test "a large sheet scrolls" {
-  large = "{down}16\r8\r"
+  large = own_sheet(16, 8)
   expect after(large).contains("More: PgDn >") and not after(large).contains("Outer forme")
   expect after(large + page_down + page_down).contains("Outer forme")
   expect after(large + ">").contains("More: PgDn <")
 }
 
 test "the arrows step a number, as far as its limit" {
-  expect after("{up}{up}{up}{right}").contains("type pages 1-32")
-  expect after("{up}{left}").contains("Pages run from 1 to 99,999.")
+  expect after(to_line("Sheets") + right).contains("type pages 1-32")
+  expect after(to_first_page + left).contains("Pages run from 1 to 99,999.")
 }
 
 test "an arrow after a refused number doesn't resize the sheet, and so keeps her folds" {
-  expect after("\t {back_tab}{down}17{right}\t").contains("Fold 1: the right half behind the left")
+  expect after(first_fold_behind + "{to_across}17{right}{to_folds}")
+    .contains("Fold 1: the right half behind the left")
 }
 
 test "a refused number can be typed again on the same line" {
-  expect after("{down}17\r16\r").contains("Leaves across  16")
+  expect after("{to_across}17\r16\r").contains("Leaves across  16")
 }
 
 test "a change that would lose a typed layout is refused" {
-  (line, change) = each((0, right), (1, right), (2, right), (3, right), (4, right), (4, "2\r"))
-  start = misimposed + down.repeat(line)
+  (line, change) = each(
+    ("Format", right),
+    ("Leaves across", right),
+    ("Leaves down", right),
+    ("Cut off", right),
+    ("Sheets", right),
+    ("Sheets", "2\r"),
+  )
+  start = misimposed + to_line(line)
   (before, refused) = (after(start), after(start + change))
   expect refused.contains("That would lose your typed layout. Press w on Layout first.")
   expect refused.lines()[..22] == before.lines()[..22]
-  expect after("{start}{change}\t\t") == after("{start}\t\t")
+  expect after(start + change + to_layout) == after(start + to_layout)
 }
 
 test "a typed layout lets her choose other gatherings, and w lets her change the rest" {
-  expect after("{misimposed}{up}{up}3\r17\r")
+  expect after(misimposed + with_number("Gatherings", 3) + with_number("First page", 17))
     .contains("this layout gives 25-32 17-24 41-48 33-40 57-64")
-  expect after("{misimposed}\t\tw{back_tab}{back_tab}{right}").contains("duodecimo")
+  expect after(misimposed + "{to_layout}w{back_tab}{back_tab}{right}").contains("duodecimo")
 }
 
 test "a size that no sheet can have is refused as such, even with a typed layout" {
-  expect after("{misimposed}{down}17\r").contains("from 1 to 16 leaves")
+  expect after(misimposed + "{to_across}17\r").contains("from 1 to 16 leaves")
 }

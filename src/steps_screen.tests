@@ -1,12 +1,13 @@
 import ./samples { AnyPlan }
 import ./mistake { suspects }
 import ./model
-import ./keyboard { after, back_tab, down, left, pages_in, right, three_faults, to_findings, up }
-
-const end = "\x1b[F"
+import ./keyboard {
+  after, back_tab, backspace, down, end_key, left, misimposed, pages_in, right, set_up,
+  three_faults, to_findings, to_steps, to_three_faults,
+}
 
 test "a step shows both faces and every layer" {
-  screen = after(back_tab + right)
+  screen = after(to_steps + right)
   expect screen.contains("Step 2 of 6: Fold the right half over the left.")
   expect screen.contains("Next, fold the top half over the bottom.")
   expect screen.contains("│  4↑ │ 13↑ │   │ 16↑ │  1↑ │")
@@ -14,34 +15,35 @@ test "a step shows both faces and every layer" {
 }
 
 test "a sextodecimo's layers fit the screen at every step" {
-  screen = after(right + right + back_tab + right.repeat(each(1..=4)))
+  screen = after(set_up(:sextodecimo) + to_steps + right.repeat(each(1..=4)))
   expect screen.contains("Layers") and not screen.contains("More:")
 }
 
 test "stepping back shows the sheet as it was" {
-  expect after(back_tab + right.repeat(9) + left.repeat(9)) == after(back_tab)
+  expect after(to_steps + right.repeat(9) + left.repeat(9)) == after(to_steps)
 }
 
 test "a duodecimo is cut, nested and opened" {
-  start = right + back_tab
+  start = set_up(:duodecimo) + to_steps
   expect after(start).contains("Next, cut along the crosses.")
   expect after(start + right).contains("Cut off the top row")
   expect after(start + right.repeat(6)).contains("Take the strip that was the top row.")
-  expect after(start + end + left).contains("Nest the strip inside the main piece.")
-  expect after(start + end).contains("9/10   with 15/16")
+  expect after(start + end_key + left).contains("Nest the strip inside the main piece.")
+  expect after(start + end_key).contains("9/10   with 15/16")
 }
 
 test "an explanation opens at its wrong step, and ends with the copy's pages" {
-  chosen = "\t\t\t9-16 1-8\r{down}\r"
+  chosen = to_findings("9-16 1-8") + "{down}\r"
   expect after(chosen).contains("Step 3 of 6: (wrong) Fold the bottom half over the top.")
-  expect after(chosen + end).contains("╭──── 9/10   with 7/8")
+  expect after(chosen + end_key).contains("╭──── 9/10   with 7/8")
   expect after(chosen + "m").contains("Step 4 of 6: (wrong) Fold the right half behind the left.")
   expect after(chosen + "i").contains("Step 1 of 6") and not after(chosen + "i").contains("wrong")
 }
 
 test "an explanation is dropped when the copy changes" {
-  expect after("\t\t\t9-16 1-8\r\r{back_tab}{back_tab}\x7f\t\t").lines()[2].contains("Step 1 of 6")
-  expect after("{back_tab}m").contains("No mistake has been found")
+  back_to_copy = to_findings("9-16 1-8") + "\r{back_tab}{back_tab}"
+  expect after("{back_to_copy}{backspace}\t\t").lines()[2].contains("Step 1 of 6")
+  expect after("{to_steps}m").contains("No mistake has been found")
 }
 
 test "every step of any job can be drawn and described" (drawn: AnyPlan, pick: u16) {
@@ -96,24 +98,25 @@ test "whatever the folds and the layout, the outer forme is the side with its sh
 }
 
 test "the wrong step names the strip that was left in front" {
-  expect after("{right}\t\t\t9-16 1-8 17-24\r\r")
+  expect after(set_up(:duodecimo) + to_findings("9-16 1-8 17-24") + "\r")
     .contains("(wrong) Put the main piece after the strip.")
 }
 
 test "a piece whose heads are in the spine isn't said to be held heads up" {
-  expect after("{left}{left}\t\t\t1-2s 7-8s 5-6s 3-4s\r\r{right}{right}", (160, 24))
+  chosen = set_up(:quarto) + to_findings("1-2s 7-8s 5-6s 3-4s") + "\r"
+  expect after(chosen + right + right, (160, 24))
     .contains("Pick up the sheet, and hold it with page 1 in front and the last fold on the left.")
 }
 
 test "a gathering is nested as intended, and then folded inside out" {
-  chosen = "{right}\t\t\t13-24 1-12\r{down}\r"
+  chosen = set_up(:duodecimo) + to_findings("13-24 1-12") + "{down}\r"
   expect after(chosen).contains("Step 12 of 13: (wrong) Fold the gathering inside out")
   expect after(chosen + left).contains("Step 11 of 13: Nest the strip inside the main piece.")
-  expect after(chosen + end).contains("╭────── 13/14  with 11/12")
+  expect after(chosen + end_key).contains("╭────── 13/14  with 11/12")
 }
 
 test "a strip is folded before it strays into the gathering in front, which is then drawn with it" {
-  screen = after("{right}{up}{up}2\t\t\t1-12 33-40 13-32 41-48\r\r", (160, 40))
+  screen = after(set_up(:duodecimo, 2) + to_findings("1-12 33-40 13-32 41-48") + "\r", (160, 40))
   expect screen.contains(
     "Step 22 of 24: (wrong) Nest the strip from gathering 2 in the middle of gathering 1."
   )
@@ -128,7 +131,7 @@ test "m goes round the mistakes of every fault, which Enter also opens" {
     (3, "In gathering 11 (pages 161-176), the sheet was swung"),
     (4, "In gathering 3 (pages 33-48), fold 3"),
   )
-  start = to_findings(20, three_faults)
+  start = to_three_faults
   screen = after("{start}\r{"m".repeat(presses)}")
   expect screen.contains(caption) and screen.contains("(wrong)")
   expect screen == after("{start}{down.repeat(presses % 4)}\r")
@@ -145,22 +148,24 @@ test "with several faults, a mistake's steps show no leaf from outside its stret
     if not walk.forward() { break }
   }
 
-  expect after(to_findings(20, three_faults) + "\r").contains("Step 4 of 6, gathering 3: (wrong)")
+  expect after(to_three_faults + "\r").contains("Step 4 of 6, gathering 3: (wrong)")
 }
 
 test "a lone fault's steps cover the whole book, and so do the intended ones" {
-  expect after(to_findings(20, "1-32 41-48 33-40 49-320") + "\r").contains("Step 14 of 102")
-  expect after(to_findings(20, three_faults) + "\ri").contains("Step 1 of 102, gathering 1")
+  expect after(set_up(:octavo, 20) + to_findings("1-32 41-48 33-40 49-320") + "\r")
+    .contains("Step 14 of 102")
+  expect after(to_three_faults + "\ri").contains("Step 1 of 102, gathering 1")
 }
 
 test "with a faulty layout, a lone fault's steps don't picture the sound gatherings as jumbled" {
-  screen = after(keyboard.misimposed + to_findings(2, "8-1v 16-9v ...") + "\r" + end)
+  screen = after(misimposed + set_up(:octavo, 2) + to_findings("8-1v 16-9v ...") + "\r" + end_key)
   expect screen.contains("In gathering 1 (pages 1-16)") and screen.contains("Step 7 of 7")
   expect screen.contains("8/7v") and not screen.contains("25/26")
 }
 
 test "a fault with no mistake opens the intended work at its first gathering" {
-  expect after(to_findings(20, three_faults) + down.repeat(4) + "\r")
+  expect after(to_three_faults + down.repeat(4) + "\r")
     .contains("Step 96 of 102, gathering 20: Lay the sheet")
-  expect after(to_findings(20, "1-48 81-320") + "\r").contains("Step 16 of 102, gathering 4: Lay")
+  expect after(set_up(:octavo, 20) + to_findings("1-48 81-320") + "\r")
+    .contains("Step 16 of 102, gathering 4: Lay")
 }
