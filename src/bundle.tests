@@ -1,6 +1,5 @@
-import ./paper { Extent, Fold, Strip }
-
-fn over(edge: Edge) -> Fold { Fold { flap: Strip { edge, width: 1 } } }
+import ./paper { Extent }
+import ./samples { over }
 
 // The inner forme of a quarto, as printers' manuals give it.
 fn quarto() -> Packet {

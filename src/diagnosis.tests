@@ -1,11 +1,11 @@
 import ./bindery { Stray }
 import ./model { ModelBook, every_mistake }
 import ./paper { Edge, Extent, Fold, Sense, Strip }
-import ./samples { AnyPlan, usual_plan }
+import ./samples { AnyPlan, any_slip, pages_of, picked, usual_plan }
 import ./shape { Format, Shape }
 
 fn verdict(format: Format, gatherings: Int, listed: Str) -> Verdict {
-  diagnose(usual_plan(format, gatherings), pages.typed(pages.parse(listed)))
+  diagnose(usual_plan(format, gatherings), pages_of(listed))
 }
 
 fn matches(format: Format, gatherings: Int, listed: Str) -> List<Mistake> {
@@ -115,8 +115,8 @@ test "pages that have changed partners, or disagree about their heads, aren't th
 test "with a layout that doesn't suit its folds, the binder isn't blamed" {
   var made = usual_plan(:folio)
   made.turn_head(plan.Slot { sheet: 0, column: 1, row: 0, is_front: true })
-  expect diagnose(made, pages.typed(pages.parse("1-2 3-4f"))) is :as_laid_out
-  expect diagnose(made, pages.typed(pages.parse("1-4"))) is :in_order
+  expect diagnose(made, pages_of("1-2 3-4f")) is :as_laid_out
+  expect diagnose(made, pages_of("1-4")) is :in_order
 }
 
 fn all_suspects(made: Plan) -> List<Mistake> {
@@ -140,7 +140,7 @@ test "searching the disturbed gatherings finds just what searching the whole boo
   set_time_limit(120s)
   made = drawn.typed()
   known = outcomes(made)
-  (_, seen) = known[pick % known.size]
+  (_, seen) = picked(known, pick)
   match diagnose(made, seen) {
     :explained(found, _) => {
       expect found == known.filter(((_, shown)) => shown == seen).map(((mistake, _)) => mistake)
@@ -190,8 +190,7 @@ fn expect_explained(made: Plan, mistake: Mistake, intended: [Page]) {
 
 test "a mistake that the model makes is found" (drawn: AnyPlan, pick: u16) {
   made = drawn.typed()
-  known = every_mistake(made)
-  expect_explained(made, known[pick % known.size], ModelBook.new(made, none).pages())
+  expect_explained(made, picked(every_mistake(made), pick), ModelBook.new(made, none).pages())
 }
 
 test "the search tries only the model's mistakes, and each once" (drawn: AnyPlan) {
@@ -223,8 +222,7 @@ test "a leaf taken from any misbound copy is reported as missing" (
   leaf: u16,
 ) {
   made = drawn.typed()
-  found = suspects(made, 0, 0)
-  var seen = found[pick % found.size].job(made).book(made).pages()
+  var seen = any_slip(made, pick).job(made).book(made).pages()
   at = 2 * (leaf % (seen.size / 2))
   seen.remove_range(at, at + 2)
   expect diagnose(made, seen) is :incomplete(inventory) and inventory.missing_leaves.size == 1

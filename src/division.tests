@@ -1,10 +1,10 @@
 import ./model
 import ./pages { Page }
-import ./samples { usual_plan }
+import ./samples { pages_of, usual_plan }
 
 // Each stretch of a folio, as its first and last gathering and the pages listed in it.
 fn divided(count: Int, listed: Str) -> Text {
-  (shape, seen) = (usual_plan(:folio, count).shape, pages.typed(pages.parse(listed)))
+  (shape, seen) = (usual_plan(:folio, count).shape, pages_of(listed))
   found = boundaries(seen.map(page => shape.gathering_with(page.number)), count)
   List
     .filled_by(found.size - 1, at => {

@@ -4,7 +4,7 @@ import ./model { ModelBook, every_mistake }
 import ./pages { Head }
 import ./plan { Plan }
 import ./readout { faults_under, reached, usual_two }
-import ./samples { AnyPlan, usual_plan }
+import ./samples { AnyPlan, Reach, misbound, usual_plan }
 import ./shape { Format }
 
 fn fill_for(made: Plan, items: [Item]) -> model.Reading {
@@ -158,9 +158,7 @@ test "a copy is read just as it is, if she types both ends of each run" (
   losses: Losses,
 ) {
   made = AnyPlan { ..drawn, gatherings: 3 }.typed()
-  is_slip = each(false, true)
-  known = every_mistake(made).filter(it => (it is :within(_, _) | :upended(_, _, _)) == is_slip)
-  var seen = ModelBook.new(made, known[pick % known.size]).pages()
+  var seen = misbound(made, pick, each(Reach.in_one_gathering, :across_gatherings))
   for loss in losses {
     at = 2 * (loss % (seen.size / 2))
     seen.remove_range(at, at + 2)

@@ -1,6 +1,6 @@
 import ./model { ModelBook, every_mistake }
 import ./pages { Page }
-import ./samples { AnyPlan, usual_plan }
+import ./samples { AnyPlan, Reach, misbound, picked, usual_plan }
 import ./shape { Shape }
 
 type Harm = slip(u16) | misgathering(u16) | lost(at: u16, count: u8) | spare(at: u16, number: u8)
@@ -14,13 +14,13 @@ fn of_five_gatherings(take made: Plan) -> Plan {
 
 // The pages of a copy that has suffered each of these in turn.
 fn harmed(made: Plan, harms: [Harm]) -> List<Page> {
-  (sound, known) = (ModelBook.new(made, none).pages(), every_mistake(made))
+  sound = ModelBook.new(made, none).pages()
   var seen = copy sound
   for harm in harms {
     match harm {
       :slip(pick) | :misgathering(pick) => {
-        kind = known.filter(it => (it is :within(_, _) | :upended(_, _, _)) == (harm is :slip(_)))
-        for at, page in ModelBook.new(made, kind[pick % kind.size]).pages() {
+        reach: Reach = if harm is :slip(_) { :in_one_gathering } else { :across_gatherings }
+        for at, page in misbound(made, pick, reach) {
           if at < seen.size and page != sound[at] { seen[at] = page }
         }
       }
@@ -75,7 +75,7 @@ test "whatever the layout, each gathering answers only for its own pages" (
       :as_laid_out => seen.extend(laid_out.chunk(at, size))
       :slipped(pick) => {
         slips = every_mistake(made).filter(it => it is :within(where_made, _) and where_made == at)
-        seen.extend(ModelBook.new(made, slips[pick % slips.size]).pages().chunk(at, size))
+        seen.extend(ModelBook.new(made, picked(slips, pick)).pages().chunk(at, size))
       }
       :short => seen.extend(sound.chunk(at, size)[2..])
     }

@@ -1,10 +1,11 @@
-import ./keyboard { after, first_fold_behind, frame_after, pages_in, set_up, to_layout, to_steps }
-import ./paper { Fold }
-import ./samples { usual_plan }
+import ./keyboard {
+  after, first_fold_behind, frame_after, lines_of, pages_in, set_up, to_layout, to_steps,
+}
+import ./samples { over, usual_plan }
 import ./shape
 
 fn shown(pictures: [Frame], width: Int = 80) -> List<Text> {
-  picture.flow(pictures, width).text().lines().map(line => Text(line.trim_end()))
+  lines_of(picture.flow(pictures, width))
 }
 
 test "a quarto's formes are drawn as they'd be read, with the crease on both" {
@@ -20,7 +21,7 @@ test "a quarto's formes are drawn as they'd be read, with the crease on both" {
 }
 
 test "a folded packet shows its outermost pages" {
-  packet = usual_plan(:quarto).sheet(0, 0).folded(Fold { flap: Strip { edge: :top, width: 1 } })
+  packet = usual_plan(:quarto).sheet(0, 0).folded(over(:top))
   expect shown(formes(packet))[2] == "│  4↑ │  5↑ │   │  8↑ │  1↑ │"
 }
 

@@ -2,11 +2,11 @@ import ./keyboard {
   after, back_tab, down, misimposed, own_sheet, page_7_traded_with, page_down, pasted, set_up,
   to_findings, to_three_faults,
 }
-import ./model { ModelBook, every_mistake }
+import ./model { ModelBook }
 import ./pages { Page }
 import ./plan { Plan }
 import ./readout { faults_under, reached, usual_two }
-import ./samples { AnyPlan, usual_plan }
+import ./samples { AnyPlan, misbound, usual_plan }
 import ./shape { Format, Shape }
 
 // The screen for a copy of three octavo gatherings.
@@ -108,9 +108,7 @@ test "each explanation is shown with the model's joins and single leaves" (
   pick: u16,
 ) {
   made = drawn.typed()
-  known = every_mistake(made)
-  (sound, seen) =
-    (ModelBook.new(made, none).pages(), ModelBook.new(made, known[pick % known.size]).pages())
+  (sound, seen) = (ModelBook.new(made, none).pages(), misbound(made, pick))
   moved = List.filled_by(seen.size / 2, at => at).filter(at => seen[2 * at] != sound[2 * at])
   examined = Examination.new(made, pages.format(seen))
   for choice in findings_of(examined).filter(it => it.mistake is not none) {

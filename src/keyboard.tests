@@ -86,11 +86,19 @@ pub fn frame_after(keys: Str, size: (Int, Int) = (80, 24)) -> Frame {
 // The text on the screen after these keys.
 pub fn after(keys: Str, size: (Int, Int) = (80, 24)) -> Text { frame_after(keys, size).text() }
 
+// A picture's lines, without the blanks at their ends.
+pub fn lines_of(frame: Frame) -> List<Text> {
+  frame.text().lines().map(line => Text(line.trim_end()))
+}
+
+pub fn numbers_in(text: Str) -> List<Int> {
+  text.bytes.split_where(byte => not byte.is_digit()).filter_map(it => it.to_int())
+}
+
 // The numbers that are drawn in this colour, from the lowest.
 pub fn pages_in(colour: tui.Color, frame: Frame) -> List<Int> {
   runs = frame.runs().flat_map(row => row.filter(run => run.style.color == colour))
-  text = runs.map(run => run.text).join(" ")
-  text.bytes.split_where(byte => not byte.is_digit()).filter_map(it => it.to_int()).sorted()
+  numbers_in(runs.map(run => run.text).join(" ")).sorted()
 }
 
 // Of 20 octavo gatherings, 3 and 11 are misfolded, and the last lacks a leaf.

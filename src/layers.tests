@@ -1,13 +1,10 @@
-import ./paper { Extent, Fold, Strip }
+import ./keyboard { lines_of }
+import ./paper { Extent }
 import ./plan { Plan }
-import ./samples { usual_plan }
+import ./samples { over, usual_plan }
 import ./shape { Shape }
 
-fn shown(packet: Packet) -> List<Text> {
-  picture.flow(draw(packet), 80).text().lines().map(line => Text(line.trim_end()))
-}
-
-fn over(edge: Edge, width: Int) -> Fold { Fold { flap: Strip { edge, width } } }
+fn shown(packet: Packet) -> List<Text> { lines_of(picture.flow(draw(packet), 80)) }
 
 test "an octavo's layers, after one fold and after two" {
   once = usual_plan(:octavo).sheet(0, 0).folded(over(:right, 2))

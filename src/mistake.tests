@@ -1,7 +1,7 @@
 import ./bundle { Margin }
 import ./model { ModelBook }
 import ./pages
-import ./samples { AnyPlan, usual_plan }
+import ./samples { AnyPlan, picked, usual_plan }
 import ./shape { Format }
 
 fn bound(format: Format, gatherings: Int, mistake: Mistake) -> Text {
@@ -64,8 +64,7 @@ test "two folds that are alike can't be made in the wrong order" {
 
 fn any_mistake(made: Plan, first: u8, last: u8, pick: u16) -> Mistake {
   (from, to) = (first % made.shape.gatherings, last % made.shape.gatherings)
-  found = suspects(made, min(from, to), max(from, to))
-  found[pick % found.size]
+  picked(suspects(made, min(from, to), max(from, to)), pick)
 }
 
 test "no mistake loses a leaf, repeats one or parts its pages" (

@@ -1,10 +1,9 @@
 import ./mistake { suspects }
-import ./samples { AnyPlan }
+import ./samples { AnyPlan, any_slip }
 
 test "a piece can be held as the words say, and is then as it's drawn" (drawn: AnyPlan, pick: u16) {
   made = drawn.typed()
-  found = suspects(made, 0, 0)
-  var walk = Walk.new(made, found[pick % found.size])
+  var walk = Walk.new(made, any_slip(made, pick))
   while walk.forward() {
     :picked_up(gathering, section) = walk.stage() else continue
     held = walk.job.gatherings[gathering].section(walk.plan, gathering, section).pages()

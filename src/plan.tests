@@ -1,4 +1,4 @@
-import ./samples { AnyPlan }
+import ./samples { AnyPlan, behind, over }
 import ./shape { Format }
 
 // A sheet's two formes as a printer would draw them: its front, and its back turned over sideways.
@@ -46,32 +46,28 @@ test "a shape that's refused makes no plan" {
   expect Plan.new(Shape { extent: Extent { columns: 1, rows: 1 } }) fails shape.Refusal.lone_leaf
 }
 
-fn fold(edge: Edge, width: Int, sense: paper.Sense = :over) -> Fold {
-  Fold { flap: Strip { edge, width }, sense }
-}
-
 test "changing a fold keeps the later ones if it can" {
   var plan = Plan.new(Format.octavo.shape())
-  plan.set_fold(:main, 2, fold(:left, 1))
-  plan.set_fold(:main, 0, fold(:left, 2, :behind))
-  expect plan.folds(:main) == [fold(:left, 2, :behind), fold(:top, 1), fold(:left, 1)]
+  plan.set_fold(:main, 2, over(:left, 1))
+  plan.set_fold(:main, 0, behind(:left, 2))
+  expect plan.folds(:main) == [behind(:left, 2), over(:top, 1), over(:left, 1)]
 
-  plan.set_fold(:main, 0, fold(:top, 1))
-  expect plan.folds(:main) == [fold(:top, 1), fold(:right, 2), fold(:right, 1)]
+  plan.set_fold(:main, 0, over(:top, 1))
+  expect plan.folds(:main) == [over(:top, 1), over(:right, 2), over(:right, 1)]
   expect plan.set_fold(
     :main,
     1,
-    each(fold(:top, 1), fold(:left, 3), fold(:left, 0)),
+    each(over(:top, 1), over(:left, 3), over(:left, 0)),
   ) fails EditError.fold_does_not_fit
 }
 
 test "the layout follows the folds until it's typed on" {
   var plan = Plan.new(Format.folio.shape())
-  plan.set_fold(:main, 0, fold(:right, 1, :behind))
+  plan.set_fold(:main, 0, behind(:right, 1))
   expect formes(plan) == ["4 1", "2 3"]
 
   plan.set_page(Slot { sheet: 0, column: 0, row: 0, is_front: true }, 2)
-  plan.set_fold(:main, 0, fold(:right, 1))
+  plan.set_fold(:main, 0, over(:right, 1))
   plan.reshape(Shape { ..plan.shape, first_page: 11 })
   expect formes(plan) == ["12 11", "14 13"]
 

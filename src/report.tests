@@ -1,6 +1,6 @@
-import ./model { ModelBook, every_mistake }
+import ./model { ModelBook }
 import ./pages { Head }
-import ./samples { AnyPlan, usual_plan }
+import ./samples { AnyPlan, misbound, pages_of, usual_plan }
 
 // Counted from 0. An octavo has the first eight.
 type OwnLeaf = Int where 2 <= it < 8
@@ -23,7 +23,7 @@ test "whatever is lost or added, a copy is called jumbled just when its own leav
 ) {
   // The first two leaves are never lost or repeated, so they decide.
   (opening, is_jumbled) = each(("1-4", false), ("3-4 1-2", true), ("1-2 3-4v", true))
-  var leaves = [pages.typed(pages.parse(opening))] + List.filled_by(6, at => leaf_pages(at + 2))
+  var leaves = [pages_of(opening)] + List.filled_by(6, at => leaf_pages(at + 2))
   leaves.remove(lost - 1)
   for spare in spares.filter(it => it.leaf != lost) {
     leaves.insert(spare.before % (leaves.size + 1), leaf_pages(spare.leaf, spare.head))
@@ -39,9 +39,7 @@ test "a missing leaf's join is stated as a fact just when the rest of its stretc
   loss: u16,
 ) {
   made = drawn.typed()
-  known = every_mistake(made)
-  (intended, bound) =
-    (ModelBook.new(made, none).pages(), ModelBook.new(made, known[pick % known.size]).pages())
+  (intended, bound) = (ModelBook.new(made, none).pages(), misbound(made, pick))
   lost = bound.chunk(loss % (bound.size / 2), 2).map(page => page.number)
   seen = bound.filter(page => not lost.has(page.number))
 

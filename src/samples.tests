@@ -1,5 +1,8 @@
-// Plans for other modules' tests, made as a user would make them.
+// Plans, lists and mistakes for other modules' tests. A plan is made as a user would make it.
 import ./bundle
+import ./mistake { Mistake, suspects }
+import ./model { ModelBook, every_mistake }
+import ./pages { Page }
 import ./paper { Edge, Extent, Fold, Sense, Strip }
 import ./plan { Plan, Slot }
 import ./shape { Format, Shape }
@@ -7,6 +10,13 @@ import ./shape { Format, Shape }
 pub fn usual_plan(format: Format, gatherings: Int = 1) -> Plan {
   Plan.new(Shape { ..format.shape(), gatherings }) catch _ { panic("a usual format was refused") }
 }
+
+// The pages of a list that has no dots.
+pub fn pages_of(listed: Str) -> List<Page> { pages.typed(pages.parse(listed)) }
+
+pub fn over(edge: Edge, width: Int = 1) -> Fold { Fold { flap: Strip { edge, width } } }
+
+pub fn behind(edge: Edge, width: Int = 1) -> Fold { over(edge, width).reversed() }
 
 type Side = Int where 1 <= it <= 4
 type Few = Int where 1 <= it <= 3
@@ -66,4 +76,23 @@ pub fn AnyPlan.typed(self) -> Plan {
   }
 
   made
+}
+
+// The one that a drawn number chooses.
+pub fn picked<T: Copy>(choices: [T], pick: u16) -> T { choices[pick % choices.size] }
+
+// One of the mistakes that the search tries in the first gathering.
+pub fn any_slip(made: Plan, pick: u16) -> Mistake { picked(suspects(made, 0, 0), pick) }
+
+// Slips in one gathering far outnumber the mistakes that involve several, so a test that needs both
+// asks for each.
+pub type Reach = anywhere | in_one_gathering | across_gatherings
+
+// The pages that the model binds, with one of its own mistakes.
+pub fn misbound(made: Plan, pick: u16, reach: Reach = :anywhere) -> List<Page> {
+  known = every_mistake(made).filter(it => {
+    reach is :anywhere or (it is :within(_, _) | :upended(_, _, _)) == (reach is :in_one_gathering)
+  })
+
+  ModelBook.new(made, picked(known, pick)).pages()
 }

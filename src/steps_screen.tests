@@ -1,10 +1,9 @@
-import ./samples { AnyPlan }
-import ./mistake { suspects }
-import ./model
 import ./keyboard {
-  after, back_tab, backspace, down, end_key, left, misimposed, pages_in, right, set_up,
+  after, back_tab, backspace, down, end_key, left, misimposed, numbers_in, pages_in, right, set_up,
   three_faults, to_findings, to_steps, to_three_faults,
 }
+import ./model
+import ./samples { AnyPlan, any_slip }
 
 test "a step shows both faces and every layer" {
   screen = after(to_steps + right)
@@ -49,8 +48,7 @@ test "an explanation is dropped when the copy changes" {
 test "every step of any job can be drawn and described" (drawn: AnyPlan, pick: u16) {
   set_time_limit(120s)
   made = drawn.typed()
-  found = suspects(made, 0, 0)
-  var walk = Walk.new(made, found[pick % found.size])
+  var walk = Walk.new(made, any_slip(made, pick))
   loop {
     expect not narration.done(walk).is_empty()
     screen = picture.beside(pictures(walk)).text()
@@ -82,8 +80,7 @@ test "whatever the folds and the layout, the outer forme is the side with its sh
   }
 
   // The colours follow the paper as it's turned, cut and folded.
-  found = suspects(made, 0, 0)
-  var walk = Walk.new(made, found[pick % found.size])
+  var walk = Walk.new(made, any_slip(made, pick))
   loop {
     (shown, said) = (pictures(walk), narration.done(walk))
     whole = picture.beside(shown)
@@ -143,8 +140,7 @@ test "with several faults, a mistake's steps show no leaf from outside its stret
   walk.to_start()
   loop {
     drawn = picture.beside(pictures(walk)).text().lines()[1..].join(" ")
-    numbers = drawn.bytes.split_where(byte => not byte.is_digit()).filter_map(it => it.to_int())
-    expect Set.of(numbers) == Set.of(List.filled_by(16, at => 33 + at))
+    expect Set.of(numbers_in(drawn)) == Set.of(List.filled_by(16, at => 33 + at))
     if not walk.forward() { break }
   }
 

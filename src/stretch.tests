@@ -1,18 +1,18 @@
-import ./model { ModelBook, every_mistake }
-import ./samples { AnyPlan, usual_plan }
+import ./model
+import ./samples { AnyPlan, Reach, misbound, pages_of, usual_plan }
 
 test "a stretch's mistakes keep their gatherings' numbers in the book" {
   book = usual_plan(:octavo, 20)
-  expect Stretch.new(book, 2, 3, pages.typed(pages.parse("41-48 33-40"))).matches()
+  expect Stretch.new(book, 2, 3, pages_of("41-48 33-40")).matches()
     == [:within(2, :fold_reversed(0, 2)), :within(2, :wrong_flap(0, 1))]
-  expect Stretch.new(book, 2, 4, pages.typed(pages.parse("49-64 33-48"))).matches()
+  expect Stretch.new(book, 2, 4, pages_of("49-64 33-48")).matches()
     == [:misgathered(:swapped(2, 3))]
 }
 
 test "a stretch is a fault unless it has just its own pages, in order" {
   book = usual_plan(:octavo, 20)
   listed = each("33-48", "33-46", "33-49", "1-16", "")
-  expect Stretch.new(book, 2, 3, pages.typed(pages.parse(listed))).is_fault() == (listed != "33-48")
+  expect Stretch.new(book, 2, 3, pages_of(listed)).is_fault() == (listed != "33-48")
 }
 
 test "the gatherings that a mistake disturbs are explained just as the whole book is" (
@@ -21,11 +21,7 @@ test "the gatherings that a mistake disturbs are explained just as the whole boo
 ) {
   set_time_limit(120s)
   book = AnyPlan { ..drawn, gatherings: 3 }.imposed()
-
-  // Slips far outnumber the mistakes that involve several gatherings.
-  is_slip = each(false, true)
-  known = every_mistake(book).filter(it => (it is :within(_, _) | :upended(_, _, _)) == is_slip)
-  seen = ModelBook.new(book, known[pick % known.size]).pages()
+  seen = misbound(book, pick, each(Reach.in_one_gathering, :across_gatherings))
   faults = model.stretches(book, seen)
     .map(it => Stretch.new(book, it.first, it.end, it.seen))
     .filter(it => it.is_fault())

@@ -1,5 +1,5 @@
 import ./mistake { suspects }
-import ./samples { AnyPlan, usual_plan }
+import ./samples { AnyPlan, any_slip, usual_plan }
 import ./shape
 
 fn Stage.kind(self) -> Text {
@@ -39,8 +39,7 @@ fn expect_retraced(made: Plan, mistake: Mistake) {
 
 test "stepping back retraces every step exactly" (drawn: AnyPlan, pick: u16) {
   made = drawn.typed()
-  found = suspects(made, 0, 0)
-  expect_retraced(made, found[pick % found.size])
+  expect_retraced(made, any_slip(made, pick))
 }
 
 test "the folds that are stepped through make the piece that's picked up" (
@@ -48,8 +47,7 @@ test "the folds that are stepped through make the piece that's picked up" (
   pick: u16,
 ) {
   made = drawn.typed()
-  found = suspects(made, 0, 0)
-  var walk = Walk.new(made, found[pick % found.size]), pile = List<paper.Leaf>()
+  var walk = Walk.new(made, any_slip(made, pick)), pile = List<paper.Leaf>()
   while walk.forward() {
     if walk.stage() is :folding(_, _, packet) { pile = packet.pile(0, 0).map(it => it.leaf) }
     :picked_up(gathering, section) = walk.stage() else continue
