@@ -1,5 +1,7 @@
 import ./examination { Examination }
-import ./keyboard { after, back_tab, set_up, three_faults, to_copy, to_findings, with_number }
+import ./keyboard {
+  after, back_tab, misimposed, set_up, three_faults, to_copy, to_findings, with_number,
+}
 import ./model { ModelBook, every_mistake }
 import ./pages { Head }
 import ./plan { Plan }
@@ -275,11 +277,12 @@ test "dots don't supply a leaf that she passed over, to be explained as a misfol
   expect reached(keys).contains(missing) and not after(keys).contains("would explain")
 }
 
-// That the dots beside this page are refused, on Findings and in the status line, with no verdict.
-fn expect_unclear(page: Int, keys: Str) {
+// That the dots beside this page are refused on Findings, with no verdict. The status line says so
+// too, unless it's given.
+fn expect_unclear(page: Int, keys: Str, status: Str? = none) {
   message = "The dots beside {page} are unclear. Type both ends of each run, as in 1 ... 16."
   lines = after(keys).lines().map(line => Text(line.trim()))
-  expect lines[22] == message
+  expect lines[22] == (status else message)
 
   // The joins are drawn to the right of the report.
   report = lines[2..21].map(line => Text(line.cut_text("  ").0))
@@ -320,6 +323,11 @@ test "a list whose dots would lose leaves is refused" {
     99_992,
     with_number("First page", 99_984) + to_findings("... 99992-99999 99984 ..."),
   )
+}
+
+test "with a faulty layout, unclear dots are refused on Findings alone" {
+  keys = set_up(:octavo, 2) + misimposed + to_findings("... 25-32 17 ...")
+  expect_unclear(25, keys, status: "Folded as intended, this layout gives 9-16 1-8 25-32 17-24")
 }
 
 test "dots don't go back for the other side of a leaf, and so jumble the copy" {

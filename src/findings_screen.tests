@@ -291,6 +291,19 @@ test "a gathering that's jumbled and lacks a leaf gets no mistake, and no word o
   ]
 }
 
+test "a jumbled run of gatherings that lacks a leaf gets no mistake" {
+  keys = set_up(:octavo, 4) + to_findings("1-16 33-48 17-30 49-64")
+  expect after(keys).contains("Gatherings 2-3 (pages 17-48)") and not after(keys).contains("ault")
+  expect reached(keys)
+    == "- The pages are also jumbled, but a mistake is offered only for a complete run of gatherings."
+      + " - Leaf 31/32 is missing. Folded as intended, it would be joined to 17/18."
+}
+
+test "a leaf that's missing from a jumbled gathering may have been meant to be single" {
+  expect reached(own_sheet(3, 1) + to_findings("5-6 1-2"))
+    .contains("Leaf 3/4 is missing. Folded as intended, it would be a single leaf.")
+}
+
 test "a gathering that's missing from among jumbled ones is part of their fault" {
   keys = set_up(:octavo, 3) + to_findings("33-48 1-16")
   expect after(keys).contains("Gatherings 1-3 (pages 1-48)")

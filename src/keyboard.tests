@@ -9,8 +9,11 @@ pub const down = "\x1b[B"
 pub const right = "\x1b[C"
 pub const left = "\x1b[D"
 pub const back_tab = "\x1b[Z"
+pub const page_up = "\x1b[5~"
 pub const page_down = "\x1b[6~"
+pub const home_key = "\x1b[H"
 pub const end_key = "\x1b[F"
+pub const escape = "\x1b"
 pub const backspace = "\x7f"
 
 // The program takes this all at once, and doesn't judge the list at each of its keys.

@@ -18,6 +18,14 @@ test "a head turns on both sides of its leaf, and w undoes the typing" {
   expect after("{quarto}h8\rw") == after("{quarto}\r")
 }
 
+test "a turned head is enough to make it a typed layout" {
+  folds = after("{to_layout}h{back_tab}")
+  expect folds.contains("The layout stays as you typed it.")
+  expect folds.contains("Folded as intended, this layout gives 1-6 7-8f 9-16")
+  expect after("{to_layout}h{back_tab}{back_tab}{right}")
+    .contains("That would lose your typed layout. Press w on Layout first.")
+}
+
 test "a page of another gathering is refused, and the cursor stays" {
   expect after("{quarto}9\r").contains("This gathering has pages 1-8.")
   expect cursor_after("{quarto}9\r").contains("3↓")

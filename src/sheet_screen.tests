@@ -1,7 +1,8 @@
 import ./keyboard {
-  after, back_tab, backspace, first_fold_behind, left, misimposed, own_sheet, page_down, right,
-  set_up, to_folds, to_layout, to_line, up, with_number,
+  Running, after, back_tab, backspace, down, escape, first_fold_behind, left, misimposed, own_sheet,
+  page_down, page_up, right, set_up, to_folds, to_layout, to_line, up, with_number,
 }
+import ./shape { Format }
 
 const to_across = to_line("Leaves across")
 const to_first_page = to_line("First page")
@@ -33,11 +34,48 @@ test "a number that's refused says why, and changes nothing" {
   expect after(to_line("Gatherings") + "9999999\r").contains("over 2,048 leaves")
 }
 
+test "each limit has its own refusal, which leaves the plan as it was" {
+  (format, line, number, refusal) = each(
+    (Format.octavo, "Gatherings", 0, "There has to be at least one gathering."),
+    (Format.octavo, "Sheets", 17, "A gathering has from 1 to 16 sheets."),
+    (
+      Format.folio,
+      "Leaves across",
+      1,
+      "Each piece needs at least two leaves, to have a fold to sew through.",
+    ),
+  )
+  start = set_up(format) + to_line(line)
+  (before, refused) = (after(start), after("{start}{number}\r"))
+  expect refused.contains(refusal) and refused.lines()[..22] == before.lines()[..22]
+}
+
+test "Esc drops a number that's half typed" {
+  var running = Running()
+  running.press(to_line("Gatherings") + "12" + escape)
+  screen = running.press(down).text()
+  expect screen.contains("Gatherings     1 ") and screen == after(to_first_page)
+}
+
+test "the formats go round, and a sheet of her own gives way to an octavo" {
+  expect after(right.repeat(2)).contains("Format         sextodecimo")
+  expect after(right.repeat(3)).contains("Format         folio  ")
+  expect after(own_sheet(6, 2)).contains("Format         your own")
+  expect after(own_sheet(6, 2) + left) == after("")
+}
+
+test "another number of sheets keeps the folds, and the layout still follows them" {
+  screen = after(first_fold_behind + with_number("Sheets", 2) + to_folds)
+  expect screen.contains("Fold 1: the right half behind the left")
+  expect screen.contains("The layout follows these folds, until you type your own.")
+}
+
 test "a large sheet scrolls" {
   large = own_sheet(16, 8)
   expect after(large).contains("More: PgDn >") and not after(large).contains("Outer forme")
   expect after(large + page_down + page_down).contains("Outer forme")
   expect after(large + ">").contains("More: PgDn <")
+  expect after("{large}{page_down}{page_up}><") == after(large)
 }
 
 test "the arrows step a number, as far as its limit" {

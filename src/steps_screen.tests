@@ -1,6 +1,6 @@
 import ./keyboard {
-  after, back_tab, backspace, down, end_key, left, misimposed, numbers_in, pages_in, right, set_up,
-  three_faults, to_findings, to_steps, to_three_faults,
+  after, back_tab, backspace, down, end_key, home_key, left, misimposed, numbers_in, pages_in,
+  right, set_up, three_faults, to_findings, to_steps, to_three_faults,
 }
 import ./model
 import ./samples { AnyPlan, any_slip }
@@ -20,6 +20,19 @@ test "a sextodecimo's layers fit the screen at every step" {
 
 test "stepping back shows the sheet as it was" {
   expect after(to_steps + right.repeat(9) + left.repeat(9)) == after(to_steps)
+}
+
+test "the brackets go from gathering to gathering, and Space and Home step too" {
+  (keys, caption) = each(
+    ("]", "Step 6 of 17, gathering 2"),
+    ("]]", "Step 11 of 17, gathering 3"),
+    ("]]]", "Step 16 of 17: Put the gatherings together."),
+    ("] ", "Step 7 of 17"),
+    ("] [", "Step 6 of 17"),
+    ("] [[", "Step 1 of 17"),
+    ("]]{home_key}", "Step 1 of 17"),
+  )
+  expect after(set_up(:octavo, 3) + to_steps + keys).contains(caption)
 }
 
 test "a duodecimo is cut, nested and opened" {
