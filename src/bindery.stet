@@ -192,7 +192,7 @@ spec fn section_of(plan: Plan, gathering: Int, bound: BoundLeaf) -> Int {
 }
 
 pub fn GatheringWork.section(self, plan: Plan, gathering: Int, index: Int) -> Bundle {
-  claim every bound in result.front + result.back { plan.prints(gathering, bound.leaf) }
+  claim every bound in result.contents() { plan.prints(gathering, bound.leaf) }
   claim if @is_thorough(plan.shape) {
     result.has_two_halves() and every leaf: Leaf {
       result.copies(leaf) == Int(@section_with(plan, gathering, leaf) == index)
@@ -201,13 +201,13 @@ pub fn GatheringWork.section(self, plan: Plan, gathering: Int, index: Int) -> Bu
 
   claim if @is_thorough(plan.shape) { result.meets_in_spine() }
   claim if @is_thorough(plan.shape) {
-    every bound in result.front + result.back { section_of(plan, gathering, bound) == index }
+    every bound in result.contents() { section_of(plan, gathering, bound) == index }
   }
 
   work = @sections[index]
   flat = @laid_piece(plan, gathering, index)
   folded = fold_up(flat, work.folds, work.section.piece).heads_up()
-  prove every bound in folded.front + folded.back { plan.prints(gathering, bound.leaf) }
+  prove every bound in folded.contents() { plan.prints(gathering, bound.leaf) }
   if work.is_upside_down { folded.upside_down() } else { folded }
 }
 
@@ -215,7 +215,7 @@ pub fn GatheringWork.section(self, plan: Plan, gathering: Int, index: Int) -> Bu
 // at.
 pub spec fn GatheringWork.makes(self, plan: Plan, gathering: Int, held: Bundle) -> Bool {
   held.has_two_halves()
-    and (every bound in held.front + held.back { @nests(section_of(plan, gathering, bound)) })
+    and (every bound in held.contents() { @nests(section_of(plan, gathering, bound)) })
     and every leaf: Leaf {
       held.copies(leaf) == Int(@section_with(plan, gathering, leaf) is some(at) and @nests(at))
     }
@@ -223,7 +223,7 @@ pub spec fn GatheringWork.makes(self, plan: Plan, gathering: Int, held: Bundle) 
 
 // A gathering once its first `count` sections have been put together.
 pub fn GatheringWork.nested(self, plan: Plan, gathering: Int, count: Int) -> Bundle {
-  claim every bound in result.front + result.back { plan.prints(gathering, bound.leaf) }
+  claim every bound in result.contents() { plan.prints(gathering, bound.leaf) }
   claim if @is_thorough(plan.shape) and count == @nesting.size { @makes(plan, gathering, result) }
 
   claim if @is_thorough(plan.shape) { result.meets_in_spine() }
@@ -232,7 +232,7 @@ pub fn GatheringWork.nested(self, plan: Plan, gathering: Int, count: Int) -> Bun
   for at, Placing { index, position } in @nesting[..count] {
     invariant if @is_thorough(plan.shape) and at > 0 { nested.has_two_halves() }
     invariant if @is_thorough(plan.shape) {
-      every bound in nested.front + nested.back {
+      every bound in nested.contents() {
         indexes(@nesting)[..at].has(section_of(plan, gathering, bound))
       }
     }
@@ -256,7 +256,7 @@ pub fn GatheringWork.nested(self, plan: Plan, gathering: Int, count: Int) -> Bun
 }
 
 pub fn GatheringWork.gathered(self, plan: Plan, gathering: Int) -> Bundle {
-  claim every bound in result.front + result.back { plan.prints(gathering, bound.leaf) }
+  claim every bound in result.contents() { plan.prints(gathering, bound.leaf) }
   claim if @is_thorough(plan.shape) { @makes(plan, gathering, result) }
   claim if @is_thorough(plan.shape) { result.meets_in_spine() }
 
@@ -297,13 +297,13 @@ spec fn Job.puts_piece_in(self, plan: Plan, gathering: Int, bound: BoundLeaf) ->
 spec fn Job.has_part(self, plan: Plan, gathering: Int, held: Bundle) -> Bool {
   held.has_two_halves()
     and held.meets_in_spine()
-    and (every bound in held.front + held.back { @puts_piece_in(plan, gathering, bound) })
+    and (every bound in held.contents() { @puts_piece_in(plan, gathering, bound) })
     and every leaf: Leaf { held.copies(leaf) == Int(@puts_in(plan, gathering, leaf)) }
 }
 
 // A gathering as it's sewn, with any section that has strayed into it.
 pub fn Job.part(self, plan: Plan, gathering: Int) -> Bundle {
-  claim every bound in result.front + result.back { @may_put_in(plan, gathering, bound.leaf) }
+  claim every bound in result.contents() { @may_put_in(plan, gathering, bound.leaf) }
   claim if @is_thorough(plan.shape) { @has_part(plan, gathering, result) }
 
   var held = @gatherings[gathering].gathered(plan, gathering)
@@ -320,7 +320,7 @@ pub fn Job.parts(self, plan: Plan) -> List<Bundle> {
   claim result.size == @gatherings.size
   claim every at, part in result { part == @part(plan, at) }
   claim every at, part in result {
-    every bound in part.front + part.back { @may_put_in(plan, at, bound.leaf) }
+    every bound in part.contents() { @may_put_in(plan, at, bound.leaf) }
   }
 
   claim if @is_thorough(plan.shape) {
@@ -351,31 +351,27 @@ pub fn Job.book(self, plan: Plan) -> Bundle {
 
   // So it has each page once.
   claim if @is_thorough(plan.shape) {
-    have_pages(as_printed(result.front + result.back), plan.shape.first_page, plan.shape.end())
+    have_pages(as_printed(result.contents()), plan.shape.first_page, plan.shape.end())
   } by {
-    printed_leaves_have_pages(
-      plan,
-      0,
-      plan.shape.gatherings,
-      as_printed(result.front + result.back),
-    )
+    printed_leaves_have_pages(plan, 0, plan.shape.gatherings, as_printed(result.contents()))
   }
 
   // Leaves that `conjugates` pairs really do meet in the spine.
   claim if @is_thorough(plan.shape) { result.meets_in_spine() }
 
-  claim result.front + result.back == stacked(@parts(plan), @order).leaves()
+  claim result.contents() == stacked(@parts(plan), @order).leaves()
 
   parts = @parts(plan)
   var book = Bundle {}
   for at, Placing { index, position } in @order {
     invariant if @is_thorough(plan.shape) {
-      every bound in book.front + book.back {
+      every bound in book.contents() {
         any done in indexes(@order)[..at] { @puts_piece_in(plan, done, bound) }
       }
     }
 
-    invariant Stack { front: book.front, back: book.back } == stacked(parts, @order[..at])
+    invariant Stack { first_half: book.first_half, second_half: book.second_half }
+      == stacked(parts, @order[..at])
     invariant if @is_thorough(plan.shape) {
       every leaf: Leaf {
         book.copies(leaf) == Int(any done in indexes(@order)[..at] { @puts_in(plan, done, leaf) })
@@ -410,16 +406,22 @@ pub fn Job.book(self, plan: Plan) -> Bundle {
 }
 
 // A bundle as proofs see it, with no limit on its size.
-pub spec data Stack { front: List<BoundLeaf>, back: List<BoundLeaf> }
+pub spec data Stack { first_half: List<BoundLeaf>, second_half: List<BoundLeaf> }
 
-pub spec fn Stack.leaves(self) -> [BoundLeaf] { @front + @back }
+pub spec fn Stack.leaves(self) -> [BoundLeaf] { @first_half + @second_half }
 
 pub spec fn stacked(parts: [Bundle], order: [Placing]) -> Stack {
-  last = order.last() else return Stack { front: [], back: [] }
+  last = order.last() else return Stack { first_half: [], second_half: [] }
   under = stacked(parts, order[..order.size - 1])
   part = parts.get(last.index) else Bundle {}
   match last.position {
-    :after => Stack { front: under.front + under.back + part.front, back: part.back }
-    :inside => Stack { front: under.front + part.front, back: part.back + under.back }
+    :after => Stack {
+      first_half: under.first_half + under.second_half + part.first_half,
+      second_half: part.second_half,
+    }
+    :inside => Stack {
+      first_half: under.first_half + part.first_half,
+      second_half: part.second_half + under.second_half,
+    }
   }
 }

@@ -33,20 +33,22 @@ pub fn BoundLeaf.verso(self) -> Page {
 }
 
 // The leaves before and after the opening in which another bundle would be nested.
-pub data Bundle { front: List<BoundLeaf> = [], back: List<BoundLeaf> = [] }
+pub data Bundle { first_half: List<BoundLeaf> = [], second_half: List<BoundLeaf> = [] }
+
+pub spec fn Bundle.contents(self) -> [BoundLeaf] { @first_half + @second_half }
 
 pub spec fn Bundle.holds_only(self, printed: [Leaf]) -> Bool {
-  every bound in @front + @back { printed.has(bound.leaf) }
+  every bound in @contents() { printed.has(bound.leaf) }
 }
 
 // How many times it holds this leaf.
 pub spec fn Bundle.copies(self, leaf: Leaf) -> Int {
-  as_printed(@front).count_of(leaf) + as_printed(@back).count_of(leaf)
+  as_printed(@first_half).count_of(leaf) + as_printed(@second_half).count_of(leaf)
 }
 
 pub spec fn as_printed(leaves: [BoundLeaf]) -> [Leaf] { leaves.map(bound => bound.leaf) }
 
-pub spec fn Bundle.has_two_halves(self) -> Bool { @front.size > 0 and @back.size > 0 }
+pub spec fn Bundle.has_two_halves(self) -> Bool { @first_half.size > 0 and @second_half.size > 0 }
 
 // Picks up a packet that's been folded down to one leaf. Its last fold is the spine, and its top
 // layer is the first leaf.
@@ -60,7 +62,7 @@ pub fn Bundle.of(packet: Packet, piece: Piece) -> Bundle {
 
   claim if is_one_pile and packet.has_two_halves() { result.has_two_halves() }
   claim if is_one_pile and packet.is_untorn() { result.meets_in_spine() }
-  claim every bound in result.front + result.back { bound.piece == piece }
+  claim every bound in result.contents() { bound.piece == piece }
 
   spine = packet.folds[packet.folds.size - 1].flap.edge
   var bundle = Bundle {}
@@ -68,7 +70,7 @@ pub fn Bundle.of(packet: Packet, piece: Piece) -> Bundle {
   spec piled = pile.map(placed => placed.leaf)
   for at, placed in pile {
     invariant every leaf: Leaf { bundle.copies(leaf) == piled[..at].count_of(leaf) }
-    invariant every bound in bundle.front + bundle.back {
+    invariant every bound in bundle.contents() {
       bound.piece == piece and any was in pile {
         bound.leaf == was.leaf and bound.spine == was.place.facing(spine)
       }
@@ -76,13 +78,18 @@ pub fn Bundle.of(packet: Packet, piece: Piece) -> Bundle {
 
     invariant every earlier in pile[..at] {
       if earlier.place.level >= packet.depth / 2 {
-        bundle.front.size > 0
+        bundle.first_half.size > 0
       } else {
-        bundle.back.size > 0
+        bundle.second_half.size > 0
       }
     }
 
-    edit half = if placed.place.level >= packet.depth / 2 { bundle.front } else { bundle.back }
+    edit half = if placed.place.level >= packet.depth / 2 {
+      bundle.first_half
+    } else {
+      bundle.second_half
+    }
+
     half.push(BoundLeaf {
       leaf: placed.leaf,
       piece,
@@ -109,7 +116,7 @@ pub fn Bundle.of(packet: Packet, piece: Piece) -> Bundle {
 pub fn Bundle.leaves(self) -> List<BoundLeaf> {
   claim every leaf: Leaf { as_printed(result).count_of(leaf) == @copies(leaf) }
 
-  @front + @back
+  @first_half + @second_half
 }
 
 // Whether these are the leaves' pages, two by two, with both sides of a leaf the same way up.
@@ -140,8 +147,8 @@ pub fn Bundle.pages(self) -> List<Page> {
     bound.leaf.has_sides(result[2 * at].number, result[2 * at + 1].number)
   }
 
-  claim reads_as(as_printed(@front + @back), result)
-  claim are_pages_of(@front + @back, result)
+  claim reads_as(as_printed(@contents()), result)
+  claim are_pages_of(@contents(), result)
 
   var shown = List<Page>()
   for leaf in @leaves() { shown.extend([leaf.recto(), leaf.verso()]) }
@@ -158,31 +165,31 @@ fn turned_over(leaves: [BoundLeaf]) -> List<BoundLeaf> {
 
 // The spine stays where it is, so the last page comes first.
 pub fn Bundle.upside_down(self) -> Bundle {
-  claim every bound in result.front {
-    any was in @back { was.leaf == bound.leaf }
+  claim every bound in result.first_half {
+    any was in @second_half { was.leaf == bound.leaf }
   }
 
-  claim every bound in result.back {
-    any was in @front { was.leaf == bound.leaf }
+  claim every bound in result.second_half {
+    any was in @first_half { was.leaf == bound.leaf }
   }
 
   claim every leaf: Leaf { result.copies(leaf) == @copies(leaf) }
-  claim every bound in result.front + result.back {
-    any was in @front + @back { was.is_hinged_like(bound) }
+  claim every bound in result.contents() {
+    any was in @contents() { was.is_hinged_like(bound) }
   }
 
   claim if @meets_in_spine() { result.meets_in_spine() }
 
-  Bundle { front: turned_over(@back), back: turned_over(@front) }
+  Bundle { first_half: turned_over(@second_half), second_half: turned_over(@first_half) }
 }
 
 // Bent back on its spine, so that its second half comes first, the same way up.
 pub fn Bundle.inside_out(self) -> Bundle {
-  claim result.front + result.back == @back + @front
+  claim result.contents() == @second_half + @first_half
   claim every leaf: Leaf { result.copies(leaf) == @copies(leaf) }
   claim if @meets_in_spine() { result.meets_in_spine() }
 
-  Bundle { front: @back, back: @front }
+  Bundle { first_half: @second_half, second_half: @first_half }
 }
 
 // The way that a binder would hold it: with most of its heads up, or if that doesn't decide, with
@@ -213,9 +220,9 @@ pub fn Bundle.add(edit self, added: Bundle, position: Position) {
     @meets_in_spine()
   }
 
-  if position is :after { @front.append(@back.take()) }
-  @front.extend(added.front)
-  @back = added.back + @back
+  if position is :after { @first_half.append(@second_half.take()) }
+  @first_half.extend(added.first_half)
+  @second_half = added.second_half + @second_half
 }
 
 pub table Margin | title: Str {
@@ -245,8 +252,8 @@ pub spec fn BoundLeaf.is_on_piece_with(self, other: BoundLeaf) -> Bool {
 
 // Whether a leaf's neighbour across the spine always has that same crease in the spine.
 pub spec fn Bundle.meets_in_spine(self) -> Bool {
-  every one in @front + @back {
-    every other in @front + @back { one.meets_in_spine(other) }
+  every one in @contents() {
+    every other in @contents() { one.meets_in_spine(other) }
   }
 }
 
@@ -255,8 +262,8 @@ pub spec fn BoundLeaf.meets_in_spine(self, other: BoundLeaf) -> Bool {
 }
 
 pub spec fn Bundle.shares_no_piece(self, other: Bundle) -> Bool {
-  every one in @front + @back {
-    every second in other.front + other.back { not one.is_on_piece_with(second) }
+  every one in @contents() {
+    every second in other.contents() { not one.is_on_piece_with(second) }
   }
 }
 

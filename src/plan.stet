@@ -182,7 +182,7 @@ pub fn piece_of(sheet: Packet, strip: Strip?, piece: Piece) -> Packet {
 
 pub fn fold_up(flat: Packet, folds: [Fold], piece: Piece) -> Bundle {
   claim result.holds_only(flat.printed())
-  claim every bound in result.front + result.back { bound.piece == piece }
+  claim every bound in result.contents() { bound.piece == piece }
   spec folds_down = flat.fills_extent() and flat.extent.shrinks_to(one_leaf, folds)
   claim if folds_down and flat.is_untorn() { result.meets_in_spine() }
   claim if folds_down {

@@ -18,19 +18,19 @@ proof fn gathering_has_size(plan: Plan, gathering: Int, leaves: [Leaf]) {
 pub proof fn other_part_is_gathering(plan: Plan, job: Job, at: Int, part: Bundle) {
   require 0 <= at < plan.shape.gatherings, job.has_part(plan, at, part)
   require job.stray?.home != at, job.stray?.host != at
-  claim is_gathering(plan, at, part) and part.front.size + part.back.size == plan.shape.slot_count()
+  claim is_gathering(plan, at, part) and part.contents().size == plan.shape.slot_count()
 
-  gathering_has_size(plan, at, as_printed(part.front) + as_printed(part.back))
+  gathering_has_size(plan, at, as_printed(part.first_half) + as_printed(part.second_half))
 }
 
 pub proof fn host_has_size(plan: Plan, job: Job, host: Int, own: Bundle) {
   require job.is_thorough(plan.shape), job.stray?.host == host
   require job.gatherings[host].makes(plan, host, own)
-  claim own.front.size + own.back.size == plan.shape.slot_count()
+  claim own.contents().size == plan.shape.slot_count()
 
   prove is_gathering(plan, host, own)
 
-  gathering_has_size(plan, host, as_printed(own.front) + as_printed(own.back))
+  gathering_has_size(plan, host, as_printed(own.first_half) + as_printed(own.second_half))
 }
 
 pub proof fn home_has_size(plan: Plan, job: Job, stray: Stray, rest: Bundle, lost: Bundle) {
@@ -40,17 +40,18 @@ pub proof fn home_has_size(plan: Plan, job: Job, stray: Stray, rest: Bundle, los
       == Int(job.gatherings[stray.home].section_with(plan, stray.home, leaf) == stray.section)
   }
 
-  claim rest.front.size + rest.back.size + lost.front.size + lost.back.size
-    == plan.shape.slot_count()
+  claim rest.contents().size + lost.contents().size == plan.shape.slot_count()
 
-  leaves =
-    as_printed(rest.front) + as_printed(rest.back) + as_printed(lost.front) + as_printed(lost.back)
+  leaves = as_printed(rest.first_half)
+    + as_printed(rest.second_half)
+    + as_printed(lost.first_half)
+    + as_printed(lost.second_half)
   gathering_has_size(plan, stray.home, leaves)
 }
 
 // Whether each placing is of one of the parts, and each part has this many leaves.
 pub spec fn are_of_size(parts: [Bundle], order: [Placing], size: Int) -> Bool {
-  (every part in parts { part.front.size + part.back.size == size })
+  (every part in parts { part.contents().size == size })
     and every placing in order { 0 <= placing.index < parts.size }
 }
 
@@ -71,7 +72,7 @@ pub proof fn leaves_stay_before_break(parts: [Bundle], order: [Placing], at: Int
 
   spec earlier = stacked(parts, order[..at]).leaves()
   claim earlier.is_prefix_of(stacked(parts, order).leaves())
-  claim at == order.size or earlier.is_prefix_of(stacked(parts, order).front)
+  claim at == order.size or earlier.is_prefix_of(stacked(parts, order).first_half)
 
   if at + 1 < order.size { leaves_stay_before_break(parts, order[..order.size - 1], at) }
 }
@@ -86,7 +87,7 @@ pub proof fn lone_part_is_in_place(parts: [Bundle], order: [Placing], size: Int,
   require is_break(order, at), is_break(order, at + 1)
 
   spec part = parts[order[at].index]
-  claim has_run(stacked(parts, order).leaves(), at * size, part.front + part.back)
+  claim has_run(stacked(parts, order).leaves(), at * size, part.contents())
 
   stack_has_size(parts, order[..at], size)
   leaves_stay_before_break(parts, order, at + 1)
@@ -98,7 +99,7 @@ pub proof fn tucked_parts_are_in_place(parts: [Bundle], order: [Placing], size: 
 
   spec host = parts[order[at].index]
   spec guest = parts[order[at + 1].index]
-  spec both = host.front + (guest.front + guest.back) + host.back
+  spec both = host.first_half + guest.contents() + host.second_half
   claim has_run(stacked(parts, order).leaves(), at * size, both)
 
   stack_has_size(parts, order[..at], size)
@@ -114,10 +115,10 @@ proof fn sheet_has_one_gathering(plan: Plan, leaf: Leaf, one: Int, other: Int) {
 proof fn own_leaves_stay(plan: Plan, job: Job, gathering: Int, own: Bundle) {
   require job.is_thorough(plan.shape), 0 <= gathering < plan.shape.gatherings
   require job.gatherings[gathering].makes(plan, gathering, own)
-  require every bound in own.front + own.back { plan.prints(gathering, bound.leaf) }
+  require every bound in own.contents() { plan.prints(gathering, bound.leaf) }
 
   spec home = if job.stray is some(stray) { stray.home } else { gathering }
-  claim every bound in own.front + own.back { job.puts_piece_in(plan, gathering, bound) }
+  claim every bound in own.contents() { job.puts_piece_in(plan, gathering, bound) }
 
   claim every leaf: Leaf {
     own.copies(leaf) == Int(plan.prints(gathering, leaf) and job.puts_in(plan, gathering, leaf))
@@ -155,11 +156,11 @@ proof fn gatherings_share_no_piece(
   part: Bundle,
   next: Int,
 ) {
-  require every bound in book.front + book.back {
+  require every bound in book.contents() {
     any gathering in done { job.puts_piece_in(plan, gathering, bound) }
   }
 
   require not done.has(next),
-    every bound in part.front + part.back { job.puts_piece_in(plan, next, bound) }
+    every bound in part.contents() { job.puts_piece_in(plan, next, bound) }
   claim book.shares_no_piece(part)
 }

@@ -5,8 +5,8 @@ part of diagnosis
 spec fn are_gatherings(plan: Plan, parts: [Bundle]) -> Bool {
   parts.size == plan.shape.gatherings and every at, part in parts {
     part.has_two_halves()
-      and part.front.size + part.back.size == plan.shape.slot_count()
-      and every bound in part.front + part.back { plan.prints(at, bound.leaf) }
+      and part.contents().size == plan.shape.slot_count()
+      and every bound in part.contents() { plan.prints(at, bound.leaf) }
   }
 }
 
@@ -138,14 +138,14 @@ spec fn Loan.has_sizes(self, parts: [Bundle], size: Int) -> Bool {
   0 <= @home < parts.size
     and 0 <= @host < parts.size
     and @home != @host
-    and every at, part in parts { part.front.size + part.back.size == size + @gain(at) }
+    and every at, part in parts { part.contents().size == size + @gain(at) }
 }
 
 spec fn Loan.is_among(self, plan: Plan, parts: [Bundle]) -> Bool {
   @has_sizes(parts, plan.shape.slot_count())
     and 0 < @start < plan.shape.slot_count()
     and 0 < @size < plan.shape.slot_count()
-    and @is_held_in(plan, parts[@host].front + parts[@host].back)
+    and @is_held_in(plan, parts[@host].contents())
 }
 
 spec fn is_in_turn(order: [Placing]) -> Bool {
@@ -166,11 +166,7 @@ proof fn loan_shifts_part(parts: [Bundle], order: [Placing], size: Int, loan: Lo
     is_in_turn(order),
     order.size == parts.size,
     0 <= at < parts.size
-  claim has_run(
-    stacked(parts, order).leaves(),
-    at * size + loan.shift(at),
-    parts[at].front + parts[at].back,
-  )
+  claim has_run(stacked(parts, order).leaves(), at * size + loan.shift(at), parts[at].contents())
 
   loan_shifts_stack(parts, order[..at], size, loan)
   bindery.leaves_stay_before_break(parts, order, at + 1)
@@ -188,7 +184,7 @@ proof fn loan_makes_strangers(plan: Plan, parts: [Bundle], order: [Placing], loa
   size = plan.shape.slot_count()
   loan_shifts_part(parts, order, size, loan, loan.host)
   start = loan.host * size + loan.shift(loan.host)
-  run = parts[loan.host].front + parts[loan.host].back
+  run = parts[loan.host].contents()
   (spilled, lent) = if loan.host > loan.home {
     (0, loan.start + loan.size - 1)
   } else {
@@ -226,15 +222,11 @@ spec fn Binding.keeps_place(self, at: Int) -> Bool {
 
 proof fn same_part_reads_alike(plan: Plan, right: Binding, wrong: Binding, at: Int) {
   require right.is_of(plan), wrong.is_of(plan), right.loan is none, right.keeps_place(at)
-  require has_run(
-    wrong.leaves(),
-    at * plan.shape.slot_count(),
-    right.parts[at].front + right.parts[at].back,
-  )
+  require has_run(wrong.leaves(), at * plan.shape.slot_count(), right.parts[at].contents())
   claim not differs_in(plan.shape, at, right.shown, wrong.shown)
 
   size = plan.shape.slot_count()
-  (start, run) = (at * size, right.parts[at].front + right.parts[at].back)
+  (start, run) = (at * size, right.parts[at].contents())
   bindery.lone_part_is_in_place(right.parts, right.order, size, at)
   prove every page in 2 * start..2 * start + 2 * size {
     right.shown[page] == wrong.shown[page]
@@ -249,7 +241,7 @@ proof fn stranger_is_seen(plan: Plan, right: Binding, wrong: Binding, at: Int) {
   claim differs_in(plan.shape, at, right.shown, wrong.shown)
 
   size = plan.shape.slot_count()
-  (start, run) = (at * size, right.parts[at].front + right.parts[at].back)
+  (start, run) = (at * size, right.parts[at].contents())
   bindery.lone_part_is_in_place(right.parts, right.order, size, at)
   prove every position, bound in wrong.leaves() {
     if start <= position < start + size
@@ -330,16 +322,17 @@ fn loan_of(plan: Plan, job: Job, stray: Stray) -> ProofOnly<Loan> {
   own = job.gatherings[host].gathered(plan, host)
   guest = job.gatherings[home].section(plan, home, section)
   prove parts[host] == job.part(plan, host)
-  prove parts[host].front == own.front + guest.front and parts[host].back == guest.back + own.back
+  prove parts[host].first_half == own.first_half + guest.first_half
+    and parts[host].second_half == guest.second_half + own.second_half
   proof bindery.host_has_size(plan, job, host, own)
   proof bindery.home_has_size(plan, job, stray, parts[home], guest)
   prove every at, part in parts {
-    if at != home and at != host { part.front.size + part.back.size == plan.shape.slot_count() }
+    if at != home and at != host { part.contents().size == plan.shape.slot_count() }
   } by {
     bindery.other_part_is_gathering(plan, job, at, part)
   }
 
-  spec loan = Loan { home, host, start: own.front.size, size: guest.front.size + guest.back.size }
+  spec loan = Loan { home, host, start: own.first_half.size, size: guest.contents().size }
   proof_only(loan)
 }
 
@@ -355,7 +348,7 @@ fn binding_of(plan: Plan, job: Job) -> ProofOnly<Binding> {
     return proof_only(Binding { parts, loan: some(loan), order: job.order, shown })
   }
 
-  prove every at, part in parts { part.front.size + part.back.size == plan.shape.slot_count() } by {
+  prove every at, part in parts { part.contents().size == plan.shape.slot_count() } by {
     bindery.other_part_is_gathering(plan, job, at, part)
   }
 
@@ -382,9 +375,9 @@ pub fn is_always_found(plan: Plan, mistake: Mistake) -> Bool {
   seen = faulty.pages()
   (right, wrong) = (binding_of(plan, intended), binding_of(plan, done))
   proof mistake_shows_in_span(plan, mistake, intended, done, right, wrong)
-  spec leaves = as_printed(faulty.front + faulty.back)
+  spec leaves = as_printed(faulty.contents())
   proof bundle.each_page_is_read_once(leaves, seen, plan.shape.first_page, plan.shape.end())
-  proof same_leaves_are_backed_alike(as_printed(sound.front + sound.back), leaves, seen)
+  proof same_leaves_are_backed_alike(as_printed(sound.contents()), leaves, seen)
 
   verdict = diagnose(plan, seen)
 
