@@ -294,7 +294,7 @@ spec fn Job.puts_piece_in(self, plan: Plan, gathering: Int, bound: BoundLeaf) ->
 }
 
 // Whether a bundle has each leaf that ends up in this gathering once, and no others.
-spec fn Job.has_part(self, plan: Plan, gathering: Int, held: Bundle) -> Bool {
+spec fn Job.is_sewn_as(self, plan: Plan, gathering: Int, held: Bundle) -> Bool {
   held.has_two_halves()
     and held.meets_in_spine()
     and (every bound in held.contents() { @puts_piece_in(plan, gathering, bound) })
@@ -302,9 +302,9 @@ spec fn Job.has_part(self, plan: Plan, gathering: Int, held: Bundle) -> Bool {
 }
 
 // A gathering as it's sewn, with any section that has strayed into it.
-pub fn Job.part(self, plan: Plan, gathering: Int) -> Bundle {
+pub fn Job.sewn_gathering(self, plan: Plan, gathering: Int) -> Bundle {
   claim every bound in result.contents() { @may_put_in(plan, gathering, bound.leaf) }
-  claim if @is_thorough(plan.shape) { @has_part(plan, gathering, result) }
+  claim if @is_thorough(plan.shape) { @is_sewn_as(plan, gathering, result) }
 
   var held = @gatherings[gathering].gathered(plan, gathering)
   proof if @is_thorough(plan.shape) { own_leaves_stay(plan, self, gathering, held) }
@@ -316,18 +316,18 @@ pub fn Job.part(self, plan: Plan, gathering: Int) -> Bundle {
 }
 
 // Each gathering by itself, before they're put together.
-pub fn Job.parts(self, plan: Plan) -> List<Bundle> {
+pub fn Job.sewn_gatherings(self, plan: Plan) -> List<Bundle> {
   claim result.size == @gatherings.size
-  claim every at, part in result { part == @part(plan, at) }
-  claim every at, part in result {
-    every bound in part.contents() { @may_put_in(plan, at, bound.leaf) }
+  claim every at, held in result { held == @sewn_gathering(plan, at) }
+  claim every at, held in result {
+    every bound in held.contents() { @may_put_in(plan, at, bound.leaf) }
   }
 
   claim if @is_thorough(plan.shape) {
-    every at, part in result { @has_part(plan, at, part) }
+    every at, held in result { @is_sewn_as(plan, at, held) }
   }
 
-  List.filled_by(@gatherings.size, at => @part(plan, at))
+  List.filled_by(@gatherings.size, at => @sewn_gathering(plan, at))
 }
 
 // Whether a bundle has each of a gathering's leaves once, no others, and a middle to open it at.
@@ -359,9 +359,9 @@ pub fn Job.book(self, plan: Plan) -> Bundle {
   // Leaves that `conjugates` pairs really do meet in the spine.
   claim if @is_thorough(plan.shape) { result.meets_in_spine() }
 
-  claim result.contents() == stacked(@parts(plan), @order).leaves()
+  claim result.contents() == stacked(@sewn_gatherings(plan), @order).leaves()
 
-  parts = @parts(plan)
+  sewn = @sewn_gatherings(plan)
   var book = Bundle {}
   for at, Placing { index, position } in @order {
     invariant if @is_thorough(plan.shape) {
@@ -371,15 +371,15 @@ pub fn Job.book(self, plan: Plan) -> Bundle {
     }
 
     invariant Stack { first_half: book.first_half, second_half: book.second_half }
-      == stacked(parts, @order[..at])
+      == stacked(sewn, @order[..at])
     invariant if @is_thorough(plan.shape) {
       every leaf: Leaf {
         book.copies(leaf) == Int(any done in indexes(@order)[..at] { @puts_in(plan, done, leaf) })
       }
     }
 
-    prove if @is_thorough(plan.shape) { book.shares_no_piece(parts[index]) } by {
-      gatherings_share_no_piece(plan, self, book, indexes(@order)[..at], parts[index], index)
+    prove if @is_thorough(plan.shape) { book.shares_no_piece(sewn[index]) } by {
+      gatherings_share_no_piece(plan, self, book, indexes(@order)[..at], sewn[index], index)
     }
 
     prove every leaf: Leaf {
@@ -390,7 +390,7 @@ pub fn Job.book(self, plan: Plan) -> Bundle {
       leaf_is_put_in_once(plan, self, leaf, index)
     }
 
-    book.add(parts[index], position)
+    book.add(sewn[index], position)
   }
 
   prove every leaf: Leaf {
@@ -410,18 +410,18 @@ pub spec data Stack { first_half: List<BoundLeaf>, second_half: List<BoundLeaf> 
 
 pub spec fn Stack.leaves(self) -> [BoundLeaf] { @first_half + @second_half }
 
-pub spec fn stacked(parts: [Bundle], order: [Placing]) -> Stack {
+pub spec fn stacked(sewn: [Bundle], order: [Placing]) -> Stack {
   last = order.last() else return Stack { first_half: [], second_half: [] }
-  under = stacked(parts, order[..order.size - 1])
-  part = parts.get(last.index) else Bundle {}
+  under = stacked(sewn, order[..order.size - 1])
+  held = sewn.get(last.index) else Bundle {}
   match last.position {
     :after => Stack {
-      first_half: under.first_half + under.second_half + part.first_half,
-      second_half: part.second_half,
+      first_half: under.first_half + under.second_half + held.first_half,
+      second_half: held.second_half,
     }
     :inside => Stack {
-      first_half: under.first_half + part.first_half,
-      second_half: part.second_half + under.second_half,
+      first_half: under.first_half + held.first_half,
+      second_half: held.second_half + under.second_half,
     }
   }
 }

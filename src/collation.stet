@@ -76,39 +76,39 @@ pub spec fn have_each_gathering(stretches: [Frozen<Stretch>], count: Int) -> Boo
 }
 
 // Whether, of the book's pages that were listed, it has those of its own gatherings and no others.
-spec fn has_own_pages(stretch: Stretch, book: Plan, seen: [Page]) -> Bool {
+spec fn has_own_pages(stretch: Stretch, whole: Plan, seen: [Page]) -> Bool {
   every page in seen {
-    if book.shape.has_page(page.number) {
+    if whole.shape.has_page(page.number) {
       stretch.seen.has(page) == stretch.plan.shape.has_page(page.number)
     }
   }
 }
 
-spec fn starts_inside(stretch: Stretch, book: Plan) -> Bool {
-  stretch.seen.size == 0 or book.shape.has_page(stretch.seen[0].number)
+spec fn starts_inside(stretch: Stretch, whole: Plan) -> Bool {
+  stretch.seen.size == 0 or whole.shape.has_page(stretch.seen[0].number)
 }
 
-fn homes_of(book: Shape, seen: [Page]) -> List<Int?> {
-  proved require book.is_in_range()
-  claim are_homes(result, book, seen)
+fn homes_of(shape: Shape, seen: [Page]) -> List<Int?> {
+  proved require shape.is_in_range()
+  claim are_homes(result, shape, seen)
 
-  seen.map(page => book.gathering_with(page.number))
+  seen.map(page => shape.gathering_with(page.number))
 }
 
-spec fn are_homes(homes: [Int?], book: Shape, seen: [Page]) -> Bool {
-  homes.size == seen.size and every at, page in seen { book.is_home(homes[at], page.number) }
+spec fn are_homes(homes: [Int?], shape: Shape, seen: [Page]) -> Bool {
+  homes.size == seen.size and every at, page in seen { shape.is_home(homes[at], page.number) }
 }
 
-fn judged(book: Plan, first: Int, end: Int, seen: [Page], known: Known) -> Frozen<Stretch> {
+fn judged(whole: Plan, first: Int, end: Int, seen: [Page], known: Known) -> Frozen<Stretch> {
   claim result.first == first and result.plan.shape.gatherings == end - first
-  claim result.plan.is_excerpt_of(book, first) and result.seen == seen
+  claim result.plan.is_excerpt_of(whole, first) and result.seen == seen
 
   if known.get(first) is some(earlier)
       and earlier.first == first
       and earlier.seen == seen
-      and earlier.plan == book.excerpt(first, end) {
+      and earlier.plan == whole.excerpt(first, end) {
     return earlier
   }
 
-  Frozen.of(Stretch.new(book, first, end, seen))
+  Frozen.of(Stretch.new(whole, first, end, seen))
 }

@@ -11,8 +11,8 @@ data Gap { before: Int, after: Int, lowest_after: Int }
 // The pages `from..to`, which a set of dots stands for.
 data Run { from: Int, to: Int }
 
-pub fn fill(items: [Item], book: Shape) -> List<Page> {
-  proved require book.is_in_range()
+pub fn fill(items: [Item], shape: Shape) -> List<Page> {
+  proved require shape.is_in_range()
 
   // A list with no dots is left as it was typed.
   claim if not items.has(:dots) { succeeds and result.map(page => Item.page(page)) == items }
@@ -21,14 +21,14 @@ pub fn fill(items: [Item], book: Shape) -> List<Page> {
   claim if succeeds { keeps_typed(result, items) }
 
   // What they add is upright and of the book, and none of it is repeated.
-  claim if succeeds { adds_each_once(result, items, book) }
+  claim if succeeds { adds_each_once(result, items, shape) }
 
   // Each set of dots is replaced by the run that NOTES.md gives it, unless one of them is unclear.
   claim if items.has(:dots) {
-    gaps = gaps_in(items, book)
-    runs = take_runs(gaps, items, book)
-    seen = spliced(items, runs, book)
-    match first_unclear(gaps, runs, seen, book) {
+    gaps = gaps_in(items, shape)
+    runs = take_runs(gaps, items, shape)
+    seen = spliced(items, runs, shape)
+    match first_unclear(gaps, runs, seen, shape) {
       some(page) => fails ListError.unclear_dots(beside) and beside == page
       none => succeeds and result == seen
     }
@@ -36,22 +36,22 @@ pub fn fill(items: [Item], book: Shape) -> List<Page> {
 
   // A page that's absent from a place that she typed out in full stays missing.
   claim every low: Int, high: Int, number: Int {
-    if succeeds and is_passed_over(number, low, high, items, book) {
+    if succeeds and is_passed_over(number, low, high, items, shape) {
       not pages.numbers(result).has(number)
     }
   }
 
   if not items.has(:dots) { return pages.typed(items) }
 
-  gaps = gaps_in(items, book)
-  runs = take_runs(gaps, items, book)
-  seen = spliced(items, runs, book)
-  if first_unclear(gaps, runs, seen, book) is some(page) { fail ListError.unclear_dots(page) }
+  gaps = gaps_in(items, shape)
+  runs = take_runs(gaps, items, shape)
+  seen = spliced(items, runs, shape)
+  if first_unclear(gaps, runs, seen, shape) is some(page) { fail ListError.unclear_dots(page) }
 
   prove every low: Int, high: Int, number: Int {
-    if is_passed_over(number, low, high, items, book) { not pages.numbers(seen).has(number) }
+    if is_passed_over(number, low, high, items, shape) { not pages.numbers(seen).has(number) }
   } by {
-    passed_over_is_untaken(number, low, high, items, book, gaps, runs)
+    passed_over_is_untaken(number, low, high, items, shape, gaps, runs)
     is_never_added(number, items, runs, items.size)
   }
 
@@ -67,11 +67,11 @@ spec fn keeps_typed(seen: [Page], items: [Item]) -> Bool {
     == items.filter(item => item is not :dots)
 }
 
-spec fn adds_each_once(seen: [Page], items: [Item], book: Shape) -> Bool {
+spec fn adds_each_once(seen: [Page], items: [Item], shape: Shape) -> Bool {
   every at, page in seen {
     if not is_typed(page.number, items) {
       page.head is :up
-        and book.has_page(page.number)
+        and shape.has_page(page.number)
         and every earlier in 0..at { seen[earlier].number != page.number }
     }
   }
@@ -80,49 +80,50 @@ spec fn adds_each_once(seen: [Page], items: [Item], book: Shape) -> Bool {
 // Whether she didn't type this page, but typed a lower one at `low` and a higher one at `high`,
 // with no dots between them. No dots lie between a page below it and one above it, and any dots
 // after those two lead only to pages that are higher still.
-spec fn is_passed_over(number: Int, low: Int, high: Int, items: [Item], book: Shape) -> Bool {
+spec fn is_passed_over(number: Int, low: Int, high: Int, items: [Item], shape: Shape) -> Bool {
   not is_typed(number, items)
     and items.get(low) is some(:page(lower))
     and items.get(high) is some(:page(higher))
-    and book.first_page <= lower.number < number < higher.number < book.end()
+    and shape.first_page <= lower.number < number < higher.number < shape.end()
     and every at, item in items {
       if item is :dots {
-        not (page_before(at, items, book) is some(before)
-            and before < number < page_after(at, items, book))
+        not (page_before(at, items, shape) is some(before)
+            and before < number < page_after(at, items, shape))
           and (at < min(low, high)
-            or (max(low, high) < at and higher.number < lowest_from(at, items, book)))
+            or (max(low, high) < at and higher.number < lowest_from(at, items, shape)))
       }
     }
 }
 
 // For each item, the gap that it fills. Dots with no page of the book between them act as one, so
 // only the first of them has a gap.
-fn gaps_in(items: [Item], book: Shape) -> List<Gap?> {
-  proved require book.is_in_range()
-  claim result.size == items.size and every at, gap in result { is_gap_at(gap, at, items, book) }
+fn gaps_in(items: [Item], shape: Shape) -> List<Gap?> {
+  proved require shape.is_in_range()
+  claim result.size == items.size and every at, gap in result { is_gap_at(gap, at, items, shape) }
 
-  var after = book.last_page() + 1, lowest_after = after
+  var after = shape.last_page() + 1, lowest_after = after
   var ahead = List.filled(items.size, (after, lowest_after))
   for at, item in reverse items {
-    invariant after == page_after(at, items, book) and lowest_after == lowest_from(at, items, book)
+    invariant after == page_after(at, items, shape)
+      and lowest_after == lowest_from(at, items, shape)
     invariant ahead.size == items.size and every done in at..items.size {
-      ahead[done].0 == page_after(done, items, book)
-        and ahead[done].1 == lowest_from(done, items, book)
+      ahead[done].0 == page_after(done, items, shape)
+        and ahead[done].1 == lowest_from(done, items, shape)
     }
 
-    if item is :page(page) and book.includes(page.number) {
+    if item is :page(page) and shape.includes(page.number) {
       (after, lowest_after) = (page.number, min(page.number, lowest_after))
     }
 
     ahead[at] = (after, lowest_after)
   }
 
-  var gaps = List<Gap?>(), last: Int? = book.first_page - 1
+  var gaps = List<Gap?>(), last: Int? = shape.first_page - 1
   for at, item in items {
-    invariant last == page_before(at, items, book)
-    invariant gaps.size == at and every done, gap in gaps { is_gap_at(gap, done, items, book) }
+    invariant last == page_before(at, items, shape)
+    invariant gaps.size == at and every done, gap in gaps { is_gap_at(gap, done, items, shape) }
 
-    if item is :page(page) and book.includes(page.number) { last = page.number }
+    if item is :page(page) and shape.includes(page.number) { last = page.number }
     if item is :dots and last is some(before) {
       gaps.push(Gap { before, after: ahead[at].0, lowest_after: ahead[at].1 })
       last = none
@@ -134,43 +135,43 @@ fn gaps_in(items: [Item], book: Shape) -> List<Gap?> {
   gaps
 }
 
-spec fn is_gap_at(found: Gap?, at: Int, items: [Item], book: Shape) -> Bool {
-  gap = found else return items.get(at) is not some(:dots) or page_before(at, items, book) is none
+spec fn is_gap_at(found: Gap?, at: Int, items: [Item], shape: Shape) -> Bool {
+  gap = found else return items.get(at) is not some(:dots) or page_before(at, items, shape) is none
   items.get(at) is some(:dots)
-    and page_before(at, items, book) == gap.before
-    and page_after(at, items, book) == gap.after
-    and lowest_from(at, items, book) == gap.lowest_after
+    and page_before(at, items, shape) == gap.before
+    and page_after(at, items, shape) == gap.after
+    and lowest_from(at, items, shape) == gap.lowest_after
 }
 
 // The last of the book's pages that's typed before `at`, or none if there are dots since.
-spec fn page_before(at: Int, items: [Item], book: Shape) -> Int? {
+spec fn page_before(at: Int, items: [Item], shape: Shape) -> Int? {
   claim if result is some(number) {
-    number == book.first_page - 1 or (book.has_page(number) and is_typed(number, items))
+    number == shape.first_page - 1 or (shape.has_page(number) and is_typed(number, items))
   }
 
-  if not (0 < at <= items.size) { return book.first_page - 1 }
+  if not (0 < at <= items.size) { return shape.first_page - 1 }
   :page(page) = items[at - 1] else return none
-  if book.has_page(page.number) { page.number } else { page_before(at - 1, items, book) }
+  if shape.has_page(page.number) { page.number } else { page_before(at - 1, items, shape) }
 }
 
 // The next of the book's pages that's typed from `at` on, or else the page after its last.
-spec fn page_after(at: Int, items: [Item], book: Shape) -> Int {
-  claim result == book.end() or (book.has_page(result) and is_typed(result, items))
+spec fn page_after(at: Int, items: [Item], shape: Shape) -> Int {
+  claim result == shape.end() or (shape.has_page(result) and is_typed(result, items))
   decreases items.size - at
 
-  if not (0 <= at < items.size) { return book.end() }
-  if items[at] is :page(page) and book.has_page(page.number) { return page.number }
-  page_after(at + 1, items, book)
+  if not (0 <= at < items.size) { return shape.end() }
+  if items[at] is :page(page) and shape.has_page(page.number) { return page.number }
+  page_after(at + 1, items, shape)
 }
 
 // The lowest of the book's pages that's typed from `at` on, or else the page after its last.
-spec fn lowest_from(at: Int, items: [Item], book: Shape) -> Int {
-  claim min(book.first_page, book.end()) <= result <= book.end()
+spec fn lowest_from(at: Int, items: [Item], shape: Shape) -> Int {
+  claim min(shape.first_page, shape.end()) <= result <= shape.end()
   decreases items.size - at
 
-  if not (0 <= at < items.size) { return book.end() }
-  later = lowest_from(at + 1, items, book)
-  if items[at] is :page(page) and book.has_page(page.number) {
+  if not (0 <= at < items.size) { return shape.end() }
+  later = lowest_from(at + 1, items, shape)
+  if items[at] is :page(page) and shape.has_page(page.number) {
     min(page.number, later)
   } else {
     later
@@ -178,9 +179,9 @@ spec fn lowest_from(at: Int, items: [Item], book: Shape) -> Int {
 }
 
 // The run that fills each gap.
-fn take_runs(gaps: [Gap?], items: [Item], book: Shape) -> List<Run?> {
-  proved require book.is_in_range() and every at, gap in gaps { is_gap_at(gap, at, items, book) }
-  claim result.size == gaps.size and are_apart(result, items, book)
+fn take_runs(gaps: [Gap?], items: [Item], shape: Shape) -> List<Run?> {
+  proved require shape.is_in_range() and every at, gap in gaps { is_gap_at(gap, at, items, shape) }
+  claim result.size == gaps.size and are_apart(result, items, shape)
   claim every at, gap in gaps { (gap is none) == (result[at] is none) }
 
   // A run joins the pages on both sides of it, unless a page between them is spoken for.
@@ -190,7 +191,7 @@ fn take_runs(gaps: [Gap?], items: [Item], book: Shape) -> List<Run?> {
 
   // Any other goes back from the lowest page that follows, as far as it can.
   claim every at, gap in gaps {
-    result[at] is none or closes(result[at], gap) or goes_back(at, gaps, result, items, book)
+    result[at] is none or closes(result[at], gap) or goes_back(at, gaps, result, items, shape)
   }
 
   var listed = Set.of(pages.typed(items).map(page => page.number))
@@ -199,31 +200,31 @@ fn take_runs(gaps: [Gap?], items: [Item], book: Shape) -> List<Run?> {
   // Runs that have both ends typed go first, so that no other dots can take their pages.
   for at, found in gaps {
     invariant runs.size == gaps.size and every later in at..runs.size { runs[later] is none }
-    invariant are_apart(runs, items, book) and is_tally(listed, runs, items)
+    invariant are_apart(runs, items, shape) and is_tally(listed, runs, items)
     invariant every done in 0..at {
       closes(runs[done], gaps[done]) or (runs[done] is none and is_blocked(done, gaps, runs, items))
     }
 
     gap = found else continue
-    run = free_run_below(gap.after, listed, book)
+    run = free_run_below(gap.after, listed, shape)
     if run.from == gap.before + 1 { record(run, at, edit runs, edit listed) }
   }
 
   spec closed = runs
   for at, found in gaps {
     invariant runs.size == gaps.size
-    invariant are_apart(runs, items, book) and is_tally(listed, runs, items)
+    invariant are_apart(runs, items, shape) and is_tally(listed, runs, items)
     invariant every other, gap in gaps {
       if other >= at or gap is none or closed[other] is not none {
         runs[other] == closed[other]
       } else {
-        not closes(runs[other], gap) and goes_back(other, gaps, runs, items, book)
+        not closes(runs[other], gap) and goes_back(other, gaps, runs, items, shape)
       }
     }
 
     gap = found else continue
     if runs[at] is none {
-      record(free_run_below(gap.lowest_after, listed, book), at, edit runs, edit listed)
+      record(free_run_below(gap.lowest_after, listed, shape), at, edit runs, edit listed)
     }
   }
 
@@ -248,23 +249,25 @@ spec fn is_blocked(at: Int, gaps: [Gap?], runs: [Run?], items: [Item]) -> Bool {
 
 // Whether this run ends just below the lowest page after its gap, and goes back to the book's first
 // page, or to one that's typed or was taken before its turn.
-spec fn goes_back(at: Int, gaps: [Gap?], runs: [Run?], items: [Item], book: Shape) -> Bool {
+spec fn goes_back(at: Int, gaps: [Gap?], runs: [Run?], items: [Item], shape: Shape) -> Bool {
   gaps.size == runs.size
     and gaps.get(at) is some(some(gap))
     and runs[at] is some(run)
     and run.to == gap.lowest_after
-    and (run.from == book.first_page or is_typed(run.from - 1, items) or any other in 0..runs.size {
-      takes(runs[other], run.from - 1) and (other < at or closes(runs[other], gaps[other]))
-    })
+    and (run.from == shape.first_page
+      or is_typed(run.from - 1, items)
+      or any other in 0..runs.size {
+        takes(runs[other], run.from - 1) and (other < at or closes(runs[other], gaps[other]))
+      })
 }
 
 spec fn takes(run: Run?, number: Int) -> Bool { run is some(it) and it.from <= number < it.to }
 
 // Whether they have only untyped pages of the book, and no two have the same page.
-spec fn are_apart(runs: [Run?], items: [Item], book: Shape) -> Bool {
+spec fn are_apart(runs: [Run?], items: [Item], shape: Shape) -> Bool {
   every at, found in runs {
     if found is some(run) {
-      book.first_page <= run.from <= run.to <= book.end() and every number in run.from..run.to {
+      shape.first_page <= run.from <= run.to <= shape.end() and every number in run.from..run.to {
         not is_typed(number, items)
           and every other in 0..runs.size { other == at or not takes(runs[other], number) }
       }
@@ -280,14 +283,14 @@ spec fn is_tally(listed: Set<Int>, runs: [Run?], items: [Item]) -> Bool {
 }
 
 // The unbroken run of the book's unlisted pages that ends just below `to`. It may be empty.
-fn free_run_below(to: Int, listed: Set<Int>, book: Shape) -> Run {
-  proved require book.first_page <= to
-  claim book.first_page <= result.from <= to and result.to == to
+fn free_run_below(to: Int, listed: Set<Int>, shape: Shape) -> Run {
+  proved require shape.first_page <= to
+  claim shape.first_page <= result.from <= to and result.to == to
   claim every number in result.from..to { not listed.has(number) }
-  claim result.from == book.first_page or listed.has(result.from - 1)
+  claim result.from == shape.first_page or listed.has(result.from - 1)
 
   var from = to
-  while from > book.first_page and not listed.has(from - 1) { from -= 1 }
+  while from > shape.first_page and not listed.has(from - 1) { from -= 1 }
 
   Run { from, to }
 }
@@ -308,9 +311,9 @@ fn record(run: Run, at: Int, edit runs: List<Run?>, edit listed: Set<Int>) {
 }
 
 // The list with each run in the place of its dots.
-fn spliced(items: [Item], runs: [Run?], book: Shape) -> List<Page> {
-  proved require runs.size == items.size and are_apart(runs, items, book)
-  claim keeps_typed(result, items) and adds_each_once(result, items, book)
+fn spliced(items: [Item], runs: [Run?], shape: Shape) -> List<Page> {
+  proved require runs.size == items.size and are_apart(runs, items, shape)
+  claim keeps_typed(result, items) and adds_each_once(result, items, shape)
   claim pages.numbers(result) == in_full(items, runs, items.size)
 
   var seen = List<Page>()
@@ -345,21 +348,21 @@ spec fn in_full(items: [Item], runs: [Run?], count: Int) -> [Int] {
 }
 
 // The first typed page that the run beside it doesn't join, and can't be trusted to part from.
-fn first_unclear(gaps: [Gap?], runs: [Run?], seen: [Page], book: Shape) -> Int? {
-  proved require book.is_in_range() and runs.size == gaps.size
-  claim (result is none) == every at, gap in gaps { is_clear(gap, runs[at], seen, book) }
+fn first_unclear(gaps: [Gap?], runs: [Run?], seen: [Page], shape: Shape) -> Int? {
+  proved require shape.is_in_range() and runs.size == gaps.size
+  claim (result is none) == every at, gap in gaps { is_clear(gap, runs[at], seen, shape) }
 
   listed = Set.of(seen.map(page => page.number))
   prove every number: Int { listed.has(number) == pages.numbers(seen).has(number) }
   for at, found in gaps {
-    invariant every earlier in 0..at { is_clear(gaps[earlier], runs[earlier], seen, book) }
+    invariant every earlier in 0..at { is_clear(gaps[earlier], runs[earlier], seen, shape) }
 
     (some(gap), some(run)) = (found, runs[at]) else continue
-    if run.from != gap.before + 1 and not is_clean_break(run.from, gap.before, listed, book) {
+    if run.from != gap.before + 1 and not is_clean_break(run.from, gap.before, listed, shape) {
       return gap.before
     }
 
-    if run.to != gap.after and not is_clean_break(run.to, gap.after, listed, book) {
+    if run.to != gap.after and not is_clean_break(run.to, gap.after, listed, shape) {
       return gap.after
     }
   }
@@ -369,24 +372,24 @@ fn first_unclear(gaps: [Gap?], runs: [Run?], seen: [Page], book: Shape) -> Int? 
 
 // Whether each end of the run joins its typed page, or else lies between gatherings, beside a page
 // that has both its neighbours.
-spec fn is_clear(found: Gap?, taken: Run?, seen: [Page], book: Shape) -> Bool {
+spec fn is_clear(found: Gap?, taken: Run?, seen: [Page], shape: Shape) -> Bool {
   (some(gap), some(run)) = (found, taken) else return true
   (run.from == gap.before + 1
-      or (book.is_start(run.from) and has_neighbours(gap.before, seen, book)))
-    and (run.to == gap.after or (book.is_start(run.to) and has_neighbours(gap.after, seen, book)))
+      or (shape.is_start(run.from) and has_neighbours(gap.before, seen, shape)))
+    and (run.to == gap.after or (shape.is_start(run.to) and has_neighbours(gap.after, seen, shape)))
 }
 
-spec fn has_neighbours(page: Int, seen: [Page], book: Shape) -> Bool {
-  (pages.numbers(seen).has(page - 1) or not book.has_page(page - 1))
-    and (pages.numbers(seen).has(page + 1) or not book.has_page(page + 1))
+spec fn has_neighbours(page: Int, seen: [Page], shape: Shape) -> Bool {
+  (pages.numbers(seen).has(page - 1) or not shape.has_page(page - 1))
+    and (pages.numbers(seen).has(page + 1) or not shape.has_page(page + 1))
 }
 
 // Whether a run may begin or stop just below `edge`, though it doesn't join the page that's typed
 // on that side. Inside a gathering it might be supplying a lost leaf, and if the typed page lacks a
 // neighbour, she may have meant the dots to run on from there.
-fn is_clean_break(edge: Int, typed: Int, listed: Set<Int>, book: Shape) -> Bool {
-  proved require book.is_in_range()
+fn is_clean_break(edge: Int, typed: Int, listed: Set<Int>, shape: Shape) -> Bool {
+  proved require shape.is_in_range()
 
-  book.starts_gathering(edge)
-    and [typed - 1, typed + 1].all(number => listed.has(number) or not book.includes(number))
+  shape.starts_gathering(edge)
+    and [typed - 1, typed + 1].all(number => listed.has(number) or not shape.includes(number))
 }

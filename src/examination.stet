@@ -10,7 +10,7 @@ import ./pages { ListError }
 import ./plan { Plan }
 import ./stretch { Stretch }
 
-pub type Outcome = blank | unreadable(ListError) | judged(List<Frozen<Stretch>>)
+pub type Outcome = blank | refused(ListError) | judged(List<Frozen<Stretch>>)
 
 pub type Examination {
   pub readonly plan: Plan,
@@ -67,9 +67,9 @@ fn judge(plan: Plan, intended: Bundle, listed: Str, known: Known) -> Outcome {
 
   claim if result is :judged(stretches) { have_each_gathering(stretches, plan.shape.gatherings) }
 
-  items = pages.parse(listed) catch problem { return :unreadable(problem) }
+  items = pages.parse(listed) catch problem { return :refused(problem) }
   if items.is_empty() { return :blank }
-  seen = dots.fill(items, plan.shape) catch problem { return :unreadable(problem) }
+  seen = dots.fill(items, plan.shape) catch problem { return :refused(problem) }
   :judged(collate(plan, intended.pages(), seen, known))
 }
 

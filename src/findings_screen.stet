@@ -97,14 +97,15 @@ fn show_opening(paragraphs: [Run], follows_another: Bool = false) {
 
 fn joins_picture(examined: Examination, choice: Finding?) -> Frame {
   plan = examined.plan
-  (title, book) = match choice?.mistake {
+  (title, all_leaves) = match choice?.mistake {
     some(made) => ("Joined, after this mistake", made.job(plan).book(plan).leaves())
     none => ("Joined, as intended", examined.intended.leaves())
   }
 
-  Finding { fault, .. } = choice else return joins.draw(title, book, bundle.conjugates(book))
+  Finding { fault, .. } =
+    choice else return joins.draw(title, all_leaves, bundle.conjugates(all_leaves))
   size = plan.shape.gathering_leaves()
-  leaves = book[fault.first * size..fault.end() * size]
+  leaves = all_leaves[fault.first * size..fault.end() * size]
   missing = if fault.verdict is :incomplete(inventory) { inventory.missing_leaves } else { [] }
   joins.draw(title, leaves, bundle.conjugates(leaves), missing)
 }

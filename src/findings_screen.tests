@@ -118,8 +118,8 @@ test "each explanation is shown with the model's joins and single leaves" (
 }
 
 // How each sentence about these leaves should start, if the book should have had these pages.
-fn losses_modelled(book: Shape, sound: [Page], missing: [Int]) -> List<Text> {
-  size = book.gathering_leaves()
+fn losses_modelled(shape: Shape, sound: [Page], missing: [Int]) -> List<Text> {
+  size = shape.gathering_leaves()
   whole = missing.map(at => at / size).filter(it => missing.count(at => at / size == it) == size)
   var named = List<Text>()
   for at in missing {
@@ -129,7 +129,7 @@ fn losses_modelled(book: Shape, sound: [Page], missing: [Int]) -> List<Text> {
     } else if at % size == 0 and not whole.has(first - 1) {
       var end = first
       while whole.has(end) { end += 1 }
-      range = "(pages {book.first_page + 2 * at}-{book.first_page + 2 * end * size - 1})"
+      range = "(pages {shape.first_page + 2 * at}-{shape.first_page + 2 * end * size - 1})"
       named.push(
         if end == first + 1 {
           "Gathering {end} {range} is missing"

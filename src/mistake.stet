@@ -227,18 +227,18 @@ fn strayings(plan: Plan, first: Int, last: Int) -> List<Mistake> {
   var found = List<Mistake>()
   if last != first + 1 { return found }
 
-  for section, part in plan.shape.sections() {
+  for at, section in plan.shape.sections() {
     invariant every mistake: Mistake {
       found.has(mistake)
         == (mistake is :strayed(stray)
-          and stray.section < section
+          and stray.section < at
           and mistake.is_known(plan)
           and mistake.span() == (first, last))
     }
 
-    if part.piece is :strip {
-      found.push(:strayed(Stray { home: first, section, host: last }))
-      found.push(:strayed(Stray { home: last, section, host: first }))
+    if section.piece is :strip {
+      found.push(:strayed(Stray { home: first, section: at, host: last }))
+      found.push(:strayed(Stray { home: last, section: at, host: first }))
     }
   }
 
@@ -340,7 +340,8 @@ fn folding_slips_of(plan: Plan, section: Int, piece: Piece) -> List<Slip> {
   var found = List<Slip>()
   for fold in 0..count {
     invariant every slip: Slip {
-      found.has(slip) == (slip is :fold_reversed(part, at) and part == section and 0 <= at < fold)
+      found.has(slip)
+        == (slip is :fold_reversed(folded, at) and folded == section and 0 <= at < fold)
     }
 
     found.push(:fold_reversed(section, fold))
@@ -351,7 +352,7 @@ fn folding_slips_of(plan: Plan, section: Int, piece: Piece) -> List<Slip> {
     invariant every slip: Slip {
       found.has(slip)
         == (reversals.has(slip)
-          or (slip is :wrong_flap(part, at) and part == section and 0 <= at < fold))
+          or (slip is :wrong_flap(folded, at) and folded == section and 0 <= at < fold))
     }
 
     found.push(:wrong_flap(section, fold))
@@ -361,7 +362,7 @@ fn folding_slips_of(plan: Plan, section: Int, piece: Piece) -> List<Slip> {
   for fold in 0..count - 1 {
     invariant every slip: Slip {
       found.has(slip) == match slip {
-        :folds_swapped(part, at) => part == section and at < fold and slip.is_in_folding(plan)
+        :folds_swapped(folded, at) => folded == section and at < fold and slip.is_in_folding(plan)
         else => unswapped.has(slip)
       }
     }

@@ -5,18 +5,18 @@ import ./walk { Walk }
 import ./wording
 
 pub fn done(walk: Walk) -> Text {
-  book = walk.plan.shape
+  shape = walk.plan.shape
   match walk.stage() {
     :uncut(gathering, sheet) => laying(walk, gathering, sheet)
     :folding(gathering, section, packet) => folding(walk, gathering, section, packet)
     :picked_up(gathering, section) => {
       held = walk.job.gatherings[gathering].section(walk.plan, gathering, section)
-      "Pick up {wording.section(book, section)}, and hold it {holding(held.pages())}."
+      "Pick up {wording.section(shape, section)}, and hold it {holding(held.pages())}."
     }
     :nested(gathering, count) => {
       nesting = walk.job.gatherings[gathering].nesting
       (last, added) = (nesting[count - 2], nesting[count - 1])
-      (name, other) = (wording.section(book, added.index), wording.section(book, last.index))
+      (name, other) = (wording.section(shape, added.index), wording.section(shape, last.index))
       if added.position is :inside {
         "Nest {name} inside {other}."
       } else {
@@ -26,7 +26,7 @@ pub fn done(walk: Walk) -> Text {
     :turned(gathering) if walk.job.gatherings[gathering].is_inside_out =>
       "Fold the gathering inside out, bending all its pieces back on the spine."
     :turned(_) => "Turn the gathering upside down."
-    :strayed(stray) => "Nest {wording.section(book, stray.section)} from gathering {stray.home + 1} in the middle of gathering {stray.host + 1}."
+    :strayed(stray) => "Nest {wording.section(shape, stray.section)} from gathering {stray.home + 1} in the middle of gathering {stray.host + 1}."
     :gathered => "Put the gatherings together."
     :opened => "Sew through the spine, and cut the other folds open."
   }

@@ -325,13 +325,13 @@ pub fn Plan.reshape(edit self, shape: Shape) {
 }
 
 // Whether it has the book's sheets, folds and layout, and starts at that gathering of the book.
-pub spec fn Plan.is_excerpt_of(self, book: Plan, first: Int) -> Bool {
-  @shape.first_page == book.shape.start_of(first)
+pub spec fn Plan.is_excerpt_of(self, whole: Plan, first: Int) -> Bool {
+  @shape.first_page == whole.shape.start_of(first)
     and @shape
-      == Shape { ..book.shape, gatherings: @shape.gatherings, first_page: @shape.first_page }
-    and @main_folds == book.main_folds
-    and @strip_folds == book.strip_folds
-    and @layout == book.layout
+      == Shape { ..whole.shape, gatherings: @shape.gatherings, first_page: @shape.first_page }
+    and @main_folds == whole.main_folds
+    and @strip_folds == whole.strip_folds
+    and @layout == whole.layout
 }
 
 // The plan for the gatherings `first..end`, as though only they were being checked.

@@ -24,9 +24,9 @@ pub fn headline(examined: Examination) -> Run {
         picture.plain,
       )
     }
-    :unreadable(:unreadable(word)) => ("\"{word}\" isn't a page or a run of pages.", picture.alarm)
-    :unreadable(:too_long) => ("That's more pages than any book here can have.", picture.alarm)
-    :unreadable(:unclear_dots(page)) => (
+    :refused(:unreadable(word)) => ("\"{word}\" isn't a page or a run of pages.", picture.alarm)
+    :refused(:too_long) => ("That's more pages than any book here can have.", picture.alarm)
+    :refused(:unclear_dots(page)) => (
       "The dots beside {page} are unclear. Type both ends of each run, as in 1 ... 16.",
       picture.alarm,
     )
@@ -36,9 +36,9 @@ pub fn headline(examined: Examination) -> Run {
   Run { text, style }
 }
 
-fn faults_headline(book: Shape, faults: [Frozen<Stretch>]) -> (Text, Style) {
+fn faults_headline(shape: Shape, faults: [Frozen<Stretch>]) -> (Text, Style) {
   if faults.size > 1 {
-    extent = "{gathering_count(faults)} of {book.gatherings} gatherings"
+    extent = "{gathering_count(faults)} of {shape.gatherings} gatherings"
     return ("{faults.size} faults, in {extent}.", picture.alarm)
   }
 
@@ -70,11 +70,11 @@ fn inventory_headline(inventory: Inventory) -> Text {
 }
 
 // Where one of the faults is, and its verdict, unless the headline is enough.
-pub fn heading(book: Shape, faults: [Frozen<Stretch>], at: Int) -> List<Run> {
-  if book.gatherings == 1 { return [] }
+pub fn heading(shape: Shape, faults: [Frozen<Stretch>], at: Int) -> List<Run> {
+  if shape.gatherings == 1 { return [] }
 
   fault = faults[at]
-  place = wording.gatherings(book, fault.first, fault.end())
+  place = wording.gatherings(shape, fault.first, fault.end())
   if faults.size == 1 {
     return [Run { text: wording.capitalized(place), style: picture.strong }]
   }
@@ -85,8 +85,8 @@ pub fn heading(book: Shape, faults: [Frozen<Stretch>], at: Int) -> List<Run> {
 }
 
 // How many gatherings lie outside the faults, if any do.
-pub fn remainder(book: Shape, faults: [Frozen<Stretch>]) -> Text? {
-  count = book.gatherings - gathering_count(faults)
+pub fn remainder(shape: Shape, faults: [Frozen<Stretch>]) -> Text? {
+  count = shape.gatherings - gathering_count(faults)
   if count == 0 { return none }
   subject = if count == 1 { "gathering is" } else { "{count} gatherings are" }
   "The other {subject} complete and in order."
@@ -123,7 +123,7 @@ pub fn details(examined: Examination, stretch: Stretch) -> List<Text> {
   }
 }
 
-fn inventory_details(book: Shape, stretch: Stretch, inventory: Inventory) -> List<Text> {
+fn inventory_details(whole: Shape, stretch: Stretch, inventory: Inventory) -> List<Text> {
   var paragraphs = List<Text>()
   for (numbers, title) in [
     (inventory.skipped_pages, "Not listed, though the other side of the leaf is"),
@@ -131,28 +131,28 @@ fn inventory_details(book: Shape, stretch: Stretch, inventory: Inventory) -> Lis
     (inventory.foreign_pages, "Not among these gatherings' pages"),
   ] {
     runs = pages.format(numbers.map(number => Page { number }))
-    for part in runs.words().list().chunks(max_runs) {
-      paragraphs.push("{title}: {part.join(" ")}.")
+    for some_runs in runs.words().list().chunks(max_runs) {
+      paragraphs.push("{title}: {some_runs.join(" ")}.")
     }
   }
 
   if not pages.follows(stretch.seen, stretch.plan.shape.pages_in_order()) {
-    whole = match stretch.plan.shape.gatherings {
-      count if count == book.gatherings => "copy"
+    unit = match stretch.plan.shape.gatherings {
+      count if count == whole.gatherings => "copy"
       1 => "gathering"
       else => "run of gatherings"
     }
 
     paragraphs.push(
-      "The pages are also jumbled, but a mistake is offered only for a complete {whole}."
+      "The pages are also jumbled, but a mistake is offered only for a complete {unit}."
     )
   }
 
-  paragraphs + losses(book, stretch, inventory.missing_leaves)
+  paragraphs + losses(whole, stretch, inventory.missing_leaves)
 }
 
 // A sentence for each run of gatherings that's wholly missing, and for each other missing leaf.
-fn losses(book: Shape, stretch: Stretch, missing: [Int]) -> List<Text> {
+fn losses(whole: Shape, stretch: Stretch, missing: [Int]) -> List<Text> {
   (shape, intended) = (stretch.plan.shape, stretch.intended())
   leaves = intended.leaves()
   partners = bundle.conjugates(leaves)
@@ -164,7 +164,7 @@ fn losses(book: Shape, stretch: Stretch, missing: [Int]) -> List<Text> {
   var paragraphs = List<Text>(), first = stretch.first
   for run in missing_from.chunks_by(lost => lost.size == shape.gathering_leaves()) {
     if run[0].size == shape.gathering_leaves() {
-      name = wording.capitalized(wording.gatherings(book, first, first + run.size))
+      name = wording.capitalized(wording.gatherings(whole, first, first + run.size))
       paragraphs.push("{name} {if run.size == 1 { "is" } else { "are" }} missing.")
     } else {
       for at in run.flat_map(lost => lost) {

@@ -73,13 +73,13 @@ fn StepsScreen.show_next_match(edit self, examined: Examination, edit notice: Te
 }
 
 fn StepsScreen.show_caption(self) {
-  book = @walk.plan.shape
+  shape = @walk.plan.shape
   if @walk.mistake is some(made) {
     ui.text(wording.mistake(@walk.plan, made), style: picture.muted)
   }
 
   place = match @walk.stage().gathering() {
-    some(index) if book.gatherings > 1 => ", gathering {index + 1}"
+    some(index) if shape.gatherings > 1 => ", gathering {index + 1}"
     else => ""
   }
 
@@ -108,7 +108,7 @@ fn pictures(walk: Walk) -> List<Frame> {
       unopened(job.gatherings[gathering].section(plan, gathering, section))
     :nested(gathering, count) => unopened(job.gatherings[gathering].nested(plan, gathering, count))
     :turned(gathering) => unopened(job.gatherings[gathering].gathered(plan, gathering))
-    :strayed(stray) => unopened(job.part(plan, stray.host))
+    :strayed(stray) => unopened(job.sewn_gathering(plan, stray.host))
     :gathered => [joins.draw_unopened(walk.bound_leaves())]
     :opened => {
       leaves = walk.bound_leaves()

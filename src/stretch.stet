@@ -19,11 +19,11 @@ pub type Stretch {
   claim (@verdict is :in_order) == are_in_order(@plan.shape, @seen)
 
 // Judges these pages as a copy of the book's gatherings `first..end`.
-pub fn Stretch.new(book: Plan, first: Int, end: Int, seen: [Page]) -> Stretch {
+pub fn Stretch.new(whole: Plan, first: Int, end: Int, seen: [Page]) -> Stretch {
   claim result.first == first and result.plan.shape.gatherings == end - first
-  claim result.plan.is_excerpt_of(book, first) and result.seen == seen
+  claim result.plan.is_excerpt_of(whole, first) and result.seen == seen
 
-  plan = book.excerpt(first, end)
+  plan = whole.excerpt(first, end)
   Stretch { first, verdict: diagnose(plan, seen), plan, seen: copy seen }
 }
 

@@ -1,5 +1,5 @@
 // A binder's job, taken one step at a time in either direction.
-import ./bindery { Job, Stray }
+import ./bindery { Job, SectionWork, Stray }
 import ./bundle { BoundLeaf }
 import ./mistake { Mistake }
 import ./paper { Fold, Packet }
@@ -64,9 +64,9 @@ pub fn Walk.through(plan: Plan, mistake: Mistake?, first: Int, end: Int) -> Walk
 fn stages_of(plan: Plan, job: Job, gathering: Int) -> List<Stage> {
   work = job.gatherings[gathering]
   var stages = List<Stage>()
-  for index, part in work.sections {
-    if plan.shape.strip is not none and part.section.piece is :main {
-      stages.push(:uncut(gathering, part.section.sheet))
+  for index, SectionWork { section, .. } in work.sections {
+    if plan.shape.strip is not none and section.piece is :main {
+      stages.push(:uncut(gathering, section.sheet))
     }
 
     stages.push(:folding(gathering, index, work.laid_piece(plan, gathering, index)))

@@ -18,15 +18,15 @@ pub fn refusal(reason: Refusal) -> Text {
 }
 
 // As in "the top half", "the left column" or "the bottom 2 rows".
-pub fn strip(extent: Extent, part: Strip) -> Text {
-  line = if part.edge.is_side() { "column" } else { "row" }
-  size = match part.width {
-    width if 2 * width == extent.across(part.edge) => "half"
+pub fn strip(extent: Extent, taken: Strip) -> Text {
+  line = if taken.edge.is_side() { "column" } else { "row" }
+  size = match taken.width {
+    width if 2 * width == extent.across(taken.edge) => "half"
     1 => Text(line)
-    else => "{part.width} {line}s"
+    else => "{taken.width} {line}s"
   }
 
-  "the {part.edge.name} {size}"
+  "the {taken.edge.name} {size}"
 }
 
 // As in "the right half over the left".
@@ -48,48 +48,48 @@ pub table turn(how: Turn) -> Str {
   :end_for_end       => "swung round end for end"
 }
 
-pub fn sheet(book: Shape, index: Int) -> Text {
-  if book.sheets == 1 { "the sheet" } else { "sheet {index + 1}" }
+pub fn sheet(shape: Shape, index: Int) -> Text {
+  if shape.sheets == 1 { "the sheet" } else { "sheet {index + 1}" }
 }
 
-pub fn section(book: Shape, index: Int) -> Text {
-  part = book.sections()[index]
-  if book.strip is none { return sheet(book, part.sheet) }
-  piece = if part.piece is :main { "main piece" } else { "strip" }
-  if book.sheets == 1 { "the {piece}" } else { "{sheet(book, part.sheet)}'s {piece}" }
+pub fn section(shape: Shape, index: Int) -> Text {
+  named = shape.sections()[index]
+  if shape.strip is none { return sheet(shape, named.sheet) }
+  piece = if named.piece is :main { "main piece" } else { "strip" }
+  if shape.sheets == 1 { "the {piece}" } else { "{sheet(shape, named.sheet)}'s {piece}" }
 }
 
-pub fn gathering(book: Shape, index: Int) -> Text { gatherings(book, index, index + 1) }
+pub fn gathering(shape: Shape, index: Int) -> Text { gatherings(shape, index, index + 1) }
 
 // The gatherings `first..end`, as in "gatherings 4-5 (pages 49-80)".
-pub fn gatherings(book: Shape, first: Int, end: Int) -> Text {
+pub fn gatherings(shape: Shape, first: Int, end: Int) -> Text {
   name = if end == first + 1 { "gathering {end}" } else { "gatherings {first + 1}-{end}" }
-  "{name} (pages {book.first_page_of(first)}-{book.first_page_of(end) - 1})"
+  "{name} (pages {shape.first_page_of(first)}-{shape.first_page_of(end) - 1})"
 }
 
 pub fn capitalized(text: Str) -> Text { text[..1].upper_ascii() + text[1..] }
 
 // A sentence that says what went wrong.
 pub fn mistake(plan: Plan, made: Mistake) -> Text {
-  book = plan.shape
+  shape = plan.shape
   capitalized(match made {
-    :within(index, what) => "{place(book, index)}{slip(plan, what)}."
+    :within(index, what) => "{place(shape, index)}{slip(plan, what)}."
     :upended(index, what, pieces) => {
-      names = pieces.sections().map(at => section(book, at)).join(" and ")
-      "{place(book, index)}{slip(plan, what)}, and {names} went in the other way up."
+      names = pieces.sections().map(at => section(shape, at)).join(" and ")
+      "{place(shape, index)}{slip(plan, what)}, and {names} went in the other way up."
     }
     :misgathered(how) =>
-      "{shuffle(how, "bound after", "bound before", index => gathering(book, index))}."
-    :tucked(guest, host) => "{gathering(book, guest)} was tucked inside {gathering(book, host)}."
+      "{shuffle(how, "bound after", "bound before", index => gathering(shape, index))}."
+    :tucked(guest, host) => "{gathering(shape, guest)} was tucked inside {gathering(shape, host)}."
     :strayed(stray) => {
-      name = "{section(book, stray.section)} from {gathering(book, stray.home)}"
-      "{name} was nested in the middle of {gathering(book, stray.host)}."
+      name = "{section(shape, stray.section)} from {gathering(shape, stray.home)}"
+      "{name} was nested in the middle of {gathering(shape, stray.host)}."
     }
   })
 }
 
-fn place(book: Shape, index: Int) -> Text {
-  if book.gatherings == 1 { "" } else { "in {gathering(book, index)}, " }
+fn place(shape: Shape, index: Int) -> Text {
+  if shape.gatherings == 1 { "" } else { "in {gathering(shape, index)}, " }
 }
 
 fn shuffle(how: Shuffle, later: Str, earlier: Str, name: fn(Int) -> Text) -> Text {
@@ -100,26 +100,27 @@ fn shuffle(how: Shuffle, later: Str, earlier: Str, name: fn(Int) -> Text) -> Tex
 }
 
 fn slip(plan: Plan, what: Slip) -> Text {
-  book = plan.shape
+  shape = plan.shape
   match what {
     :fold_reversed(index, at) => {
       (extent, intended) = intended_fold(plan, index, at)
-      "fold {at + 1} of {section(book, index)} was reversed, taking {fold(extent, intended.reversed())}"
+      "fold {at + 1} of {section(shape, index)} was reversed, taking {fold(extent, intended.reversed())}"
     }
     :wrong_flap(index, at) => {
       (extent, intended) = intended_fold(plan, index, at)
       made = Fold { ..intended, flap: intended.flap.opposite() }
-      "fold {at + 1} of {section(book, index)} was made from the wrong edge, taking {fold(extent, made)}"
+      "fold {at + 1} of {section(shape, index)} was made from the wrong edge, taking {fold(extent, made)}"
     }
     :folds_swapped(index, at) =>
-      "fold {at + 2} of {section(book, index)} was made before fold {at + 1}"
-    :sheet_turned(index, how) => "{sheet(book, index)} was {turn(how)} when it was laid down"
-    :wrong_cut(index) => "the strip was cut from the wrong edge of {sheet(book, index)}"
-    :piece_turned(index, how) => "{section(book, index)} was {turn(how)} after the cut"
-    :section_upside_down(index) => "{section(book, index)} was nested upside down"
-    :misnested(how) => shuffle(how, "nested inside", "wrapped round", index => section(book, index))
-    :left_in_front(index) => "{section(book, index)} wasn't nested, but put in front of the rest"
-    :left_behind(index) => "{section(book, index)} wasn't nested, but put after the rest"
+      "fold {at + 2} of {section(shape, index)} was made before fold {at + 1}"
+    :sheet_turned(index, how) => "{sheet(shape, index)} was {turn(how)} when it was laid down"
+    :wrong_cut(index) => "the strip was cut from the wrong edge of {sheet(shape, index)}"
+    :piece_turned(index, how) => "{section(shape, index)} was {turn(how)} after the cut"
+    :section_upside_down(index) => "{section(shape, index)} was nested upside down"
+    :misnested(how) =>
+      shuffle(how, "nested inside", "wrapped round", index => section(shape, index))
+    :left_in_front(index) => "{section(shape, index)} wasn't nested, but put in front of the rest"
+    :left_behind(index) => "{section(shape, index)} wasn't nested, but put after the rest"
     :not_nested => "nothing was nested, and the folded pieces were put one after another"
     :inside_out => "the whole gathering was folded inside out after it was nested"
     :upside_down => "the whole gathering was bound upside down"

@@ -15,12 +15,12 @@ proof fn gathering_has_size(plan: Plan, gathering: Int, leaves: [Leaf]) {
 }
 
 // A gathering that neither loses a section nor gains one has just its own leaves.
-pub proof fn other_part_is_gathering(plan: Plan, job: Job, at: Int, part: Bundle) {
-  require 0 <= at < plan.shape.gatherings, job.has_part(plan, at, part)
+pub proof fn other_gathering_is_whole(plan: Plan, job: Job, at: Int, held: Bundle) {
+  require 0 <= at < plan.shape.gatherings, job.is_sewn_as(plan, at, held)
   require job.stray?.home != at, job.stray?.host != at
-  claim is_gathering(plan, at, part) and part.contents().size == plan.shape.slot_count()
+  claim is_gathering(plan, at, held) and held.contents().size == plan.shape.slot_count()
 
-  gathering_has_size(plan, at, as_printed(part.first_half) + as_printed(part.second_half))
+  gathering_has_size(plan, at, as_printed(held.first_half) + as_printed(held.second_half))
 }
 
 pub proof fn host_has_size(plan: Plan, job: Job, host: Int, own: Bundle) {
@@ -34,7 +34,7 @@ pub proof fn host_has_size(plan: Plan, job: Job, host: Int, own: Bundle) {
 }
 
 pub proof fn home_has_size(plan: Plan, job: Job, stray: Stray, rest: Bundle, lost: Bundle) {
-  require job.is_thorough(plan.shape), job.stray == stray, job.has_part(plan, stray.home, rest)
+  require job.is_thorough(plan.shape), job.stray == stray, job.is_sewn_as(plan, stray.home, rest)
   require every leaf: Leaf {
     lost.copies(leaf)
       == Int(job.gatherings[stray.home].section_with(plan, stray.home, leaf) == stray.section)
@@ -49,17 +49,17 @@ pub proof fn home_has_size(plan: Plan, job: Job, stray: Stray, rest: Bundle, los
   gathering_has_size(plan, stray.home, leaves)
 }
 
-// Whether each placing is of one of the parts, and each part has this many leaves.
-pub spec fn are_of_size(parts: [Bundle], order: [Placing], size: Int) -> Bool {
-  (every part in parts { part.contents().size == size })
-    and every placing in order { 0 <= placing.index < parts.size }
+// Whether each placing is of one of the sewn gatherings, and each of those has this many leaves.
+pub spec fn are_of_size(sewn: [Bundle], order: [Placing], size: Int) -> Bool {
+  (every held in sewn { held.contents().size == size })
+    and every placing in order { 0 <= placing.index < sewn.size }
 }
 
-pub proof fn stack_has_size(parts: [Bundle], order: [Placing], size: Int) {
-  require are_of_size(parts, order, size)
-  claim stacked(parts, order).leaves().size == order.size * size
+pub proof fn stack_has_size(sewn: [Bundle], order: [Placing], size: Int) {
+  require are_of_size(sewn, order, size)
+  claim stacked(sewn, order).leaves().size == order.size * size
 
-  if order.size > 0 { stack_has_size(parts, order[..order.size - 1], size) }
+  if order.size > 0 { stack_has_size(sewn, order[..order.size - 1], size) }
 }
 
 // Whether nothing from this placing on goes inside an earlier one.
@@ -67,43 +67,43 @@ pub spec fn is_break(order: [Placing], at: Int) -> Bool {
   at == order.size or (order.get(at) is some(placing) and placing.position is :after)
 }
 
-pub proof fn leaves_stay_before_break(parts: [Bundle], order: [Placing], at: Int) {
+pub proof fn leaves_stay_before_break(sewn: [Bundle], order: [Placing], at: Int) {
   require is_break(order, at)
 
-  spec earlier = stacked(parts, order[..at]).leaves()
-  claim earlier.is_prefix_of(stacked(parts, order).leaves())
-  claim at == order.size or earlier.is_prefix_of(stacked(parts, order).first_half)
+  spec earlier = stacked(sewn, order[..at]).leaves()
+  claim earlier.is_prefix_of(stacked(sewn, order).leaves())
+  claim at == order.size or earlier.is_prefix_of(stacked(sewn, order).first_half)
 
-  if at + 1 < order.size { leaves_stay_before_break(parts, order[..order.size - 1], at) }
+  if at + 1 < order.size { leaves_stay_before_break(sewn, order[..order.size - 1], at) }
 }
 
-// Whether these leaves are in the book, starting at this position.
-pub spec fn has_run(book: [BoundLeaf], start: Int, run: [BoundLeaf]) -> Bool {
-  0 <= start and start + run.size <= book.size and book[start..start + run.size] == run
+// Whether this run is among the leaves, starting at this position.
+pub spec fn has_run(leaves: [BoundLeaf], start: Int, run: [BoundLeaf]) -> Bool {
+  0 <= start and start + run.size <= leaves.size and leaves[start..start + run.size] == run
 }
 
-pub proof fn lone_part_is_in_place(parts: [Bundle], order: [Placing], size: Int, at: Int) {
-  require are_of_size(parts, order, size), 0 <= at < order.size
+pub proof fn lone_gathering_is_in_place(sewn: [Bundle], order: [Placing], size: Int, at: Int) {
+  require are_of_size(sewn, order, size), 0 <= at < order.size
   require is_break(order, at), is_break(order, at + 1)
 
-  spec part = parts[order[at].index]
-  claim has_run(stacked(parts, order).leaves(), at * size, part.contents())
+  spec held = sewn[order[at].index]
+  claim has_run(stacked(sewn, order).leaves(), at * size, held.contents())
 
-  stack_has_size(parts, order[..at], size)
-  leaves_stay_before_break(parts, order, at + 1)
+  stack_has_size(sewn, order[..at], size)
+  leaves_stay_before_break(sewn, order, at + 1)
 }
 
-pub proof fn tucked_parts_are_in_place(parts: [Bundle], order: [Placing], size: Int, at: Int) {
-  require are_of_size(parts, order, size), 0 <= at < order.size - 1
+pub proof fn tucked_gatherings_are_in_place(sewn: [Bundle], order: [Placing], size: Int, at: Int) {
+  require are_of_size(sewn, order, size), 0 <= at < order.size - 1
   require is_break(order, at), order[at + 1].position is :inside, is_break(order, at + 2)
 
-  spec host = parts[order[at].index]
-  spec guest = parts[order[at + 1].index]
+  spec host = sewn[order[at].index]
+  spec guest = sewn[order[at + 1].index]
   spec both = host.first_half + guest.contents() + host.second_half
-  claim has_run(stacked(parts, order).leaves(), at * size, both)
+  claim has_run(stacked(sewn, order).leaves(), at * size, both)
 
-  stack_has_size(parts, order[..at], size)
-  leaves_stay_before_break(parts, order, at + 2)
+  stack_has_size(sewn, order[..at], size)
+  leaves_stay_before_break(sewn, order, at + 2)
 }
 
 proof fn sheet_has_one_gathering(plan: Plan, leaf: Leaf, one: Int, other: Int) {
@@ -153,7 +153,7 @@ proof fn gatherings_share_no_piece(
   job: Job,
   book: Bundle,
   done: [Int],
-  part: Bundle,
+  held: Bundle,
   next: Int,
 ) {
   require every bound in book.contents() {
@@ -161,6 +161,6 @@ proof fn gatherings_share_no_piece(
   }
 
   require not done.has(next),
-    every bound in part.contents() { job.puts_piece_in(plan, next, bound) }
-  claim book.shares_no_piece(part)
+    every bound in held.contents() { job.puts_piece_in(plan, next, bound) }
+  claim book.shares_no_piece(held)
 }

@@ -2,71 +2,71 @@
 // span as they were, and if it moves a gathering, it puts a stranger at each end of its span.
 part of diagnosis
 
-spec fn are_gatherings(plan: Plan, parts: [Bundle]) -> Bool {
-  parts.size == plan.shape.gatherings and every at, part in parts {
-    part.has_two_halves()
-      and part.contents().size == plan.shape.slot_count()
-      and every bound in part.contents() { plan.prints(at, bound.leaf) }
+spec fn are_gatherings(plan: Plan, sewn: [Bundle]) -> Bool {
+  sewn.size == plan.shape.gatherings and every at, held in sewn {
+    held.has_two_halves()
+      and held.contents().size == plan.shape.slot_count()
+      and every bound in held.contents() { plan.prints(at, bound.leaf) }
   }
 }
 
 // Whether a leaf of another gathering is in this one's place.
-spec fn has_stranger(plan: Plan, book: [BoundLeaf], gathering: Int) -> Bool {
+spec fn has_stranger(plan: Plan, leaves: [BoundLeaf], gathering: Int) -> Bool {
   opaque
   start = gathering * plan.shape.slot_count()
   (first, end) = (plan.shape.start_of(gathering), plan.shape.start_of(gathering + 1))
-  any at, bound in book {
+  any at, bound in leaves {
     start <= at < start + plan.shape.slot_count()
       and not (first <= bound.leaf.front_page < end or first <= bound.leaf.back_page < end)
   }
 }
 
-proof fn stranger_at(plan: Plan, book: [BoundLeaf], gathering: Int, at: Int, home: Int) {
+proof fn stranger_at(plan: Plan, leaves: [BoundLeaf], gathering: Int, at: Int, home: Int) {
   spec start = gathering * plan.shape.slot_count()
 
-  require 0 <= at < book.size, start <= at < start + plan.shape.slot_count()
-  require home != gathering, plan.prints(home, book[at].leaf)
+  require 0 <= at < leaves.size, start <= at < start + plan.shape.slot_count()
+  require home != gathering, plan.prints(home, leaves[at].leaf)
 
-  claim has_stranger(plan, book, gathering)
+  claim has_stranger(plan, leaves, gathering)
 }
 
-proof fn misplaced_part_is_stranger(plan: Plan, parts: [Bundle], order: [Placing], at: Int) {
+proof fn misplaced_gathering_is_stranger(plan: Plan, sewn: [Bundle], order: [Placing], at: Int) {
   spec size = plan.shape.slot_count()
 
-  require are_gatherings(plan, parts), are_of_size(parts, order, size), 0 <= at < order.size
+  require are_gatherings(plan, sewn), are_of_size(sewn, order, size), 0 <= at < order.size
   require is_break(order, at), is_break(order, at + 1), order[at].index != at
 
-  claim has_stranger(plan, stacked(parts, order).leaves(), at)
+  claim has_stranger(plan, stacked(sewn, order).leaves(), at)
 
-  (book, part) = (stacked(parts, order).leaves(), parts[order[at].index])
-  bindery.lone_part_is_in_place(parts, order, size, at)
-  stranger_at(plan, book, at, at * size, order[at].index)
+  (leaves, held) = (stacked(sewn, order).leaves(), sewn[order[at].index])
+  bindery.lone_gathering_is_in_place(sewn, order, size, at)
+  stranger_at(plan, leaves, at, at * size, order[at].index)
 }
 
 // The host and its guest each have a leaf in both of their places.
-proof fn tucked_parts_are_strangers(plan: Plan, parts: [Bundle], order: [Placing], at: Int) {
+proof fn tucked_gatherings_are_strangers(plan: Plan, sewn: [Bundle], order: [Placing], at: Int) {
   spec size = plan.shape.slot_count()
-  spec book = stacked(parts, order).leaves()
+  spec leaves = stacked(sewn, order).leaves()
 
-  require are_gatherings(plan, parts), are_of_size(parts, order, size), 0 <= at < order.size - 1
+  require are_gatherings(plan, sewn), are_of_size(sewn, order, size), 0 <= at < order.size - 1
   require is_break(order, at), order[at + 1].position is :inside, is_break(order, at + 2)
   require order[at].index != order[at + 1].index
 
-  claim has_stranger(plan, book, at) and has_stranger(plan, book, at + 1)
+  claim has_stranger(plan, leaves, at) and has_stranger(plan, leaves, at + 1)
 
   (host, guest) = (order[at].index, order[at + 1].index)
-  bindery.tucked_parts_are_in_place(parts, order, size, at)
+  bindery.tucked_gatherings_are_in_place(sewn, order, size, at)
   start = at * size
   if host != at {
-    stranger_at(plan, book, at, start, host)
+    stranger_at(plan, leaves, at, start, host)
   } else {
-    stranger_at(plan, book, at, start + size - 1, guest)
+    stranger_at(plan, leaves, at, start + size - 1, guest)
   }
 
   if guest != at + 1 {
-    stranger_at(plan, book, at + 1, start + size, guest)
+    stranger_at(plan, leaves, at + 1, start + size, guest)
   } else {
-    stranger_at(plan, book, at + 1, start + 2 * size - 1, host)
+    stranger_at(plan, leaves, at + 1, start + 2 * size - 1, host)
   }
 }
 
@@ -82,22 +82,30 @@ proof fn span_ends_have_strangers(
   mistake: Mistake,
   intended: Job,
   done: Job,
-  parts: [Bundle],
+  sewn: [Bundle],
 ) {
   require mistake.is_known(plan), mistake is :misgathered(_) | :tucked(_, _)
   require is_as_intended(plan, intended), mistake.is_only_change(intended, done)
-  require are_gatherings(plan, parts), are_of_size(parts, done.order, plan.shape.slot_count())
+  require are_gatherings(plan, sewn), are_of_size(sewn, done.order, plan.shape.slot_count())
 
-  spec book = stacked(parts, done.order).leaves()
-  claim has_stranger(plan, book, mistake.span().0) and has_stranger(plan, book, mistake.span().1)
+  spec leaves = stacked(sewn, done.order).leaves()
+  claim has_stranger(plan, leaves, mistake.span().0)
+    and has_stranger(plan, leaves, mistake.span().1)
 
   (first, last) = mistake.span()
   if mistake is :tucked(guest, host) {
-    tucked_parts_are_strangers(plan, parts, done.order, if host < guest { host } else { host - 1 })
-    if last > first + 1 { misplaced_part_is_stranger(plan, parts, done.order, guest) }
+    tucked_gatherings_are_strangers(
+      plan,
+      sewn,
+      done.order,
+      if host < guest { host } else { host - 1 },
+    )
+    if last > first + 1 {
+      misplaced_gathering_is_stranger(plan, sewn, done.order, guest)
+    }
   } else {
-    misplaced_part_is_stranger(plan, parts, done.order, first)
-    misplaced_part_is_stranger(plan, parts, done.order, last)
+    misplaced_gathering_is_stranger(plan, sewn, done.order, first)
+    misplaced_gathering_is_stranger(plan, sewn, done.order, last)
   }
 }
 
@@ -134,82 +142,80 @@ spec fn Loan.is_held_in(self, plan: Plan, leaves: [BoundLeaf]) -> Bool {
   }
 }
 
-spec fn Loan.has_sizes(self, parts: [Bundle], size: Int) -> Bool {
-  0 <= @home < parts.size
-    and 0 <= @host < parts.size
+spec fn Loan.has_sizes(self, sewn: [Bundle], size: Int) -> Bool {
+  0 <= @home < sewn.size
+    and 0 <= @host < sewn.size
     and @home != @host
-    and every at, part in parts { part.contents().size == size + @gain(at) }
+    and every at, held in sewn { held.contents().size == size + @gain(at) }
 }
 
-spec fn Loan.is_among(self, plan: Plan, parts: [Bundle]) -> Bool {
-  @has_sizes(parts, plan.shape.slot_count())
+spec fn Loan.is_among(self, plan: Plan, sewn: [Bundle]) -> Bool {
+  @has_sizes(sewn, plan.shape.slot_count())
     and 0 < @start < plan.shape.slot_count()
     and 0 < @size < plan.shape.slot_count()
-    and @is_held_in(plan, parts[@host].contents())
+    and @is_held_in(plan, sewn[@host].contents())
 }
 
-spec fn is_in_turn(order: [Placing]) -> Bool {
+spec fn is_gathered_in_order(order: [Placing]) -> Bool {
   every at, placing in order { placing.index == at and placing.position is :after }
 }
 
-proof fn loan_shifts_stack(parts: [Bundle], order: [Placing], size: Int, loan: Loan) {
-  require loan.has_sizes(parts, size), is_in_turn(order), order.size <= parts.size
-  claim stacked(parts, order).leaves().size == order.size * size + loan.shift(order.size)
+proof fn loan_shifts_stack(sewn: [Bundle], order: [Placing], size: Int, loan: Loan) {
+  require loan.has_sizes(sewn, size), is_gathered_in_order(order), order.size <= sewn.size
+  claim stacked(sewn, order).leaves().size == order.size * size + loan.shift(order.size)
 
-  if order.size > 0 {
-    loan_shifts_stack(parts, order[..order.size - 1], size, loan)
-  }
+  if order.size > 0 { loan_shifts_stack(sewn, order[..order.size - 1], size, loan) }
 }
 
-proof fn loan_shifts_part(parts: [Bundle], order: [Placing], size: Int, loan: Loan, at: Int) {
-  require loan.has_sizes(parts, size),
-    is_in_turn(order),
-    order.size == parts.size,
-    0 <= at < parts.size
-  claim has_run(stacked(parts, order).leaves(), at * size + loan.shift(at), parts[at].contents())
+proof fn loan_shifts_gathering(sewn: [Bundle], order: [Placing], size: Int, loan: Loan, at: Int) {
+  require loan.has_sizes(sewn, size),
+    is_gathered_in_order(order),
+    order.size == sewn.size,
+    0 <= at < sewn.size
+  claim has_run(stacked(sewn, order).leaves(), at * size + loan.shift(at), sewn[at].contents())
 
-  loan_shifts_stack(parts, order[..at], size, loan)
-  bindery.leaves_stay_before_break(parts, order, at + 1)
+  loan_shifts_stack(sewn, order[..at], size, loan)
+  bindery.leaves_stay_before_break(sewn, order, at + 1)
 }
 
 // The host spills into its neighbour's place, and has a leaf of the stray section in its own.
-proof fn loan_makes_strangers(plan: Plan, parts: [Bundle], order: [Placing], loan: Loan) {
-  spec book = stacked(parts, order).leaves()
+proof fn loan_makes_strangers(plan: Plan, sewn: [Bundle], order: [Placing], loan: Loan) {
+  spec leaves = stacked(sewn, order).leaves()
 
-  require loan.is_among(plan, parts), is_in_turn(order), order.size == parts.size
+  require loan.is_among(plan, sewn), is_gathered_in_order(order), order.size == sewn.size
   require loan.host == loan.home + 1 or loan.host == loan.home - 1
 
-  claim has_stranger(plan, book, loan.home) and has_stranger(plan, book, loan.host)
+  claim has_stranger(plan, leaves, loan.home) and has_stranger(plan, leaves, loan.host)
 
   size = plan.shape.slot_count()
-  loan_shifts_part(parts, order, size, loan, loan.host)
+  loan_shifts_gathering(sewn, order, size, loan, loan.host)
   start = loan.host * size + loan.shift(loan.host)
-  run = parts[loan.host].contents()
+  run = sewn[loan.host].contents()
   (spilled, lent) = if loan.host > loan.home {
     (0, loan.start + loan.size - 1)
   } else {
     (size + loan.size - 1, loan.start)
   }
 
-  prove book[start + spilled] == run[spilled] and book[start + lent] == run[lent]
-  stranger_at(plan, book, loan.home, start + spilled, loan.host)
+  prove leaves[start + spilled] == run[spilled] and leaves[start + lent] == run[lent]
+  stranger_at(plan, leaves, loan.home, start + spilled, loan.host)
 
   // The stray section's leaf that's furthest from home is in the host's own place.
-  stranger_at(plan, book, loan.host, start + lent, loan.home)
+  stranger_at(plan, leaves, loan.host, start + lent, loan.home)
 }
 
 // A book's gatherings, the order that they were put in and the pages that it shows.
-spec data Binding { parts: List<Bundle>, loan: Loan?, order: List<Placing>, shown: List<Page> }
+spec data Binding { sewn: List<Bundle>, loan: Loan?, order: List<Placing>, shown: List<Page> }
 
-spec fn Binding.leaves(self) -> [BoundLeaf] { stacked(@parts, @order).leaves() }
+spec fn Binding.leaves(self) -> [BoundLeaf] { stacked(@sewn, @order).leaves() }
 
 spec fn Binding.is_of(self, plan: Plan) -> Bool {
-  @parts.size == plan.shape.gatherings
-    and @order.size == @parts.size
+  @sewn.size == plan.shape.gatherings
+    and @order.size == @sewn.size
     and are_pages_of(@leaves(), @shown)
     and match @loan {
-      some(loan) => loan.is_among(plan, @parts)
-      none => are_gatherings(plan, @parts) and are_of_size(@parts, @order, plan.shape.slot_count())
+      some(loan) => loan.is_among(plan, @sewn)
+      none => are_gatherings(plan, @sewn) and are_of_size(@sewn, @order, plan.shape.slot_count())
     }
 }
 
@@ -220,14 +226,14 @@ spec fn Binding.keeps_place(self, at: Int) -> Bool {
     and is_break(@order, at + 1)
 }
 
-proof fn same_part_reads_alike(plan: Plan, right: Binding, wrong: Binding, at: Int) {
+proof fn same_gathering_reads_alike(plan: Plan, right: Binding, wrong: Binding, at: Int) {
   require right.is_of(plan), wrong.is_of(plan), right.loan is none, right.keeps_place(at)
-  require has_run(wrong.leaves(), at * plan.shape.slot_count(), right.parts[at].contents())
+  require has_run(wrong.leaves(), at * plan.shape.slot_count(), right.sewn[at].contents())
   claim not differs_in(plan.shape, at, right.shown, wrong.shown)
 
   size = plan.shape.slot_count()
-  (start, run) = (at * size, right.parts[at].contents())
-  bindery.lone_part_is_in_place(right.parts, right.order, size, at)
+  (start, run) = (at * size, right.sewn[at].contents())
+  bindery.lone_gathering_is_in_place(right.sewn, right.order, size, at)
   prove every page in 2 * start..2 * start + 2 * size {
     right.shown[page] == wrong.shown[page]
   } by {
@@ -241,8 +247,8 @@ proof fn stranger_is_seen(plan: Plan, right: Binding, wrong: Binding, at: Int) {
   claim differs_in(plan.shape, at, right.shown, wrong.shown)
 
   size = plan.shape.slot_count()
-  (start, run) = (at * size, right.parts[at].contents())
-  bindery.lone_part_is_in_place(right.parts, right.order, size, at)
+  (start, run) = (at * size, right.sewn[at].contents())
+  bindery.lone_gathering_is_in_place(right.sewn, right.order, size, at)
   prove every position, bound in wrong.leaves() {
     if start <= position < start + size
         and not differs_in(plan.shape, at, right.shown, wrong.shown) {
@@ -278,7 +284,7 @@ proof fn mistake_shows_in_span(
   require right.loan is none, is_loan_of(wrong.loan, done.stray)
   require every at in 0..plan.shape.gatherings {
     if done.gatherings[at] == intended.gatherings[at] and done.stray?.host != at {
-      right.parts[at] == wrong.parts[at]
+      right.sewn[at] == wrong.sewn[at]
     }
   }
 
@@ -294,17 +300,19 @@ proof fn mistake_shows_in_span(
   } by {
     outside_span_is_untouched(plan, mistake, intended, done, at)
     match wrong.loan {
-      some(loan) => loan_shifts_part(wrong.parts, wrong.order, plan.shape.slot_count(), loan, at)
-      none => bindery.lone_part_is_in_place(wrong.parts, wrong.order, plan.shape.slot_count(), at)
+      some(loan) =>
+        loan_shifts_gathering(wrong.sewn, wrong.order, plan.shape.slot_count(), loan, at)
+      none =>
+        bindery.lone_gathering_is_in_place(wrong.sewn, wrong.order, plan.shape.slot_count(), at)
     }
 
-    same_part_reads_alike(plan, right, wrong, at)
+    same_gathering_reads_alike(plan, right, wrong, at)
   }
 
   if first != last {
     match wrong.loan {
-      some(loan) => loan_makes_strangers(plan, wrong.parts, wrong.order, loan)
-      none => span_ends_have_strangers(plan, mistake, intended, done, wrong.parts)
+      some(loan) => loan_makes_strangers(plan, wrong.sewn, wrong.order, loan)
+      none => span_ends_have_strangers(plan, mistake, intended, done, wrong.sewn)
     }
 
     stranger_is_seen(plan, right, wrong, first)
@@ -315,21 +323,21 @@ proof fn mistake_shows_in_span(
 fn loan_of(plan: Plan, job: Job, stray: Stray) -> ProofOnly<Loan> {
   proved require job.is_thorough(plan.shape), job.stray == stray
   claim result.home == stray.home and result.host == stray.host
-  claim result.is_among(plan, job.parts(plan))
+  claim result.is_among(plan, job.sewn_gatherings(plan))
 
   Stray { home, section, host } = stray
-  parts = job.parts(plan)
+  sewn = job.sewn_gatherings(plan)
   own = job.gatherings[host].gathered(plan, host)
   guest = job.gatherings[home].section(plan, home, section)
-  prove parts[host] == job.part(plan, host)
-  prove parts[host].first_half == own.first_half + guest.first_half
-    and parts[host].second_half == guest.second_half + own.second_half
+  prove sewn[host] == job.sewn_gathering(plan, host)
+  prove sewn[host].first_half == own.first_half + guest.first_half
+    and sewn[host].second_half == guest.second_half + own.second_half
   proof bindery.host_has_size(plan, job, host, own)
-  proof bindery.home_has_size(plan, job, stray, parts[home], guest)
-  prove every at, part in parts {
-    if at != home and at != host { part.contents().size == plan.shape.slot_count() }
+  proof bindery.home_has_size(plan, job, stray, sewn[home], guest)
+  prove every at, held in sewn {
+    if at != home and at != host { held.contents().size == plan.shape.slot_count() }
   } by {
-    bindery.other_part_is_gathering(plan, job, at, part)
+    bindery.other_gathering_is_whole(plan, job, at, held)
   }
 
   spec loan = Loan { home, host, start: own.first_half.size, size: guest.contents().size }
@@ -340,19 +348,19 @@ fn loan_of(plan: Plan, job: Job, stray: Stray) -> ProofOnly<Loan> {
 fn binding_of(plan: Plan, job: Job) -> ProofOnly<Binding> {
   proved require job.is_thorough(plan.shape)
   claim result.is_of(plan) and result.order == job.order and is_loan_of(result.loan, job.stray)
-  claim result.parts == job.parts(plan) and result.shown == job.book(plan).pages()
+  claim result.sewn == job.sewn_gatherings(plan) and result.shown == job.book(plan).pages()
 
-  (parts, shown) = (job.parts(plan), job.book(plan).pages())
+  (sewn, shown) = (job.sewn_gatherings(plan), job.book(plan).pages())
   if job.stray is some(stray) {
     loan = loan_of(plan, job, stray)
-    return proof_only(Binding { parts, loan: some(loan), order: job.order, shown })
+    return proof_only(Binding { sewn, loan: some(loan), order: job.order, shown })
   }
 
-  prove every at, part in parts { part.contents().size == plan.shape.slot_count() } by {
-    bindery.other_part_is_gathering(plan, job, at, part)
+  prove every at, held in sewn { held.contents().size == plan.shape.slot_count() } by {
+    bindery.other_gathering_is_whole(plan, job, at, held)
   }
 
-  proof_only(Binding { parts, loan: none, order: job.order, shown })
+  proof_only(Binding { sewn, loan: none, order: job.order, shown })
 }
 
 proof fn same_leaves_are_backed_alike(right: [Leaf], wrong: [Leaf], shown: [Page]) {

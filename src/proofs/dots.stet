@@ -1,15 +1,15 @@
 // Why nothing is added to a place whose two sides she has typed.
 part of dots
 
-proof fn lowest_is_lowest(at: Int, later: Int, items: [Item], book: Shape) {
+proof fn lowest_is_lowest(at: Int, later: Int, items: [Item], shape: Shape) {
   require 0 <= at <= later < items.size
-  claim if items[later] is :page(page) and book.has_page(page.number) {
-    lowest_from(at, items, book) <= page.number
+  claim if items[later] is :page(page) and shape.has_page(page.number) {
+    lowest_from(at, items, shape) <= page.number
   }
 
   decreases later - at
 
-  if at < later { lowest_is_lowest(at + 1, later, items, book) }
+  if at < later { lowest_is_lowest(at + 1, later, items, shape) }
 }
 
 proof fn passed_over_is_untaken(
@@ -17,15 +17,15 @@ proof fn passed_over_is_untaken(
   low: Int,
   high: Int,
   items: [Item],
-  book: Shape,
+  shape: Shape,
   gaps: [Gap?],
   runs: [Run?],
 ) {
-  require is_passed_over(number, low, high, items, book), are_apart(runs, items, book)
+  require is_passed_over(number, low, high, items, shape), are_apart(runs, items, shape)
   require gaps.size == items.size, runs.size == items.size
-  require every at, gap in gaps { is_gap_at(gap, at, items, book) }
+  require every at, gap in gaps { is_gap_at(gap, at, items, shape) }
   require every at, gap in gaps {
-    runs[at] is none or closes(runs[at], gap) or goes_back(at, gaps, runs, items, book)
+    runs[at] is none or closes(runs[at], gap) or goes_back(at, gaps, runs, items, shape)
   }
 
   claim every run in runs { not takes(run, number) }
@@ -34,7 +34,7 @@ proof fn passed_over_is_untaken(
   :page(higher) = items[high] else return
   prove is_typed(higher.number, items)
   prove every at, run in runs { not takes(run, number) } by {
-    if at <= low { lowest_is_lowest(at, low, items, book) }
+    if at <= low { lowest_is_lowest(at, low, items, shape) }
   }
 }
 

@@ -70,12 +70,12 @@ proof fn slip_is_a_change(
   }
 }
 
-spec fn is_in_turn(order: [Placing], count: Int) -> Bool {
+spec fn places_each_in_turn(order: [Placing], count: Int) -> Bool {
   places_each(order, count) and every at, placing in order { placing.index == at }
 }
 
 proof fn rest_is_nested(intended: [Placing], done: [Placing], section: Int) {
-  require is_in_turn(intended, intended.size), 0 < section < intended.size
+  require places_each_in_turn(intended, intended.size), 0 < section < intended.size
   require done == intended.without(section)
   claim bindery.places_some(done, intended.size)
   claim every index in 0..intended.size { bindery.indexes(done).has(index) == (index != section) }
@@ -84,7 +84,10 @@ proof fn rest_is_nested(intended: [Placing], done: [Placing], section: Int) {
 proof fn mistake_is_thorough(plan: Plan, mistake: Mistake, intended: Job, done: Job) {
   require mistake.is_known(plan), intended.is_thorough(plan.shape)
   require intended.stray is none, mistake.is_only_change(intended, done)
-  require every work in intended.gatherings { is_in_turn(work.nesting, work.sections.size) }
+  require every work in intended.gatherings {
+    places_each_in_turn(work.nesting, work.sections.size)
+  }
+
   claim done.is_thorough(plan.shape)
 
   count = plan.shape.gatherings
