@@ -181,14 +181,12 @@ spec fn GatheringWork.section_with(self, plan: Plan, gathering: Int, leaf: Leaf)
   if not plan.prints(gathering, leaf) { return none }
   sheet = plan.sheet_with(gathering, leaf)
   SheetWork { turn, strip } = try @sheets.get(sheet)
-  if strip is none { return sheet }
-  2 * sheet + Int(piece_with(leaf, plan.shape.extent, turn, strip) is :strip)
+  plan.shape.section_number(sheet, piece_with(leaf, plan.shape.extent, turn, strip))
 }
 
 // The section that a bound leaf is marked as coming from.
 spec fn section_of(plan: Plan, gathering: Int, bound: BoundLeaf) -> Int {
-  sheet = plan.sheet_with(gathering, bound.leaf)
-  if plan.shape.strip is none { sheet } else { 2 * sheet + Int(bound.piece is :strip) }
+  plan.shape.section_number(plan.sheet_with(gathering, bound.leaf), bound.piece)
 }
 
 pub fn GatheringWork.section(self, plan: Plan, gathering: Int, index: Int) -> Bundle {

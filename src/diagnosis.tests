@@ -46,7 +46,7 @@ test "where one slip spoils both pieces of a sheet, each may be either way up" {
   swung = mistake.Slip.sheet_turned(0, :end_for_end)
   expect matches(:duodecimo, 1, "13-20 4-1v 24-21v 5-12") == [:upended(0, swung, :one(1))]
   expect matches(:duodecimo, 1, "12-5v 21-24 1-4 20-13v") == [:upended(0, swung, :one(0))]
-  expect matches(:duodecimo, 1, "12-1v 24-13v") == [:upended(0, swung, :both(0))]
+  expect matches(:duodecimo, 1, "12-1v 24-13v") == [:upended(0, swung, :both(0, 1))]
 }
 
 test "a gathering is tried inside out only if it has several pieces" {
@@ -153,7 +153,7 @@ test "searching the disturbed gatherings finds just what searching the whole boo
 fn usual_name(made: Plan, mistake: Mistake) -> Mistake {
   match mistake {
     :within(gathering, slip) => :within(gathering, usual_slip(made, slip))
-    :upended(gathering, slip, pieces) => :upended(gathering, usual_slip(made, slip), pieces)
+    :upended(gathering, slip, sections) => :upended(gathering, usual_slip(made, slip), sections)
     :misgathered(:moved(from, to)) if (from - to).abs() == 1 =>
       :misgathered(:swapped(min(from, to), max(from, to)))
     else => mistake

@@ -31,27 +31,27 @@ pub type Slip =
   | upside_down
 
 // One of a gathering's sections, or the two that were cut from one sheet.
-pub type Pieces = one(section: Int) | both(sheet: Int)
+pub type Sections = one(section: Int) | both(main: Int, strip: Int)
 
-pub spec fn Pieces.has(self, section: Int) -> Bool {
+pub spec fn Sections.has(self, section: Int) -> Bool {
   match self {
     :one(only) => section == only
-    :both(sheet) => 2 * sheet <= section < 2 * (sheet + 1)
+    :both(main, strip) => section == main or section == strip
   }
 }
 
-pub fn Pieces.sections(self) -> List<Int> {
+pub fn Sections.indexes(self) -> List<Int> {
   claim every section: Int { result.has(section) == @has(section) }
 
   match self {
     :one(section) => [section]
-    :both(sheet) => [2 * sheet, 2 * sheet + 1]
+    :both(main, strip) => [main, strip]
   }
 }
 
 pub type Mistake =
   | within(gathering: Int, Slip)
-  | upended(gathering: Int, Slip, Pieces)  // After the slip, these went in the other way up.
+  | upended(gathering: Int, Slip, Sections)  // After the slip, these went in the other way up.
   | misgathered(Shuffle)
   | tucked(guest: Int, host: Int)
   | strayed(Stray)
@@ -61,8 +61,8 @@ pub spec fn Mistake.is_known(self, plan: Plan) -> Bool {
   count = plan.shape.gatherings
   match self {
     :within(gathering, slip) => 0 <= gathering < count and slip.is_known(plan)
-    :upended(gathering, slip, pieces) =>
-      0 <= gathering < count and slip.is_known(plan) and slip.may_spoil(plan.shape, pieces)
+    :upended(gathering, slip, sections) =>
+      0 <= gathering < count and slip.is_known(plan) and slip.may_spoil(plan.shape, sections)
     :misgathered(shuffle) => shuffle.is_known(count)
     :tucked(guest, host) => 0 <= guest < count and 0 <= host < count and guest != host
     :strayed(Stray { home, section, host }) => 0 <= home < count
@@ -132,14 +132,16 @@ spec fn Slip.is_in_nesting(self, count: Int) -> Bool {
   }
 }
 
-// Whether it's a slip in laying, cutting or folding these pieces.
-spec fn Slip.may_spoil(self, shape: Shape, pieces: Pieces) -> Bool {
+// Whether it's a slip in laying, cutting or folding these sections.
+spec fn Slip.may_spoil(self, shape: Shape, sections: Sections) -> Bool {
   match self {
     :fold_reversed(at, _) | :wrong_flap(at, _) | :folds_swapped(at, _) | :piece_turned(at, _) =>
-      pieces is :one(section) and section == at
-    :sheet_turned(at, _) | :wrong_cut(at) => match pieces {
+      sections is :one(section) and section == at
+    :sheet_turned(at, _) | :wrong_cut(at) => match sections {
       :one(section) => 0 <= section < shape.section_count() and shape.section(section).sheet == at
-      :both(sheet) => shape.strip is not none and sheet == at
+      :both(main, strip) => shape.strip is not none
+        and main == shape.section_number(at, :main)
+        and strip == shape.section_number(at, :strip)
     }
     else => false
   }
@@ -149,14 +151,14 @@ spec fn Slip.may_spoil(self, shape: Shape, pieces: Pieces) -> Bool {
 // is merely upside down, so the search leaves this mistake out.
 pub fn Mistake.upends_sound_piece(self, plan: Plan) -> Bool {
   claim result
-    == (self is :upended(index, made, turned) and any at in turned.sections() {
+    == (self is :upended(index, made, turned) and any at in turned.indexes() {
       Mistake.within(index, made).job(plan).gatherings[index].section(plan, index, at).pages()
         == Job.intended(plan).gatherings[index].section(plan, index, at).pages()
     })
 
-  :upended(gathering, slip, pieces) = self else return false
+  :upended(gathering, slip, sections) = self else return false
   (intended, slipped) = (Job.intended(plan), Mistake.within(gathering, slip).job(plan))
-  pieces.sections().any(at => {
+  sections.indexes().any(at => {
     slipped.gatherings[gathering].section(plan, gathering, at).pages()
       == intended.gatherings[gathering].section(plan, gathering, at).pages()
   })
@@ -184,7 +186,7 @@ pub fn Mistake.shifted(self, count: Int) -> Mistake {
 
   match self {
     :within(gathering, slip) => :within(gathering + count, slip)
-    :upended(gathering, slip, pieces) => :upended(gathering + count, slip, pieces)
+    :upended(gathering, slip, sections) => :upended(gathering + count, slip, sections)
     :misgathered(:swapped(first, second)) => :misgathered(:swapped(first + count, second + count))
     :misgathered(:moved(from, to)) => :misgathered(:moved(from + count, to + count))
     :tucked(guest, host) => :tucked(guest + count, host + count)
@@ -245,7 +247,7 @@ fn strayings(plan: Plan, first: Int, last: Int) -> List<Mistake> {
   found
 }
 
-// Each of these slips, with each choice of the pieces that it may have spoiled.
+// Each of these slips, with each choice of the sections that it may have spoiled.
 fn upendings(plan: Plan, gathering: Int, known: [Slip]) -> List<Mistake> {
   proved require has_no_repeats(known), every slip in known { slip.is_known(plan) }
   claim has_no_repeats(result)
@@ -259,32 +261,35 @@ fn upendings(plan: Plan, gathering: Int, known: [Slip]) -> List<Mistake> {
       found.has(mistake) == mistake.upends_after(plan.shape, gathering, known[..at])
     }
 
-    found.append(slip.at_risk(plan.shape).map(pieces => Mistake.upended(gathering, slip, pieces)))
+    found.append(
+      slip.at_risk(plan.shape).map(sections => Mistake.upended(gathering, slip, sections))
+    )
   }
 
   found
 }
 
 spec fn Mistake.upends_after(self, shape: Shape, gathering: Int, known: [Slip]) -> Bool {
-  self is :upended(at, slip, pieces)
+  self is :upended(at, slip, sections)
     and at == gathering
     and known.has(slip)
-    and slip.may_spoil(shape, pieces)
+    and slip.may_spoil(shape, sections)
 }
 
-fn Slip.at_risk(self, shape: Shape) -> List<Pieces> {
+fn Slip.at_risk(self, shape: Shape) -> List<Sections> {
   proved require shape.is_in_range()
   proved require if self is :sheet_turned(at, _) | :wrong_cut(at) { 0 <= at < shape.sheets }
-  claim every pieces: Pieces { result.has(pieces) == @may_spoil(shape, pieces) }
+  claim every sections: Sections { result.has(sections) == @may_spoil(shape, sections) }
 
   match self {
     :fold_reversed(at, _) | :wrong_flap(at, _) | :folds_swapped(at, _) | :piece_turned(at, _) => [
       :one(at),
     ]
-    :sheet_turned(at, _) | :wrong_cut(at) => if shape.strip is none {
-      [:one(at)]
-    } else {
-      [:one(2 * at), :one(2 * at + 1), :both(at)]
+    :sheet_turned(at, _) | :wrong_cut(at) => {
+      main = shape.index_of(at, :main)
+      if shape.strip is none { return [:one(main)] }
+      strip = shape.index_of(at, :strip)
+      [:one(main), :one(strip), :both(main, strip)]
     }
     else => []
   }
@@ -480,7 +485,7 @@ pub spec fn Mistake.is_only_change(self, intended: Job, done: Job) -> Bool {
       and done.gatherings.size == count
       and every at, work in done.gatherings {
         if at == gathering {
-          slip.is_only_change(intended.gatherings[at], work, @upended_pieces())
+          slip.is_only_change(intended.gatherings[at], work, @upended_sections())
         } else {
           work == intended.gatherings[at]
         }
@@ -509,15 +514,15 @@ pub spec fn Mistake.is_only_change(self, intended: Job, done: Job) -> Bool {
   }
 }
 
-spec fn Mistake.upended_pieces(self) -> Pieces? {
-  if self is :upended(_, _, pieces) { pieces } else { none }
+spec fn Mistake.upended_sections(self) -> Sections? {
+  if self is :upended(_, _, sections) { sections } else { none }
 }
 
 pub spec fn Slip.is_only_change(
   self,
   intended: GatheringWork,
   done: GatheringWork,
-  upended: Pieces?,
+  upended: Sections?,
 ) -> Bool {
   done.sheets.size == intended.sheets.size
     and done.sections.size == intended.sections.size
@@ -527,7 +532,7 @@ pub spec fn Slip.is_only_change(
     and (every at, work in done.sheets { @accounts_for_sheet(at, intended.sheets[at], work) })
     and (every at, work in done.sections {
       meant = intended.sections[at]
-      is_upside_down = meant.is_upside_down or (upended is some(pieces) and pieces.has(at))
+      is_upside_down = meant.is_upside_down or (upended is some(sections) and sections.has(at))
       @accounts_for_section(at, SectionWork { ..meant, is_upside_down }, work)
     })
 }
@@ -611,8 +616,8 @@ pub fn Mistake.job(self, plan: Plan) -> Job {
   count = plan.shape.gatherings
   match self {
     :within(gathering, slip) => slip.apply(edit job.gatherings[gathering])
-    :upended(gathering, slip, pieces) => {
-      pieces.upend(edit job.gatherings[gathering].sections)
+    :upended(gathering, slip, sections) => {
+      sections.upend(edit job.gatherings[gathering].sections)
       slip.apply(edit job.gatherings[gathering])
     }
     :misgathered(shuffle) => job.order = placings(shuffle.order(count), :after)
@@ -631,7 +636,7 @@ pub fn Mistake.job(self, plan: Plan) -> Job {
 
   prove if @is_known(plan) { @is_only_change(intended, job) }
   proof if @is_known(plan) and self is :within(at, slip) | :upended(at, slip, _) {
-    slip_is_a_change(plan, slip, intended.gatherings[at], job.gatherings[at], @upended_pieces())
+    slip_is_a_change(plan, slip, intended.gatherings[at], job.gatherings[at], @upended_sections())
   }
 
   prove if @is_known(plan) { job.is_thorough(plan.shape) } by {
@@ -641,13 +646,13 @@ pub fn Mistake.job(self, plan: Plan) -> Job {
   job
 }
 
-fn Pieces.upend(self, edit sections: List<SectionWork>) {
+fn Sections.upend(self, edit sections: List<SectionWork>) {
   claim sections.size == (old sections).size
   claim every at, was in old sections {
     sections[at] == SectionWork { ..was, is_upside_down: was.is_upside_down or @has(at) }
   }
 
-  for section in @sections() { sections[section].is_upside_down = true }
+  for section in @indexes() { sections[section].is_upside_down = true }
 }
 
 fn Shuffle.order(self, count: Int) -> List<Int> {

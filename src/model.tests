@@ -209,8 +209,8 @@ pub fn ModelBook.new(plan: Plan, mistake: Mistake?) -> ModelBook {
   match mistake {
     some(:within(at, slip)) => quires[at] = gathered(plan, at, slip)
     some(:upended(at, slip, :one(section))) => quires[at] = gathered(plan, at, slip, [section])
-    some(:upended(at, slip, :both(sheet))) =>
-      quires[at] = gathered(plan, at, slip, [2 * sheet, 2 * sheet + 1])
+    some(:upended(at, slip, :both(main, strip))) =>
+      quires[at] = gathered(plan, at, slip, [main, strip])
     some(:misgathered(how)) => shuffle(edit quires, how)
     some(:tucked(guest, host)) => {
       quires[host] = nested([quires[host], quires[guest]])
@@ -307,7 +307,7 @@ pub fn every_mistake(plan: Plan) -> List<Mistake> {
     for at in 0..plan.shape.gatherings {
       mistakes.push(:within(at, slip))
       for section in sections { mistakes.push(:upended(at, slip, :one(section))) }
-      if sections is [main, _] { mistakes.push(:upended(at, slip, :both(main / 2))) }
+      if sections is [main, strip] { mistakes.push(:upended(at, slip, :both(main, strip))) }
     }
   }
 

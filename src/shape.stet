@@ -64,10 +64,24 @@ pub spec fn Shape.section_count(self) -> Int {
   if @strip is none { @sheets } else { 2 * @sheets }
 }
 
-// One of a gathering's sections, counting from the outside.
+// One of a gathering's sections, counting from the outside. A strip is nested in the main piece of
+// its own sheet, and the next sheet inside that, so the two kinds of piece alternate.
 pub fn Shape.section(self, index: Int) -> Section {
   if @strip is none { return Section { sheet: index, piece: :main } }
   Section { sheet: index / 2, piece: if index % 2 == 0 { :main } else { :strip } }
+}
+
+// Where `section` has this piece of this sheet, for claims.
+pub spec fn Shape.section_number(self, sheet: Int, piece: Piece) -> Int {
+  if @strip is none { sheet } else { 2 * sheet + Int(piece is :strip) }
+}
+
+// The reverse of `section`.
+pub fn Shape.index_of(self, sheet: Int, piece: Piece) -> Int {
+  claim result == @section_number(sheet, piece)
+
+  if @strip is none { return sheet }
+  2 * sheet + if piece is :main { 0 } else { 1 }
 }
 
 // A gathering's sections, from the outside in.

@@ -9,6 +9,11 @@ test "a duodecimo has a main piece of eight leaves, with four inside it" {
   expect shape.sections().map(section => shape.extent_of(section.piece).leaf_count()) == [8, 4]
 }
 
+test "a section is found again by its sheet and its piece" {
+  shape = Shape { ..each(Format.quarto, :duodecimo).shape(), sheets: 3 }
+  for at, section in shape.sections() { expect shape.index_of(section.sheet, section.piece) == at }
+}
+
 test "no piece is left as a single leaf" {
   expect Shape { extent: Extent { columns: 1, rows: 1 } }.refusal() == :lone_leaf
   expect Format.folio.shape().possible_strips() == [none]

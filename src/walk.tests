@@ -87,11 +87,11 @@ fn wrong_stages(made: Plan, mistake: Mistake) -> List<Stage> {
 test "a slip is marked as ever, and so is each piece that then went in the other way up" {
   made = Plan.new(shape.Shape { ..each(shape.Format.quarto, :duodecimo).shape(), sheets: 2 })
   for mistake in suspects(made, 0, 0) {
-    :upended(_, slip, pieces) = mistake else continue
+    :upended(_, slip, sections) = mistake else continue
     wrong = wrong_stages(made, mistake)
     expect wrong.filter(it => it is not :picked_up(_, _)) == wrong_stages(made, :within(0, slip))
     expect wrong.filter(it => it is :picked_up(_, _))
-      == pieces.sections().map(section => Stage.picked_up(0, section))
+      == sections.indexes().map(section => Stage.picked_up(0, section))
   }
 }
 

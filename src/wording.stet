@@ -74,8 +74,8 @@ pub fn mistake(plan: Plan, made: Mistake) -> Text {
   shape = plan.shape
   capitalized(match made {
     :within(index, what) => "{place(shape, index)}{slip(plan, what)}."
-    :upended(index, what, pieces) => {
-      names = pieces.sections().map(at => section(shape, at)).join(" and ")
+    :upended(index, what, sections) => {
+      names = sections.indexes().map(at => section(shape, at)).join(" and ")
       "{place(shape, index)}{slip(plan, what)}, and {names} went in the other way up."
     }
     :misgathered(how) =>

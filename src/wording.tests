@@ -48,7 +48,7 @@ test "an explanation names the slip, and each piece that went in the other way u
     == "In gathering 2 (pages 17-32), fold 3 of the sheet was made before fold 2, and the sheet went in the other way up."
   expect said(:duodecimo, 1, :upended(0, :sheet_turned(0, :end_for_end), :one(1)))
     == "The sheet was swung round end for end when it was laid down, and the strip went in the other way up."
-  expect said(:duodecimo, 1, :upended(0, :wrong_cut(0), :both(0)))
+  expect said(:duodecimo, 1, :upended(0, :wrong_cut(0), :both(0, 1)))
     == "The strip was cut from the wrong edge of the sheet, and the main piece and the strip went in the other way up."
 }
 

@@ -16,7 +16,7 @@ proof fn slip_is_thorough(
   slip: Slip,
   intended: GatheringWork,
   done: GatheringWork,
-  upended: Pieces?,
+  upended: Sections?,
 ) {
   require slip.is_known(plan),
     intended.is_thorough(plan.shape),
@@ -46,7 +46,7 @@ proof fn slip_is_a_change(
   slip: Slip,
   intended: GatheringWork,
   done: GatheringWork,
-  upended: Pieces?,
+  upended: Sections?,
 ) {
   require slip.is_known(plan), intended.follows(plan), intended.is_thorough(plan.shape)
   require intended.nesting.size == intended.sections.size
@@ -97,7 +97,7 @@ proof fn mistake_is_thorough(plan: Plan, mistake: Mistake, intended: Job, done: 
       slip,
       intended.gatherings[at],
       done.gatherings[at],
-      mistake.upended_pieces(),
+      mistake.upended_sections(),
     )
     :misgathered(shuffle) => shuffle_places_each(shuffle, done.order, count)
     :tucked(guest, host) => shuffle_places_each(

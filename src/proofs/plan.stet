@@ -8,8 +8,7 @@ spec fn is_blank(shape: Shape, leaf: Leaf) -> Bool {
 
 // The section of the dummy that has this leaf.
 spec fn blank_index(shape: Shape, leaf: Leaf) -> Int {
-  if shape.strip is none { return leaf.sheet }
-  2 * leaf.sheet + Int(piece_with(leaf, shape.extent, none, shape.strip) is :strip)
+  shape.section_number(leaf.sheet, piece_with(leaf, shape.extent, none, shape.strip))
 }
 
 spec fn is_same_slot(one: Leaf, other: Leaf) -> Bool {
