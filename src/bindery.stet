@@ -3,8 +3,9 @@ part proofs/bindery
 
 import ./bundle { BoundLeaf, Bundle, Position, as_printed }
 import ./counting { has_each_once, has_no_repeats }
+import ./folding { fold_up, piece_of, piece_with }
 import ./paper { Fold, Leaf, Packet, Strip, Turn, have_pages, one_leaf }
-import ./plan { Plan, fold_up, piece_of, piece_with, printed_leaves_have_pages }
+import ./plan { Plan, printed_leaves_have_pages }
 import ./shape { Section, Shape }
 
 // The sheet is turned, if it's turned at all, before it's cut.

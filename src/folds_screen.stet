@@ -2,9 +2,10 @@
 import extra/term_ui as ui
 import ./bundle { Piece }
 import ./faces
+import ./folding { piece_of, usual_flap }
 import ./paper { Edge, Fold, Strip }
 import ./picture { Viewport }
-import ./plan { Plan, piece_of, usual_flap }
+import ./plan { Plan }
 import ./wording
 
 pub const help = "↑↓ choose   l r t b which edge moves   Space over or behind   + - flap's width"

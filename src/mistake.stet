@@ -7,8 +7,9 @@ import ./bindery {
 }
 import ./bundle { Piece }
 import ./counting { has_no_repeats }
+import ./folding { extent_after }
 import ./paper { Fold, Turn, taken_by }
-import ./plan { Plan, extent_after }
+import ./plan { Plan }
 import ./shape { Shape }
 
 // A change to the order of a gathering's sections, or of a book's gatherings.

@@ -1,12 +1,12 @@
 // What the printer intended: the book's shape, the folds, and which page is printed where.
 part proofs/plan
 
-import ./bundle { BoundLeaf, Bundle, Piece, as_printed }
+import ./bundle { Piece }
 import ./counting
-import ./paper {
-  Edge, Extent, Fold, Leaf, Packet, Strip, Turn, have_page, have_pages, have_spot, one_leaf,
-}
-import ./shape { Section, Shape }
+import ./folding { extent_after, usual_folds }
+import ./imposition { fold_down, imposed, is_in_slots }
+import ./paper { Extent, Fold, Leaf, Packet, have_page, have_pages, one_leaf, rows_fill_extent }
+import ./shape { Shape }
 
 // The folds always bring each piece down to one leaf, and the layout always has each page once.
 pub type Plan {
@@ -30,18 +30,6 @@ pub type Plan {
     if old @is_layout_typed { @layout == old @layout }
   }
 
-spec fn fold_down(shape: Shape, main_folds: [Fold], strip_folds: [Fold]) -> Bool {
-  shape.is_in_range()
-    and shape.extent_of(:main).shrinks_to(one_leaf, main_folds)
-    and shape.extent_of(:strip).shrinks_to(one_leaf, strip_folds)
-}
-
-// Whether there's one leaf for each spot on each of a gathering's sheets, in order.
-spec fn is_in_slots(shape: Shape, layout: [Leaf]) -> Bool {
-  layout.size == shape.slot_count()
-    and every at, leaf in layout { shape.has_slot(leaf) and shape.slot(leaf) == at }
-}
-
 pub fn Plan.new(shape: Shape) -> Plan {
   claim if shape.refusal() is none { succeeds and result.shape == shape } else { fails }
 
@@ -55,44 +43,6 @@ pub fn Plan.new(shape: Shape) -> Plan {
 
 pub fn Plan.folds(self, piece: Piece) -> [Fold] {
   if piece is :main { @main_folds } else { @strip_folds }
-}
-
-// Half of the paper, or one row or column if it can't be halved.
-pub fn usual_flap(extent: Extent, edge: Edge) -> Strip {
-  across = extent.across(edge)
-  Strip { edge, width: if across % 2 == 0 { across / 2 } else { 1 } }
-}
-
-// Folds the longer way each time, and ends with an upright spine if it can.
-fn usual_folds(extent: Extent) -> List<Fold> {
-  claim if extent.has(0, 0) { extent.shrinks_to(one_leaf, result) }
-
-  var folds = List<Fold>(), left = extent
-  while left.leaf_count() > 1 {
-    invariant if extent.has(0, 0) { left.has(0, 0) and extent.shrinks_to(left, folds) }
-
-    flap = usual_flap(left, if left.rows >= left.columns { :top } else { :right })
-    folds.push(Fold { flap })
-    left = left.without(flap)
-  }
-
-  folds
-}
-
-// The size that these folds leave, or none if one of them can't be made.
-pub fn extent_after(extent: Extent, folds: [Fold]) -> Extent? {
-  claim (result is not none) == extent.has_room_for(folds)
-  claim if result is some(last) {
-    extent.shrinks_to(last, folds) and (last.has(0, 0) or not extent.has(0, 0))
-  }
-
-  var left = extent
-  for fold in folds {
-    if not left.can_fold(fold) { return none }
-    left = left.without(fold.flap)
-  }
-
-  left
 }
 
 // Whether the layout puts this leaf in this gathering: at its spot on its sheet, with its two pages
@@ -153,146 +103,10 @@ pub fn Plan.sheet(self, gathering: Int, sheet: Int) -> Packet {
   Packet.flat(@shape.extent, leaves)
 }
 
-// The piece that a leaf is on, if its sheet is laid and cut this way.
-pub spec fn piece_with(leaf: Leaf, extent: Extent, turn: Turn?, strip: Strip?) -> Piece {
-  if strip is some(cut) and cut.takes(leaf, extent, turn) { :strip } else { :main }
-}
-
-pub fn piece_of(sheet: Packet, strip: Strip?, piece: Piece) -> Packet {
-  claim every leaf in result.printed() { sheet.printed().has(leaf) }
-  claim result.extent == Shape { extent: sheet.extent, strip }.extent_of(piece)
-  claim if sheet.fills_extent() { result.fills_extent() }
-  claim if sheet.is_untorn() { result.is_untorn() }
-  claim every turn: Turn? {
-    if sheet.is_laid(turn) and (piece is :main or strip is not none) {
-      every leaf: Leaf {
-        result.copies(leaf)
-          == if piece_with(leaf, sheet.extent, turn, strip) == piece {
-            sheet.copies(leaf)
-          } else {
-            0
-          }
-      }
-    }
-  }
-
-  (rest, offcut) = sheet.cut(strip else return sheet)
-  if piece is :main { rest } else { offcut }
-}
-
-pub fn fold_up(flat: Packet, folds: [Fold], piece: Piece) -> Bundle {
-  claim result.holds_only(flat.printed())
-  claim every bound in result.contents() { bound.piece == piece }
-  spec folds_down = flat.fills_extent() and flat.extent.shrinks_to(one_leaf, folds)
-  claim if folds_down and flat.is_untorn() { result.meets_in_spine() }
-  claim if folds_down {
-    (result.has_two_halves() or not flat.folds.is_empty())
-      and every leaf: Leaf { result.copies(leaf) == flat.copies(leaf) }
-  }
-
-  var packet = flat
-  for at, fold in folds {
-    invariant packet.printed() == flat.printed()
-      and flat.extent.shrinks_to(packet.extent, folds[..at])
-    invariant if flat.is_untorn() { packet.is_untorn() }
-    invariant packet.folds.size == flat.folds.size + at
-    invariant if flat.fills_extent() {
-      packet.fills_extent() and (at == 0 or packet.has_two_halves())
-    }
-
-    packet = packet.folded(fold)
-  }
-
-  Bundle.of(packet, piece)
-}
-
 // Makes the layout follow the folds again.
 pub fn Plan.impose(edit self) {
   @layout = imposed(@shape, @main_folds, @strip_folds)
   @is_layout_typed = false
-}
-
-// Works out the layout as a printer does, by folding a blank dummy and numbering its leaves.
-fn imposed(shape: Shape, main_folds: [Fold], strip_folds: [Fold]) -> List<Leaf> {
-  proved require fold_down(shape, main_folds, strip_folds)
-  claim is_in_slots(shape, result) and have_pages(result, 0, 2 * result.size)
-
-  blank = dummy(shape, main_folds, strip_folds).leaves()
-  var layout = numbered(blank)
-  spec unsorted = layout
-  proof dummy_fills_slots(shape, as_printed(blank), layout)
-  layout.sort_by(leaf => (leaf.sheet, leaf.row, leaf.column))
-  proof reordering_keeps_pages(layout, unsorted)
-  proof sorting_fills_slots(shape, layout, unsorted)
-  layout
-}
-
-fn numbered(blank: [BoundLeaf]) -> List<Leaf> {
-  claim result.size == blank.size
-    and every at, leaf in result { is_same_slot(leaf, blank[at].leaf) }
-  claim have_pages(result, 0, 2 * result.size)
-
-  List.filled_by(blank.size, at => {
-    (bound, recto, verso) = (blank[at], 2 * at, 2 * at + 1)
-    (front_page, back_page) = if bound.is_front_first { (recto, verso) } else { (verso, recto) }
-    Leaf { ..bound.leaf, front_page, back_page, head: bound.top() }
-  })
-}
-
-fn dummy(shape: Shape, main_folds: [Fold], strip_folds: [Fold]) -> Bundle {
-  proved require fold_down(shape, main_folds, strip_folds)
-  claim every leaf: Leaf { result.copies(leaf) == Int(is_blank(shape, leaf)) }
-
-  var nested = Bundle {}
-  for at, section in shape.sections() {
-    invariant every leaf: Leaf {
-      nested.copies(leaf) == Int(is_blank(shape, leaf) and blank_index(shape, leaf) < at)
-    }
-
-    folds = if section.piece is :main { main_folds } else { strip_folds }
-    nested.add(blank_section(shape, section, folds), :inside)
-  }
-
-  nested
-}
-
-fn blank_section(shape: Shape, section: Section, folds: [Fold]) -> Bundle {
-  proved require shape.is_in_range() and shape.extent_of(section.piece).shrinks_to(one_leaf, folds)
-  proved require 0 <= section.sheet < shape.sheets
-    and (section.piece is :main or shape.strip is not none)
-  claim every leaf: Leaf {
-    is_on_piece = leaf.sheet == section.sheet
-      and piece_with(leaf, shape.extent, none, shape.strip) == section.piece
-    result.copies(leaf) == Int(is_blank(shape, leaf) and is_on_piece)
-  }
-
-  Section { sheet, piece } = section
-  bundle = fold_up(piece_of(blank_sheet(shape, sheet), shape.strip, piece), folds, piece)
-
-  // With its spine on the right, a book is lying face down.
-  if folds[folds.size - 1].flap.edge is :right | :top { bundle.upside_down() } else { bundle }
-}
-
-fn blank_sheet(shape: Shape, sheet: Int) -> Packet {
-  proved require shape.is_in_range() and 0 <= sheet < shape.sheets
-  claim result.extent == shape.extent and result.fills_extent() and result.is_laid(none)
-  claim every leaf: Leaf {
-    result.copies(leaf) == Int(is_blank(shape, leaf) and leaf.sheet == sheet)
-  }
-
-  columns = shape.extent.columns
-  blank = List.filled_by(shape.extent.leaf_count(), at => {
-    Leaf { sheet, column: at % columns, row: at / columns, front_page: 0, back_page: 0, head: :top }
-  })
-
-  proof rows_fill_extent(shape.extent, blank)
-  prove every leaf: Leaf {
-    if is_blank(shape, leaf) and leaf.sheet == sheet { blank.has(leaf) }
-  } by {
-    prove have_spot(blank, leaf.column, leaf.row)
-  }
-
-  Packet.flat(shape.extent, blank)
 }
 
 // Keeps the folds and the layout as far as they still apply, and won't reset a typed layout.

@@ -1,5 +1,6 @@
 // Plans, lists and mistakes for other modules' tests. A plan is made as a user would make it.
 import ./bundle
+import ./folding { usual_flap }
 import ./mistake { Mistake, suspects }
 import ./model { ModelBook, every_mistake }
 import ./pages { Page }
@@ -51,7 +52,7 @@ pub fn AnyPlan.imposed(self) -> Plan {
   for change in @folds {
     piece: bundle.Piece = if change.is_strip and strip is not none { :strip } else { :main }
     at = change.at % made.folds(piece).size
-    usual = plan.usual_flap(made.extent_before(piece, at), change.edge)
+    usual = usual_flap(made.extent_before(piece, at), change.edge)
     flap = if change.is_narrow { Strip { ..usual, width: 1 } } else { usual }
     made.set_fold(piece, at, Fold { flap, sense: change.sense }) catch :fold_does_not_fit {}
   }

@@ -90,3 +90,20 @@ pub proof fn neighbours_face_alike(one: Placed, other: Placed, edge: Edge) {
   require one.leaf.adjoins(other.leaf, one.place.facing(edge))
   claim other.place.facing(edge) == one.place.facing(edge).opposite()
 }
+
+pub proof fn rows_fill_extent(extent: Extent, leaves: [Leaf]) {
+  require extent.has(0, 0), leaves.size == extent.columns * extent.rows
+  require every at, leaf in leaves {
+    extent.has(leaf.column, leaf.row) and leaf.row * extent.columns + leaf.column == at
+  }
+
+  claim extent.is_filled_by(leaves)
+  claim every leaf: Leaf { leaves.count_of(leaf) == Int(leaves.has(leaf)) }
+
+  prove every column in 0..extent.columns {
+    every row in 0..extent.rows { have_spot(leaves, column, row) }
+  } by {
+    leaf = leaves[row * extent.columns + column]
+    prove leaf.row == row and leaf.column == column
+  }
+}
