@@ -99,7 +99,7 @@ fn App.show_screen(edit self) {
       if ui.is_pressed(:enter) {
         @steps = match @findings.choice(@examined) {
           some(Finding { mistake: some(made), .. }) => StepsScreen.mistaken(@examined, made)
-          some(Finding { fault, .. }) => StepsScreen.intended(@plan, fault.first)
+          some(Finding { fault, .. }) => StepsScreen.intended(@plan, fault.span.first)
           none => StepsScreen.intended(@plan)
         }
 

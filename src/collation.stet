@@ -5,7 +5,7 @@ import ./diagnosis { is_in_order }
 import ./division { Boundary }
 import ./pages { Page }
 import ./plan { Plan }
-import ./shape { Shape }
+import ./shape { Shape, Span }
 import ./stretch { Stretch }
 
 // Stretches that have been judged before, by their first gatherings.
@@ -16,10 +16,10 @@ pub fn collate(plan: Plan, laid_out: [Page], seen: [Page], known: Known) -> List
   // Each gathering is in exactly one stretch, and each listed page is judged in exactly one.
   claim have_each_gathering(result, plan.shape.gatherings)
   claim result.flat_map(it => it.seen) == seen
-  claim every at in 1..result.size { result[at - 1].first < result[at].first }
+  claim every at in 1..result.size { result[at - 1].span.first < result[at].span.first }
 
   // A stretch is judged by the book's own plan for its gatherings.
-  claim every stretch in result { stretch.plan.is_excerpt_of(plan, stretch.first) }
+  claim every stretch in result { stretch.plan.is_excerpt_of(plan, stretch.span) }
 
   // A page of the book is judged with its own gathering, so it's never called missing or foreign.
   claim every stretch in result { has_own_pages(stretch.value, plan, seen) }
@@ -32,7 +32,7 @@ pub fn collate(plan: Plan, laid_out: [Page], seen: [Page], known: Known) -> List
     result.size == 1
   } else {
     every gathering in 1..plan.shape.gatherings {
-      (any stretch in result { stretch.first == gathering })
+      (any stretch in result { stretch.span.first == gathering })
         == division.divides_before(gathering, homes_of(plan.shape, seen))
     }
   }
@@ -50,17 +50,17 @@ pub fn collate(plan: Plan, laid_out: [Page], seen: [Page], known: Known) -> List
   for at in 0..found.size - 1 {
     invariant stretches.size == at
     invariant every index, stretch in stretches {
-      stretch.first == found[index].gatherings
+      stretch.span.first == found[index].gatherings
         and (index == 0 or starts_inside(stretch.value, plan))
     }
 
     invariant have_each_gathering(stretches, found[at].gatherings)
     invariant every stretch in stretches {
-      stretch.plan.is_excerpt_of(plan, stretch.first) and has_own_pages(stretch.value, plan, seen)
+      stretch.plan.is_excerpt_of(plan, stretch.span) and has_own_pages(stretch.value, plan, seen)
     }
 
     (from, to) = (found[at], found[at + 1])
-    next = judged(plan, from.gatherings, to.gatherings, seen[from.pages..to.pages], known)
+    next = judged(plan, Span(from.gatherings, to.gatherings - 1), seen[from.pages..to.pages], known)
     proof boundaries_enclose_own_pages(plan.shape, seen, homes, from, to)
     stretches.push(next)
   }
@@ -71,7 +71,7 @@ pub fn collate(plan: Plan, laid_out: [Page], seen: [Page], known: Known) -> List
 // Whether each of the first `count` gatherings is in exactly one, and no other is in any.
 pub spec fn have_each_gathering(stretches: [Frozen<Stretch>], count: Int) -> Bool {
   every gathering: Int {
-    stretches.count(it => it.has(gathering)) == Int(0 <= gathering < count)
+    stretches.count(it => it.span.has(gathering)) == Int(0 <= gathering < count)
   }
 }
 
@@ -99,16 +99,15 @@ spec fn are_homes(homes: [Int?], shape: Shape, seen: [Page]) -> Bool {
   homes.size == seen.size and every at, page in seen { shape.is_home(homes[at], page.number) }
 }
 
-fn judged(whole: Plan, first: Int, end: Int, seen: [Page], known: Known) -> Frozen<Stretch> {
-  claim result.first == first and result.plan.shape.gatherings == end - first
-  claim result.plan.is_excerpt_of(whole, first) and result.seen == seen
+fn judged(whole: Plan, span: Span, seen: [Page], known: Known) -> Frozen<Stretch> {
+  claim result.span == span and result.plan.is_excerpt_of(whole, span) and result.seen == seen
 
-  if known.get(first) is some(earlier)
-      and earlier.first == first
+  if known.get(span.first) is some(earlier)
+      and earlier.span == span
       and earlier.seen == seen
-      and earlier.plan == whole.excerpt(first, end) {
+      and earlier.plan == whole.excerpt(span) {
     return earlier
   }
 
-  Frozen.of(Stretch.new(whole, first, end, seen))
+  Frozen.of(Stretch.new(whole, span, seen))
 }

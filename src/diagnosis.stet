@@ -9,7 +9,7 @@ import ./mistake { Mistake, suspects }
 import ./pages { Page }
 import ./paper { Leaf }
 import ./plan { Plan }
-import ./shape { Shape }
+import ./shape { Shape, Span }
 
 pub type Verdict =
   | in_order
@@ -93,8 +93,8 @@ pub fn diagnose(plan: Plan, seen: [Page]) -> Verdict {
   pairs = wrongly_backed(intended.leaves(), seen)
   if not pairs.is_empty() { return :wrongly_backed(pairs) }
 
-  (first, last) = disturbed_gatherings(plan, intended.pages(), seen) else return :as_laid_out
-  tried = suspects(plan, first, last)
+  span = disturbed_gatherings(plan, intended.pages(), seen) else return :as_laid_out
+  tried = suspects(plan, span)
   matches = reproducing(plan, tried, seen)
   if matches.is_empty() { :unexplained(tried.size) } else { :explained(matches, tried.size) }
 }
@@ -105,33 +105,20 @@ pub spec fn differs_in(shape: Shape, gathering: Int, intended: [Page], seen: [Pa
   any at in start..start + 2 * shape.slot_count() { intended.get(at) != seen.get(at) }
 }
 
-pub spec fn differs_only_in(
-  shape: Shape,
-  first: Int,
-  last: Int,
-  intended: [Page],
-  seen: [Page],
-) -> Bool {
-  every at in 0..shape.gatherings {
-    first <= at <= last or not differs_in(shape, at, intended, seen)
-  }
+pub spec fn differs_only_in(shape: Shape, span: Span, intended: [Page], seen: [Page]) -> Bool {
+  every at in 0..shape.gatherings { span.has(at) or not differs_in(shape, at, intended, seen) }
 }
 
-pub spec fn is_disturbed_span(
-  shape: Shape,
-  span: (Int, Int),
-  intended: [Page],
-  seen: [Page],
-) -> Bool {
-  (first, last) = span
+pub spec fn is_disturbed_span(shape: Shape, span: Span, intended: [Page], seen: [Page]) -> Bool {
+  Span { first, last } = span
   0 <= first <= last < shape.gatherings
     and differs_in(shape, first, intended, seen)
     and differs_in(shape, last, intended, seen)
-    and differs_only_in(shape, first, last, intended, seen)
+    and differs_only_in(shape, span, intended, seen)
 }
 
-// The first and the last gathering in which two lists of the book's pages differ.
-pub fn disturbed_gatherings(plan: Plan, intended: [Page], seen: [Page]) -> (Int, Int)? {
+// From the first gathering in which two lists of the book's pages differ to the last.
+pub fn disturbed_gatherings(plan: Plan, intended: [Page], seen: [Page]) -> Span? {
   require intended.size == seen.size, seen.size == plan.shape.page_count()
   claim match result {
     some(span) => is_disturbed_span(plan.shape, span, intended, seen)
@@ -161,7 +148,7 @@ pub fn disturbed_gatherings(plan: Plan, intended: [Page], seen: [Page]) -> (Int,
     prove intended.get(at) == seen.get(at)
   }
 
-  (try disturbed.first(), try disturbed.last())
+  Span(try disturbed.first(), try disturbed.last())
 }
 
 fn reproducing(plan: Plan, tried: [Mistake], seen: [Page]) -> List<Mistake> {

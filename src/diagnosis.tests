@@ -122,7 +122,7 @@ test "with a layout that doesn't suit its folds, the binder isn't blamed" {
 fn all_suspects(made: Plan) -> List<Mistake> {
   var all_mistakes = List<Mistake>()
   for last in 0..made.shape.gatherings {
-    for first in 0..=last { all_mistakes.append(suspects(made, first, last)) }
+    for first in 0..=last { all_mistakes.append(suspects(made, Span(first, last))) }
   }
 
   all_mistakes

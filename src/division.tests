@@ -37,6 +37,6 @@ test "any list divides as the model says" (numbers: Numbers) {
   seen[each(0..=seen.size)..].sort_by(page => page.number)
   expect divided(5, pages.format(seen))
     == model.stretches(usual_plan(:folio, 5), seen)
-      .map(it => "{it.first + 1}-{it.end} [{pages.format(it.seen)}]")
+      .map(it => "{it.span.first + 1}-{it.span.last + 1} [{pages.format(it.seen)}]")
       .join(" ")
 }

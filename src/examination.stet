@@ -45,7 +45,7 @@ pub fn Examination.relist(edit self, listed: Str) {
   // quick to judge, and mustn't displace what has been searched.
   if @outcome is :judged(stretches) {
     for stretch in stretches {
-      if stretch.verdict is not :incomplete(_) { @known[stretch.first] = stretch }
+      if stretch.verdict is not :incomplete(_) { @known[stretch.span.first] = stretch }
     }
   }
 
@@ -78,8 +78,8 @@ pub fn Examination.faults(self) -> List<Frozen<Stretch>> {
   // Each gathering is either in exactly one fault, or is in none and in a stretch that's sound.
   claim if @outcome is :judged(stretches) {
     every gathering in 0..@plan.shape.gatherings {
-      result.count(it => it.has(gathering))
-          + stretches.count(it => it.has(gathering) and it.is_sound())
+      result.count(it => it.span.has(gathering))
+          + stretches.count(it => it.span.has(gathering) and it.is_sound())
         == 1
     }
   }
@@ -88,9 +88,9 @@ pub fn Examination.faults(self) -> List<Frozen<Stretch>> {
   var faults = List<Frozen<Stretch>>()
   for at, stretch in stretches {
     invariant every gathering: Int {
-      faults.count(it => it.has(gathering))
-          + stretches[..at].count(it => it.has(gathering) and it.is_sound())
-        == stretches[..at].count(it => it.has(gathering))
+      faults.count(it => it.span.has(gathering))
+          + stretches[..at].count(it => it.span.has(gathering) and it.is_sound())
+        == stretches[..at].count(it => it.span.has(gathering))
     }
 
     if stretch.is_fault() { faults.push(stretch) }

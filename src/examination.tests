@@ -44,14 +44,13 @@ test "the faults are the model's unsound stretches, and each mistake gives its s
   made = of_five_gatherings(if is_typed { drawn.typed() } else { drawn.imposed() })
   (seen, size) = (harmed(made, harms), made.shape.gathering_pages())
   faults = Examination.new(made, pages.format(seen)).faults()
-  expect faults.map(it => model.ModelStretch { first: it.first, end: it.end(), seen: it.seen })
-    == model.stretches(made, seen)
-      .filter(it => it.seen != made.shape.pages_in_order()[it.first * size..it.end * size])
+  unsound = model.stretches(made, seen)
+    .filter(it => it.seen != it.share_of(made.shape.pages_in_order(), size))
+  expect faults.map(it => model.ModelStretch { span: it.span, seen: it.seen }) == unsound
 
-  for fault in faults {
+  for at, fault in faults {
     for mistake in fault.matches() {
-      expect ModelBook.new(made, mistake).pages()[fault.first * size..fault.end() * size]
-        == fault.seen
+      expect unsound[at].share_of(ModelBook.new(made, mistake).pages(), size) == fault.seen
     }
   }
 }
@@ -84,7 +83,7 @@ test "whatever the layout, each gathering answers only for its own pages" (
   faults = Examination.new(made, pages.format(seen)).faults()
   for at in 0..3 {
     own = seen.filter(page => sound.chunk(at, size).has(Page { number: page.number }))
-    verdicts = faults.filter(it => it.first <= at < it.end()).map(it => it.verdict)
+    verdicts = faults.filter(it => it.span.first <= at <= it.span.last).map(it => it.verdict)
     if own == sound.chunk(at, size) {
       expect verdicts == []
     } else if own == laid_out.chunk(at, size) {

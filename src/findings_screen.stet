@@ -83,7 +83,7 @@ fn FindingsScreen.show_report(edit self, examined: Examination, found: [Finding]
   })
 
   if report.remainder(examined.plan.shape, faults) is some(text) { ui.text(text) }
-  if found[chosen].fault.first != found[@chosen].fault.first { @viewport = Viewport {} }
+  if found[chosen].fault.span != found[@chosen].fault.span { @viewport = Viewport {} }
   @chosen = chosen
 }
 
@@ -104,8 +104,7 @@ fn joins_picture(examined: Examination, choice: Finding?) -> Frame {
 
   Finding { fault, .. } =
     choice else return joins.draw(title, all_leaves, bundle.conjugates(all_leaves))
-  size = plan.shape.gathering_leaves()
-  leaves = all_leaves[fault.first * size..fault.end() * size]
+  leaves = plan.shape.leaves_in(fault.span, all_leaves)
   missing = if fault.verdict is :incomplete(inventory) { inventory.missing_leaves } else { [] }
   joins.draw(title, leaves, bundle.conjugates(leaves), missing)
 }

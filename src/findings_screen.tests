@@ -99,8 +99,8 @@ fn joins_modelled(book: ModelBook, missing: [Int] = []) -> List<Text> {
 fn stretches_with(lines: [Text], leaves: [Int], made: Plan, seen: [Page]) -> List<List<Text>> {
   size = made.shape.gathering_leaves()
   model.stretches(made, seen)
-    .filter(it => leaves.any(at => it.first <= at / size < it.end))
-    .map(it => copy lines[it.first * size..it.end * size])
+    .filter(it => leaves.any(at => it.span.first <= at / size <= it.span.last))
+    .map(it => it.share_of(lines, size))
 }
 
 test "each explanation is shown with the model's joins and single leaves" (
@@ -169,7 +169,7 @@ test "just the leaves that were taken out are named and marked" (drawn: AnyPlan,
   faulty = List
     .filled_by(made.shape.page_count() / 2, at => at)
     .filter(at => is_misimposed or missing.has(at))
-  expect found.chunks_by(it => it.fault.first).map(own => joins_shown(examined, own[0]))
+  expect found.chunks_by(it => it.fault.span).map(own => joins_shown(examined, own[0]))
     == stretches_with(joins_modelled(book, missing), faulty, made, seen)
 }
 

@@ -10,7 +10,7 @@ import ./counting { has_no_repeats }
 import ./folding { extent_after }
 import ./paper { Fold, Turn, taken_by }
 import ./plan { Plan }
-import ./shape { Shape }
+import ./shape { Shape, Span }
 
 // A change to the order of a gathering's sections, or of a book's gatherings.
 pub type Shuffle = swapped(first: Int, second: Int) | moved(from: Int, to: Int)
@@ -148,25 +148,32 @@ spec fn Slip.may_spoil(self, shape: Shape, sections: Sections) -> Bool {
   }
 }
 
-// The first and the last gathering that it involves.
-pub spec fn Mistake.span(self) -> (Int, Int) {
+// From the first gathering that it involves to the last.
+pub spec fn Mistake.span(self) -> Span {
   match self {
-    :within(gathering, _) | :upended(gathering, _, _) => (gathering, gathering)
-    :misgathered(shuffle) => shuffle.span()
-    :tucked(guest, host) => (min(guest, host), max(guest, host))
-    :strayed(Stray { home, host, .. }) => (min(home, host), max(home, host))
+    :within(gathering, _) | :upended(gathering, _, _) => Span { first: gathering, last: gathering }
+    :misgathered(shuffle) => Span { first: shuffle.lower(), last: shuffle.higher() }
+    :tucked(guest, host) => Span { first: min(guest, host), last: max(guest, host) }
+    :strayed(Stray { home, host, .. }) => Span { first: min(home, host), last: max(home, host) }
   }
 }
 
-pub spec fn Shuffle.span(self) -> (Int, Int) {
+// The lower and the higher of the two places that it names.
+pub spec fn Shuffle.lower(self) -> Int {
   match self {
-    :swapped(one, other) | :moved(one, other) => (min(one, other), max(one, other))
+    :swapped(one, other) | :moved(one, other) => min(one, other)
+  }
+}
+
+pub spec fn Shuffle.higher(self) -> Int {
+  match self {
+    :swapped(one, other) | :moved(one, other) => max(one, other)
   }
 }
 
 // The same mistake, made so many gatherings further on.
 pub fn Mistake.shifted(self, count: Int) -> Mistake {
-  claim result.span() == (@span().0 + count, @span().1 + count)
+  claim result.span().first == @span().first + count and result.span().last == @span().last + count
 
   match self {
     :within(gathering, slip) => :within(gathering + count, slip)

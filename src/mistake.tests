@@ -59,12 +59,12 @@ test "an outer sheet's strip strays to the very middle, and leaves the inner she
 test "two folds that are alike can't be made in the wrong order" {
   made = Plan.new(Shape { extent: paper.Extent { columns: 3, rows: 1 } })
   expect made.folds(:main)[0] == made.folds(:main)[1]
-  expect not suspects(made, 0, 0).has(:within(0, :folds_swapped(0, 0)))
+  expect not suspects(made, Span(0, 0)).has(:within(0, :folds_swapped(0, 0)))
 }
 
 fn any_mistake(made: Plan, first: u8, last: u8, pick: u16) -> Mistake {
   (from, to) = (first % made.shape.gatherings, last % made.shape.gatherings)
-  picked(suspects(made, min(from, to), max(from, to)), pick)
+  picked(suspects(made, Span(min(from, to), max(from, to))), pick)
 }
 
 test "no mistake loses a leaf, repeats one or parts its pages" (
@@ -132,7 +132,7 @@ test "each stray strip and inside-out gathering gives the model's pages and join
 ) {
   set_time_limit(120s)
   made = AnyPlan { ..drawn, strip: drawn.strip | 1, gatherings: 3 }.typed()
-  for mistake in suspects(made, 1, 1) + suspects(made, 1, 2) {
+  for mistake in suspects(made, Span(1, 1)) + suspects(made, Span(1, 2)) {
     if mistake is :strayed(_) | :within(_, :inside_out) { expect_as_modelled(made, mistake) }
   }
 }

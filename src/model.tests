@@ -7,6 +7,7 @@ import ./mistake { Mistake, Shuffle, Slip }
 import ./pages { Head, Item, Page }
 import ./paper { Edge, Fold, Strip, Turn }
 import ./plan { Plan }
+import ./shape { Span }
 
 // Directions are quarter turns clockwise from the top. A leaf is known by its lower page number.
 data Slab { upper: Int, lower: Int, head: Int, attached: List<Int?> }
@@ -328,8 +329,13 @@ pub fn every_mistake(plan: Plan) -> List<Mistake> {
   mistakes
 }
 
-// The gatherings `first..end`, and the listed pages that are judged with them.
-pub data ModelStretch { first: Int, end: Int, seen: List<Page> = [] }
+// Some gatherings, and the listed pages that are judged with them.
+pub data ModelStretch { span: Span, seen: List<Page> = [] }
+
+// Its share of a list that has this many items for each of the book's gatherings.
+pub fn ModelStretch.share_of<T: Copy>(self, items: [T], size: Int) -> List<T> {
+  copy items[@span.first * size..(@span.last + 1) * size]
+}
 
 fn home_of(plan: Plan, page: Page) -> Int? {
   size = 2 * plan.shape.sheets * plan.shape.extent.columns * plan.shape.extent.rows
@@ -343,22 +349,24 @@ fn home_of(plan: Plan, page: Page) -> Int? {
 pub fn stretches(plan: Plan, seen: [Page]) -> List<ModelStretch> {
   in_order = List.filled_by(seen.size, at => Page { number: plan.shape.first_page + at })
   if seen == ModelBook.new(plan, none).pages() and seen != in_order {
-    return [ModelStretch { first: 0, end: plan.shape.gatherings, seen: copy seen }]
+    return [
+      ModelStretch { span: Span { first: 0, last: plan.shape.gatherings - 1 }, seen: copy seen },
+    ]
   }
 
   homes = seen.filter_map(page => home_of(plan, page))
-  var found: List<ModelStretch> = [ModelStretch { first: 0, end: 1 }]
+  var found: List<ModelStretch> = [ModelStretch { span: Span { first: 0, last: 0 } }]
   for next in 1..plan.shape.gatherings {
     if homes.map(home => home >= next).is_sorted() and (homes.has(next - 1) or homes.has(next)) {
-      found.push(ModelStretch { first: next, end: next })
+      found.push(ModelStretch { span: Span { first: next, last: next } })
     }
 
-    found[found.size - 1].end += 1
+    found[found.size - 1].span.last = next
   }
 
   var current = 0
   for page in seen {
-    if home_of(plan, page) is some(home) { current = found.count(it => it.end <= home) }
+    if home_of(plan, page) is some(home) { current = found.count(it => it.span.last < home) }
     found[current].seen.push(page)
   }
 

@@ -1,5 +1,6 @@
 import ./mistake { suspects }
 import ./samples { AnyPlan, any_slip }
+import ./shape { Span }
 
 test "a piece can be held as the words say, and is then as it's drawn" (drawn: AnyPlan, pick: u16) {
   made = drawn.typed()
@@ -17,7 +18,7 @@ test "a piece can be held as the words say, and is then as it's drawn" (drawn: A
 test "the words for nesting name every piece that's been put together" (drawn: AnyPlan) {
   set_time_limit(120s)
   made = drawn.imposed()
-  for mistake in suspects(made, 0, 0) {
+  for mistake in suspects(made, Span(0, 0)) {
     var walk = Walk.new(made, mistake), said = ""
     while walk.forward() and walk.stage().gathering() == 0 {
       :nested(_, count) = walk.stage() else continue

@@ -6,7 +6,7 @@ import ./counting
 import ./folding { extent_after, usual_folds }
 import ./imposition { fold_down, imposed, is_in_slots }
 import ./paper { Extent, Fold, Leaf, Packet, have_page, have_pages, one_leaf, rows_fill_extent }
-import ./shape { Shape }
+import ./shape { Shape, Span }
 
 // The folds always bring each piece down to one leaf, and the layout always has each page once.
 pub type Plan {
@@ -138,9 +138,10 @@ pub fn Plan.reshape(edit self, shape: Shape) {
   @shape = shape
 }
 
-// Whether it has the book's sheets, folds and layout, and starts at that gathering of the book.
-pub spec fn Plan.is_excerpt_of(self, whole: Plan, first: Int) -> Bool {
-  @shape.first_page == whole.shape.start_of(first)
+// Whether it has the book's sheets, folds and layout, and just those of its gatherings.
+pub spec fn Plan.is_excerpt_of(self, whole: Plan, span: Span) -> Bool {
+  @shape.first_page == whole.shape.start_of(span.first)
+    and @shape.gatherings == span.last - span.first + 1
     and @shape
       == Shape { ..whole.shape, gatherings: @shape.gatherings, first_page: @shape.first_page }
     and @main_folds == whole.main_folds
@@ -148,12 +149,12 @@ pub spec fn Plan.is_excerpt_of(self, whole: Plan, first: Int) -> Bool {
     and @layout == whole.layout
 }
 
-// The plan for the gatherings `first..end`, as though only they were being checked.
-pub fn Plan.excerpt(self, first: Int, end: Int) -> Plan {
-  require 0 <= first < end <= @shape.gatherings
-  claim result.is_excerpt_of(self, first) and result.shape.gatherings == end - first
+// The plan for these gatherings, as though only they were being checked.
+pub fn Plan.excerpt(self, span: Span) -> Plan {
+  require 0 <= span.first <= span.last < @shape.gatherings
+  claim result.is_excerpt_of(self, span)
 
-  shape = Shape { ..@shape, gatherings: end - first, first_page: @shape.first_page_of(first) }
+  shape = Shape { ..@shape, gatherings: span.size(), first_page: @shape.first_page_of(span.first) }
   if shape.refusal() is not none { panic("part of a book is within the limits") }
   Plan { ..self, shape }
 }

@@ -6,7 +6,7 @@ import ./examination { Examination }
 import ./inventory { Inventory }
 import ./pages { Page }
 import ./picture
-import ./shape { Shape }
+import ./shape { Shape, Span }
 import ./stretch { Stretch }
 import ./wording
 
@@ -45,9 +45,7 @@ fn faults_headline(shape: Shape, faults: [Frozen<Stretch>]) -> (Text, Style) {
   verdict_headline(faults.first()?.verdict else :in_order, "this copy")
 }
 
-fn gathering_count(faults: [Frozen<Stretch>]) -> Int {
-  faults.sum(fault => fault.plan.shape.gatherings)
-}
+fn gathering_count(faults: [Frozen<Stretch>]) -> Int { faults.sum(fault => fault.span.size()) }
 
 fn verdict_headline(verdict: Verdict, judged: Str) -> (Text, Style) {
   match verdict {
@@ -74,12 +72,12 @@ pub fn heading(shape: Shape, faults: [Frozen<Stretch>], at: Int) -> List<Run> {
   if shape.gatherings == 1 { return [] }
 
   fault = faults[at]
-  place = wording.gatherings(shape, fault.first, fault.end())
+  place = wording.gatherings(shape, fault.span)
   if faults.size == 1 {
     return [Run { text: wording.capitalized(place), style: picture.strong }]
   }
 
-  judged = if fault.plan.shape.gatherings == 1 { "this gathering" } else { "these gatherings" }
+  judged = if fault.span.size() == 1 { "this gathering" } else { "these gatherings" }
   (text, style) = verdict_headline(fault.verdict, judged)
   [Run { text: "Fault {at + 1}: {place}", style: picture.strong }, Run { text, style }]
 }
@@ -137,7 +135,7 @@ fn inventory_details(whole: Shape, stretch: Stretch, inventory: Inventory) -> Li
   }
 
   if not pages.follows(stretch.seen, stretch.plan.shape.pages_in_order()) {
-    unit = match stretch.plan.shape.gatherings {
+    unit = match stretch.span.size() {
       count if count == whole.gatherings => "copy"
       1 => "gathering"
       else => "run of gatherings"
@@ -161,10 +159,10 @@ fn losses(whole: Shape, stretch: Stretch, missing: [Int]) -> List<Text> {
   var missing_from = List.filled(shape.gatherings, List<Int>())
   for at in missing { missing_from[at / shape.gathering_leaves()].push(at) }
 
-  var paragraphs = List<Text>(), first = stretch.first
+  var paragraphs = List<Text>(), first = stretch.span.first
   for run in missing_from.chunks_by(lost => lost.size == shape.gathering_leaves()) {
     if run[0].size == shape.gathering_leaves() {
-      name = wording.capitalized(wording.gatherings(whole, first, first + run.size))
+      name = wording.capitalized(wording.gatherings(whole, Span(first, first + run.size - 1)))
       paragraphs.push("{name} {if run.size == 1 { "is" } else { "are" }} missing.")
     } else {
       for at in run.flat_map(lost => lost) {

@@ -47,7 +47,7 @@ test "a missing leaf's join is stated as a fact just when the rest of its stretc
   said = all_details(Examination.new(made, pages.format(seen))).join(" ")
   expect (said.contains("Look for its stub") or said.contains("It was a single leaf"))
     == model.stretches(made, seen).any(it => {
-      own = intended[it.first * size..it.end * size]
+      own = it.share_of(intended, size)
       it.seen.size < own.size and it.seen == own.filter(page => not lost.has(page.number))
     })
 }

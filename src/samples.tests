@@ -6,7 +6,7 @@ import ./model { ModelBook, every_mistake }
 import ./pages { Page }
 import ./paper { Edge, Extent, Fold, Sense, Strip }
 import ./plan { Plan, Slot }
-import ./shape { Format, Shape }
+import ./shape { Format, Shape, Span }
 
 pub fn usual_plan(format: Format, gatherings: Int = 1) -> Plan {
   Plan.new(Shape { ..format.shape(), gatherings }) catch _ { panic("a usual format was refused") }
@@ -83,7 +83,7 @@ pub fn AnyPlan.typed(self) -> Plan {
 pub fn picked<T: Copy>(choices: [T], pick: u16) -> T { choices[pick % choices.size] }
 
 // One of the mistakes that the search tries in the first gathering.
-pub fn any_slip(made: Plan, pick: u16) -> Mistake { picked(suspects(made, 0, 0), pick) }
+pub fn any_slip(made: Plan, pick: u16) -> Mistake { picked(suspects(made, Span(0, 0)), pick) }
 
 // Slips in one gathering far outnumber the mistakes that involve several, so a test that needs both
 // asks for each.

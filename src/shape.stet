@@ -1,5 +1,5 @@
 // How large the sheets are, how they're cut and how many make up the book.
-import ./bundle { Piece }
+import ./bundle { BoundLeaf, Piece }
 import ./pages { Page }
 import ./paper { Edge, Extent, Leaf, Strip }
 
@@ -92,6 +92,22 @@ pub fn Shape.sections(self) -> List<Section> {
 }
 
 pub fn Shape.gathering_leaves(self) -> Int { @sheets * @extent.leaf_count() }
+
+// A run of consecutive gatherings, counted from 0, which includes its last.
+pub data Span { first: Int, last: Int }
+
+pub fn Span.new(first: Int, last: Int) -> Span { Span { first, last } }
+
+pub fn Span.size(self) -> Int { @last - @first + 1 }
+
+pub spec fn Span.has(self, gathering: Int) -> Bool { @first <= gathering <= @last }
+
+pub fn Shape.all_gatherings(self) -> Span { Span(0, @gatherings - 1) }
+
+// Of a whole book's leaves, those that are in the place of these gatherings.
+pub fn Shape.leaves_in(self, span: Span, leaves: [BoundLeaf]) -> [BoundLeaf] {
+  leaves[span.first * @gathering_leaves()..(span.last + 1) * @gathering_leaves()]
+}
 
 // A gathering has a slot for each leaf. They're numbered by sheet, row and column.
 pub spec fn Shape.slot_count(self) -> Int { @sheets * (@extent.columns * @extent.rows) }

@@ -35,7 +35,7 @@ pub fn StepsScreen.mistaken(examined: Examination, mistake: Mistake) -> StepsScr
   var walk = if faults.size == 1 and examined.folds_into_order {
     Walk.new(examined.plan, mistake)
   } else {
-    Walk.through(examined.plan, mistake, fault.first, fault.end())
+    Walk.through(examined.plan, mistake, fault.span)
   }
 
   walk.to_mistake()

@@ -6,32 +6,25 @@ import ./inventory { is_whole_copy }
 import ./mistake { Mistake }
 import ./pages { Page }
 import ./plan { Plan }
-import ./shape { Shape }
+import ./shape { Shape, Span }
 
 pub type Stretch {
-  // How many of the book's gatherings come before it. Its plan and verdict count its own from 0.
-  pub readonly first: Int,
+  // Its gatherings, as the book numbers them. Its plan and verdict count them from 0.
+  pub readonly span: Span,
   pub readonly plan: Plan,
   pub readonly seen: List<Page>,
   pub readonly verdict: Verdict,
 }
+  claim @plan.shape.gatherings == @span.last - @span.first + 1
   claim @verdict == diagnose(@plan, @seen)
   claim (@verdict is :in_order) == are_in_order(@plan.shape, @seen)
 
-// Judges these pages as a copy of the book's gatherings `first..end`.
-pub fn Stretch.new(whole: Plan, first: Int, end: Int, seen: [Page]) -> Stretch {
-  claim result.first == first and result.plan.shape.gatherings == end - first
-  claim result.plan.is_excerpt_of(whole, first) and result.seen == seen
+// Judges these pages as a copy of some of the book's gatherings.
+pub fn Stretch.new(whole: Plan, span: Span, seen: [Page]) -> Stretch {
+  claim result.span == span and result.plan.is_excerpt_of(whole, span) and result.seen == seen
 
-  plan = whole.excerpt(first, end)
-  Stretch { first, verdict: diagnose(plan, seen), plan, seen: copy seen }
-}
-
-// The book's gathering after its last.
-pub fn Stretch.end(self) -> Int { @first + @plan.shape.gatherings }
-
-pub spec fn Stretch.has(self, gathering: Int) -> Bool {
-  @first <= gathering < @first + @plan.shape.gatherings
+  plan = whole.excerpt(span)
+  Stretch { span, verdict: diagnose(plan, seen), plan, seen: copy seen }
 }
 
 // Whether it has just the pages that were printed for it, upright and in order.
@@ -58,9 +51,13 @@ pub fn Stretch.matches(self) -> List<Mistake> {
   // All that the search found is offered, and only what gives the pages that were listed.
   claim if @verdict is :explained(found, _) {
     result.size == found.size and every at, mistake in found {
-      result[at] == mistake.shifted(@first) and mistake.job(@plan).book(@plan).pages() == @seen
+      result[at] == mistake.shifted(@span.first) and mistake.job(@plan).book(@plan).pages() == @seen
     }
   }
 
-  if @verdict is :explained(found, _) { found.map(mistake => mistake.shifted(@first)) } else { [] }
+  if @verdict is :explained(found, _) {
+    found.map(mistake => mistake.shifted(@span.first))
+  } else {
+    []
+  }
 }

@@ -4,6 +4,7 @@ import ./bundle { BoundLeaf }
 import ./mistake { Mistake }
 import ./paper { Fold, Packet }
 import ./plan { Plan }
+import ./shape { Span }
 
 // What's on the table. A `folding` stage takes a step for each fold, which is really made in its
 // packet, and really unfolded on the way back.
@@ -33,9 +34,8 @@ pub type Walk {
   pub readonly plan: Plan,
   pub readonly mistake: Mistake?,
   pub readonly job: Job,
-  // It covers the gatherings `first..end`.
-  first: Int,
-  end: Int,
+  // The gatherings that it covers.
+  span: Span,
   stages: List<Stage>,
   at: Size = 0,
   // Counted from 0, with each fold as a step.
@@ -44,21 +44,22 @@ pub type Walk {
 }
 
 pub fn Walk.new(plan: Plan, mistake: Mistake?) -> Walk {
-  Walk.through(plan, mistake, 0, plan.shape.gatherings)
+  Walk.through(plan, mistake, plan.shape.all_gatherings())
 }
 
-// The work on just the gatherings `first..end`, which include all that the mistake involves.
-pub fn Walk.through(plan: Plan, mistake: Mistake?, first: Int, end: Int) -> Walk {
+// The work on just these gatherings, which include all that the mistake involves.
+pub fn Walk.through(plan: Plan, mistake: Mistake?, span: Span) -> Walk {
   job = if mistake is some(made) { made.job(plan) } else { Job.intended(plan) }
   var stages = List<Stage>()
-  for gathering in first..end { stages.append(stages_of(plan, job, gathering)) }
+  for gathering in span.first..=span.last { stages.append(stages_of(plan, job, gathering)) }
   if job.stray is some(stray) { stages.push(:strayed(stray)) }
-  if end - first > 1 { stages.push(:gathered) }
+  if span.size() > 1 { stages.push(:gathered) }
   stages.push(:opened)
 
-  fold_count =
-    job.gatherings[first..end].sum(work => work.sections.sum(section => section.folds.size))
-  Walk { plan, mistake, job, first, end, step_count: stages.size + fold_count, stages }
+  fold_count = job.gatherings[span.first..=span.last].sum(
+    work => work.sections.sum(section => section.folds.size)
+  )
+  Walk { plan, mistake, job, span, step_count: stages.size + fold_count, stages }
 }
 
 fn stages_of(plan: Plan, job: Job, gathering: Int) -> List<Stage> {
@@ -82,8 +83,7 @@ pub fn Walk.stage(self) -> read Stage { @stages[@at] }
 
 // The leaves of its gatherings, once they've been put together.
 pub fn Walk.bound_leaves(self) -> List<BoundLeaf> {
-  size = @plan.shape.gathering_leaves()
-  copy @job.book(@plan).leaves()[@first * size..@end * size]
+  copy @plan.shape.leaves_in(@span, @job.book(@plan).leaves())
 }
 
 // The fold that the next step makes, if it makes one.

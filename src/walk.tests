@@ -64,7 +64,9 @@ test "every mistake has a step, and the intended job has none" {
     gatherings: 3,
   })
 
-  for mistake in suspects(made, 1, 1) + suspects(made, 0, 1) + suspects(made, 0, 2) {
+  for mistake in suspects(made, Span(1, 1))
+      + suspects(made, Span(0, 1))
+      + suspects(made, Span(0, 2)) {
     var walk = Walk.new(made, mistake)
     walk.to_mistake()
     expect walk.is_mistaken()
@@ -86,7 +88,7 @@ fn wrong_stages(made: Plan, mistake: Mistake) -> List<Stage> {
 
 test "a slip is marked as ever, and so is each piece that then went in the other way up" {
   made = Plan.new(shape.Shape { ..each(shape.Format.quarto, :duodecimo).shape(), sheets: 2 })
-  for mistake in suspects(made, 0, 0) {
+  for mistake in suspects(made, Span(0, 0)) {
     :upended(_, slip, sections) = mistake else continue
     wrong = wrong_stages(made, mistake)
     expect wrong.filter(it => it is not :picked_up(_, _)) == wrong_stages(made, :within(0, slip))
@@ -119,11 +121,11 @@ test "skipping by gatherings stops at the start of each" {
 
 test "a walk through some of the gatherings has only their steps and their leaves" {
   made = usual_plan(:folio, 4)
-  one = Walk.through(made, :within(2, :upside_down), 2, 3)
+  one = Walk.through(made, :within(2, :upside_down), Span(2, 2))
   expect kinds(one) == "0 1 up turn open" and one.stage().gathering() == 2
   expect one.bound_leaves().map(it => it.recto().number) == [12, 10]
 
-  two = Walk.through(made, :tucked(2, 1), 1, 3)
+  two = Walk.through(made, :tucked(2, 1), Span(1, 2))
   expect kinds(two) == "0 1 up 0 1 up gather open"
   expect two.bound_leaves().map(it => it.recto().number) == [5, 9, 11, 7]
 }

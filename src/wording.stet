@@ -4,7 +4,7 @@ import ./mistake { Mistake, Shuffle, Slip }
 import ./pages
 import ./paper { Extent, Fold, Strip, Turn }
 import ./plan { Plan }
-import ./shape { Refusal, Shape }
+import ./shape { Refusal, Shape, Span }
 
 pub fn refusal(reason: Refusal) -> Text {
   match reason {
@@ -59,12 +59,13 @@ pub fn section(shape: Shape, index: Int) -> Text {
   if shape.sheets == 1 { "the {piece}" } else { "{sheet(shape, named.sheet)}'s {piece}" }
 }
 
-pub fn gathering(shape: Shape, index: Int) -> Text { gatherings(shape, index, index + 1) }
+pub fn gathering(shape: Shape, index: Int) -> Text { gatherings(shape, Span(index, index)) }
 
-// The gatherings `first..end`, as in "gatherings 4-5 (pages 49-80)".
-pub fn gatherings(shape: Shape, first: Int, end: Int) -> Text {
-  name = if end == first + 1 { "gathering {end}" } else { "gatherings {first + 1}-{end}" }
-  "{name} (pages {shape.first_page_of(first)}-{shape.first_page_of(end) - 1})"
+// As in "gatherings 4-5 (pages 49-80)".
+pub fn gatherings(shape: Shape, span: Span) -> Text {
+  Span { first, last } = span
+  name = if first == last { "gathering {first + 1}" } else { "gatherings {first + 1}-{last + 1}" }
+  "{name} (pages {shape.first_page_of(first)}-{shape.first_page_of(last + 1) - 1})"
 }
 
 pub fn capitalized(text: Str) -> Text { text[..1].upper_ascii() + text[1..] }

@@ -1,7 +1,7 @@
 import ./bindery { Stray }
 import ./mistake { suspects }
 import ./samples { usual_plan }
-import ./shape { Format }
+import ./shape { Format, Span }
 
 fn said(format: Format, gatherings: Int, made: Mistake) -> Text {
   mistake(usual_plan(format, gatherings), made)
@@ -54,8 +54,8 @@ test "an explanation names the slip, and each piece that went in the other way u
 
 test "no two mistakes are described alike" {
   made = Plan.new(Shape { ..Format.duodecimo.shape(), sheets: 2, gatherings: 3 })
-  sentences = (suspects(made, 0, 0) + suspects(made, 0, 1) + suspects(made, 0, 2)).map(
-    it => mistake(made, it)
-  )
+  sentences = (
+    suspects(made, Span(0, 0)) + suspects(made, Span(0, 1)) + suspects(made, Span(0, 2))
+  ).map(it => mistake(made, it))
   expect Set.of(sentences).size == sentences.size
 }

@@ -1,17 +1,18 @@
 // Lists the mistakes that the search tries.
 part of mistake
 
-// The mistakes that disturb the gatherings `first` and `last`, and none outside them.
-pub fn suspects(plan: Plan, first: Int, last: Int) -> List<Mistake> {
-  require 0 <= first <= last < plan.shape.gatherings
+// The mistakes that disturb the first and the last of these gatherings, and none outside them.
+pub fn suspects(plan: Plan, span: Span) -> List<Mistake> {
+  require 0 <= span.first <= span.last < plan.shape.gatherings
   claim has_no_repeats(result)
   claim every mistake: Mistake {
     result.has(mistake)
       == (mistake.is_known(plan)
-        and mistake.span() == (first, last)
+        and mistake.span() == span
         and not mistake.upends_sound_piece(plan))
   }
 
+  Span { first, last } = span
   if first == last {
     known = slips(plan)
     return known.map(slip => Mistake.within(first, slip))
@@ -20,7 +21,7 @@ pub fn suspects(plan: Plan, first: Int, last: Int) -> List<Mistake> {
 
   shuffles(first, last).map(shuffle => Mistake.misgathered(shuffle))
     + [:tucked(last, first), :tucked(first, last)]
-    + strayings(plan, first, last)
+    + strayings(plan, span)
 }
 
 // Whether a piece that it puts the other way up still read as intended after the slip. Such a piece
@@ -41,14 +42,15 @@ pub fn Mistake.upends_sound_piece(self, plan: Plan) -> Bool {
 }
 
 // Each strip of either gathering in the other, if they're neighbours.
-fn strayings(plan: Plan, first: Int, last: Int) -> List<Mistake> {
-  proved require 0 <= first < last < plan.shape.gatherings
+fn strayings(plan: Plan, span: Span) -> List<Mistake> {
+  proved require 0 <= span.first < span.last < plan.shape.gatherings
   claim has_no_repeats(result)
   claim every mistake: Mistake {
     result.has(mistake)
-      == (mistake is :strayed(_) and mistake.is_known(plan) and mistake.span() == (first, last))
+      == (mistake is :strayed(_) and mistake.is_known(plan) and mistake.span() == span)
   }
 
+  Span { first, last } = span
   var found = List<Mistake>()
   if last != first + 1 { return found }
 
@@ -58,7 +60,7 @@ fn strayings(plan: Plan, first: Int, last: Int) -> List<Mistake> {
         == (mistake is :strayed(stray)
           and stray.section < at
           and mistake.is_known(plan)
-          and mistake.span() == (first, last))
+          and mistake.span() == span)
     }
 
     if section.piece is :strip {
@@ -118,11 +120,13 @@ fn Slip.at_risk(self, shape: Shape) -> List<Sections> {
   }
 }
 
+// The shuffles that name just these two places.
 fn shuffles(first: Int, last: Int) -> List<Shuffle> {
   proved require 0 <= first < last
   claim has_no_repeats(result)
   claim every shuffle: Shuffle {
-    result.has(shuffle) == (shuffle.is_known(last + 1) and shuffle.span() == (first, last))
+    result.has(shuffle)
+      == (shuffle.is_known(last + 1) and shuffle.lower() == first and shuffle.higher() == last)
   }
 
   // For neighbours, all three are the same.
@@ -206,7 +210,7 @@ spec fn Slip.outermost_section(self) -> Int {
   match self {
     :fold_reversed(section, _) | :wrong_flap(section, _) | :folds_swapped(section, _) => section
     :section_upside_down(section) | :left_in_front(section) | :left_behind(section) => section
-    :misnested(shuffle) => shuffle.span().0
+    :misnested(shuffle) => shuffle.lower()
     else => 0
   }
 }
@@ -281,7 +285,7 @@ fn nesting_slips(section_count: Int) -> List<Slip> {
       invariant every slip: Slip {
         found.has(slip)
           == (earlier.has(slip)
-            or (slip is :misnested(how) and how.is_known(inner) and how.span().0 == section))
+            or (slip is :misnested(how) and how.is_known(inner) and how.lower() == section))
       }
 
       found.append(shuffles(section, inner).map(shuffle => Slip.misnested(shuffle)))

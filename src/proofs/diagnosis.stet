@@ -89,10 +89,10 @@ proof fn span_ends_have_strangers(
   require are_gatherings(plan, sewn), are_of_size(sewn, done.order, plan.shape.slot_count())
 
   spec leaves = stacked(sewn, done.order).leaves()
-  claim has_stranger(plan, leaves, mistake.span().0)
-    and has_stranger(plan, leaves, mistake.span().1)
+  claim has_stranger(plan, leaves, mistake.span().first)
+    and has_stranger(plan, leaves, mistake.span().last)
 
-  (first, last) = mistake.span()
+  Span { first, last } = mistake.span()
   if mistake is :tucked(guest, host) {
     tucked_gatherings_are_strangers(
       plan,
@@ -119,7 +119,7 @@ proof fn outside_span_is_untouched(
   require mistake.is_known(plan),
     is_as_intended(plan, intended),
     mistake.is_only_change(intended, done)
-  require 0 <= at < plan.shape.gatherings, at < mistake.span().0 or at > mistake.span().1
+  require 0 <= at < plan.shape.gatherings, not mistake.span().has(at)
   claim done.gatherings[at] == intended.gatherings[at]
   claim done.order[at].index == at and is_break(done.order, at) and is_break(done.order, at + 1)
 }
@@ -288,9 +288,9 @@ proof fn mistake_shows_in_span(
     }
   }
 
-  spec first = mistake.span().0
-  spec last = mistake.span().1
-  claim differs_only_in(plan.shape, first, last, right.shown, wrong.shown)
+  spec first = mistake.span().first
+  spec last = mistake.span().last
+  claim differs_only_in(plan.shape, mistake.span(), right.shown, wrong.shown)
   claim first == last
     or (differs_in(plan.shape, first, right.shown, wrong.shown)
       and differs_in(plan.shape, last, right.shown, wrong.shown))

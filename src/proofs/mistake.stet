@@ -2,7 +2,7 @@
 part of mistake
 
 proof fn shuffle_places_each(shuffle: Shuffle, order: [Placing], count: Int) {
-  require shuffle.gives(order, count), 0 <= shuffle.span().0, shuffle.span().1 < count
+  require shuffle.gives(order, count), 0 <= shuffle.lower(), shuffle.higher() < count
   claim places_each(order, count)
 
   undoing = if shuffle is :moved(from, to) { Shuffle.moved(to, from) } else { shuffle }
@@ -62,7 +62,7 @@ proof fn slip_is_a_change(
     }
     :sheet_turned(at, _) | :wrong_cut(at) => { prove done.sheets[at] != intended.sheets[at] }
     :misnested(shuffle) => {
-      prove done.nesting[shuffle.span().0] != intended.nesting[shuffle.span().0]
+      prove done.nesting[shuffle.lower()] != intended.nesting[shuffle.lower()]
     }
     :left_in_front(_) | :not_nested => { prove done.nesting[1] != intended.nesting[1] }
     :left_behind(_) => { prove done.nesting.last() != intended.nesting.last() }
