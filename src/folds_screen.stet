@@ -6,6 +6,7 @@ import ./folding { piece_of, usual_flap }
 import ./paper { Edge, Fold, Strip }
 import ./picture { Viewport }
 import ./plan { Plan }
+import ./refusals
 import ./wording
 
 pub const help = "↑↓ choose   l r t b which edge moves   Space over or behind   + - flap's width"
@@ -60,8 +61,8 @@ pub fn FoldsScreen.show(edit self, edit plan: Plan, edit notice: Text) {
   @show_packet(plan, line)
 
   if changed_fold(plan, line) is some(fold) {
-    plan.set_fold(line.piece, line.at, fold) catch _ {
-      notice = "A flap has to be at least one leaf wide, and no more than half of the paper."
+    plan.set_fold(line.piece, line.at, fold) catch problem {
+      notice = refusals.of_edit(problem, plan.shape)
     }
   }
 }

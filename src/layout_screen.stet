@@ -5,6 +5,7 @@ import ./entry { Entry, cycled }
 import ./faces { Face }
 import ./picture { Viewport }
 import ./plan { Plan, Slot }
+import ./refusals
 
 pub const help = "Arrows move   0-9 Enter set a page   h turn its head   n next sheet   w reset"
 
@@ -28,8 +29,8 @@ fn LayoutScreen.slot(self, plan: Plan) -> Slot {
 // Applies a number that has been typed. Returns false if it was refused.
 pub fn LayoutScreen.finish(edit self, edit plan: Plan, edit notice: Text) -> ignorable Bool {
   number = @entry.finish() else return true
-  plan.set_page(@slot(plan), number) catch _ {
-    notice = "This gathering has pages {plan.shape.first_page}-{plan.shape.first_page_of(1) - 1}."
+  plan.set_page(@slot(plan), number) catch problem {
+    notice = refusals.of_edit(problem, plan.shape)
     return false
   }
 

@@ -6,7 +6,7 @@ import ./counting
 import ./folding { extent_after, usual_folds }
 import ./imposition { fold_down, imposed, is_in_slots }
 import ./paper { Extent, Fold, Leaf, Packet, have_page, have_pages, one_leaf, rows_fill_extent }
-import ./shape { Shape, Span }
+import ./shape { Refusal, Shape, Span }
 
 // The folds always bring each piece down to one leaf, and the layout always has each page once.
 pub type Plan {
@@ -29,6 +29,12 @@ pub type Plan {
   claim every method except [impose, set_page, turn_head] {
     if old @is_layout_typed { @layout == old @layout }
   }
+
+pub type EditError =
+  | bad_shape(Refusal)
+  | layout_is_typed
+  | fold_does_not_fit
+  | page_not_in_gathering
 
 pub fn Plan.new(shape: Shape) -> Plan {
   claim if shape.refusal() is none { succeeds and result.shape == shape } else { fails }
@@ -124,7 +130,7 @@ pub fn Plan.reshape(edit self, shape: Shape) {
       and (shape.sheets != old @shape.sheets or @layout == old @layout)
   }
 
-  fresh = Plan.new(shape)
+  fresh = Plan.new(shape) catch reason { fail EditError.bad_shape(reason) }
   resets_folds = shape.extent != @shape.extent or shape.strip != @shape.strip
   resets_layout = resets_folds or shape.sheets != @shape.sheets
   if resets_layout and @is_layout_typed { fail EditError.layout_is_typed }
@@ -163,8 +169,6 @@ pub fn Plan.excerpt(self, span: Span) -> Plan {
 pub fn Plan.extent_before(self, piece: Piece, fold: Int) -> Extent {
   extent_after(@shape.extent_of(piece), @folds(piece)[..fold]) else panic("a plan's folds all fit")
 }
-
-pub type EditError = fold_does_not_fit | page_not_in_gathering | layout_is_typed
 
 // Replaces one fold. If that leaves another size of packet, the later folds become the usual ones.
 pub fn Plan.set_fold(edit self, piece: Piece, at: Int, fold: Fold) {

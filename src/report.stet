@@ -6,6 +6,7 @@ import ./examination { Examination }
 import ./inventory { Inventory }
 import ./pages { Page }
 import ./picture
+import ./refusals
 import ./shape { Shape, Span }
 import ./stretch { Stretch }
 import ./wording
@@ -24,12 +25,7 @@ pub fn headline(examined: Examination) -> Run {
         picture.plain,
       )
     }
-    :refused(:unreadable(word)) => ("\"{word}\" isn't a page or a run of pages.", picture.alarm)
-    :refused(:too_long) => ("That's more pages than any book here can have.", picture.alarm)
-    :refused(:unclear_dots(page)) => (
-      "The dots beside {page} are unclear. Type both ends of each run, as in 1 ... 16.",
-      picture.alarm,
-    )
+    :refused(problem) => (refusals.of_list(problem), picture.alarm)
     :judged(_) => faults_headline(examined.plan.shape, examined.faults())
   }
 

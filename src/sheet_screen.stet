@@ -5,8 +5,9 @@ import ./entry { Entry, cycled }
 import ./faces { Guide }
 import ./paper { Extent }
 import ./picture { Viewport }
-import ./plan { EditError, Plan }
-import ./shape { Format, Refusal, Shape }
+import ./plan { Plan }
+import ./refusals
+import ./shape { Format, Shape }
 import ./wording
 
 pub const help = "↑↓ choose a line   ←→ change it   0-9 type a number"
@@ -75,11 +76,7 @@ fn Field.value(self, current: Shape) -> Text {
 // Returns false if the shape was refused.
 fn reshape(edit plan: Plan, wanted: Shape, edit notice: Text) -> ignorable Bool {
   plan.reshape(wanted) catch problem {
-    notice = match problem {
-      Refusal(reason) => wording.refusal(reason)
-      EditError(_) => "That would lose your typed layout. Press w on Layout first."
-    }
-
+    notice = refusals.of_edit(problem, plan.shape)
     return false
   }
 

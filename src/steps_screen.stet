@@ -11,6 +11,7 @@ import ./mistake { Mistake }
 import ./narration
 import ./picture { Viewport }
 import ./plan { Plan }
+import ./refusals
 import ./walk { Walk }
 import ./wording
 
@@ -63,7 +64,7 @@ pub fn StepsScreen.show(edit self, examined: Examination, edit notice: Text) {
 fn StepsScreen.show_next_match(edit self, examined: Examination, edit notice: Text) {
   matches = examined.matches()
   if matches.is_empty() {
-    notice = "No mistake has been found to step through."
+    notice = refusals.no_mistake_found
     return
   }
 

@@ -1,21 +1,9 @@
 // The program's terms, in a bookseller's words.
 import ./bundle { BoundLeaf }
 import ./mistake { Mistake, Shuffle, Slip }
-import ./pages
 import ./paper { Extent, Fold, Strip, Turn }
 import ./plan { Plan }
-import ./shape { Refusal, Shape, Span }
-
-pub fn refusal(reason: Refusal) -> Text {
-  match reason {
-    :bad_side => "A sheet has from 1 to {shape.max_side} leaves each way."
-    :bad_sheets => "A gathering has from 1 to {shape.max_sheets} sheets."
-    :no_gatherings => "There has to be at least one gathering."
-    :lone_leaf => "Each piece needs at least two leaves, to have a fold to sew through."
-    :too_long => "That's over {shape.max_leaves.with_commas()} leaves. Take fewer gatherings."
-    :bad_page => "Pages run from 1 to {pages.max_page.with_commas()}."
-  }
-}
+import ./shape { Shape, Span }
 
 // As in "the top half", "the left column" or "the bottom 2 rows".
 pub fn strip(extent: Extent, taken: Strip) -> Text {
