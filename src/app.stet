@@ -131,8 +131,8 @@ fn App.show_tabs(self) {
 
 fn App.show_status(self) {
   if not @notice.is_empty() { return ui.label(@notice, style: picture.alarm) }
-  if not @examined.folds_into_order {
-    shown = pages.format(@examined.intended.pages())
+  if @examined.intended.is_layout_faulty {
+    shown = pages.format(@examined.intended.pages)
     return ui.label("Folded as intended, this layout gives {shown}", style: picture.alarm)
   }
 

@@ -1,8 +1,8 @@
 // Divides a copy into stretches, and judges each.
 part proofs/collation
 
-import ./diagnosis { is_in_order }
 import ./division { Boundary }
+import ./intention { Intention }
 import ./pages { Page }
 import ./plan { Plan }
 import ./shape { Shape, Span }
@@ -11,8 +11,12 @@ import ./stretch { Stretch }
 // Stretches that have been judged before, by their first gatherings.
 pub type Known = Map<Int, Frozen<Stretch>>
 
-// `laid_out` is the pages that the layout and the intended folds give.
-pub fn collate(plan: Plan, laid_out: [Page], seen: [Page], known: Known) -> List<Frozen<Stretch>> {
+pub fn collate(
+  plan: Plan,
+  intended: Intention,
+  seen: [Page],
+  known: Known,
+) -> List<Frozen<Stretch>> {
   // Each gathering is in exactly one stretch, and each listed page is judged in exactly one.
   claim have_each_gathering(result, plan.shape.gatherings)
   claim result.flat_map(it => it.seen) == seen
@@ -28,7 +32,7 @@ pub fn collate(plan: Plan, laid_out: [Page], seen: [Page], known: Known) -> List
   claim every at, stretch in result { at == 0 or starts_inside(stretch.value, plan) }
 
   // The copy divides just where the rule says, unless it's all as a faulty layout makes it.
-  claim if seen == laid_out and not is_in_order(plan, seen) {
+  claim if intended.is_layout_faulty and seen == intended.pages {
     result.size == 1
   } else {
     every gathering in 1..plan.shape.gatherings {
@@ -39,7 +43,7 @@ pub fn collate(plan: Plan, laid_out: [Page], seen: [Page], known: Known) -> List
 
   count = plan.shape.gatherings
   homes = homes_of(plan.shape, seen)
-  found: List<Boundary> = if seen == laid_out and not is_in_order(plan, seen) {
+  found: List<Boundary> = if intended.blames_layout(seen) {
     [Boundary { gatherings: 0, pages: 0 }, Boundary { gatherings: count, pages: seen.size }]
   } else {
     division.boundaries(homes, count)

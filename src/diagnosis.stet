@@ -4,6 +4,7 @@ part proofs/diagnosis
 import ./bindery { Job, Placing, Stray, are_of_size, has_run, is_break, stacked }
 import ./bundle { BoundLeaf, Bundle, are_pages_of, as_printed }
 import ./counting
+import ./intention { Intention }
 import ./inventory { Inventory, is_backed_as, is_whole_copy, shows_every_page, wrongly_backed }
 import ./mistake { Mistake, suspects }
 import ./pages { Page }
@@ -18,8 +19,6 @@ pub type Verdict =
   | wrongly_backed(List<(Page, Page)>)
   | explained(matches: List<Mistake>, tried: Int)
   | unexplained(tried: Int)
-
-pub fn is_in_order(plan: Plan, shown: [Page]) -> Bool { shown == plan.shape.pages_in_order() }
 
 pub fn diagnose(plan: Plan, seen: [Page]) -> Verdict {
   // A mistake is offered only if it gives these very pages, in this order and this way up.
@@ -67,15 +66,15 @@ pub fn diagnose(plan: Plan, seen: [Page]) -> Verdict {
   // No known mistake is passed over in the gatherings that are disturbed. `is_always_found` shows
   // that there's no need to look in the others.
   claim if result is :explained(_, _) | :unexplained(_) {
-    disturbed_gatherings(plan, Job.intended(plan).book(plan).pages(), seen) is some(span)
-      and every mistake: Mistake {
-        if mistake.is_known(plan)
-            and mistake.span() == span
-            and not mistake.upends_sound_piece(plan)
-            and mistake.job(plan).book(plan).pages() == seen {
-          result is :explained(matches, _) and matches.has(mistake)
-        }
+    intended_pages = Job.intended(plan).book(plan).pages()
+    seen != intended_pages and every mistake: Mistake {
+      if mistake.is_known(plan)
+          and mistake.span() == disturbed_gatherings(plan, intended_pages, seen)
+          and not mistake.upends_sound_piece(plan)
+          and mistake.job(plan).book(plan).pages() == seen {
+        result is :explained(matches, _) and matches.has(mistake)
       }
+    }
   }
 
   prove if seen.size == plan.shape.end() - plan.shape.first_page
@@ -85,16 +84,16 @@ pub fn diagnose(plan: Plan, seen: [Page]) -> Verdict {
     counting.range_has_each_once(pages.numbers(seen), plan.shape.first_page)
   }
 
-  intended = Job.intended(plan).book(plan)
-  inventory = Inventory.of(plan.shape, intended.leaves(), seen)
+  intended = Intention.of(plan)
+  inventory = Inventory.of(plan.shape, intended.leaves, seen)
   if not inventory.is_complete() { return :incomplete(inventory) }
-  if is_in_order(plan, seen) { return :in_order }
+  if plan.shape.is_in_order(seen) { return :in_order }
+  if intended.blames_layout(seen) { return :as_laid_out }
 
-  pairs = wrongly_backed(intended.leaves(), seen)
+  pairs = wrongly_backed(intended.leaves, seen)
   if not pairs.is_empty() { return :wrongly_backed(pairs) }
 
-  span = disturbed_gatherings(plan, intended.pages(), seen) else return :as_laid_out
-  tried = suspects(plan, span)
+  tried = suspects(plan, disturbed_gatherings(plan, intended.pages, seen))
   matches = reproducing(plan, tried, seen)
   if matches.is_empty() { :unexplained(tried.size) } else { :explained(matches, tried.size) }
 }
@@ -118,12 +117,10 @@ pub spec fn is_disturbed_span(shape: Shape, span: Span, intended: [Page], seen: 
 }
 
 // From the first gathering in which two lists of the book's pages differ to the last.
-pub fn disturbed_gatherings(plan: Plan, intended: [Page], seen: [Page]) -> Span? {
+pub fn disturbed_gatherings(plan: Plan, intended: [Page], seen: [Page]) -> Span {
   require intended.size == seen.size, seen.size == plan.shape.page_count()
-  claim match result {
-    some(span) => is_disturbed_span(plan.shape, span, intended, seen)
-    none => intended == seen
-  }
+  proved require intended != seen
+  claim is_disturbed_span(plan.shape, result, intended, seen)
 
   size = plan.shape.gathering_pages()
   disturbed = bindery.in_turn(plan.shape.gatherings)
@@ -148,7 +145,7 @@ pub fn disturbed_gatherings(plan: Plan, intended: [Page], seen: [Page]) -> Span?
     prove intended.get(at) == seen.get(at)
   }
 
-  Span(try disturbed.first(), try disturbed.last())
+  Span(disturbed[0], disturbed[disturbed.size - 1])
 }
 
 fn reproducing(plan: Plan, tried: [Mistake], seen: [Page]) -> List<Mistake> {

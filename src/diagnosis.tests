@@ -145,7 +145,7 @@ test "searching the disturbed gatherings finds just what searching the whole boo
     :explained(found, _) => {
       expect found == known.filter(((_, shown)) => shown == seen).map(((mistake, _)) => mistake)
     }
-    else => expect seen == Job.intended(made).book(made).pages() or is_in_order(made, seen)
+    else => expect seen == Job.intended(made).book(made).pages() or made.shape.is_in_order(seen)
   }
 }
 

@@ -1,10 +1,8 @@
 // What follows from the plan and the pages that the user has typed. It's kept between keys, since a
 // search of a large book takes a moment.
-import ./bindery { Job }
-import ./bundle { Bundle }
 import ./collation { Known, collate, have_each_gathering }
-import ./diagnosis
 import ./dots
+import ./intention { Intention }
 import ./mistake { Mistake }
 import ./pages { ListError }
 import ./plan { Plan }
@@ -15,26 +13,22 @@ pub type Outcome = blank | refused(ListError) | judged(List<Frozen<Stretch>>)
 pub type Examination {
   pub readonly plan: Plan,
   pub readonly listed: Text,
-  pub readonly intended: Bundle,
-  // False if a typed layout doesn't suit the intended folds.
-  pub readonly folds_into_order: Bool,
+  pub readonly intended: Intention,
   pub readonly outcome: Outcome,
   known: Known,
 }
   // What's kept is never out of date with the plan and the list that are kept beside it.
-  claim @intended == Job.intended(@plan).book(@plan)
-  claim @folds_into_order == diagnosis.is_in_order(@plan, @intended.pages())
+  claim @intended == Intention.of(@plan)
   claim @outcome == judge(@plan, @intended, @listed, @known)
   claim if @outcome is :judged(stretches) { have_each_gathering(stretches, @plan.shape.gatherings) }
 
 pub fn Examination.new(plan: Plan, listed: Str) -> Examination {
   claim result.plan == plan and result.listed == listed
 
-  intended = Job.intended(plan).book(plan)
-  folds_into_order = diagnosis.is_in_order(plan, intended.pages())
+  intended = Intention.of(plan)
   known: Known = Map()
   outcome = judge(plan, intended, listed, known)
-  Examination { plan, listed, intended, folds_into_order, outcome, known }
+  Examination { plan, listed, intended, outcome, known }
 }
 
 // Examines another list, without searching again in the stretches that haven't changed.
@@ -53,10 +47,10 @@ pub fn Examination.relist(edit self, listed: Str) {
   @outcome = judge(@plan, @intended, listed, @known)
 }
 
-fn judge(plan: Plan, intended: Bundle, listed: Str, known: Known) -> Outcome {
+fn judge(plan: Plan, intended: Intention, listed: Str, known: Known) -> Outcome {
   claim if pages.parse(listed) returns items {
     if items.size > 0 and dots.fill(items, plan.shape) returns seen {
-      result == :judged(collate(plan, intended.pages(), seen, known))
+      result == :judged(collate(plan, intended, seen, known))
     }
   }
 
@@ -70,7 +64,7 @@ fn judge(plan: Plan, intended: Bundle, listed: Str, known: Known) -> Outcome {
   items = pages.parse(listed) catch problem { return :refused(problem) }
   if items.is_empty() { return :blank }
   seen = dots.fill(items, plan.shape) catch problem { return :refused(problem) }
-  :judged(collate(plan, intended.pages(), seen, known))
+  :judged(collate(plan, intended, seen, known))
 }
 
 // The stretches that aren't complete and in order.

@@ -1,7 +1,7 @@
 // The screen that reports each of the copy's faults, and which of its leaves should be joined.
 import extra/term_ui as ui
 import extra/tui { Frame, Run }
-import ./bundle
+import ./bundle { BoundLeaf }
 import ./examination { Examination }
 import ./joins
 import ./mistake { Mistake }
@@ -95,16 +95,21 @@ fn show_opening(paragraphs: [Run], follows_another: Bool = false) {
   })
 }
 
+const as_intended = "Joined, as intended"
+
 fn joins_picture(examined: Examination, choice: Finding?) -> Frame {
   plan = examined.plan
-  (title, all_leaves) = match choice?.mistake {
-    some(made) => ("Joined, after this mistake", made.job(plan).book(plan).leaves())
-    none => ("Joined, as intended", examined.intended.leaves())
+  intended = examined.intended
+  Finding { fault, mistake, .. } = choice else return draw_joins(as_intended, intended.leaves)
+  if mistake is some(made) {
+    book = made.job(plan).book(plan)
+    return draw_joins("Joined, after this mistake", plan.shape.leaves_in(fault.span, book.leaves()))
   }
 
-  Finding { fault, .. } =
-    choice else return joins.draw(title, all_leaves, bundle.conjugates(all_leaves))
-  leaves = plan.shape.leaves_in(fault.span, all_leaves)
   missing = if fault.verdict is :incomplete(inventory) { inventory.missing_leaves } else { [] }
+  draw_joins(as_intended, plan.shape.leaves_in(fault.span, intended.leaves), missing)
+}
+
+fn draw_joins(title: Str, leaves: [BoundLeaf], missing: [Int] = []) -> Frame {
   joins.draw(title, leaves, bundle.conjugates(leaves), missing)
 }

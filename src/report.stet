@@ -3,6 +3,7 @@ import extra/tui { Run, Style }
 import ./bundle { BoundLeaf }
 import ./diagnosis { Verdict }
 import ./examination { Examination }
+import ./intention { Intention }
 import ./inventory { Inventory }
 import ./pages { Page }
 import ./picture
@@ -89,7 +90,7 @@ pub fn remainder(shape: Shape, faults: [Frozen<Stretch>]) -> Text? {
 // The paragraphs that go below a stretch's verdict.
 pub fn details(examined: Examination, stretch: Stretch) -> List<Text> {
   match stretch.verdict {
-    :in_order if examined.folds_into_order => [
+    :in_order if not examined.intended.is_layout_faulty => [
       "A leaf that isn't joined as shown here may be a cancel, or come from another copy.",
     ]
     :in_order => [
@@ -147,10 +148,10 @@ fn inventory_details(whole: Shape, stretch: Stretch, inventory: Inventory) -> Li
 
 // A sentence for each run of gatherings that's wholly missing, and for each other missing leaf.
 fn losses(whole: Shape, stretch: Stretch, missing: [Int]) -> List<Text> {
-  (shape, intended) = (stretch.plan.shape, stretch.intended())
-  leaves = intended.leaves()
+  (shape, intended) = (stretch.plan.shape, Intention.of(stretch.plan))
+  leaves = intended.leaves
   partners = bundle.conjugates(leaves)
-  is_as_intended = pages.follows(stretch.seen, intended.pages())
+  is_as_intended = pages.follows(stretch.seen, intended.pages)
 
   var missing_from = List.filled(shape.gatherings, List<Int>())
   for at in missing { missing_from[at / shape.gathering_leaves()].push(at) }

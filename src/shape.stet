@@ -135,6 +135,8 @@ pub fn Shape.pages_in_order(self) -> List<Page> {
   List.filled_by(@page_count(), at => Page { number: @first_page + at })
 }
 
+pub fn Shape.is_in_order(self, shown: [Page]) -> Bool { shown == @pages_in_order() }
+
 pub fn Shape.first_page_of(self, gathering: Int) -> Int {
   claim result == @start_of(gathering)
 

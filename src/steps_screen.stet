@@ -33,7 +33,7 @@ pub fn StepsScreen.mistaken(examined: Examination, mistake: Mistake) -> StepsScr
 
   // The whole book would picture any other fault's gatherings as sound, and a faulty layout would
   // picture the sound ones as jumbled.
-  var walk = if faults.size == 1 and examined.folds_into_order {
+  var walk = if faults.size == 1 and not examined.intended.is_layout_faulty {
     Walk.new(examined.plan, mistake)
   } else {
     Walk.through(examined.plan, mistake, fault.span)

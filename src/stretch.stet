@@ -1,6 +1,4 @@
 // A run of consecutive gatherings, judged as though it were the whole copy.
-import ./bindery { Job }
-import ./bundle { Bundle }
 import ./diagnosis { Verdict, diagnose }
 import ./inventory { is_whole_copy }
 import ./mistake { Mistake }
@@ -40,8 +38,6 @@ pub fn Stretch.is_fault(self) -> Bool {
 
   @verdict is not :in_order
 }
-
-pub fn Stretch.intended(self) -> Bundle { Job.intended(@plan).book(@plan) }
 
 // The mistakes that explain it, with their gatherings numbered as in the book.
 pub fn Stretch.matches(self) -> List<Mistake> {

@@ -391,10 +391,13 @@ pub fn is_always_found(plan: Plan, mistake: Mistake) -> Bool {
 
   // A whole copy that's backed as printed gets as far as the search.
   prove verdict is not :incomplete(_) and verdict is not :wrongly_backed(_)
-  span = disturbed_gatherings(plan, sound.pages(), seen)
 
   // The search then looks in the right place.
-  prove span is none or span == mistake.span()
+  if seen != sound.pages() {
+    span = disturbed_gatherings(plan, sound.pages(), seen)
+    prove span == mistake.span()
+  }
+
   match verdict {
     :explained(matches, _) => matches.has(mistake)
     :in_order | :as_laid_out => true
