@@ -4,13 +4,13 @@ import extra/tui { Run }
 import ./copy_screen
 import ./entry { cycled }
 import ./examination { Examination }
-import ./findings_screen { Finding, FindingsScreen }
+import ./findings_screen { FindingsScreen }
 import ./folds_screen { FoldsScreen }
 import ./layout_screen { LayoutScreen }
 import ./pages
 import ./picture
 import ./plan { Plan }
-import ./report
+import ./report { Finding }
 import ./shape { Format }
 import ./sheet_screen { SheetScreen }
 import ./steps_screen { StepsScreen }

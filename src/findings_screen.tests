@@ -111,7 +111,7 @@ test "each explanation is shown with the model's joins and single leaves" (
   (sound, seen) = (ModelBook.new(made, none).pages(), misbound(made, pick))
   moved = List.filled_by(seen.size / 2, at => at).filter(at => seen[2 * at] != sound[2 * at])
   examined = Examination.new(made, pages.format(seen))
-  for choice in findings_of(examined).filter(it => it.mistake is not none) {
+  for choice in Report.of(examined).findings.filter(it => it.mistake is not none) {
     modelled = joins_modelled(ModelBook.new(made, choice.mistake))
     expect stretches_with(modelled, moved, made, seen) == [joins_shown(examined, choice)]
   }
@@ -160,7 +160,7 @@ test "just the leaves that were taken out are named and marked" (drawn: AnyPlan,
   }
 
   expect examined.matches().is_empty()
-  found = findings_of(examined)
+  found = Report.of(examined).findings
   expect found.filter(it => it.text.contains("missing")).map(it => Text(it.text.cut('.').0))
     == named
 
@@ -189,7 +189,7 @@ test "the intended joins aren't given as those of a copy that was folded otherwi
 fn expect_joined(format: Format, gatherings: Int, listed: Str, pairs: [Str]) {
   examined = Examination.new(usual_plan(format, gatherings), listed)
   expect not examined.matches().is_empty()
-  for choice in findings_of(examined) {
+  for choice in Report.of(examined).findings {
     for pair in pairs { expect joins_shown(examined, choice).has(pair) }
   }
 }

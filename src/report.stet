@@ -5,8 +5,10 @@ import ./diagnosis { Verdict }
 import ./examination { Examination }
 import ./intention { Intention }
 import ./inventory { Inventory }
-import ./pages { Page }
+import ./mistake { Mistake }
+import ./pages { ListError, Page }
 import ./picture
+import ./plan { Plan }
 import ./refusals
 import ./shape { Shape, Span }
 import ./stretch { Stretch }
@@ -17,29 +19,136 @@ const puzzled = Style { color: :yellow, bold: true }
 // A longer list of pages is told in several paragraphs, so that each fits on the screen.
 const max_runs = 16
 
-pub fn headline(examined: Examination) -> Run {
-  (text, style): (Text, Style) = match examined.outcome {
-    :blank => {
-      shape = examined.plan.shape
-      (
-        "On the Copy screen, type pages {shape.first_page}-{shape.last_page()} as you find them.",
-        picture.plain,
-      )
+// What an examination comes to. A lone fault is told as the whole copy's, and each of several as
+// its own stretch's.
+type Summary =
+  | blank
+  | refused(ListError)
+  | sound
+  | lone(Frozen<Stretch>)
+  | several(List<Frozen<Stretch>>)
+
+fn summary(examined: Examination) -> Summary {
+  match examined.outcome {
+    :blank => :blank
+    :refused(problem) => :refused(problem)
+    :judged(_) => match examined.faults() {
+      [] => :sound
+      [fault] => :lone(fault)
+      faults => :several(faults)
     }
+  }
+}
+
+pub fn headline(examined: Examination) -> Run {
+  shape = examined.plan.shape
+  (text, style): (Text, Style) = match summary(examined) {
+    :blank => (
+      "On the Copy screen, type pages {shape.first_page}-{shape.last_page()} as you find them.",
+      picture.plain,
+    )
     :refused(problem) => (refusals.of_list(problem), picture.alarm)
-    :judged(_) => faults_headline(examined.plan.shape, examined.faults())
+    :sound => verdict_headline(:in_order, "this copy")
+    :lone(fault) => verdict_headline(fault.verdict, "this copy")
+    :several(faults) => (
+      "{faults.size} faults, in {gathering_count(faults)} of {shape.gatherings} gatherings.",
+      picture.alarm,
+    )
   }
 
   Run { text, style }
 }
 
-fn faults_headline(shape: Shape, faults: [Frozen<Stretch>]) -> (Text, Style) {
-  if faults.size > 1 {
-    extent = "{gathering_count(faults)} of {shape.gatherings} gatherings"
-    return ("{faults.size} faults, in {extent}.", picture.alarm)
+// What goes below the headline. Only the findings scroll, so the opening stays in view.
+pub data Report { opening: List<Run> = [], findings: List<Finding> = [], closing: Text? = none }
+
+// What the arrows stop at: one of a fault's explanations, or else one of its details.
+pub data Finding {
+  fault: Frozen<Stretch>,
+  mistake: Mistake? = none,
+  // Each of several faults is introduced above its first finding.
+  opening: List<Run> = [],
+  label: Text,
+  text: Text,
+}
+
+pub fn Report.of(examined: Examination) -> Report {
+  match summary(examined) {
+    :blank | :refused(_) => Report {}
+    :sound => Report { opening: [Run { text: sound_remark(examined.intended) }] }
+    :lone(fault) => lone_report(examined.plan, fault)
+    :several(faults) => several_report(examined.plan, faults)
+  }
+}
+
+// The gatherings that are shown in the steps of one of the mistakes on offer.
+pub fn span_to_step_through(examined: Examination, mistake: Mistake) -> Span {
+  // The whole book would picture any other fault's gatherings as sound, and a faulty layout would
+  // picture the sound ones as jumbled.
+  if summary(examined) is :lone(_) and not examined.intended.is_layout_faulty {
+    return examined.plan.shape.all_gatherings()
   }
 
-  verdict_headline(faults.first()?.verdict else :in_order, "this copy")
+  faults = examined.faults()
+  fault = faults.first_where(it => it.matches().has(mistake)) else panic("it explains a fault")
+  fault.span
+}
+
+fn sound_remark(intended: Intention) -> Text {
+  if intended.is_layout_faulty {
+    "Your layout and folds don't give this order, so check them before you rely on these joins."
+  } else {
+    "A leaf that isn't joined as shown here may be a cancel, or come from another copy."
+  }
+}
+
+// The headline has given its verdict, so this only adds where it is.
+fn lone_report(plan: Plan, fault: Frozen<Stretch>) -> Report {
+  var (opening, findings) = account_of(plan, fault)
+  if plan.shape.gatherings > 1 {
+    place = wording.capitalized(wording.gatherings(plan.shape, fault.span))
+    opening.insert(0, Run { text: place, style: picture.strong })
+  }
+
+  Report { opening, findings, closing: remainder(plan.shape, [fault]) }
+}
+
+fn several_report(plan: Plan, faults: [Frozen<Stretch>]) -> Report {
+  var findings = List<Finding>()
+  for at, fault in faults {
+    place = wording.gatherings(plan.shape, fault.span)
+    judged = if fault.span.size() == 1 { "this gathering" } else { "these gatherings" }
+    (text, style) = verdict_headline(fault.verdict, judged)
+    heading: List<Run> = [
+      Run { text: "Fault {at + 1}: {place}", style: picture.strong },
+      Run { text, style },
+    ]
+
+    var (introduction, own) = account_of(plan, fault)
+    own[0].opening = heading + introduction
+    findings.append(own)
+  }
+
+  Report { findings, closing: remainder(plan.shape, faults) }
+}
+
+// What introduces a fault's findings, and then those findings.
+fn account_of(plan: Plan, fault: Frozen<Stretch>) -> (List<Run>, List<Finding>) {
+  (paragraphs, matches) = (details(plan.shape, fault.value), fault.matches())
+  if matches.is_empty() {
+    return ([], paragraphs.map(text => Finding { fault, label: "-", text }))
+  }
+
+  explanations = List.filled_by(matches.size, at => {
+    Finding {
+      fault,
+      mistake: matches[at],
+      label: "{at + 1}.",
+      text: wording.mistake(plan, matches[at]),
+    }
+  })
+
+  (paragraphs.map(text => Run { text }), explanations)
 }
 
 fn gathering_count(faults: [Frozen<Stretch>]) -> Int { faults.sum(fault => fault.span.size()) }
@@ -64,42 +173,22 @@ fn inventory_headline(inventory: Inventory) -> Text {
   "{count.with_noun("leaf is", "leaves are")} missing, which no misfolding explains."
 }
 
-// Where one of the faults is, and its verdict, unless the headline is enough.
-pub fn heading(shape: Shape, faults: [Frozen<Stretch>], at: Int) -> List<Run> {
-  if shape.gatherings == 1 { return [] }
-
-  fault = faults[at]
-  place = wording.gatherings(shape, fault.span)
-  if faults.size == 1 {
-    return [Run { text: wording.capitalized(place), style: picture.strong }]
-  }
-
-  judged = if fault.span.size() == 1 { "this gathering" } else { "these gatherings" }
-  (text, style) = verdict_headline(fault.verdict, judged)
-  [Run { text: "Fault {at + 1}: {place}", style: picture.strong }, Run { text, style }]
-}
-
 // How many gatherings lie outside the faults, if any do.
-pub fn remainder(shape: Shape, faults: [Frozen<Stretch>]) -> Text? {
+fn remainder(shape: Shape, faults: [Frozen<Stretch>]) -> Text? {
   count = shape.gatherings - gathering_count(faults)
   if count == 0 { return none }
   subject = if count == 1 { "gathering is" } else { "{count} gatherings are" }
   "The other {subject} complete and in order."
 }
 
-// The paragraphs that go below a stretch's verdict.
-pub fn details(examined: Examination, stretch: Stretch) -> List<Text> {
+// The paragraphs that go below a fault's verdict.
+fn details(whole: Shape, stretch: Stretch) -> List<Text> {
   match stretch.verdict {
-    :in_order if not examined.intended.is_layout_faulty => [
-      "A leaf that isn't joined as shown here may be a cancel, or come from another copy.",
-    ]
-    :in_order => [
-      "Your layout and folds don't give this order, so check them before you rely on these joins.",
-    ]
+    :in_order => panic("a fault isn't in order")
     :as_laid_out => [
       "The intended folds give these very pages. Either the printer imposed them wrongly, or the layout or folds were entered wrongly.",
     ]
-    :incomplete(inventory) => inventory_details(examined.plan.shape, stretch, inventory)
+    :incomplete(inventory) => inventory_details(whole, stretch, inventory)
     :wrongly_backed(pairs) => {
       [
         "The two pages of a leaf stay back to back and the same way up, so check your list, and then suspect the printer.",

@@ -13,8 +13,9 @@ fn leaf_pages(leaf: Int, head: Head = :up) -> List<Page> {
 }
 
 fn all_details(examined: Examination) -> List<Text> {
-  :judged(stretches) = examined.outcome else return []
-  stretches.flat_map(stretch => details(examined, stretch.value))
+  told = Report.of(examined)
+  told.opening.map(run => run.text)
+    + told.findings.flat_map(it => it.opening.map(run => run.text) + [it.text])
 }
 
 test "whatever is lost or added, a copy is called jumbled just when its own leaves are" (

@@ -12,6 +12,7 @@ import ./narration
 import ./picture { Viewport }
 import ./plan { Plan }
 import ./refusals
+import ./report
 import ./walk { Walk }
 import ./wording
 
@@ -28,17 +29,7 @@ pub fn StepsScreen.intended(plan: Plan, gathering: Int = 0) -> StepsScreen {
 
 // Opens one of the mistakes on offer, at the step that goes wrong.
 pub fn StepsScreen.mistaken(examined: Examination, mistake: Mistake) -> StepsScreen {
-  faults = examined.faults()
-  fault = faults.first_where(it => it.matches().has(mistake)) else panic("it explains a fault")
-
-  // The whole book would picture any other fault's gatherings as sound, and a faulty layout would
-  // picture the sound ones as jumbled.
-  var walk = if faults.size == 1 and not examined.intended.is_layout_faulty {
-    Walk.new(examined.plan, mistake)
-  } else {
-    Walk.through(examined.plan, mistake, fault.span)
-  }
-
+  var walk = Walk.through(examined.plan, mistake, report.span_to_step_through(examined, mistake))
   walk.to_mistake()
   StepsScreen { walk }
 }
