@@ -318,6 +318,8 @@ pub fn Job.sewn_gathering(self, plan: Plan, gathering: Int) -> Bundle {
 pub fn Job.sewn_gatherings(self, plan: Plan) -> List<Bundle> {
   claim result.size == @gatherings.size
   claim every at, held in result { held == @sewn_gathering(plan, at) }
+
+  // For the proofs of `book` and `is_always_found`. These only pass on `sewn_gathering`'s claims.
   claim every at, held in result {
     every bound in held.contents() { @may_put_in(plan, at, bound.leaf) }
   }
@@ -358,6 +360,7 @@ pub fn Job.book(self, plan: Plan) -> Bundle {
   // Leaves that `conjugates` pairs really do meet in the spine.
   claim if @is_thorough(plan.shape) { result.meets_in_spine() }
 
+  // For the proof of `is_always_found`, which has to know where each gathering lies.
   claim result.contents() == stacked(@sewn_gatherings(plan), @order).leaves()
 
   sewn = @sewn_gatherings(plan)

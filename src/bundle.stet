@@ -141,13 +141,10 @@ pub spec fn are_pages_of(leaves: [BoundLeaf], shown: [Page]) -> Bool {
 }
 
 pub fn Bundle.pages(self) -> List<Page> {
-  // The pages come in pairs, each of which is the two sides of one leaf.
-  claim result.size == 2 * @leaves().size
-  claim every at, bound in @leaves() {
-    bound.leaf.has_sides(result[2 * at].number, result[2 * at + 1].number)
-  }
-
+  // The pages come in pairs, each of which is the two sides of one leaf, the same way up.
   claim reads_as(as_printed(@contents()), result)
+
+  // For the proof of `is_always_found`, which has to know which side comes first.
   claim are_pages_of(@contents(), result)
 
   var shown = List<Page>()

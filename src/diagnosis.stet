@@ -5,7 +5,7 @@ import ./bindery { Job, Placing, Stray, are_of_size, has_run, is_break, stacked 
 import ./bundle { BoundLeaf, Bundle, are_pages_of, as_printed }
 import ./counting
 import ./intention { Intention }
-import ./inventory { Inventory, is_backed_as, is_whole_copy, shows_every_page, wrongly_backed }
+import ./inventory { Inventory, is_backed_as, is_whole_copy, wrongly_backed }
 import ./mistake { Mistake, suspects }
 import ./pages { Page }
 import ./paper { Leaf }
@@ -21,30 +21,22 @@ pub type Verdict =
   | unexplained(tried: Int)
 
 pub fn diagnose(plan: Plan, seen: [Page]) -> Verdict {
-  // A mistake is offered only if it gives these very pages, in this order and this way up.
+  // Each mistake that's offered is offered once, could be made in this book, and gives these very
+  // pages, in this order and this way up. A slip that did a piece no harm isn't offered to explain
+  // why that piece is upside down.
   claim if result is :explained(matches, _) {
-    not matches.is_empty()
-      and every mistake in matches { mistake.job(plan).book(plan).pages() == seen }
+    not matches.is_empty() and counting.has_no_repeats(matches) and every mistake in matches {
+      mistake.is_known(plan)
+        and mistake.job(plan).book(plan).pages() == seen
+        and not mistake.upends_sound_piece(plan)
+    }
   }
-
-  // And it's one that could be made in this book, so `Mistake.job` changes just what it names.
-  claim if result is :explained(matches, _) {
-    every mistake in matches { mistake.is_known(plan) }
-  }
-
-  // None is offered twice.
-  claim if result is :explained(matches, _) { counting.has_no_repeats(matches) }
-
-  // A slip that did a piece no harm isn't offered to explain why that piece is upside down.
-  claim if result is :explained(matches, _) {
-    every mistake in matches { not mistake.upends_sound_piece(plan) }
-  }
-
-  // If any page is absent, that's the verdict, and nothing is put down to folding.
-  claim result is :incomplete(_) or shows_every_page(plan.shape, seen)
 
   // A copy is called incomplete just when it lacks a page, repeats one or has one from elsewhere.
+  // Nothing is then put down to folding.
   claim (result is :incomplete(_)) == not is_whole_copy(plan.shape, seen)
+
+  // The leaves that are named as missing are just the absent ones.
   claim if result is :incomplete(inventory) {
     inventory.names_absent_leaves(Job.intended(plan).book(plan).leaves(), seen)
   }
@@ -77,13 +69,7 @@ pub fn diagnose(plan: Plan, seen: [Page]) -> Verdict {
     }
   }
 
-  prove if seen.size == plan.shape.end() - plan.shape.first_page
-      and every at, page in seen { page.number == plan.shape.first_page + at } {
-    is_whole_copy(plan.shape, seen)
-  } by {
-    counting.range_has_each_once(pages.numbers(seen), plan.shape.first_page)
-  }
-
+  proof copy_in_order_is_whole(plan.shape, seen)
   intended = Intention.of(plan)
   inventory = Inventory.of(plan.shape, intended.leaves, seen)
   if not inventory.is_complete() { return :incomplete(inventory) }

@@ -17,12 +17,6 @@ pub data Inventory {
   repeated_pages: List<Int>,
 }
 
-pub spec fn shows_every_page(shape: Shape, seen: [Page]) -> Bool {
-  every number in shape.first_page..shape.last_page() + 1 {
-    seen.any(page => page.number == number)
-  }
-}
-
 // Whether the copy has each of these gatherings' pages once, and no others.
 pub spec fn is_whole_copy(shape: Shape, seen: [Page]) -> Bool {
   has_each_once(numbers(seen), shape.first_page, shape.end())
@@ -69,7 +63,6 @@ spec fn is_listed(number: Int, seen: [Page]) -> Bool {
 }
 
 pub fn Inventory.of(shape: Shape, intended: [BoundLeaf], seen: [Page]) -> Inventory {
-  claim if result.is_complete() { shows_every_page(shape, seen) }
   claim result.names_absent_leaves(intended, seen)
   claim result.names_stray_pages(shape, intended, seen)
   claim if have_pages(as_printed(intended), shape.first_page, shape.end()) {

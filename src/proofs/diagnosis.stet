@@ -412,3 +412,12 @@ proof fn chunks_differ(shape: Shape, at: Int, size: Int, intended: [Page], seen:
   claim differs_in(shape, at, intended, seen)
     == (intended[at * size..at * size + size] != seen[at * size..at * size + size])
 }
+
+proof fn copy_in_order_is_whole(shape: Shape, seen: [Page]) {
+  claim if seen.size == shape.end() - shape.first_page
+      and every at, page in seen { page.number == shape.first_page + at } {
+    is_whole_copy(shape, seen)
+  } by {
+    counting.range_has_each_once(pages.numbers(seen), shape.first_page)
+  }
+}
