@@ -26,9 +26,6 @@ None.
 
 ## Other rules
 ### The sheet, the folds and the layout
-- A sheet has up to 16 leaves each way, a gathering up to 16 sheets, and the part being checked up
-  to 2,048 leaves. Pages run from 1 to 99,999, and up to 8,192 can be typed, not counting those that
-  dots stand for.
 - A sheet goes into one gathering, and has one strip at most, which belongs in the middle of its
   sheet. For half-sheet work, you describe the half as the sheet.
 - All the gatherings being checked have the same format, folds and pattern of pages.

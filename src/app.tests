@@ -125,3 +125,13 @@ test "no key but w loses a typed layout, and none changes it away from Layout" (
     expect screen is :layout or printed(running.app.plan) == before
   }
 }
+
+const readme: [u8] = embed "../README.md"
+
+test "README.md's example has the real screens" {
+  var running = Running()
+  for pressed in ["{keyboard.up}{keyboard.up}4\r", "\t\t\t1-16 25-32 17-24 33-62\r", "\r"] {
+    screen = keyboard.lines_of(running.press(pressed)).join("\n")
+    expect readme.contains("```\n{screen}\n```")
+  }
+}

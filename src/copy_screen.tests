@@ -1,4 +1,4 @@
-import ./keyboard { after, back_tab, page_7_traded_with, set_up, to_copy, with_number }
+import ./keyboard { after, back_tab, left, page_7_traded_with, set_up, to_copy, with_number }
 
 test "the verdict follows the typing" {
   (listed, verdict) = each(
@@ -39,4 +39,8 @@ test "the whole legend fits under the longest list, with the highest page number
   screen = after(with_number("First page", 99_984) + to_copy + "... ".repeat(200))
   expect screen.contains("pages 99984-99999") and screen.contains("complete and in order")
   for (example, meaning) in legend { expect screen.contains(example.pad_end(11) + meaning) }
+}
+
+test "Ctrl-U clears only what's before the cursor" {
+  expect after("{to_copy}1-8 9-16{left.repeat("9-16".size)}\x15") == after("{to_copy}9-16")
 }

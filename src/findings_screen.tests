@@ -60,6 +60,11 @@ test "a sound copy shows the whole book's joins" {
   expect findings("1-48", page_down).contains("47/48  with 33/34")
 }
 
+test "at 80 columns, the joins of 64 leaves show their pages only once they're scrolled" {
+  keys = own_sheet(8, 8) + to_findings("...")
+  expect not after(keys).contains("1/2") and after(keys + ">>").contains("1/2      with 127/128")
+}
+
 test "a copy that nothing explains says how much was tried" {
   expect after(set_up(:quarto) + to_findings("8-1")).contains("None of the 16 tried")
 }

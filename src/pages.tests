@@ -56,3 +56,7 @@ test "what's written reads back the same" (drawn: List<(Number, Head)>) {
   listed = drawn.map(((number, head)) => Page { number, head })
   expect parse(format(listed)) == listed.map(page => Item.page(page))
 }
+
+test "a shortened run is read as running backwards" {
+  expect typed(parse("169-76")) == List.filled_by(94, at => Page { number: 169 - at })
+}

@@ -1,6 +1,6 @@
 import ./keyboard {
   Running, after, back_tab, backspace, down, escape, first_fold_behind, left, misimposed, own_sheet,
-  page_down, page_up, right, set_up, to_folds, to_layout, to_line, up, with_number,
+  page_down, page_up, pasted, right, set_up, to_folds, to_layout, to_line, up, with_number,
 }
 import ./shape { Format }
 
@@ -116,4 +116,8 @@ test "a typed layout lets her choose other gatherings, and w lets her change the
 
 test "a size that no sheet can have is refused as such, even with a typed layout" {
   expect after(misimposed + "{to_across}17\r").contains("from 1 to 16 leaves")
+}
+
+test "a pasted number is ignored" {
+  expect after(to_line("Gatherings") + pasted("12") + "\r") == after(to_first_page)
 }

@@ -53,6 +53,13 @@ fn halves_exchanged(size: Int) -> Text {
 fn main() {
   // The example in README.md.
   play([
+    ("\x1b[A\x1b[A4\r", "type pages 1-64"),
+    ("\t\t\t1-16 25-32 17-24 33-62\r", "Fault 2: gathering 4 (pages 49-64)"),
+    ("\r", "Step 4 of 6, gathering 2: (wrong) Fold the right half behind the left."),
+  ])
+
+  // One misfolded octavo gathering.
+  play([
     ("\t\t\t9-16 1-8\r", "Any one of 2 mistakes would explain"),
     ("\r", "(wrong) Fold the right half behind the left."),
   ])
