@@ -27,14 +27,11 @@ pub proof fn each_once_is_range(numbers: [Int], from: Int, to: Int) {
   require from <= to, has_each_once(numbers, from, to)
   claim is_permutation(numbers, range_list(from, to)) and numbers.size == to - from
 
-  prove every number in from..to { range_list(from, to)[number - from] == number }
   prove every number in numbers + range_list(from, to) {
     numbers.count_of(number) == range_list(from, to).count_of(number)
   } by {
-    prove from <= number < to
     prove range_list(from, to)[number - from] == number
     count_without_repeats(numbers, number)
-    count_without_repeats(range_list(from, to), number)
   }
 
   permutation_size(numbers, range_list(from, to))

@@ -241,7 +241,6 @@ fn laying_slips(plan: Plan) -> List<Slip> {
   if plan.shape.strip is none { return found }
   spec turnings = found
   for sheet in 0..plan.shape.sheets {
-    invariant has_no_repeats(found)
     invariant every slip: Slip {
       found.has(slip) == (turnings.has(slip) or (slip is :wrong_cut(cut) and 0 <= cut < sheet))
     }
@@ -250,7 +249,6 @@ fn laying_slips(plan: Plan) -> List<Slip> {
   }
 
   for section in 0..plan.shape.sections().size {
-    invariant has_no_repeats(found)
     invariant every slip: Slip {
       found.has(slip)
         == (slip.is_in_laying(plan.shape)

@@ -190,14 +190,12 @@ proof fn loan_makes_strangers(plan: Plan, sewn: [Bundle], order: [Placing], loan
   size = plan.shape.slot_count()
   loan_shifts_gathering(sewn, order, size, loan, loan.host)
   start = loan.host * size + loan.shift(loan.host)
-  run = sewn[loan.host].contents()
   (spilled, lent) = if loan.host > loan.home {
     (0, loan.start + loan.size - 1)
   } else {
     (size + loan.size - 1, loan.start)
   }
 
-  prove leaves[start + spilled] == run[spilled] and leaves[start + lent] == run[lent]
   stranger_at(plan, leaves, loan.home, start + spilled, loan.host)
 
   // The stray section's leaf that's furthest from home is in the host's own place.

@@ -61,6 +61,7 @@ pub proof fn printed_leaves_have_pages(plan: Plan, from: Int, to: Int, leaves: [
   prove every later in 0..leaves.size {
     every earlier in 0..later { not leaves[earlier].shares_page(leaves[later]) }
   } by {
+    // Two printed leaves that share a page are the same leaf, and none is there twice.
     if leaves[earlier] == leaves[later] { counting.repeat_is_counted(leaves, earlier, later) }
     prove every one in from..to {
       every other in from..to {
